@@ -19,3 +19,16 @@ pub fn start_thread(client: TestClient, title: Str, body: Str) -> (Int, Int) {
   started = client.post("/threads", json.object().put("title", title).put("body", body).finish())
   (started.int_at("id"), started.int_at("post"))
 }
+
+// Returns the id of the new post.
+pub fn reply(client: TestClient, thread: Int, body: Str, to: Int? = none) -> Int {
+  var fields = json.object().put("body", body)
+  if to is some(parent) { fields = fields.put("reply_to", parent) }
+  client.post("/threads/{thread}/posts", fields.finish()).int_at("id")
+}
+
+// The bodies of a thread's posts, as this client is shown them.
+pub fn bodies(client: TestClient, thread: Int) -> List<Text> {
+  shown = client.get("/threads/{thread}?limit=200")
+  List.filled_by(shown.int_at("posts.size"), i => shown.text_at("posts.{i}.body"))
+}

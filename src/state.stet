@@ -8,14 +8,26 @@ pub type Place = title | post(thread: Int)
 // Something that a member wrote. No other row holds a member's text.
 pub data Writing { author: Text, place: Place, at: Moment, text: Text }
 
+pub data Thread { first_post: Int }
+
+// Only a thread's first post replies to nothing.
+pub data Post { author: Text, reply_to: Int? }
+
 pub type State {
   // Ids count up from 1, so a lower one was written earlier.
   pub writings: store.Table<Int, Writing> = store.Table(),
+  pub threads: store.Table<Int, Thread> = store.Table(),
+  pub posts: store.Table<(Int, Int), Post> = store.Table(),  // by thread and writing
 }
 
 pub State is store.Tables
 
 pub const database = saved_state.Database<State>.new()
+
+// For an id that was found in another row.
+pub fn State.writing(self, id: Int) -> Writing {
+  @writings.get(id) else panic("writings are never removed")
+}
 
 pub State is saved_state.Stored {
   keeps_members = true
@@ -23,11 +35,19 @@ pub State is saved_state.Stored {
   // This runs after every change. If a rule is broken, nothing is saved.
   fn rules(before: State, after: State, edit tx: Tx) {
     // A new table won't compile until it's listed here. Give it a rule, or write `name: _`.
-    State { writings } = after
+    State { writings, threads: _, posts } = after
 
     tx.guard_rule("a writing is never changed", writings.all_old_rows(before.writings, _ => false))
 
     is_own = writings.all_new_values(before.writings, row => row.author, id => id == tx.user_id)
     tx.guard_rule("members write only in their own name", is_own)
+
+    is_in_order = posts.all_changes(before.posts, ((thread, id), old_post, new_post) => {
+      post = new_post else return false
+      parent = post.reply_to else return old_post is none
+      old_post is none and parent < id and posts.has((thread, parent))
+    })
+
+    tx.guard_rule("a post keeps its place, after the one that it replies to", is_in_order)
   }
 }

@@ -1,11 +1,61 @@
 // The routes for threads and their posts.
+import error
 import json { Json }
 import server/http { Created, Reply, Request, Response, SignedIn }
+import server/members { Members }
+import server/saved_state { Tx }
 import server/verbs { Verbs }
-import ./state { database }
+import ./paging { Paging }
+import ./state { database, Post, State, Thread }
 import ./writings { Body }
 
-pub fn add_routes(edit router: http.Router<Text>) { router.write("POST /threads", create) }
+pub fn add_routes(edit router: http.Router<Text>) {
+  router.read("GET /threads", list)
+  router.write("POST /threads", create)
+  router.read("GET /threads/:id", show)
+  router.write("POST /threads/:id/posts", add_reply)
+}
+
+data ThreadSummary { id: Int, title: Text, author: Text?, posts: Int }
+data ThreadList { threads: List<ThreadSummary>, next: Text? }
+ThreadSummary is Json { writes_null = true }
+ThreadList is Json { writes_null = true }
+
+fn list(_: SignedIn<Text>, request: Request, paging: Paging) -> ThreadList {
+  people = database.members()
+  database.read(request, state => {
+    page = state.threads.all().reversed().page(paging.from, paging.limit, (id, _) => {
+      title = state.writing(id)
+      author = people.get(title.author)?.name
+      some(ThreadSummary { id, title: title.text, author, posts: state.posts.count_under(id) })
+    })
+
+    ThreadList { threads: page.items, next: page.next }
+  })
+}
+
+data PostView { id: Int, reply_to: Int?, author: Text?, at: Moment, body: Text }
+data ThreadView { id: Int, title: Text, posts: List<PostView>, next: Text? }
+PostView is Json { writes_null = true }
+ThreadView is Json { writes_null = true }
+
+fn show(_: SignedIn<Text>, request: Request, id: Int, paging: Paging) -> ThreadView {
+  people = database.members()
+  database.read(request, state => {
+    _ = error.found(state.threads.get(id))
+    page = state.posts.all().under(id).page(paging.from, paging.limit, ((_, post_id), post) => {
+      some(view_post(state, people, post_id, post))
+    })
+
+    ThreadView { id, title: state.writing(id).text, posts: page.items, next: page.next }
+  })
+}
+
+fn view_post(state: State, people: Members, id: Int, post: Post) -> PostView {
+  writing = state.writing(id)
+  author = people.get(post.author)?.name
+  PostView { id, reply_to: post.reply_to, author, at: writing.at, body: writing.text }
+}
 
 type Title = Text where it.size <= 300, not it.is_blank(), "can't be blank"
 data NewThread is Json { title: Title, body: Body }
@@ -14,7 +64,26 @@ data Started is Json { id: Int, post: Int }
 fn create(caller: SignedIn<Text>, request: Request, new: NewThread) -> Response {
   database.write(request, caller, (state, tx) => {
     id = writings.add(edit state, tx, :title, new.title)
-    post = writings.add(edit state, tx, :post(id), new.body)
+    post = add_post(edit state, tx, id, none, new.body)
+    state.threads.insert(id, Thread { first_post: post })
     Created(Started { id, post }).respond()
   })
+}
+
+data NewReply is Json { body: Body, reply_to: Int? }
+data Posted is Json { id: Int }
+
+fn add_reply(caller: SignedIn<Text>, request: Request, id: Int, new: NewReply) -> Response {
+  database.write(request, caller, (state, tx) => {
+    thread = error.found(state.threads.get(id))
+    parent = new.reply_to else thread.first_post
+    error.check(state.posts.has((id, parent)), "reply_to isn't a post in this thread")
+    Created(Posted { id: add_post(edit state, tx, id, parent, new.body) }).respond()
+  })
+}
+
+fn add_post(edit state: State, tx: Tx, thread: Int, reply_to: Int?, body: Str) -> Int {
+  id = writings.add(edit state, tx, :post(thread), body)
+  state.posts.insert((thread, id), Post { author: tx.user_id, reply_to })
+  id
 }

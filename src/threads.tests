@@ -1,5 +1,5 @@
 import server/scenarios { anonymous, kill, start }
-import ./scene { sign_up, start_thread, with_server }
+import ./scene { bodies, reply, sign_up, start_thread, with_server }
 
 with scenarios
 
@@ -13,6 +13,35 @@ test "a thread needs a member, a title and a body, and survives a crash" {
 
     kill()
     start([])
-    expect start_thread(ann, "Hi", "Hello again") == (3, 4)
+    expect start_thread(ann, "Hi again", "Hello again") == (3, 4)
+    expect bodies(ann, 1) == ["Hello"]
+    expect ann.get("/threads").json_at("threads.0.title") == `"Hi again"`
+    expect anonymous().get("/threads/1").status() == 401
+  })
+}
+
+test "replies are listed in the order that they were written, a page at a time" {
+  with_server(() => {
+    (ann, bo) = (sign_up("ann"), sign_up("bo"))
+    (thread, first) = start_thread(ann, "Hi", "one")
+    second = reply(bo, thread, " two\n")
+    _ = reply(ann, thread, "three", to: second)
+    expect bodies(bo, thread) == ["one", " two\n", "three"]
+    expect bo.get("/threads").int_at("threads.0.posts") == 3
+
+    page = bo.get("/threads/{thread}?limit=2")
+    expect page.text_at("posts.1.author") == "bo" and page.int_at("posts.1.reply_to") == first
+    rest = bo.get("/threads/{thread}?from={page.text_at("next")}")
+    expect rest.int_at("posts.size") == 1 and rest.int_at("posts.0.reply_to") == second
+  })
+}
+
+test "a reply has to be to a post in its own thread" {
+  with_server(() => {
+    ann = sign_up("ann")
+    (thread, _) = start_thread(ann, "Hi", "one")
+    expect start_thread(ann, "Other", "two") == (3, 4)
+    expect ann.post("/threads/{thread}/posts", `{"body":"a","reply_to":4}`).status() == 400
+    expect ann.post("/threads/4/posts", `{"body":"a"}`).status() == 404
   })
 }

@@ -1,0 +1,35 @@
+// These tests break each rule in `State.rules` on purpose. The routes never do, so nothing else
+// would notice if a rule were weakened or removed.
+
+fn writing_by(author: Str) -> Writing {
+  Writing { author, place: :post(1), at: Moment.epoch(), text: "Hello" }
+}
+
+// Returns whether the rules let `user_id` make this edit, starting from a State with one post by
+// Ann.
+fn is_allowed(user_id: Str, make_edit: fn(edit State)) -> Bool {
+  var before = State {}
+  before.writings.insert(2, writing_by("ann"))
+  before.posts.insert((1, 2), Post { author: "ann", reply_to: none })
+  var after = copy before, tx = saved_state.fake_tx(user_id, Moment.epoch())
+  make_edit(edit after)
+  saved_state.run_rules(before, after, edit tx)
+  tx.broken_rule is none
+}
+
+test "members write only in their own name" {
+  expect is_allowed("bo", state => state.writings.insert(3, writing_by("bo")))
+  expect not is_allowed("bo", state => state.writings.insert(3, writing_by("ann")))
+}
+
+test "a writing is never changed" {
+  expect not is_allowed("ann", state => state.writings.remove(2))
+  expect not is_allowed("bo", state => state.writings.put(2, writing_by("bo")))
+}
+
+test "a post keeps its place, after the one that it replies to" {
+  expect is_allowed("bo", state => state.posts.insert((1, 3), Post { author: "bo", reply_to: 2 }))
+  expect not is_allowed("bo", state => state.posts.put((1, 1), Post { author: "bo", reply_to: 2 }))
+  expect not is_allowed("bo", state => state.posts.put((1, 4), Post { author: "bo", reply_to: 3 }))
+  expect not is_allowed("ann", state => state.posts.remove((1, 2)))
+}
