@@ -1,0 +1,56 @@
+// Splits text into words, so that a copy is found whatever its case, spacing and punctuation.
+import unicode
+import xxh
+
+// `start` and `end` are byte offsets. Two words are the same if their keys are.
+pub data Word { start: Int, end: Int, key: u64, letters: Int }
+
+// What a character does to a word. A `joiner`, such as an apostrophe or a soft hyphen, is ignored
+// inside one. A `whole_word` is a letter of a script that has no spaces between its words.
+type Role = letter | whole_word | mark | joiner | separator
+
+fn role_of(c: Char) -> Role {
+  if c is 'a'..='z' | 'A'..='Z' | '0'..='9' { return :letter }
+  if c is '\'' | '’' { return :joiner }
+  if Int(c) < 128 { return :separator }
+  if unicode.is_default_ignorable(c) { return :joiner }
+  if unicode.category(c) is :nonspacing_mark | :spacing_mark { return :mark }
+  if not unicode.is_letter(c) and not unicode.is_digit(c) { return :separator }
+
+  is_unspaced = unicode.script(c) is :han | :hiragana | :katakana | :thai | :lao | :khmer | :myanmar
+  if is_unspaced { :whole_word } else { :letter }
+}
+
+pub fn split(text: Str) -> List<Word> {
+  var found = List<Word>(), spelling = "", start = 0, end = 0, is_whole = false
+  for (at, c) in unicode.char_indices(text) {
+    role = role_of(c)
+    ends_word = role is :separator | :whole_word or (role is :letter and is_whole)
+    if ends_word and not spelling.is_empty() {
+      found.push(word_at(start, end, spelling))
+      spelling.clear()
+    }
+
+    if role is :separator | :joiner or (role is :mark and spelling.is_empty()) { continue }
+    if spelling.is_empty() {
+      start = at
+      is_whole = role is :whole_word
+    }
+
+    spelling.push_char(c)
+    end = at + c.utf8_size()
+  }
+
+  if not spelling.is_empty() { found.push(word_at(start, end, spelling)) }
+  found
+}
+
+fn word_at(start: Int, end: Int, spelling: Str) -> Word {
+  folded = if spelling.is_ascii() {
+    spelling.lower_ascii()
+  } else {
+    unicode.fold_full(unicode.nfkc(spelling))
+  }
+
+  Word { start, end, key: xxh.xxh64(folded), letters: folded.char_count() }
+}
