@@ -1,12 +1,13 @@
 // The stored data, and the rules that it follows.
 import server/saved_state { Tx }
 import server/store
+import ./pieces { Piece }
 
 // Where a writing appears. A thread has the id of its title.
 pub type Place = title | post(thread: Int)
 
 // Something that a member wrote. No other row holds a member's text.
-pub data Writing { author: Text, place: Place, at: Moment, text: Text }
+pub data Writing { author: Text, place: Place, at: Moment, pieces: List<Piece> }
 
 pub data Thread { first_post: Int }
 

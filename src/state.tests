@@ -2,7 +2,12 @@
 // would notice if a rule were weakened or removed.
 
 fn writing_by(author: Str) -> Writing {
-  Writing { author, place: :post(1), at: Moment.epoch(), text: "Hello" }
+  Writing {
+    author,
+    place: :post(1),
+    at: Moment.epoch(),
+    pieces: [:passage("Hello", :sure(author))],
+  }
 }
 
 // Returns whether the rules let `user_id` make this edit, starting from a State with one post by

@@ -6,6 +6,7 @@ import server/members { Members }
 import server/saved_state { Tx }
 import server/verbs { Verbs }
 import ./paging { Paging }
+import ./pieces
 import ./state { database, Post, State, Thread }
 import ./writings { Body }
 
@@ -27,7 +28,12 @@ fn list(_: SignedIn<Text>, request: Request, paging: Paging) -> ThreadList {
     page = state.threads.all().reversed().page(paging.from, paging.limit, (id, _) => {
       title = state.writing(id)
       author = people.get(title.author)?.name
-      some(ThreadSummary { id, title: title.text, author, posts: state.posts.count_under(id) })
+      some(ThreadSummary {
+        id,
+        title: pieces.render(title.pieces),
+        author,
+        posts: state.posts.count_under(id),
+      })
     })
 
     ThreadList { threads: page.items, next: page.next }
@@ -47,14 +53,25 @@ fn show(_: SignedIn<Text>, request: Request, id: Int, paging: Paging) -> ThreadV
       some(view_post(state, people, post_id, post))
     })
 
-    ThreadView { id, title: state.writing(id).text, posts: page.items, next: page.next }
+    ThreadView {
+      id,
+      title: pieces.render(state.writing(id).pieces),
+      posts: page.items,
+      next: page.next,
+    }
   })
 }
 
 fn view_post(state: State, people: Members, id: Int, post: Post) -> PostView {
   writing = state.writing(id)
   author = people.get(post.author)?.name
-  PostView { id, reply_to: post.reply_to, author, at: writing.at, body: writing.text }
+  PostView {
+    id,
+    reply_to: post.reply_to,
+    author,
+    at: writing.at,
+    body: pieces.render(writing.pieces),
+  }
 }
 
 type Title = Text where it.size <= 300, not it.is_blank(), "can't be blank"

@@ -45,3 +45,16 @@ test "a reply has to be to a post in its own thread" {
     expect ann.post("/threads/4/posts", `{"body":"a"}`).status() == 404
   })
 }
+
+test "a quotation is shown as it was written, and needs a source and an end" {
+  with_server(() => {
+    ann = sign_up("ann")
+    (thread, first) = start_thread(ann, "Hi", "one")
+    _ = reply(ann, thread, "[quote={first}] One! [/quote]\ntwo")
+    expect bodies(ann, thread)[1] == "[quote={first}] One! [/quote]\ntwo"
+
+    for body in [`{"body":"[quote=99]one[/quote]"}`, `{"body":"[quote=2]one"}`] {
+      expect ann.post("/threads/{thread}/posts", body).text_at("error") == "bad_quote"
+    }
+  })
+}

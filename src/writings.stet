@@ -1,12 +1,23 @@
 // Saving what members write.
+import error
 import server/saved_state { Tx }
+import ./markup
+import ./tracing
 import ./state { Place, State, Writing }
 
 pub type Body = Text where it.size <= 20_000, not it.is_blank(), "can't be blank"
 
 // Saves a text by the member who is making this change, and returns its id.
 pub fn add(edit state: State, tx: Tx, place: Place, text: Str) -> Int {
+  traced = tracing.trace(state, tx.user_id, text) catch e {
+    fail match e {
+      markup.Unbalanced(_) => error.bad_request("the quote tags don't pair up", code: "bad_quote")
+      tracing.UnknownSource(_) =>
+        error.bad_request("a quote's source wasn't found", code: "bad_quote")
+    }
+  }
+
   id = state.writings.size() + 1  // No row is ever removed.
-  state.writings.insert(id, Writing { author: tx.user_id, place, at: tx.now, text })
+  state.writings.insert(id, Writing { author: tx.user_id, place, at: tx.now, pieces: traced })
   id
 }

@@ -1,0 +1,91 @@
+// Finds where the words of a new text come from in an earlier one, which is called its source.
+import ./credit { Credit }
+import ./pieces { Piece }
+import ./words { Word }
+
+// Part of a quotation is recognized if it has this many of the source's words in a row.
+const shortest_excerpt = 4
+
+pub type Source {
+  pub readonly author: Text,
+  pieces: List<Piece>,
+  words: List<Word>,    // Their offsets are within their own pieces.
+  piece_of: List<Int>,  // for each word
+}
+
+pub fn Source.new(author: Str, take pieces: List<Piece>) -> Source {
+  var all_words = List<Word>(), piece_of = List<Int>()
+  for position, piece in pieces {
+    if piece is :passage(text, _) { all_words.append(words.split(text)) }
+    piece_of.grow_to(all_words.size, position)
+  }
+
+  Source { author, pieces, words: all_words, piece_of }
+}
+
+// The credit of the word at this position, and the rest of its passage.
+pub fn Source.word_at(self, position: Int) -> (Credit, Str) {
+  :passage(text, credit) = @pieces[@piece_of[position]] else panic("words are only in passages")
+  (credit, text[@words[position].end..])
+}
+
+// Finds text that has no words, such as an emoji. The source's author is preferred to those whom
+// they quote.
+pub fn Source.credit_for_symbols(self, symbols: Str) -> Credit? {
+  var found: Credit? = none
+  for piece in @pieces {
+    if piece is :passage(text, credit) and text.contains(symbols) {
+      if credit.first_writer() == @author { return credit }
+      if found is none { found = credit }
+    }
+  }
+
+  found
+}
+
+// `size` words, which begin at `start` in the new text and at `source_start` in the source.
+pub data Match { start: Int, source_start: Int, size: Int }
+
+// Finds the parts of a quotation, which is the words of `text` in `start..end`. One that's shorter
+// than an excerpt has to be there whole.
+pub fn Source.excerpts(self, text: [Word], start: Int, end: Int) -> List<Match> {
+  var found = List<Match>(), at = start
+  while at < end {
+    best = @longest_match(text[..end], at)
+    if best.size >= min(shortest_excerpt, end - start) {
+      found.push(best)
+      at += best.size
+    } else {
+      at += 1
+    }
+  }
+
+  found
+}
+
+// If the source has the words twice, a quotation of it means its author's own.
+fn Source.longest_match(self, text: [Word], start: Int) -> Match {
+  var best = Match { start, source_start: 0, size: 0 }, is_own = false
+  key = text[start].key
+  for source_start, word in @words {
+    if word.key != key { continue }
+    size = common_size(text[start..], @words[source_start..])
+    if size > best.size or (size == best.size and not is_own and @is_own(source_start)) {
+      best = Match { start, source_start, size }
+      is_own = @is_own(source_start)
+    }
+  }
+
+  best
+}
+
+fn Source.is_own(self, position: Int) -> Bool {
+  @pieces[@piece_of[position]] is :passage(_, credit) and credit.first_writer() == @author
+}
+
+// How many words both lists begin with.
+fn common_size(a: [Word], b: [Word]) -> Int {
+  var size = 0
+  while size < a.size and size < b.size and a[size].key == b[size].key { size += 1 }
+  size
+}

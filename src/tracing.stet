@@ -1,0 +1,146 @@
+// Works out whose words a new text has. That's done once, as it's written, so a departure has
+// nothing to search for.
+//
+// Each word that matches one in an earlier writing inherits that word's credit. So credit follows
+// words through any number of quotations, back to whoever wrote them first.
+import ./access
+import ./credit { Credit }
+import ./markup { Quoted, Stretch }
+import ./matching { Match, Source }
+import ./pieces { Builder, Piece }
+import ./state { State }
+import ./words { Word }
+
+// The text quotes something that doesn't exist, or that its author may not read.
+pub data UnknownSource {}
+
+// A stretch of the text. Its words are those in `start..end`, and their offsets are within it.
+// If it has none, `symbols` is the credit that was found for it as a whole.
+type Section { text: Text, kind: markup.Kind, start: Int, end: Int, symbols: Credit? = none }
+
+// A word that was found in a source, with the number of bytes of punctuation that follow it in
+// both.
+type Finding { credit: Credit, shared_tail: Int }
+
+type Draft {
+  author: Text,
+  sections: List<Section> = [],
+
+  // These have an item for each word. A tail is the text between a word and the next word or tag.
+  words: List<Word> = [],
+  tails: List<Text> = [],
+  findings: List<Finding?> = [],
+}
+
+pub fn trace(state: State, author: Str, text: Str) -> List<Piece> {
+  var draft = Draft { author }
+  for stretch in markup.parse(text) { draft.add_section(state, stretch) }
+
+  // The oldest source comes first, and later ones can't take its words away.
+  quotations = draft.quotations()
+  for id in quotations.keys().sorted() {
+    writing = state.writing(id)
+    source = Source(writing.author, writing.pieces)
+    for section in quotations[id] { draft.find_quotation(section, source) }
+  }
+
+  traced = draft.cut(state)
+  if pieces.render(traced) != text { panic("the pieces don't add up to the text") }
+  traced
+}
+
+fn Draft.add_section(edit self, state: State, stretch: Stretch) {
+  found = if stretch.kind is :tag { List<Word>() } else { words.split(stretch.text) }
+  start = @words.size
+  for position, word in found {
+    @words.push(word)
+    @tails.push(stretch.text[word.end..found.get(position + 1)?.start else stretch.text.size])
+    @findings.push(none)
+  }
+
+  var kind = stretch.kind
+  if kind is :quoted(quoted) { kind = :quoted(readable_sources(state, @author, quoted)) }
+  @sections.push(Section { text: stretch.text, kind, start, end: @words.size })
+}
+
+// A member may quote a post that quotes someone else's message. They can't read that message, so
+// its words are looked for in the post.
+fn readable_sources(state: State, author: Str, quoted: Quoted) -> Quoted {
+  if not access.may_read_id(state, author, quoted.outer) { fail UnknownSource {} }
+  if access.may_read_id(state, author, quoted.inner) { return quoted }
+  Quoted { inner: quoted.outer, outer: quoted.outer }
+}
+
+// The sections that quote each source. A nested quotation is also looked for in the outer source,
+// whose author may have altered it.
+fn Draft.quotations(self) -> Map<Int, List<Int>> {
+  var by_source = Map<Int, List<Int>>()
+  for position, section in @sections {
+    :quoted(quoted) = section.kind else continue
+    by_source.get_or_insert(quoted.inner, []).push(position)
+    if quoted.outer != quoted.inner { by_source.get_or_insert(quoted.outer, []).push(position) }
+  }
+
+  by_source
+}
+
+fn Draft.find_quotation(edit self, position: Int, source: Source) {
+  edit section = @sections[position]
+  if section.start == section.end {
+    section.symbols = section.symbols else source.credit_for_symbols(section.text.trim())
+    return
+  }
+
+  for excerpt in source.excerpts(@words, section.start, section.end) { @inherit(excerpt, source) }
+}
+
+fn Draft.inherit(edit self, found: Match, source: Source) {
+  for offset in 0..found.size {
+    at = found.start + offset
+    if @findings[at] is not none { continue }
+    (credit, rest) = source.word_at(found.source_start + offset)
+    @findings[at] = Finding { credit, shared_tail: @tails[at].common_prefix(rest).size }
+  }
+}
+
+fn Draft.cut(self, state: State) -> List<Piece> {
+  var builder = Builder()
+  for section in @sections {
+    match section.kind {
+      :tag => builder.add_tag(section.text)
+      :plain => @cut_section(edit builder, section, :sure(@author))
+      :quoted(quoted) => @cut_section(edit builder, section, @misquote_of(state, quoted.inner))
+    }
+  }
+
+  builder.finish()
+}
+
+fn Draft.misquote_of(self, state: State, source: Int) -> Credit {
+  quoted = state.writing(source).author
+  if quoted == @author { :sure(@author) } else { :misquote(@author, quoted, source) }
+}
+
+// `unfound` is the credit for what no source has. Punctuation that was added goes with the words
+// around it, unless it's at the edge of an unmarked copy, where it's the author's own.
+fn Draft.cut_section(self, edit builder: Builder, section: Section, unfound: Credit) {
+  if section.start == section.end {
+    return builder.add(section.text, section.symbols else unfound)
+  }
+
+  credits = @findings[section.start..section.end].map(finding => finding?.credit else unfound)
+  is_quoted = section.kind is :quoted(_)
+  opening = section.text[..@words[section.start].start]
+  builder.add(opening, if is_quoted { credits[0] } else { unfound })
+
+  for position, credit in credits {
+    at = section.start + position
+    (word, tail) = (@words[at], @tails[at][..])
+    shared = @findings[at]?.shared_tail else tail.size
+    builder.add(section.text[word.start..word.end + shared], credit)
+
+    next = credits.get(position + 1)
+    added_by = if is_quoted or next == some(credit) { next else credit } else { unfound }
+    builder.add(tail[shared..], added_by)
+  }
+}
