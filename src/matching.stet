@@ -6,6 +6,11 @@ import ./words { Word }
 // Part of a quotation is recognized if it has this many of the source's words in a row.
 const shortest_excerpt = 4
 
+// An unmarked match with this many words and letters is surely a copy. The letters keep a row of
+// numbers, or a stock phrase in a script where each letter counts as a word, from being one.
+const long_copy_words = 16
+const long_copy_letters = 50
+
 pub type Source {
   pub readonly author: Text,
   pieces: List<Piece>,
@@ -22,6 +27,8 @@ pub fn Source.new(author: Str, take pieces: List<Piece>) -> Source {
 
   Source { author, pieces, words: all_words, piece_of }
 }
+
+pub fn Source.runs(self) -> List<u64> { words.runs(@words) }
 
 // The credit of the word at this position, and the rest of its passage.
 pub fn Source.word_at(self, position: Int) -> (Credit, Str) {
@@ -45,6 +52,36 @@ pub fn Source.credit_for_symbols(self, symbols: Str) -> Credit? {
 
 // `size` words, which begin at `start` in the new text and at `source_start` in the source.
 pub data Match { start: Int, source_start: Int, size: Int }
+
+pub fn Match.is_long_copy(self, text: [Word]) -> Bool {
+  letters = text[@start..@start + @size].sum(word => word.letters)
+  @size >= long_copy_words and letters >= long_copy_letters
+}
+
+// A run of the new text, and the position of its first word.
+pub data Run { start: Int, hash: u64 }
+
+// Grows each of these runs, which are in order, into the whole match that it's part of.
+pub fn Source.copies(self, text: [Word], runs: [Run]) -> List<Match> {
+  var found = List<Match>()
+  if runs.is_empty() { return found }
+
+  var first_at = Map<u64, Int>()
+  for position, hash in reverse @runs() { first_at[hash] = position }
+
+  for Run { start, hash } in runs {
+    if found.last() is some(last) and start + words.run_size <= last.start + last.size { continue }
+    source_start = first_at.get(hash) else panic("the index has only the source's own runs")
+    after = common_size(text[start..], @words[source_start..])
+    if after < words.run_size { continue }  // Two different runs have the same hash.
+
+    before = common_ending_size(text[..start], @words[..source_start])
+    size = before + after
+    found.push(Match { start: start - before, source_start: source_start - before, size })
+  }
+
+  found
+}
 
 // Finds the parts of a quotation, which is the words of `text` in `start..end`. One that's shorter
 // than an excerpt has to be there whole.
@@ -87,5 +124,14 @@ fn Source.is_own(self, position: Int) -> Bool {
 fn common_size(a: [Word], b: [Word]) -> Int {
   var size = 0
   while size < a.size and size < b.size and a[size].key == b[size].key { size += 1 }
+  size
+}
+
+fn common_ending_size(a: [Word], b: [Word]) -> Int {
+  var size = 0
+  while size < min(a.size, b.size) and a[a.size - 1 - size].key == b[b.size - 1 - size].key {
+    size += 1
+  }
+
   size
 }

@@ -1,6 +1,7 @@
 // The stored data, and the rules that it follows.
 import server/saved_state { Tx }
 import server/store
+import ./matching
 import ./pieces { Piece }
 
 // Where a writing appears. A thread has the id of its title.
@@ -9,6 +10,15 @@ pub type Place = title | post(thread: Int)
 // Something that a member wrote. No other row holds a member's text.
 pub data Writing { author: Text, place: Place, at: Moment, pieces: List<Piece> }
 
+// Indexes aren't saved, so they keep no trace of words that have been erased.
+pub data WritingIndexes { run: store.Index<u64> }
+
+pub WritingIndexes is store.Indexes<Int, Writing> {
+  fn add_keys(edit self, _id: Int, writing: Writing) {
+    for hash in matching.Source(writing.author, writing.pieces).runs() { @run.add(hash) }
+  }
+}
+
 pub data Thread { first_post: Int }
 
 // Only a thread's first post replies to nothing.
@@ -16,7 +26,7 @@ pub data Post { author: Text, reply_to: Int? }
 
 pub type State {
   // Ids count up from 1, so a lower one was written earlier.
-  pub writings: store.Table<Int, Writing> = store.Table(),
+  pub writings: store.Table<Int, Writing, store.InMemory, WritingIndexes> = store.Table(),
   pub threads: store.Table<Int, Thread> = store.Table(),
   pub posts: store.Table<(Int, Int), Post> = store.Table(),  // by thread and writing
 }

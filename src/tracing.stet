@@ -6,7 +6,7 @@
 import ./access
 import ./credit { Credit }
 import ./markup { Quoted, Stretch }
-import ./matching { Match, Source }
+import ./matching { Match, Run, Source }
 import ./pieces { Builder, Piece }
 import ./state { State }
 import ./words { Word }
@@ -20,7 +20,7 @@ type Section { text: Text, kind: markup.Kind, start: Int, end: Int, symbols: Cre
 
 // A word that was found in a source, with the number of bytes of punctuation that follow it in
 // both.
-type Finding { credit: Credit, shared_tail: Int }
+type Finding { credit: Credit, is_sure: Bool, shared_tail: Int }
 
 type Draft {
   author: Text,
@@ -37,11 +37,14 @@ pub fn trace(state: State, author: Str, text: Str) -> List<Piece> {
   for stretch in markup.parse(text) { draft.add_section(state, stretch) }
 
   // The oldest source comes first, and later ones can't take its words away.
-  quotations = draft.quotations()
-  for id in quotations.keys().sorted() {
+  (quotations, runs) = (draft.quotations(), draft.runs_by_first_source(state))
+  for id in Set.of(quotations.keys() + runs.keys()).keys().sorted() {
     writing = state.writing(id)
     source = Source(writing.author, writing.pieces)
-    for section in quotations[id] { draft.find_quotation(section, source) }
+    for section in quotations.get(id) else [] { draft.find_quotation(section, source) }
+    for found in source.copies(draft.words, runs.get(id) else []) {
+      draft.inherit(found, source, is_sure: found.is_long_copy(draft.words))
+    }
   }
 
   traced = draft.cut(state)
@@ -84,6 +87,18 @@ fn Draft.quotations(self) -> Map<Int, List<Int>> {
   by_source
 }
 
+// Each run that has been written before, under the id of the earliest writing that has it.
+fn Draft.runs_by_first_source(self, state: State) -> Map<Int, List<Run>> {
+  var by_source = Map<Int, List<Run>>()
+  for start, hash in words.runs(@words) {
+    for id in state.writings.all_with_key(it => it.run, hash).limit(1).keys() {
+      by_source.get_or_insert(id, []).push(Run { start, hash })
+    }
+  }
+
+  by_source
+}
+
 fn Draft.find_quotation(edit self, position: Int, source: Source) {
   edit section = @sections[position]
   if section.start == section.end {
@@ -91,15 +106,27 @@ fn Draft.find_quotation(edit self, position: Int, source: Source) {
     return
   }
 
-  for excerpt in source.excerpts(@words, section.start, section.end) { @inherit(excerpt, source) }
+  for excerpt in source.excerpts(@words, section.start, section.end) {
+    @inherit(excerpt, source, is_sure: true)
+  }
 }
 
-fn Draft.inherit(edit self, found: Match, source: Source) {
+// A word keeps the first writer that it was given. A later source can only remove the doubt that
+// it was copied.
+fn Draft.inherit(edit self, found: Match, source: Source, is_sure: Bool) {
   for offset in 0..found.size {
     at = found.start + offset
-    if @findings[at] is not none { continue }
+    if @findings[at] is some(earlier) and (earlier.is_sure or not is_sure) { continue }
     (credit, rest) = source.word_at(found.source_start + offset)
-    @findings[at] = Finding { credit, shared_tail: @tails[at].common_prefix(rest).size }
+    if @findings[at] is some(earlier) and earlier.credit.first_writer() != credit.first_writer() {
+      continue
+    }
+
+    @findings[at] = Finding {
+      credit: if is_sure { credit } else { credit.echoed_by(@author) },
+      is_sure,
+      shared_tail: @tails[at].common_prefix(rest).size,
+    }
   }
 }
 

@@ -1,7 +1,8 @@
 import ./state { Writing }
 
 // Has each member write their text in turn, so the first has id 1. Returns the last one's passages,
-// each after its credit: "ann" if that's sure, and "bo/ann" if Bo misquotes Ann.
+// each after its credit: "ann" if that's sure, "ann?bo" if Bo echoes Ann, and "bo/ann" if Bo
+// misquotes her.
 fn passages(texts: [(Str, Str)]) -> List<Text> {
   var state = State {}
   for position, (author, text) in texts {
@@ -12,6 +13,7 @@ fn passages(texts: [(Str, Str)]) -> List<Text> {
 
   state.writing(texts.size).pieces.filter_map(piece => match piece {
     :passage(text, :sure(writer)) => some("{writer}: {text}")
+    :passage(text, :echo(first, writer)) => some("{first}?{writer}: {text}")
     :passage(text, :misquote(writer, quoted, _)) => some("{writer}/{quoted}: {text}")
     else => none
   })
@@ -57,4 +59,56 @@ expect passages([("ann", "[quote=1]Hello[/quote]")]) fails UnknownSource {}
 test "any text can be quoted" (first: Text, before: Text, after: Text) {
   second = "{before}[quote=1]{first}{after}[/quote]{first}"
   _ = passages([("ann", first), ("bo", second)]) catch _ { return }
+}
+
+// The words "word1 word2 …", from one number through another.
+fn run(from: Int, through: Int) -> Text {
+  List.filled_by(through - from + 1, i => "word{from + i}").join(" ")
+}
+
+test "an unmarked match is ignored under 8 words, and doubtful under 16" {
+  text = run(1, 30)
+  for (size, credit) in [(7, "bo"), (8, "ann?bo"), (15, "ann?bo"), (16, "ann")] {
+    expect passages([("ann", text), ("bo", run(3, size + 2))]) == ["{credit}: {run(3, size + 2)}"]
+  }
+}
+
+test "a match with few letters is doubtful, however many words it has" {
+  for text in [
+    "a b c d e f g h i j k l m n o p q r s t",
+    "どうぞ今後ともよろしくお願いいたします",
+  ] {
+    expect passages([("ann", text), ("bo", text)]) == ["ann?bo: {text}"]
+  }
+}
+
+test "a copy is found through changes of case and layout, and keeps only its own punctuation" {
+  text = "{run(1, 20)}... 😢 More."
+  pasted = "{run(1, 9).upper_ascii()}\n> {run(10, 20)}... 😢"
+  expect passages([("ann", text), ("bo", "She said: \"{pasted}\", you know")])
+    == ["bo: She said: \"", "ann: {pasted}", "bo: \", you know"]
+}
+
+test "words belong to whoever wrote them first, through a copy of a copy" {
+  (first, second) = (run(11, 30), run(1, 40))
+  expect passages([("bo", first), ("ann", second), ("cy", second)])
+    == ["ann: {run(1, 10)}", "bo: {first}", "ann: {run(31, 40)}"]
+  expect passages([("bo", first), ("ann", second), ("bo", run(12, 21))]) == ["bo: {run(12, 21)}"]
+}
+
+test "an older source wins words that a later one had too few of to notice" {
+  (older, later, both) = (run(1, 20), run(16, 40), run(1, 40))
+  expect passages([("bo", older), ("ann", later), ("cy", both)])
+    == ["bo: {older}", "ann: {run(21, 40)}"]
+}
+
+test "a pasted post keeps the credit of its short quotations and its doubts" {
+  (ann, bo) = (run(1, 9), "[quote=1]{run(1, 2)}[/quote] {run(21, 40)} {run(1, 9)}")
+  expect passages([("ann", ann), ("bo", bo), ("cy", "{run(1, 2)} {run(21, 40)} {ann}")])
+    == ["ann: {run(1, 2)}", "bo: {run(21, 40)}", "ann?bo: {ann}"]
+}
+
+test "a quotation that names the wrong source is credited to whoever wrote it" {
+  (text, wrong) = (run(1, 20), "[quote=2]{run(1, 20)}[/quote]")
+  expect passages([("ann", text), ("bo", "Hello"), ("cy", wrong)]) == ["ann: {text}"]
 }

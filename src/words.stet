@@ -54,3 +54,15 @@ fn word_at(start: Int, end: Int, spelling: Str) -> Word {
 
   Word { start, end, key: xxh.xxh64(folded), letters: folded.char_count() }
 }
+
+// An unmarked copy is noticed if it has this many words in a row, which is called a run.
+pub const run_size = 8
+
+// A hash of the run that begins at each word, for as long as there are enough words left.
+pub fn runs(words: [Word]) -> List<u64> {
+  List.filled_by(max(words.size - run_size + 1, 0), start => {
+    var hash: u64 = 0
+    for word in words[start..start + run_size] { hash = hash *% 0x9e37_79b9_7f4a_7c15 +% word.key }
+    hash
+  })
+}
