@@ -9,12 +9,14 @@ import server/http
 import server/members
 import server/saved_state
 import ./accounts
+import ./departures
 import ./state { database }
 import ./threads
 
 fn add_routes(edit router: http.Router<Text>) {
   accounts.add_routes(edit router)
   threads.add_routes(edit router)
+  departures.add_routes(edit router)
   router.health("/healthz", () => true)
 }
 
@@ -26,13 +28,14 @@ pub fn main() {
   system.private_file_modes()  // so that this machine's other users can't read what it saves
   host = settings.host("HOST") else "127.0.0.1"
   port = settings.port("PORT") else 8080
+  grace_period = departures.grace_period_setting()
 
   // The longest text fits even if JSON writes each of its bytes as a six-byte escape.
   http_config = http.Config { max_body: 131_072, logged_params: ["id"] }
 
   // Check the settings first, since opening the data may upgrade it, and that can't be undone.
   http_config.validate(host)
-  with saved_state.Store = database.open() {
+  with saved_state.Store = database.open(), settings.Given = settings.give(grace_period) {
     cores.each(config.core_count(port), _ => {
       http.serve(
         host,

@@ -1,16 +1,27 @@
 // A text as it's stored: cut into pieces, each of which says whose words it has.
 import ./credit { Credit }
+import ./markup
 
 pub type Piece =
   | passage(text: Text, credit: Credit)
   // Tags, and the spaces between passages, which are nobody's words.
   | layout(text: Text)
+  | removed
 
+// Removed passages that have only spaces between them share a placeholder.
 pub fn render(pieces: [Piece]) -> Text {
-  var out = ""
+  var out = "", placeholder_end: Int? = none
   for piece in pieces {
     match piece {
       :passage(text, _) | :layout(text) => out.add(text)
+      :removed => {
+        if placeholder_end is some(end) and out[end..].is_blank() {
+          out.truncate(end)
+        } else {
+          out.add(markup.placeholder)
+          placeholder_end = out.size
+        }
+      }
     }
   }
 

@@ -32,3 +32,11 @@ pub fn bodies(client: TestClient, thread: Int) -> List<Text> {
   shown = client.get("/threads/{thread}?limit=200")
   List.filled_by(shown.int_at("posts.size"), i => shown.text_at("posts.{i}.body"))
 }
+
+pub fn start_leaving(client: TestClient) {
+  expect client.post("/departure", "\{\"password\":\"{client.name} password\"}").status() == 201
+}
+
+// It's long enough that an unmarked copy is surely one.
+pub const long_passage =
+  "Since the diagnosis I lie awake every night, counting the hours until the nurses change shifts."

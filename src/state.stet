@@ -24,11 +24,16 @@ pub data Thread { first_post: Int }
 // Only a thread's first post replies to nothing.
 pub data Post { author: Text, reply_to: Int? }
 
+pub data Departure { grace_ends: Moment }
+
+pub fn Departure.can_cancel(self, now: Moment) -> Bool { now < @grace_ends }
+
 pub type State {
   // Ids count up from 1, so a lower one was written earlier.
   pub writings: store.Table<Int, Writing, store.InMemory, WritingIndexes> = store.Table(),
   pub threads: store.Table<Int, Thread> = store.Table(),
   pub posts: store.Table<(Int, Int), Post> = store.Table(),  // by thread and writing
+  pub departures: store.Table<Text, Departure> = store.Table(),
 }
 
 pub State is store.Tables
@@ -40,13 +45,16 @@ pub fn State.writing(self, id: Int) -> Writing {
   @writings.get(id) else panic("writings are never removed")
 }
 
+// Whether the member has asked to leave, and hasn't canceled.
+pub fn State.is_away(self, member: Str) -> Bool { @departures.has(member) }
+
 pub State is saved_state.Stored {
   keeps_members = true
 
   // This runs after every change. If a rule is broken, nothing is saved.
   fn rules(before: State, after: State, edit tx: Tx) {
     // A new table won't compile until it's listed here. Give it a rule, or write `name: _`.
-    State { writings, threads: _, posts } = after
+    State { writings, threads: _, posts, departures } = after
 
     tx.guard_rule("a writing is never changed", writings.all_old_rows(before.writings, _ => false))
 
@@ -60,5 +68,12 @@ pub State is saved_state.Stored {
     })
 
     tx.guard_rule("a post keeps its place, after the one that it replies to", is_in_order)
+
+    is_own_choice = departures.all_changes(before.departures, (member, old_row, new_row) => {
+      departure = old_row else return member == tx.user_id
+      new_row is none and member == tx.user_id and tx.now < departure.grace_ends
+    })
+
+    tx.guard_rule("only a member starts their departure, or cancels it in time", is_own_choice)
   }
 }

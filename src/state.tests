@@ -11,11 +11,13 @@ fn writing_by(author: Str) -> Writing {
 }
 
 // Returns whether the rules let `user_id` make this edit, starting from a State with one post by
-// Ann.
+// Ann. Cy has a moment left of the grace period, and Di has none.
 fn is_allowed(user_id: Str, make_edit: fn(edit State)) -> Bool {
   var before = State {}
   before.writings.insert(2, writing_by("ann"))
   before.posts.insert((1, 2), Post { author: "ann", reply_to: none })
+  before.departures.insert("cy", Departure { grace_ends: Moment.epoch() + 1ms })
+  before.departures.insert("di", Departure { grace_ends: Moment.epoch() })
   var after = copy before, tx = saved_state.fake_tx(user_id, Moment.epoch())
   make_edit(edit after)
   saved_state.run_rules(before, after, edit tx)
@@ -37,4 +39,14 @@ test "a post keeps its place, after the one that it replies to" {
   expect not is_allowed("bo", state => state.posts.put((1, 1), Post { author: "bo", reply_to: 2 }))
   expect not is_allowed("bo", state => state.posts.put((1, 4), Post { author: "bo", reply_to: 3 }))
   expect not is_allowed("ann", state => state.posts.remove((1, 2)))
+}
+
+test "only a member starts their departure, or cancels it in time" {
+  departure = Departure { grace_ends: Moment.epoch() + 1h }
+  expect is_allowed("ann", state => state.departures.insert("ann", departure))
+  expect not is_allowed("bo", state => state.departures.insert("ann", departure))
+  expect is_allowed("cy", state => state.departures.remove("cy"))
+  expect not is_allowed("bo", state => state.departures.remove("cy"))
+  expect not is_allowed("di", state => state.departures.remove("di"))
+  expect not is_allowed("di", state => state.departures.put("di", departure))
 }

@@ -5,8 +5,9 @@ import server/http { Created, Reply, Request, Response, SignedIn }
 import server/members { Members }
 import server/saved_state { Tx }
 import server/verbs { Verbs }
+import ./access
 import ./paging { Paging }
-import ./pieces
+import ./removal
 import ./state { database, Post, State, Thread }
 import ./writings { Body }
 
@@ -26,11 +27,10 @@ fn list(_: SignedIn<Text>, request: Request, paging: Paging) -> ThreadList {
   people = database.members()
   database.read(request, state => {
     page = state.threads.all().reversed().page(paging.from, paging.limit, (id, _) => {
-      title = state.writing(id)
-      author = people.get(title.author)?.name
+      author = access.shown_name(state, people, state.writing(id).author)
       some(ThreadSummary {
         id,
-        title: pieces.render(title.pieces),
+        title: removal.shown_text(state, id),
         author,
         posts: state.posts.count_under(id),
       })
@@ -53,24 +53,19 @@ fn show(_: SignedIn<Text>, request: Request, id: Int, paging: Paging) -> ThreadV
       some(view_post(state, people, post_id, post))
     })
 
-    ThreadView {
-      id,
-      title: pieces.render(state.writing(id).pieces),
-      posts: page.items,
-      next: page.next,
-    }
+    ThreadView { id, title: removal.shown_text(state, id), posts: page.items, next: page.next }
   })
 }
 
 fn view_post(state: State, people: Members, id: Int, post: Post) -> PostView {
   writing = state.writing(id)
-  author = people.get(post.author)?.name
+  author = access.shown_name(state, people, post.author)
   PostView {
     id,
     reply_to: post.reply_to,
     author,
     at: writing.at,
-    body: pieces.render(writing.pieces),
+    body: removal.shown_text(state, id),
   }
 }
 

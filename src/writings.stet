@@ -1,6 +1,7 @@
 // Saving what members write.
 import error
 import server/saved_state { Tx }
+import ./access
 import ./markup
 import ./tracing
 import ./state { Place, State, Writing }
@@ -9,6 +10,7 @@ pub type Body = Text where it.size <= 20_000, not it.is_blank(), "can't be blank
 
 // Saves a text by the member who is making this change, and returns its id.
 pub fn add(edit state: State, tx: Tx, place: Place, text: Str) -> Int {
+  access.check_staying(state, tx.user_id)
   traced = tracing.trace(state, tx.user_id, text) catch e {
     fail match e {
       markup.Unbalanced(_) => error.bad_request("the quote tags don't pair up", code: "bad_quote")

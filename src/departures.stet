@@ -1,0 +1,67 @@
+// Asking to leave, and canceling.
+import error
+import json { Json }
+import settings
+import server/account
+import server/http { Created, Reply, Request, Response, SignedIn }
+import server/members
+import server/verbs { Verbs }
+import ./state { database, Departure, State }
+
+pub fn add_routes(edit router: http.Router<Text>) {
+  router.with(members.slow, group => group.write("POST /departure", leave))
+  router.read("GET /departure", show)
+  router.write("DELETE /departure", cancel)
+}
+
+pub data GracePeriod { length: Duration }
+
+pub fn grace_period_setting() -> GracePeriod {
+  length = settings.duration("GRACE_PERIOD") else (24h * 14)
+  if not 1s <= length <= 24h * 3650 {
+    fail settings.invalid("GRACE_PERIOD", "it has to be from a second to ten years")
+  }
+
+  GracePeriod { length }
+}
+
+data Confirmation is Json { password: account.Password }
+data DepartureView is Json { grace_ends: Moment }
+
+// This takes the password, so that a stolen session can't erase someone.
+fn leave(caller: SignedIn<Text>, request: Request, confirmation: Confirmation) -> Response {
+  members.confirm_password(request, caller, confirmation.password, database)
+  grace = settings.Given<GracePeriod>.get().length
+  database.write(request, caller, (state, tx) => {
+    if state.is_away(tx.user_id) {
+      fail error.conflict("you're already leaving", code: "leaving")
+    }
+
+    tx.allow_when_full()
+    grace_ends = tx.now + grace
+    state.departures.insert(tx.user_id, Departure { grace_ends })
+    Created(DepartureView { grace_ends }).respond()
+  })
+}
+
+fn show(caller: SignedIn<Text>) -> DepartureView {
+  departure = error.found(database.state().departures.get(caller.id))
+  DepartureView { grace_ends: departure.grace_ends }
+}
+
+fn cancel(caller: SignedIn<Text>, request: Request) -> Response {
+  database.write(request, caller, (state, tx) => {
+    tx.allow_when_full()
+    withdraw(edit state, tx.user_id, tx.now)
+    http.empty(204)
+  })
+}
+
+fn withdraw(edit state: State, member: Str, now: Moment) {
+  departure = error.found(state.departures.get(member))
+  if not departure.can_cancel(now) {
+    fail error.conflict("the grace period is over", code: "too_late")
+  }
+
+  state.departures.remove(member)
+}

@@ -1,0 +1,68 @@
+import server/scenarios { day, kill, start, wait }
+import ./scene { bodies, long_passage, reply, sign_up, start_leaving, start_thread, with_server }
+
+with scenarios
+
+test "leaving hides a member's words everywhere, and canceling brings them back" {
+  with_server(() => {
+    (ann, bo, cy) = (sign_up("ann"), sign_up("bo"), sign_up("cy"))
+    (thread, first) = start_thread(ann, "Can't sleep", "Help! {long_passage}")
+    quoting = "[quote={first}]Help![/quote] Try  tea."
+    second = reply(bo, thread, quoting)
+    _ = reply(cy, thread, "[quote={second}]{quoting}[/quote]\nShe said \"{long_passage}\" too")
+    before = cy.get("/threads/{thread}").body
+
+    start_leaving(ann)
+    kill()
+    start([])
+    hidden = "[quote={first}][removed][/quote] Try  tea."
+    expect bodies(cy, thread)
+      == ["[removed]", hidden, "[quote={second}]{hidden}[/quote]\nShe said \"[removed]\" too"]
+    for path in ["/threads", "/threads/{thread}"] {
+      expect not cy.get(path).contains("sleep") and not cy.get(path).body.contains("ann")
+    }
+
+    wait(day * 13)
+    expect ann.get("/departure").text_at("grace_ends").starts_with("2027-03-15T09:00")
+    expect ann.delete("/departure").status() == 204
+    expect cy.get("/threads/{thread}").body == before
+    expect ann.get("/departure").status() == 404 and ann.delete("/departure").status() == 404
+  })
+}
+
+test "what someone else wrote first stays, even in the departing member's post" {
+  with_server(() => {
+    (ann, bo) = (sign_up("ann"), sign_up("bo"))
+    (thread, first) = start_thread(bo, "Tips", "Walk daily. {long_passage}")
+    _ = reply(ann, thread, "[quote={first}]Walk daily.[/quote] And: {long_passage} Thanks!")
+
+    start_leaving(ann)
+    expect bodies(bo, thread) == [
+      "Walk daily. {long_passage}",
+      "[quote={first}]Walk daily.[/quote] [removed] {long_passage} [removed]",
+    ]
+  })
+}
+
+test "a copy that's made during the grace period is hidden too" {
+  with_server(() => {
+    (ann, bo) = (sign_up("ann"), sign_up("bo"))
+    _ = start_thread(ann, "Hi", long_passage)
+    start_leaving(ann)
+    (thread, _) = start_thread(bo, "Saved", "Look: {long_passage}")
+    expect bodies(bo, thread) == ["Look: [removed]"]
+
+    expect ann.delete("/departure").status() == 204
+    expect bodies(bo, thread) == ["Look: {long_passage}"]
+  })
+}
+
+test "leaving takes the password, happens once, and stops the member from writing" {
+  with_server(() => {
+    ann = sign_up("ann")
+    expect ann.post("/departure", `{"password":"a wrong guess"}`).status() == 403
+    start_leaving(ann)
+    expect ann.post("/departure", `{"password":"ann password"}`).text_at("error") == "leaving"
+    expect ann.post("/threads", `{"title":"Bye","body":"Bye"}`).text_at("error") == "leaving"
+  })
+}
