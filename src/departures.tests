@@ -66,3 +66,35 @@ test "leaving takes the password, happens once, and stops the member from writin
     expect ann.post("/threads", `{"title":"Bye","body":"Bye"}`).text_at("error") == "leaving"
   })
 }
+
+test "a departing member's post stays as a placeholder only where a reply needs it" {
+  with_server(() => {
+    (ann, bo) = (sign_up("ann"), sign_up("bo"))
+    (thread, _) = start_thread(bo, "Hi", "one")
+    unanswered = reply(ann, thread, "two")
+    _ = reply(ann, thread, "three", to: unanswered)
+    answered = reply(ann, thread, "five", to: reply(ann, thread, "four"))
+    _ = reply(bo, thread, "six", to: answered)
+    (alone, _) = start_thread(ann, "Anyone?", "seven")
+
+    start_leaving(ann)
+    expect bodies(bo, thread) == ["one", "[removed]", "[removed]", "six"]
+    shown = bo.get("/threads/{thread}")
+    expect shown.int_at("posts.3.reply_to") == answered and shown.int_at("posts.2.id") == answered
+    expect shown.json_at("posts.2.author") == "null"
+
+    listed = bo.get("/threads")
+    expect listed.int_at("threads.size") == 1 and listed.int_at("threads.0.posts") == 4
+    expect bo.get("/threads/{alone}").status() == 404
+  })
+}
+
+test "a thread stays if its title has someone else's words" {
+  with_server(() => {
+    (ann, bo) = (sign_up("ann"), sign_up("bo"))
+    _ = start_thread(bo, "Hi", long_passage)
+    (thread, _) = start_thread(ann, "Re: {long_passage}", "Same here")
+    start_leaving(ann)
+    expect bo.get("/threads/{thread}").text_at("title") == "[removed] {long_passage}"
+  })
+}

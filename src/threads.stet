@@ -6,6 +6,7 @@ import server/members { Members }
 import server/saved_state { Tx }
 import server/verbs { Verbs }
 import ./access
+import ./outline
 import ./paging { Paging }
 import ./removal
 import ./state { database, Post, State, Thread }
@@ -27,13 +28,10 @@ fn list(_: SignedIn<Text>, request: Request, paging: Paging) -> ThreadList {
   people = database.members()
   database.read(request, state => {
     page = state.threads.all().reversed().page(paging.from, paging.limit, (id, _) => {
+      shown = outline.shown_posts(state, id)
+      if shown.is_empty() { return none }
       author = access.shown_name(state, people, state.writing(id).author)
-      some(ThreadSummary {
-        id,
-        title: removal.shown_text(state, id),
-        author,
-        posts: state.posts.count_under(id),
-      })
+      some(ThreadSummary { id, title: removal.shown_text(state, id), author, posts: shown.size })
     })
 
     ThreadList { threads: page.items, next: page.next }
@@ -48,9 +46,10 @@ ThreadView is Json { writes_null = true }
 fn show(_: SignedIn<Text>, request: Request, id: Int, paging: Paging) -> ThreadView {
   people = database.members()
   database.read(request, state => {
-    _ = error.found(state.threads.get(id))
+    shown = outline.shown_posts(state, id)
+    if shown.is_empty() { fail error.not_found() }
     page = state.posts.all().under(id).page(paging.from, paging.limit, ((_, post_id), post) => {
-      some(view_post(state, people, post_id, post))
+      if shown.has(post_id) { view_post(state, people, post_id, post) } else { none }
     })
 
     ThreadView { id, title: removal.shown_text(state, id), posts: page.items, next: page.next }

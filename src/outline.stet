@@ -1,0 +1,31 @@
+// Repairs a thread: decides which of a departing member's posts are dropped, and which stay as
+// placeholders so that the replies to them still have something to hang from.
+import ./removal
+import ./state { State }
+
+// A post has content unless its author is away and nobody else's words are in it.
+data Entry { id: Int, reply_to: Int?, has_content: Bool }
+
+// The ids of the posts that a thread's readers see. A thread that has none isn't shown at all.
+pub fn shown_posts(state: State, thread: Int) -> Set<Int> {
+  entries = state.posts.all().under(thread).map(row => {
+    (id, post) = (row.key().1, row.value())
+    has_content = not state.is_away(post.author)
+      or removal.has_words_left(state, id)
+      or (post.reply_to is none and removal.has_words_left(state, thread))
+    Entry { id, reply_to: post.reply_to, has_content }
+  })
+
+  with_ancestors(entries)
+}
+
+// A reply comes after its parent, so one pass from the end finds every ancestor.
+fn with_ancestors(entries: [Entry]) -> Set<Int> {
+  var shown = Set<Int>()
+  for entry in reverse entries {
+    if entry.has_content { shown.add(entry.id) }
+    if shown.has(entry.id) and entry.reply_to is some(parent) { shown.add(parent) }
+  }
+
+  shown
+}
