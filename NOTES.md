@@ -17,7 +17,7 @@ The spec is a short brief. These are the choices that the owner is most likely t
 
 ## Rules that must always hold
 1. Once I've asked to leave, nobody reads my words: not in my posts, in quotations, in copies or in
-   inboxes.
+   inboxes. Only a moderator sees a doubtful passage, and the post of mine that it claims to quote.
 2. When someone else leaves, my own words stay exactly as I wrote them, and replies stay in order.
 3. What I wrote first is never removed because someone who repeated it leaves.
 4. A doubtful passage in my post is erased for someone else's departure only if a moderator says so.

@@ -15,6 +15,25 @@ pub fn Credit.first_writer(self) -> Str {
   }
 }
 
+pub fn Credit.members(self) -> List<Text> {
+  match self {
+    :sure(writer) => [writer]
+    :echo(other, writer) | :misquote(writer, other, _) => [writer, other]
+  }
+}
+
+// If there's a doubt, the member whose departure puts it before a moderator.
+pub fn Credit.suspect(self) -> Str? {
+  match self {
+    :sure(_) => none
+    :echo(suspect, _) | :misquote(_, suspect, _) => suspect
+  }
+}
+
+pub fn Credit.is_suspect(self, member: Str) -> Bool {
+  @suspect() is some(suspect) and suspect == member
+}
+
 // The credit for these words when `writer` repeats too few of them to be sure that it's a copy.
 pub fn Credit.echoed_by(self, writer: Str) -> Credit {
   claim result.first_writer() == @first_writer()

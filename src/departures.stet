@@ -64,4 +64,5 @@ fn withdraw(edit state: State, member: Str, now: Moment) {
   }
 
   state.departures.remove(member)
+  _ = state.verdicts.remove_range(:under(member))
 }

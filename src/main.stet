@@ -10,13 +10,17 @@ import server/members
 import server/saved_state
 import ./accounts
 import ./departures
-import ./state { database }
+import ./erasure
+import ./review
+import ./state { database, moderator_role }
 import ./threads
 
 fn add_routes(edit router: http.Router<Text>) {
   accounts.add_routes(edit router)
   threads.add_routes(edit router)
   departures.add_routes(edit router)
+  review.add_routes(edit router)
+  erasure.add_jobs(edit router)
   router.health("/healthz", () => true)
 }
 
@@ -31,11 +35,12 @@ pub fn main() {
   grace_period = departures.grace_period_setting()
 
   // The longest text fits even if JSON writes each of its bytes as a six-byte escape.
-  http_config = http.Config { max_body: 131_072, logged_params: ["id"] }
+  http_config = http.Config { max_body: 131_072, logged_params: ["id"], staff_role: moderator_role }
 
   // Check the settings first, since opening the data may upgrade it, and that can't be undone.
   http_config.validate(host)
   with saved_state.Store = database.open(), settings.Given = settings.give(grace_period) {
+    members.add_admin_from_env("MODERATOR_NAME", "MODERATOR_PASSWORD", database, moderator_role)
     cores.each(config.core_count(port), _ => {
       http.serve(
         host,

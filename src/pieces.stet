@@ -8,6 +8,13 @@ pub type Piece =
   | layout(text: Text)
   | removed
 
+pub fn Piece.size(self) -> Int {
+  match self {
+    :passage(text, _) | :layout(text) => text.size
+    :removed => 0
+  }
+}
+
 // Removed passages that have only spaces between them share a placeholder.
 pub fn render(pieces: [Piece]) -> Text {
   var out = "", placeholder_end: Int? = none

@@ -1,9 +1,15 @@
 // Helpers for the tests that run the real server on a simulated network, disk and clock.
 import json
-import server/scenarios { TestClient, anonymous, as_user }
+import server/scenarios { TestClient, anonymous, as_user, day, move_clock, wait }
 import ./main
 
-pub fn with_server(scene: fn()) { scenarios.run(main.main, scene) }
+pub fn with_server(scene: fn()) {
+  scenarios.run(
+    main.main,
+    settings: ["MODERATOR_NAME=mod", "MODERATOR_PASSWORD=mod password"],
+    scene,
+  )
+}
 
 pub fn sign_up(name: Str) -> TestClient {
   as_user(name).with_login(anonymous().post("/join", "name={name}&password={name}+password", :form))
@@ -40,3 +46,27 @@ pub fn start_leaving(client: TestClient) {
 // It's long enough that an unmarked copy is surely one.
 pub const long_passage =
   "Since the diagnosis I lie awake every night, counting the hours until the nurses change shifts."
+
+// An unmarked copy of this is doubtful.
+pub const short_passage = "I really do not know what to tell my family."
+
+pub fn moderator() -> TestClient { log_in("mod") }
+
+// Has the moderator decide each doubt about the only departure, in order.
+pub fn judge(verdicts: [Str]) {
+  mod = moderator()
+  doubts = mod.get("/departures/{mod.get("/departures").text_at("departures.0.member")}/doubts")
+  expect doubts.int_at("doubts.size") == verdicts.size
+  for i, verdict in verdicts {
+    path = "/doubts/{doubts.int_at("doubts.{i}.id")}/{doubts.int_at("doubts.{i}.position")}"
+    expect mod.put(path, json.object().put("verdict", verdict).finish()).status() == 204
+  }
+}
+
+// Goes to the end of the grace period, and gives the server time to erase.
+pub fn end_grace_period() {
+  move_clock(day * 14)
+  wait(10s)
+}
+
+pub fn departure_state() -> Text { moderator().get("/departures").text_at("departures.0.state") }

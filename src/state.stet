@@ -10,12 +10,23 @@ pub type Place = title | post(thread: Int)
 // Something that a member wrote. No other row holds a member's text.
 pub data Writing { author: Text, place: Place, at: Moment, pieces: List<Piece> }
 
+pub fn Writing.size(self) -> Int { @pieces.sum(piece => piece.size()) }
+
 // Indexes aren't saved, so they keep no trace of words that have been erased.
-pub data WritingIndexes { run: store.Index<u64> }
+pub data WritingIndexes {
+  run: store.Index<u64>,
+  credited: store.Index<Text>,  // everyone whom a passage's credit names
+  suspect: store.Index<Text>,   // Its amount is the number of doubtful passages.
+}
 
 pub WritingIndexes is store.Indexes<Int, Writing> {
   fn add_keys(edit self, _id: Int, writing: Writing) {
     for hash in matching.Source(writing.author, writing.pieces).runs() { @run.add(hash) }
+    for piece in writing.pieces {
+      :passage(_, credit) = piece else continue
+      for member in credit.members() { @credited.add(member) }
+      if credit.suspect() is some(member) { @suspect.add_amount(member, 1) }
+    }
   }
 }
 
@@ -24,16 +35,40 @@ pub data Thread { first_post: Int }
 // Only a thread's first post replies to nothing.
 pub data Post { author: Text, reply_to: Int? }
 
-pub data Departure { grace_ends: Moment }
+// A sweep has dealt with the writings up to `after`, and takes its next step at `due`.
+pub type Stage = grace | sweeping(after: Int, due: Moment) | swept
 
-pub fn Departure.can_cancel(self, now: Moment) -> Bool { now < @grace_ends }
+// This row outlasts the account, to say that the member with this id has gone. `scrubs_owed` counts
+// the sweeps whose erased words may still be in the store's files.
+pub data Departure { grace_ends: Moment, stage: Stage = :grace, scrubs_owed: Size = 0 }
+
+pub fn Departure.can_cancel(self, now: Moment) -> Bool { @stage is :grace and now < @grace_ends }
+
+pub data DepartureIndexes { due: store.Due }
+
+pub DepartureIndexes is store.Indexes<Text, Departure> {
+  fn add_keys(edit self, _member: Text, departure: Departure) {
+    match departure.stage {
+      :grace => @due.add(departure.grace_ends)
+      :sweeping(_, due) => @due.add(due)
+      :swept => {}
+    }
+  }
+}
+
+// `keep` says that a doubtful passage is its writer's own words, and `remove` that it's its
+// suspect's.
+pub type Verdict = keep | remove
 
 pub type State {
   // Ids count up from 1, so a lower one was written earlier.
   pub writings: store.Table<Int, Writing, store.InMemory, WritingIndexes> = store.Table(),
   pub threads: store.Table<Int, Thread> = store.Table(),
   pub posts: store.Table<(Int, Int), Post> = store.Table(),  // by thread and writing
-  pub departures: store.Table<Text, Departure> = store.Table(),
+  pub departures: store.Table<Text, Departure, store.InMemory, DepartureIndexes> = store.Table(),
+
+  // By suspect, writing and position. Each is about a passage that's still in doubt.
+  pub verdicts: store.Table<(Text, Int, Int), Verdict> = store.Table(),
 }
 
 pub State is store.Tables
@@ -48,15 +83,32 @@ pub fn State.writing(self, id: Int) -> Writing {
 // Whether the member has asked to leave, and hasn't canceled.
 pub fn State.is_away(self, member: Str) -> Bool { @departures.has(member) }
 
+// Whether their erasure has begun. They're still away.
+pub fn State.is_gone(self, member: Str) -> Bool {
+  @departures.get(member) is some(departure) and departure.stage is not :grace
+}
+
+pub fn State.count_undecided(self, member: Str) -> Int {
+  @writings.sum_by(it => it.suspect, member) - @verdicts.count_under(member)
+}
+
+pub const moderator_role = 1
+
 pub State is saved_state.Stored {
   keeps_members = true
+  keeps_jobs = true
 
   // This runs after every change. If a rule is broken, nothing is saved.
   fn rules(before: State, after: State, edit tx: Tx) {
     // A new table won't compile until it's listed here. Give it a rule, or write `name: _`.
-    State { writings, threads: _, posts, departures } = after
+    State { writings, threads: _, posts, departures, verdicts } = after
 
-    tx.guard_rule("a writing is never changed", writings.all_old_rows(before.writings, _ => false))
+    is_erasure = writings.all_changes(before.writings, (_, old_row, new_row) => {
+      original = old_row else return true
+      new_row is some(writing) and is_erased_form(after, original, writing)
+    })
+
+    tx.guard_rule("a writing changes only where it credits someone who has gone", is_erasure)
 
     is_own = writings.all_new_values(before.writings, row => row.author, id => id == tx.user_id)
     tx.guard_rule("members write only in their own name", is_own)
@@ -70,10 +122,34 @@ pub State is saved_state.Stored {
     tx.guard_rule("a post keeps its place, after the one that it replies to", is_in_order)
 
     is_own_choice = departures.all_changes(before.departures, (member, old_row, new_row) => {
-      departure = old_row else return member == tx.user_id
-      new_row is none and member == tx.user_id and tx.now < departure.grace_ends
+      match (old_row, new_row) {
+        (none, _) => member == tx.user_id and not after.is_gone(member)
+        (some(was), none) => member == tx.user_id and was.can_cancel(tx.now)
+        (some(was), some(_)) => after.is_gone(member) and not was.can_cancel(tx.now)
+      }
     })
 
-    tx.guard_rule("only a member starts their departure, or cancels it in time", is_own_choice)
+    tx.guard_rule("a member can cancel until their grace period ends, and not after", is_own_choice)
+
+    is_by_moderator = verdicts.all_changes(before.verdicts, (_, _, verdict) => {
+      verdict is none or tx.role >= moderator_role
+    })
+
+    tx.guard_rule("only a moderator gives a verdict", is_by_moderator)
   }
+}
+
+// Whether each piece is where it was, and at most has been removed or given a new credit because
+// someone has gone.
+fn is_erased_form(state: State, original: Writing, writing: Writing) -> Bool {
+  if Writing { ..writing, pieces: original.pieces } != original { return false }
+  if writing.pieces.size != original.pieces.size { return false }
+  for position, piece in writing.pieces {
+    if piece == original.pieces[position] { continue }
+    :passage(text, credit) = original.pieces[position] else return false
+    if not credit.members().any(member => state.is_gone(member)) { return false }
+    if not (piece is :removed or (piece is :passage(kept, _) and kept == text)) { return false }
+  }
+
+  true
 }

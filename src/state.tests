@@ -10,11 +10,12 @@ fn writing_by(author: Str) -> Writing {
   }
 }
 
-// Returns whether the rules let `user_id` make this edit, starting from a State with one post by
-// Ann. Cy has a moment left of the grace period, and Di has none.
+// Returns whether the rules let `user_id` make this edit, starting from a State with writings by
+// Ann and Di. Cy has a moment left of the grace period, and Di has none.
 fn is_allowed(user_id: Str, make_edit: fn(edit State)) -> Bool {
   var before = State {}
   before.writings.insert(2, writing_by("ann"))
+  before.writings.insert(9, writing_by("di"))
   before.posts.insert((1, 2), Post { author: "ann", reply_to: none })
   before.departures.insert("cy", Departure { grace_ends: Moment.epoch() + 1ms })
   before.departures.insert("di", Departure { grace_ends: Moment.epoch() })
@@ -29,7 +30,30 @@ test "members write only in their own name" {
   expect not is_allowed("bo", state => state.writings.insert(3, writing_by("ann")))
 }
 
-test "a writing is never changed" {
+fn set_pieces(edit state: State, id: Int, pieces: List<Piece>) {
+  expect state.writings.update(id, writing => { writing.pieces = pieces })
+}
+
+fn begin_erasure(edit state: State, member: Str) {
+  expect state.departures.update(member, departure => { departure.stage = :swept })
+}
+
+test "a writing changes only where it credits someone who has gone" {
+  expect not is_allowed("", state => set_pieces(edit state, 2, [:removed]))
+  expect not is_allowed("", state => set_pieces(edit state, 9, [:removed]))
+  expect is_allowed("", state => {
+    begin_erasure(edit state, "di")
+    set_pieces(edit state, 9, [:removed])
+  })
+
+  changes: List<List<Piece>> = [[], [:passage("Bye", :sure("bo"))]]
+  for pieces in changes {
+    expect not is_allowed("", state => {
+      begin_erasure(edit state, "di")
+      set_pieces(edit state, 9, pieces)
+    })
+  }
+
   expect not is_allowed("ann", state => state.writings.remove(2))
   expect not is_allowed("bo", state => state.writings.put(2, writing_by("bo")))
 }
@@ -41,7 +65,7 @@ test "a post keeps its place, after the one that it replies to" {
   expect not is_allowed("ann", state => state.posts.remove((1, 2)))
 }
 
-test "only a member starts their departure, or cancels it in time" {
+test "a member can cancel until their grace period ends, and not after" {
   departure = Departure { grace_ends: Moment.epoch() + 1h }
   expect is_allowed("ann", state => state.departures.insert("ann", departure))
   expect not is_allowed("bo", state => state.departures.insert("ann", departure))
@@ -49,4 +73,9 @@ test "only a member starts their departure, or cancels it in time" {
   expect not is_allowed("bo", state => state.departures.remove("cy"))
   expect not is_allowed("di", state => state.departures.remove("di"))
   expect not is_allowed("di", state => state.departures.put("di", departure))
+  expect not is_allowed("", state => begin_erasure(edit state, "cy"))
+}
+
+test "only a moderator gives a verdict" {
+  expect not is_allowed("cy", state => state.verdicts.put(("cy", 2, 0), :remove))
 }

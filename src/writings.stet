@@ -19,6 +19,15 @@ pub fn add(edit state: State, tx: Tx, place: Place, text: Str) -> Int {
     }
   }
 
+  // Words that are marked as someone's can't be stored again once that person has gone.
+  for piece in traced {
+    if piece is :passage(_, :misquote(writer, quoted, _))
+        and writer == tx.user_id
+        and state.is_gone(quoted) {
+      fail error.conflict("that quotes someone who has left", code: "author_gone")
+    }
+  }
+
   id = state.writings.size() + 1  // No row is ever removed.
   state.writings.insert(id, Writing { author: tx.user_id, place, at: tx.now, pieces: traced })
   id

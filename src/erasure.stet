@@ -1,0 +1,102 @@
+// What happens when a grace period ends. The member's account is removed, and their words are swept
+// from the rows a batch at a time. Then the store's files are scrubbed, since they still have the
+// old rows. Each of those steps is saved, so erasure goes on after a crash.
+import server/http
+import server/jobs
+import server/members
+import server/saved_state { Tx }
+import ./removal
+import ./state { database, State }
+
+pub fn add_jobs(edit router: http.Router<Text>) {
+  router.background(
+    () => jobs.when_due(database, state => state.departures.times(it => it.due), step)
+  )
+  router.background(() => {
+    options = jobs.Options { give_up: :not_ever, max_concurrent: 1, try_timeout: 1h }
+    Scrubs {}.run(database, :exact, _ => database.erase_removed_data(), record_scrub, options)
+  })
+}
+
+// Other writers wait for a step, so it stops after about this many bytes of text, or rows.
+const batch_bytes = 50_000
+const batch_rows = 200
+
+fn step(edit state: State, edit tx: Tx, member: Str) {
+  tx.allow_when_full()
+  var departure = state.departures.get(member) else panic("a row that's due is there")
+  match departure.stage {
+    :grace => {
+      members.remove_account(edit tx, member, members.allowed_by_app(), database)
+      departure.stage = :sweeping(after: 0, due: departure.grace_ends + 1ms)
+    }
+    :sweeping(after, due) => {
+      if sweep_writings(edit state, member, after) is some(last) {
+        departure.stage = :sweeping(after: last, due: due + 1ms)
+      } else if tx.remove_idempotency_keys(member) {
+        departure.stage = :sweeping(after, due + 1ms)
+      } else {
+        departure.stage = :swept
+        departure.scrubs_owed += 1
+        Scrubs {}.add(edit tx, member, member)
+      }
+    }
+    :swept => panic("a departure that has been swept isn't due")
+  }
+
+  state.departures.put(member, departure)
+}
+
+// Returns the id of the last writing in this batch, or none if there were no more. A copy that's
+// made meanwhile gets a higher id than any of these, so the sweep reaches it too.
+pub fn sweep_writings(edit state: State, member: Str, after: Int) -> Int? {
+  var last: Int? = none, bytes = 0
+  for id in state.writings
+      .all_with_key(it => it.credited, member)
+      .after(after)
+      .limit(batch_rows)
+      .keys() {
+    bytes += state.writing(id).size()
+    settle(edit state, id)
+    last = id
+    if bytes >= batch_bytes { break }
+  }
+
+  last
+}
+
+fn settle(edit state: State, id: Int) {
+  var writing = state.writing(id)
+  settled = removal.settled(state, id)
+  if settled == writing.pieces { return }
+
+  for position, piece in writing.pieces {
+    if piece != settled[position]
+        and piece is :passage(_, credit)
+        and credit.suspect() is some(suspect) {
+      state.verdicts.remove((suspect, id, position))
+    }
+  }
+
+  writing.pieces = settled
+  state.writings.put(id, writing)
+}
+
+// Has the sweep go back to a writing, to carry out a verdict that came after the grace period.
+pub fn revisit(edit state: State, member: Str, id: Int, now: Moment) {
+  _ = state.departures.update(member, departure => {
+    match departure.stage {
+      :grace => {}
+      :sweeping(after, due) => departure.stage = :sweeping(min(after, id - 1), due)
+      :swept => departure.stage = :sweeping(after: id - 1, due: now)
+    }
+  })
+}
+
+// A job's owner and its value are the member's id.
+data Scrubs {}
+Scrubs is jobs.Queue { name = "scrubs" }
+
+fn record_scrub(edit state: State, edit _tx: Tx, member: Text, _done: ()) {
+  _ = state.departures.update(member, departure => { departure.scrubs_owed -= 1 })
+}

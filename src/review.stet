@@ -1,0 +1,152 @@
+// The moderators' routes, where they decide whose words each doubtful passage is.
+import error
+import json { Json }
+import server/http { Request, Response, Staff }
+import server/verbs { Verbs }
+import ./access
+import ./credit { Credit }
+import ./erasure
+import ./paging { Paging }
+import ./removal
+import ./state { database, Departure, State, Verdict }
+
+pub fn add_routes(edit router: http.Router<Text>) {
+  router.read("GET /departures", list_departures)
+  router.read("GET /departures/:member/doubts", list_doubts)
+  router.read("GET /doubts/:id/:position", show_doubt)
+  router.write("PUT /doubts/:id/:position", decide)
+}
+
+type Progress = grace | erasing | awaiting_review | erased
+
+fn progress(departure: Departure, undecided: Int) -> Progress {
+  match departure.stage {
+    :grace => :grace
+    :sweeping(_, _) => :erasing
+    :swept if departure.scrubs_owed > 0 => :erasing
+    :swept => if undecided > 0 { :awaiting_review } else { :erased }
+  }
+}
+
+data DepartureSummary {
+  member: Text,
+  name: Text?,
+  state: Progress,
+  grace_ends: Moment,
+  undecided: Int,
+}
+
+data DepartureList { departures: List<DepartureSummary>, next: Text? }
+DepartureSummary is Json { writes_null = true }
+DepartureList is Json { writes_null = true }
+
+fn list_departures(_: Staff<Text>, request: Request, paging: Paging) -> DepartureList {
+  people = database.members()
+  database.read(request, state => {
+    page = state.departures.all().page(paging.from, paging.limit, (member, departure) => {
+      undecided = state.count_undecided(member)
+      some(DepartureSummary {
+        member,
+        name: people.get(member)?.name,
+        state: progress(departure, undecided),
+        grace_ends: departure.grace_ends,
+        undecided,
+      })
+    })
+
+    DepartureList { departures: page.items, next: page.next }
+  })
+}
+
+type Reason = short_match | altered_quote
+data DoubtView { id: Int, position: Int, reason: Reason, text: Text, verdict: Verdict? }
+data DoubtList { doubts: List<DoubtView>, next: Text? }
+DoubtView is Json { writes_null = true }
+DoubtList is Json { writes_null = true }
+
+// A page has all the doubts in up to `limit` writings.
+fn list_doubts(_: Staff<Text>, request: Request, member: Str, paging: Paging) -> DoubtList {
+  database.read(request, state => {
+    if not state.is_away(member) { fail error.not_found() }
+    rows = state.writings.all_with_key(it => it.suspect, member)
+    page = rows.page(paging.from, paging.limit, (id, writing) => {
+      var doubts = List<DoubtView>()
+      for position, piece in writing.pieces {
+        if piece is :passage(text, credit) and credit.is_suspect(member) {
+          doubts.push(view_doubt(state, id, position, Doubt { text, credit, suspect: member }))
+        }
+      }
+
+      some(doubts)
+    })
+
+    DoubtList { doubts: page.items.flat_map(doubts => doubts), next: page.next }
+  })
+}
+
+data Doubt { text: Text, credit: Credit, suspect: Text }
+
+// A moderator can reach a passage only while it's in doubt, and its suspect is away.
+fn find_doubt(state: State, id: Int, position: Int) -> Doubt {
+  claim if succeeds {
+    result.credit.is_suspect(result.suspect) and state.is_away(result.suspect)
+  }
+
+  writing = error.found(state.writings.get(id))
+  some(:passage(text, credit)) = writing.pieces.get(position) else fail error.not_found()
+  suspect = error.found(credit.suspect())
+  if not state.is_away(suspect) { fail error.not_found() }
+  Doubt { text, credit, suspect }
+}
+
+fn view_doubt(state: State, id: Int, position: Int, doubt: Doubt) -> DoubtView {
+  reason: Reason = if doubt.credit is :echo(_, _) { :short_match } else { :altered_quote }
+  verdict = state.verdicts.get((doubt.suspect, id, position))
+  DoubtView { id, position, reason, text: doubt.text, verdict }
+}
+
+// `context` is the writing that the passage is in, and `original` is the one that it claims to
+// quote. Each is none if the moderator may not read it.
+data DoubtDetails { doubt: DoubtView, context: Text?, original: Text? }
+DoubtDetails is Json { writes_null = true }
+
+fn show_doubt(caller: Staff<Text>, request: Request, id: Int, position: Int) -> DoubtDetails {
+  database.read(request, state => {
+    doubt = find_doubt(state, id, position)
+    var details = DoubtDetails {
+      doubt: view_doubt(state, id, position, doubt),
+      context: none,
+      original: none,
+    }
+
+    if access.may_read_id(state, caller.id, id) { details.context = removal.shown_text(state, id) }
+    if doubt.credit is :misquote(_, _, source) and access.may_read_id(state, caller.id, source) {
+      details.original = removal.shown_text(if_staying(copy state, doubt.suspect), source)
+    }
+
+    details
+  })
+}
+
+fn if_staying(take state: State, member: Str) -> State {
+  state.departures.remove(member)
+  state
+}
+
+data Decision is Json { verdict: Verdict }
+
+fn decide(
+  caller: Staff<Text>,
+  request: Request,
+  id: Int,
+  position: Int,
+  decision: Decision,
+) -> Response {
+  database.write(request, caller, (state, tx) => {
+    access.check_staying(state, tx.user_id)
+    doubt = find_doubt(state, id, position)
+    state.verdicts.put((doubt.suspect, id, position), decision.verdict)
+    erasure.revisit(edit state, doubt.suspect, id, tx.now)
+    http.empty(204)
+  })
+}

@@ -1,0 +1,70 @@
+import server/scenarios
+import ./scene {
+  bodies, judge, moderator, reply, short_passage, sign_up, start_leaving, start_thread, with_server,
+}
+
+with scenarios
+
+test "doubtful passages are hidden, until a moderator keeps them" {
+  with_server(() => {
+    (ann, bo, mod) = (sign_up("ann"), sign_up("bo"), moderator())
+    (thread, first) = start_thread(ann, "Hi", "Awful day. {short_passage}")
+    post = reply(bo, thread, "[quote={first}]Bad day.[/quote] Honestly, {short_passage}")
+    expect mod.get("/doubts/{post}/1").status() == 404
+
+    start_leaving(ann)
+    expect bodies(bo, thread)[1] == "[quote={first}][removed][/quote] Honestly, [removed]"
+    listed = mod.get("/departures")
+    expect listed.text_at("departures.0.name") == "ann"
+      and listed.int_at("departures.0.undecided") == 2
+
+    doubts = mod.get("/departures/{listed.text_at("departures.0.member")}/doubts")
+    expect doubts.text_at("doubts.0.reason") == "altered_quote"
+    expect doubts.text_at("doubts.1.reason") == "short_match"
+    expect doubts.text_at("doubts.1.text") == short_passage
+
+    details = mod.get("/doubts/{post}/{doubts.int_at("doubts.0.position")}")
+    expect details.text_at("original") == "Awful day. {short_passage}"
+    expect details.text_at("context") == bodies(bo, thread)[1]
+
+    judge(["remove", "keep"])
+    expect bodies(bo, thread)[1] == "[quote={first}][removed][/quote] Honestly, {short_passage}"
+    judge(["keep", "remove"])
+    expect bodies(bo, thread)[1] == "[quote={first}]Bad day.[/quote] Honestly, [removed]"
+    expect mod.get("/departures").int_at("departures.0.undecided") == 0
+  })
+}
+
+test "canceling undoes the verdicts too" {
+  with_server(() => {
+    (ann, bo) = (sign_up("ann"), sign_up("bo"))
+    (thread, _) = start_thread(ann, "Hi", short_passage)
+    _ = reply(bo, thread, short_passage)
+    start_leaving(ann)
+    judge(["remove"])
+
+    expect ann.delete("/departure").status() == 204
+    expect bodies(bo, thread) == [short_passage, short_passage]
+    start_leaving(ann)
+    expect moderator().get("/departures").int_at("departures.0.undecided") == 1
+  })
+}
+
+test "only a moderator who is staying decides, and only about a doubtful passage" {
+  with_server(() => {
+    (ann, bo, mod) = (sign_up("ann"), sign_up("bo"), moderator())
+    (thread, first) = start_thread(ann, "Hi", short_passage)
+    post = reply(bo, thread, "{short_passage} Truly.")
+    start_leaving(ann)
+
+    remove = `{"verdict":"remove"}`
+    expect bo.get("/departures").status() == 403 and bo.get("/doubts/{post}/0").status() == 403
+    expect ann.put("/doubts/{post}/0", remove).status() == 403
+    for other in ["{first}/0", "{post}/1", "{post}/2", "{post}/3", "{post}/-1", "99/0"] {
+      expect mod.put("/doubts/{other}", remove).status() == 404
+    }
+
+    start_leaving(mod)
+    expect mod.put("/doubts/{post}/0", remove).status() == 409
+  })
+}
