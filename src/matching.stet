@@ -58,10 +58,38 @@ pub fn Match.is_long_copy(self, text: [Word]) -> Bool {
   @size >= long_copy_words and letters >= long_copy_letters
 }
 
-// A run of the new text, and the position of its first word.
-pub data Run { start: Int, hash: u64 }
+// A writer's own sentence may begin, by chance, with the words that came next in what they pasted,
+// or end with those that came before. So this drops a few words at either end of a match if they
+// belong to a clause that goes on outside it in both texts. `begins_clause` is about the new text.
+pub fn Match.without_stray_words(self, begins_clause: [Bool], source: Source) -> Match {
+  var lead = 0, trail = 0
+  while lead < shortest_excerpt and not @has_break_at(lead, begins_clause, source) { lead += 1 }
+  while trail < shortest_excerpt and not @has_break_at(@size - trail, begins_clause, source) {
+    trail += 1
+  }
 
-// Grows each of these runs, which are in order, into the whole match that it's part of.
+  if lead == shortest_excerpt { lead = 0 }
+  if trail == shortest_excerpt { trail = 0 }
+  Match { start: @start + lead, source_start: @source_start + lead, size: @size - lead - trail }
+}
+
+fn Match.has_break_at(self, offset: Int, begins_clause: [Bool], source: Source) -> Bool {
+  at = @start + offset
+  at == begins_clause.size or begins_clause[at] or source.has_break_at(@source_start + offset)
+}
+
+fn Source.has_break_at(self, position: Int) -> Bool {
+  if position == 0 or position == @words.size { return true }
+  if @piece_of[position - 1] != @piece_of[position] { return true }
+  (_, rest) = @word_at(position - 1)
+  words.ends_clause(rest[..@words[position].start - @words[position - 1].end])
+}
+
+// A run of the new text. It begins at `start`, in the words `from..to` that lie between two tags.
+pub data Run { start: Int, hash: u64, from: Int, to: Int }
+
+// Grows each of these runs, which are in order, into the whole match that it's part of. A match
+// stops at a tag, since a reply may happen to begin with the word that followed its quotation.
 pub fn Source.copies(self, text: [Word], runs: [Run]) -> List<Match> {
   var found = List<Match>()
   if runs.is_empty() { return found }
@@ -69,13 +97,13 @@ pub fn Source.copies(self, text: [Word], runs: [Run]) -> List<Match> {
   var first_at = Map<u64, Int>()
   for position, hash in reverse @runs() { first_at[hash] = position }
 
-  for Run { start, hash } in runs {
+  for Run { start, hash, from, to } in runs {
     if found.last() is some(last) and start + words.run_size <= last.start + last.size { continue }
     source_start = first_at.get(hash) else panic("the index has only the source's own runs")
-    after = common_size(text[start..], @words[source_start..])
+    after = common_size(text[start..to], @words[source_start..])
     if after < words.run_size { continue }  // Two different runs have the same hash.
 
-    before = common_ending_size(text[..start], @words[..source_start])
+    before = common_ending_size(text[from..start], @words[..source_start])
     size = before + after
     found.push(Match { start: start - before, source_start: source_start - before, size })
   }

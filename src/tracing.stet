@@ -29,6 +29,7 @@ type Draft {
   // These have an item for each word. A tail is the text between a word and the next word or tag.
   words: List<Word> = [],
   tails: List<Text> = [],
+  begins_clause: List<Bool> = [],
   findings: List<Finding?> = [],
 }
 
@@ -43,7 +44,8 @@ pub fn trace(state: State, author: Str, text: Str) -> List<Piece> {
     source = Source(writing.author, writing.pieces)
     for section in quotations.get(id) else [] { draft.find_quotation(section, source) }
     for found in source.copies(draft.words, runs.get(id) else []) {
-      draft.inherit(found, source, is_sure: found.is_long_copy(draft.words))
+      copied = found.without_stray_words(draft.begins_clause, source)
+      draft.inherit(copied, source, is_sure: found.is_long_copy(draft.words))
     }
   }
 
@@ -56,6 +58,7 @@ fn Draft.add_section(edit self, state: State, stretch: Stretch) {
   found = if stretch.kind is :tag { List<Word>() } else { words.split(stretch.text) }
   start = @words.size
   for position, word in found {
+    @begins_clause.push(position == 0 or words.ends_clause(@tails[@tails.size - 1]))
     @words.push(word)
     @tails.push(stretch.text[word.end..found.get(position + 1)?.start else stretch.text.size])
     @findings.push(none)
@@ -90,9 +93,11 @@ fn Draft.quotations(self) -> Map<Int, List<Int>> {
 // Each run that has been written before, under the id of the earliest writing that has it.
 fn Draft.runs_by_first_source(self, state: State) -> Map<Int, List<Run>> {
   var by_source = Map<Int, List<Run>>()
-  for start, hash in words.runs(@words) {
-    for id in state.writings.all_with_key(it => it.run, hash).limit(1).keys() {
-      by_source.get_or_insert(id, []).push(Run { start, hash })
+  for Section { start: from, end: to, .. } in @sections {
+    for offset, hash in words.runs(@words[from..to]) {
+      for id in state.writings.all_with_key(it => it.run, hash).limit(1).keys() {
+        by_source.get_or_insert(id, []).push(Run { start: from + offset, hash, from, to })
+      }
     }
   }
 

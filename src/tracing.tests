@@ -112,3 +112,14 @@ test "a quotation that names the wrong source is credited to whoever wrote it" {
   (text, wrong) = (run(1, 20), "[quote=2]{run(1, 20)}[/quote]")
   expect passages([("ann", text), ("bo", "Hello"), ("cy", wrong)]) == ["ann: {text}"]
 }
+
+test "a reply keeps its first word, though its source went on with the same one" {
+  text = "Look at me. {run(1, 20)}. I cannot sleep."
+  ann = ("ann", text[..])
+  expect passages([ann, ("bo", "[quote=1]{run(1, 20)}[/quote] I cannot")])
+    == ["ann: {run(1, 20)}", "bo: I cannot"]
+  expect passages([ann, ("bo", "This is me. {run(1, 20)}. I cannot agree.")])
+    == ["bo: This is me.", "ann: {run(1, 20)}.", "bo: I cannot agree."]
+  expect passages([ann, ("bo", "She said {text.trim_suffix(".")} and left")])
+    == ["bo: She said", "ann: {text.trim_suffix(".")}", "bo: and left"]
+}

@@ -55,6 +55,11 @@ fn word_at(start: Int, end: Int, spelling: Str) -> Word {
   Word { start, end, key: xxh.xxh64(folded), letters: folded.char_count() }
 }
 
+// Whether the text between two words is more than a space.
+pub fn ends_clause(between: Str) -> Bool {
+  not unicode.trim(between).is_empty() or between.has('\n')
+}
+
 // An unmarked copy is noticed if it has this many words in a row, which is called a run.
 pub const run_size = 8
 
