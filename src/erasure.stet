@@ -33,7 +33,7 @@ fn step(edit state: State, edit tx: Tx, member: Str) {
     :sweeping(after, due) => {
       if sweep_writings(edit state, member, after) is some(last) {
         departure.stage = :sweeping(after: last, due: due + 1ms)
-      } else if tx.remove_idempotency_keys(member) {
+      } else if sweep_own_rows(edit state, member) or tx.remove_idempotency_keys(member) {
         departure.stage = :sweeping(after, due + 1ms)
       } else {
         departure.stage = :swept
@@ -80,6 +80,14 @@ fn settle(edit state: State, id: Int) {
 
   writing.pieces = settled
   state.writings.put(id, writing)
+}
+
+// Removes a batch of the rows that are only about the member, and returns whether there were any.
+fn sweep_own_rows(edit state: State, member: Str) -> Bool {
+  // A new table won't compile until it's listed here, so decide whether it's to be swept.
+  State { writings: _, threads: _, posts: _, reactions: _, departures: _, verdicts: _ } = state
+
+  not state.reactions.remove_range_by(it => it.member, :exactly(member), batch_rows).is_empty()
 }
 
 // Has the sweep go back to a writing, to carry out a verdict that came after the grace period.

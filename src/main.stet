@@ -11,6 +11,7 @@ import server/saved_state
 import ./accounts
 import ./departures
 import ./erasure
+import ./reactions
 import ./review
 import ./state { database, moderator_role }
 import ./threads
@@ -18,6 +19,7 @@ import ./threads
 fn add_routes(edit router: http.Router<Text>) {
   accounts.add_routes(edit router)
   threads.add_routes(edit router)
+  reactions.add_routes(edit router)
   departures.add_routes(edit router)
   review.add_routes(edit router)
   erasure.add_jobs(edit router)

@@ -35,6 +35,13 @@ pub data Thread { first_post: Int }
 // Only a thread's first post replies to nothing.
 pub data Post { author: Text, reply_to: Int? }
 
+pub data Reaction {}
+pub data ReactionIndexes { member: store.Index<Text> }
+
+pub ReactionIndexes is store.Indexes<(Int, Text, Text), Reaction> {
+  fn add_keys(edit self, key: (Int, Text, Text), _reaction: Reaction) { @member.add(key.2) }
+}
+
 // A sweep has dealt with the writings up to `after`, and takes its next step at `due`.
 pub type Stage = grace | sweeping(after: Int, due: Moment) | swept
 
@@ -65,6 +72,11 @@ pub type State {
   pub writings: store.Table<Int, Writing, store.InMemory, WritingIndexes> = store.Table(),
   pub threads: store.Table<Int, Thread> = store.Table(),
   pub posts: store.Table<(Int, Int), Post> = store.Table(),  // by thread and writing
+
+  // By post, kind and member.
+  pub reactions: store.Table<(Int, Text, Text), Reaction, store.InMemory, ReactionIndexes> =
+    store.Table(),
+
   pub departures: store.Table<Text, Departure, store.InMemory, DepartureIndexes> = store.Table(),
 
   // By suspect, writing and position. Each is about a passage that's still in doubt.
@@ -101,7 +113,7 @@ pub State is saved_state.Stored {
   // This runs after every change. If a rule is broken, nothing is saved.
   fn rules(before: State, after: State, edit tx: Tx) {
     // A new table won't compile until it's listed here. Give it a rule, or write `name: _`.
-    State { writings, threads: _, posts, departures, verdicts } = after
+    State { writings, threads: _, posts, reactions, departures, verdicts } = after
 
     is_erasure = writings.all_changes(before.writings, (_, old_row, new_row) => {
       original = old_row else return true
@@ -120,6 +132,12 @@ pub State is saved_state.Stored {
     })
 
     tx.guard_rule("a post keeps its place, after the one that it replies to", is_in_order)
+
+    is_own_reaction = reactions.all_changes(before.reactions, ((_, _, member), _, _) => {
+      member == tx.user_id or after.is_gone(member)
+    })
+
+    tx.guard_rule("a member's reactions are theirs to change, until they've gone", is_own_reaction)
 
     is_own_choice = departures.all_changes(before.departures, (member, old_row, new_row) => {
       match (old_row, new_row) {

@@ -79,3 +79,8 @@ test "a member can cancel until their grace period ends, and not after" {
 test "only a moderator gives a verdict" {
   expect not is_allowed("cy", state => state.verdicts.put(("cy", 2, 0), :remove))
 }
+
+test "a member's reactions are theirs to change, until they've gone" {
+  expect is_allowed("bo", state => state.reactions.put((2, "hug", "bo"), Reaction {}))
+  expect not is_allowed("bo", state => state.reactions.put((2, "hug", "cy"), Reaction {}))
+}

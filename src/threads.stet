@@ -8,6 +8,7 @@ import server/verbs { Verbs }
 import ./access
 import ./outline
 import ./paging { Paging }
+import ./reactions
 import ./removal
 import ./state { database, Post, State, Thread }
 import ./writings { Body }
@@ -38,7 +39,15 @@ fn list(_: SignedIn<Text>, request: Request, paging: Paging) -> ThreadList {
   })
 }
 
-data PostView { id: Int, reply_to: Int?, author: Text?, at: Moment, body: Text }
+data PostView {
+  id: Int,
+  reply_to: Int?,
+  author: Text?,
+  at: Moment,
+  body: Text,
+  reactions: Map<Text, Int>,
+}
+
 data ThreadView { id: Int, title: Text, posts: List<PostView>, next: Text? }
 PostView is Json { writes_null = true }
 ThreadView is Json { writes_null = true }
@@ -57,14 +66,13 @@ fn show(_: SignedIn<Text>, request: Request, id: Int, paging: Paging) -> ThreadV
 }
 
 fn view_post(state: State, people: Members, id: Int, post: Post) -> PostView {
-  writing = state.writing(id)
-  author = access.shown_name(state, people, post.author)
   PostView {
     id,
     reply_to: post.reply_to,
-    author,
-    at: writing.at,
+    author: access.shown_name(state, people, post.author),
+    at: state.writing(id).at,
     body: removal.shown_text(state, id),
+    reactions: reactions.totals(state, id, post.author),
   }
 }
 
