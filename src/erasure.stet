@@ -85,9 +85,18 @@ fn settle(edit state: State, id: Int) {
 // Removes a batch of the rows that are only about the member, and returns whether there were any.
 fn sweep_own_rows(edit state: State, member: Str) -> Bool {
   // A new table won't compile until it's listed here, so decide whether it's to be swept.
-  State { writings: _, threads: _, posts: _, reactions: _, departures: _, verdicts: _ } = state
+  State {
+    writings: _,
+    threads: _,
+    posts: _,
+    reactions: _,
+    read_marks: _,
+    departures: _,
+    verdicts: _,
+  } = state
 
   not state.reactions.remove_range_by(it => it.member, :exactly(member), batch_rows).is_empty()
+    or not state.read_marks.remove_range(:under(member), batch_rows).is_empty()
 }
 
 // Has the sweep go back to a writing, to carry out a verdict that came after the grace period.

@@ -15,11 +15,13 @@ import ./reactions
 import ./review
 import ./state { database, moderator_role }
 import ./threads
+import ./unread
 
 fn add_routes(edit router: http.Router<Text>) {
   accounts.add_routes(edit router)
   threads.add_routes(edit router)
   reactions.add_routes(edit router)
+  unread.add_routes(edit router)
   departures.add_routes(edit router)
   review.add_routes(edit router)
   erasure.add_jobs(edit router)

@@ -77,6 +77,9 @@ pub type State {
   pub reactions: store.Table<(Int, Text, Text), Reaction, store.InMemory, ReactionIndexes> =
     store.Table(),
 
+  // The last post that was read, by member and thread.
+  pub read_marks: store.Table<(Text, Int), Int> = store.Table(),
+
   pub departures: store.Table<Text, Departure, store.InMemory, DepartureIndexes> = store.Table(),
 
   // By suspect, writing and position. Each is about a passage that's still in doubt.
@@ -113,7 +116,7 @@ pub State is saved_state.Stored {
   // This runs after every change. If a rule is broken, nothing is saved.
   fn rules(before: State, after: State, edit tx: Tx) {
     // A new table won't compile until it's listed here. Give it a rule, or write `name: _`.
-    State { writings, threads: _, posts, reactions, departures, verdicts } = after
+    State { writings, threads: _, posts, reactions, read_marks: _, departures, verdicts } = after
 
     is_erasure = writings.all_changes(before.writings, (_, old_row, new_row) => {
       original = old_row else return true

@@ -11,6 +11,7 @@ import ./paging { Paging }
 import ./reactions
 import ./removal
 import ./state { database, Post, State, Thread }
+import ./unread
 import ./writings { Body }
 
 pub fn add_routes(edit router: http.Router<Text>) {
@@ -20,19 +21,24 @@ pub fn add_routes(edit router: http.Router<Text>) {
   router.write("POST /threads/:id/posts", add_reply)
 }
 
-data ThreadSummary { id: Int, title: Text, author: Text?, posts: Int }
+data ThreadSummary { id: Int, title: Text, author: Text?, posts: Int, unread: Int }
 data ThreadList { threads: List<ThreadSummary>, next: Text? }
 ThreadSummary is Json { writes_null = true }
 ThreadList is Json { writes_null = true }
 
-fn list(_: SignedIn<Text>, request: Request, paging: Paging) -> ThreadList {
+fn list(caller: SignedIn<Text>, request: Request, paging: Paging) -> ThreadList {
   people = database.members()
   database.read(request, state => {
     page = state.threads.all().reversed().page(paging.from, paging.limit, (id, _) => {
       shown = outline.shown_posts(state, id)
       if shown.is_empty() { return none }
-      author = access.shown_name(state, people, state.writing(id).author)
-      some(ThreadSummary { id, title: removal.shown_text(state, id), author, posts: shown.size })
+      some(ThreadSummary {
+        id,
+        title: removal.shown_text(state, id),
+        author: access.shown_name(state, people, state.writing(id).author),
+        posts: shown.size,
+        unread: unread.count(state, caller.id, id),
+      })
     })
 
     ThreadList { threads: page.items, next: page.next }
