@@ -3,9 +3,14 @@ import error
 import server/members { Members }
 import ./state { State, Writing }
 
-pub fn may_read(_member: Str, writing: Writing) -> Bool {
+pub fn may_read(member: Str, writing: Writing) -> Bool {
+  claim if writing.place is :message(to) and member != to and member != writing.author {
+    not result
+  }
+
   match writing.place {
     :title | :post(_) => true
+    :message(to) => member == to or member == writing.author
   }
 }
 

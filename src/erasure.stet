@@ -91,12 +91,14 @@ fn sweep_own_rows(edit state: State, member: Str) -> Bool {
     posts: _,
     reactions: _,
     read_marks: _,
+    inboxes: _,
     departures: _,
     verdicts: _,
   } = state
 
   not state.reactions.remove_range_by(it => it.member, :exactly(member), batch_rows).is_empty()
     or not state.read_marks.remove_range(:under(member), batch_rows).is_empty()
+    or not state.inboxes.remove_range(:under(member), batch_rows).is_empty()
 }
 
 // Has the sweep go back to a writing, to carry out a verdict that came after the grace period.

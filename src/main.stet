@@ -11,6 +11,7 @@ import server/saved_state
 import ./accounts
 import ./departures
 import ./erasure
+import ./inbox
 import ./reactions
 import ./review
 import ./state { database, moderator_role }
@@ -22,6 +23,7 @@ fn add_routes(edit router: http.Router<Text>) {
   threads.add_routes(edit router)
   reactions.add_routes(edit router)
   unread.add_routes(edit router)
+  inbox.add_routes(edit router)
   departures.add_routes(edit router)
   review.add_routes(edit router)
   erasure.add_jobs(edit router)

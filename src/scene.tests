@@ -33,6 +33,11 @@ pub fn reply(client: TestClient, thread: Int, body: Str, to: Int? = none) -> Int
   client.post("/threads/{thread}/posts", fields.finish()).int_at("id")
 }
 
+// Returns the id of the new message.
+pub fn message(client: TestClient, to: Str, body: Str) -> Int {
+  client.post("/messages", json.object().put("to", to).put("body", body).finish()).int_at("id")
+}
+
 // The bodies of a thread's posts, as this client is shown them.
 pub fn bodies(client: TestClient, thread: Int) -> List<Text> {
   shown = client.get("/threads/{thread}?limit=200")

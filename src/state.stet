@@ -1,11 +1,12 @@
 // The stored data, and the rules that it follows.
 import server/saved_state { Tx }
 import server/store
+import ./access
 import ./matching
 import ./pieces { Piece }
 
 // Where a writing appears. A thread has the id of its title.
-pub type Place = title | post(thread: Int)
+pub type Place = title | post(thread: Int) | message(to: Text)
 
 // Something that a member wrote. No other row holds a member's text.
 pub data Writing { author: Text, place: Place, at: Moment, pieces: List<Piece> }
@@ -15,6 +16,7 @@ pub fn Writing.size(self) -> Int { @pieces.sum(piece => piece.size()) }
 // Indexes aren't saved, so they keep no trace of words that have been erased.
 pub data WritingIndexes {
   run: store.Index<u64>,
+  sender: store.Index<Text>,    // only for messages
   credited: store.Index<Text>,  // everyone whom a passage's credit names
   suspect: store.Index<Text>,   // Its amount is the number of doubtful passages.
 }
@@ -22,6 +24,7 @@ pub data WritingIndexes {
 pub WritingIndexes is store.Indexes<Int, Writing> {
   fn add_keys(edit self, _id: Int, writing: Writing) {
     for hash in matching.Source(writing.author, writing.pieces).runs() { @run.add(hash) }
+    if writing.place is :message(_) { @sender.add(writing.author) }
     for piece in writing.pieces {
       :passage(_, credit) = piece else continue
       for member in credit.members() { @credited.add(member) }
@@ -41,6 +44,11 @@ pub data ReactionIndexes { member: store.Index<Text> }
 pub ReactionIndexes is store.Indexes<(Int, Text, Text), Reaction> {
   fn add_keys(edit self, key: (Int, Text, Text), _reaction: Reaction) { @member.add(key.2) }
 }
+
+pub type DeliveryKind = message
+
+// An item in an inbox.
+pub data Delivery { kind: DeliveryKind, at: Moment, writings: List<Int>, is_read: Bool = false }
 
 // A sweep has dealt with the writings up to `after`, and takes its next step at `due`.
 pub type Stage = grace | sweeping(after: Int, due: Moment) | swept
@@ -80,6 +88,7 @@ pub type State {
   // The last post that was read, by member and thread.
   pub read_marks: store.Table<(Text, Int), Int> = store.Table(),
 
+  pub inboxes: store.Table<(Text, Int), Delivery> = store.Table(),  // by member and number
   pub departures: store.Table<Text, Departure, store.InMemory, DepartureIndexes> = store.Table(),
 
   // By suspect, writing and position. Each is about a passage that's still in doubt.
@@ -93,6 +102,10 @@ pub const database = saved_state.Database<State>.new()
 // For an id that was found in another row.
 pub fn State.writing(self, id: Int) -> Writing {
   @writings.get(id) else panic("writings are never removed")
+}
+
+pub fn State.author_of(self, id: Int) -> Text {
+  @writings.read(id, writing => writing.author) else panic("writings are never removed")
 }
 
 // Whether the member has asked to leave, and hasn't canceled.
@@ -116,7 +129,8 @@ pub State is saved_state.Stored {
   // This runs after every change. If a rule is broken, nothing is saved.
   fn rules(before: State, after: State, edit tx: Tx) {
     // A new table won't compile until it's listed here. Give it a rule, or write `name: _`.
-    State { writings, threads: _, posts, reactions, read_marks: _, departures, verdicts } = after
+    State { writings, threads: _, posts, reactions, read_marks: _, inboxes, departures, verdicts } =
+      after
 
     is_erasure = writings.all_changes(before.writings, (_, old_row, new_row) => {
       original = old_row else return true
@@ -141,6 +155,16 @@ pub State is saved_state.Stored {
     })
 
     tx.guard_rule("a member's reactions are theirs to change, until they've gone", is_own_reaction)
+
+    is_readable = inboxes.all_changes(before.inboxes, ((member, _), _, new_row) => {
+      delivery = new_row else return after.is_gone(member)
+      delivery.writings.all(id => access.may_read_id(after, member, id))
+    })
+
+    tx.guard_rule(
+      "an inbox has only what its member may read, and is kept until they go",
+      is_readable,
+    )
 
     is_own_choice = departures.all_changes(before.departures, (member, old_row, new_row) => {
       match (old_row, new_row) {

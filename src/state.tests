@@ -84,3 +84,13 @@ test "a member's reactions are theirs to change, until they've gone" {
   expect is_allowed("bo", state => state.reactions.put((2, "hug", "bo"), Reaction {}))
   expect not is_allowed("bo", state => state.reactions.put((2, "hug", "cy"), Reaction {}))
 }
+
+fn deliver_message(edit state: State, to: Str, inbox: Str) {
+  state.writings.insert(3, Writing { ..writing_by("ann"), place: :message(to) })
+  state.inboxes.insert((inbox, 1), Delivery { kind: :message, at: Moment.epoch(), writings: [3] })
+}
+
+test "an inbox has only what its member may read" {
+  expect is_allowed("ann", state => deliver_message(edit state, to: "bo", inbox: "bo"))
+  expect not is_allowed("ann", state => deliver_message(edit state, to: "bo", inbox: "cy"))
+}

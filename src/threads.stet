@@ -35,7 +35,7 @@ fn list(caller: SignedIn<Text>, request: Request, paging: Paging) -> ThreadList 
       some(ThreadSummary {
         id,
         title: removal.shown_text(state, id),
-        author: access.shown_name(state, people, state.writing(id).author),
+        author: access.shown_name(state, people, state.author_of(id)),
         posts: shown.size,
         unread: unread.count(state, caller.id, id),
       })

@@ -149,7 +149,7 @@ fn Draft.cut(self, state: State) -> List<Piece> {
 }
 
 fn Draft.misquote_of(self, state: State, source: Int) -> Credit {
-  quoted = state.writing(source).author
+  quoted = state.author_of(source)
   if quoted == @author { :sure(@author) } else { :misquote(@author, quoted, source) }
 }
 
