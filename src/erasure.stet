@@ -92,10 +92,12 @@ fn sweep_own_rows(edit state: State, member: Str) -> Bool {
     reactions: _,
     read_marks: _,
     inboxes: _,
+    subscriptions: _,
     departures: _,
     verdicts: _,
   } = state
 
+  state.subscriptions.remove(member)
   not state.reactions.remove_range_by(it => it.member, :exactly(member), batch_rows).is_empty()
     or not state.read_marks.remove_range(:under(member), batch_rows).is_empty()
     or not state.inboxes.remove_range(:under(member), batch_rows).is_empty()

@@ -8,7 +8,7 @@ import server/verbs { Verbs }
 import ./access
 import ./paging { Paging }
 import ./removal
-import ./state { database, Delivery, DeliveryKind, State }
+import ./state { database, Delivery, DeliveryKind, State, Writing }
 import ./writings { Body }
 
 pub fn add_routes(edit router: http.Router<Text>) {
@@ -56,7 +56,7 @@ fn list_sent(caller: SignedIn<Text>, request: Request, paging: Paging) -> SentLi
   })
 }
 
-data EntryView { id: Int, author: Text?, body: Text }
+data EntryView { id: Int, thread: Int?, author: Text?, body: Text }
 
 data DeliveryView {
   id: Int,
@@ -88,10 +88,11 @@ fn list(caller: SignedIn<Text>, request: Request, paging: Paging) -> InboxView {
 }
 
 fn view_entry(state: State, people: Members, id: Int) -> EntryView? {
-  author = state.author_of(id)
+  Writing { author, place, .. } = state.writing(id)
   if state.is_away(author) and not removal.has_words_left(state, id) { return none }
   EntryView {
     id,
+    thread: if place is :post(thread) { thread } else { none },
     author: access.shown_name(state, people, author),
     body: removal.shown_text(state, id),
   }

@@ -10,6 +10,7 @@ import server/members
 import server/saved_state
 import ./accounts
 import ./departures
+import ./digests
 import ./erasure
 import ./inbox
 import ./reactions
@@ -24,6 +25,7 @@ fn add_routes(edit router: http.Router<Text>) {
   reactions.add_routes(edit router)
   unread.add_routes(edit router)
   inbox.add_routes(edit router)
+  digests.add_routes(edit router)
   departures.add_routes(edit router)
   review.add_routes(edit router)
   erasure.add_jobs(edit router)

@@ -45,10 +45,18 @@ pub ReactionIndexes is store.Indexes<(Int, Text, Text), Reaction> {
   fn add_keys(edit self, key: (Int, Text, Text), _reaction: Reaction) { @member.add(key.2) }
 }
 
-pub type DeliveryKind = message
+pub type DeliveryKind = message | digest
 
 // An item in an inbox.
 pub data Delivery { kind: DeliveryKind, at: Moment, writings: List<Int>, is_read: Bool = false }
+
+// The next digest is sent at `due`, and has posts whose ids are above `after`.
+pub data Subscription { after: Int, due: Moment }
+pub data SubscriptionIndexes { due: store.Due }
+
+pub SubscriptionIndexes is store.Indexes<Text, Subscription> {
+  fn add_keys(edit self, _member: Text, subscription: Subscription) { @due.add(subscription.due) }
+}
 
 // A sweep has dealt with the writings up to `after`, and takes its next step at `due`.
 pub type Stage = grace | sweeping(after: Int, due: Moment) | swept
@@ -89,6 +97,8 @@ pub type State {
   pub read_marks: store.Table<(Text, Int), Int> = store.Table(),
 
   pub inboxes: store.Table<(Text, Int), Delivery> = store.Table(),  // by member and number
+  pub subscriptions: store.Table<Text, Subscription, store.InMemory, SubscriptionIndexes> =
+    store.Table(),
   pub departures: store.Table<Text, Departure, store.InMemory, DepartureIndexes> = store.Table(),
 
   // By suspect, writing and position. Each is about a passage that's still in doubt.
@@ -129,8 +139,17 @@ pub State is saved_state.Stored {
   // This runs after every change. If a rule is broken, nothing is saved.
   fn rules(before: State, after: State, edit tx: Tx) {
     // A new table won't compile until it's listed here. Give it a rule, or write `name: _`.
-    State { writings, threads: _, posts, reactions, read_marks: _, inboxes, departures, verdicts } =
-      after
+    State {
+      writings,
+      threads: _,
+      posts,
+      reactions,
+      read_marks: _,
+      inboxes,
+      subscriptions: _,
+      departures,
+      verdicts,
+    } = after
 
     is_erasure = writings.all_changes(before.writings, (_, old_row, new_row) => {
       original = old_row else return true
