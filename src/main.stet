@@ -13,6 +13,7 @@ import ./departures
 import ./digests
 import ./erasure
 import ./inbox
+import ./preview
 import ./reactions
 import ./review
 import ./state { database, moderator_role }
@@ -26,6 +27,7 @@ fn add_routes(edit router: http.Router<Text>) {
   unread.add_routes(edit router)
   inbox.add_routes(edit router)
   digests.add_routes(edit router)
+  preview.add_routes(edit router)
   departures.add_routes(edit router)
   review.add_routes(edit router)
   erasure.add_jobs(edit router)

@@ -3,7 +3,7 @@
 // immediate.
 import ./credit { Credit }
 import ./pieces { Piece }
-import ./state { State, Verdict }
+import ./state { Departure, State, Verdict }
 
 // The moderator's verdict on the passage at this position in a writing, if there is one.
 pub fn verdict_on(state: State, id: Int, position: Int, credit: Credit) -> Verdict? {
@@ -37,6 +37,17 @@ pub fn shown_text(state: State, id: Int) -> Text { pieces.render(shown(state, id
 // What a departing member wrote is worth showing only if it has someone else's words.
 pub fn has_words_left(state: State, id: Int) -> Bool {
   shown(state, id).any(piece => piece is :passage(_, _))
+}
+
+// These two make a State that's only for reading.
+pub fn if_staying(take state: State, member: Str) -> State {
+  state.departures.remove(member)
+  state
+}
+
+pub fn if_leaving(take state: State, member: Str) -> State {
+  state.departures.put(member, Departure { grace_ends: Moment.epoch() })
+  state
 }
 
 // A writing as it's to be stored, now that some of those whom it credits have gone.

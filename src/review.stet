@@ -121,16 +121,11 @@ fn show_doubt(caller: Staff<Text>, request: Request, id: Int, position: Int) -> 
 
     if access.may_read_id(state, caller.id, id) { details.context = removal.shown_text(state, id) }
     if doubt.credit is :misquote(_, _, source) and access.may_read_id(state, caller.id, source) {
-      details.original = removal.shown_text(if_staying(copy state, doubt.suspect), source)
+      details.original = removal.shown_text(removal.if_staying(copy state, doubt.suspect), source)
     }
 
     details
   })
-}
-
-fn if_staying(take state: State, member: Str) -> State {
-  state.departures.remove(member)
-  state
 }
 
 data Decision is Json { verdict: Verdict }

@@ -1,0 +1,109 @@
+// Shows a member what leaving would remove. It compares two copies of the State, one in which they
+// stay and one in which they leave, so it can't disagree with the real thing.
+import json { Json }
+import server/http { Request, SignedIn }
+import server/verbs { Verbs }
+import ./access
+import ./paging { Paging }
+import ./pieces
+import ./removal
+import ./state { database, State }
+
+pub fn add_routes(edit router: http.Router<Text>) {
+  router.read("GET /departure/preview", summarize)
+  router.read("GET /departure/preview/changes", list_changes)
+}
+
+// `others_private` counts messages between other people, which aren't listed among the changes.
+data Summary is Json {
+  own_writings: Int = 0,
+  others_writings: Int = 0,
+  others_private: Int = 0,
+  doubtful_passages: Int,
+  reactions: Int,
+}
+
+fn summarize(caller: SignedIn<Text>, request: Request) -> Summary {
+  database.read(request, state => {
+    staying = removal.if_staying(copy state, caller.id)
+    leaving = removal.if_leaving(copy state, caller.id)
+    var summary = Summary {
+      doubtful_passages: state.count_undecided(caller.id),
+      reactions: state.reactions.count_by(it => it.member, caller.id),
+    }
+
+    for row in state.writings.all_with_key(it => it.credited, caller.id) {
+      (id, writing) = (row.key(), row.value())
+      if removal.shown(staying, id) == removal.shown(leaving, id) { continue }
+      if writing.author == caller.id {
+        summary.own_writings += 1
+      } else if access.may_read(caller.id, writing) {
+        summary.others_writings += 1
+      } else {
+        summary.others_private += 1
+      }
+    }
+
+    summary
+  })
+}
+
+type Kind = title | post | message
+
+// `doubtful` has the passages that a moderator would decide, which are hidden in `after`.
+data Change {
+  id: Int,
+  kind: Kind,
+  thread: Int?,
+  is_own: Bool,
+  before: Text,
+  after: Text,
+  doubtful: List<Text>,
+}
+
+data ChangeList { changes: List<Change>, next: Text? }
+Change is Json { writes_null = true }
+ChangeList is Json { writes_null = true }
+
+fn list_changes(caller: SignedIn<Text>, request: Request, paging: Paging) -> ChangeList {
+  database.read(request, state => {
+    staying = removal.if_staying(copy state, caller.id)
+    leaving = removal.if_leaving(copy state, caller.id)
+    rows = state.writings.all_with_key(it => it.credited, caller.id)
+    page =
+      rows.page(paging.from, paging.limit, (id, _) => change_in(staying, leaving, caller.id, id))
+    ChangeList { changes: page.items, next: page.next }
+  })
+}
+
+fn change_in(staying: State, leaving: State, member: Str, id: Int) -> Change? {
+  writing = staying.writing(id)
+  if not access.may_read(member, writing) { return none }
+  (before, after) = (removal.shown(staying, id), removal.shown(leaving, id))
+  if before == after { return none }
+
+  var doubtful = List<Text>()
+  for position, piece in before {
+    :passage(text, credit) = piece else continue
+    is_undecided = removal.verdict_on(leaving, id, position, credit) is none
+    if credit.is_suspect(member) and is_undecided { doubtful.push(text) }
+  }
+
+  Change {
+    id,
+    kind: match writing.place {
+      :title => :title
+      :post(_) => :post
+      :message(_) => :message
+    },
+    thread: match writing.place {
+      :title => id
+      :post(thread) => thread
+      :message(_) => none
+    },
+    is_own: writing.author == member,
+    before: pieces.render(before),
+    after: pieces.render(after),
+    doubtful,
+  }
+}
