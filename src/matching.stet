@@ -73,6 +73,14 @@ pub fn Match.without_stray_words(self, begins_clause: [Bool], source: Source) ->
   Match { start: @start + lead, source_start: @source_start + lead, size: @size - lead - trail }
 }
 
+// The part of the match that's whole clauses of the source, which may be nothing.
+pub fn Match.whole_clauses(self, source: Source) -> Match {
+  var lead = 0, end = @size
+  while lead < end and not source.has_break_at(@source_start + lead) { lead += 1 }
+  while lead < end and not source.has_break_at(@source_start + end) { end -= 1 }
+  Match { start: @start + lead, source_start: @source_start + lead, size: end - lead }
+}
+
 fn Match.has_break_at(self, offset: Int, begins_clause: [Bool], source: Source) -> Bool {
   at = @start + offset
   at == begins_clause.size or begins_clause[at] or source.has_break_at(@source_start + offset)

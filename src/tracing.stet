@@ -38,14 +38,13 @@ pub fn trace(state: State, author: Str, text: Str) -> List<Piece> {
   for stretch in markup.parse(text) { draft.add_section(state, stretch) }
 
   // The oldest source comes first, and later ones can't take its words away.
-  (quotations, runs) = (draft.quotations(), draft.runs_by_first_source(state))
+  (quotations, runs) = (draft.quotations(), draft.runs_by_source(state))
   for id in Set.of(quotations.keys() + runs.keys()).keys().sorted() {
     writing = state.writing(id)
     source = Source(writing.author, writing.pieces)
     for section in quotations.get(id) else [] { draft.find_quotation(section, source) }
     for found in source.copies(draft.words, runs.get(id) else []) {
-      copied = found.without_stray_words(draft.begins_clause, source)
-      draft.inherit(copied, source, is_sure: found.is_long_copy(draft.words))
+      draft.add_copy(found, source, may_read: access.may_read(author, writing))
     }
   }
 
@@ -90,18 +89,40 @@ fn Draft.quotations(self) -> Map<Int, List<Int>> {
   by_source
 }
 
-// Each run that has been written before, under the id of the earliest writing that has it.
-fn Draft.runs_by_first_source(self, state: State) -> Map<Int, List<Run>> {
-  var by_source = Map<Int, List<Run>>()
+// Each run that has been written before, under the id of the earliest writing that has it, and of
+// the earliest that the author may read.
+fn Draft.runs_by_source(self, state: State) -> Map<Int, List<Run>> {
+  var by_source = Map<Int, List<Run>>(), is_readable = Map<Int, Bool>()
   for Section { start: from, end: to, .. } in @sections {
     for offset, hash in words.runs(@words[from..to]) {
-      for id in state.writings.all_with_key(it => it.run, hash).limit(1).keys() {
-        by_source.get_or_insert(id, []).push(Run { start: from + offset, hash, from, to })
+      var is_earliest = true
+      for row in state.writings.all_with_key(it => it.run, hash) {
+        id = row.key()
+        may_read = is_readable.get_or_insert_by(id, () => access.may_read_id(state, @author, id))
+        if is_earliest or may_read {
+          by_source.get_or_insert(id, []).push(Run { start: from + offset, hash, from, to })
+        }
+
+        if may_read { break }
+        is_earliest = false
       }
     }
   }
 
   by_source
+}
+
+// A preview shows its member which of their words someone else wrote first. So a match with other
+// people's messages counts only if it's a long copy of whole clauses. Otherwise anyone could read a
+// message by guessing one word after another.
+fn Draft.add_copy(edit self, found: Match, source: Source, may_read: Bool) {
+  if may_read {
+    copied = found.without_stray_words(@begins_clause, source)
+    @inherit(copied, source, is_sure: found.is_long_copy(@words))
+  } else {
+    copied = found.whole_clauses(source)
+    if copied.is_long_copy(@words) { @inherit(copied, source, is_sure: true) }
+  }
 }
 
 fn Draft.find_quotation(edit self, position: Int, source: Source) {

@@ -1,13 +1,14 @@
-import ./state { Writing }
+import ./state { Place, Writing }
 
 // Has each member write their text in turn, so the first has id 1. Returns the last one's passages,
 // each after its credit: "ann" if that's sure, "ann?bo" if Bo echoes Ann, and "bo/ann" if Bo
-// misquotes her.
+// misquotes her. A text that begins "Dear Di" is a private message to her.
 fn passages(texts: [(Str, Str)]) -> List<Text> {
   var state = State {}
   for position, (author, text) in texts {
     traced = trace(state, author, text)
-    writing = Writing { author, place: :post(1), at: Moment.epoch(), pieces: traced }
+    place: Place = if text.starts_with("Dear Di") { :message("di") } else { :post(1) }
+    writing = Writing { author, place, at: Moment.epoch(), pieces: traced }
     state.writings.insert(position + 1, writing)
   }
 
@@ -122,4 +123,18 @@ test "a reply keeps its first word, though its source went on with the same one"
     == ["bo: This is me.", "ann: {run(1, 20)}.", "bo: I cannot agree."]
   expect passages([ann, ("bo", "She said {text.trim_suffix(".")} and left")])
     == ["bo: She said", "ann: {text.trim_suffix(".")}", "bo: and left"]
+}
+
+test "a message can't be read by guessing its next word, but a long copy of it is found" {
+  text = "Dear Di, {run(1, 20)}. My doctor is Patel. Bye."
+  secret = ("ann", text[..])
+  expect passages([secret, ("bo", run(1, 15))]) == ["bo: {run(1, 15)}"]
+  expect passages([secret, ("di", run(1, 15))]) == ["ann?di: {run(1, 15)}"]
+  for guess in ["My doctor is", "My dentist is"] {
+    expect passages([secret, ("bo", "{run(1, 20)}. {guess}.")])
+      == ["ann: {run(1, 20)}.", "bo: {guess}."]
+  }
+
+  // Once Di has made some of it public, it's matched like any other post.
+  expect passages([secret, ("di", run(2, 19)), ("bo", run(3, 12))]) == ["ann?bo: {run(3, 12)}"]
 }
