@@ -13,9 +13,14 @@ pub data Writing { author: Text, place: Place, at: Moment, pieces: List<Piece> }
 
 pub fn Writing.size(self) -> Int { @pieces.sum(piece => piece.size()) }
 
+// How many bytes one member may write. Each writing counts for a little more than its text.
+const quota = 10_000_000
+const row_overhead = 100
+
 // Indexes aren't saved, so they keep no trace of words that have been erased.
 pub data WritingIndexes {
   run: store.Index<u64>,
+  author: store.Index<Text>,    // Its amount counts toward the quota.
   sender: store.Index<Text>,    // only for messages
   credited: store.Index<Text>,  // everyone whom a passage's credit names
   suspect: store.Index<Text>,   // Its amount is the number of doubtful passages.
@@ -24,6 +29,7 @@ pub data WritingIndexes {
 pub WritingIndexes is store.Indexes<Int, Writing> {
   fn add_keys(edit self, _id: Int, writing: Writing) {
     for hash in matching.Source(writing.author, writing.pieces).runs() { @run.add(hash) }
+    @author.add_amount(writing.author, row_overhead + writing.size())
     if writing.place is :message(_) { @sender.add(writing.author) }
     for piece in writing.pieces {
       :passage(_, credit) = piece else continue
@@ -160,6 +166,17 @@ pub State is saved_state.Stored {
 
     is_own = writings.all_new_values(before.writings, row => row.author, id => id == tx.user_id)
     tx.guard_rule("members write only in their own name", is_own)
+
+    is_within_quota = writings.all_new_values(
+      before.writings,
+      row => row.author,
+      member => { writings.sum_by(it => it.author, member) <= quota },
+    )
+    tx.guard_rule(
+      "a member writes at most 10 MB",
+      is_within_quota,
+      message: "You've used all of your space.",
+    )
 
     is_in_order = posts.all_changes(before.posts, ((thread, id), old_post, new_post) => {
       post = new_post else return false

@@ -94,3 +94,10 @@ test "an inbox has only what its member may read" {
   expect is_allowed("ann", state => deliver_message(edit state, to: "bo", inbox: "bo"))
   expect not is_allowed("ann", state => deliver_message(edit state, to: "bo", inbox: "cy"))
 }
+
+test "a member writes at most 10 MB" {
+  for (size, fits) in [(9_999_900, true), (9_999_901, false)] {
+    writing = Writing { ..writing_by("bo"), pieces: [:layout(" ".repeat(size))] }
+    expect is_allowed("bo", state => state.writings.insert(3, writing)) == fits
+  }
+}
