@@ -15,24 +15,34 @@ pub fn Piece.size(self) -> Int {
   }
 }
 
-// Removed passages that have only spaces between them share a placeholder.
+// Removed passages that have only spaces between them share a placeholder, with each other and with
+// one that was copied into the text.
 pub fn render(pieces: [Piece]) -> Text {
-  var out = "", placeholder_end: Int? = none
+  var out = "", follows_removal = false
   for piece in pieces {
     match piece {
-      :passage(text, _) | :layout(text) => out.add(text)
       :removed => {
-        if placeholder_end is some(end) and out[end..].is_blank() {
-          out.truncate(end)
-        } else {
-          out.add(markup.placeholder)
-          placeholder_end = out.size
-        }
+        add_placeholder(edit out)
+        follows_removal = true
+      }
+      :layout(text) if follows_removal and text.trim_start() == markup.placeholder =>
+        add_placeholder(edit out)
+      :passage(text, _) | :layout(text) => {
+        out.add(text)
+        if not text.is_blank() { follows_removal = false }
       }
     }
   }
 
   out
+}
+
+fn add_placeholder(edit out: Text) {
+  if out.trim_end().ends_with(markup.placeholder) {
+    out.truncate(out.trim_end().size)
+  } else {
+    out.add(markup.placeholder)
+  }
 }
 
 // Joins neighbors that have the same credit. No passage begins or ends with a space, so removing

@@ -1,0 +1,127 @@
+// Tests of the whole server: who may call each route, races, failures and generated requests.
+import json
+import tasks
+import server/access_test { Customer }
+import server/request_search
+import server/scenarios { anonymous, count_files_containing, day, move_clock, wait }
+import server/two_worlds
+import ./scene {
+  bodies, log_in, long_passage, message, moderator, reply, short_passage, sign_up, start_leaving,
+  start_thread, with_server,
+}
+
+with scenarios
+
+test "whatever fails, an acknowledged post is kept and a retry doesn't save it twice" {
+  with_server(() => {
+    ann = sign_up("ann")
+    (thread, _) = start_thread(ann, "Hi", "one")
+    client = ann.with_header("idempotency-key", "k")
+    first = simulate(() => client.post("/threads/{thread}/posts", `{"body":"two"}`))
+    if first.end is :status(201) { expect bodies(ann, thread) == ["one", "two"] }
+
+    expect client.post("/threads/{thread}/posts", `{"body":"two"}`).status() == 201
+    expect bodies(ann, thread) == ["one", "two"]
+  })
+}
+
+test "when two members post the same text at once, it's the first one's" {
+  with_server(() => {
+    (ann, bo) = (sign_up("ann"), sign_up("bo"))
+    (thread, _) = start_thread(bo, "Hi", "one")
+    clients = [ann, bo]
+    ids = simulate(only: [], () => tasks.map_index(2, i => reply(clients[i], thread, long_passage)))
+
+    start_leaving(ann)
+    expected: List<Text> = if ids[0] < ids[1] {
+      ["[removed]"]
+    } else {
+      [long_passage, long_passage]
+    }
+
+    expect bodies(bo, thread)[1..] == expected
+  })
+}
+
+test "at the deadline, a cancellation wins or loses whole, and a copy made then goes the same way" {
+  with_server(() => {
+    (ann, bo) = (sign_up("ann"), sign_up("bo"))
+    (thread, _) = start_thread(bo, "Hi", "one")
+    _ = reply(ann, thread, long_passage)
+    start_leaving(ann)
+
+    time_left = each(0s, 1s)
+    move_clock(day * 14 - time_left)
+    (canceled, _) = simulate(only: [], () => {
+      tasks.all(
+        () => ann.delete("/departure").status(),
+        () => reply(bo, thread, "Look: {long_passage}"),
+      )
+    })
+
+    wait(1m)
+    shown = bodies(bo, thread)
+    if time_left > 0s {
+      expect canceled == 204 and shown == ["one", long_passage, "Look: {long_passage}"]
+    } else {
+      // A copy that came after the sweep is new text, since nothing is left to match it with.
+      expect canceled is 401 | 409 and shown.size == 2
+      is_stored = count_files_containing("diagnosis") > 0
+      expect shown[1] == if is_stored { "Look: {long_passage}" } else { "Look: [removed]" }
+    }
+  })
+}
+
+// A customer is one member, with a private message. Their echo of someone who is leaving gives the
+// moderator's routes something to work on.
+fn set_up_customer(name: Str) -> Customer {
+  (owner, spare, leaver) = (sign_up(name), log_in(name), sign_up("leaver{name.size}{name[0]}"))
+  _ = message(owner, name, "A note for {name}")
+  (thread, post) = start_thread(leaver, "Hi", "Hello")
+  quoting = reply(owner, thread, "[quote={post}]Goodbye[/quote]")
+  _ = owner.put("/posts/{quoting}/reactions/hug", "")
+  _ = owner.put("/threads/{thread}/read", json.object().put("through", post).finish())
+  _ = owner.put("/inbox/1/read", "")
+  start_leaving(owner)
+  _ = owner.get("/departure")
+  _ = owner.delete("/departure")
+
+  start_leaving(leaver)
+  mod = moderator()
+  _ = mod.put("/doubts/{quoting}/1", `{"verdict":"keep"}`)
+  Customer {
+    people: [owner],
+    staff: [mod],
+    staff_only: ["/departures/*", "/doubts/*"],
+    leavers: [(spare, spare.new_request("POST", "/logout", ""))],
+  }
+}
+
+test "each route keeps members' private data apart" {
+  set_time_limit(5m)
+  access_test.run(with_server, set_up_customer, [
+    :shared("/threads/*"),
+    :shared("/posts/*"),
+    :shared_input("POST /messages", "to"),
+  ])
+}
+
+test "no sequence of requests breaks a rule" (seed: request_search.Seed) {
+  request_search.run(with_server, seed, set_up_customer)
+}
+
+test "nobody else can tell what a message says" {
+  two_worlds.run(with_server, worlds => {
+    (ann, _, cy) = (sign_up("ann"), sign_up("bo"), sign_up("cy"))
+    _ = worlds.secretly_either(
+      owner: ann,
+      outsiders: [cy, moderator(), anonymous()],
+      () => ann.post(
+        "/messages",
+        json.object().put("to", "bo").put("body", short_passage).finish(),
+      ),
+      () => ann.post("/messages", `{"to":"bo","body":"Something else"}`),
+    )
+    _ = start_thread(cy, "A guess", short_passage)
+  })
+}
