@@ -1,0 +1,99 @@
+// Takes the built server through a departure, with the largest texts that it accepts, a kill in the
+// middle, and a search of its real files afterward.
+//
+// This starts in an empty folder, with the program's path in PROGRAM and its address in URL.
+import exec
+import io
+import json { Json }
+import settings
+import tasks
+import web
+
+data Login is Json { name: Text, password: Text }
+data Joined is Json { token: Text }
+data Draft is Json { title: Text?, body: Text }
+data Saved is Json { id: Int, post: Int? }
+data Post is Json { body: Text }
+data Thread is Json { posts: List<Post> }
+data Leaving is Json { grace_ends: Text }
+
+const longest_text = 20_000
+
+// Starts the server, and waits until it says that it's ready.
+fn start() -> exec.Child {
+  program = settings.program("PROGRAM") else panic("PROGRAM isn't set")
+  options = exec.Start {
+    output: :pipe,
+    error: :inherit,
+    settings: [exec.EnvVar { name: "GRACE_PERIOD", value: "2s" }],
+    overrides: exec.any_environment(),
+  }
+
+  :started(server) = exec.start(program, options) else panic("the server didn't start")
+  if Exec.stream(server, :output)?.next() is none { panic("the server didn't start") }
+  server
+}
+
+fn join(name: Str) -> web.Client {
+  url = settings.url("URL") else panic("URL isn't set")
+  var api = web.Client { site: web.site(url) }
+  token =
+    api.post_json<Joined>("/join", json.encode(Login { name, password: "a long password" })).token
+  api.auth = web.bearer_from_secret(copy token, url)
+  api
+}
+
+fn is_on_disk(text: Str) -> Bool {
+  for name in io.list_names("data") {
+    // A scrub may remove a file after it's been listed.
+    contents = io.read("data/{name}") catch e {
+      if e.reason is :missing { continue }
+      fail e
+    }
+
+    if contents.contains(text) { return true }
+  }
+
+  false
+}
+
+fn main() {
+  var server = start()
+  (ann, bo) = (join("ann"), join("bo"))
+
+  // One word over and over is the slowest text to match.
+  repeated = "Insomnia{" a".repeat((longest_text - 8) / 2)}"
+  distinct = List.filled_by(1998, i => "worry{i.zero_pad(4)}").join(" ")
+  started = ann.post_json<Saved>("/threads", json.encode(Draft { title: "Hello", body: repeated }))
+  first = started.post else panic("the thread has no post")
+  (thread, posts): (Url, Url) = ("/threads/{started.id}", "/threads/{started.id}/posts")
+  _ = ann.post_json<Saved>(posts, json.encode(Draft { title: none, body: distinct }))
+  for body in [
+    "[quote={first}]{repeated[..longest_text - 30]}[/quote] Chamomile",
+    "Before {distinct} after.",
+  ] {
+    _ = bo.post_json<Saved>(posts, json.encode(Draft { title: none, body }))
+  }
+
+  _ = ann.post_json<Leaving>("/departure", `{"password":"a long password"}`)
+  if not is_on_disk("Insomnia") { panic("the search of the files finds nothing") }
+  _ = exec.stop(server, :kill, 0s)
+  server = start()
+
+  deadline = Clock.monotonic() + 1m
+  while is_on_disk("Insomnia") or is_on_disk("worry0123") or not is_on_disk("Chamomile") {
+    if Clock.monotonic() > deadline { panic("the files don't have just the words that remain") }
+    _ = tasks.sleep(200ms)
+  }
+
+  expected: List<Text> = [
+    "[removed]",
+    "[quote={first}][removed][/quote] Chamomile",
+    "Before [removed] after.",
+  ]
+  if bo.get_json<Thread>(thread).posts.map(post => post.body) != expected {
+    panic("the thread wasn't repaired")
+  }
+
+  if exec.stop(server, :term, 10s) is not :exited(0) { panic("the server didn't stop cleanly") }
+}
