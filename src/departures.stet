@@ -58,6 +58,25 @@ fn cancel(caller: SignedIn<Text>, request: Request) -> Response {
 }
 
 fn withdraw(edit state: State, member: Str, now: Moment) {
+  claim succeeds
+    == ((old state).departures.row(member) is some(was)
+      and was.stage is :grace
+      and now < was.grace_ends)
+  claim if succeeds { not state.is_away(member) }
+  claim if succeeds {
+    every id: Int {
+      every at: Int { state.verdicts.row((member, id, at)) is none }
+    }
+  }
+
+  claim identical(state, State {
+    ..old state,
+    departures: state.departures,
+    verdicts: state.verdicts,
+  })
+
+  claim state.departures.differs_only_at(old state.departures, member)
+
   departure = error.found(state.departures.get(member))
   if not departure.can_cancel(now) {
     fail error.conflict("the grace period is over", code: "too_late")

@@ -21,11 +21,35 @@ pub fn shown_posts(state: State, thread: Int) -> Set<Int> {
 
 // A reply comes after its parent, so one pass from the end finds every ancestor.
 fn with_ancestors(entries: [Entry]) -> Set<Int> {
+  claim every entry in entries {
+    if entry.has_content { result.has(entry.id) }
+  }
+
+  claim if is_in_order(entries) {
+    every entry in entries { has_parent(result, entry) }
+  }
+
   var shown = Set<Int>()
-  for entry in reverse entries {
+  for at, entry in reverse entries {
+    invariant if is_in_order(entries) {
+      every i in at..entries.size { has_parent(shown, entries[i]) }
+    }
+
     if entry.has_content { shown.add(entry.id) }
     if shown.has(entry.id) and entry.reply_to is some(parent) { shown.add(parent) }
   }
 
   shown
+}
+
+// A rule on the stored posts keeps them like this.
+spec fn is_in_order(entries: [Entry]) -> Bool {
+  every i in 0..entries.size {
+    (if entries[i].reply_to is some(parent) { parent < entries[i].id })
+      and every j in 0..i { entries[j].id < entries[i].id }
+  }
+}
+
+spec fn has_parent(shown: Set<Int>, entry: Entry) -> Bool {
+  if shown.has(entry.id) and entry.reply_to is some(parent) { shown.has(parent) } else { true }
 }

@@ -23,11 +23,35 @@ pub fn is_hidden(state: State, credit: Credit, verdict: Verdict?) -> Bool {
 
 // A writing as its readers see it.
 pub fn shown(state: State, id: Int) -> List<Piece> {
+  claim state.writings.row(id) is some(writing)
+    and result.size == writing.pieces.size
+    and every at in 0..result.size {
+      is_shown_rightly(state, id, at, writing.pieces[at], result[at])
+    }
+
   stored = state.writing(id).pieces
   List.filled_by(stored.size, position => shown_piece(state, id, position, stored[position]))
 }
 
+// What members are promised about a stored piece, and what's `seen` in its place.
+spec fn is_shown_rightly(state: State, id: Int, at: Int, stored: Piece, seen: Piece) -> Bool {
+  match stored {
+    :passage(_, :sure(writer)) => seen == if state.is_away(writer) { Piece.removed } else { stored }
+    :passage(_, :echo(first, writer)) => {
+      is_kept = state.verdicts.row((first, id, at)) == some(:keep) and not state.is_away(writer)
+      seen == if not state.is_away(first) or is_kept { stored } else { Piece.removed }
+    }
+    :passage(_, :misquote(writer, quoted, _)) => {
+      is_clear = not state.is_away(quoted) or state.verdicts.row((quoted, id, at)) == some(:keep)
+      seen == if is_clear and not state.is_away(writer) { stored } else { Piece.removed }
+    }
+    :layout(_) | :removed => seen == stored
+  }
+}
+
 fn shown_piece(state: State, id: Int, position: Int, piece: Piece) -> Piece {
+  claim is_shown_rightly(state, id, position, piece, result)
+
   :passage(_, credit) = piece else return piece
   if is_hidden(state, credit, verdict_on(state, id, position, credit)) { :removed } else { piece }
 }
@@ -52,11 +76,52 @@ pub fn if_leaving(take state: State, member: Str) -> State {
 
 // A writing as it's to be stored, now that some of those whom it credits have gone.
 pub fn settled(state: State, id: Int) -> List<Piece> {
+  claim state.writings.row(id) is some(writing)
+    and result.size == writing.pieces.size
+    and every at in 0..result.size {
+      loses_nothing_wrongly(state, id, at, writing.pieces[at], result[at])
+        and keeps_nothing_wrongly(state, id, at, result[at])
+    }
+
   stored = state.writing(id).pieces
   List.filled_by(stored.size, position => settled_piece(state, id, position, stored[position]))
 }
 
+// A passage keeps its exact text, unless whoever wrote it first has gone. If it's in doubt and its
+// writer hasn't gone, it also takes a moderator's verdict to erase it.
+spec fn loses_nothing_wrongly(state: State, id: Int, at: Int, stored: Piece, left: Piece) -> Bool {
+  :passage(text, credit) = stored else return left == stored
+  if left is :passage(kept, _) { return kept == text }
+  left is :removed and match credit {
+    :sure(writer) => state.is_gone(writer)
+    :echo(first, writer) => state.is_gone(first)
+      and (state.is_gone(writer) or state.verdicts.row((first, id, at)) == some(:remove))
+    :misquote(writer, quoted, _) => state.is_gone(writer)
+      or (state.is_gone(quoted) and state.verdicts.row((quoted, id, at)) == some(:remove))
+  }
+}
+
+// All that's left of someone who has gone is doubts that a moderator has yet to decide.
+spec fn keeps_nothing_wrongly(state: State, id: Int, at: Int, left: Piece) -> Bool {
+  match left {
+    :passage(_, :sure(writer)) => not state.is_gone(writer)
+    :passage(_, :echo(suspect, writer)) | :passage(_, :misquote(writer, suspect, _)) => {
+      not state.is_gone(writer)
+        and (not state.is_gone(suspect) or state.verdicts.row((suspect, id, at)) is none)
+    }
+    :layout(_) | :removed => true
+  }
+}
+
 fn settled_piece(state: State, id: Int, position: Int, piece: Piece) -> Piece {
+  claim loses_nothing_wrongly(state, id, position, piece, result)
+  claim keeps_nothing_wrongly(state, id, position, result)
+
+  // Erasure makes no difference to readers, so the preview and the grace period show what it will
+  // do.
+  claim (shown_piece(state, id, position, result) is :removed)
+    == (shown_piece(state, id, position, piece) is :removed)
+
   :passage(text, credit) = piece else return piece
   remaining = settled_credit(state, credit, verdict_on(state, id, position, credit))
   :passage(text, remaining else return :removed)
