@@ -29,3 +29,31 @@ The spec is a short brief. These are the choices that the owner is most likely t
 6. After the grace period, no stored file has my removed passages.
 7. My private messages are read only by me and the person I sent them to, apart from a doubtful
    passage that a moderator has to decide.
+
+## Other rules that a user would notice
+- Only members can read the forum, and anyone can join. Nothing can be edited or deleted, except by
+  leaving.
+- A title is at most 300 bytes, a body 20,000, and all that one member writes 10 MB.
+- Matching ignores case, spacing and punctuation. In a script without spaces, such as Chinese, each
+  letter counts as a word. A paraphrase or a translation isn't found, and a name in someone else's
+  sentence is their own word.
+- Inside a marked quotation, four words in a row are recognized, and so is a shorter whole quotation.
+- Punctuation that was added inside a copy or a quotation goes with it. Up to three words at the
+  edge of an unmarked copy stay with the writer, if they're part of the writer's own clause.
+- A quotation is refused if its tags don't pair up, or if its writer can't read its source. So is one
+  that marks words as those of someone who has been erased.
+- If I repeat a few of someone's words and then leave, those words stay. If I alter a quotation and
+  then leave, the altered words go.
+- A removed passage is shown as `[removed]`, and a departing author as null. Their post is dropped
+  unless a shown post replies to it or someone else's words are in it. A thread or an inbox item with
+  nothing left is dropped.
+- A departing member's reactions aren't counted, their posts show no reactions, and nothing of theirs
+  counts as unread.
+- During the grace period a member can log in, read and cancel. They can't post, send or be sent a
+  message, add a reaction or give a verdict.
+- A moderator decides each copy of a doubtful passage separately, and can change a verdict until
+  it's carried out. A passage that's kept is its writer's from then on. Canceling discards verdicts.
+- A preview counts the messages between other people that would change, and doesn't show them.
+- A digest has the day's ten newest posts by other people. The first comes a day after subscribing.
+- Erasure frees the member's name. It keeps their posts' times and places under an id that no longer
+  has an account, and no trace of their words. So text that's pasted in afterward counts as new.

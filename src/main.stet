@@ -1,4 +1,10 @@
-// A forum that a member can leave cleanly. NOTES.md has the rules that must always hold.
+// A forum that a member can leave cleanly. NOTES.md has the rules that must always hold, and this is
+// where they're kept:
+// - tracing.stet credits each passage to whoever wrote it first, as it's written.
+// - removal.stet decides from that credit what's hidden and what's erased. Readers get text only
+//   from it.
+// - outline.stet repairs threads, and erasure.stet sweeps the rows and scrubs the files.
+// - access.stet says who may read a message, and `State.rules` guards every change.
 
 import cores
 import settings
