@@ -73,8 +73,8 @@ Everything is kept in memory, at about 50 bytes a word. 50,000 posts took 300 MB
 These are proved of the passages as they've been credited. **Crediting them, by finding quotations
 and copies, is only tested,** with examples and against a model.
 - A passage that's surely a member's is hidden exactly while that member is leaving or gone. A
-  doubtful one is also hidden while it may be theirs, until a moderator keeps it. Every other passage
-  is shown unchanged and in its place.
+  doubtful one is hidden if they wrote it first or it claims to quote them, unless a moderator keeps
+  it for a writer who is staying. Every other passage is shown unchanged and in its place.
 - Erasing a text removes a passage only if its first writer has gone, or a moderator said to remove
   it for someone who has. A doubtful one whose writer hasn't gone always takes that verdict. All that
   it leaves of someone who has gone is undecided doubts.

@@ -1,5 +1,5 @@
-// A forum that a member can leave cleanly. NOTES.md has the rules that must always hold, and this is
-// where they're kept:
+// A forum that a member can leave cleanly. NOTES.md has the rules that must always hold, and this
+// is where they're kept:
 // - tracing.stet credits each passage to whoever wrote it first, as it's written.
 // - removal.stet decides from that credit what's hidden and what's erased. Readers get text only
 //   from it.

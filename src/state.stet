@@ -125,10 +125,17 @@ pub fn State.author_of(self, id: Int) -> Text {
 }
 
 // Whether the member has asked to leave, and hasn't canceled.
-pub fn State.is_away(self, member: Str) -> Bool { @departures.has(member) }
+pub fn State.is_away(self, member: Str) -> Bool {
+  claim result == (@departures.row(member) is not none)
+
+  @departures.has(member)
+}
 
 // Whether their erasure has begun. They're still away.
 pub fn State.is_gone(self, member: Str) -> Bool {
+  claim result
+    == (@departures.row(member) is some(departure) and departure.stage is :sweeping(_, _) | :swept)
+
   @departures.get(member) is some(departure) and departure.stage is not :grace
 }
 
