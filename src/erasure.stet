@@ -1,6 +1,7 @@
 // What happens when a grace period ends. The member's account is removed, and their words are swept
 // from the rows a batch at a time. Then the store's files are scrubbed, since they still have the
 // old rows. Each of those steps is saved, so erasure goes on after a crash.
+import tasks
 import server/http
 import server/jobs
 import server/members
@@ -13,7 +14,9 @@ pub fn add_jobs(edit router: http.Router<Text>) {
     () => jobs.when_due(database, state => state.departures.times(it => it.due), step)
   )
   router.background(() => {
-    options = jobs.Options { give_up: :not_ever, max_concurrent: 1, try_timeout: 1h }
+    // A scrub rewrites the whole store, which may take longer than a job is usually given.
+    limits = tasks.Limits { cpu: :total(1h) }
+    options = jobs.Options { give_up: :not_ever, max_concurrent: 1, try_timeout: 1h, limits }
     Scrubs {}.run(database, :exact, _ => database.erase_removed_data(), record_scrub, options)
   })
 }
