@@ -37,6 +37,9 @@ The spec is a short brief. These are the choices that the owner is most likely t
 - Matching ignores case, spacing and punctuation. In a script without spaces, such as Chinese, each
   letter counts as a word. A paraphrase or a translation isn't found, and a name in someone else's
   sentence is their own word.
+- An unmarked match ends at a tag or a placeholder. It's followed only in the oldest text that has
+  some 8 of its words in a row, and in the oldest that its writer may read. So a long copy of a text
+  that only repeats older ones counts as the shorter matches with those.
 - Inside a marked quotation, four words in a row are recognized, and so is a shorter whole quotation.
 - Punctuation that was added inside a copy or a quotation goes with it. Up to three words at the
   edge of an unmarked copy stay with the writer, if they're part of the writer's own clause.

@@ -1,0 +1,97 @@
+// Compares crediting, hiding and erasure with plain_forum.tests, on parts of posts, altered
+// quotations, short matches, messages and verdicts.
+import random
+import server/saved_state
+import ./erasure
+import ./pieces
+import ./plain_forum { draw, Forum }
+import ./plain_text { Member }
+import ./removal
+import ./state { Departure, Place, State }
+import ./writings
+
+type Both { state: State = State {}, model: Forum = Forum {} }
+
+fn Both.write(edit self, edit rng: random.Rng, author: Member) {
+  recipient = draw(edit rng, Member.all)
+  to: Member? = if rng.below(4) == 0 and not @model.away.has(recipient) { recipient } else { none }
+  place: Place = if to is none { :post(1) } else { :message(recipient.name) }
+  draft = @model.draw_text(edit rng, author)
+  text = plain_text.spell(draft, _ => true)
+
+  tx = saved_state.fake_tx(author.name, Moment.epoch())
+  id: Int? = writings.add(edit @state, tx, place, text) catch _ { none }
+  expect id == @model.write(author, to, draft)
+}
+
+// The ids, positions and texts of the passages that are in doubt for this member.
+fn Both.doubts(self, member: Member) -> List<(Int, Int, Text)> {
+  var doubts = List<(Int, Int, Text)>()
+  for row in @state.writings.all_with_key(it => it.suspect, member.name) {
+    for position, piece in row.value().pieces {
+      if piece is :passage(text, credit) and credit.is_suspect(member.name) {
+        doubts.push((row.key(), position, text))
+      }
+    }
+  }
+
+  doubts
+}
+
+fn Both.decide(edit self, edit rng: random.Rng, member: Member) {
+  doubts = @doubts(member)
+  if doubts.is_empty() or not @model.away.has(member) { return }
+  (at, is_kept) = (rng.below(doubts.size), rng.below(2) == 0)
+  (id, position, _) = doubts[at]
+  @state.verdicts.put((member.name, id, position), if is_kept { :keep } else { :remove })
+  @model.decide(@model.doubts(member)[at], is_kept)
+  if @model.gone.has(member) { @sweep(member) }
+}
+
+fn Both.sweep(edit self, member: Member) {
+  var after = 0
+  while erasure.sweep_writings(edit @state, member.name, after) is some(last) { after = last }
+}
+
+fn Both.leave_or_go_on(edit self, edit rng: random.Rng, member: Member) {
+  if @model.away.add(member) {
+    @state.departures.insert(member.name, Departure { grace_ends: Moment.epoch() })
+  } else if @model.gone.has(member) or rng.below(3) == 0 {
+    _ = @model.gone.add(member)
+    @model.erase()
+    @state.departures.put(member.name, Departure { grace_ends: Moment.epoch(), stage: :swept })
+    @sweep(member)
+  } else {
+    @model.cancel(member)
+    @state.departures.remove(member.name)
+    _ = @state.verdicts.remove_range(:under(member.name))
+  }
+}
+
+fn Both.compare(self) {
+  for id in 1..=@model.writings.size {
+    expect removal.shown_text(@state, id) == @model.shown(id)
+    expect pieces.render(@state.writing(id).pieces) == @model.stored(id)
+  }
+
+  for member in Member.all {
+    doubts = @model.doubts(member)
+    expect @doubts(member).map(((id, _, text)) => (id, text))
+      == doubts.map(doubt => (doubt.id, doubt.text))
+    expect @state.count_undecided(member.name) == doubts.count(doubt => doubt.is_kept is none)
+  }
+}
+
+test "each word is shown, doubted and erased as the plain model says" (seed: u64) {
+  var rng = random.new(seed), both = Both {}
+  for step in 0..40 {
+    member = draw(edit rng, Member.all)
+    match if step < 12 { 0 } else { rng.below(3) } {
+      0 => both.write(edit rng, member)
+      1 => both.decide(edit rng, member)
+      else => both.leave_or_go_on(edit rng, member)
+    }
+
+    if step >= 11 { both.compare() }
+  }
+}

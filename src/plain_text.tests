@@ -1,0 +1,197 @@
+// A slow, plain model of whose each word is, written from NOTES.md. It compares a new text with
+// every earlier one, a word at a time, and shares no code with the server.
+//
+// Words are spelled so that they never coincide, and no text has one twice. So a word's spelling
+// says where it is in a source. tracing.tests has texts that repeat themselves.
+
+pub type Member = ann | bo | cy | di
+
+pub type Owner =
+  | sure(writer: Member)
+  | echo(first: Member, writer: Member)
+  | misquote(writer: Member, quoted: Member, source: Int)
+
+pub const placeholder = "[removed]"
+
+pub data Word {
+  spelling: Text,          // It ends with a period if it ends a sentence.
+  gap: Text = " ",         // the space or the line break before it
+  quotes: List<Int> = [],  // the ids of the quotations around it, from the outside in
+
+  // These are filled in as it's written. Only a placeholder has no owner.
+  owner: Owner? = none,
+  passage: Int = 0,       // Neighbors share this number if they have one owner and no tag between.
+  is_kept: Bool? = none,  // the moderator's verdict
+  is_erased: Bool = false,
+}
+
+pub fn Word.is_stored(self) -> Bool { @owner is not none and not @is_erased }
+
+// `to` is none unless it's a message.
+pub data Writing { author: Member, to: Member?, words: List<Word> }
+
+fn Writing.stored_words(self) -> List<Word> { @words.filter(word => word.is_stored()) }
+
+pub fn Writing.may_be_read_by(self, member: Member) -> Bool {
+  @to is none or @to == member or @author == member
+}
+
+// The text with its tags, and a placeholder for each group of words that isn't shown.
+pub fn spell(words: [Word], is_shown: fn(Word) -> Bool) -> Text {
+  var text = "", open = List<Int>()
+  for at, word in words {
+    spelling = if is_shown(word) { word.spelling } else { placeholder }
+    if spelling == placeholder and text.ends_with(placeholder) and word.quotes == open { continue }
+    while word.quotes.first_items(open.size) != open {
+      _ = open.pop()
+      text.add("[/quote]")
+    }
+
+    if at > 0 { text.add(word.gap) }
+    for id in word.quotes[open.size..] { text.add("[quote={id}]") }
+    open = word.quotes
+    text.add(spelling)
+  }
+
+  text + "[/quote]".repeat(open.size)
+}
+
+// Returns the draft with an owner for each word. The writing with id 1 is the first of `earlier`.
+pub fn credited(earlier: [Writing], author: Member, draft: [Word]) -> List<Word> {
+  var words = List<Word>()
+  for section in draft.chunks_by(word => (word.quotes, word.spelling == placeholder)) {
+    if section[0].spelling == placeholder {
+      words.extend(section)
+      continue
+    }
+
+    for at, owner in owners(earlier, author, section) {
+      passage = if at > 0 and words[words.size - 1].owner == owner {
+        words[words.size - 1].passage
+      } else {
+        words.size
+      }
+
+      words.push(Word { ..section[at], owner, passage })
+    }
+  }
+
+  words
+}
+
+type Found { owner: Owner, is_sure: Bool }
+
+// A section is the words between two tags.
+fn owners(earlier: [Writing], author: Member, section: [Word]) -> List<Owner> {
+  outer = section[0].quotes.first()
+  var inner = section[0].quotes.last()
+  if inner is some(id) and not earlier[id - 1].may_be_read_by(author) { inner = outer }
+
+  var found = List<Found?>.filled(section.size, none)
+  for index, writing in earlier {
+    source = writing.stored_words()
+    is_quoted = inner == index + 1 or outer == index + 1
+    for shared in shared_runs(section, source) {
+      (from, to, is_sure) = if is_quoted and shared.size >= min(4, section.size) {
+        (0, shared.size, true)
+      } else {
+        may_read = writing.may_be_read_by(author)
+        older = earlier[..index].filter(other => other.may_be_read_by(author) or not may_read)
+        if not has_new_run(section[shared.start..][..shared.size], older) { continue }
+        unmarked_copy(shared, section, source, may_read) else continue
+      }
+
+      for offset in from..to {
+        owner = source[shared.source_start + offset].owner else panic("it's stored")
+        record(edit found[shared.start + offset], author, owner, is_sure)
+      }
+    }
+  }
+
+  unfound: Owner = if inner is some(id) and earlier[id - 1].author != author {
+    :misquote(author, earlier[id - 1].author, id)
+  } else {
+    :sure(author)
+  }
+
+  found.map(each => each?.owner else unfound)
+}
+
+// The oldest source says who wrote a word first. A later one can only make its copying certain.
+fn record(edit found: Found?, author: Member, owner: Owner, is_sure: Bool) {
+  first = first_writer(owner)
+  if found is some(before)
+      and (before.is_sure or not is_sure or first_writer(before.owner) != first) {
+    return
+  }
+
+  doubtful: Owner = if first == author { :sure(author) } else { :echo(first, author) }
+  found = Found { owner: if is_sure { owner } else { doubtful }, is_sure }
+}
+
+fn first_writer(owner: Owner) -> Member {
+  match owner {
+    :sure(first) | :echo(first, _) | :misquote(first, _, _) => first
+  }
+}
+
+type Shared { start: Int, source_start: Int, size: Int }
+
+// Each longest run of words that both have.
+fn shared_runs(section: [Word], source: [Word]) -> List<Shared> {
+  positions = Map.of_pairs(List.filled_by(source.size, at => (source[at].spelling, at)))
+  var runs = List<Shared>()
+  for start, word in section {
+    source_start = positions.get(word.spelling) else continue
+    if runs.last() is some(last)
+        and (last.start + last.size, last.source_start + last.size) == (start, source_start) {
+      runs[runs.size - 1].size += 1
+    } else {
+      runs.push(Shared { start, source_start, size: 1 })
+    }
+  }
+
+  runs
+}
+
+// Whether some 8 of these words in a row are in none of the older writings.
+fn has_new_run(words: [Word], older: [Writing]) -> Bool {
+  known = older.flat_map(writing => shared_runs(words, writing.stored_words()))
+  for start in 0..words.size - 7 {
+    if not known.any(run => run.start <= start and start + 8 <= run.start + run.size) {
+      return true
+    }
+  }
+
+  false
+}
+
+// Which part of a shared run counts as copied, and whether that's certain.
+fn unmarked_copy(
+  shared: Shared,
+  section: [Word],
+  source: [Word],
+  may_read: Bool,
+) -> (Int, Int, Bool)? {
+  breaks = List.filled_by(shared.size + 1, offset => offset).filter(offset => {
+    begins_clause(source, shared.source_start + offset)
+      or (may_read and begins_clause(section, shared.start + offset))
+  })
+
+  (first, last) = (breaks.first() else shared.size, breaks.last() else 0)
+  if not may_read {
+    return if last - first >= 16 { (first, last, true) } else { none }
+  }
+
+  from = if first <= 3 { first } else { 0 }
+  to = if shared.size - last <= 3 { last } else { shared.size }
+  (from, to, shared.size >= 16)
+}
+
+fn begins_clause(words: [Word], at: Int) -> Bool {
+  at == 0
+    or at == words.size
+    or words[at].gap == "\n"
+    or words[at - 1].spelling.ends_with(".")
+    or words[at - 1].passage != words[at].passage
+}
