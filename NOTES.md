@@ -42,7 +42,8 @@ The spec is a short brief. These are the choices that the owner is most likely t
   that only repeats older ones counts as the shorter matches with those.
 - Inside a marked quotation, four words in a row are recognized, and so is a shorter whole quotation.
 - Punctuation that was added inside a copy or a quotation goes with it. Up to three words at the
-  edge of an unmarked copy stay with the writer, if they're part of the writer's own clause.
+  edge of an unmarked copy stay with the writer, if they're part of the writer's own clause. So does
+  a bullet, a bracket or a sign that opens the writer's next word.
 - A quotation is refused if its tags don't pair up, or if its writer can't read its source. So is one
   that marks words as those of someone who has been erased.
 - If I repeat a few of someone's words and then leave, those words stay. If I alter a quotation and

@@ -5,7 +5,7 @@ import server/saved_state
 import ./erasure
 import ./pieces
 import ./plain_forum { draw, Forum }
-import ./plain_text { Member }
+import ./plain_text { Member, spell, Word }
 import ./removal
 import ./state { Departure, Place, State }
 import ./writings
@@ -17,7 +17,7 @@ fn Both.write(edit self, edit rng: random.Rng, author: Member) {
   to: Member? = if rng.below(4) == 0 and not @model.away.has(recipient) { recipient } else { none }
   place: Place = if to is none { :post(1) } else { :message(recipient.name) }
   draft = @model.draw_text(edit rng, author)
-  text = plain_text.spell(draft, _ => true)
+  text = spell(draft, _ => true)
 
   tx = saved_state.fake_tx(author.name, Moment.epoch())
   id: Int? = writings.add(edit @state, tx, place, text) catch _ { none }
@@ -94,4 +94,85 @@ test "each word is shown, doubted and erased as the plain model says" (seed: u64
 
     if step >= 11 { both.compare() }
   }
+}
+
+// ## The harm that must never happen
+// These don't use the model's rules. Each word's spelling says who made it up.
+
+fn Both.post(edit self, author: Member, text: Str) -> Int {
+  writings.add(edit @state, saved_state.fake_tx(author.name, Moment.epoch()), :post(1), text)
+}
+
+// Ann's text has only three different words, so a part of it matches in many places.
+fn draw_original(edit rng: random.Rng) -> List<Word> {
+  List.filled_by(16 + rng.below(40), _ => {
+    Word { spelling: draw(edit rng, ["annoyed", "annual", "annex"]) }
+  })
+}
+
+// A new line, part of an earlier post, and another new line. The part is marked or long.
+fn draw_repost(edit rng: random.Rng, posts: [List<Word>], author: Member) -> List<Word> {
+  id = 1 + rng.below(posts.size)
+  source = posts[id - 1]
+  is_marked = source.size < 16 or rng.below(2) == 0
+  shortest = if is_marked { 1 } else { 16 }
+  size = shortest + rng.below(source.size - shortest + 1)
+  keeps_tags = is_marked and rng.below(2) == 0
+
+  var part = source[rng.below(source.size - size + 1)..][..size].map(word => {
+    inner = if keeps_tags { word.quotes } else { List<Int>() }
+    Word { ..word, quotes: if is_marked { [id] + inner } else { inner } }
+  })
+
+  part[0].gap = "\n"
+  [Word { spelling: "{author}{posts.size}opens" }]
+    + part
+    + [Word { spelling: "{author}{posts.size}closes", gap: "\n" }]
+}
+
+test "however parts of a text are passed on, each word goes with its writer alone" (seed: u64) {
+  var rng = random.new(seed), both = Both {}, posts: List<List<Word>> = [draw_original(edit rng)]
+  _ = both.post(:ann, spell(posts[0], _ => true))
+  for _ in 0..8 {
+    author = draw(edit rng, Member.all)
+    posts.push(draw_repost(edit rng, posts, author))
+    _ = both.post(author, spell(posts[posts.size - 1], _ => true))
+  }
+
+  var leavers = List<Member>()
+  for _ in 0..3 {
+    member = draw(edit rng, Member.all)
+    leavers.push(member)
+    both.state.departures.put(member.name, Departure { grace_ends: Moment.epoch(), stage: :swept })
+    if rng.below(2) == 0 { both.sweep(member) }
+    for at, post in posts {
+      expect removal.shown_text(both.state, at + 1)
+        == spell(post, word => not leavers.any(leaver => word.spelling.starts_with(leaver.name)))
+    }
+  }
+}
+
+type Mark = u8 where it < 8
+
+// These may begin a word, in the source and in the reply alike.
+const marks: List<Text> = ["", "(", "\"", "-", "$", "¿", "#", "😢"]
+
+test "whatever I write around a copy stays exactly, when its writer leaves" (
+  before: Text,
+  after: Text,
+  source_mark: Mark,
+  own_mark: Mark,
+  is_long: Bool,
+  is_marked: Bool,
+) {
+  copied = List.filled_by(if is_long { 16 } else { 8 }, i => "word{i}").join(" ") + "."
+  opening = "{before.replace("[", "(")} Look: {if is_marked { "[quote=1]" } else { "" }}"
+  closing = "{if is_marked { "[/quote]" } else { "" }} {marks[own_mark]}5 {after.replace("[", "(")}"
+
+  var both = Both {}
+  _ = both.post(:ann, "Well. {copied} {marks[source_mark]}7 more")
+  id = both.post(:bo, opening + copied + closing)
+  both.state.departures.put("ann", Departure { grace_ends: Moment.epoch(), stage: :swept })
+  both.sweep(:ann)
+  expect removal.shown_text(both.state, id) == "{opening}[removed]{closing}"
 }

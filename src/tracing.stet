@@ -175,7 +175,8 @@ fn Draft.misquote_of(self, state: State, source: Int) -> Credit {
 }
 
 // `unfound` is the credit for what no source has. Punctuation that was added goes with the words
-// around it, unless it's at the edge of an unmarked copy, where it's the author's own.
+// around it, unless it's at the edge of an unmarked copy, where it's the author's own. What opens
+// the word after a copy isn't part of it, even if the source went on with the same mark.
 fn Draft.cut_section(self, edit builder: Builder, section: Section, unfound: Credit) {
   if section.start == section.end {
     return builder.add(section.text, section.symbols else unfound)
@@ -189,10 +190,14 @@ fn Draft.cut_section(self, edit builder: Builder, section: Section, unfound: Cre
   for position, credit in credits {
     at = section.start + position
     (word, tail) = (@words[at], @tails[at][..])
-    shared = @findings[at]?.shared_tail else tail.size
+    next = credits.get(position + 1)
+    var shared = @findings[at]?.shared_tail else tail.size
+    if @findings[at] is not none and next is some(other) and other != credit {
+      shared = min(shared, words.opening_at(tail))
+    }
+
     builder.add(section.text[word.start..word.end + shared], credit)
 
-    next = credits.get(position + 1)
     added_by = if is_quoted or next == some(credit) { next else credit } else { unfound }
     builder.add(tail[shared..], added_by)
   }

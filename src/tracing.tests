@@ -125,6 +125,18 @@ test "a reply keeps its first word, though its source went on with the same one"
     == ["bo: She said", "ann: {text.trim_suffix(".")}", "bo: and left"]
 }
 
+test "a reply keeps the marks that open it, though its source went on with the same ones" {
+  copied = "{run(1, 20)}."
+  for opening in [" -", " (", "\n- ", "「"] {
+    expect passages([("ann", "{copied}{opening}7 more"), ("bo", "{copied}{opening}5 degrees")])
+      == ["ann: {copied}", "bo: {opening.trim_start()}5 degrees"]
+  }
+
+  altered = "[quote=1]{copied} (sic)[/quote]"
+  expect passages([("ann", "{copied} (more)"), ("bo", altered)])
+    == ["ann: {copied}", "bo/ann: (sic)"]
+}
+
 test "a message can't be read by guessing its next word, but a long copy of it is found" {
   text = "Dear Di, {run(1, 20)}. My doctor is Patel. Bye."
   secret = ("ann", text[..])

@@ -60,6 +60,18 @@ pub fn ends_clause(between: Str) -> Bool {
   not unicode.trim(between).is_empty() or between.has('\n')
 }
 
+// Where the marks that open the second of two words begin, in the text between them. They're all
+// that's on its line, such as a bullet, or else all that's attached to it, such as a minus sign.
+// Where there's no space, they're an opening bracket or quotation mark.
+pub fn opening_at(between: Str) -> Int {
+  if (between.find_last('\n') else between.find_last(' ')) is some(space) { return space }
+  for (at, c) in unicode.char_indices(between) {
+    if unicode.category(c) is :open_punctuation | :initial_punctuation { return at }
+  }
+
+  between.size
+}
+
 // An unmarked copy is noticed if it has this many words in a row, which is called a run.
 pub const run_size = 8
 
