@@ -69,6 +69,12 @@ fn withdraw(edit state: State, member: Str, now: Moment) {
     }
   }
 
+  // The verdicts about anyone else who is leaving stay as they were.
+  claim every key: (Text, Int, Int) {
+    key.0 == member or state.verdicts.row(key) == (old state).verdicts.row(key)
+  }
+
+  claim if fails { identical(state, old state) }
   claim identical(state, State {
     ..old state,
     departures: state.departures,

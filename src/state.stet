@@ -139,6 +139,13 @@ pub fn State.is_gone(self, member: Str) -> Bool {
   @departures.get(member) is some(departure) and departure.stage is not :grace
 }
 
+// Whether that passage's credit is in doubt, with this member as its suspect.
+pub fn State.is_in_doubt(self, suspect: Str, id: Int, position: Int) -> Bool {
+  @writings.get(id) is some(writing)
+    and writing.pieces.get(position) is some(:passage(_, credit))
+    and credit.is_suspect(suspect)
+}
+
 pub fn State.count_undecided(self, member: Str) -> Int {
   @writings.sum_by(it => it.suspect, member) - @verdicts.count_under(member)
 }
@@ -164,12 +171,12 @@ pub State is saved_state.Stored {
       verdicts,
     } = after
 
-    is_erasure = writings.all_changes(before.writings, (_, old_row, new_row) => {
+    is_erasure = writings.all_changes(before.writings, (id, old_row, new_row) => {
       original = old_row else return true
-      new_row is some(writing) and is_erased_form(after, original, writing)
+      new_row is some(writing) and is_erased_form(before, id, original, writing)
     })
 
-    tx.guard_rule("a writing changes only where it credits someone who has gone", is_erasure)
+    tx.guard_rule("a writing loses only the words of someone who has gone", is_erasure)
 
     is_own = writings.all_new_values(before.writings, row => row.author, id => id == tx.user_id)
     tx.guard_rule("members write only in their own name", is_own)
@@ -224,20 +231,43 @@ pub State is saved_state.Stored {
     })
 
     tx.guard_rule("only a moderator gives a verdict", is_by_moderator)
+
+    is_lasting = verdicts.all_changes(before.verdicts, ((suspect, id, position), _, verdict) => {
+      (verdict is not none) == (after.is_away(suspect) and after.is_in_doubt(suspect, id, position))
+    })
+
+    tx.guard_rule("a verdict lasts just as long as its doubt and its departure", is_lasting)
   }
 }
 
-// Whether each piece is where it was, and at most has been removed or given a new credit because
-// someone has gone.
-fn is_erased_form(state: State, original: Writing, writing: Writing) -> Bool {
-  if Writing { ..writing, pieces: original.pieces } != original { return false }
-  if writing.pieces.size != original.pieces.size { return false }
-  for position, piece in writing.pieces {
-    if piece == original.pieces[position] { continue }
-    :passage(text, credit) = original.pieces[position] else return false
-    if not credit.members().any(member => state.is_gone(member)) { return false }
-    if not (piece is :removed or (piece is :passage(kept, _) and kept == text)) { return false }
-  }
+// Whether each piece is where it was, and is changed only as the departures and verdicts in `state`
+// allow. This doesn't ask removal.stet, or a mistake there would be in the rule too.
+fn is_erased_form(state: State, id: Int, original: Writing, writing: Writing) -> Bool {
+  Writing { ..writing, pieces: original.pieces } == original
+    and writing.pieces.size == original.pieces.size
+    and every at in 0..writing.pieces.size {
+      may_become(state, id, at, original.pieces[at], writing.pieces[at])
+    }
+}
 
-  true
+fn may_become(state: State, id: Int, at: Int, was: Piece, now: Piece) -> Bool {
+  if now == was { return true }
+  :passage(text, credit) = was else return false
+  match credit {
+    :sure(writer) => now is :removed and state.is_gone(writer)
+
+    // Its writer's departure leaves it to whoever wrote it first.
+    :echo(first, writer) if state.is_gone(writer) => {
+      now == :passage(text, :sure(first)) or (now is :removed and state.is_gone(first))
+    }
+    :misquote(writer, _, _) if state.is_gone(writer) => now is :removed
+
+    // Anything else takes a verdict.
+    :echo(suspect, writer) | :misquote(writer, suspect, _) => state.is_gone(suspect)
+      and match state.verdicts.get((suspect, id, at)) {
+        some(:keep) => now == :passage(text, :sure(writer))
+        some(:remove) => now is :removed
+        none => false
+      }
+  }
 }

@@ -1,5 +1,6 @@
 // These tests break each rule in `State.rules` on purpose. The routes never do, so nothing else
 // would notice if a rule were weakened or removed.
+import ./credit { Credit }
 
 fn writing_by(author: Str) -> Writing {
   Writing {
@@ -13,13 +14,21 @@ fn writing_by(author: Str) -> Writing {
 // Returns whether the rules let `user_id` make this edit, starting from a State with writings by
 // Ann and Di. Cy has a moment left of the grace period, and Di has none.
 fn is_allowed(user_id: Str, make_edit: fn(edit State)) -> Bool {
+  is_allowed_after(_ => {}, user_id, make_edit)
+}
+
+// The same, once `set_up` has edited that State. The user "mod" is a moderator.
+fn is_allowed_after(set_up: fn(edit State), user_id: Str, make_edit: fn(edit State)) -> Bool {
   var before = State {}
   before.writings.insert(2, writing_by("ann"))
   before.writings.insert(9, writing_by("di"))
   before.posts.insert((1, 2), Post { author: "ann", reply_to: none })
   before.departures.insert("cy", Departure { grace_ends: Moment.epoch() + 1ms })
   before.departures.insert("di", Departure { grace_ends: Moment.epoch() })
-  var after = copy before, tx = saved_state.fake_tx(user_id, Moment.epoch())
+  set_up(edit before)
+
+  role = if user_id == "mod" { moderator_role } else { 0 }
+  var after = copy before, tx = saved_state.fake_tx(user_id, Moment.epoch(), role)
   make_edit(edit after)
   saved_state.run_rules(before, after, edit tx)
   tx.broken_rule is none
@@ -38,24 +47,66 @@ fn begin_erasure(edit state: State, member: Str) {
   expect state.departures.update(member, departure => { departure.stage = :swept })
 }
 
-test "a writing changes only where it credits someone who has gone" {
+test "a writing loses only the words of someone who has gone" {
   expect not is_allowed("", state => set_pieces(edit state, 2, [:removed]))
   expect not is_allowed("", state => set_pieces(edit state, 9, [:removed]))
-  expect is_allowed("", state => {
-    begin_erasure(edit state, "di")
-    set_pieces(edit state, 9, [:removed])
-  })
+  expect may_change(:sure("di"), none, [:removed])
 
-  changes: List<List<Piece>> = [[], [:passage("Bye", :sure("bo"))]]
-  for pieces in changes {
-    expect not is_allowed("", state => {
-      begin_erasure(edit state, "di")
-      set_pieces(edit state, 9, pieces)
-    })
-  }
+  changes: List<List<Piece>> = [
+    [],
+    [:passage("Bye", :sure("bo"))],
+    [:passage("Hello", :sure("bo"))],
+  ]
+  for pieces in changes { expect not may_change(:sure("di"), none, pieces) }
 
   expect not is_allowed("ann", state => state.writings.remove(2))
   expect not is_allowed("bo", state => state.writings.put(2, writing_by("bo")))
+}
+
+// Whether writing 9 can be given these pieces once Di has gone, if its passage has this credit and
+// this verdict.
+fn may_change(credit: Credit, verdict: Verdict?, pieces: List<Piece>) -> Bool {
+  suspect = "{credit.suspect() else ""}"
+  is_allowed_after(
+    state => {
+      begin_erasure(edit state, "di")
+      set_pieces(edit state, 9, [:passage("Hello", credit)])
+      if verdict is some(given) { state.verdicts.put((suspect, 9, 0), given) }
+    },
+    "",
+    state => {
+      set_pieces(edit state, 9, pieces)
+      state.verdicts.remove((suspect, 9, 0))
+    },
+  )
+}
+
+// Lists what a passage may become: "removed", or the name of a member whose own it becomes.
+fn outcomes(credit: Credit, verdict: Verdict?) -> Text {
+  choices: List<Text> = ["removed", "ann", "cy", "di"]
+  allowed = choices.filter(choice => {
+    piece: Piece = if choice == "removed" { :removed } else { :passage("Hello", :sure(choice)) }
+    may_change(credit, verdict, [piece])
+  })
+
+  allowed.join(" ")
+}
+
+// Ann is staying, Cy is in the grace period, and Di has gone.
+test outcomes {
+  :echo("ann", "di"), none           => "ann"
+  :echo("cy", "di"), :remove         => "cy"
+  :echo("cy", "ann"), :remove        => ""
+  :echo("cy", "ann"), :keep          => ""
+  :echo("di", "ann"), none           => ""
+  :echo("di", "cy"), none            => ""
+  :echo("di", "ann"), :keep          => "ann"
+  :echo("di", "ann"), :remove        => "removed"
+  :misquote("ann", "di", 2), none    => ""
+  :misquote("ann", "di", 2), :keep   => "ann"
+  :misquote("ann", "di", 2), :remove => "removed"
+  :misquote("ann", "cy", 2), :remove => ""
+  :misquote("di", "ann", 2), none    => "removed"
 }
 
 test "a post keeps its place, after the one that it replies to" {
@@ -76,8 +127,39 @@ test "a member can cancel until their grace period ends, and not after" {
   expect not is_allowed("", state => begin_erasure(edit state, "cy"))
 }
 
+// Ann echoes Cy, Di and Bo. The first two have verdicts.
+fn add_doubts(edit state: State) {
+  set_pieces(
+    edit state,
+    2,
+    ["cy", "di", "bo"].map(first => Piece.passage("Hi", :echo(first, "ann"))),
+  )
+  state.verdicts.put(("cy", 2, 0), :keep)
+  state.verdicts.put(("di", 2, 1), :keep)
+}
+
 test "only a moderator gives a verdict" {
   expect not is_allowed("cy", state => state.verdicts.put(("cy", 2, 0), :remove))
+  for user in ["mod", "cy", ""] {
+    expect is_allowed_after(add_doubts, user, state => state.verdicts.put(("cy", 2, 0), :remove))
+      == (user == "mod")
+  }
+}
+
+test "a verdict lasts just as long as its doubt and its departure" {
+  for key in [("bo", 2, 2), ("cy", 2, 1), ("cy", 9, 0)] {
+    expect not is_allowed_after(add_doubts, "mod", state => state.verdicts.put(key, :remove))
+  }
+
+  for takes_others in [false, true] {
+    is_fair = is_allowed_after(add_doubts, "cy", state => {
+      state.departures.remove("cy")
+      state.verdicts.remove(("cy", 2, 0))
+      if takes_others { state.verdicts.remove(("di", 2, 1)) }
+    })
+
+    expect is_fair == not takes_others
+  }
 }
 
 test "a member's reactions are theirs to change, until they've gone" {
