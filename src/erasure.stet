@@ -7,7 +7,7 @@ import server/jobs
 import server/members
 import server/saved_state { Tx }
 import ./removal
-import ./state { database, State }
+import ./state { database, is_erased_form, State }
 
 pub fn add_jobs(edit router: http.Router<Text>) {
   router.background(
@@ -53,12 +53,14 @@ fn step(edit state: State, edit tx: Tx, member: Str) {
 // Returns the id of the last writing in this batch, or none if there were no more. A copy that's
 // made meanwhile gets a higher id than any of these, so the sweep reaches it too.
 pub fn sweep_writings(edit state: State, member: Str, after: Int) -> Int? {
+  claim has_only_erased(old state, state)
+
+  ids = state.writings.all_with_key(it => it.credited, member).after(after).limit(batch_rows).keys()
   var last: Int? = none, bytes = 0
-  for id in state.writings
-      .all_with_key(it => it.credited, member)
-      .after(after)
-      .limit(batch_rows)
-      .keys() {
+  for done, id in ids {
+    invariant has_only_erased(old state, state)
+    invariant every i in done..ids.size { is_untouched(old state, state, ids[i]) }
+
     bytes += state.writing(id).size()
     settle(edit state, id)
     last = id
@@ -68,12 +70,49 @@ pub fn sweep_writings(edit state: State, member: Str, after: Int) -> Int? {
   last
 }
 
+// Writings have changed only as the rule on them allows, and the only verdicts that have gone are
+// those that were carried out.
+spec fn has_only_erased(before: State, after: State) -> Bool {
+  identical(after, State { ..before, writings: after.writings, verdicts: after.verdicts })
+    and after.writings.has_same_origin(before.writings)
+    and after.verdicts.has_same_origin(before.verdicts)
+    and every id: Int {
+      match (before.writings.row(id), after.writings.row(id)) {
+        (some(was), some(now)) => is_erased_form(before, id, was, now)
+        (was, now) => was is none and now is none
+      }
+    }
+    and every key: (Text, Int, Int) {
+      after.verdicts.row(key) == before.verdicts.row(key)
+        or (after.verdicts.row(key) is none and not after.is_in_doubt(key.0, key.1, key.2))
+    }
+}
+
+spec fn is_untouched(before: State, after: State, id: Int) -> Bool {
+  identical(after.writings.row(id), before.writings.row(id)) and every key: (Text, Int, Int) {
+    key.1 != id or after.verdicts.row(key) == before.verdicts.row(key)
+  }
+}
+
 fn settle(edit state: State, id: Int) {
+  claim has_only_erased(old state, state)
+  claim every other: Int { other == id or is_untouched(old state, state, other) }
+
   var writing = state.writing(id)
   settled = removal.settled(state, id)
   if settled == writing.pieces { return }
 
   for position, piece in writing.pieces {
+    invariant identical(state, State { ..old state, verdicts: state.verdicts })
+    invariant state.verdicts.has_same_origin((old state).verdicts)
+    invariant every key: (Text, Int, Int) {
+      state.verdicts.row(key) == (old state).verdicts.row(key)
+        or (state.verdicts.row(key) is none
+          and key.1 == id
+          and 0 <= key.2 < position
+          and settled[key.2] != writing.pieces[key.2])
+    }
+
     if piece != settled[position]
         and piece is :passage(_, credit)
         and credit.suspect() is some(suspect) {

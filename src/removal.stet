@@ -3,7 +3,7 @@
 // immediate.
 import ./credit { Credit }
 import ./pieces { Piece }
-import ./state { Departure, State, Verdict }
+import ./state { Departure, may_become, State, Verdict }
 
 // The moderator's verdict on the passage at this position in a writing, if there is one.
 pub fn verdict_on(state: State, id: Int, position: Int, credit: Credit) -> Verdict? {
@@ -81,6 +81,7 @@ pub fn settled(state: State, id: Int) -> List<Piece> {
     and every at in 0..result.size {
       loses_nothing_wrongly(state, id, at, writing.pieces[at], result[at])
         and keeps_nothing_wrongly(state, id, at, result[at])
+        and may_become(state, id, at, writing.pieces[at], result[at])
     }
 
   stored = state.writing(id).pieces
@@ -116,6 +117,7 @@ spec fn keeps_nothing_wrongly(state: State, id: Int, at: Int, left: Piece) -> Bo
 fn settled_piece(state: State, id: Int, position: Int, piece: Piece) -> Piece {
   claim loses_nothing_wrongly(state, id, position, piece, result)
   claim keeps_nothing_wrongly(state, id, position, result)
+  claim may_become(state, id, position, piece, result)
 
   // Erasure makes no difference to readers, so the preview and the grace period show what it will
   // do.

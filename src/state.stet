@@ -176,10 +176,13 @@ pub State is saved_state.Stored {
       new_row is some(writing) and is_erased_form(before, id, original, writing)
     })
 
-    tx.guard_rule("a writing loses only the words of someone who has gone", is_erasure)
+    kept_erasure =
+      tx.keeps_rule("a writing loses only the words of someone who has gone", is_erasure)
+    proved require kept_erasure
 
     is_own = writings.all_new_values(before.writings, row => row.author, id => id == tx.user_id)
-    tx.guard_rule("members write only in their own name", is_own)
+    kept_own = tx.keeps_rule("members write only in their own name", is_own)
+    proved require kept_own
 
     is_within_quota = writings.all_new_values(
       before.writings,
@@ -230,19 +233,22 @@ pub State is saved_state.Stored {
       verdict is none or tx.role >= moderator_role
     })
 
-    tx.guard_rule("only a moderator gives a verdict", is_by_moderator)
+    kept_by_moderator = tx.keeps_rule("only a moderator gives a verdict", is_by_moderator)
+    proved require kept_by_moderator
 
     is_lasting = verdicts.all_changes(before.verdicts, ((suspect, id, position), _, verdict) => {
       (verdict is not none) == (after.is_away(suspect) and after.is_in_doubt(suspect, id, position))
     })
 
-    tx.guard_rule("a verdict lasts just as long as its doubt and its departure", is_lasting)
+    kept_lasting =
+      tx.keeps_rule("a verdict lasts just as long as its doubt and its departure", is_lasting)
+    proved require kept_lasting
   }
 }
 
 // Whether each piece is where it was, and is changed only as the departures and verdicts in `state`
 // allow. This doesn't ask removal.stet, or a mistake there would be in the rule too.
-fn is_erased_form(state: State, id: Int, original: Writing, writing: Writing) -> Bool {
+pub fn is_erased_form(state: State, id: Int, original: Writing, writing: Writing) -> Bool {
   Writing { ..writing, pieces: original.pieces } == original
     and writing.pieces.size == original.pieces.size
     and every at in 0..writing.pieces.size {
@@ -250,7 +256,7 @@ fn is_erased_form(state: State, id: Int, original: Writing, writing: Writing) ->
     }
 }
 
-fn may_become(state: State, id: Int, at: Int, was: Piece, now: Piece) -> Bool {
+pub fn may_become(state: State, id: Int, at: Int, was: Piece, now: Piece) -> Bool {
   if now == was { return true }
   :passage(text, credit) = was else return false
   match credit {
