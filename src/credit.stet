@@ -15,10 +15,10 @@ pub fn Credit.first_writer(self) -> Str {
   }
 }
 
-pub fn Credit.members(self) -> List<Text> {
+// Whose own words these are, if they aren't a suspect's.
+pub fn Credit.writer(self) -> Str {
   match self {
-    :sure(writer) => [writer]
-    :echo(other, writer) | :misquote(writer, other, _) => [writer, other]
+    :sure(writer) | :echo(_, writer) | :misquote(writer, _, _) => writer
   }
 }
 

@@ -6,6 +6,7 @@ import server/http
 import server/jobs
 import server/members
 import server/saved_state { Tx }
+import ./invariants { is_clear_of }
 import ./removal
 import ./state { database, is_erased_form, State }
 
@@ -26,6 +27,11 @@ const batch_bytes = 50_000
 const batch_rows = 200
 
 fn step(edit state: State, edit tx: Tx, member: Str) {
+  // The end of each sweep puts the departure in debt for one more scrub.
+  claim if succeeds and state.departures.row(member) is some(now) and now.stage is :swept {
+    (old state).departures.row(member) is some(was) and now.scrubs_owed == was.scrubs_owed + 1
+  }
+
   tx.allow_when_full()
   var departure = state.departures.get(member) else panic("a row that's due is there")
   match departure.stage {
@@ -54,12 +60,22 @@ fn step(edit state: State, edit tx: Tx, member: Str) {
 // made meanwhile gets a higher id than any of these, so the sweep reaches it too.
 pub fn sweep_writings(edit state: State, member: Str, after: Int) -> Int? {
   claim has_only_erased(old state, state)
+  claim if result is some(last) { after < last and state.writings.row(last) is not none }
+  claim if state.is_gone(member) {
+    every id: Int {
+      id <= after or id > (result else id) or is_clear_of(state, member, id)
+    }
+  }
 
-  ids = state.writings.all_with_key(it => it.credited, member).after(after).limit(batch_rows).keys()
+  ids = next_batch(state, member, after)
   var last: Int? = none, bytes = 0
   for done, id in ids {
     invariant has_only_erased(old state, state)
     invariant every i in done..ids.size { is_untouched(old state, state, ids[i]) }
+    invariant last == if done == 0 { none } else { some(ids[done - 1]) }
+    invariant if state.is_gone(member) {
+      every i in 0..done { is_clear_of(state, member, ids[i]) }
+    }
 
     bytes += state.writing(id).size()
     settle(edit state, id)
@@ -70,12 +86,42 @@ pub fn sweep_writings(edit state: State, member: Str, after: Int) -> Int? {
   last
 }
 
-// Writings have changed only as the rule on them allows, and the only verdicts that have gone are
-// those that were carried out.
+// The first few writings after this id that name the member.
+fn next_batch(state: State, member: Str, after: Int) -> List<Int> {
+  claim every id in result { after < id and state.writings.row(id) is not none }
+  claim every j in 0..result.size {
+    every i in 0..j { result[i] < result[j] }
+  }
+
+  claim every id: Int {
+    if after < id and state.writings.row(id) is some(writing) and writing.names(member) {
+      result.has(id) or (result.last() is some(last) and last < id)
+    }
+  }
+
+  rows = state.writings.all_with_key(it => it.credited, member).after(after)
+  prove every id: Int {
+    (rows.plan.rows.get(id) is not none)
+      == (after < id and state.writings.row(id) is some(writing) and writing.names(member))
+  }
+
+  rows.limit(batch_rows).keys()
+}
+
+// Writings have changed only as the rule on them allows, no other sweep's work is undone, and the
+// only verdicts that have gone are those that were carried out.
 spec fn has_only_erased(before: State, after: State) -> Bool {
   identical(after, State { ..before, writings: after.writings, verdicts: after.verdicts })
     and after.writings.has_same_origin(before.writings)
     and after.verdicts.has_same_origin(before.verdicts)
+    and after.writings.count_in(:all) == before.writings.count_in(:all)
+    and every member: Text {
+      every id: Int {
+        if before.is_gone(member) and is_clear_of(before, member, id) {
+          is_clear_of(after, member, id)
+        }
+      }
+    }
     and every id: Int {
       match (before.writings.row(id), after.writings.row(id)) {
         (some(was), some(now)) => is_erased_form(before, id, was, now)
@@ -97,6 +143,7 @@ spec fn is_untouched(before: State, after: State, id: Int) -> Bool {
 fn settle(edit state: State, id: Int) {
   claim has_only_erased(old state, state)
   claim every other: Int { other == id or is_untouched(old state, state, other) }
+  claim every member: Text { not state.is_gone(member) or is_clear_of(state, member, id) }
 
   var writing = state.writing(id)
   settled = removal.settled(state, id)

@@ -20,6 +20,9 @@ pub fn add_routes(edit router: http.Router<Text>) {
 type Progress = grace | erasing | awaiting_review | erased
 
 fn progress(departure: Departure, undecided: Int) -> Progress {
+  claim (result is :erased)
+    == (departure.stage is :swept and departure.scrubs_owed == 0 and undecided <= 0)
+
   match departure.stage {
     :grace => :grace
     :sweeping(_, _) => :erasing

@@ -2,6 +2,7 @@
 import server/saved_state { Tx }
 import server/store
 import ./access
+import ./invariants
 import ./matching
 import ./pieces { Piece }
 
@@ -28,14 +29,41 @@ pub data WritingIndexes {
 
 pub WritingIndexes is store.Indexes<Int, Writing> {
   fn add_keys(edit self, _id: Int, writing: Writing) {
+    // A sweep finds its writings by this index.
+    claim every member: Text {
+      @credited.has(member) == ((old @credited).has(member) or writing.names(member))
+    }
+
     for hash in matching.Source(writing.author, writing.pieces).runs() { @run.add(hash) }
     @author.add_amount(writing.author, row_overhead + writing.size())
     if writing.place is :message(_) { @sender.add(writing.author) }
-    for piece in writing.pieces {
+    for at, piece in writing.pieces {
+      invariant every member: Text {
+        @credited.has(member)
+          == ((old @credited).has(member) or any i in 0..at { names(writing.pieces[i], member) })
+      }
+
       :passage(_, credit) = piece else continue
-      for member in credit.members() { @credited.add(member) }
-      if credit.suspect() is some(member) { @suspect.add_amount(member, 1) }
+      @credited.add(credit.writer())
+      if credit.suspect() is some(member) {
+        @credited.add(member)
+        @suspect.add_amount(member, 1)
+      }
     }
+  }
+}
+
+pub spec fn Writing.names(self, member: Str) -> Bool {
+  any at in 0..@pieces.size { names(@pieces[at], member) }
+}
+
+spec fn names(piece: Piece, member: Str) -> Bool {
+  match piece {
+    :passage(_, :sure(writer)) => writer == member
+    :passage(_, :echo(other, writer)) | :passage(_, :misquote(writer, other, _)) => {
+      writer == member or other == member
+    }
+    :layout(_) | :removed => false
   }
 }
 
@@ -139,6 +167,8 @@ pub fn State.is_gone(self, member: Str) -> Bool {
   @departures.get(member) is some(departure) and departure.stage is not :grace
 }
 
+fn State.is_swept(self, member: Str) -> Bool { @departures.get(member)?.stage == :swept }
+
 // Whether that passage's credit is in doubt, with this member as its suspect.
 pub fn State.is_in_doubt(self, suspect: Str, id: Int, position: Int) -> Bool {
   @writings.get(id) is some(writing)
@@ -179,6 +209,16 @@ pub State is saved_state.Stored {
     kept_erasure =
       tx.keeps_rule("a writing loses only the words of someone who has gone", is_erasure)
     proved require kept_erasure
+
+    // Tracing only hands on the credits that are stored, so it has none of these to give.
+    is_fresh = writings.all_changes(before.writings, (_, old_row, new_row) => {
+      writing = new_row else return true
+      old_row is not none or writing.pieces.all(piece => {
+        not (piece is :passage(_, credit) and after.is_swept(credit.writer()))
+      })
+    })
+
+    tx.guard_rule("a new writing has no words of someone whose sweep is over", is_fresh)
 
     is_own = writings.all_new_values(before.writings, row => row.author, id => id == tx.user_id)
     kept_own = tx.keeps_rule("members write only in their own name", is_own)
@@ -243,6 +283,11 @@ pub State is saved_state.Stored {
     kept_lasting =
       tx.keeps_rule("a verdict lasts just as long as its doubt and its departure", is_lasting)
     proved require kept_lasting
+
+    if not tx.skips_proof {
+      proved require if invariants.is_valid(before) and is_fresh { invariants.is_valid(after) }
+      proved require if invariants.is_valid(before) { is_in_order }
+    }
   }
 }
 

@@ -109,6 +109,23 @@ test outcomes {
   :misquote("di", "ann", 2), none    => "removed"
 }
 
+test "a new writing has no words of someone whose sweep is over" {
+  for (credit, is_fair) in [
+    (Credit.sure("di"), false),
+    (Credit.echo("ann", "di"), false),
+    (Credit.misquote("di", "ann", 2), false),
+    (Credit.echo("di", "bo"), true),
+    (Credit.sure("cy"), true),
+  ] {
+    copied = Writing { ..writing_by("bo"), pieces: [:passage("Hello", credit)] }
+    expect is_fair == is_allowed_after(
+      state => begin_erasure(edit state, "di"),
+      "bo",
+      state => state.writings.insert(3, copied),
+    )
+  }
+}
+
 test "a post keeps its place, after the one that it replies to" {
   expect is_allowed("bo", state => state.posts.insert((1, 3), Post { author: "bo", reply_to: 2 }))
   expect not is_allowed("bo", state => state.posts.put((1, 1), Post { author: "bo", reply_to: 2 }))
