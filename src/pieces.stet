@@ -15,34 +15,95 @@ pub fn Piece.size(self) -> Int {
   }
 }
 
-// Removed passages that have only spaces between them share a placeholder, with each other and with
-// one that was copied into the text.
+// The text is each piece's own, whole and in order, and nothing else. A removed passage has no text
+// but its placeholder. The only pieces that are left out are those that `merged_away` allows.
 pub fn render(pieces: [Piece]) -> Text {
-  var out = "", follows_removal = false
-  for piece in pieces {
+  claim result == spelled(pieces, merged_away(pieces), pieces.size)
+
+  is_dropped = merged_away(pieces)
+  var out = ""
+  for at, piece in pieces {
+    invariant out == spelled(pieces, is_dropped, at)
+
+    if is_dropped[at] { continue }
     match piece {
-      :removed => {
-        add_placeholder(edit out)
-        follows_removal = true
-      }
-      :layout(text) if follows_removal and text.trim_start() == markup.placeholder =>
-        add_placeholder(edit out)
-      :passage(text, _) | :layout(text) => {
-        out.add(text)
-        if not text.is_blank() { follows_removal = false }
-      }
+      :passage(text, _) | :layout(text) => out.add(text)
+      :removed => out.add(markup.placeholder)
     }
   }
 
   out
 }
 
-fn add_placeholder(edit out: Text) {
-  if out.trim_end().ends_with(markup.placeholder) {
-    out.truncate(out.trim_end().size)
-  } else {
-    out.add(markup.placeholder)
+// The text of the first `count` pieces.
+spec fn spelled(pieces: [Piece], is_dropped: [Bool], count: Int) -> [u8] {
+  piece = pieces.get(count - 1) else return []
+  before = spelled(pieces, is_dropped, count - 1)
+  if is_dropped.get(count - 1) == true { return before }
+  match piece {
+    :passage(text, _) | :layout(text) => before + text.bytes
+    :removed => before + "[removed]".bytes
   }
+}
+
+// Which pieces are left out. Removed passages that have only spaces between them share a
+// placeholder, with each other and with one that was copied into the text.
+fn merged_away(pieces: [Piece]) -> List<Bool> {
+  claim result.size == pieces.size
+  claim every at in 0..result.size {
+    not result[at] or is_between_placeholders(pieces, result, at)
+  }
+
+  claim if not pieces.has(:removed) { not result.has(true) }
+
+  var is_dropped = List.filled(pieces.size, false)
+  var after_placeholder: Int? = none, follows_removal = false
+  for at, piece in pieces {
+    invariant is_dropped.size == pieces.size
+    invariant every i in 0..pieces.size {
+      not is_dropped[i] or (i < at and is_between_placeholders(pieces, is_dropped, i))
+    }
+
+    invariant if after_placeholder is some(from) {
+      0 < from <= at
+        and pieces[from - 1].is_placeholder()
+        and every i in from..at { pieces[i].is_space() }
+    }
+
+    invariant if not pieces.has(:removed) { not follows_removal and not is_dropped.has(true) }
+
+    if piece.is_space() { continue }
+    follows_removal = piece is :removed or (follows_removal and piece.is_placeholder())
+    if follows_removal and after_placeholder is some(from) { is_dropped[from..at + 1].fill(true) }
+    after_placeholder = if piece.is_placeholder() { at + 1 } else { none }
+  }
+
+  is_dropped
+}
+
+// Each run of dropped pieces comes after a placeholder that stays, has only spaces and
+// placeholders, and ends with a placeholder.
+spec fn is_between_placeholders(pieces: [Piece], is_dropped: [Bool], at: Int) -> Bool {
+  piece = pieces.get(at) else return false
+  previous = pieces.get(at - 1) else return false
+  (is_dropped.get(at - 1) == true or previous.is_placeholder())
+    and (piece.is_placeholder() or (piece.is_space() and is_dropped.get(at + 1) == true))
+}
+
+fn Piece.is_space(self) -> Bool {
+  claim if self is :layout(text) { result == text.is_blank() } else { not result }
+
+  self is :layout(text) and text.is_blank()
+}
+
+fn Piece.is_placeholder(self) -> Bool {
+  claim match self {
+    :passage(_, _) => not result
+    :layout(text) => result == (text.trim_start() == "[removed]")
+    :removed => result
+  }
+
+  self is :removed or (self is :layout(text) and text.trim_start() == markup.placeholder)
 }
 
 // Joins neighbors that have the same credit. No passage begins or ends with a space, so removing

@@ -10,3 +10,29 @@ test "a placeholder that was copied is shared too, but only with a removed passa
   expect render([copied, :layout(" "), :removed, copied]) == " [removed]"
   expect render([copied, copied]) == " [removed] [removed]"
 }
+
+type Part = word | space | line | tag | copied | removed
+
+// This works on the text alone. `*` stands for a removed passage, and `+` for a copied placeholder.
+test "placeholders are merged just where a removed passage is among them" (parts: List<Part>) {
+  var pieces = List<Piece>(), expected = ""
+  for part in parts {
+    (piece, text): (Piece, Text) = match part {
+      :word => (:passage("a  b", :sure("bo")), "a  b")
+      :space => (:layout(" "), " ")
+      :line => (:layout("\n"), "\n")
+      :tag => (:layout(" [/quote]"), " [/quote]")
+      :copied => (:layout(" [removed]"), " +")
+      :removed => (:removed, "*")
+    }
+
+    pieces.push(piece)
+    expected.add(text)
+    (before, last) = (expected[..expected.size - 1].trim_end(), expected.last_bytes(1))
+    if (before.ends_with("*") and last is "*" | "+") or (before.ends_with("+") and last == "*") {
+      expected = "{before[..before.size - 1]}*"
+    }
+  }
+
+  expect render(pieces) == expected.replace("*", "[removed]").replace("+", "[removed]")
+}

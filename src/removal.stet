@@ -56,7 +56,43 @@ fn shown_piece(state: State, id: Int, position: Int, piece: Piece) -> Piece {
   if is_hidden(state, credit, verdict_on(state, id, position, credit)) { :removed } else { piece }
 }
 
-pub fn shown_text(state: State, id: Int) -> Text { pieces.render(shown(state, id)) }
+// Routes get a writing's text from here, and each one claims that it does.
+pub fn shown_text(state: State, id: Int) -> Text {
+  claim result == pieces.render(shown(state, id))
+
+  pieces.render(shown(state, id))
+}
+
+// Once I've asked to leave, no text that a reader gets depends on what my words were, whichever
+// writing they're in. Nothing calls this.
+pub fn hidden_words_change_no_text(
+  edit state: State,
+  id: Int,
+  position: Int,
+  other_words: Text,
+  asked_id: Int,
+) -> Bool fails nothing {
+  claim result
+
+  var writing = state.writings.get(id) else return true
+  some(:passage(_, credit)) = writing.pieces.get(position) else return true
+  is_leavers = match credit {
+    :sure(writer) => state.departures.has(writer)
+    :echo(suspect, _) | :misquote(_, suspect, _) => {
+      state.departures.has(suspect) and state.verdicts.get((suspect, id, position)) != some(:keep)
+    }
+  }
+
+  if not is_leavers { return true }
+  before = shown(state, asked_id)
+  text_before = shown_text(state, asked_id)
+  writing.pieces[position] = :passage(other_words, credit)
+  state.writings.put(id, writing)
+  after = shown(state, asked_id)
+  prove every at in 0..before.size { before[at] == after[at] }
+  prove before == after
+  shown_text(state, asked_id) == text_before
+}
 
 // What a departing member wrote is worth showing only if it has someone else's words.
 pub fn has_words_left(state: State, id: Int) -> Bool {
