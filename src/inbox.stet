@@ -43,17 +43,37 @@ SentView is Json { writes_null = true }
 SentList is Json { writes_null = true }
 
 fn list_sent(caller: SignedIn<Text>, request: Request, paging: Paging) -> SentList {
-  people = database.members()
-  database.read(request, state => {
-    rows = state.writings.all_with_key(it => it.sender, caller.id).reversed()
-    page = rows.page(paging.from, paging.limit, (id, writing) => {
-      :message(recipient) = writing.place else panic("only messages have a sender")
-      to = access.shown_name(state, people, recipient)
-      some(SentView { id, to, at: writing.at, body: removal.shown_text(state, id) })
-    })
+  claim if succeeds {
+    any view_sent(sender: id) returned view { id == caller.id and identical(view, result) }
+  }
 
-    SentList { messages: page.items, next: page.next }
-  })
+  people = database.members()
+  database.read(request, state => view_sent(state, people, caller.id, paging))
+}
+
+fn view_sent(state: State, people: Members, sender: Str, paging: Paging) -> SentList {
+  claim every message in result.messages {
+    message.body == removal.shown_text(state, message.id)
+      and state.writings.row(message.id) is some(writing)
+      and writing.author == sender
+  }
+
+  rows = state.writings.all_with_key(it => it.sender, sender).reversed()
+  prove every id: Int {
+    if rows.plan.rows.get(id) is not none { state.writings.row(id)?.author == sender }
+  }
+
+  page =
+    rows.page(paging.from, paging.limit, (id, writing) => view_message(state, people, id, writing))
+  SentList { messages: page.items, next: page.next }
+}
+
+fn view_message(state: State, people: Members, id: Int, writing: Writing) -> SentView? {
+  claim if result is some(view) { view.id == id and view.body == removal.shown_text(state, id) }
+
+  :message(recipient) = writing.place else panic("only messages have a sender")
+  to = access.shown_name(state, people, recipient)
+  SentView { id, to, at: writing.at, body: removal.shown_text(state, id) }
 }
 
 data EntryView { id: Int, thread: Int?, author: Text?, body: Text }
@@ -71,23 +91,51 @@ EntryView is Json { writes_null = true }
 InboxView is Json { writes_null = true }
 
 fn list(caller: SignedIn<Text>, request: Request, paging: Paging) -> InboxView {
-  people = database.members()
-  database.read(request, state => {
-    rows = state.inboxes.all().under(caller.id).reversed()
-    page = rows.page(paging.from, paging.limit, ((_, id), delivery) => {
-      entries = delivery.writings.filter_map(writing => view_entry(state, people, writing))
-      if entries.is_empty() { return none }
-      Delivery { kind, at, .. } = delivery
-      some(DeliveryView { id, kind, at, is_unread: is_unread(state, delivery), entries })
-    })
+  claim if succeeds {
+    any view_inbox(member: id) returned view { id == caller.id and identical(view, result) }
+  }
 
-    unread =
-      state.inboxes.all().under(caller.id).values().count(delivery => is_unread(state, delivery))
-    InboxView { unread, items: page.items, next: page.next }
-  })
+  people = database.members()
+  database.read(request, state => view_inbox(state, people, caller.id, paging))
+}
+
+fn view_inbox(state: State, people: Members, member: Str, paging: Paging) -> InboxView {
+  // This covers messages and digests alike.
+  claim every item in result.items {
+    every entry in item.entries { entry.body == removal.shown_text(state, entry.id) }
+  }
+
+  rows = state.inboxes.all().under(member).reversed()
+  page = rows.page(
+    paging.from,
+    paging.limit,
+    (key, delivery) => view_delivery(state, people, key.1, delivery),
+  )
+
+  unread = state.inboxes.all().under(member).values().count(delivery => is_unread(state, delivery))
+  InboxView { unread, items: page.items, next: page.next }
+}
+
+fn view_delivery(state: State, people: Members, id: Int, delivery: Delivery) -> DeliveryView? {
+  claim if result is some(item) {
+    every entry in item.entries {
+      delivery.writings.has(entry.id) and entry.body == removal.shown_text(state, entry.id)
+    }
+  }
+
+  entries = delivery.writings.filter_map(writing => view_entry(state, people, writing))
+  if entries.is_empty() { return none }
+  Delivery { kind, at, .. } = delivery
+  DeliveryView { id, kind, at, is_unread: is_unread(state, delivery), entries }
 }
 
 fn view_entry(state: State, people: Members, id: Int) -> EntryView? {
+  claim if result is some(entry) {
+    entry.id == id
+      and entry.body == removal.shown_text(state, id)
+      and (entry.author is none or not state.is_away(state.author_of(id)))
+  }
+
   Writing { author, place, .. } = state.writing(id)
   if state.is_away(author) and not removal.has_words_left(state, id) { return none }
   EntryView {

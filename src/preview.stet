@@ -5,7 +5,7 @@ import server/http { Request, SignedIn }
 import server/verbs { Verbs }
 import ./access
 import ./paging { Paging }
-import ./pieces
+import ./pieces { Piece }
 import ./removal
 import ./state { database, State }
 
@@ -66,17 +66,42 @@ Change is Json { writes_null = true }
 ChangeList is Json { writes_null = true }
 
 fn list_changes(caller: SignedIn<Text>, request: Request, paging: Paging) -> ChangeList {
-  database.read(request, state => {
-    staying = removal.if_staying(copy state, caller.id)
-    leaving = removal.if_leaving(copy state, caller.id)
-    rows = state.writings.all_with_key(it => it.credited, caller.id)
-    page =
-      rows.page(paging.from, paging.limit, (id, _) => change_in(staying, leaving, caller.id, id))
-    ChangeList { changes: page.items, next: page.next }
-  })
+  claim if succeeds {
+    any view_changes(member: id) returned view { id == caller.id and identical(view, result) }
+  }
+
+  database.read(request, state => view_changes(state, caller.id, paging))
+}
+
+fn view_changes(state: State, member: Str, paging: Paging) -> ChangeList {
+  claim every change in result.changes {
+    is_fair(removal.if_staying(state, member), removal.if_leaving(state, member), member, change)
+  }
+
+  staying = removal.if_staying(copy state, member)
+  leaving = removal.if_leaving(copy state, member)
+  rows = state.writings.all_with_key(it => it.credited, member)
+  page = rows.page(paging.from, paging.limit, (id, _) => change_in(staying, leaving, member, id))
+  ChangeList { changes: page.items, next: page.next }
+}
+
+// A change has only words that the member could read if they stayed, and `after` is just what
+// readers get once they leave.
+spec fn is_fair(staying: State, leaving: State, member: Str, change: Change) -> Bool {
+  readable = removal.shown(staying, change.id)
+  access.may_read(member, staying.writing(change.id))
+    and change.before == removal.shown_text(staying, change.id)
+    and change.after == removal.shown_text(leaving, change.id)
+    and every text in change.doubtful { has_passage(readable, text) }
+}
+
+spec fn has_passage(pieces: [Piece], text: Str) -> Bool {
+  any piece in pieces { piece is :passage(words, _) and words == text }
 }
 
 fn change_in(staying: State, leaving: State, member: Str, id: Int) -> Change? {
+  claim if result is some(change) { is_fair(staying, leaving, member, change) }
+
   writing = staying.writing(id)
   if not access.may_read(member, writing) { return none }
   (before, after) = (removal.shown(staying, id), removal.shown(leaving, id))
@@ -84,6 +109,8 @@ fn change_in(staying: State, leaving: State, member: Str, id: Int) -> Change? {
 
   var doubtful = List<Text>()
   for position, piece in before {
+    invariant every text in doubtful { has_passage(before, text) }
+
     :passage(text, credit) = piece else continue
     is_undecided = removal.verdict_on(leaving, id, position, credit) is none
     if credit.is_suspect(member) and is_undecided { doubtful.push(text) }
@@ -102,8 +129,8 @@ fn change_in(staying: State, leaving: State, member: Str, id: Int) -> Change? {
       :message(_) => none
     },
     is_own: writing.author == member,
-    before: pieces.render(before),
-    after: pieces.render(after),
+    before: removal.shown_text(staying, id),
+    after: removal.shown_text(leaving, id),
     doubtful,
   }
 }

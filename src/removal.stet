@@ -99,15 +99,25 @@ pub fn has_words_left(state: State, id: Int) -> Bool {
   shown(state, id).any(piece => piece is :passage(_, _))
 }
 
-// These two make a State that's only for reading.
+// These two make a State that's only for reading. Everyone else's words stay as hidden as they
+// were.
 pub fn if_staying(take state: State, member: Str) -> State {
+  claim not result.is_away(member) and differs_only_in(result, old state, member)
+
   state.departures.remove(member)
   state
 }
 
 pub fn if_leaving(take state: State, member: Str) -> State {
+  claim result.is_away(member) and differs_only_in(result, old state, member)
+
   state.departures.put(member, Departure { grace_ends: Moment.epoch() })
   state
+}
+
+spec fn differs_only_in(state: State, was: State, member: Str) -> Bool {
+  identical(state, State { ..was, departures: state.departures })
+    and state.departures.differs_only_at(was.departures, member)
 }
 
 // A writing as it's to be stored, now that some of those whom it credits have gone.

@@ -8,7 +8,7 @@ import ./credit { Credit }
 import ./erasure
 import ./paging { Paging }
 import ./removal
-import ./state { database, Departure, State, Verdict }
+import ./state { database, Departure, State, Verdict, Writing }
 
 pub fn add_routes(edit router: http.Router<Text>) {
   router.read("GET /departures", list_departures)
@@ -69,22 +69,50 @@ DoubtList is Json { writes_null = true }
 
 // A page has all the doubts in up to `limit` writings.
 fn list_doubts(_: Staff<Text>, request: Request, member: Str, paging: Paging) -> DoubtList {
-  database.read(request, state => {
-    if not state.is_away(member) { fail error.not_found() }
-    rows = state.writings.all_with_key(it => it.suspect, member)
-    page = rows.page(paging.from, paging.limit, (id, writing) => {
-      var doubts = List<DoubtView>()
-      for position, piece in writing.pieces {
-        if piece is :passage(text, credit) and credit.is_suspect(member) {
-          doubts.push(view_doubt(state, id, position, Doubt { text, credit, suspect: member }))
-        }
-      }
+  claim if succeeds {
+    any view_doubts returned view { identical(view, result) }
+  }
 
-      some(doubts)
-    })
+  database.read(request, state => view_doubts(state, member, paging))
+}
 
-    DoubtList { doubts: page.items.flat_map(doubts => doubts), next: page.next }
-  })
+fn view_doubts(state: State, member: Str, paging: Paging) -> DoubtList {
+  claim if succeeds {
+    every view in result.doubts { is_up_for_review(state, view) }
+  }
+
+  if not state.is_away(member) { fail error.not_found() }
+  rows = state.writings.all_with_key(it => it.suspect, member)
+  page = rows.page(
+    paging.from,
+    paging.limit,
+    (id, writing) => some(doubts_in(state, member, id, writing)),
+  )
+  DoubtList { doubts: page.items.flat_map(doubts => doubts), next: page.next }
+}
+
+fn doubts_in(state: State, member: Str, id: Int, writing: Writing) -> List<DoubtView> {
+  claim if state.is_away(member) and identical(state.writings.row(id), some(writing)) {
+    every view in result { is_up_for_review(state, view) }
+  }
+
+  var doubts = List<DoubtView>()
+  for position, piece in writing.pieces {
+    if piece is :passage(text, credit) and credit.is_suspect(member) {
+      doubts.push(view_doubt(state, id, position, Doubt { text, credit, suspect: member }))
+    }
+  }
+
+  doubts
+}
+
+// The text is one doubtful passage and no more, and the member whose words it may be is away.
+spec fn is_up_for_review(state: State, view: DoubtView) -> Bool {
+  state.writings.row(view.id) is some(writing)
+    and writing.pieces.get(view.position) is some(:passage(text, credit))
+    and text == view.text
+    and credit is :echo(suspect, _) | :misquote(_, suspect, _)
+    and state.is_away(suspect)
 }
 
 data Doubt { text: Text, credit: Credit, suspect: Text }
@@ -114,21 +142,39 @@ data DoubtDetails { doubt: DoubtView, context: Text?, original: Text? }
 DoubtDetails is Json { writes_null = true }
 
 fn show_doubt(caller: Staff<Text>, request: Request, id: Int, position: Int) -> DoubtDetails {
-  database.read(request, state => {
-    doubt = find_doubt(state, id, position)
-    var details = DoubtDetails {
-      doubt: view_doubt(state, id, position, doubt),
-      context: none,
-      original: none,
-    }
+  claim if succeeds {
+    any view_details(moderator: by) returned view { by == caller.id and identical(view, result) }
+  }
 
-    if access.may_read_id(state, caller.id, id) { details.context = removal.shown_text(state, id) }
-    if doubt.credit is :misquote(_, _, source) and access.may_read_id(state, caller.id, source) {
-      details.original = removal.shown_text(removal.if_staying(copy state, doubt.suspect), source)
-    }
+  database.read(request, state => view_details(state, caller.id, id, position))
+}
 
-    details
-  })
+fn view_details(state: State, moderator: Str, id: Int, position: Int) -> DoubtDetails {
+  claim if succeeds { is_up_for_review(state, result.doubt) }
+  claim if succeeds and result.context is some(context) {
+    access.may_read(moderator, state.writing(id)) and context == removal.shown_text(state, id)
+  }
+
+  // The one text of a departing member's that a moderator sees is the one that's misquoted.
+  claim if succeeds and result.original is some(original) {
+    state.writing(id).pieces.get(position) is some(:passage(_, :misquote(_, quoted, source)))
+      and access.may_read(moderator, state.writing(source))
+      and original == removal.shown_text(removal.if_staying(state, quoted), source)
+  }
+
+  doubt = find_doubt(state, id, position)
+  var details = DoubtDetails {
+    doubt: view_doubt(state, id, position, doubt),
+    context: none,
+    original: none,
+  }
+
+  if access.may_read_id(state, moderator, id) { details.context = removal.shown_text(state, id) }
+  if doubt.credit is :misquote(_, _, source) and access.may_read_id(state, moderator, source) {
+    details.original = removal.shown_text(removal.if_staying(copy state, doubt.suspect), source)
+  }
+
+  details
 }
 
 data Decision is Json { verdict: Verdict }

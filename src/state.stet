@@ -34,6 +34,12 @@ pub WritingIndexes is store.Indexes<Int, Writing> {
       @credited.has(member) == ((old @credited).has(member) or writing.names(member))
     }
 
+    claim every member: Text {
+      @sender.has(member)
+        == ((old @sender).has(member)
+          or (writing.place is :message(_) and writing.author == member))
+    }
+
     for hash in matching.Source(writing.author, writing.pieces).runs() { @run.add(hash) }
     @author.add_amount(writing.author, row_overhead + writing.size())
     if writing.place is :message(_) { @sender.add(writing.author) }

@@ -27,22 +27,33 @@ ThreadSummary is Json { writes_null = true }
 ThreadList is Json { writes_null = true }
 
 fn list(caller: SignedIn<Text>, request: Request, paging: Paging) -> ThreadList {
-  people = database.members()
-  database.read(request, state => {
-    page = state.threads.all().reversed().page(paging.from, paging.limit, (id, _) => {
-      shown = outline.shown_posts(state, id)
-      if shown.is_empty() { return none }
-      some(ThreadSummary {
-        id,
-        title: removal.shown_text(state, id),
-        author: access.shown_name(state, people, state.author_of(id)),
-        posts: shown.size,
-        unread: unread.count(state, caller.id, id),
-      })
-    })
+  claim if succeeds {
+    any view_threads returned view { identical(view, result) }
+  }
 
-    ThreadList { threads: page.items, next: page.next }
+  people = database.members()
+  database.read(request, state => view_threads(state, people, caller.id, paging))
+}
+
+fn view_threads(state: State, people: Members, reader: Str, paging: Paging) -> ThreadList {
+  claim every thread in result.threads {
+    thread.title == removal.shown_text(state, thread.id)
+      and (thread.author is none or not state.is_away(state.author_of(thread.id)))
+  }
+
+  page = state.threads.all().reversed().page(paging.from, paging.limit, (id, _) => {
+    shown = outline.shown_posts(state, id)
+    if shown.is_empty() { return none }
+    some(ThreadSummary {
+      id,
+      title: removal.shown_text(state, id),
+      author: access.shown_name(state, people, state.author_of(id)),
+      posts: shown.size,
+      unread: unread.count(state, reader, id),
+    })
   })
+
+  ThreadList { threads: page.items, next: page.next }
 }
 
 data PostView {
@@ -59,19 +70,37 @@ PostView is Json { writes_null = true }
 ThreadView is Json { writes_null = true }
 
 fn show(_: SignedIn<Text>, request: Request, id: Int, paging: Paging) -> ThreadView {
-  people = database.members()
-  database.read(request, state => {
-    shown = outline.shown_posts(state, id)
-    if shown.is_empty() { fail error.not_found() }
-    page = state.posts.all().under(id).page(paging.from, paging.limit, ((_, post_id), post) => {
-      if shown.has(post_id) { view_post(state, people, post_id, post) } else { none }
-    })
+  claim if succeeds {
+    any view_thread returned view { identical(view, result) }
+  }
 
-    ThreadView { id, title: removal.shown_text(state, id), posts: page.items, next: page.next }
-  })
+  people = database.members()
+  database.read(request, state => view_thread(state, people, id, paging))
 }
 
-fn view_post(state: State, people: Members, id: Int, post: Post) -> PostView {
+fn view_thread(state: State, people: Members, id: Int, paging: Paging) -> ThreadView {
+  claim if succeeds { result.title == removal.shown_text(state, id) }
+  claim if succeeds {
+    every post in result.posts { post.body == removal.shown_text(state, post.id) }
+  }
+
+  shown = outline.shown_posts(state, id)
+  if shown.is_empty() { fail error.not_found() }
+  page = state.posts.all().under(id).page(paging.from, paging.limit, ((_, post_id), post) => {
+    view_post(state, people, shown, post_id, post)
+  })
+
+  ThreadView { id, title: removal.shown_text(state, id), posts: page.items, next: page.next }
+}
+
+fn view_post(state: State, people: Members, shown: Set<Int>, id: Int, post: Post) -> PostView? {
+  claim if result is some(view) {
+    view.id == id
+      and view.body == removal.shown_text(state, id)
+      and (view.author is none or not state.is_away(post.author))
+  }
+
+  if not shown.has(id) { return none }
   PostView {
     id,
     reply_to: post.reply_to,
