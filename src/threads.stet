@@ -28,7 +28,7 @@ ThreadList is Json { writes_null = true }
 
 fn list(caller: SignedIn<Text>, request: Request, paging: Paging) -> ThreadList {
   claim if succeeds {
-    any view_threads returned view { identical(view, result) }
+    any view_threads(reader: id) returned view { id == caller.id and identical(view, result) }
   }
 
   people = database.members()
@@ -39,6 +39,7 @@ fn view_threads(state: State, people: Members, reader: Str, paging: Paging) -> T
   claim every thread in result.threads {
     thread.title == removal.shown_text(state, thread.id)
       and (thread.author is none or not state.is_away(state.author_of(thread.id)))
+      and thread.unread == unread.posts(state, reader, thread.id).size
   }
 
   page = state.threads.all().reversed().page(paging.from, paging.limit, (id, _) => {
@@ -49,7 +50,7 @@ fn view_threads(state: State, people: Members, reader: Str, paging: Paging) -> T
       title: removal.shown_text(state, id),
       author: access.shown_name(state, people, state.author_of(id)),
       posts: shown.size,
-      unread: unread.count(state, reader, id),
+      unread: unread.posts(state, reader, id).size,
     })
   })
 
@@ -98,6 +99,7 @@ fn view_post(state: State, people: Members, shown: Set<Int>, id: Int, post: Post
     view.id == id
       and view.body == removal.shown_text(state, id)
       and (view.author is none or not state.is_away(post.author))
+      and view.reactions == reactions.totals(state, id, post.author)
   }
 
   if not shown.has(id) { return none }

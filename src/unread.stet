@@ -4,17 +4,37 @@ import error
 import json { Json }
 import server/http { Request, Response, SignedIn }
 import server/verbs { Verbs }
-import ./state { database, State }
+import ./state { database, Post, State }
 
 pub fn add_routes(edit router: http.Router<Text>) {
   router.write("PUT /threads/:id/read", mark_read)
 }
 
-// A member's own posts don't count, and nor do those of anyone who is away.
-pub fn count(state: State, member: Str, thread: Int) -> Int {
+// The posts after the member's mark, each once. Their own don't count, and nor do those of anyone
+// who is away.
+pub fn posts(state: State, member: Str, thread: Int) -> List<((Int, Int), Post)> {
+  claim result.all_distinct(row => row.0)
+  claim every (key, post) in result {
+    state.posts.row(key) == post and is_unread(state, member, thread, key)
+  }
+
+  claim every key: (Int, Int) {
+    if is_unread(state, member, thread, key) {
+      any row in result { row.0 == key }
+    }
+  }
+
   last_read = state.read_marks.get((member, thread)) else 0
-  later = state.posts.all().under(thread).after((thread, last_read)).values()
-  later.count(post => post.author != member and not state.is_away(post.author))
+  later = state.posts.all().under(thread).after((thread, last_read)).to_list()
+  later.filter(((_, post)) => post.author != member and not state.is_away(post.author))
+}
+
+spec fn is_unread(state: State, member: Str, thread: Int, key: (Int, Int)) -> Bool {
+  key.0 == thread
+    and key.1 > (state.read_marks.row((member, thread)) else 0)
+    and state.posts.row(key) is some(post)
+    and post.author != member
+    and state.departures.row(post.author) is none
 }
 
 data Mark is Json { through: Int }
