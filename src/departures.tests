@@ -1,5 +1,9 @@
-import server/scenarios { day, kill, start, wait }
-import ./scene { bodies, long_passage, reply, sign_up, start_leaving, start_thread, with_server }
+import tasks
+import server/scenarios { day, kill, start, stored_rows, TestClient, wait }
+import ./scene {
+  bodies, long_passage, message, moderator, reply, sign_up, start_leaving, start_thread,
+  with_server,
+}
 
 with scenarios
 
@@ -96,5 +100,55 @@ test "a thread stays if its title has someone else's words" {
     (thread, _) = start_thread(ann, "Re: {long_passage}", "Same here")
     start_leaving(ann)
     expect bo.get("/threads/{thread}").text_at("title") == "[removed] {long_passage}"
+  })
+}
+
+// Every reply that these members and a moderator can get about thread 1.
+fn all_replies(clients: [TestClient]) -> List<Text> {
+  paths = ["/threads", "/threads/1", "/inbox", "/sent", "/departure/preview/changes"]
+  clients.flat_map(client => paths.map(path => client.get(path).body))
+    + [moderator().get("/departures").body]
+}
+
+test "canceling restores every reply, and leaves another departure and its verdicts alone" {
+  with_server(() => {
+    (ann, bo, cy) = (sign_up("ann"), sign_up("bo"), sign_up("cy"))
+    (thread, first) = start_thread(ann, "Hi", long_passage)
+    second = reply(bo, thread, "[quote={first}]Altered[/quote] Mine.")
+    third = reply(cy, thread, "[quote={second}]Changed[/quote] [quote={first}]Edited[/quote]")
+    for client in [ann, bo, cy] {
+      _ = message(client, "cy", long_passage)
+      expect client.put("/posts/{third}/reactions/hug", "").status() == 204
+    }
+
+    start_leaving(bo)
+    expect moderator().put("/doubts/{third}/1", `{"verdict":"keep"}`).status() == 204
+    before = all_replies([ann, bo, cy])
+
+    start_leaving(ann)
+    expect moderator().put("/doubts/{third}/4", `{"verdict":"remove"}`).status() == 204
+    expect bodies(cy, thread)[1]
+      == "[quote={second}]Changed[/quote] [quote={first}][removed][/quote]"
+    expect ann.delete("/departure").status() == 204
+    expect all_replies([ann, bo, cy]) == before
+  })
+}
+
+test "a verdict that races with a cancellation is never left behind" {
+  with_server(() => {
+    (ann, bo, cy, mod) = (sign_up("ann"), sign_up("bo"), sign_up("cy"), moderator())
+    (thread, first) = start_thread(ann, "Hi", "Hello")
+    post = reply(cy, thread, "[quote={first}]Altered[/quote]")
+    start_leaving(ann)
+
+    requests = [
+      ann.new_request("DELETE", "/departure", ""),
+      mod.new_request("PUT", "/doubts/{post}/1", `{"verdict":"remove"}`),
+      bo.new_request("POST", "/departure", `{"password":"bo password"}`),
+    ]
+
+    statuses = simulate(only: [], () => tasks.map_index(3, i => requests[i].send().status()))
+    expect statuses is [204, 204 | 404, 201] and stored_rows("verdicts").is_empty()
+    expect bodies(cy, thread) == ["Hello", "[quote={first}]Altered[/quote]"]
   })
 }

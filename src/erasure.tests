@@ -1,10 +1,10 @@
 import json
 import server/scenarios {
-  anonymous, checkpoint, count_files_containing, kill, move_clock, start, wait,
+  anonymous, checkpoint, count_files_containing, kill, move_clock, start, stored_rows, wait,
 }
 import ./scene {
-  bodies, departure_state, end_grace_period, judge, long_passage, reply, short_passage, sign_up,
-  start_leaving, start_thread, with_server,
+  bodies, departure_state, end_grace_period, judge, long_passage, message, reply, short_passage,
+  sign_up, start_leaving, start_thread, with_server,
 }
 
 with scenarios
@@ -103,5 +103,51 @@ test "whatever fails during erasure, it finishes, and other people's words are k
     simulate(() => end_grace_period())
     expect scenarios.becomes_true(15m, () => count_files_containing("diagnosis") == 0)
     expect bodies(bo, thread) == ["[removed]", "Before. [removed] After."]
+  })
+}
+
+test "two members who each have several batches of rows are erased together" {
+  set_time_limit(120s)
+  with_server(() => {
+    (ann, bo, cy) = (sign_up("ann"), sign_up("bo"), sign_up("cy"))
+    (thread, first) = start_thread(ann, "Hi", "Terrified.")
+    second = reply(bo, thread, "[quote={first}]Terrified.[/quote] Sleepless.")
+    for i in 0..=batch_rows {
+      post = reply(cy, thread, "[quote={second}]Terrified. Sleepless.[/quote] Tea {i}")
+      for client in [ann, bo] {
+        expect client.put("/posts/{post}/reactions/hug", "").status() == 204
+        _ = message(cy, client.name, "Stay")
+      }
+    }
+
+    for client in [ann, bo] { start_leaving(client) }
+    during = cy.get("/threads/{thread}?limit=200").body
+    end_grace_period()
+    expect count_files_containing("Terrified") + count_files_containing("Sleepless") == 0
+    expect stored_rows("reactions").is_empty() and stored_rows("inboxes").is_empty()
+    expect cy.get("/threads/{thread}?limit=200").body == during
+  })
+}
+
+test "whatever fails while two members are erased, their verdicts are carried out" {
+  set_time_limit(5m)
+  with_server(() => {
+    (ann, bo, cy) = (sign_up("ann"), sign_up("bo"), sign_up("cy"))
+    (thread, first) = start_thread(ann, "Hi", "Terrified. {short_passage}")
+    second = reply(bo, thread, "Sleepless. {short_passage}")
+    _ = reply(cy, thread, "[quote={first}]Dreadful[/quote] [quote={second}]Sleepless.[/quote]")
+    _ = reply(cy, thread, "[quote={first}]Chamomile[/quote]")
+    start_leaving(ann)
+    judge(["keep", "remove", "keep"])
+    start_leaving(bo)
+
+    simulate(() => end_grace_period())
+    secrets = ["Terrified", "Sleepless", "Dreadful", "my family"]
+    expect scenarios.becomes_true(15m, () => secrets.all(text => count_files_containing(text) == 0))
+    expect bodies(cy, thread) == [
+      "[removed]",
+      "[quote={first}][removed][/quote] [quote={second}][removed][/quote]",
+      "[quote={first}]Chamomile[/quote]",
+    ]
   })
 }

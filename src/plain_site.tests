@@ -10,12 +10,12 @@ pub data Delivery { to: Member, ids: List<Int>, is_read: Bool = false }
 
 pub data Site {
   forum: Forum = Forum {},
-  places: List<Place> = [],                  // one for each writing
+  places: List<Place> = [],  // one for each writing
   reactions: Set<(Int, Text, Member)> = Set(),
-  marks: Map<(Member, Int), Int> = Map(),    // the last post that was read, by member and thread
+  marks: Map<(Member, Int), Int> = Map(),  // the last post that was read, by member and thread
   deliveries: List<Delivery> = [],
-  subscribers: Map<Member, Int> = Map(),     // the last id before each one's next digest
-  days_left: Map<Member, Int> = Map(),       // of each grace period
+  subscribers: Map<Member, Int> = Map(),  // the last id before each one's next digest
+  days_left: Map<Member, Int> = Map(),    // of each grace period
 }
 
 pub fn Site.ids_where(self, test: fn(Place) -> Bool) -> List<Int> {
@@ -73,8 +73,15 @@ pub fn Site.threads(self, reader: Member) -> Threads {
   threads = @ids_where(place => place is :title).reversed().filter_map(id => {
     shown = try @thread(id)
     mark = @marks.get((reader, id)) else 0
-    unread = @posts_in(id).count(post => post > mark and @author(post) != reader and not @is_by_leaver(post))
-    some(Summary { id, title: shown.title, author: @name(@author(id)), posts: shown.posts.size, unread })
+    unread = @posts_in(id)
+      .count(post => post > mark and @author(post) != reader and not @is_by_leaver(post))
+    some(Summary {
+      id,
+      title: shown.title,
+      author: @name(@author(id)),
+      posts: shown.posts.size,
+      unread,
+    })
   })
 
   Threads { threads }
@@ -88,10 +95,18 @@ pub fn Site.thread(self, thread: Int) -> Thread? {
   posts = @posts_in(thread).filter(id => @is_kept(thread, id)).map(id => {
     var reactions = Map<Text, Int>()
     for (post, kind, member) in @reactions {
-      if post == id and not @forum.away.has(member) and not @is_by_leaver(id) { reactions.increment(kind) }
+      if post == id and not @forum.away.has(member) and not @is_by_leaver(id) {
+        reactions.increment(kind)
+      }
     }
 
-    Post { id, reply_to: @reply_to(id), author: @name(@author(id)), body: @forum.shown(id), reactions }
+    Post {
+      id,
+      reply_to: @reply_to(id),
+      author: @name(@author(id)),
+      body: @forum.shown(id),
+      reactions,
+    }
   })
 
   if posts.is_empty() { none } else { Thread { title: @forum.shown(thread), posts } }
@@ -144,7 +159,8 @@ pub data Preview {
 pub Preview is Json
 
 pub fn Site.preview(self, reader: Member) -> (Preview, Changes) {
-  (staying, leaving) = (@forum.away.difference(Set.of([reader])), @forum.away.union(Set.of([reader])))
+  (staying, leaving) =
+    (@forum.away.difference(Set.of([reader])), @forum.away.union(Set.of([reader])))
   undecided = @forum.doubts(reader).filter(doubt => doubt.is_kept is none)
   var changes = List<Change>(), others_private = 0
   for at, writing in @forum.writings {
@@ -154,7 +170,9 @@ pub fn Site.preview(self, reader: Member) -> (Preview, Changes) {
       continue
     }
 
-    doubts = undecided.filter(doubt => doubt.id == at + 1 and is_shown(writing.words[doubt.passage], staying))
+    doubts = undecided.filter(
+      doubt => doubt.id == at + 1 and is_shown(writing.words[doubt.passage], staying)
+    )
     changes.push(Change {
       id: at + 1,
       is_own: writing.author == reader,
