@@ -3,21 +3,25 @@
 ## Open questions about the spec
 The spec is a short brief. These are the choices that the owner is most likely to want a say in.
 
-1. **How long is a "long" copy, and what is "doubtful"?** A match of 16 words and 50 letters is a
+1. **Should a copy that's pasted during the grace period be hidden?** It is, and that confirms that
+   it's a copy. So someone who knows 7 words in a row, even shown ones beside a hidden passage, can
+   find the next by posting guesses, and go on from there. The other choice is to leave late copies
+   of under 16 words on view for good. Guessing through marked quotations is mostly closed (below).
+2. **How long is a "long" copy, and what is "doubtful"?** A match of 16 words and 50 letters is a
    copy. A match of 8 words or more that falls short of that is doubtful, and so are the words in a
    marked quotation that its source doesn't have. An unmarked match of under 8 words is ignored.
-2. **How long is the grace period?** 14 days, unless the operator sets another.
-3. **What if no moderator has decided when the grace period ends?** Everything certain is erased
+3. **How long is the grace period?** 14 days, unless the operator sets another.
+4. **What if no moderator has decided when the grace period ends?** Everything certain is erased
    on time. A doubtful passage stays hidden, and on the disk, until a moderator decides it.
-4. **What about other people's words inside the departing member's posts?** They stay, between
+5. **What about other people's words inside the departing member's posts?** They stay, between
    placeholders, since someone else wrote them first.
-5. **Who wrote a text "first"?** Whoever first put it on this forum, in public or in private. So
+6. **Who wrote a text "first"?** Whoever first put it on this forum, in public or in private. So
    a long passage from elsewhere, such as an error message, goes with the first member who pasted it.
-6. **Is a text matched against messages that its writer can't read?** Only for a long copy of whole
+7. **Is a text matched against messages that its writer can't read?** Only for a long copy of whole
    clauses. A preview tells its member what someone else wrote first, so finer matching would let
    anyone read a message by guessing word after word. Someone who already has 16 words of a message
    can still confirm a guess at the whole of its next clause.
-7. **What about backups?** The server erases only its own data folder.
+8. **What about backups?** The server erases only its own data folder.
 
 ## Rules that must always hold
 1. Once I've asked to leave, nobody reads my words: not in my posts, in quotations, in copies or in
@@ -46,6 +50,9 @@ The spec is a short brief. These are the choices that the owner is most likely t
   a bullet, a bracket or a sign that opens the writer's next word.
 - A quotation is refused if its tags don't pair up, or if its writer can't read its source. So is one
   that marks words as those of someone who has been erased.
+- If a text has hidden words, a quotation of it is refused if it has words that are neither shown
+  there nor part of a copy, since they may be guesses. A quotation that names the departing member's
+  own text is accepted and hidden, whatever it says.
 - If I repeat a few of someone's words and then leave, those words stay. If I alter a quotation and
   then leave, the altered words go.
 - A removed passage is shown as `[removed]`, and a departing author as null. Their post is dropped

@@ -1,3 +1,4 @@
+import json
 import tasks
 import server/scenarios { day, kill, start, stored_rows, TestClient, wait }
 import ./scene {
@@ -150,5 +151,42 @@ test "a verdict that races with a cancellation is never left behind" {
     statuses = simulate(only: [], () => tasks.map_index(3, i => requests[i].send().status()))
     expect statuses is [204, 204 | 404, 201] and stored_rows("verdicts").is_empty()
     expect bodies(cy, thread) == ["Hello", "[quote={first}]Altered[/quote]"]
+  })
+}
+
+test "hidden words can't be read by quoting guesses at them" {
+  with_server(() => {
+    (ann, bo, cy) = (sign_up("ann"), sign_up("bo"), sign_up("cy"))
+    (thread, first) = start_thread(ann, "Hi", "Terrified 😢")
+    second = reply(bo, thread, "[quote={first}]Terrified 😢[/quote] Try tea.")
+    (own, helper) = (reply(bo, thread, "Mine"), reply(cy, thread, "I'll be back"))
+    for client in [ann, cy] { start_leaving(client) }
+
+    // Two of these guesses are right, and nothing tells them from the others.
+    var through_helper = List<Text>()
+    for guess in ["Terrified", "Calm", "😢", "🙂"] {
+      for body in [
+        "[quote={second}]{guess}[/quote]",
+        "[quote={first}][quote={own}]{guess}[/quote][/quote]",
+      ] {
+        refusal = bo.post("/threads/{thread}/posts", json.object().put("body", body).finish())
+        expect refusal.status() == 409 and refusal.text_at("error") == "quotes_hidden"
+      }
+
+      _ = reply(bo, thread, "[quote={first}]{guess}[/quote]")
+      expect bodies(bo, thread).last() == "[quote={first}][removed][/quote]"
+      through_helper.push("[quote={first}][quote={helper}]{guess}[/quote][/quote]")
+    }
+
+    _ = reply(bo, thread, through_helper.join(" "))
+    expect cy.delete("/departure").status() == 204
+    expect bodies(bo, thread).last() == through_helper.join(" ")
+
+    // The post can still be quoted as it's shown, or as it was.
+    as_shown = "[quote={second}]{bodies(bo, thread)[1]}[/quote]"
+    for body in [as_shown, as_shown.replace("[removed]", "Terrified 😢")] {
+      _ = reply(bo, thread, body)
+      expect bodies(bo, thread).last() == as_shown
+    }
   })
 }

@@ -3,7 +3,9 @@ import json
 import tasks
 import server/access_test { Customer }
 import server/request_search
-import server/scenarios { anonymous, count_files_containing, day, move_clock, wait }
+import server/scenarios {
+  anonymous, count_files_containing, day, move_clock, Reply, TestClient, wait,
+}
 import server/two_worlds
 import ./scene {
   bodies, log_in, long_passage, message, moderator, reply, short_passage, sign_up, start_leaving,
@@ -124,4 +126,49 @@ test "nobody else can tell what a message says" {
     )
     _ = start_thread(cy, "A guess", short_passage)
   })
+}
+
+// Ann's words reach a title, a post, a quotation, a message, a digest and the text that's shown
+// beside a doubt, and then she leaves. If they're long, they're pasted too.
+fn spread_and_leave(ann: TestClient, word: Str, is_long: Bool) -> Reply {
+  bo = log_in("bo")
+  words = List.filled_by(if is_long { 16 } else { 1 }, i => "{word}{i}").join(" ")
+  pasted = if is_long { words } else { "Sorry." }
+  (thread, first) = start_thread(ann, word, words)
+  quoting = reply(bo, thread, "[quote={first}]{words}[/quote] [quote=2]Altered[/quote] {pasted}")
+  _ = message(ann, "bo", words)
+  _ = message(bo, "cy", "[quote={quoting}]{words}[/quote] {pasted}")
+  move_clock(day)
+  wait(5s)
+  ann.post("/departure", `{"password":"ann password"}`)
+}
+
+// This calls every route, including any that's added later.
+test "once a member has asked to leave, nobody else can tell what they wrote" {
+  set_time_limit(5m)
+
+  // A copy that's pasted now is hidden too, which confirms that it is one (NOTES.md, question 1).
+  // So long words are tried without those writes. Short ones are tried with them, but not on the
+  // moderator, who may read a post once it's misquoted.
+  is_long = each(false, true)
+  pastes: List<Str> = ["POST /threads", "POST /threads/:id/posts", "POST /messages"]
+  two_worlds.run(
+    with_server,
+    worlds => {
+      (ann, bo, cy, di) = (sign_up("ann"), sign_up("bo"), sign_up("cy"), sign_up("di"))
+      _ = cy.put("/digest", "")
+      _ = start_thread(di, "Hi", "Hello")
+      var outsiders: List<TestClient> = [bo, cy, di, anonymous()]
+      if is_long { outsiders.push(moderator()) }
+      _ = worlds.secretly_either(
+        owner: ann,
+        outsiders: outsiders,
+        () => spread_and_leave(ann, "terrified", is_long),
+        () => spread_and_leave(ann, "calm", is_long),
+      )
+      start_leaving(di)
+      expect moderator().get("/doubts/5/4").text_at("doubt.text") == "Altered"
+    },
+    except: if is_long { pastes } else { [] },
+  )
 }

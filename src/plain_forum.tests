@@ -1,6 +1,6 @@
 // A plain model of the writings, departures and verdicts, which also draws texts to try them with.
 import random
-import ./plain_text { Member, Owner, placeholder, spell, Word, Writing }
+import ./plain_text { Context, Member, Owner, placeholder, spell, Word, Writing }
 
 pub data Forum {
   writings: List<Writing> = [],  // The first has id 1.
@@ -17,7 +17,9 @@ pub fn Forum.write(edit self, author: Member, to: Member?, draft: [Word]) -> Int
     if word.spelling != placeholder and not @writings[id - 1].may_be_read_by(author) { return none }
   }
 
-  words = plain_text.credited(@writings, author, draft)
+  shown = @writings.map(writing => writing.words.filter(word => is_shown(word, @away)))
+  context = Context { earlier: @writings, shown, leaving: @away.difference(@gone) }
+  words = try plain_text.credited(context, author, draft)
   for word in words {
     if word.owner is some(:misquote(writer, quoted, _)) and writer == author and @gone.has(quoted) {
       return none

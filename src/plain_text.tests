@@ -56,8 +56,12 @@ pub fn spell(words: [Word], is_shown: fn(Word) -> Bool) -> Text {
   text + "[/quote]".repeat(open.size)
 }
 
-// Returns the draft with an owner for each word. The writing with id 1 is the first of `earlier`.
-pub fn credited(earlier: [Writing], author: Member, draft: [Word]) -> List<Word> {
+// The writing with id 1 is the first of `earlier`, and `shown` has the words that readers get of
+// each. `leaving` is the members in their grace period.
+pub data Context { earlier: List<Writing>, shown: List<List<Word>>, leaving: Set<Member> }
+
+// Returns the draft with an owner for each word, or none if it may be a guess at hidden words.
+pub fn credited(context: Context, author: Member, draft: [Word]) -> List<Word>? {
   var words = List<Word>()
   for section in draft.chunks_by(word => (word.quotes, word.spelling == placeholder)) {
     if section[0].spelling == placeholder {
@@ -65,7 +69,7 @@ pub fn credited(earlier: [Writing], author: Member, draft: [Word]) -> List<Word>
       continue
     }
 
-    for at, owner in owners(earlier, author, section) {
+    for at, owner in try owners(context, author, section) {
       passage = if at > 0 and words[words.size - 1].owner == owner {
         words[words.size - 1].passage
       } else {
@@ -82,31 +86,40 @@ pub fn credited(earlier: [Writing], author: Member, draft: [Word]) -> List<Word>
 type Found { owner: Owner, is_sure: Bool }
 
 // A section is the words between two tags.
-fn owners(earlier: [Writing], author: Member, section: [Word]) -> List<Owner> {
+fn owners(context: Context, author: Member, section: [Word]) -> List<Owner>? {
+  earlier = context.earlier
   outer = section[0].quotes.first()
   var inner = section[0].quotes.last()
   if inner is some(id) and not earlier[id - 1].may_be_read_by(author) { inner = outer }
 
-  var found = List<Found?>.filled(section.size, none)
+  quotes_leaver = inner is some(id) and context.leaving.has(earlier[id - 1].author)
+  var found = List<Found?>.filled(section.size, none), has_hidden_source = false
   for index, writing in earlier {
     source = writing.stored_words()
-    is_quoted = inner == index + 1 or outer == index + 1
-    for shared in shared_runs(section, source) {
-      (from, to, is_sure) = if is_quoted and shared.size >= min(4, section.size) {
-        (0, shared.size, true)
-      } else {
-        may_read = writing.may_be_read_by(author)
-        older = earlier[..index].filter(other => other.may_be_read_by(author) or not may_read)
-        if not has_new_run(section[shared.start..][..shared.size], older) { continue }
-        unmarked_copy(shared, section, source, may_read) else continue
+    if inner == index + 1 or outer == index + 1 {
+      quotable = if quotes_leaver and inner == index + 1 { source } else { context.shown[index] }
+      if quotable.size < source.size { has_hidden_source = true }
+      for shared in shared_runs(section, quotable).filter(run => run.size >= min(4, section.size)) {
+        for offset in 0..shared.size {
+          original = quotable[shared.source_start + offset]
+          record(edit found[shared.start + offset], author, original, is_sure: true)
+        }
       }
+    }
 
+    may_read = writing.may_be_read_by(author)
+    for shared in shared_runs(section, source) {
+      older = earlier[..index].filter(other => other.may_be_read_by(author) or not may_read)
+      if not has_new_run(section[shared.start..][..shared.size], older) { continue }
+      (from, to, is_sure) = unmarked_copy(shared, section, source, may_read) else continue
       for offset in from..to {
-        owner = source[shared.source_start + offset].owner else panic("it's stored")
-        record(edit found[shared.start + offset], author, owner, is_sure)
+        original = source[shared.source_start + offset]
+        record(edit found[shared.start + offset], author, original, is_sure)
       }
     }
   }
+
+  if has_hidden_source and not quotes_leaver and found.any(each => each is none) { return none }
 
   unfound: Owner = if inner is some(id) and earlier[id - 1].author != author {
     :misquote(author, earlier[id - 1].author, id)
@@ -118,7 +131,8 @@ fn owners(earlier: [Writing], author: Member, section: [Word]) -> List<Owner> {
 }
 
 // The oldest source says who wrote a word first. A later one can only make its copying certain.
-fn record(edit found: Found?, author: Member, owner: Owner, is_sure: Bool) {
+fn record(edit found: Found?, author: Member, original: Word, is_sure: Bool) {
+  owner = original.owner else panic("it's stored")
   first = first_writer(owner)
   if found is some(before)
       and (before.is_sure or not is_sure or first_writer(before.owner) != first) {

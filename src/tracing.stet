@@ -8,15 +8,26 @@ import ./credit { Credit }
 import ./markup { Quoted, Stretch }
 import ./matching { Match, Run, Source }
 import ./pieces { Builder, Piece }
+import ./removal
 import ./state { State }
 import ./words { Word }
 
 // The text quotes something that doesn't exist, or that its author may not read.
 pub data UnknownSource {}
 
+// The text quotes a writing that has hidden words, and has some that may be guesses at them.
+pub data HiddenSource {}
+
 // A stretch of the text. Its words are those in `start..end`, and their offsets are within it.
 // If it has none, `symbols` is the credit that was found for it as a whole.
-type Section { text: Text, kind: markup.Kind, start: Int, end: Int, symbols: Credit? = none }
+type Section {
+  text: Text,
+  kind: markup.Kind,
+  start: Int,
+  end: Int,
+  symbols: Credit? = none,
+  must_be_found: Bool = false,
+}
 
 // A word that was found in a source, with the number of bytes of punctuation that follow it in
 // both.
@@ -42,10 +53,14 @@ pub fn trace(state: State, author: Str, text: Str) -> List<Piece> {
   for id in Set.of(quotations.keys() + runs.keys()).keys().sorted() {
     writing = state.writing(id)
     source = Source(writing.author, writing.pieces)
-    for section in quotations.get(id) else [] { draft.find_quotation(section, source) }
+    if quotations.get(id) is some(sections) { draft.find_quotations(state, id, source, sections) }
     for found in source.copies(draft.words, runs.get(id) else []) {
       draft.add_copy(found, source, may_read: access.may_read(author, writing))
     }
+  }
+
+  if draft.sections.any(section => section.must_be_found and not draft.was_found(section)) {
+    fail HiddenSource {}
   }
 
   traced = draft.cut(state)
@@ -123,6 +138,37 @@ fn Draft.add_copy(edit self, found: Match, source: Source, may_read: Bool) {
     copied = found.whole_clauses(source)
     if copied.is_long_copy(@words) { @inherit(copied, source, is_sure: true) }
   }
+}
+
+// Anyone could read hidden words by quoting guesses, if a right one were hidden and a wrong one
+// shown. So they're only looked for where a wrong one is hidden too, as a misquotation of their
+// departing author. Where a wrong one would be shown, both are refused.
+fn Draft.find_quotations(edit self, state: State, id: Int, source: Source, sections: [Int]) {
+  shown = removal.shown(state, id)
+  visible: Source? = if shown.has(:removed) and shown != state.writing(id).pieces {
+    Source(source.author, shown)
+  } else {
+    none
+  }
+
+  for position in sections {
+    :quoted(quoted) = @sections[position].kind else panic("it's a quotation")
+    is_leaving = state.is_in_grace(state.author_of(quoted.inner))
+    if visible is some(part) and not (is_leaving and quoted.inner == id) {
+      if not is_leaving { @sections[position].must_be_found = true }
+      @find_quotation(position, part)
+    } else {
+      @find_quotation(position, source)
+    }
+  }
+}
+
+fn Draft.was_found(self, section: Section) -> Bool {
+  if section.start == section.end {
+    return section.symbols is not none or section.text.is_blank()
+  }
+
+  @findings[section.start..section.end].all(finding => finding is not none)
 }
 
 fn Draft.find_quotation(edit self, position: Int, source: Source) {

@@ -16,6 +16,8 @@ pub fn add(edit state: State, tx: Tx, place: Place, text: Str) -> Int {
       markup.Unbalanced(_) => error.bad_request("the quote tags don't pair up", code: "bad_quote")
       tracing.UnknownSource(_) =>
         error.bad_request("a quote's source wasn't found", code: "bad_quote")
+      tracing.HiddenSource(_) =>
+        error.conflict("only what's still shown of that can be quoted", code: "quotes_hidden")
     }
   }
 
