@@ -53,6 +53,22 @@ pub fn Source.credit_for_symbols(self, symbols: Str) -> Credit? {
 // `size` words, which begin at `start` in the new text and at `source_start` in the source.
 pub data Match { start: Int, source_start: Int, size: Int }
 
+// Both texts have these words, in this order.
+spec fn Match.is_real(self, text: [Word], source: [Word]) -> Bool {
+  0 <= @start <= text.size - @size
+    and 0 <= @source_start <= source.size - @size
+    and every at in @start..@start + @size {
+      text[at].key == source[at - @start + @source_start].key
+    }
+}
+
+// Trimming a match only takes words from its ends.
+spec fn Match.is_part_of(self, whole: Match) -> Bool {
+  whole.start <= @start
+    and @start + @size <= whole.start + whole.size
+    and @source_start - @start == whole.source_start - whole.start
+}
+
 pub fn Match.is_long_copy(self, text: [Word]) -> Bool {
   letters = text[@start..@start + @size].sum(word => word.letters)
   @size >= long_copy_words and letters >= long_copy_letters
@@ -62,6 +78,9 @@ pub fn Match.is_long_copy(self, text: [Word]) -> Bool {
 // or end with those that came before. So this drops a few words at either end of a match if they
 // belong to a clause that goes on outside it in both texts. `begins_clause` is about the new text.
 pub fn Match.without_stray_words(self, begins_clause: [Bool], source: Source) -> Match {
+  claim result.is_part_of(self)
+  claim result.start <= @start + 3 and result.start + result.size >= @start + @size - 3
+
   var lead = 0, trail = 0
   while lead < shortest_excerpt and not @has_break_at(lead, begins_clause, source) { lead += 1 }
   while trail < shortest_excerpt and not @has_break_at(@size - trail, begins_clause, source) {
@@ -75,6 +94,8 @@ pub fn Match.without_stray_words(self, begins_clause: [Bool], source: Source) ->
 
 // The part of the match that's whole clauses of the source, which may be nothing.
 pub fn Match.whole_clauses(self, source: Source) -> Match {
+  claim result.is_part_of(self)
+
   var lead = 0, end = @size
   while lead < end and not source.has_break_at(@source_start + lead) { lead += 1 }
   while lead < end and not source.has_break_at(@source_start + end) { end -= 1 }
@@ -99,6 +120,8 @@ pub data Run { start: Int, hash: u64, from: Int, to: Int }
 // Grows each of these runs, which are in order, into the whole match that it's part of. A match
 // stops at a tag, since a reply may happen to begin with the word that followed its quotation.
 pub fn Source.copies(self, text: [Word], runs: [Run]) -> List<Match> {
+  claim every each in result { each.is_real(text, @words) and each.size >= 8 }
+
   var found = List<Match>()
   if runs.is_empty() { return found }
 
@@ -122,6 +145,12 @@ pub fn Source.copies(self, text: [Word], runs: [Run]) -> List<Match> {
 // Finds the parts of a quotation, which is the words of `text` in `start..end`. One that's shorter
 // than an excerpt has to be there whole.
 pub fn Source.excerpts(self, text: [Word], start: Int, end: Int) -> List<Match> {
+  claim every each in result {
+    each.is_real(text, @words)
+      and start <= each.start <= end - each.size
+      and (each.size >= 4 or each.size == end - start)
+  }
+
   var found = List<Match>(), at = start
   while at < end {
     best = @longest_match(text[..end], at)
@@ -138,6 +167,8 @@ pub fn Source.excerpts(self, text: [Word], start: Int, end: Int) -> List<Match> 
 
 // If the source has the words twice, a quotation of it means its author's own.
 fn Source.longest_match(self, text: [Word], start: Int) -> Match {
+  claim result.start == start and result.size >= 0 and result.is_real(text, @words)
+
   var best = Match { start, source_start: 0, size: 0 }, is_own = false
   key = text[start].key
   for source_start, word in @words {
@@ -158,12 +189,18 @@ fn Source.is_own(self, position: Int) -> Bool {
 
 // How many words both lists begin with.
 fn common_size(a: [Word], b: [Word]) -> Int {
+  claim 0 <= result <= min(a.size, b.size) and every at in 0..result { a[at].key == b[at].key }
+  claim result == min(a.size, b.size) or a[result].key != b[result].key
+
   var size = 0
   while size < a.size and size < b.size and a[size].key == b[size].key { size += 1 }
   size
 }
 
 fn common_ending_size(a: [Word], b: [Word]) -> Int {
+  claim 0 <= result <= min(a.size, b.size)
+    and every at in a.size - result..a.size { a[at].key == b[at - a.size + b.size].key }
+
   var size = 0
   while size < min(a.size, b.size) and a[a.size - 1 - size].key == b[b.size - 1 - size].key {
     size += 1

@@ -186,6 +186,11 @@ fn Draft.find_quotation(edit self, position: Int, source: Source) {
 // A word keeps the first writer that it was given. A later source can only remove the doubt that
 // it was copied.
 fn Draft.inherit(edit self, found: Match, source: Source, is_sure: Bool) {
+  claim @findings.size == (old @findings).size and every at in 0..@findings.size {
+    keeps_first_writer((old @findings)[at], @findings[at])
+      and (found.start <= at < found.start + found.size or @findings[at] == (old @findings)[at])
+  }
+
   for offset in 0..found.size {
     at = found.start + offset
     if @findings[at] is some(earlier) and (earlier.is_sure or not is_sure) { continue }
@@ -200,6 +205,11 @@ fn Draft.inherit(edit self, found: Match, source: Source, is_sure: Bool) {
       shared_tail: @tails[at].common_prefix(rest).size,
     }
   }
+}
+
+spec fn keeps_first_writer(was: Finding?, now: Finding?) -> Bool {
+  earlier = was else return true
+  now is some(later) and later.credit.first_writer() == earlier.credit.first_writer()
 }
 
 fn Draft.cut(self, state: State) -> List<Piece> {
