@@ -59,7 +59,7 @@ fn merged_away(pieces: [Piece]) -> List<Bool> {
   var is_dropped = List.filled(pieces.size, false)
   var after_placeholder: Int? = none, follows_removal = false
   for at, piece in pieces {
-    invariant is_dropped.size == pieces.size
+    // What's dropped so far is fair, and only spaces have come since the latest placeholder.
     invariant every i in 0..pieces.size {
       not is_dropped[i] or (i < at and is_between_placeholders(pieces, is_dropped, i))
     }

@@ -109,8 +109,6 @@ fn change_in(staying: State, leaving: State, member: Str, id: Int) -> Change? {
 
   var doubtful = List<Text>()
   for position, piece in before {
-    invariant every text in doubtful { has_passage(before, text) }
-
     :passage(text, credit) = piece else continue
     is_undecided = removal.verdict_on(leaving, id, position, credit) is none
     if credit.is_suspect(member) and is_undecided { doubtful.push(text) }

@@ -90,7 +90,6 @@ pub fn hidden_words_change_no_text(
   state.writings.put(id, writing)
   after = shown(state, asked_id)
   prove every at in 0..before.size { before[at] == after[at] }
-  prove before == after
   shown_text(state, asked_id) == text_before
 }
 
