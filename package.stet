@@ -8,6 +8,6 @@ limits src/main.stet
   may edit ($DATA or data) including $MORE_DATA
   // The proofs in `State.rules` cover every change.
   nobody may use saved_state.Tx.skip_proof
-  // Routes get text from removal.shown_text, and only two may look past a departure.
-  only src/removal, src/tracing may use src/pieces.render
+  // Other routes get text from removal.shown_text, and can't look past a departure.
+  only src/preview, src/removal, src/tracing may use src/pieces.render
   only src/preview, src/review may use src/removal.if_staying

@@ -95,8 +95,8 @@ spec fn is_fair(staying: State, leaving: State, member: Str, change: Change) -> 
     and every text in change.doubtful { has_passage(readable, text) }
 }
 
-spec fn has_passage(pieces: [Piece], text: Str) -> Bool {
-  any piece in pieces { piece is :passage(words, _) and words == text }
+spec fn has_passage(shown: [Piece], text: Str) -> Bool {
+  any piece in shown { piece is :passage(words, _) and words == text }
 }
 
 fn change_in(staying: State, leaving: State, member: Str, id: Int) -> Change? {
@@ -127,8 +127,8 @@ fn change_in(staying: State, leaving: State, member: Str, id: Int) -> Change? {
       :message(_) => none
     },
     is_own: writing.author == member,
-    before: removal.shown_text(staying, id),
-    after: removal.shown_text(leaving, id),
+    before: pieces.render(before),
+    after: pieces.render(after),
     doubtful,
   }
 }

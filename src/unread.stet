@@ -25,8 +25,9 @@ pub fn posts(state: State, member: Str, thread: Int) -> List<((Int, Int), Post)>
   }
 
   last_read = state.read_marks.get((member, thread)) else 0
-  later = state.posts.all().under(thread).after((thread, last_read)).to_list()
-  later.filter(((_, post)) => post.author != member and not state.is_away(post.author))
+  var later = state.posts.all().under(thread).after((thread, last_read)).to_list()
+  later.retain(((_, post)) => post.author != member and not state.is_away(post.author))
+  later
 }
 
 spec fn is_unread(state: State, member: Str, thread: Int, key: (Int, Int)) -> Bool {
