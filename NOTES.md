@@ -6,7 +6,9 @@ The spec is a short brief. These are the choices that the owner is most likely t
 1. **Should a copy that's pasted during the grace period be hidden?** It is, and that confirms that
    it's a copy. So someone who knows 7 words in a row, even shown ones beside a hidden passage, can
    find the next by posting guesses, and go on from there. The other choice is to leave late copies
-   of under 16 words on view for good. Guessing through marked quotations is mostly closed (below).
+   of under 16 words on view for good. Two narrower ways remain with marked quotations: to guess a
+   word next to 3 shown ones in the departing member's own post, or to guess at what another departing
+   member had quoted, and see the result if that one cancels.
 2. **How long is a "long" copy, and what is "doubtful"?** A match of 16 words and 50 letters is a
    copy. A match of 8 words or more that falls short of that is doubtful, and so are the words in a
    marked quotation that its source doesn't have. An unmarked match of under 8 words is ignored.
@@ -63,7 +65,8 @@ The spec is a short brief. These are the choices that the owner is most likely t
 - During the grace period a member can log in, read and cancel. They can't post, send or be sent a
   message, add a reaction or give a verdict.
 - A moderator decides each copy of a doubtful passage separately, and can change a verdict until
-  it's carried out. A passage that's kept is its writer's from then on. Canceling discards verdicts.
+  it's carried out. A passage that's kept is its writer's from then on. Canceling discards the
+  verdicts about that member, and no others.
 - A preview counts the messages between other people that would change, and doesn't show them.
 - A digest has the day's ten newest posts by other people. The first comes a day after subscribing.
 - Erasure frees the member's name. It keeps their posts' times and places under an id that no longer

@@ -70,23 +70,56 @@ Everything is kept in memory, at about 50 bytes a word. 50,000 posts took 300 MB
 
 ## What's proved, and what's only tested
 
-These are proved of the passages as they've been credited. **Crediting them, by finding quotations
-and copies, is only tested,** with examples and against a model.
-- A passage that's surely a member's is hidden exactly while that member is leaving or gone. A
-  doubtful one is hidden if they wrote it first or it claims to quote them, unless a moderator keeps
-  it for a writer who is staying. Every other passage is shown unchanged and in its place.
-- Erasing a text removes a passage only if its first writer has gone, or a moderator said to remove
-  it for someone who has. A doubtful one whose writer hasn't gone always takes that verdict. All that
-  it leaves of someone who has gone is undecided doubts.
-- Canceling succeeds exactly when the grace period is still running. It removes that member's
-  departure and verdicts, and touches no other table.
-- Given a thread's posts in order, repairing it keeps each one that has content, and the parent of
+### Proved
+All of this starts from the credits that say whose each passage is. **Giving those credits is only
+tested,** apart from the last item. The proofs are about calls that return, and take the store's
+word for what its tables do.
+
+- **What's hidden.** A passage that's surely a member's is hidden exactly while that member is
+  leaving or gone. A doubtful one is hidden if they wrote it first or it claims to quote them, unless
+  a moderator keeps it for a writer who is staying. Every other passage is shown.
+- **The text that a reader gets** has every shown passage and tag, byte for byte and in order, and
+  `[removed]` for the rest. All that's left out is spaces and placeholders that run from one
+  placeholder through another. No such text depends on what a departing member's hidden words are.
+- **The routes.** Each title and body in the list of threads, a thread, the inbox with its digests,
+  and the sent messages is that text. The preview has only texts that its member may read, as they'd
+  be if that member alone stayed or left. A moderator gets the doubtful passages of members who are
+  away. If they may read them, they also get the text around one as readers see it, and the text that
+  it misquotes as if its author had stayed. Which items a page lists is only tested.
+- **What's erased.** No route or job removes a passage unless its first writer has gone, or a
+  moderator said to remove it for someone who has. A doubtful one whose writer hasn't gone always
+  takes that verdict. No stored word is ever altered, and no post ever moves.
+- **That erasure misses no text.** Once a member's sweep is over, all that any stored text has of
+  theirs is undecided doubts, whatever others write, decide, cancel or erase, meanwhile or later. This
+  holds for a store that began empty, and relies on the first check below. That a sweep does end, and
+  that the old rows then leave the files, is only tested.
+- **Canceling** succeeds exactly when the grace period is still running. It removes that member's
+  departure and verdicts, and changes nothing else, including the verdicts about anyone else. No route
+  or job discards a verdict while its doubt and its departure stand, and only a moderator gives one.
+- **Counts.** A post's totals count each reaction by a staying member once, and a departing member's
+  post has none. A thread's unread count is the posts after the reader's mark by other members who
+  are staying.
+- **Repairing a thread,** given its posts in order, keeps each one that has content, and the parent of
   each one that it keeps. Which posts have content is only tested.
+- **Matching.** Each match that's found has the same words in both texts, going by their hashes: at
+  least 8 if it's unmarked, and 4 or the whole quotation if it's marked. A later match never changes
+  who wrote a word first. That every match is found, and what credit it leads to, is only tested.
 
-These are checked on every write: a text's passages add up to just what was sent, posts never move,
-a stored passage changes only if it credits someone who has gone, and an inbox has only what its
-member may read.
+### Checked on every write
+- A new text has no passage of someone whose sweep is over, and its pieces add up to just what was
+  sent.
+- A departure is canceled only by its member, and erasure doesn't begin before the grace period ends.
+- An inbox has only what its member may read, a member's reactions are theirs to change, and nobody
+  goes over their quota.
 
-The rest is only tested. That includes placeholders, the preview, reaction totals, unread counts,
-digests, who may read what, and that erasure reaches every text and every file, even through crashes
-and disk faults.
+### Only tested
+- **Crediting** is compared word by word with a plain model (src/crediting.tests), on parts of posts,
+  altered and nested quotations, matches on both sides of each threshold, messages and verdicts. The
+  model's words never coincide and are plain ASCII. Repeated words and a writer's own punctuation have
+  drawn tests of their own, and other scripts have only examples.
+- **The whole server** is compared with that model while several members leave, cancel and are erased
+  (src/together.tests). That covers placeholders, counts, inboxes, digests, previews, doubts and what's
+  in the files. Other tests add races, crashes and disk faults.
+- **That no route gives away a message or a departing member's words,** even by a count or a refusal.
+  That leaves out a guess that's pasted without tags, which can be confirmed. NOTES.md's first and
+  seventh questions say how far that goes.

@@ -5,6 +5,7 @@
 //   from it.
 // - outline.stet repairs threads, and erasure.stet sweeps the rows and scrubs the files.
 // - access.stet says who may read a message, and `State.rules` guards every change.
+// - invariants.stet says that a sweep misses nothing, which every change is proved to keep true.
 
 import cores
 import settings
