@@ -150,3 +150,12 @@ test "a message can't be read by guessing its next word, but a long copy of it i
   // Once Di has made some of it public, it's matched like any other post.
   expect passages([secret, ("di", run(2, 19)), ("bo", run(3, 12))]) == ["ann?bo: {run(3, 12)}"]
 }
+
+test "an altered quotation is still in doubt when it's made again" {
+  ann = ("ann", "I have had a dreadful week since they told me that I am HIV positive.")
+  shortened = "[quote=1]I have had a dreadful week since … HIV positive[/quote]"
+  for writer in ["bo", "cy"] {
+    expect passages([ann, ("bo", shortened), (writer, shortened)])
+      == ["ann: I have had a dreadful week since", "{writer}/ann: … HIV positive"]
+  }
+}
