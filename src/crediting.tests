@@ -152,6 +152,27 @@ test "however parts of a text are passed on, each word goes with its writer alon
   }
 }
 
+// A part of the text, with some of its words changed.
+fn draw_alteration(edit rng: random.Rng, text: [Text]) -> Text {
+  part = text[rng.below(text.size)..].first_items(1 + rng.below(24))
+  part.map(word => if rng.below(4) == 0 { "{word}x" } else { word }).join(" ")
+}
+
+test "nothing that's quoted as mine is shown once I leave, however often it's altered" (seed: u64) {
+  var rng = random.new(seed), both = Both {}
+  original = List.filled_by(30, i => "word{i}")
+  versions = List.filled_by(3, _ => draw_alteration(edit rng, original))
+  _ = both.post(:ann, original.join(" "))
+  ids = List.filled_by(8, _ => {
+    both.post(draw(edit rng, Member.all), "[quote=1]{draw(edit rng, versions)}[/quote]")
+  })
+
+  both.state.departures.put("ann", Departure { grace_ends: Moment.epoch() })
+  for id in ids {
+    expect removal.shown_text(both.state, id) == "[quote=1][removed][/quote]"
+  }
+}
+
 type Mark = u8 where it < 8
 
 // These may begin a word, in the source and in the reply alike.
