@@ -47,6 +47,7 @@ The spec is a short brief. These are the choices that the owner is most likely t
   some 8 of its words in a row, and in the oldest that its writer may read. So a long copy of a text
   that only repeats older ones counts as the shorter matches with those.
 - Inside a marked quotation, four words in a row are recognized, and so is a shorter whole quotation.
+  The rest is doubtful, even if an earlier quotation of that member was altered in the same way.
 - Punctuation that was added inside a copy or a quotation goes with it. Up to three words at the
   edge of an unmarked copy stay with the writer, if they're part of the writer's own clause. So does
   a bullet, a bracket or a sign that opens the writer's next word.

@@ -83,6 +83,7 @@ pub fn credited(context: Context, author: Member, draft: [Word]) -> List<Word>? 
   words
 }
 
+// `owner` is the word's owner in its source.
 type Found { owner: Owner, is_sure: Bool }
 
 // A section is the words between two tags.
@@ -102,7 +103,7 @@ fn owners(context: Context, author: Member, section: [Word]) -> List<Owner>? {
       for shared in shared_runs(section, quotable).filter(run => run.size >= min(4, section.size)) {
         for offset in 0..shared.size {
           original = quotable[shared.source_start + offset]
-          record(edit found[shared.start + offset], author, original, is_sure: true)
+          record(edit found[shared.start + offset], original, is_sure: true)
         }
       }
     }
@@ -114,7 +115,7 @@ fn owners(context: Context, author: Member, section: [Word]) -> List<Owner>? {
       (from, to, is_sure) = unmarked_copy(shared, section, source, may_read) else continue
       for offset in from..to {
         original = source[shared.source_start + offset]
-        record(edit found[shared.start + offset], author, original, is_sure)
+        record(edit found[shared.start + offset], original, is_sure)
       }
     }
   }
@@ -127,11 +128,18 @@ fn owners(context: Context, author: Member, section: [Word]) -> List<Owner>? {
     :sure(author)
   }
 
-  found.map(each => each?.owner else unfound)
+  quoted = inner.map(id => earlier[id - 1].author)
+  found.map(each => {
+    Found { owner, is_sure } = each else return unfound
+    if is_sure { return owner }
+    if owner is :misquote(_, member, _) and quoted == member { return unfound }
+    first = first_writer(owner)
+    if first == author { :sure(author) } else { :echo(first, author) }
+  })
 }
 
 // The oldest source says who wrote a word first. A later one can only make its copying certain.
-fn record(edit found: Found?, author: Member, original: Word, is_sure: Bool) {
+fn record(edit found: Found?, original: Word, is_sure: Bool) {
   owner = original.owner else panic("it's stored")
   first = first_writer(owner)
   if found is some(before)
@@ -139,8 +147,7 @@ fn record(edit found: Found?, author: Member, original: Word, is_sure: Bool) {
     return
   }
 
-  doubtful: Owner = if first == author { :sure(author) } else { :echo(first, author) }
-  found = Found { owner: if is_sure { owner } else { doubtful }, is_sure }
+  found = Found { owner, is_sure }
 }
 
 fn first_writer(owner: Owner) -> Member {

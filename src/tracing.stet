@@ -29,8 +29,8 @@ type Section {
   must_be_found: Bool = false,
 }
 
-// A word that was found in a source, with the number of bytes of punctuation that follow it in
-// both.
+// A word that was found in a source. It has its credit there, whether it was surely copied, and the
+// number of bytes of punctuation that follow it in both.
 type Finding { credit: Credit, is_sure: Bool, shared_tail: Int }
 
 type Draft {
@@ -199,11 +199,7 @@ fn Draft.inherit(edit self, found: Match, source: Source, is_sure: Bool) {
       continue
     }
 
-    @findings[at] = Finding {
-      credit: if is_sure { credit } else { credit.echoed_by(@author) },
-      is_sure,
-      shared_tail: @tails[at].common_prefix(rest).size,
-    }
+    @findings[at] = Finding { credit, is_sure, shared_tail: @tails[at].common_prefix(rest).size }
   }
 }
 
@@ -217,29 +213,48 @@ fn Draft.cut(self, state: State) -> List<Piece> {
   for section in @sections {
     match section.kind {
       :tag => builder.add_tag(section.text)
-      :plain => @cut_section(edit builder, section, :sure(@author))
-      :quoted(quoted) => @cut_section(edit builder, section, @misquote_of(state, quoted.inner))
+      :plain => @cut_section(edit builder, section, none, :sure(@author))
+      :quoted(Quoted { inner, .. }) => {
+        quoted = state.author_of(inner)
+        @cut_section(edit builder, section, quoted, @misquote_of(quoted, inner))
+      }
     }
   }
 
   builder.finish()
 }
 
-fn Draft.misquote_of(self, state: State, source: Int) -> Credit {
-  quoted = state.author_of(source)
+fn Draft.misquote_of(self, quoted: Str, source: Int) -> Credit {
   if quoted == @author { :sure(@author) } else { :misquote(@author, quoted, source) }
+}
+
+// Returns none if the word is to count as not found. Words that are marked as `quoted`'s may still
+// be theirs, even if an earlier quotation of them was altered in the same way.
+fn Draft.credit_for(self, finding: Finding, quoted: Text?) -> Credit? {
+  if finding.is_sure { return finding.credit }
+  if finding.credit is :misquote(_, member, _) and quoted == member { return none }
+  finding.credit.echoed_by(@author)
 }
 
 // `unfound` is the credit for what no source has. Punctuation that was added goes with the words
 // around it, unless it's at the edge of an unmarked copy, where it's the author's own. What opens
 // the word after a copy isn't part of it, even if the source went on with the same mark.
-fn Draft.cut_section(self, edit builder: Builder, section: Section, unfound: Credit) {
+fn Draft.cut_section(
+  self,
+  edit builder: Builder,
+  section: Section,
+  quoted: Text?,
+  unfound: Credit,
+) {
   if section.start == section.end {
     return builder.add(section.text, section.symbols else unfound)
   }
 
-  credits = @findings[section.start..section.end].map(finding => finding?.credit else unfound)
-  is_quoted = section.kind is :quoted(_)
+  credits = @findings[section.start..section.end].map(finding => {
+    @credit_for(finding else return unfound, quoted) else unfound
+  })
+
+  is_quoted = quoted is not none
   opening = section.text[..@words[section.start].start]
   builder.add(opening, if is_quoted { credits[0] } else { unfound })
 
