@@ -190,3 +190,20 @@ test "hidden words can't be read by quoting guesses at them" {
     }
   })
 }
+
+test "hidden words can't be read by quoting a guess and then pasting that quotation" {
+  with_server(() => {
+    (ann, bo) = (sign_up("ann"), sign_up("bo"))
+    (_, first) = start_thread(ann, "Hi", "I have lupus.")
+    (thread, _) = start_thread(bo, "Hi", "Hello")
+    start_leaving(ann)
+
+    for guess in ["cancer", "lupus"] {
+      filler = List.filled_by(7, i => "{guess}{i}").join(" ")
+      quoting = json.object().put("body", "[quote={first}]{guess}[/quote] {filler}").finish()
+      _ = bo.post("/threads/{thread}/posts", quoting)
+      _ = reply(bo, thread, "{guess} {filler}")
+      expect bodies(bo, thread).last() == "{guess} {filler}"
+    }
+  })
+}
