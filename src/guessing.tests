@@ -1,0 +1,55 @@
+// Someone guesses at words that they may not read. Each test runs the same guesses against two
+// forums that differ only in those words. If the same things are refused and stored in both, then
+// no page, preview, count or later erasure can tell them whether a guess was right.
+import random
+import server/saved_state
+import ./pieces { Piece }
+import ./plain_forum { draw }
+import ./state { Departure, Place, State }
+import ./writings
+
+// Returns the pieces that were stored, or none if the text was refused.
+fn write(edit state: State, author: Str, place: Place, text: Str) -> List<Piece>? {
+  tx = saved_state.fake_tx(author, Moment.epoch())
+  id = writings.add(edit state, tx, place, text) catch _ { return none }
+  state.writing(id).pieces
+}
+
+// There are so few of these that a guess is often right.
+fn draw_secret(edit rng: random.Rng, most_words: Int) -> Text {
+  List
+    .filled_by(1 + rng.below(most_words), _ => draw(edit rng, ["yes", "no", "often", "😢"]))
+    .join(" ")
+}
+
+// Ann has asked to leave, and so has Di, who quoted her. Bo quoted her too.
+fn forum_with_hidden(secret: Str) -> State {
+  var state = State {}
+  _ = write(edit state, "ann", :post(1), secret)
+  for member in ["bo", "di"] {
+    _ = write(edit state, member, :post(1), "[quote=1]{secret}[/quote] Sorry.")
+  }
+
+  for member in ["ann", "di"] {
+    state.departures.insert(member, Departure { grace_ends: Moment.epoch() })
+  }
+
+  state
+}
+
+// The secrets are too short to be found in a pasted copy, which NOTES.md's first question is about.
+test "no guess is treated differently because it's a departing member's hidden words" (seed: u64) {
+  var rng = random.new(seed)
+  var forums = List.filled_by(2, _ => forum_with_hidden(draw_secret(edit rng, 6)))
+  for _ in 0..12 {
+    var text = draw_secret(edit rng, 5)
+    for _ in 0..rng.below(3) {
+      text = "[quote={1 + rng.below(forums[0].writings.size())}]{text}[/quote]"
+    }
+
+    text.add(" and then some words of my own")
+    author = draw(edit rng, ["bo", "cy"])
+    stored = List.filled_by(2, i => write(edit forums[i], author, :post(1), text))
+    expect stored[0] == stored[1]
+  }
+}
