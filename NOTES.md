@@ -6,9 +6,7 @@ The spec is a short brief. These are the choices that the owner is most likely t
 1. **Should a copy that's pasted during the grace period be hidden?** It is, and that confirms that
    it's a copy. So someone who knows 7 words in a row, even shown ones beside a hidden passage, can
    find the next by posting guesses, and go on from there. The other choice is to leave late copies
-   of under 16 words on view for good. Two narrower ways remain with marked quotations: to guess a
-   word next to 3 shown ones in the departing member's own post, or to guess at what another departing
-   member had quoted, and see the result if that one cancels.
+   of under 16 words on view for good.
 2. **How long is a "long" copy, and what is "doubtful"?** A match of 16 words and 50 letters is a
    copy. A match of 8 words or more that falls short of that is doubtful, and so are the words in a
    marked quotation that its source doesn't have. An unmarked match of under 8 words is ignored.
@@ -54,8 +52,8 @@ The spec is a short brief. These are the choices that the owner is most likely t
 - A quotation is refused if its tags don't pair up, or if its writer can't read its source. So is one
   that marks words as those of someone who has been erased.
 - If a text has hidden words, a quotation of it is refused if it has words that are neither shown
-  there nor part of a copy, since they may be guesses. A quotation that names the departing member's
-  own text is accepted and hidden, whatever it says.
+  there nor part of a copy, since they may be guesses. That goes for a reply that was begun before
+  the member asked to leave, too.
 - If I repeat a few of someone's words and then leave, those words stay. If I alter a quotation and
   then leave, the altered words go.
 - A removed passage is shown as `[removed]`, and a departing author as null. Their post is dropped

@@ -160,34 +160,29 @@ test "hidden words can't be read by quoting guesses at them" {
     (thread, first) = start_thread(ann, "Hi", "Terrified 😢")
     second = reply(bo, thread, "[quote={first}]Terrified 😢[/quote] Try tea.")
     (own, helper) = (reply(bo, thread, "Mine"), reply(cy, thread, "I'll be back"))
+    long = reply(ann, thread, long_passage)
     for client in [ann, cy] { start_leaving(client) }
 
     // Two of these guesses are right, and nothing tells them from the others.
-    var through_helper = List<Text>()
     for guess in ["Terrified", "Calm", "😢", "🙂"] {
       for body in [
+        "[quote={first}]{guess}[/quote]",
         "[quote={second}]{guess}[/quote]",
         "[quote={first}][quote={own}]{guess}[/quote][/quote]",
+        "[quote={first}][quote={helper}]{guess}[/quote][/quote]",
+        "[quote={second}][quote={first}]{guess}[/quote] Try tea.[/quote]",
       ] {
         refusal = bo.post("/threads/{thread}/posts", json.object().put("body", body).finish())
         expect refusal.status() == 409 and refusal.text_at("error") == "quotes_hidden"
       }
-
-      _ = reply(bo, thread, "[quote={first}]{guess}[/quote]")
-      expect bodies(bo, thread).last() == "[quote={first}][removed][/quote]"
-      through_helper.push("[quote={first}][quote={helper}]{guess}[/quote][/quote]")
     }
 
-    _ = reply(bo, thread, through_helper.join(" "))
-    expect cy.delete("/departure").status() == 204
-    expect bodies(bo, thread).last() == through_helper.join(" ")
-
-    // The post can still be quoted as it's shown, or as it was.
+    // A post can still be quoted as it's shown, or with enough of its words to be a copy.
     as_shown = "[quote={second}]{bodies(bo, thread)[1]}[/quote]"
-    for body in [as_shown, as_shown.replace("[removed]", "Terrified 😢")] {
-      _ = reply(bo, thread, body)
-      expect bodies(bo, thread).last() == as_shown
-    }
+    _ = reply(bo, thread, as_shown)
+    expect bodies(bo, thread).last() == as_shown
+    _ = reply(bo, thread, "[quote={long}]{long_passage}[/quote] Sorry.")
+    expect bodies(bo, thread).last() == "[quote={long}][removed][/quote] Sorry."
   })
 }
 

@@ -148,8 +148,7 @@ test "once a member has asked to leave, nobody else can tell what they wrote" {
   set_time_limit(5m)
 
   // A copy that's pasted now is hidden too, which confirms that it is one (NOTES.md, question 1).
-  // So long words are tried without those writes. Short ones are tried with them, but not on the
-  // moderator, who may read a post once it's misquoted.
+  // So long words are tried without those writes. Short ones are tried with them.
   is_long = each(false, true)
   pastes: List<Str> = ["POST /threads", "POST /threads/:id/posts", "POST /messages"]
   two_worlds.run(
@@ -158,11 +157,9 @@ test "once a member has asked to leave, nobody else can tell what they wrote" {
       (ann, bo, cy, di) = (sign_up("ann"), sign_up("bo"), sign_up("cy"), sign_up("di"))
       _ = cy.put("/digest", "")
       _ = start_thread(di, "Hi", "Hello")
-      var outsiders: List<TestClient> = [bo, cy, di, anonymous()]
-      if is_long { outsiders.push(moderator()) }
       _ = worlds.secretly_either(
         owner: ann,
-        outsiders: outsiders,
+        outsiders: [bo, cy, di, moderator(), anonymous()],
         () => spread_and_leave(ann, "terrified", is_long),
         () => spread_and_leave(ann, "calm", is_long),
       )

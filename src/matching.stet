@@ -123,8 +123,6 @@ pub fn Source.copies(self, text: [Word], runs: [Run]) -> List<Match> {
   claim every each in result { each.is_real(text, @words) and each.size >= 8 }
 
   var found = List<Match>()
-  if runs.is_empty() { return found }
-
   var first_at = Map<u64, Int>()
   for position, hash in reverse @runs() { first_at[hash] = position }
 

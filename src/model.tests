@@ -43,6 +43,13 @@ fn text_without(post: [Part], members: Set<Member>) -> Text {
   text
 }
 
+// A quotation of a short sentence that's hidden is refused, so it's quoted as it's shown.
+fn Model.quotable(self, post: [Part]) -> List<Part> {
+  post.map(part => {
+    if part is :sentence(_, by, false) and @away.has(by) { Part.tag("[removed]") } else { part }
+  })
+}
+
 fn Model.post(edit self, edit state: State, by: Member, post: List<Part>) {
   if @away.has(by) { return }
   tx = saved_state.fake_tx(by.name, Moment.epoch())
@@ -55,7 +62,7 @@ fn Model.take_step(edit self, edit state: State, step: Step) {
     :write(by, is_long) => @post(edit state, by, [@new_sentence(by, is_long)])
     :quote(by, choice, is_long) => {
       at = Int(choice) % @posts.size
-      quoted = [Part.tag("[quote={at + 1}]")] + @posts[at] + [Part.tag("[/quote]")]
+      quoted = [Part.tag("[quote={at + 1}]")] + @quotable(@posts[at]) + [Part.tag("[/quote]")]
       @post(edit state, by, quoted + [@new_sentence(by, is_long)])
     }
     :paste(by, choice) => {

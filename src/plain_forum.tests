@@ -18,7 +18,7 @@ pub fn Forum.write(edit self, author: Member, to: Member?, draft: [Word]) -> Int
   }
 
   shown = @writings.map(writing => writing.words.filter(word => is_shown(word, @away)))
-  context = Context { earlier: @writings, shown, leaving: @away.difference(@gone) }
+  context = Context { earlier: @writings, shown }
   words = try plain_text.credited(context, author, draft)
   for word in words {
     if word.owner is some(:misquote(writer, quoted, _)) and writer == author and @gone.has(quoted) {

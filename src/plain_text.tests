@@ -57,8 +57,8 @@ pub fn spell(words: [Word], is_shown: fn(Word) -> Bool) -> Text {
 }
 
 // The writing with id 1 is the first of `earlier`, and `shown` has the words that readers get of
-// each. `leaving` is the members in their grace period.
-pub data Context { earlier: List<Writing>, shown: List<List<Word>>, leaving: Set<Member> }
+// each.
+pub data Context { earlier: List<Writing>, shown: List<List<Word>> }
 
 // Returns the draft with an owner for each word, or none if it may be a guess at hidden words.
 pub fn credited(context: Context, author: Member, draft: [Word]) -> List<Word>? {
@@ -93,12 +93,11 @@ fn owners(context: Context, author: Member, section: [Word]) -> List<Owner>? {
   var inner = section[0].quotes.last()
   if inner is some(id) and not earlier[id - 1].may_be_read_by(author) { inner = outer }
 
-  quotes_leaver = inner is some(id) and context.leaving.has(earlier[id - 1].author)
   var found = List<Found?>.filled(section.size, none), has_hidden_source = false
   for index, writing in earlier {
     source = writing.stored_words()
     if inner == index + 1 or outer == index + 1 {
-      quotable = if quotes_leaver and inner == index + 1 { source } else { context.shown[index] }
+      quotable = context.shown[index]
       if quotable.size < source.size { has_hidden_source = true }
       for shared in shared_runs(section, quotable).filter(run => run.size >= min(4, section.size)) {
         for offset in 0..shared.size {
@@ -120,7 +119,7 @@ fn owners(context: Context, author: Member, section: [Word]) -> List<Owner>? {
     }
   }
 
-  if has_hidden_source and not quotes_leaver and found.any(each => each is none) { return none }
+  if has_hidden_source and found.any(each => each is none) { return none }
 
   unfound: Owner = if inner is some(id) and earlier[id - 1].author != author {
     :misquote(author, earlier[id - 1].author, id)

@@ -173,8 +173,6 @@ pub fn State.is_gone(self, member: Str) -> Bool {
   @departures.get(member) is some(departure) and departure.stage is not :grace
 }
 
-pub fn State.is_in_grace(self, member: Str) -> Bool { @departures.get(member)?.stage == :grace }
-
 fn State.is_swept(self, member: Str) -> Bool { @departures.get(member)?.stage == :swept }
 
 // Whether that passage's credit is in doubt, with this member as its suspect.

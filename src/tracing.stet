@@ -51,10 +51,11 @@ pub fn trace(state: State, author: Str, text: Str) -> List<Piece> {
   // The oldest source comes first, and later ones can't take its words away.
   (quotations, runs) = (draft.quotations(), draft.runs_by_source(state))
   for id in Set.of(quotations.keys() + runs.keys()).keys().sorted() {
+    if quotations.get(id) is some(sections) { draft.find_quotations(state, id, sections) }
+    shared_runs = runs.get(id) else continue
     writing = state.writing(id)
     source = Source(writing.author, writing.pieces)
-    if quotations.get(id) is some(sections) { draft.find_quotations(state, id, source, sections) }
-    for found in source.copies(draft.words, runs.get(id) else []) {
+    for found in source.copies(draft.words, shared_runs) {
       draft.add_copy(found, source, may_read: access.may_read(author, writing))
     }
   }
@@ -140,26 +141,15 @@ fn Draft.add_copy(edit self, found: Match, source: Source, may_read: Bool) {
   }
 }
 
-// Anyone could read hidden words by quoting guesses, if a right one were hidden and a wrong one
-// shown. So they're only looked for where a wrong one is hidden too, as a misquotation of their
-// departing author. Where a wrong one would be shown, both are refused.
-fn Draft.find_quotations(edit self, state: State, id: Int, source: Source, sections: [Int]) {
-  shown = removal.shown(state, id)
-  visible: Source? = if shown.has(:removed) and shown != state.writing(id).pieces {
-    Source(source.author, shown)
-  } else {
-    none
-  }
-
+// Anyone could read hidden words by quoting guesses, if a right one were treated any differently
+// from a wrong one. So a quotation is looked for only in what's shown, and both are refused.
+fn Draft.find_quotations(edit self, state: State, id: Int, sections: [Int]) {
+  (writing, shown) = (state.writing(id), removal.shown(state, id))
+  has_hidden_words = shown != writing.pieces
+  source = Source(writing.author, shown)
   for position in sections {
-    :quoted(quoted) = @sections[position].kind else panic("it's a quotation")
-    is_leaving = state.is_in_grace(state.author_of(quoted.inner))
-    if visible is some(part) and not (is_leaving and quoted.inner == id) {
-      if not is_leaving { @sections[position].must_be_found = true }
-      @find_quotation(position, part)
-    } else {
-      @find_quotation(position, source)
-    }
+    if has_hidden_words { @sections[position].must_be_found = true }
+    @find_quotation(position, source)
   }
 }
 
