@@ -151,3 +151,20 @@ test "whatever fails while two members are erased, their verdicts are carried ou
     ]
   })
 }
+
+test "my answer to a pasted question isn't erased with someone who gave the same one" {
+  with_server(() => {
+    (ann, bo, cy) = (sign_up("ann"), sign_up("bo"), sign_up("cy"))
+    question =
+      "Have you ever been kept in a hospital overnight because of this illness or its treatment?"
+    (thread, _) = start_thread(cy, "A survey", question)
+    for client in [ann, bo] { _ = reply(client, thread, "{question} No, never.") }
+    start_leaving(ann)
+    end_grace_period()
+    expect departure_state() == "awaiting_review"
+
+    judge(["keep"])
+    wait(10s)
+    expect bodies(bo, thread) == [question, "{question} [removed]", "{question} No, never."]
+  })
+}
