@@ -173,6 +173,40 @@ test "nothing that's quoted as mine is shown once I leave, however often it's al
   }
 }
 
+// The questions in writing 1, each with a short answer, which other members often give too. The
+// questions are pasted, or quoted one by one, or answered inside one quotation.
+fn draw_answers(edit rng: random.Rng, questions: [Text]) -> Text {
+  style = rng.below(3)
+  lines = questions.map(question => {
+    answer = draw(edit rng, ["No.", "No, never.", "Yes, twice a day."])
+    if style == 0 { "[quote=1]{question}[/quote] {answer}" } else { "{question} {answer}" }
+  })
+
+  if style == 1 { "[quote=1]{lines.join("\n")}[/quote]" } else { lines.join("\n") }
+}
+
+test "a few words of mine are never erased unasked, whoever wrote the same ones" (seed: u64) {
+  var rng = random.new(seed), both = Both {}
+  questions = List.filled_by(1 + rng.below(3), number => {
+    List.filled_by(8 + rng.below(16), i => "question{number}word{i}").join(" ") + "?"
+  })
+
+  _ = both.post(:di, questions.join("\n"))
+  var mine = List<(Int, Text)>()
+  for _ in 0..8 {
+    (author, text) = (draw(edit rng, [Member.ann, :bo, :cy]), draw_answers(edit rng, questions))
+    id = both.post(author, text)
+    if author is :bo { mine.push((id, text)) }
+  }
+
+  for member in [Member.ann, :cy] {
+    both.state.departures.put(member.name, Departure { grace_ends: Moment.epoch(), stage: :swept })
+    both.sweep(member)
+  }
+
+  for (id, text) in mine { expect pieces.render(both.state.writing(id).pieces) == text }
+}
+
 type Mark = u8 where it < 8
 
 // These may begin a word, in the source and in the reply alike.
