@@ -7,9 +7,10 @@ The spec is a short brief. These are the choices that the owner is most likely t
    it's a copy. So someone who knows 7 words in a row, even shown ones beside a hidden passage, can
    find the next by posting guesses, and go on from there. The other choice is to leave late copies
    of under 16 words on view for good.
-2. **How long is a "long" copy, and what is "doubtful"?** A match of 16 words and 50 letters is a
-   copy. A match of 8 words or more that falls short of that is doubtful, and so are the words in a
-   marked quotation that its source doesn't have. An unmarked match of under 8 words is ignored.
+2. **How long is a "long" copy, and what is "doubtful"?** A match that has 16 words and 50 letters
+   by one member is a copy of their words, and of whatever they quoted beside them. The rest of a
+   match of 8 words or more is doubtful, and so are the words in a marked quotation that its source
+   doesn't have. An unmarked match of under 8 words is ignored.
 3. **How long is the grace period?** 14 days, unless the operator sets another.
 4. **What if no moderator has decided when the grace period ends?** Everything certain is erased
    on time. A doubtful passage stays hidden, and on the disk, until a moderator decides it.
@@ -45,7 +46,9 @@ The spec is a short brief. These are the choices that the owner is most likely t
   some 8 of its words in a row, and in the oldest that its writer may read. So a long copy of a text
   that only repeats older ones counts as the shorter matches with those.
 - Inside a marked quotation, four words in a row are recognized, and so is a shorter whole quotation.
-  The rest is doubtful, even if an earlier quotation of that member was altered in the same way.
+  The rest is doubtful.
+- If I repeat the altered words of someone's quotation, in a quotation or a long copy of the same
+  member, they count as my own alteration, unless I've also made a long copy of the alterer's words.
 - Punctuation that was added inside a copy or a quotation goes with it. Up to three words at the
   edge of an unmarked copy stay with the writer, if they're part of the writer's own clause. So does
   a bullet, a bracket or a sign that opens the writer's next word.

@@ -6,8 +6,9 @@ import ./words { Word }
 // Part of a quotation is recognized if it has this many of the source's words in a row.
 const shortest_excerpt = 4
 
-// An unmarked match with this many words and letters is surely a copy. The letters keep a row of
-// numbers, or a stock phrase in a script where each letter counts as a word, from being one.
+// An unmarked match with this many of one member's words and letters is surely a copy. The letters
+// keep a row of numbers, or a stock phrase in a script where each letter counts as a word, from
+// being one.
 const long_copy_words = 16
 const long_copy_letters = 50
 
@@ -72,6 +73,25 @@ spec fn Match.is_part_of(self, whole: Match) -> Bool {
 pub fn Match.is_long_copy(self, text: [Word]) -> Bool {
   letters = text[@start..@start + @size].sum(word => word.letters)
   @size >= long_copy_words and letters >= long_copy_letters
+}
+
+// The members who first wrote enough of the match to be sure that it's a copy of their words. Each
+// is counted apart, since two answers to the same pasted question may agree by chance.
+pub fn Match.copied_writers(self, source: Source) -> Set<Text> {
+  var word_counts = Map<Text, Int>(), letter_counts = Map<Text, Int>(), writers = Set<Text>()
+  for position in @source_start..@source_start + @size {
+    (credit, _) = source.word_at(position)
+    word_counts.increment(credit.first_writer())
+    letter_counts.get_or_insert(credit.first_writer(), 0) += source.words[position].letters
+  }
+
+  for writer, count in word_counts {
+    if count >= long_copy_words and letter_counts[writer] >= long_copy_letters {
+      writers.add(writer)
+    }
+  }
+
+  writers
 }
 
 // A writer's own sentence may begin, by chance, with the words that came next in what they pasted,

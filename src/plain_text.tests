@@ -84,7 +84,7 @@ pub fn credited(context: Context, author: Member, draft: [Word]) -> List<Word>? 
 }
 
 // `owner` is the word's owner in its source.
-type Found { owner: Owner, is_sure: Bool }
+type Found { owner: Owner, is_sure: Bool, has_16_by_quoted: Bool = false }
 
 // A section is the words between two tags.
 fn owners(context: Context, author: Member, section: [Word]) -> List<Owner>? {
@@ -96,13 +96,14 @@ fn owners(context: Context, author: Member, section: [Word]) -> List<Owner>? {
   var found = List<Found?>.filled(section.size, none), has_hidden_source = false
   for index, writing in earlier {
     source = writing.stored_words()
-    if inner == index + 1 or outer == index + 1 {
+    is_quoted = inner == index + 1 or outer == index + 1
+    if is_quoted {
       quotable = context.shown[index]
       if quotable.size < source.size { has_hidden_source = true }
       for shared in shared_runs(section, quotable).filter(run => run.size >= min(4, section.size)) {
         for offset in 0..shared.size {
-          original = quotable[shared.source_start + offset]
-          record(edit found[shared.start + offset], original, is_sure: true)
+          owner = quotable[shared.source_start + offset].stored_owner()
+          record(edit found[shared.start + offset], Found { owner, is_sure: true })
         }
       }
     }
@@ -111,10 +112,21 @@ fn owners(context: Context, author: Member, section: [Word]) -> List<Owner>? {
     for shared in shared_runs(section, source) {
       older = earlier[..index].filter(other => other.may_be_read_by(author) or not may_read)
       if not has_new_run(section[shared.start..][..shared.size], older) { continue }
-      (from, to, is_sure) = unmarked_copy(shared, section, source, may_read) else continue
+      (from, to) = if is_quoted {
+        (0, shared.size)
+      } else {
+        unmarked_copy(shared, section, source, may_read) else continue
+      }
+
+      matched = source[shared.source_start..][..shared.size]
       for offset in from..to {
-        original = source[shared.source_start + offset]
-        record(edit found[shared.start + offset], original, is_sure)
+        owner = matched[offset].stored_owner()
+        is_sure = is_quoted
+          or not may_read
+          or has_16_by(matched, writing.author)
+          or has_16_by(matched, first_writer(owner))
+        has_16_by_quoted = owner is :misquote(_, member, _) and has_16_by(matched, member)
+        record(edit found[shared.start + offset], Found { owner, is_sure, has_16_by_quoted })
       }
     }
   }
@@ -129,30 +141,41 @@ fn owners(context: Context, author: Member, section: [Word]) -> List<Owner>? {
 
   quoted = inner.map(id => earlier[id - 1].author)
   found.map(each => {
-    Found { owner, is_sure } = each else return unfound
+    Found { owner, is_sure, has_16_by_quoted } = each else return unfound
     if is_sure { return owner }
-    if owner is :misquote(_, member, _) and quoted == member { return unfound }
+    if owner is :misquote(_, member, source) {
+      if quoted == member { return unfound }
+      if has_16_by_quoted and member == author { return :sure(author) }
+      if has_16_by_quoted { return :misquote(author, member, source) }
+    }
+
     first = first_writer(owner)
     if first == author { :sure(author) } else { :echo(first, author) }
   })
 }
 
 // The oldest source says who wrote a word first. A later one can only make its copying certain.
-fn record(edit found: Found?, original: Word, is_sure: Bool) {
-  owner = original.owner else panic("it's stored")
-  first = first_writer(owner)
+fn record(edit found: Found?, new: Found) {
   if found is some(before)
-      and (before.is_sure or not is_sure or first_writer(before.owner) != first) {
+      and (before.is_sure
+        or not new.is_sure
+        or first_writer(before.owner) != first_writer(new.owner)) {
     return
   }
 
-  found = Found { owner, is_sure }
+  found = new
 }
 
 fn first_writer(owner: Owner) -> Member {
   match owner {
     :sure(first) | :echo(first, _) | :misquote(first, _, _) => first
   }
+}
+
+fn Word.stored_owner(self) -> Owner { @owner else panic("it's stored") }
+
+fn has_16_by(words: [Word], member: Member) -> Bool {
+  words.count(word => first_writer(word.stored_owner()) == member) >= 16
 }
 
 type Shared { start: Int, source_start: Int, size: Int }
@@ -186,13 +209,8 @@ fn has_new_run(words: [Word], older: [Writing]) -> Bool {
   false
 }
 
-// Which part of a shared run counts as copied, and whether that's certain.
-fn unmarked_copy(
-  shared: Shared,
-  section: [Word],
-  source: [Word],
-  may_read: Bool,
-) -> (Int, Int, Bool)? {
+// Which part of a shared run counts as copied.
+fn unmarked_copy(shared: Shared, section: [Word], source: [Word], may_read: Bool) -> (Int, Int)? {
   breaks = List.filled_by(shared.size + 1, offset => offset).filter(offset => {
     begins_clause(source, shared.source_start + offset)
       or (may_read and begins_clause(section, shared.start + offset))
@@ -200,12 +218,12 @@ fn unmarked_copy(
 
   (first, last) = (breaks.first() else shared.size, breaks.last() else 0)
   if not may_read {
-    return if last - first >= 16 { (first, last, true) } else { none }
+    return if last - first >= 16 { (first, last) } else { none }
   }
 
   from = if first <= 3 { first } else { 0 }
   to = if shared.size - last <= 3 { last } else { shared.size }
-  (from, to, shared.size >= 16)
+  (from, to)
 }
 
 fn begins_clause(words: [Word], at: Int) -> Bool {

@@ -29,9 +29,15 @@ type Section {
   must_be_found: Bool = false,
 }
 
-// A word that was found in a source. It has its credit there, whether it was surely copied, and the
-// number of bytes of punctuation that follow it in both.
-type Finding { credit: Credit, is_sure: Bool, shared_tail: Int }
+fn Section.has_word(self, at: Int) -> Bool { @start <= at < @end }
+
+// A word that was found in a source. It has its credit there, and the number of bytes of
+// punctuation that follow it in both.
+type Finding { credit: Credit, certainty: Certainty, shared_tail: Int }
+
+// Whether a word was surely copied. If it wasn't, `among_quoted` says that the source has it in an
+// altered quotation, and that the quoted member's own words were surely copied along with it.
+type Certainty = sure | among_quoted | doubtful
 
 type Draft {
   author: Text,
@@ -51,12 +57,18 @@ pub fn trace(state: State, author: Str, text: Str) -> List<Piece> {
   // The oldest source comes first, and later ones can't take its words away.
   (quotations, runs) = (draft.quotations(), draft.runs_by_source(state))
   for id in Set.of(quotations.keys() + runs.keys()).keys().sorted() {
-    if quotations.get(id) is some(sections) { draft.find_quotations(state, id, sections) }
+    quoting = quotations.get(id) else []
+    if not quoting.is_empty() { draft.find_quotations(state, id, quoting) }
     shared_runs = runs.get(id) else continue
     writing = state.writing(id)
     source = Source(writing.author, writing.pieces)
     for found in source.copies(draft.words, shared_runs) {
-      draft.add_copy(found, source, may_read: access.may_read(author, writing))
+      // A match that's marked as a quotation of its source is no coincidence, even if it's hidden.
+      if quoting.any(position => draft.sections[position].has_word(found.start)) {
+        draft.inherit(found, source, _ => true)
+      } else {
+        draft.add_copy(found, source, may_read: access.may_read(author, writing))
+      }
     }
   }
 
@@ -133,11 +145,13 @@ fn Draft.runs_by_source(self, state: State) -> Map<Int, List<Run>> {
 // message by guessing one word after another.
 fn Draft.add_copy(edit self, found: Match, source: Source, may_read: Bool) {
   if may_read {
+    // A copy of the source's own words vouches for whatever it quotes, too.
+    writers = found.copied_writers(source)
     copied = found.without_stray_words(@begins_clause, source)
-    @inherit(copied, source, is_sure: found.is_long_copy(@words))
+    @inherit(copied, source, writer => writers.has(writer) or writers.has(source.author))
   } else {
     copied = found.whole_clauses(source)
-    if copied.is_long_copy(@words) { @inherit(copied, source, is_sure: true) }
+    if copied.is_long_copy(@words) { @inherit(copied, source, _ => true) }
   }
 }
 
@@ -169,13 +183,13 @@ fn Draft.find_quotation(edit self, position: Int, source: Source) {
   }
 
   for excerpt in source.excerpts(@words, section.start, section.end) {
-    @inherit(excerpt, source, is_sure: true)
+    @inherit(excerpt, source, _ => true)
   }
 }
 
 // A word keeps the first writer that it was given. A later source can only remove the doubt that
-// it was copied.
-fn Draft.inherit(edit self, found: Match, source: Source, is_sure: Bool) {
+// it was copied. `is_copy_of` says whether the match is surely a copy of a member's words.
+fn Draft.inherit(edit self, found: Match, source: Source, is_copy_of: fn(Str) -> Bool) {
   claim @findings.size == (old @findings).size and every at in 0..@findings.size {
     keeps_first_writer((old @findings)[at], @findings[at])
       and (found.start <= at < found.start + found.size or @findings[at] == (old @findings)[at])
@@ -183,13 +197,20 @@ fn Draft.inherit(edit self, found: Match, source: Source, is_sure: Bool) {
 
   for offset in 0..found.size {
     at = found.start + offset
-    if @findings[at] is some(earlier) and (earlier.is_sure or not is_sure) { continue }
+    if @findings[at] is some(earlier) and earlier.certainty is :sure { continue }
     (credit, rest) = source.word_at(found.source_start + offset)
-    if @findings[at] is some(earlier) and earlier.credit.first_writer() != credit.first_writer() {
+    certainty: Certainty = match credit {
+      _ if is_copy_of(credit.first_writer()) => :sure
+      :misquote(_, quoted, _) if is_copy_of(quoted) => :among_quoted
+      else => :doubtful
+    }
+
+    if @findings[at] is some(earlier)
+        and not (certainty is :sure and earlier.credit.first_writer() == credit.first_writer()) {
       continue
     }
 
-    @findings[at] = Finding { credit, is_sure, shared_tail: @tails[at].common_prefix(rest).size }
+    @findings[at] = Finding { credit, certainty, shared_tail: @tails[at].common_prefix(rest).size }
   }
 }
 
@@ -218,12 +239,15 @@ fn Draft.misquote_of(self, quoted: Str, source: Int) -> Credit {
   if quoted == @author { :sure(@author) } else { :misquote(@author, quoted, source) }
 }
 
-// Returns none if the word is to count as not found. Words that are marked as `quoted`'s may still
-// be theirs, even if an earlier quotation of them was altered in the same way.
+// Returns none if the word is to count as not found. Words that are marked as `quoted`'s, or copied
+// among theirs, may still be theirs, even if an earlier quotation was altered in the same way.
 fn Draft.credit_for(self, finding: Finding, quoted: Text?) -> Credit? {
-  if finding.is_sure { return finding.credit }
-  if finding.credit is :misquote(_, member, _) and quoted == member { return none }
-  finding.credit.echoed_by(@author)
+  match (finding.certainty, finding.credit) {
+    (:sure, credit) => credit
+    (_, :misquote(_, member, _)) if quoted == member => none
+    (:among_quoted, :misquote(_, member, source)) => @misquote_of(member, source)
+    (_, credit) => credit.echoed_by(@author)
+  }
 }
 
 // `unfound` is the credit for what no source has. Punctuation that was added goes with the words

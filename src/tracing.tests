@@ -109,6 +109,13 @@ test "a pasted post keeps the credit of its short quotations and its doubts" {
     == ["ann: {run(1, 2)}", "bo: {run(21, 40)}", "ann?bo: {ann}"]
 }
 
+test "each member's words count apart toward a long copy" {
+  for (last, credit) in [(35, "bo?cy"), (36, "bo")] {
+    expect passages([("ann", run(1, 20)), ("bo", run(1, last)), ("cy", run(1, last))])
+      == ["ann: {run(1, 20)}", "{credit}: {run(21, last)}"]
+  }
+}
+
 test "a quotation that names the wrong source is credited to whoever wrote it" {
   (text, wrong) = (run(1, 20), "[quote=2]{run(1, 20)}[/quote]")
   expect passages([("ann", text), ("bo", "Hello"), ("cy", wrong)]) == ["ann: {text}"]
@@ -158,4 +165,10 @@ test "an altered quotation is still in doubt when it's made again" {
     expect passages([ann, ("bo", shortened), (writer, shortened)])
       == ["ann: I have had a dreadful week since", "{writer}/ann: … HIV positive"]
   }
+}
+
+test "an altered quotation is still in doubt when a long copy of it is pasted" {
+  shortened = "{run(1, 16)} … {run(29, 30)}"
+  expect passages([("ann", run(1, 30)), ("bo", "[quote=1]{shortened}[/quote]"), ("cy", shortened)])
+    == ["ann: {run(1, 16)}", "cy: …", "cy/ann: {run(29, 30)}"]
 }
