@@ -40,3 +40,20 @@ test "a preview doesn't show the hidden words of someone else who is leaving" {
     expect changes.int_at("changes.size") == 3 and not changes.contains("Secret")
   })
 }
+
+test "a preview doesn't tell whether I guessed what follows a quotation in someone's message" {
+  with_server(() => {
+    (ann, bo, cy) = (sign_up("ann"), sign_up("bo"), sign_up("cy"))
+    (thread, first) = start_thread(cy, "Hi", long_passage)
+    _ = message(ann, "cy", "[quote={first}]{long_passage}[/quote] Yes, lithium.")
+    for guess in ["No, never.", "Yes, aspirin.", "Yes, lithium."] {
+      _ = reply(bo, thread, "{long_passage} {guess}")
+    }
+
+    changes = bo.get("/departure/preview/changes")
+    expect changes.int_at("changes.size") == 3
+    for i in 0..3 {
+      expect changes.text_at("changes.{i}.after") == "{long_passage} [removed]"
+    }
+  })
+}
