@@ -53,3 +53,37 @@ test "no guess is treated differently because it's a departing member's hidden w
     expect stored[0] == stored[1]
   }
 }
+
+// Ann answers Di's public questions in a message to her. She quotes them or pastes them.
+fn forum_with_message(questions: [Text], answers: [Text], is_marked: Bool) -> State {
+  var state = State {}
+  _ = write(edit state, "di", :post(1), questions.join("\n"))
+  lines = List.filled_by(questions.size, i => {
+    "{if is_marked { "[quote=1]{questions[i]}[/quote]" } else { questions[i] }} {answers[i]}."
+  })
+
+  expect write(edit state, "ann", :message("di"), lines.join("\n")) is not none
+  state
+}
+
+test "no guess is treated differently because it's beside public words in a message" (seed: u64) {
+  var rng = random.new(seed)
+  is_marked = rng.below(2) == 0
+
+  // A pasted question of under 8 words would count as Ann's own, as NOTES.md's seventh question
+  // says.
+  fewest_words = if is_marked { 1 } else { 8 }
+  questions = List.filled_by(1 + rng.below(4), number => {
+    List.filled_by(fewest_words + rng.below(20), i => "question{number}word{i}").join(" ") + "?"
+  })
+
+  var forums = List.filled_by(2, _ => {
+    forum_with_message(questions, questions.map(_ => draw_secret(edit rng, 2)), is_marked)
+  })
+
+  for _ in 0..12 {
+    text = questions.map(question => "{question} {draw_secret(edit rng, 2)}.").join("\n")
+    stored = List.filled_by(2, i => write(edit forums[i], "bo", :post(1), text))
+    expect stored[0] == stored[1]
+  }
+}
