@@ -18,10 +18,11 @@ The spec is a short brief. These are the choices that the owner is most likely t
    placeholders, since someone else wrote them first.
 6. **Who wrote a text "first"?** Whoever first put it on this forum, in public or in private. So
    a long passage from elsewhere, such as an error message, goes with the first member who pasted it.
-7. **Is a text matched against messages that its writer can't read?** Only for a long copy of whole
-   clauses. A preview tells its member what someone else wrote first, so finer matching would let
-   anyone read a message by guessing word after word. Someone who already has 16 words of a message
-   can still confirm a guess at the whole of its next clause.
+7. **Is a text matched against messages that its writer can't read?** Only for whole clauses, with a
+   long copy of the sender's own words. A preview tells its member what someone else wrote first, so
+   finer matching would let anyone read a message by guessing word after word. Someone who knows 16 of
+   the sender's words in a message can still confirm a guess at the whole of the clause next to them.
+   Those may be a signature, words that the sender also posted, or short questions that they pasted.
 8. **What about backups?** The server erases only its own data folder.
 
 ## Rules that must always hold

@@ -70,11 +70,6 @@ spec fn Match.is_part_of(self, whole: Match) -> Bool {
     and @source_start - @start == whole.source_start - whole.start
 }
 
-pub fn Match.is_long_copy(self, text: [Word]) -> Bool {
-  letters = text[@start..@start + @size].sum(word => word.letters)
-  @size >= long_copy_words and letters >= long_copy_letters
-}
-
 // The members who first wrote enough of the match to be sure that it's a copy of their words. Each
 // is counted apart, since two answers to the same pasted question may agree by chance.
 pub fn Match.copied_writers(self, source: Source) -> Set<Text> {

@@ -119,6 +119,7 @@ fn owners(context: Context, author: Member, section: [Word]) -> List<Owner>? {
       }
 
       matched = source[shared.source_start..][..shared.size]
+      if not may_read and not has_16_by(matched[from..to], writing.author) { continue }
       for offset in from..to {
         owner = matched[offset].stored_owner()
         is_sure = is_quoted
@@ -218,7 +219,7 @@ fn unmarked_copy(shared: Shared, section: [Word], source: [Word], may_read: Bool
 
   (first, last) = (breaks.first() else shared.size, breaks.last() else 0)
   if not may_read {
-    return if last - first >= 16 { (first, last) } else { none }
+    return if first < last { (first, last) } else { none }
   }
 
   from = if first <= 3 { first } else { 0 }

@@ -141,8 +141,8 @@ fn Draft.runs_by_source(self, state: State) -> Map<Int, List<Run>> {
 }
 
 // A preview shows its member which of their words someone else wrote first. So a match with other
-// people's messages counts only if it's a long copy of whole clauses. Otherwise anyone could read a
-// message by guessing one word after another.
+// people's messages counts only if it's whole clauses, with a long copy of the sender's own words.
+// Otherwise anyone could read a message by guessing one word after another.
 fn Draft.add_copy(edit self, found: Match, source: Source, may_read: Bool) {
   if may_read {
     // A copy of the source's own words vouches for whatever it quotes, too.
@@ -151,7 +151,7 @@ fn Draft.add_copy(edit self, found: Match, source: Source, may_read: Bool) {
     @inherit(copied, source, writer => writers.has(writer) or writers.has(source.author))
   } else {
     copied = found.whole_clauses(source)
-    if copied.is_long_copy(@words) { @inherit(copied, source, _ => true) }
+    if copied.copied_writers(source).has(source.author) { @inherit(copied, source, _ => true) }
   }
 }
 
