@@ -1,3 +1,4 @@
+import tasks
 import ./state { Place, Writing }
 
 // Has each member write their text in turn, so the first has id 1. Returns the last one's passages,
@@ -171,4 +172,30 @@ test "an altered quotation is still in doubt when a long copy of it is pasted" {
   shortened = "{run(1, 16)} … {run(29, 30)}"
   expect passages([("ann", run(1, 30)), ("bo", "[quote=1]{shortened}[/quote]"), ("cy", shortened)])
     == ["ann: {run(1, 16)}", "cy: …", "cy/ann: {run(29, 30)}"]
+}
+
+// Each message is to Di, from a different member.
+fn state_with_messages(text: Str, count: Int) -> State {
+  var state = State {}
+  traced = trace(state, "ann", text)
+  for id in 1..=count {
+    writing = Writing {
+      author: "member{id}",
+      place: :message("di"),
+      at: Moment.epoch(),
+      pieces: traced,
+    }
+
+    state.writings.insert(id, writing)
+  }
+
+  state
+}
+
+test "a form that many members have sent in private is still quick to send" {
+  form = run(1, 200)
+  state = state_with_messages(form, 2000)
+  tasks.isolated(limits: tasks.Limits { cpu: :total(200ms) }, () => {
+    for _ in 0..20 { expect trace(state, "bo", form).size == 1 }
+  })
 }
