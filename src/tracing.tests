@@ -174,28 +174,40 @@ test "an altered quotation is still in doubt when a long copy of it is pasted" {
     == ["ann: {run(1, 16)}", "cy: …", "cy/ann: {run(29, 30)}"]
 }
 
-// Each message is to Di, from a different member.
-fn state_with_messages(text: Str, count: Int) -> State {
-  var state = State {}
-  traced = trace(state, "ann", text)
-  for id in 1..=count {
-    writing = Writing {
-      author: "member{id}",
-      place: :message("di"),
-      at: Moment.epoch(),
-      pieces: traced,
-    }
+// A test measures this limit in steps, so it's the same on any machine.
+const quick = tasks.Limits { cpu: :total(200ms) }
 
-    state.writings.insert(id, writing)
+fn add_copies(edit state: State, text: Str, author: Str, place: Place, count: Int) {
+  traced = trace(state, author, text)
+  for _ in 0..count {
+    writing = Writing { author, place, at: Moment.epoch(), pieces: traced }
+    state.writings.insert(state.writings.size() + 1, writing)
   }
-
-  state
 }
 
-test "a form that many members have sent in private is still quick to send" {
-  form = run(1, 200)
-  state = state_with_messages(form, 2000)
-  tasks.isolated(limits: tasks.Limits { cpu: :total(200ms) }, () => {
-    for _ in 0..20 { expect trace(state, "bo", form).size == 1 }
+test "a letter that has been sent in many messages is still quick for someone else to send" {
+  var state = State {}
+  letter = run(1, 200)
+  add_copies(edit state, letter, "ann", :message("di"), 2000)
+  tasks.isolated(limits: quick, () => {
+    for _ in 0..20 { expect trace(state, "bo", letter).size == 1 }
+  })
+}
+
+test "a text is quick to trace, wherever its copies are and whatever else its writer can read" {
+  places: List<Place> = [:post(1), :message("bo"), :message("di")]
+  (common, last, other) = (each(places), each(places), each(places))
+  var state = State {}
+  letter = run(1, 100)
+  for _ in 0..2 {
+    add_copies(edit state, "Something else", "cy", other, 500)
+    add_copies(edit state, letter, "ann", common, 500)
+  }
+
+  add_copies(edit state, letter, "ann", last, 1)
+  tasks.isolated(limits: quick, () => {
+    for _ in 0..40 {
+      expect trace(state, "bo", letter) == [:passage(letter, :sure("ann"))]
+    }
   })
 }
