@@ -20,9 +20,11 @@ const row_overhead = 100
 
 // Indexes aren't saved, so they keep no trace of words that have been erased.
 pub data WritingIndexes {
-  run: store.Index<u64>,
+  public_run: store.Index<u64>,
+  private_run: store.Index<u64>,
   author: store.Index<Text>,    // Its amount counts toward the quota.
   sender: store.Index<Text>,    // only for messages
+  party: store.Index<Text>,     // a message's sender and its recipient
   credited: store.Index<Text>,  // everyone whom a passage's credit names
   suspect: store.Index<Text>,   // Its amount is the number of doubtful passages.
 }
@@ -40,9 +42,17 @@ pub WritingIndexes is store.Indexes<Int, Writing> {
           or (writing.place is :message(_) and writing.author == member))
     }
 
-    for hash in matching.Source(writing.author, writing.pieces).runs() { @run.add(hash) }
+    runs = matching.Source(writing.author, writing.pieces).runs()
+    if writing.place is :message(to) {
+      for hash in runs { @private_run.add(hash) }
+      @sender.add(writing.author)
+      @party.add(writing.author)
+      @party.add(to)
+    } else {
+      for hash in runs { @public_run.add(hash) }
+    }
+
     @author.add_amount(writing.author, row_overhead + writing.size())
-    if writing.place is :message(_) { @sender.add(writing.author) }
     for at, piece in writing.pieces {
       invariant every member: Text {
         @credited.has(member)

@@ -117,27 +117,44 @@ fn Draft.quotations(self) -> Map<Int, List<Int>> {
   by_source
 }
 
-// Each run that has been written before, under the id of the earliest writing that has it, and of
-// the earliest that the author may read.
+// Each run that has been written before, under the id of each of its sources.
 fn Draft.runs_by_source(self, state: State) -> Map<Int, List<Run>> {
-  var by_source = Map<Int, List<Run>>(), is_readable = Map<Int, Bool>()
+  var by_source = Map<Int, List<Run>>()
   for Section { start: from, end: to, .. } in @sections {
     for offset, hash in words.runs(@words[from..to]) {
-      var is_earliest = true
-      for row in state.writings.all_with_key(it => it.run, hash) {
-        id = row.key()
-        may_read = is_readable.get_or_insert_by(id, () => access.may_read_id(state, @author, id))
-        if is_earliest or may_read {
-          by_source.get_or_insert(id, []).push(Run { start: from + offset, hash, from, to })
-        }
-
-        if may_read { break }
-        is_earliest = false
+      for id in sources_of(state, @author, hash) {
+        by_source.get_or_insert(id, []).push(Run { start: from + offset, hash, from, to })
       }
     }
   }
 
   by_source
+}
+
+// The earliest writing that has this run, and the earliest that the member may read.
+fn sources_of(state: State, member: Str, hash: u64) -> List<Int> {
+  public = state.writings.all_with_key(it => it.public_run, hash).limit(1).keys()
+  end = public.first() else (state.writings.size() + 1)
+  earliest = next_message_with(state, hash, 1, end) else return public
+  own = first_own_message_with(state, member, hash, earliest, end) else return [earliest] + public
+  if own == earliest { [own] } else { [earliest, own] }
+}
+
+// A run may be in thousands of other people's messages, so this doesn't visit each one. It skips to
+// the member's next message, and from there to the next that has the run, until the two meet.
+fn first_own_message_with(state: State, member: Str, hash: u64, from: Int, end: Int) -> Int? {
+  var id = from
+  loop {
+    own = try state.writings.all_with_key(it => it.party, member).from(id).limit(1).keys().first()
+    id = try next_message_with(state, hash, own, end)
+    if id == own { return id }
+  }
+}
+
+// The first message in `from..end` that has this run.
+fn next_message_with(state: State, hash: u64, from: Int, end: Int) -> Int? {
+  rows = state.writings.all_with_key(it => it.private_run, hash)
+  rows.from(from).before(end).limit(1).keys().first()
 }
 
 // A preview shows its member which of their words someone else wrote first. So a match with other

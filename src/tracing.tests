@@ -174,7 +174,9 @@ test "an altered quotation is still in doubt when a long copy of it is pasted" {
     == ["ann: {run(1, 16)}", "cy: …", "cy/ann: {run(29, 30)}"]
 }
 
-// A test measures this limit in steps, so it's the same on any machine.
+// A test measures this limit in steps, so it's the same on any machine. The letters are short,
+// since a State outside the store never saves its edits, and each lookup pays a little for all of
+// them.
 const quick = tasks.Limits { cpu: :total(200ms) }
 
 fn add_copies(edit state: State, text: Str, author: Str, place: Place, count: Int) {
@@ -187,10 +189,10 @@ fn add_copies(edit state: State, text: Str, author: Str, place: Place, count: In
 
 test "a letter that has been sent in many messages is still quick for someone else to send" {
   var state = State {}
-  letter = run(1, 200)
+  letter = run(1, 16)
   add_copies(edit state, letter, "ann", :message("di"), 2000)
   tasks.isolated(limits: quick, () => {
-    for _ in 0..20 { expect trace(state, "bo", letter).size == 1 }
+    for _ in 0..250 { expect trace(state, "bo", letter).size == 1 }
   })
 }
 
@@ -198,7 +200,7 @@ test "a text is quick to trace, wherever its copies are and whatever else its wr
   places: List<Place> = [:post(1), :message("bo"), :message("di")]
   (common, last, other) = (each(places), each(places), each(places))
   var state = State {}
-  letter = run(1, 100)
+  letter = run(1, 16)
   for _ in 0..2 {
     add_copies(edit state, "Something else", "cy", other, 500)
     add_copies(edit state, letter, "ann", common, 500)
@@ -206,7 +208,7 @@ test "a text is quick to trace, wherever its copies are and whatever else its wr
 
   add_copies(edit state, letter, "ann", last, 1)
   tasks.isolated(limits: quick, () => {
-    for _ in 0..40 {
+    for _ in 0..250 {
       expect trace(state, "bo", letter) == [:passage(letter, :sure("ann"))]
     }
   })
