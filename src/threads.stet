@@ -85,6 +85,16 @@ fn view_thread(state: State, people: Members, id: Int, paging: Paging) -> Thread
     every post in result.posts { post.body == removal.shown_text(state, post.id) }
   }
 
+  // Each post is one of this thread's, with its own parent and totals.
+  claim if succeeds {
+    every post in result.posts {
+      state.posts.row((id, post.id)) is some(row)
+        and post.reply_to == row.reply_to
+        and identical(post.reactions, reactions.totals(state, post.id, row.author))
+        and (post.author is none or not state.is_away(row.author))
+    }
+  }
+
   shown = outline.shown_posts(state, id)
   if shown.is_empty() { fail error.not_found() }
   page = state.posts.all().under(id).page(paging.from, paging.limit, ((_, post_id), post) => {
@@ -97,9 +107,10 @@ fn view_thread(state: State, people: Members, id: Int, paging: Paging) -> Thread
 fn view_post(state: State, people: Members, shown: Set<Int>, id: Int, post: Post) -> PostView? {
   claim if result is some(view) {
     view.id == id
+      and view.reply_to == post.reply_to
       and view.body == removal.shown_text(state, id)
       and (view.author is none or not state.is_away(post.author))
-      and view.reactions == reactions.totals(state, id, post.author)
+      and identical(view.reactions, reactions.totals(state, id, post.author))
   }
 
   if not shown.has(id) { return none }
