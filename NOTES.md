@@ -4,13 +4,21 @@
 The spec is a short brief. These are the choices that the owner is most likely to want a say in.
 
 1. **Should a copy that's pasted during the grace period be hidden?** It is, and that confirms that
-   it's a copy. So someone who knows 7 words in a row, even shown ones beside a hidden passage, can
-   find the next by posting guesses, and go on from there. The other choice is to leave late copies
-   of under 16 words on view for good.
+   it's a copy, which is a hole in rule 1. Someone who knows 7 words in a row can find the next by
+   posting guesses, and go on from there. The 7 may be shown ones, so that reaches any quotation that
+   has a reply beside it. One other choice is to hide a late copy only if 8 of its words are hidden
+   ones, so that a guesser would need 7 of those. Another is to leave late copies of under 16 words
+   on view for good.
 2. **How long is a "long" copy, and what is "doubtful"?** A match that has 16 words and 50 letters
    by one member is a copy of their words, and of whatever they quoted beside them. The rest of a
    match of 8 words or more is doubtful, and so are the words in a marked quotation that its source
-   doesn't have. An unmarked match of under 8 words is ignored.
+   doesn't have. An unmarked match of under 8 words is ignored. Should any of these go to a
+   moderator instead?
+   - A pasted copy with every eighth word changed isn't found at all, and stays on view.
+   - Up to three words of mine stay on view if they're cut from someone's quotation of me, and marked
+     only as a quotation of that person.
+   - A form's questions are mine if I posted them first, or if each has under 8 words. Someone who
+     then fills it in as I did has made a copy, and those answers are erased with me.
 3. **How long is the grace period?** 14 days, unless the operator sets another.
 4. **What if no moderator has decided when the grace period ends?** Everything certain is erased
    on time. A doubtful passage stays hidden, and on the disk, until a moderator decides it.
@@ -24,6 +32,11 @@ The spec is a short brief. These are the choices that the owner is most likely t
    the sender's words in a message can still confirm a guess at the whole of the clause next to them.
    Those may be a signature, words that the sender also posted, or short questions that they pasted.
 8. **What about backups?** The server erases only its own data folder.
+9. **Should joining, or the rate of writing, be limited?** Neither is, beyond the library's limit on
+   sign-ups. One account can take up about 110 MB of memory. A 20 KB quotation that's crafted to be
+   slow holds up other writers for 0.2 s, and the server stops a slower write at about 1 s.
+10. **Should late verdicts be carried out in batches?** Each one that comes after the grace period is
+    carried out at once, which rewrites the whole store. 1,000 of them on a 15 MB store wrote 15 GB.
 
 ## Rules that must always hold
 1. Once I've asked to leave, nobody reads my words: not in my posts, in quotations, in copies or in
@@ -48,13 +61,14 @@ The spec is a short brief. These are the choices that the owner is most likely t
   that only repeats older ones counts as the shorter matches with those.
 - Inside a marked quotation, four words in a row are recognized, and so is a shorter whole quotation.
   The rest is doubtful.
-- If I repeat the altered words of someone's quotation, in a quotation or a long copy of the same
-  member, they count as my own alteration, unless I've also made a long copy of the alterer's words.
+- If I quote or paste a member's words with the same changes that someone else's quotation made, the
+  changes count as mine, and are doubtful if that member leaves. They count as the other person's if
+  I also quote that person, or copy 16 of their words.
 - Punctuation that was added inside a copy or a quotation goes with it. Up to three words at the
   edge of an unmarked copy stay with the writer, if they're part of the writer's own clause. So does
   a bullet, a bracket or a sign that opens the writer's next word.
-- A quotation is refused if its tags don't pair up, or if its writer can't read its source. So is one
-  that marks words as those of someone who has been erased.
+- A quotation is refused if its tags don't pair up, or if it has text and its writer can't read its
+  outermost source. So is one that marks words as those of someone who has been erased.
 - If a text has hidden words, a quotation of it is refused if it has words that are neither shown
   there nor part of a copy, since they may be guesses. That goes for a reply that was begun before
   the member asked to leave, too.

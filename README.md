@@ -72,8 +72,9 @@ Everything is kept in memory, at about 50 bytes a word. 50,000 posts took 300 MB
 
 ### Proved
 All of this starts from the credits that say whose each passage is. **Giving those credits is only
-tested,** apart from the last item. The proofs are about calls that return, and take the store's
-word for what its tables do.
+tested,** apart from the last item. So a wrong credit can hide or erase the wrong words with every
+proof intact. The proofs are about calls that return, and take the store's word for what its tables
+do.
 
 - **What's hidden.** A passage that's surely a member's is hidden exactly while that member is
   leaving or gone. A doubtful one is hidden if they wrote it first or it claims to quote them, unless
@@ -94,13 +95,15 @@ word for what its tables do.
   holds for a store that began empty, and relies on the first check below. That a sweep does end, and
   that the old rows then leave the files, is only tested.
 - **Canceling** succeeds exactly when the grace period is still running. It removes that member's
-  departure and verdicts, and changes nothing else, including the verdicts about anyone else. No route
-  or job discards a verdict while its doubt and its departure stand, and only a moderator gives one.
+  departure and verdicts, and changes nothing else, including the verdicts about anyone else. That its
+  route does just that is only tested. No route or job discards a verdict while its doubt and its
+  departure stand, and only a moderator gives one.
 - **Counts.** A post's totals count each reaction by a staying member once, and a departing member's
   post has none. A thread's unread count is the posts after the reader's mark by other members who
-  are staying.
+  are staying. The inbox's unread count, and the preview's counts, are only tested.
 - **Repairing a thread,** given its posts in order, keeps each one that has content, and the parent of
-  each one that it keeps. Which posts have content is only tested.
+  each one that it keeps. A page of a thread has only its own posts, each with its real parent and
+  without a departing author's name. Which posts have content is only tested.
 - **Matching.** Each match that's found has the same words in both texts, going by their hashes: at
   least 8 if it's unmarked, and 4 or the whole quotation if it's marked. A later match never changes
   who wrote a word first. That every match is found, and what credit it leads to, is only tested.
@@ -115,11 +118,13 @@ word for what its tables do.
 ### Only tested
 - **Crediting** is compared word by word with a plain model (src/crediting.tests), on parts of posts,
   altered and nested quotations, matches on both sides of each threshold, messages and verdicts. The
-  model's words never coincide and are plain ASCII. Repeated words and a writer's own punctuation have
-  drawn tests of their own, and other scripts have only examples.
+  model's words never coincide and are plain ASCII. Repeated words, answers that agree by chance,
+  quotations that are altered in the same way and a writer's own punctuation have drawn tests of their
+  own. Other scripts have only examples.
 - **The whole server** is compared with that model while several members leave, cancel and are erased
   (src/together.tests). That covers placeholders, counts, inboxes, digests, previews, doubts and what's
   in the files. Other tests add races, crashes and disk faults.
-- **That no route gives away a message or a departing member's words,** even by a count or a refusal.
-  That leaves out a guess that's pasted without tags, which can be confirmed. NOTES.md's first and
-  seventh questions say how far that goes.
+- **That no route gives away a message or a departing member's words,** even by a count, a refusal or
+  what's stored for a guess at them (src/guessing.tests). That leaves out a guess beside enough known
+  words to make a copy, which can be confirmed. NOTES.md's first and seventh questions say how far
+  that goes.
