@@ -55,12 +55,29 @@ pub const long_passage =
 // An unmarked copy of this is doubtful.
 pub const short_passage = "I really do not know what to tell my family."
 
+// This has just enough words for an unmarked copy to be certain.
+pub const sixteen_words =
+  "I stopped taking the tablets in March and told nobody because I was ashamed of it."
+
 pub fn moderator() -> TestClient { log_in("mod") }
+
+fn doubts_path(mod: TestClient) -> Text {
+  "/departures/{mod.get("/departures").text_at("departures.0.member")}/doubts"
+}
+
+// For each doubt about the only departure, the id of its writing and its reason.
+pub fn doubt_reasons() -> List<(Int, Text)> {
+  mod = moderator()
+  doubts = mod.get(doubts_path(mod))
+  List.filled_by(doubts.int_at("doubts.size"), i => {
+    (doubts.int_at("doubts.{i}.id"), doubts.text_at("doubts.{i}.reason"))
+  })
+}
 
 // Has the moderator decide each doubt about the only departure, in order.
 pub fn judge(verdicts: [Str]) {
   mod = moderator()
-  doubts = mod.get("/departures/{mod.get("/departures").text_at("departures.0.member")}/doubts")
+  doubts = mod.get(doubts_path(mod))
   expect doubts.int_at("doubts.size") == verdicts.size
   for i, verdict in verdicts {
     path = "/doubts/{doubts.int_at("doubts.{i}.id")}/{doubts.int_at("doubts.{i}.position")}"
