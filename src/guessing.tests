@@ -37,7 +37,6 @@ fn forum_with_hidden(secret: Str) -> State {
   state
 }
 
-// The secrets are too short to be found in a pasted copy, which NOTES.md's first question is about.
 test "no guess is treated differently because it's a departing member's hidden words" (seed: u64) {
   var rng = random.new(seed)
   var forums = List.filled_by(2, _ => forum_with_hidden(draw_secret(edit rng, 6)))
@@ -50,6 +49,72 @@ test "no guess is treated differently because it's a departing member's hidden w
     text.add(" and then some words of my own")
     author = draw(edit rng, ["bo", "cy"])
     stored = List.filled_by(2, i => write(edit forums[i], author, :post(1), text))
+    expect stored[0] == stored[1]
+  }
+}
+
+// One of Ann's secrets, which the guesser doesn't know, and the words that follow it, which they
+// do.
+type Exchange { secrets: List<Text>, known: List<(Text, Text)> }
+
+// Bo's words are shown. The others are hidden, and Ann's own never touch a secret.
+fn draw_exchange(edit rng: random.Rng, number: Int) -> Exchange {
+  writers = draw<List<Text>>(edit rng, [["bo"], ["di"], ["di", "bo"], ["bo", "ann", "di"]])
+  known = List.filled_by(writers.size, at => {
+    size = draw(edit rng, [1, 4, 7, 8, 15, 16, 20])
+    (writers[at], List.filled_by(size, i => "known{number}x{at}x{i}").join(" "))
+  })
+
+  most_words = draw(edit rng, [1, 3, 15])
+  Exchange { secrets: List.filled_by(2, _ => draw_secret(edit rng, most_words)), known }
+}
+
+// Bo's last post has all of the exchanges, with each of Ann's and Di's parts in a quotation.
+fn forum_with_exchanges(exchanges: [Exchange], which: Int, place: Place) -> State {
+  var state = State {}, parts = List<Text>()
+  for exchange in exchanges {
+    for (writer, text) in [("ann", exchange.secrets[which])] + exchange.known {
+      _ = write(edit state, writer, place, text)
+      id = state.writings.size()
+      parts.push(if writer == "bo" { text } else { "[quote={id}]{text}[/quote]" })
+    }
+  }
+
+  expect write(edit state, "bo", :post(1), parts.join(" ")) is not none
+  for member in ["ann", "di"] {
+    state.departures.insert(member, Departure { grace_ends: Moment.epoch() })
+  }
+
+  state
+}
+
+// Part of Bo's post, in which each guess is right for one of the two forums.
+fn draw_guess(edit rng: random.Rng, exchanges: [Exchange]) -> Text {
+  whole = exchanges.flat_map(exchange => {
+    [draw(edit rng, exchange.secrets)] + exchange.known.map(((_, text)) => text)
+  })
+
+  all_words = whole.join(" ").words().map(word => "{word}")
+  all_words[rng.below(all_words.size)..].first_items(1 + rng.below(50)).join(" ")
+}
+
+test "no guess at under 16 hidden words is treated differently, whatever it's beside" (seed: u64) {
+  var rng = random.new(seed)
+  places: List<Place> = [:post(1), :message("bo")]
+  exchanges = List.filled_by(1 + rng.below(3), number => draw_exchange(edit rng, number))
+  origin = draw(edit rng, places)
+  var forums = List.filled_by(2, which => forum_with_exchanges(exchanges, which, origin))
+
+  // A guess is often repeated, since the first try is then a source for the second.
+  guesses = List.filled_by(4, _ => draw_guess(edit rng, exchanges))
+  for _ in 0..12 {
+    var text = draw(edit rng, guesses)
+    if rng.below(3) == 0 {
+      text = "[quote={1 + rng.below(forums[0].writings.size())}]{text}[/quote]"
+    }
+
+    (author, place) = (draw(edit rng, ["bo", "cy", "ed"]), draw(edit rng, places))
+    stored = List.filled_by(2, i => write(edit forums[i], author, place, text))
     expect stored[0] == stored[1]
   }
 }
