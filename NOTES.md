@@ -3,12 +3,6 @@
 ## Open questions about the spec
 The spec is a short brief. These are the choices that the owner is most likely to want a say in.
 
-1. **Should a copy that's pasted during the grace period be hidden?** It is, and that confirms that
-   it's a copy, which is a hole in rule 1. Someone who knows 7 words in a row can find the next by
-   posting guesses, and go on from there. The 7 may be shown ones, so that reaches any quotation that
-   has a reply beside it. One other choice is to hide a late copy only if 8 of its words are hidden
-   ones, so that a guesser would need 7 of those. Another is to leave late copies of under 16 words
-   on view for good.
 2. **How long is a "long" copy, and what is "doubtful"?** A match that has 16 words and 50 letters
    by one member is a copy of their words, and of whatever they quoted beside them. The rest of a
    match of 8 words or more is doubtful, and so are the words in a marked quotation that its source
@@ -41,13 +35,16 @@ The spec is a short brief. These are the choices that the owner is most likely t
 ## Rules that must always hold
 1. Once I've asked to leave, nobody reads my words: not in my posts, in quotations, in copies or in
    inboxes. Only a moderator sees a doubtful passage, and the post of mine that it claims to quote.
+   The exception is a short copy that's written once they're hidden, which is its writer's own.
 2. When someone else leaves, my own words stay exactly as I wrote them, and replies stay in order.
 3. What I wrote first is never removed because someone who repeated it leaves.
 4. A doubtful passage in my post is erased for someone else's departure only if a moderator says so.
 5. If I cancel during the grace period, everything is back as it was.
-6. After the grace period, no stored file has my removed passages.
+6. After the grace period, no stored file has my removed passages, apart from those short copies.
 7. My private messages are read only by me and the person I sent them to, apart from a doubtful
    passage that a moderator has to decide.
+8. Someone who doesn't already know 15 of my hidden words in a row learns none of them by guessing,
+   unless they hit on 16 at once.
 
 ## Other rules that a user would notice
 - Only members can read the forum, and anyone can join. Nothing can be edited or deleted, except by
@@ -56,9 +53,15 @@ The spec is a short brief. These are the choices that the owner is most likely t
 - Matching ignores case, spacing and punctuation. In a script without spaces, such as Chinese, each
   letter counts as a word. A paraphrase or a translation isn't found, and a name in someone else's
   sentence is their own word.
-- An unmarked match ends at a tag or a placeholder. It's followed only in the oldest text that has
-  some 8 of its words in a row, and in the oldest that its writer may read. So a long copy of a text
-  that only repeats older ones counts as the shorter matches with those.
+- An unmarked match ends at a tag or a placeholder. It's followed only in the oldest text that can
+  match some 8 of its words in a row, and in the oldest that its writer may read. So a long copy of
+  a text that only repeats older ones counts as the shorter matches with those.
+- A new text is matched with hidden words only where it has 16 of them in a row, with 50 letters,
+  all first written by one member. Shown words and another member's hidden words don't count toward
+  that, and each such stretch needs its own 16. That copy is hidden.
+- Fewer hidden words than that are treated just as a wrong guess would be, and so are the shown
+  words beside them. Unmarked, they're their writer's own: they stay on view, raise no doubt, and
+  outlast the erasure. They stay their writer's if the departure is canceled, too.
 - Inside a marked quotation, four words in a row are recognized, and so is a shorter whole quotation.
   The rest is doubtful.
 - If I quote or paste a member's words with the same changes that someone else's quotation made, the
@@ -69,9 +72,9 @@ The spec is a short brief. These are the choices that the owner is most likely t
   a bullet, a bracket or a sign that opens the writer's next word.
 - A quotation is refused if its tags don't pair up, or if it has text and its writer can't read its
   outermost source. So is one that marks words as those of someone who has been erased.
-- If a text has hidden words, a quotation of it is refused if it has words that are neither shown
-  there nor part of a copy, since they may be guesses. That goes for a reply that was begun before
-  the member asked to leave, too.
+- If a text has hidden words, a quotation of it gets 409 `quotes_hidden` if it has words that are
+  neither shown there nor part of a long copy, since they may be guesses. That goes for a reply that
+  was begun before the member asked to leave, too.
 - If I repeat a few of someone's words and then leave, those words stay. If I alter a quotation and
   then leave, the altered words go.
 - A removed passage is shown as `[removed]`, and a departing author as null. Their post is dropped

@@ -126,5 +126,4 @@ do.
   in the files. Other tests add races, crashes and disk faults.
 - **That no route gives away a message or a departing member's words,** even by a count, a refusal or
   what's stored for a guess at them (src/guessing.tests). That leaves out a guess beside enough known
-  words to make a copy, which can be confirmed. NOTES.md's first and seventh questions say how far
-  that goes.
+  words to make a long copy, which can be confirmed.

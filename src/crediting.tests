@@ -152,6 +152,25 @@ test "however parts of a text are passed on, each word goes with its writer alon
   }
 }
 
+test "a late copy is hidden if it has 16 words and 50 letters, whatever else has parts of it" (
+  seed: u64,
+) {
+  var rng = random.new(seed), both = Both {}
+  original = List.filled_by(24, _ => draw(edit rng, ["a", "an", "annex"]))
+  for _ in 0..rng.below(8) {
+    _ = both.post(:ann, original[rng.below(16)..].first_items(15).join(" "))
+  }
+
+  _ = both.post(:ann, original.join(" "))
+  both.state.departures.put("ann", Departure { grace_ends: Moment.epoch() })
+  for _ in 0..8 {
+    part = original[rng.below(8)..].first_items(14 + rng.below(10))
+    is_long = part.size >= 16 and part.sum(word => word.size) >= 50
+    id = both.post(draw(edit rng, [Member.bo, :cy]), part.join(" "))
+    expect removal.shown_text(both.state, id) == if is_long { "[removed]" } else { part.join(" ") }
+  }
+}
+
 // A part of the text, with some of its words changed.
 fn draw_alteration(edit rng: random.Rng, text: [Text]) -> Text {
   part = text[rng.below(text.size)..].first_items(1 + rng.below(24))

@@ -53,8 +53,7 @@ test "no guess is treated differently because it's a departing member's hidden w
   }
 }
 
-// One of Ann's secrets, which the guesser doesn't know, and the words that follow it, which they
-// do.
+// One of Ann's secrets as each forum has it, and the words that follow it, which the guesser knows.
 type Exchange { secrets: List<Text>, known: List<(Text, Text)> }
 
 // Bo's words are shown. The others are hidden, and Ann's own never touch a secret.
@@ -135,8 +134,7 @@ test "no guess is treated differently because it's beside public words in a mess
   var rng = random.new(seed)
   is_marked = rng.below(2) == 0
 
-  // A pasted question of under 8 words would count as Ann's own, as NOTES.md's seventh question
-  // says.
+  // A pasted question of under 8 words would count as Ann's own, as NOTES.md says.
   fewest_words = if is_marked { 1 } else { 8 }
   questions = List.filled_by(1 + rng.below(4), number => {
     List.filled_by(fewest_words + rng.below(20), i => "question{number}word{i}").join(" ") + "?"

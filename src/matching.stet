@@ -12,6 +12,19 @@ const shortest_excerpt = 4
 const long_copy_words = 16
 const long_copy_letters = 50
 
+// The fewest of the first words that are enough for a long copy, which are called a long run.
+fn long_run_size(text: [Word]) -> Int? {
+  claim if result is some(size) { 16 <= size <= text.size }
+
+  var letters = 0
+  for at, word in text {
+    letters += word.letters
+    if at + 1 >= long_copy_words and letters >= long_copy_letters { return at + 1 }
+  }
+
+  none
+}
+
 pub type Source {
   pub readonly author: Text,
   pieces: List<Piece>,
@@ -45,6 +58,30 @@ pub fn Source.credit_for_symbols(self, symbols: Str) -> Credit? {
     if piece is :passage(text, credit) and text.contains(symbols) {
       if credit.first_writer() == @author { return credit }
       if found is none { found = credit }
+    }
+  }
+
+  found
+}
+
+// The source's words in `start..end` are hidden, and `writer` wrote all of them first.
+pub type Hidden { start: Int, end: Int, writer: Text }
+
+// `shown` is the source's pieces as readers see them. A hidden emoji has no words, but it parts the
+// shown words around it as any hidden passage does.
+pub fn Source.hidden(self, shown: [Piece]) -> List<Hidden> {
+  var found = List<Hidden>(), end = 0
+  for position, piece in @pieces {
+    start = end
+    end = @piece_of.partition_point(owner => owner <= position)
+    :passage(_, credit) = piece else continue
+    if shown[position] is not :removed { continue }
+
+    writer = credit.first_writer()
+    if found.last() is some(last) and last.end == start and last.writer == writer {
+      found[found.size - 1].end = end
+    } else {
+      found.push(Hidden { start, end, writer })
     }
   }
 
@@ -129,30 +166,116 @@ fn Source.has_break_at(self, position: Int) -> Bool {
   words.ends_clause(rest[..@words[position].start - @words[position - 1].end])
 }
 
-// A run of the new text. It begins at `start`, in the words `from..to` that lie between two tags.
-pub data Run { start: Int, hash: u64, from: Int, to: Int }
+// A run of the new text, or a long one. It begins at `start`, in the words `from..to` that lie
+// between two tags.
+pub data Run { start: Int, size: Int, hash: u64, from: Int, to: Int }
+
+// The runs of both sizes in the words `from..to`, in order.
+pub fn runs_in(text: [Word], from: Int, to: Int) -> List<Run> {
+  var runs = List<Run>()
+  for offset, hash in words.runs(text[from..to]) {
+    start = from + offset
+    if long_run_size(text[start..to]) is some(size) {
+      runs.push(Run { start, size, hash: words.hash_of(text[start..][..size]), from, to })
+    }
+
+    runs.push(Run { start, size: words.run_size, hash, from, to })
+  }
+
+  runs
+}
+
+// Where a match may be grown from: the first place of each run of shown words, and of each long run
+// of one member's hidden words.
+fn Source.run_positions(self, hidden: [Hidden]) -> Map<u64, Int> {
+  var first_at = Map<u64, Int>(), shown_end = @words.size
+  for Hidden { start, end, .. } in reverse hidden {
+    for offset, hash in reverse words.runs(@words[end..shown_end]) { first_at[hash] = end + offset }
+    for at in reverse start..end {
+      size = long_run_size(@words[at..end]) else continue
+      first_at[words.hash_of(@words[at..][..size])] = at
+    }
+
+    shown_end = start
+  }
+
+  for position, hash in reverse words.runs(@words[..shown_end]) { first_at[hash] = position }
+  first_at
+}
 
 // Grows each of these runs, which are in order, into the whole match that it's part of. A match
 // stops at a tag, since a reply may happen to begin with the word that followed its quotation.
-pub fn Source.copies(self, text: [Word], runs: [Run]) -> List<Match> {
+// Each match ends after the one before it.
+pub fn Source.copies(self, text: [Word], runs: [Run], hidden: [Hidden]) -> List<Match> {
+  claim every each in result { each.is_real(text, @words) and each.size >= 8 }
+
+  @grow(text, runs, hidden, @run_positions(hidden))
+}
+
+// The hashes of the runs that are in the text's matches. `first_runs` has the first of the text's
+// runs with each hash. The work depends on the source's size, and not on the text's.
+pub fn Source.matchable_runs(
+  self,
+  text: [Word],
+  first_runs: Map<u64, Run>,
+  hidden: [Hidden],
+) -> Set<u64> {
+  first_at = @run_positions(hidden)
+  runs = first_at.filter_map((hash, _) => first_runs.get(hash)).sorted_by(run => run.start)
+  Set.of(
+    @grow(text, runs, hidden, first_at)
+      .flat_map(found => words.runs(text[found.start..][..found.size]))
+  )
+}
+
+fn Source.grow(
+  self,
+  text: [Word],
+  runs: [Run],
+  hidden: [Hidden],
+  first_at: Map<u64, Int>,
+) -> List<Match> {
   claim every each in result { each.is_real(text, @words) and each.size >= 8 }
 
   var found = List<Match>()
-  var first_at = Map<u64, Int>()
-  for position, hash in reverse @runs() { first_at[hash] = position }
-
-  for Run { start, hash, from, to } in runs {
-    if found.last() is some(last) and start + words.run_size <= last.start + last.size { continue }
-    source_start = first_at.get(hash) else panic("the index has only the source's own runs")
+  for Run { start, size, hash, from, to } in runs {
+    if found.last() is some(last) and start + size <= last.start + last.size { continue }
+    source_start = first_at.get(hash) else continue
     after = common_size(text[start..to], @words[source_start..])
-    if after < words.run_size { continue }  // Two different runs have the same hash.
-
     before = common_ending_size(text[from..start], @words[..source_start])
-    size = before + after
-    found.push(Match { start: start - before, source_start: source_start - before, size })
+    whole = Match {
+      start: start - before,
+      source_start: source_start - before,
+      size: before + after,
+    }
+
+    known = whole.without_guesses(self, hidden, source_start)
+
+    // Two different runs may have the same hash.
+    if known.size >= words.run_size and known.covers(start, size) { found.push(known) }
   }
 
   found
+}
+
+pub fn Match.covers(self, start: Int, size: Int) -> Bool {
+  @start <= start and start + size <= @start + @size
+}
+
+// Too few hidden words for a long copy may be a guess, so the match ends at them just as it would
+// at a wrong one. This keeps the part that has the source's word at `around`.
+fn Match.without_guesses(self, source: Source, hidden: [Hidden], around: Int) -> Match {
+  claim result.is_part_of(self)
+
+  (first, last) = (@source_start, @source_start + @size)
+  var from = first, to = last
+  for stretch in hidden {
+    (start, end) = (max(stretch.start, first), min(stretch.end, last))
+    if start > end or long_run_size(source.words[start..end]) is not none { continue }
+    if end <= around { from = max(from, end) } else { to = min(to, start) }
+  }
+
+  Match { start: @start + from - first, source_start: from, size: to - from }
 }
 
 // Finds the parts of a quotation, which is the words of `text` in `start..end`. One that's shorter

@@ -94,6 +94,7 @@ fn owners(context: Context, author: Member, section: [Word]) -> List<Owner>? {
   if inner is some(id) and not earlier[id - 1].may_be_read_by(author) { inner = outer }
 
   var found = List<Found?>.filled(section.size, none), has_hidden_source = false
+  var may_be_guess = List.filled(section.size, true)
   for index, writing in earlier {
     source = writing.stored_words()
     is_quoted = inner == index + 1 or outer == index + 1
@@ -104,14 +105,20 @@ fn owners(context: Context, author: Member, section: [Word]) -> List<Owner>? {
         for offset in 0..shared.size {
           owner = quotable[shared.source_start + offset].stored_owner()
           record(edit found[shared.start + offset], Found { owner, is_sure: true })
+          may_be_guess[shared.start + offset] = false
         }
       }
     }
 
     may_read = writing.may_be_read_by(author)
-    for shared in shared_runs(section, source) {
-      older = earlier[..index].filter(other => other.may_be_read_by(author) or not may_read)
-      if not has_new_run(section[shared.start..][..shared.size], older) { continue }
+    for shared in matches(context, index, section) {
+      older = List
+        .filled_by(index, other => other)
+        .filter(other => earlier[other].may_be_read_by(author) or not may_read)
+      if not has_new_run(shared, older.flat_map(other => matches(context, other, section))) {
+        continue
+      }
+
       (from, to) = if is_quoted {
         (0, shared.size)
       } else {
@@ -128,11 +135,12 @@ fn owners(context: Context, author: Member, section: [Word]) -> List<Owner>? {
           or has_16_by(matched, first_writer(owner))
         has_16_by_quoted = owner is :misquote(_, member, _) and has_16_by(matched, member)
         record(edit found[shared.start + offset], Found { owner, is_sure, has_16_by_quoted })
+        if is_sure or has_16_by_quoted { may_be_guess[shared.start + offset] = false }
       }
     }
   }
 
-  if has_hidden_source and found.any(each => each is none) { return none }
+  if has_hidden_source and may_be_guess.has(true) { return none }
 
   unfound: Owner = if inner is some(id) and earlier[id - 1].author != author {
     :misquote(author, earlier[id - 1].author, id)
@@ -198,10 +206,39 @@ fn shared_runs(section: [Word], source: [Word]) -> List<Shared> {
   runs
 }
 
-// Whether some 8 of these words in a row are in none of the older writings.
-fn has_new_run(words: [Word], older: [Writing]) -> Bool {
-  known = older.flat_map(writing => shared_runs(words, writing.stored_words()))
-  for start in 0..words.size - 7 {
+// The runs that a section shares with an earlier writing. A hidden word is part of one only if it's
+// among 16 in a row that are hidden, and were first written by one member.
+fn matches(context: Context, index: Int, section: [Word]) -> List<Shared> {
+  source = context.earlier[index].stored_words()
+  var runs = List<Shared>()
+  for shared in shared_runs(section, source) {
+    hidden_writers = source[shared.source_start..][..shared.size].map(word => {
+      is_shown = context.shown[index].any(other => other.spelling == word.spelling)
+      if is_shown { none } else { some(first_writer(word.stored_owner())) }
+    })
+
+    runs.push(Shared { ..shared, size: 0 })
+    var offset = 0
+    for group in hidden_writers.chunks_by(writer => writer) {
+      offset += group.size
+      if group[0] is none or group.size >= 16 {
+        runs[runs.size - 1].size += group.size
+      } else {
+        runs.push(Shared {
+          start: shared.start + offset,
+          source_start: shared.source_start + offset,
+          size: 0,
+        })
+      }
+    }
+  }
+
+  runs
+}
+
+// Whether some 8 words in a row of this run are in none of the `known` ones.
+fn has_new_run(shared: Shared, known: [Shared]) -> Bool {
+  for start in shared.start..shared.start + shared.size - 7 {
     if not known.any(run => run.start <= start and start + 8 <= run.start + run.size) {
       return true
     }

@@ -6,9 +6,10 @@
 import ./access
 import ./credit { Credit }
 import ./markup { Quoted, Stretch }
-import ./matching { Match, Run, Source }
+import ./matching { Match, Source }
 import ./pieces { Builder, Piece }
 import ./removal
+import ./sources { Sources }
 import ./state { State }
 import ./words { Word }
 
@@ -48,6 +49,7 @@ type Draft {
   tails: List<Text> = [],
   begins_clause: List<Bool> = [],
   findings: List<Finding?> = [],
+  was_surely_found: List<Bool> = [],  // in any source, even one that came too late to credit it
 }
 
 pub fn trace(state: State, author: Str, text: Str) -> List<Piece> {
@@ -55,14 +57,16 @@ pub fn trace(state: State, author: Str, text: Str) -> List<Piece> {
   for stretch in markup.parse(text) { draft.add_section(state, stretch) }
 
   // The oldest source comes first, and later ones can't take its words away.
-  (quotations, runs) = (draft.quotations(), draft.runs_by_source(state))
-  for id in Set.of(quotations.keys() + runs.keys()).keys().sorted() {
+  runs =
+    draft.sections.flat_map(section => matching.runs_in(draft.words, section.start, section.end))
+  (quotations, copied) = (draft.quotations(), Sources(state, author, draft.words, runs))
+  for id in Set.of(quotations.keys() + copied.ids()).keys().sorted() {
     quoting = quotations.get(id) else []
     if not quoting.is_empty() { draft.find_quotations(state, id, quoting) }
-    shared_runs = runs.get(id) else continue
+    if not copied.has(id) { continue }
     writing = state.writing(id)
     source = Source(writing.author, writing.pieces)
-    for found in source.copies(draft.words, shared_runs) {
+    for found in copied.matches(id, source, draft.words) {
       // A match that's marked as a quotation of its source is no coincidence, even if it's hidden.
       if quoting.any(position => draft.sections[position].has_word(found.start)) {
         draft.inherit(found, source, _ => true)
@@ -89,6 +93,7 @@ fn Draft.add_section(edit self, state: State, stretch: Stretch) {
     @words.push(word)
     @tails.push(stretch.text[word.end..found.get(position + 1)?.start else stretch.text.size])
     @findings.push(none)
+    @was_surely_found.push(false)
   }
 
   var kind = stretch.kind
@@ -115,46 +120,6 @@ fn Draft.quotations(self) -> Map<Int, List<Int>> {
   }
 
   by_source
-}
-
-// Each run that has been written before, under the id of each of its sources.
-fn Draft.runs_by_source(self, state: State) -> Map<Int, List<Run>> {
-  var by_source = Map<Int, List<Run>>()
-  for Section { start: from, end: to, .. } in @sections {
-    for offset, hash in words.runs(@words[from..to]) {
-      for id in sources_of(state, @author, hash) {
-        by_source.get_or_insert(id, []).push(Run { start: from + offset, hash, from, to })
-      }
-    }
-  }
-
-  by_source
-}
-
-// The earliest writing that has this run, and the earliest that the member may read.
-fn sources_of(state: State, member: Str, hash: u64) -> List<Int> {
-  public = state.writings.all_with_key(it => it.public_run, hash).limit(1).keys()
-  end = public.first() else (state.writings.size() + 1)
-  earliest = next_message_with(state, hash, 1, end) else return public
-  own = first_own_message_with(state, member, hash, earliest, end) else return [earliest] + public
-  if own == earliest { [own] } else { [earliest, own] }
-}
-
-// A run may be in thousands of other people's messages, so this doesn't visit each one. It skips to
-// the member's next message, and from there to the next that has the run, until the two meet.
-fn first_own_message_with(state: State, member: Str, hash: u64, from: Int, end: Int) -> Int? {
-  var id = from
-  loop {
-    own = try state.writings.all_with_key(it => it.party, member).from(id).limit(1).keys().first()
-    id = try next_message_with(state, hash, own, end)
-    if id == own { return id }
-  }
-}
-
-// The first message in `from..end` that has this run.
-fn next_message_with(state: State, hash: u64, from: Int, end: Int) -> Int? {
-  rows = state.writings.all_with_key(it => it.private_run, hash)
-  rows.from(from).before(end).limit(1).keys().first()
 }
 
 // A preview shows its member which of their words someone else wrote first. So a match with other
@@ -184,12 +149,13 @@ fn Draft.find_quotations(edit self, state: State, id: Int, sections: [Int]) {
   }
 }
 
+// A short match with some other text doesn't count, or a guess could be posted and then quoted.
 fn Draft.was_found(self, section: Section) -> Bool {
   if section.start == section.end {
     return section.symbols is not none or section.text.is_blank()
   }
 
-  @findings[section.start..section.end].all(finding => finding is not none)
+  not @was_surely_found[section.start..section.end].has(false)
 }
 
 fn Draft.find_quotation(edit self, position: Int, source: Source) {
@@ -222,6 +188,7 @@ fn Draft.inherit(edit self, found: Match, source: Source, is_copy_of: fn(Str) ->
       else => :doubtful
     }
 
+    if certainty is not :doubtful { @was_surely_found[at] = true }
     if @findings[at] is some(earlier)
         and not (certainty is :sure and earlier.credit.first_writer() == credit.first_writer()) {
       continue

@@ -1,5 +1,5 @@
 import tasks
-import ./state { Place, Writing }
+import ./state { Departure, Place, Writing }
 
 // Has each member write their text in turn, so the first has id 1. Returns the last one's passages,
 // each after its credit: "ann" if that's sure, "ann?bo" if Bo echoes Ann, and "bo/ann" if Bo
@@ -211,5 +211,15 @@ test "a text is quick to trace, wherever its copies are and whatever else its wr
     for _ in 0..250 {
       expect trace(state, "bo", letter) == [:passage(letter, :sure("ann"))]
     }
+  })
+}
+
+test "a right guess doesn't run out of time, however often it's repeated and was hidden" {
+  var state = State {}
+  add_copies(edit state, run(1, 8), "ann", each(Place.post(1), Place.message("bo")), 2000)
+  state.departures.insert("ann", Departure { grace_ends: Moment.epoch() })
+  guesses = List.filled(400, run(1, 8)).join(" ")
+  tasks.isolated(limits: quick, () => {
+    expect trace(state, "bo", guesses) == [:passage(guesses, :sure("bo"))]
   })
 }

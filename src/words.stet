@@ -77,9 +77,11 @@ pub const run_size = 8
 
 // A hash of the run that begins at each word, for as long as there are enough words left.
 pub fn runs(words: [Word]) -> List<u64> {
-  List.filled_by(max(words.size - run_size + 1, 0), start => {
-    var hash: u64 = 0
-    for word in words[start..start + run_size] { hash = hash *% 0x9e37_79b9_7f4a_7c15 +% word.key }
-    hash
-  })
+  List.filled_by(max(words.size - run_size + 1, 0), start => hash_of(words[start..][..run_size]))
+}
+
+pub fn hash_of(words: [Word]) -> u64 {
+  var hash: u64 = 0
+  for word in words { hash = hash *% 0x9e37_79b9_7f4a_7c15 +% word.key }
+  hash
 }
