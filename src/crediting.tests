@@ -226,6 +226,39 @@ test "a few words of mine are never erased unasked, whoever wrote the same ones"
   for (id, text) in mine { expect pieces.render(both.state.writing(id).pieces) == text }
 }
 
+test "what I write unmarked is never erased unasked for matching short lines" (seed: u64) {
+  var rng = random.new(seed), both = Both {}
+
+  // With the longest answer, a line has 7 words.
+  questions = List.filled_by(4 + rng.below(12), number => {
+    List.filled_by(1 + rng.below(3), i => "question{number}word{i}").join(" ") + "?"
+  })
+
+  _ = both.post(draw(edit rng, [Member.ann, :di]), questions.join("\n"))
+  versions = List.filled_by(3, _ => draw_answers(edit rng, questions))
+  var mine = List<(Int, Text)>()
+  for _ in 0..8 {
+    author = draw(edit rng, [Member.ann, :bo, :cy])
+    var text = draw(edit rng, versions)
+    if author is :bo { text = text.replace("[quote=1]", "").replace("[/quote]", "") }
+    place: Place = if rng.below(4) == 0 { :message("di") } else { :post(1) }
+    id = writings.add(
+      edit both.state,
+      saved_state.fake_tx(author.name, Moment.epoch()),
+      place,
+      text,
+    )
+    if author is :bo { mine.push((id, text)) }
+  }
+
+  for member in [Member.ann, :cy, :di] {
+    both.state.departures.put(member.name, Departure { grace_ends: Moment.epoch(), stage: :swept })
+    both.sweep(member)
+  }
+
+  for (id, text) in mine { expect pieces.render(both.state.writing(id).pieces) == text }
+}
+
 type Mark = u8 where it < 8
 
 // These may begin a word, in the source and in the reply alike.
