@@ -7,11 +7,13 @@ pub type Credit =
   | echo(first: Text, writer: Text)
   // `writer` marked it as a quotation of `source`, which `quoted` wrote, but it isn't there.
   | misquote(writer: Text, quoted: Text, source: Int)
+  // `writer` echoes a misquotation by `first`. It has both doubts, and each takes its own verdict.
+  | echoed_misquote(first: Text, writer: Text, quoted: Text, source: Int)
 
 pub fn Credit.first_writer(self) -> Str {
   match self {
     :sure(writer) | :misquote(writer, _, _) => writer
-    :echo(first, _) => first
+    :echo(first, _) | :echoed_misquote(first, _, _, _) => first
   }
 }
 
@@ -19,19 +21,40 @@ pub fn Credit.first_writer(self) -> Str {
 pub fn Credit.writer(self) -> Str {
   match self {
     :sure(writer) | :echo(_, writer) | :misquote(writer, _, _) => writer
+    :echoed_misquote(_, writer, _, _) => writer
   }
 }
 
-// If there's a doubt, the member whose departure puts it before a moderator.
-pub fn Credit.suspect(self) -> Str? {
+// The members whose departure puts it before a moderator.
+pub fn Credit.suspects(self) -> List<Text> {
+  claim every member: Text { result.has(member) == @is_suspect(member) }
+
   match self {
-    :sure(_) => none
-    :echo(suspect, _) | :misquote(_, suspect, _) => suspect
+    :sure(_) => []
+    :echo(suspect, _) | :misquote(_, suspect, _) => [suspect]
+    :echoed_misquote(first, _, quoted, _) => [quoted, first]
   }
 }
 
 pub fn Credit.is_suspect(self, member: Str) -> Bool {
-  @suspect() is some(suspect) and suspect == member
+  match self {
+    :sure(_) => false
+    :echo(suspect, _) | :misquote(_, suspect, _) => suspect == member
+    :echoed_misquote(first, _, quoted, _) => first == member or quoted == member
+  }
+}
+
+// If these words were marked as a quotation that doesn't have them, its author and its id.
+pub fn Credit.misquoted(self) -> (Str, Int)? {
+  match self {
+    :sure(_) | :echo(_, _) => none
+    :misquote(_, quoted, source) | :echoed_misquote(_, _, quoted, source) => (quoted, source)
+  }
+}
+
+// The credit for words that `writer` marks as a quotation of `source`, which doesn't have them.
+pub fn misquote_by(writer: Str, quoted: Str, source: Int) -> Credit {
+  if quoted == writer { :sure(writer) } else { :misquote(writer, quoted, source) }
 }
 
 // The credit for these words when `writer` repeats too few of them to be sure that it's a copy.

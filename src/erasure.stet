@@ -157,13 +157,14 @@ fn settle(edit state: State, id: Int) {
         or (state.verdicts.row(key) is none
           and key.1 == id
           and 0 <= key.2 < position
-          and settled[key.2] != writing.pieces[key.2])
+          and not settled[key.2].is_in_doubt(key.0))
     }
 
-    if piece != settled[position]
-        and piece is :passage(_, credit)
-        and credit.suspect() is some(suspect) {
-      state.verdicts.remove((suspect, id, position))
+    :passage(_, credit) = piece else continue
+    for suspect in credit.suspects() {
+      if not settled[position].is_in_doubt(suspect) {
+        state.verdicts.remove((suspect, id, position))
+      }
     }
   }
 

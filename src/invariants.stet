@@ -37,6 +37,11 @@ pub spec fn is_clear_of(state: State, member: Str, id: Int) -> Bool {
       :passage(_, :echo(suspect, writer)) | :passage(_, :misquote(writer, suspect, _)) => {
         writer != member and (suspect != member or state.verdicts.row((suspect, id, at)) is none)
       }
+      :passage(_, :echoed_misquote(first, writer, quoted, _)) => {
+        writer != member
+          and ((first != member and quoted != member)
+            or state.verdicts.row((member, id, at)) is none)
+      }
       :layout(_) | :removed => true
     }
   }

@@ -15,6 +15,10 @@ pub fn Piece.size(self) -> Int {
   }
 }
 
+pub fn Piece.is_in_doubt(self, suspect: Str) -> Bool {
+  self is :passage(_, credit) and credit.is_suspect(suspect)
+}
+
 // The text is each piece's own, whole and in order, and nothing else. A removed passage has no text
 // but its placeholder. The only pieces that are left out are those that `merged_away` allows.
 pub fn render(pieces: [Piece]) -> Text {

@@ -110,7 +110,7 @@ fn change_in(staying: State, leaving: State, member: Str, id: Int) -> Change? {
   var doubtful = List<Text>()
   for position, piece in before {
     :passage(text, credit) = piece else continue
-    is_undecided = removal.verdict_on(leaving, id, position, credit) is none
+    is_undecided = not leaving.verdicts.has((member, id, position))
     if credit.is_suspect(member) and is_undecided { doubtful.push(text) }
   }
 

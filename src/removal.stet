@@ -5,20 +5,22 @@ import ./credit { Credit }
 import ./pieces { Piece }
 import ./state { Departure, may_become, State, Verdict }
 
-// The moderator's verdict on the passage at this position in a writing, if there is one.
-pub fn verdict_on(state: State, id: Int, position: Int, credit: Credit) -> Verdict? {
-  state.verdicts.get((try credit.suspect(), id, position))
-}
-
 // A doubtful passage is hidden until a moderator keeps it. An echo is never hidden just because the
 // member who repeated it is away, since someone else wrote it first.
-pub fn is_hidden(state: State, credit: Credit, verdict: Verdict?) -> Bool {
-  is_kept = verdict == some(:keep)
+fn is_hidden(state: State, id: Int, position: Int, credit: Credit) -> Bool {
   match credit {
     :sure(writer) => state.is_away(writer)
-    :echo(first, writer) => state.is_away(first) and (not is_kept or state.is_away(writer))
-    :misquote(writer, quoted, _) => state.is_away(writer) or (state.is_away(quoted) and not is_kept)
+    :echo(first, writer) =>
+      is_doubted(state, first, id, position) or (state.is_away(first) and state.is_away(writer))
+    :misquote(writer, quoted, _) => is_doubted(state, quoted, id, position) or state.is_away(writer)
+    :echoed_misquote(first, writer, quoted, _) => is_doubted(state, first, id, position)
+      or is_doubted(state, quoted, id, position)
+      or (state.is_away(first) and state.is_away(writer))
   }
+}
+
+fn is_doubted(state: State, suspect: Str, id: Int, position: Int) -> Bool {
+  state.is_away(suspect) and state.verdicts.get((suspect, id, position)) != some(:keep)
 }
 
 // A writing as its readers see it.
@@ -45,6 +47,12 @@ spec fn is_shown_rightly(state: State, id: Int, at: Int, stored: Piece, seen: Pi
       is_clear = not state.is_away(quoted) or state.verdicts.row((quoted, id, at)) == some(:keep)
       seen == if is_clear and not state.is_away(writer) { stored } else { Piece.removed }
     }
+    :passage(_, :echoed_misquote(first, writer, quoted, _)) => {
+      is_kept = state.verdicts.row((first, id, at)) == some(:keep) and not state.is_away(writer)
+      is_clear = not state.is_away(quoted) or state.verdicts.row((quoted, id, at)) == some(:keep)
+      seen
+        == if is_clear and (not state.is_away(first) or is_kept) { stored } else { Piece.removed }
+    }
     :layout(_) | :removed => seen == stored
   }
 }
@@ -53,7 +61,7 @@ fn shown_piece(state: State, id: Int, position: Int, piece: Piece) -> Piece {
   claim is_shown_rightly(state, id, position, piece, result)
 
   :passage(_, credit) = piece else return piece
-  if is_hidden(state, credit, verdict_on(state, id, position, credit)) { :removed } else { piece }
+  if is_hidden(state, id, position, credit) { :removed } else { piece }
 }
 
 // Routes get a writing's text from here, and each one claims that it does.
@@ -80,6 +88,11 @@ pub fn hidden_words_change_no_text(
     :sure(writer) => state.departures.has(writer)
     :echo(suspect, _) | :misquote(_, suspect, _) => {
       state.departures.has(suspect) and state.verdicts.get((suspect, id, position)) != some(:keep)
+    }
+    :echoed_misquote(first, _, quoted, _) => {
+      (state.departures.has(first) and state.verdicts.get((first, id, position)) != some(:keep))
+        or (state.departures.has(quoted)
+          and state.verdicts.get((quoted, id, position)) != some(:keep))
     }
   }
 
@@ -144,6 +157,9 @@ spec fn loses_nothing_wrongly(state: State, id: Int, at: Int, stored: Piece, lef
       and (state.is_gone(writer) or state.verdicts.row((first, id, at)) == some(:remove))
     :misquote(writer, quoted, _) => state.is_gone(writer)
       or (state.is_gone(quoted) and state.verdicts.row((quoted, id, at)) == some(:remove))
+    :echoed_misquote(first, writer, quoted, _) => (state.is_gone(first)
+        and (state.is_gone(writer) or state.verdicts.row((first, id, at)) == some(:remove)))
+      or (state.is_gone(quoted) and state.verdicts.row((quoted, id, at)) == some(:remove))
   }
 }
 
@@ -154,6 +170,11 @@ spec fn keeps_nothing_wrongly(state: State, id: Int, at: Int, left: Piece) -> Bo
     :passage(_, :echo(suspect, writer)) | :passage(_, :misquote(writer, suspect, _)) => {
       not state.is_gone(writer)
         and (not state.is_gone(suspect) or state.verdicts.row((suspect, id, at)) is none)
+    }
+    :passage(_, :echoed_misquote(first, writer, quoted, _)) => {
+      not state.is_gone(writer)
+        and (not state.is_gone(first) or state.verdicts.row((first, id, at)) is none)
+        and (not state.is_gone(quoted) or state.verdicts.row((quoted, id, at)) is none)
     }
     :layout(_) | :removed => true
   }
@@ -170,25 +191,45 @@ fn settled_piece(state: State, id: Int, position: Int, piece: Piece) -> Piece {
     == (shown_piece(state, id, position, piece) is :removed)
 
   :passage(text, credit) = piece else return piece
-  remaining = settled_credit(state, credit, verdict_on(state, id, position, credit))
+  remaining = settled_credit(state, id, position, credit)
   :passage(text, remaining else return :removed)
 }
 
 // Returns none if the words are to be erased. A doubt that nobody has decided stays as it is.
-fn settled_credit(state: State, credit: Credit, verdict: Verdict?) -> Credit? {
-  match credit {
-    :sure(writer) => if state.is_gone(writer) { none } else { credit }
+fn settled_credit(state: State, id: Int, position: Int, stored: Credit) -> Credit? {
+  match stored {
+    :sure(writer) => if state.is_gone(writer) { none } else { stored }
     :echo(first, writer) if state.is_gone(writer) => {
       if state.is_gone(first) { none } else { :sure(first) }
     }
     :misquote(writer, _, _) if state.is_gone(writer) => none
     :echo(suspect, writer) | :misquote(writer, suspect, _) => {
-      if not state.is_gone(suspect) { return credit }
-      match verdict {
-        none => credit
-        some(:keep) => :sure(writer)
-        some(:remove) => none
+      after_verdict(stored, writer, state.due_verdict(suspect, id, position))
+    }
+    :echoed_misquote(first, writer, quoted, source) if state.is_gone(writer) => {
+      if state.is_gone(first) { return none }
+      after_verdict(
+        :misquote(first, quoted, source),
+        first,
+        state.due_verdict(quoted, id, position),
+      )
+    }
+    :echoed_misquote(first, writer, quoted, source) => {
+      match (state.due_verdict(first, id, position), state.due_verdict(quoted, id, position)) {
+        (none, none) => stored
+        (some(:keep), none) => credit.misquote_by(writer, quoted, source)
+        (none, some(:keep)) => :echo(first, writer)
+        (some(:keep), some(:keep)) => :sure(writer)
+        (some(:remove), _) | (_, some(:remove)) => none
       }
     }
+  }
+}
+
+fn after_verdict(doubtful: Credit, writer: Str, verdict: Verdict?) -> Credit? {
+  match verdict {
+    none => doubtful
+    some(:keep) => :sure(writer)
+    some(:remove) => none
   }
 }

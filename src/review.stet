@@ -111,13 +111,22 @@ spec fn is_up_for_review(state: State, view: DoubtView) -> Bool {
   state.writings.row(view.id) is some(writing)
     and writing.pieces.get(view.position) is some(:passage(text, credit))
     and text == view.text
-    and credit is :echo(suspect, _) | :misquote(_, suspect, _)
-    and state.is_away(suspect)
+    and match credit {
+      :sure(_) => false
+      :echo(suspect, _) | :misquote(_, suspect, _) => state.is_away(suspect)
+      :echoed_misquote(first, _, quoted, _) => state.is_away(first) or state.is_away(quoted)
+    }
 }
 
 data Doubt { text: Text, credit: Credit, suspect: Text }
 
-// A moderator can reach a passage only while it's in doubt, and its suspect is away.
+// The writing that the passage was marked as a quotation of, if that's the suspect's.
+fn Doubt.original(self) -> Int? {
+  (quoted, source) = try @credit.misquoted()
+  if quoted == @suspect { source } else { none }
+}
+
+// A moderator can reach a passage only while it's in doubt, and a suspect is away.
 fn find_doubt(state: State, id: Int, position: Int) -> Doubt {
   claim if succeeds {
     result.credit.is_suspect(result.suspect) and state.is_away(result.suspect)
@@ -125,13 +134,12 @@ fn find_doubt(state: State, id: Int, position: Int) -> Doubt {
 
   writing = error.found(state.writings.get(id))
   some(:passage(text, credit)) = writing.pieces.get(position) else fail error.not_found()
-  suspect = error.found(credit.suspect())
-  if not state.is_away(suspect) { fail error.not_found() }
+  suspect = error.found(credit.suspects().filter(member => state.is_away(member)).first())
   Doubt { text, credit, suspect }
 }
 
 fn view_doubt(state: State, id: Int, position: Int, doubt: Doubt) -> DoubtView {
-  reason: Reason = if doubt.credit is :echo(_, _) { :short_match } else { :altered_quote }
+  reason: Reason = if doubt.original() is none { :short_match } else { :altered_quote }
   verdict = state.verdicts.get((doubt.suspect, id, position))
   DoubtView { id, position, reason, text: doubt.text, verdict }
 }
@@ -157,7 +165,8 @@ fn view_details(state: State, moderator: Str, id: Int, position: Int) -> DoubtDe
 
   // The one text of a departing member's that a moderator sees is the one that's misquoted.
   claim if succeeds and result.original is some(original) {
-    state.writing(id).pieces.get(position) is some(:passage(_, :misquote(_, quoted, source)))
+    state.writing(id).pieces.get(position) is some(:passage(_, credit))
+      and credit is :misquote(_, quoted, source) | :echoed_misquote(_, _, quoted, source)
       and access.may_read(moderator, state.writing(source))
       and original == removal.shown_text(removal.if_staying(state, quoted), source)
   }
@@ -170,7 +179,7 @@ fn view_details(state: State, moderator: Str, id: Int, position: Int) -> DoubtDe
   }
 
   if access.may_read_id(state, moderator, id) { details.context = removal.shown_text(state, id) }
-  if doubt.credit is :misquote(_, _, source) and access.may_read_id(state, moderator, source) {
+  if doubt.original() is some(source) and access.may_read_id(state, moderator, source) {
     details.original = removal.shown_text(removal.if_staying(copy state, doubt.suspect), source)
   }
 
@@ -188,9 +197,12 @@ fn decide(
 ) -> Response {
   database.write(request, caller, (state, tx) => {
     access.check_staying(state, tx.user_id)
-    doubt = find_doubt(state, id, position)
-    state.verdicts.put((doubt.suspect, id, position), decision.verdict)
-    erasure.revisit(edit state, doubt.suspect, id, tx.now)
+    for suspect in find_doubt(state, id, position).credit.suspects() {
+      if not state.is_away(suspect) { continue }
+      state.verdicts.put((suspect, id, position), decision.verdict)
+      erasure.revisit(edit state, suspect, id, tx.now)
+    }
+
     http.empty(204)
   })
 }

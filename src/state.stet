@@ -61,7 +61,7 @@ pub WritingIndexes is store.Indexes<Int, Writing> {
 
       :passage(_, credit) = piece else continue
       @credited.add(credit.writer())
-      if credit.suspect() is some(member) {
+      for member in credit.suspects() {
         @credited.add(member)
         @suspect.add_amount(member, 1)
       }
@@ -78,6 +78,9 @@ spec fn names(piece: Piece, member: Str) -> Bool {
     :passage(_, :sure(writer)) => writer == member
     :passage(_, :echo(other, writer)) | :passage(_, :misquote(writer, other, _)) => {
       writer == member or other == member
+    }
+    :passage(_, :echoed_misquote(first, writer, quoted, _)) => {
+      writer == member or first == member or quoted == member
     }
     :layout(_) | :removed => false
   }
@@ -190,6 +193,11 @@ pub fn State.is_in_doubt(self, suspect: Str, id: Int, position: Int) -> Bool {
   @writings.get(id) is some(writing)
     and writing.pieces.get(position) is some(:passage(_, credit))
     and credit.is_suspect(suspect)
+}
+
+// The verdict that's to be carried out on that passage, now that this suspect has gone.
+pub fn State.due_verdict(self, suspect: Str, id: Int, position: Int) -> Verdict? {
+  if @is_gone(suspect) { @verdicts.get((suspect, id, position)) } else { none }
 }
 
 pub fn State.count_undecided(self, member: Str) -> Int {
@@ -336,5 +344,26 @@ pub fn may_become(state: State, id: Int, at: Int, was: Piece, now: Piece) -> Boo
         some(:remove) => now is :removed
         none => false
       }
+
+    // Each of its two doubts is settled as above, and the other remains.
+    :echoed_misquote(first, writer, quoted, source) => {
+      (on_first, on_quoted) = (state.due_verdict(first, id, at), state.due_verdict(quoted, id, at))
+      if on_quoted == some(:remove) { return now is :removed }
+      if state.is_gone(writer) {
+        if state.is_gone(first) { return now is :removed }
+        return now == :passage(
+          text,
+          if on_quoted is none { :misquote(first, quoted, source) } else { :sure(first) },
+        )
+      }
+
+      match on_first {
+        some(:remove) => now is :removed
+        some(:keep) if on_quoted is none and quoted != writer =>
+          now == :passage(text, :misquote(writer, quoted, source))
+        some(:keep) => now == :passage(text, :sure(writer))
+        none => on_quoted is not none and now == :passage(text, :echo(first, writer))
+      }
+    }
   }
 }

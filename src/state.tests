@@ -66,7 +66,7 @@ test "a writing loses only the words of someone who has gone" {
 // Whether writing 9 can be given these pieces once Di has gone, if its passage has this credit and
 // this verdict.
 fn may_change(credit: Credit, verdict: Verdict?, pieces: List<Piece>) -> Bool {
-  suspect = "{credit.suspect() else ""}"
+  suspect = if credit.is_suspect("di") { "di" } else { "{credit.suspects().first() else ""}" }
   is_allowed_after(
     state => {
       begin_erasure(edit state, "di")
@@ -94,19 +94,33 @@ fn outcomes(credit: Credit, verdict: Verdict?) -> Text {
 
 // Ann is staying, Cy is in the grace period, and Di has gone.
 test outcomes {
-  :echo("ann", "di"), none           => "ann"
-  :echo("cy", "di"), :remove         => "cy"
-  :echo("cy", "ann"), :remove        => ""
-  :echo("cy", "ann"), :keep          => ""
-  :echo("di", "ann"), none           => ""
-  :echo("di", "cy"), none            => ""
-  :echo("di", "ann"), :keep          => "ann"
-  :echo("di", "ann"), :remove        => "removed"
-  :misquote("ann", "di", 2), none    => ""
-  :misquote("ann", "di", 2), :keep   => "ann"
-  :misquote("ann", "di", 2), :remove => "removed"
-  :misquote("ann", "cy", 2), :remove => ""
-  :misquote("di", "ann", 2), none    => "removed"
+  :echo("ann", "di"), none                     => "ann"
+  :echo("cy", "di"), :remove                   => "cy"
+  :echo("cy", "ann"), :remove                  => ""
+  :echo("cy", "ann"), :keep                    => ""
+  :echo("di", "ann"), none                     => ""
+  :echo("di", "cy"), none                      => ""
+  :echo("di", "ann"), :keep                    => "ann"
+  :echo("di", "ann"), :remove                  => "removed"
+  :misquote("ann", "di", 2), none              => ""
+  :misquote("ann", "di", 2), :keep             => "ann"
+  :misquote("ann", "di", 2), :remove           => "removed"
+  :misquote("ann", "cy", 2), :remove           => ""
+  :misquote("di", "ann", 2), none              => "removed"
+  :echoed_misquote("ann", "di", "cy", 2), none => ""
+}
+
+// Di has gone, and there's a verdict about her alone.
+test "a passage that has two doubts loses only the one that's decided" {
+  verdict = each(none, some(Verdict.keep), some(Verdict.remove))
+  (credit, if_kept) = each(
+    (Credit.echoed_misquote("di", "bo", "ann", 2), Credit.misquote("bo", "ann", 2)),
+    (Credit.echoed_misquote("ann", "bo", "di", 2), Credit.echo("ann", "bo")),
+  )
+
+  expect may_change(credit, verdict, [:removed]) == (verdict == some(:remove))
+  expect may_change(credit, verdict, [:passage("Hello", if_kept)]) == (verdict == some(:keep))
+  expect not may_change(credit, verdict, [:passage("Hello", :sure("bo"))])
 }
 
 test "a new writing has no words of someone whose sweep is over" {

@@ -182,9 +182,9 @@ fn Draft.inherit(edit self, found: Match, source: Source, is_copy_of: fn(Str) ->
     at = found.start + offset
     if @findings[at] is some(earlier) and earlier.certainty is :sure { continue }
     (credit, rest) = source.word_at(found.source_start + offset)
-    certainty: Certainty = match credit {
+    certainty: Certainty = match credit.misquoted() {
       _ if is_copy_of(credit.first_writer()) => :sure
-      :misquote(_, quoted, _) if is_copy_of(quoted) => :among_quoted
+      some((quoted, _)) if is_copy_of(quoted) => :among_quoted
       else => :doubtful
     }
 
@@ -211,7 +211,7 @@ fn Draft.cut(self, state: State) -> List<Piece> {
       :plain => @cut_section(edit builder, section, none, :sure(@author))
       :quoted(Quoted { inner, .. }) => {
         quoted = state.author_of(inner)
-        @cut_section(edit builder, section, quoted, @misquote_of(quoted, inner))
+        @cut_section(edit builder, section, quoted, credit.misquote_by(@author, quoted, inner))
       }
     }
   }
@@ -219,18 +219,14 @@ fn Draft.cut(self, state: State) -> List<Piece> {
   builder.finish()
 }
 
-fn Draft.misquote_of(self, quoted: Str, source: Int) -> Credit {
-  if quoted == @author { :sure(@author) } else { :misquote(@author, quoted, source) }
-}
-
 // Returns none if the word is to count as not found. Words that are marked as `quoted`'s, or copied
 // among theirs, may still be theirs, even if an earlier quotation was altered in the same way.
 fn Draft.credit_for(self, finding: Finding, quoted: Text?) -> Credit? {
-  match (finding.certainty, finding.credit) {
-    (:sure, credit) => credit
-    (_, :misquote(_, member, _)) if quoted == member => none
-    (:among_quoted, :misquote(_, member, source)) => @misquote_of(member, source)
-    (_, credit) => credit.echoed_by(@author)
+  match (finding.certainty, finding.credit.misquoted()) {
+    (:sure, _) => finding.credit
+    (_, some((member, _))) if quoted == member => none
+    (:among_quoted, some((member, source))) => credit.misquote_by(@author, member, source)
+    else => finding.credit.echoed_by(@author)
   }
 }
 
