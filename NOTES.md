@@ -11,8 +11,6 @@ The spec is a short brief. These are the choices that the owner is most likely t
    - A pasted copy with every eighth word changed isn't found at all, and stays on view.
    - Up to three words of mine stay on view if they're cut from someone's quotation of me, and marked
      only as a quotation of that person.
-   - A form's questions are mine if I posted them first, or if each has under 8 words. Someone who
-     then fills it in as I did has made a copy, and those answers are erased with me.
 3. **How long is the grace period?** 14 days, unless the operator sets another.
 4. **What if no moderator has decided when the grace period ends?** Everything certain is erased
    on time. A doubtful passage stays hidden, and on the disk, until a moderator decides it.
@@ -45,6 +43,8 @@ The spec is a short brief. These are the choices that the owner is most likely t
    passage that a moderator has to decide.
 8. Someone who doesn't already know 15 of my hidden words in a row learns none of them by guessing,
    unless they hit on 16 at once.
+9. What I write, unmarked, is never erased without a moderator's say merely because it matches short
+   lines by someone who leaves.
 
 ## Other rules that a user would notice
 - Only members can read the forum, and anyone can join. Nothing can be edited or deleted, except by
@@ -56,6 +56,14 @@ The spec is a short brief. These are the choices that the owner is most likely t
 - An unmarked match ends at a tag or a placeholder. It's followed only in the oldest text that can
   match some 8 of its words in a row, and in the oldest that its writer may read. So a long copy of
   a text that only repeats older ones counts as the shorter matches with those.
+- For an unmarked copy to be certain, its 16 words and 50 letters have to come from lines that have
+  at least 8 words in the earlier text. Its short lines then go with it. Otherwise it's doubtful, as
+  a `short_match`, and is hidden whenever a certain copy would be. Lines make no difference inside a
+  marked quotation.
+- A line ends at any of Unicode's line breaks. Every word on it counts, whoever wrote it and even if
+  it's hidden, but tags and placeholders don't.
+- If those short lines were an altered quotation, the copy is in doubt both for whoever altered it
+  and for the member it quotes. A verdict goes for each of them who is away at the time.
 - A new text is matched with hidden words only where it has 16 of them in a row, with 50 letters,
   all first written by one member. Shown words and another member's hidden words don't count toward
   that, and each such stretch needs its own 16. That copy is hidden.

@@ -64,3 +64,14 @@ pub fn Credit.echoed_by(self, writer: Str) -> Credit {
   first = @first_writer()
   if first == writer { :sure(writer) } else { :echo(first, writer) }
 }
+
+// The credit for these words when `writer` repeats enough of them for a copy, but from short lines.
+// It adds a doubt, and takes none away.
+pub fn Credit.with_doubt(self, writer: Str) -> Credit {
+  claim result.first_writer() == @first_writer()
+
+  first = @first_writer()
+  if first == writer { return self }
+  (quoted, source) = @misquoted() else return :echo(first, writer)
+  :echoed_misquote(first, writer, quoted, source)
+}

@@ -8,6 +8,7 @@ import ./plain_forum { draw, Forum }
 import ./plain_text { Member, spell, Word }
 import ./removal
 import ./state { Departure, Place, State }
+import ./words
 import ./writings
 
 type Both { state: State = State {}, model: Forum = Forum {} }
@@ -15,10 +16,12 @@ type Both { state: State = State {}, model: Forum = Forum {} }
 fn Both.write(edit self, edit rng: random.Rng, author: Member) {
   recipient = draw(edit rng, Member.all)
   to: Member? = if rng.below(4) == 0 and not @model.away.has(recipient) { recipient } else { none }
-  place: Place = if to is none { :post(1) } else { :message(recipient.name) }
-  draft = @model.draw_text(edit rng, author)
-  text = spell(draft, _ => true)
+  @add(author, to, @model.draw_text(edit rng, author))
+}
 
+fn Both.add(edit self, author: Member, to: Member?, draft: List<Word>) {
+  place: Place = if to is some(recipient) { :message(recipient.name) } else { :post(1) }
+  text = spell(draft, _ => true)
   tx = saved_state.fake_tx(author.name, Moment.epoch())
   id: Int? = writings.add(edit @state, tx, place, text) catch _ { none }
   expect id == @model.write(author, to, draft)
@@ -43,9 +46,16 @@ fn Both.decide(edit self, edit rng: random.Rng, member: Member) {
   if doubts.is_empty() or not @model.away.has(member) { return }
   (at, is_kept) = (rng.below(doubts.size), rng.below(2) == 0)
   (id, position, _) = doubts[at]
-  @state.verdicts.put((member.name, id, position), if is_kept { :keep } else { :remove })
+  piece = @state.writing(id).pieces[position]
+  suspects = @model.away.keys().filter(other => piece.is_in_doubt(other.name))
+  for suspect in suspects {
+    @state.verdicts.put((suspect.name, id, position), if is_kept { :keep } else { :remove })
+  }
+
   @model.decide(@model.doubts(member)[at], is_kept)
-  if @model.gone.has(member) { @sweep(member) }
+  for suspect in suspects {
+    if @model.gone.has(suspect) { @sweep(suspect) }
+  }
 }
 
 fn Both.sweep(edit self, member: Member) {
@@ -93,6 +103,25 @@ test "each word is shown, doubted and erased as the plain model says" (seed: u64
     }
 
     if step >= 11 { both.compare() }
+  }
+}
+
+// Drawn texts seldom have a passage that's in doubt for two members, so this begins with some.
+test "a copy of an altered quotation's short lines is settled as the plain model says" (seed: u64) {
+  var rng = random.new(seed), both = Both {}
+  lines = List.filled_by(16, i => Word { spelling: "line{i}", gap: "\n" })
+  both.add(:ann, none, [Word { spelling: "Hello" }])
+  both.add(:bo, none, lines.map(word => Word { ..word, quotes: [1] }))
+  for member in Member.all { both.add(member, none, lines) }
+  for _ in 0..20 {
+    member = draw(edit rng, Member.all)
+    if rng.below(2) == 0 {
+      both.decide(edit rng, member)
+    } else {
+      both.leave_or_go_on(edit rng, member)
+    }
+
+    both.compare()
   }
 }
 
@@ -257,6 +286,32 @@ test "what I write unmarked is never erased unasked for matching short lines" (s
   }
 
   for (id, text) in mine { expect pieces.render(both.state.writing(id).pieces) == text }
+}
+
+// One forum has a line break wherever the other has a space after a semicolon, so their clauses are
+// the same.
+test "short lines bring nothing on view, whoever leaves" (seed: u64) {
+  var rng = random.new(seed), model = Forum {}, forums = [Both {}, Both {}]
+  for _ in 0..16 {
+    author = draw(edit rng, Member.all)
+    draft = model.draw_text(edit rng, author)
+    _ = model.write(author, none, draft)
+    for i, gap in [";\n", "; "] {
+      _ = forums[i].post(author, spell(draft, _ => true).replace("\n", gap))
+    }
+  }
+
+  for member in Member.all {
+    away = forums.map(both => removal.if_leaving(copy both.state, member.name))
+    for id in 1..=16 { expect shown_words(away[0], id) == shown_words(away[1], id) }
+  }
+}
+
+fn shown_words(state: State, id: Int) -> List<u64> {
+  removal.shown(state, id).flat_map(piece => {
+    :passage(text, _) = piece else return []
+    words.split(text).map(word => word.key)
+  })
 }
 
 type Mark = u8 where it < 8

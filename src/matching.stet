@@ -1,4 +1,5 @@
 // Finds where the words of a new text come from in an earlier one, which is called its source.
+import unicode
 import ./credit { Credit }
 import ./pieces { Piece }
 import ./words { Word }
@@ -11,6 +12,9 @@ const shortest_excerpt = 4
 // being one.
 const long_copy_words = 16
 const long_copy_letters = 50
+
+// A line with fewer words than this may be part of a form, which two members can fill in alike.
+const long_line_words = 8
 
 // The fewest of the first words that are enough for a long copy, which are called a long run.
 fn long_run_size(text: [Word]) -> Int? {
@@ -48,6 +52,23 @@ pub fn Source.runs(self) -> List<u64> { words.runs(@words) }
 pub fn Source.word_at(self, position: Int) -> (Credit, Str) {
   :passage(text, credit) = @pieces[@piece_of[position]] else panic("words are only in passages")
   (credit, text[@words[position].end..])
+}
+
+// For each word, whether its line is a long one.
+pub fn Source.long_lines(self) -> List<Bool> {
+  var is_long = List<Bool>(), passed = 0
+  for position, piece in @pieces {
+    :passage(text, _) | :layout(text) = piece else continue
+    for (at, c) in unicode.char_indices(text) {
+      if @piece_of.get(passed) == position and @words[passed].start == at { passed += 1 }
+      if words.is_line_break(c) {
+        is_long.grow_to(passed, passed - is_long.size >= long_line_words)
+      }
+    }
+  }
+
+  is_long.grow_to(passed, passed - is_long.size >= long_line_words)
+  is_long
 }
 
 // Finds text that has no words, such as an emoji. The source's author is preferred to those whom
@@ -108,10 +129,12 @@ spec fn Match.is_part_of(self, whole: Match) -> Bool {
 }
 
 // The members who first wrote enough of the match to be sure that it's a copy of their words. Each
-// is counted apart, since two answers to the same pasted question may agree by chance.
-pub fn Match.copied_writers(self, source: Source) -> Set<Text> {
+// is counted apart, since two answers to the same pasted question may agree by chance. `counts`
+// says whether the source's word at a position counts.
+pub fn Match.copied_writers(self, source: Source, counts: fn(Int) -> Bool) -> Set<Text> {
   var word_counts = Map<Text, Int>(), letter_counts = Map<Text, Int>(), writers = Set<Text>()
   for position in @source_start..@source_start + @size {
+    if not counts(position) { continue }
     (credit, _) = source.word_at(position)
     word_counts.increment(credit.first_writer())
     letter_counts.get_or_insert(credit.first_writer(), 0) += source.words[position].letters

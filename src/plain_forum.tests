@@ -32,11 +32,15 @@ pub fn Forum.write(edit self, author: Member, to: Member?, draft: [Word]) -> Int
 
 // Whether a word goes along with these members. `goes_if_undecided` is about a doubtful one.
 fn goes_with(word: Word, members: Set<Member>, goes_if_undecided: Bool) -> Bool {
-  is_suspects = if word.is_kept is some(is_kept) { not is_kept } else { goes_if_undecided }
-  match word.owner else return false {
-    :sure(writer) => members.has(writer)
-    :echo(first, writer) => members.has(first) and (is_suspects or members.has(writer))
-    :misquote(writer, quoted, _) => members.has(writer) or (members.has(quoted) and is_suspects)
+  is_removed = suspects(word).any(suspect => {
+    members.has(suspect)
+      and if word.is_kept.get(suspect) is some(is_kept) { not is_kept } else { goes_if_undecided }
+  })
+
+  is_removed or match word.owner else return false {
+    :sure(writer) | :misquote(writer, _, _) => members.has(writer)
+    :echo(first, writer) | :echoed_misquote(first, writer, _, _) =>
+      members.has(first) and members.has(writer)
   }
 }
 
@@ -52,19 +56,19 @@ pub fn Forum.stored(self, id: Int) -> Text {
   spell(@writings[id - 1].words, word => word.is_stored())
 }
 
-pub fn suspect(word: Word) -> Member? {
+fn suspects(word: Word) -> List<Member> {
   match word.owner {
-    some(:echo(member, _)) | some(:misquote(_, member, _)) if not word.is_erased => member
-    else => none
+    _ if word.is_erased => []
+    some(:echo(member, _)) | some(:misquote(_, member, _)) => [member]
+    some(:echoed_misquote(first, _, quoted, _)) => [first, quoted]
+    else => []
   }
 }
 
 pub fn Forum.cancel(edit self, member: Member) {
   @away.retain(other => other != member)
   for edit writing in @writings {
-    for edit word in writing.words {
-      if suspect(word) == member { word.is_kept = none }
-    }
+    for edit word in writing.words { _ = word.is_kept.swap_remove(member) }
   }
 }
 
@@ -72,13 +76,28 @@ pub fn Forum.cancel(edit self, member: Member) {
 pub fn Forum.erase(edit self) {
   for edit writing in @writings {
     for edit word in writing.words {
+      if word.owner is some(:echoed_misquote(first, writer, quoted, source))
+          and not goes_with(word, @gone, goes_if_undecided: false) {
+        if @gone.has(writer) {
+          word.owner = :misquote(first, quoted, source)
+        } else if @gone.has(quoted) and word.is_kept.has(quoted) {
+          word.owner = :echo(first, writer)
+        } else if @gone.has(first) and word.is_kept.has(first) {
+          word.owner = if quoted == writer {
+            :sure(writer)
+          } else {
+            :misquote(writer, quoted, source)
+          }
+        }
+      }
+
       if goes_with(word, @gone, goes_if_undecided: false) {
         word.is_erased = true
       } else if word.owner is some(:echo(first, writer)) and @gone.has(writer) {
         word.owner = :sure(first)
       } else if word.owner is some(:echo(suspect, writer)) | some(:misquote(writer, suspect, _))
           and @gone.has(suspect)
-          and word.is_kept == true {
+          and word.is_kept.get(suspect) == true {
         word.owner = :sure(writer)
       }
     }
@@ -91,14 +110,14 @@ pub data Doubt { id: Int, passage: Int, text: Text, is_kept: Bool? }
 pub fn Forum.doubts(self, member: Member) -> List<Doubt> {
   var doubts = List<Doubt>()
   for index, writing in @writings {
-    doubtful = writing.words.filter(word => suspect(word) == member)
+    doubtful = writing.words.filter(word => suspects(word).has(member))
     for words in doubtful.chunks_by(word => word.passage) {
       text = spell(words.map(word => Word { ..word, quotes: [] }), _ => true)
       doubts.push(Doubt {
         id: index + 1,
         passage: words[0].passage,
         text,
-        is_kept: words[0].is_kept,
+        is_kept: words[0].is_kept.get(member),
       })
     }
   }
@@ -108,7 +127,10 @@ pub fn Forum.doubts(self, member: Member) -> List<Doubt> {
 
 pub fn Forum.decide(edit self, doubt: Doubt, is_kept: Bool) {
   for edit word in @writings[doubt.id - 1].words {
-    if word.owner is not none and word.passage == doubt.passage { word.is_kept = is_kept }
+    if word.passage != doubt.passage { continue }
+    for suspect in suspects(word) {
+      if @away.has(suspect) { word.is_kept[suspect] = is_kept }
+    }
   }
 
   @erase()
@@ -130,6 +152,13 @@ pub fn Forum.draw_text(edit self, edit rng: random.Rng, author: Member) -> List<
       List.filled_by(min(size, 30), _ => @new_word(edit rng, author))
     } else {
       @draw_copy(edit rng, author, size)
+    }
+
+    if rng.below(3) == 0 {
+      line_size = draw(edit rng, [3, 7, 8, 60])
+      for at, edit word in part {
+        word.gap = if at % line_size == 0 { "\n" } else { " " }
+      }
     }
 
     part[0].gap = draw(edit rng, [" ", "\n"])

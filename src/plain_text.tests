@@ -10,6 +10,7 @@ pub type Owner =
   | sure(writer: Member)
   | echo(first: Member, writer: Member)
   | misquote(writer: Member, quoted: Member, source: Int)
+  | echoed_misquote(first: Member, writer: Member, quoted: Member, source: Int)
 
 pub const placeholder = "[removed]"
 
@@ -20,8 +21,8 @@ pub data Word {
 
   // These are filled in as it's written. Only a placeholder has no owner.
   owner: Owner? = none,
-  passage: Int = 0,       // Neighbors share this number if they have one owner and no tag between.
-  is_kept: Bool? = none,  // the moderator's verdict
+  passage: Int = 0,  // Neighbors share this number if they have one owner and no tag between.
+  is_kept: Map<Member, Bool> = Map(),  // the moderator's verdict for each suspect
   is_erased: Bool = false,
 }
 
@@ -83,8 +84,13 @@ pub fn credited(context: Context, author: Member, draft: [Word]) -> List<Word>? 
   words
 }
 
-// `owner` is the word's owner in its source.
-type Found { owner: Owner, is_sure: Bool, has_16_by_quoted: Bool = false }
+// `owner` is the word's owner in its source. `is_sure` leaves lines out of account.
+type Found {
+  owner: Owner,
+  is_sure: Bool,
+  has_16_by_quoted: Bool = false,
+  lacks_long_lines: Bool = false,
+}
 
 // A section is the words between two tags.
 fn owners(context: Context, author: Member, section: [Word]) -> List<Owner>? {
@@ -127,14 +133,25 @@ fn owners(context: Context, author: Member, section: [Word]) -> List<Owner>? {
 
       matched = source[shared.source_start..][..shared.size]
       if not may_read and not has_16_by(matched[from..to], writing.author) { continue }
+      counted = if may_read { matched[..] } else { matched[from..to] }
+      in_long_lines = counted.filter(word => writing.line_size(word) >= 8)
       for offset in from..to {
         owner = matched[offset].stored_owner()
         is_sure = is_quoted
           or not may_read
           or has_16_by(matched, writing.author)
           or has_16_by(matched, first_writer(owner))
-        has_16_by_quoted = owner is :misquote(_, member, _) and has_16_by(matched, member)
-        record(edit found[shared.start + offset], Found { owner, is_sure, has_16_by_quoted })
+        has_16_by_quoted = misquoted(owner) is some((member, _)) and has_16_by(matched, member)
+        lacks_long_lines = outer is none
+          and not has_16_by(in_long_lines, writing.author)
+          and not has_16_by(in_long_lines, first_writer(owner))
+        record(edit found[shared.start + offset], Found {
+          owner,
+          is_sure,
+          has_16_by_quoted,
+          lacks_long_lines,
+        })
+
         if is_sure or has_16_by_quoted { may_be_guess[shared.start + offset] = false }
       }
     }
@@ -150,26 +167,26 @@ fn owners(context: Context, author: Member, section: [Word]) -> List<Owner>? {
 
   quoted = inner.map(id => earlier[id - 1].author)
   found.map(each => {
-    Found { owner, is_sure, has_16_by_quoted } = each else return unfound
-    if is_sure { return owner }
-    if owner is :misquote(_, member, source) {
+    Found { owner, is_sure, has_16_by_quoted, lacks_long_lines } = each else return unfound
+    first = first_writer(owner)
+    if is_sure and (not lacks_long_lines or first == author) { return owner }
+    if misquoted(owner) is some((member, source)) {
+      if is_sure { return :echoed_misquote(first, author, member, source) }
       if quoted == member { return unfound }
       if has_16_by_quoted and member == author { return :sure(author) }
       if has_16_by_quoted { return :misquote(author, member, source) }
     }
 
-    first = first_writer(owner)
     if first == author { :sure(author) } else { :echo(first, author) }
   })
 }
 
 // The oldest source says who wrote a word first. A later one can only make its copying certain.
 fn record(edit found: Found?, new: Found) {
-  if found is some(before)
-      and (before.is_sure
-        or not new.is_sure
-        or first_writer(before.owner) != first_writer(new.owner)) {
-    return
+  if edit found is some(before) {
+    if not new.is_sure or first_writer(before.owner) != first_writer(new.owner) { return }
+    if not new.lacks_long_lines { before.lacks_long_lines = false }
+    if before.is_sure { return }
   }
 
   found = new
@@ -178,7 +195,30 @@ fn record(edit found: Found?, new: Found) {
 fn first_writer(owner: Owner) -> Member {
   match owner {
     :sure(first) | :echo(first, _) | :misquote(first, _, _) => first
+    :echoed_misquote(first, _, _, _) => first
   }
+}
+
+fn misquoted(owner: Owner) -> (Member, Int)? {
+  :misquote(_, quoted, source) | :echoed_misquote(_, _, quoted, source) = owner else return none
+  (quoted, source)
+}
+
+// How many words are on this one's line. The line breaks inside a passage are erased with it.
+fn Writing.line_size(self, word: Word) -> Int {
+  var size = 0, has_word = false
+  for at, other in @words {
+    is_break_erased = other.is_erased and other.passage != at
+    if other.gap == "\n" and not is_break_erased {
+      if has_word { break }
+      size = 0
+    }
+
+    if other.is_stored() { size += 1 }
+    if other.is_stored() and other.spelling == word.spelling { has_word = true }
+  }
+
+  size
 }
 
 fn Word.stored_owner(self) -> Owner { @owner else panic("it's stored") }

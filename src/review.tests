@@ -1,6 +1,7 @@
-import server/scenarios
+import server/scenarios { count_files_containing }
 import ./scene {
-  bodies, judge, moderator, reply, short_passage, sign_up, start_leaving, start_thread, with_server,
+  bodies, departure_state, doubt_reasons, end_grace_period, judge, moderator, reply, short_passage,
+  sign_up, sixteen_words, start_leaving, start_thread, with_server,
 }
 
 with scenarios
@@ -66,5 +67,34 @@ test "only a moderator who is staying decides, and only about a doubtful passage
 
     start_leaving(mod)
     expect mod.put("/doubts/{post}/0", remove).status() == 409
+  })
+}
+
+test "a copy of an altered quotation's short lines is in doubt for each member who leaves" {
+  with_server(() => {
+    (ann, bo, cy, mod) = (sign_up("ann"), sign_up("bo"), sign_up("cy"), moderator())
+    (thread, first) = start_thread(ann, "Hi", "Awful day.")
+    lines = sixteen_words.replace(" March ", " March\n").replace(" ashamed ", " ashamed\n")
+    _ = reply(bo, thread, "[quote={first}]{lines}[/quote]")
+    post = reply(cy, thread, lines)
+    doubt = "/doubts/{post}/0"
+
+    start_leaving(bo)
+    expect bodies(cy, thread).last() == "[removed]" and doubt_reasons() == [(post, "short_match")]
+    expect mod.get(doubt).json_at("original") == "null"
+    judge(["keep"])
+    expect bodies(cy, thread).last() == lines
+
+    start_leaving(ann)
+    expect bodies(cy, thread).last() == "[removed]"
+    details = mod.get(doubt)
+    expect details.text_at("doubt.reason") == "altered_quote"
+    expect details.text_at("original") == "Awful day."
+
+    // One verdict goes for everyone who is away, and outlasts the other's canceling.
+    expect mod.put(doubt, `{"verdict":"remove"}`).status() == 204
+    expect ann.delete("/departure").status() == 204
+    end_grace_period()
+    expect departure_state() == "erased" and count_files_containing("tablets") == 0
   })
 }

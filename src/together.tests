@@ -124,9 +124,9 @@ fn Run.decide(edit self) {
       expect @mod.put("/doubts/{doubt.id}/{doubt.position}", decision).status() == 204
       @site.forum.decide(planned[at], is_kept)
     }
-  }
 
-  wait(10s)
+    wait(10s)  // Carrying these out may settle another member's doubts too.
+  }
 }
 
 fn read<T: Json + Owned>(client: TestClient, path: Str) -> T {

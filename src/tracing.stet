@@ -36,9 +36,15 @@ fn Section.has_word(self, at: Int) -> Bool { @start <= at < @end }
 // punctuation that follow it in both.
 type Finding { credit: Credit, certainty: Certainty, shared_tail: Int }
 
-// Whether a word was surely copied. If it wasn't, `among_quoted` says that the source has it in an
-// altered quotation, and that the quoted member's own words were surely copied along with it.
-type Certainty = sure | among_quoted | doubtful
+// Whether a word was surely copied.
+type Certainty =
+  | sure
+  // It's in a long copy, but too little of that is from long lines.
+  | short_lines
+  // The source has it in an altered quotation, and there's a long copy of the quoted member's
+  // words.
+  | among_quoted
+  | doubtful
 
 type Draft {
   author: Text,
@@ -66,12 +72,13 @@ pub fn trace(state: State, author: Str, text: Str) -> List<Piece> {
     if not copied.has(id) { continue }
     writing = state.writing(id)
     source = Source(writing.author, writing.pieces)
+    long_lines = source.long_lines()
     for found in copied.matches(id, source, draft.words) {
       // A match that's marked as a quotation of its source is no coincidence, even if it's hidden.
       if quoting.any(position => draft.sections[position].has_word(found.start)) {
-        draft.inherit(found, source, _ => true)
+        draft.inherit(found, source, _ => :sure)
       } else {
-        draft.add_copy(found, source, may_read: access.may_read(author, writing))
+        draft.add_copy(found, source, long_lines, may_read: access.may_read(author, writing))
       }
     }
   }
@@ -125,16 +132,20 @@ fn Draft.quotations(self) -> Map<Int, List<Int>> {
 // A preview shows its member which of their words someone else wrote first. So a match with other
 // people's messages counts only if it's whole clauses, with a long copy of the sender's own words.
 // Otherwise anyone could read a message by guessing one word after another.
-fn Draft.add_copy(edit self, found: Match, source: Source, may_read: Bool) {
-  if may_read {
-    // A copy of the source's own words vouches for whatever it quotes, too.
-    writers = found.copied_writers(source)
-    copied = found.without_stray_words(@begins_clause, source)
-    @inherit(copied, source, writer => writers.has(writer) or writers.has(source.author))
-  } else {
-    copied = found.whole_clauses(source)
-    if copied.copied_writers(source).has(source.author) { @inherit(copied, source, _ => true) }
-  }
+fn Draft.add_copy(edit self, found: Match, source: Source, long_lines: [Bool], may_read: Bool) {
+  counted = if may_read { found } else { found.whole_clauses(source) }
+  writers = counted.copied_writers(source, _ => true)
+  if not may_read and not writers.has(source.author) { return }
+
+  section = @sections[@sections.partition_point(each => each.end <= found.start)]
+  certain = counted.copied_writers(source, at => section.kind is :quoted(_) or long_lines[at])
+  copied = if may_read { found.without_stray_words(@begins_clause, source) } else { counted }
+
+  // A copy of the source's own words vouches for whatever it quotes, too.
+  @inherit(copied, source, writer => {
+    if certain.has(writer) or certain.has(source.author) { return :sure }
+    if writers.has(writer) or writers.has(source.author) { :short_lines } else { :doubtful }
+  })
 }
 
 // Anyone could read hidden words by quoting guesses, if a right one were treated any differently
@@ -166,13 +177,13 @@ fn Draft.find_quotation(edit self, position: Int, source: Source) {
   }
 
   for excerpt in source.excerpts(@words, section.start, section.end) {
-    @inherit(excerpt, source, _ => true)
+    @inherit(excerpt, source, _ => :sure)
   }
 }
 
 // A word keeps the first writer that it was given. A later source can only remove the doubt that
-// it was copied. `is_copy_of` says whether the match is surely a copy of a member's words.
-fn Draft.inherit(edit self, found: Match, source: Source, is_copy_of: fn(Str) -> Bool) {
+// it was copied. `certainty_of` says how surely the match is a copy of a member's words.
+fn Draft.inherit(edit self, found: Match, source: Source, certainty_of: fn(Str) -> Certainty) {
   claim @findings.size == (old @findings).size and every at in 0..@findings.size {
     keeps_first_writer((old @findings)[at], @findings[at])
       and (found.start <= at < found.start + found.size or @findings[at] == (old @findings)[at])
@@ -182,16 +193,22 @@ fn Draft.inherit(edit self, found: Match, source: Source, is_copy_of: fn(Str) ->
     at = found.start + offset
     if @findings[at] is some(earlier) and earlier.certainty is :sure { continue }
     (credit, rest) = source.word_at(found.source_start + offset)
-    certainty: Certainty = match credit.misquoted() {
-      _ if is_copy_of(credit.first_writer()) => :sure
-      some((quoted, _)) if is_copy_of(quoted) => :among_quoted
-      else => :doubtful
+    var certainty = certainty_of(credit.first_writer())
+    if certainty is :doubtful
+        and credit.misquoted() is some((quoted, _))
+        and certainty_of(quoted) is not :doubtful {
+      certainty = :among_quoted
     }
 
     if certainty is not :doubtful { @was_surely_found[at] = true }
-    if @findings[at] is some(earlier)
-        and not (certainty is :sure and earlier.credit.first_writer() == credit.first_writer()) {
-      continue
+    if @findings[at] is some(earlier) {
+      if earlier.credit.first_writer() != credit.first_writer() { continue }
+      if certainty is :among_quoted | :doubtful { continue }
+      if earlier.certainty is :short_lines {
+        // The oldest long copy gives the credit, whatever its lines are.
+        @findings[at] = Finding { ..earlier, certainty }
+        continue
+      }
     }
 
     @findings[at] = Finding { credit, certainty, shared_tail: @tails[at].common_prefix(rest).size }
@@ -224,6 +241,7 @@ fn Draft.cut(self, state: State) -> List<Piece> {
 fn Draft.credit_for(self, finding: Finding, quoted: Text?) -> Credit? {
   match (finding.certainty, finding.credit.misquoted()) {
     (:sure, _) => finding.credit
+    (:short_lines, _) => finding.credit.with_doubt(@author)
     (_, some((member, _))) if quoted == member => none
     (:among_quoted, some((member, source))) => credit.misquote_by(@author, member, source)
     else => finding.credit.echoed_by(@author)

@@ -3,7 +3,8 @@ import ./state { Departure, Place, Writing }
 
 // Has each member write their text in turn, so the first has id 1. Returns the last one's passages,
 // each after its credit: "ann" if that's sure, "ann?bo" if Bo echoes Ann, and "bo/ann" if Bo
-// misquotes her. A text that begins "Dear Di" is a private message to her.
+// misquotes her, which is "bo/ann?cy" if Cy echoes that. A text that begins "Dear Di" is a private
+// message to her.
 fn passages(texts: [(Str, Str)]) -> List<Text> {
   var state = State {}
   for position, (author, text) in texts {
@@ -17,6 +18,8 @@ fn passages(texts: [(Str, Str)]) -> List<Text> {
     :passage(text, :sure(writer)) => some("{writer}: {text}")
     :passage(text, :echo(first, writer)) => some("{first}?{writer}: {text}")
     :passage(text, :misquote(writer, quoted, _)) => some("{writer}/{quoted}: {text}")
+    :passage(text, :echoed_misquote(first, writer, quoted, _)) =>
+      some("{first}/{quoted}?{writer}: {text}")
     else => none
   })
 }
@@ -172,6 +175,41 @@ test "an altered quotation is still in doubt when a long copy of it is pasted" {
   shortened = "{run(1, 16)} … {run(29, 30)}"
   expect passages([("ann", run(1, 30)), ("bo", "[quote=1]{shortened}[/quote]"), ("cy", shortened)])
     == ["ann: {run(1, 16)}", "cy: …", "cy/ann: {run(29, 30)}"]
+}
+
+test "a line ends at any line break, and its tags aren't words" {
+  for gap in ["\n", "\r\n", "\r", "\u{2028}", " [removed]\n", "\n😢\n"] {
+    pasted = run(1, 16)
+    for (size, credit) in [(7, "ann?bo"), (8, "ann")] {
+      expect passages([("ann", "{run(1, size)}{gap}{run(size + 1, 16)}"), ("bo", pasted)])
+        == ["{credit}: {pasted}"]
+    }
+  }
+}
+
+test "a line is measured whole, and in the earlier text" {
+  (lines, pasted) = ("{run(1, 8)}\n{run(9, 20)}\n{run(21, 28)}", run(7, 22).replace(" ", "\n"))
+  expect passages([("ann", lines), ("bo", pasted)]) == ["ann: {pasted}"]
+}
+
+test "the letters of a certain copy have to be from long lines too" {
+  text = "a b c d e f g h\ni j k l m n o p\n{run(1, 7)}"
+  expect passages([("ann", text), ("bo", text)]) == ["ann?bo: {text}"]
+}
+
+test "a copy of short lines is doubtful, and keeps the doubts that they had" {
+  lines = "{run(1, 6)}\n{run(7, 12)}\n{run(13, 18)}"
+  expect passages([("ann", "Dear Di,\n{lines}"), ("bo", lines)]) == ["ann?bo: {lines}"]
+  quoting = "[quote=1]{lines}[/quote]"
+  altered = ("bo", quoting[..])
+  expect passages([("ann", "Hi"), altered, ("cy", lines)]) == ["bo/ann?cy: {lines}"]
+  expect passages([("ann", "Hi"), altered, ("bo", lines)]) == ["bo/ann: {lines}"]
+}
+
+test "short lines make no difference to a marked quotation, even if it names the wrong source" {
+  lines = "{run(1, 6)}\n{run(7, 12)}\n{run(13, 18)}"
+  expect passages([("ann", lines), ("bo", "Hi"), ("cy", "[quote=2]{lines}[/quote]")])
+    == ["ann: {lines}"]
 }
 
 // A test measures this limit in steps, so it's the same on any machine. The letters are short,

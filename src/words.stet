@@ -60,6 +60,10 @@ pub fn ends_clause(between: Str) -> Bool {
   not unicode.trim(between).is_empty() or between.has('\n')
 }
 
+pub fn is_line_break(c: Char) -> Bool {
+  c is '\n' | '\u{b}' | '\u{c}' | '\r' | '\u{85}' | '\u{2028}' | '\u{2029}'
+}
+
 // Where the marks that open the second of two words begin, in the text between them. They're all
 // that's on its line, such as a bullet, or else all that's attached to it, such as a minus sign.
 // Where there's no space, they're an opening bracket or quotation mark.
