@@ -106,6 +106,20 @@ pub fn hidden_words_change_no_text(
   shown_text(state, asked_id) == text_before
 }
 
+// Doubting a copy of short lines brings nothing on view, whoever is away. And the copy is then
+// erased only by a verdict, as long as its writer stays.
+pub proof fn short_lines_are_only_doubted(
+  state: State,
+  id: Int,
+  at: Int,
+  found: Credit,
+  writer: Text,
+) {
+  require every member: Text { state.verdicts.row((member, id, at)) is none }
+  claim is_hidden(state, id, at, found.with_doubt(writer)) == is_hidden(state, id, at, found)
+  claim state.is_gone(writer) or settled_credit(state, id, at, found.with_doubt(writer)) is not none
+}
+
 // What a departing member wrote is worth showing only if it has someone else's words.
 pub fn has_words_left(state: State, id: Int) -> Bool {
   shown(state, id).any(piece => piece is :passage(_, _))

@@ -61,9 +61,15 @@ pub WritingIndexes is store.Indexes<Int, Writing> {
 
       :passage(_, credit) = piece else continue
       @credited.add(credit.writer())
-      for member in credit.suspects() {
-        @credited.add(member)
-        @suspect.add_amount(member, 1)
+      suspects = credit.suspects()
+      spec credited_before = @credited
+      for done, suspect in suspects {
+        invariant every member: Text {
+          @credited.has(member) == (credited_before.has(member) or suspects[..done].has(member))
+        }
+
+        @credited.add(suspect)
+        @suspect.add_amount(suspect, 1)
       }
     }
   }
