@@ -88,13 +88,23 @@ pub fn Source.credit_for_symbols(self, symbols: Str) -> Credit? {
 // The source's words in `start..end` are hidden, and `writer` wrote all of them first.
 pub type Hidden { start: Int, end: Int, writer: Text }
 
+spec fn are_in_order(hidden: [Hidden]) -> Bool {
+  every j in 0..hidden.size {
+    hidden[j].start <= hidden[j].end and every i in 0..j { hidden[i].end <= hidden[j].start }
+  }
+}
+
 // `shown` is the source's pieces as readers see them. A hidden emoji has no words, but it parts the
 // shown words around it as any hidden passage does.
 pub fn Source.hidden(self, shown: [Piece]) -> List<Hidden> {
+  claim are_in_order(result)
+
   var found = List<Hidden>(), end = 0
   for position, piece in @pieces {
+    invariant are_in_order(found) and every stretch in found { stretch.end <= end }
+
     start = end
-    end = @piece_of.partition_point(owner => owner <= position)
+    while @piece_of.get(end) == position { end += 1 }
     :passage(_, credit) = piece else continue
     if shown[position] is not :removed { continue }
 
@@ -126,6 +136,12 @@ spec fn Match.is_part_of(self, whole: Match) -> Bool {
   whole.start <= @start
     and @start + @size <= whole.start + whole.size
     and @source_start - @start == whole.source_start - whole.start
+}
+
+// It has at least 16 of these hidden words, or none.
+spec fn Match.confirms_no_guess(self, stretch: Hidden) -> Bool {
+  shared = min(stretch.end, @source_start + @size) - max(stretch.start, @source_start)
+  shared <= 0 or shared >= 16
 }
 
 // The members who first wrote enough of the match to be sure that it's a copy of their words. Each
@@ -231,6 +247,11 @@ fn Source.run_positions(self, hidden: [Hidden]) -> Map<u64, Int> {
 // Each match ends after the one before it.
 pub fn Source.copies(self, text: [Word], runs: [Run], hidden: [Hidden]) -> List<Match> {
   claim every each in result { each.is_real(text, @words) and each.size >= 8 }
+  claim if are_in_order(hidden) {
+    every each in result {
+      every stretch in hidden { each.confirms_no_guess(stretch) }
+    }
+  }
 
   @grow(text, runs, hidden, @run_positions(hidden))
 }
@@ -259,6 +280,11 @@ fn Source.grow(
   first_at: Map<u64, Int>,
 ) -> List<Match> {
   claim every each in result { each.is_real(text, @words) and each.size >= 8 }
+  claim if are_in_order(hidden) {
+    every each in result {
+      every stretch in hidden { each.confirms_no_guess(stretch) }
+    }
+  }
 
   var found = List<Match>()
   for Run { start, size, hash, from, to } in runs {
@@ -289,10 +315,24 @@ pub fn Match.covers(self, start: Int, size: Int) -> Bool {
 // at a wrong one. This keeps the part that has the source's word at `around`.
 fn Match.without_guesses(self, source: Source, hidden: [Hidden], around: Int) -> Match {
   claim result.is_part_of(self)
+  claim if are_in_order(hidden) {
+    every stretch in hidden { result.confirms_no_guess(stretch) }
+  }
 
   (first, last) = (@source_start, @source_start + @size)
   var from = first, to = last
-  for stretch in hidden {
+  for done, stretch in hidden {
+    // So far each stretch is cut away or is long and untouched, and no cut reaches a later one.
+    invariant if are_in_order(hidden) {
+      every i in 0..done {
+        min(hidden[i].end, to) <= max(hidden[i].start, from)
+          or min(hidden[i].end, to) - max(hidden[i].start, from) >= 16
+      }
+        and every i in done..hidden.size {
+          from <= max(hidden[i].start, first) and (to == last or to <= max(hidden[i].start, first))
+        }
+    }
+
     (start, end) = (max(stretch.start, first), min(stretch.end, last))
     if start > end or long_run_size(source.words[start..end]) is not none { continue }
     if end <= around { from = max(from, end) } else { to = min(to, start) }
