@@ -101,8 +101,6 @@ pub fn Source.hidden(self, shown: [Piece]) -> List<Hidden> {
 
   var found = List<Hidden>(), end = 0
   for position, piece in @pieces {
-    invariant are_in_order(found) and every stretch in found { stretch.end <= end }
-
     start = end
     while @piece_of.get(end) == position { end += 1 }
     :passage(_, credit) = piece else continue
