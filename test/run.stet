@@ -1,5 +1,5 @@
 // Takes the built server through a departure, with the largest texts that it accepts, a kill in the
-// middle, and a search of its real files afterward.
+// middle, and a search of its real files afterward. Then it copies the largest hidden texts.
 //
 // This starts in an empty folder, with the program's path in PROGRAM and its address in URL.
 import exec
@@ -20,12 +20,12 @@ data Leaving is Json { grace_ends: Text }
 const longest_text = 20_000
 
 // Starts the server, and waits until it says that it's ready.
-fn start() -> exec.Child {
+fn start(grace_period: Setting) -> exec.Child {
   program = settings.program("PROGRAM") else panic("PROGRAM isn't set")
   options = exec.Start {
     output: :pipe,
     error: :inherit,
-    settings: [exec.EnvVar { name: "GRACE_PERIOD", value: "2s" }],
+    settings: [exec.EnvVar { name: "GRACE_PERIOD", value: grace_period }],
     overrides: exec.any_environment(),
   }
 
@@ -57,8 +57,30 @@ fn is_on_disk(text: Str) -> Bool {
   false
 }
 
+// Each text is pasted whole, which hides it, and in parts that are just too short for that.
+fn copy_hidden_texts(leaver: web.Client, copier: web.Client) {
+  short_lines = List.filled_by(1998, i => "fear{i.zero_pad(5)}").join("\n")
+  repeated = "b ".repeat(longest_text / 2).trim_end()
+  for body in [short_lines[..], repeated] {
+    _ = leaver.post_json<Saved>("/threads", json.encode(Draft { title: "Bye", body }))
+  }
+
+  _ = leaver.post_json<Leaving>("/departure", `{"password":"a long password"}`)
+  in_parts: List<Text> = [
+    short_lines.lines().chunks(16).map(lines => lines.first_items(15).join("\n")).join("\nand\n"),
+    "{"b ".repeat(49)}c ".repeat(longest_text / 100),
+  ]
+  for body in in_parts + [short_lines, repeated] {
+    saved = copier.post_json<Saved>("/threads", json.encode(Draft { title: "Saved", body }))
+    shown = copier.get_json<Thread>("/threads/{saved.id}").posts[0].body
+    if shown != if in_parts.has(body) { body[..] } else { "[removed]" } {
+      panic("a late copy is shown wrongly")
+    }
+  }
+}
+
 fn main() {
-  var server = start()
+  var server = start("2s")
   (ann, bo) = (join("ann"), join("bo"))
 
   // One word over and over is the slowest text to match.
@@ -78,7 +100,7 @@ fn main() {
   _ = ann.post_json<Leaving>("/departure", `{"password":"a long password"}`)
   if not is_on_disk("Insomnia") { panic("the search of the files finds nothing") }
   _ = exec.stop(server, :kill, 0s)
-  server = start()
+  server = start("2s")
 
   deadline = Clock.monotonic() + 1m
   while is_on_disk("Insomnia") or is_on_disk("worry0123") or not is_on_disk("Chamomile") {
@@ -95,5 +117,9 @@ fn main() {
     panic("the thread wasn't repaired")
   }
 
+  if exec.stop(server, :term, 10s) is not :exited(0) { panic("the server didn't stop cleanly") }
+
+  server = start("1h")
+  copy_hidden_texts(join("cy"), bo)
   if exec.stop(server, :term, 10s) is not :exited(0) { panic("the server didn't stop cleanly") }
 }
