@@ -1,34 +1,7 @@
 # Notes
 
 ## Open questions about the spec
-The spec is a short brief. These are the choices that the owner is most likely to want a say in.
-
-2. **How long is a "long" copy, and what is "doubtful"?** A match that has 16 words and 50 letters
-   by one member is a copy of their words, and of whatever they quoted beside them. The rest of a
-   match of 8 words or more is doubtful, and so are the words in a marked quotation that its source
-   doesn't have. An unmarked match of under 8 words is ignored. Should any of these go to a
-   moderator instead?
-   - A pasted copy with every eighth word changed isn't found at all, and stays on view.
-   - Up to three words of mine stay on view if they're cut from someone's quotation of me, and marked
-     only as a quotation of that person.
-3. **How long is the grace period?** 14 days, unless the operator sets another.
-4. **What if no moderator has decided when the grace period ends?** Everything certain is erased
-   on time. A doubtful passage stays hidden, and on the disk, until a moderator decides it.
-5. **What about other people's words inside the departing member's posts?** They stay, between
-   placeholders, since someone else wrote them first.
-6. **Who wrote a text "first"?** Whoever first put it on this forum, in public or in private. So
-   a long passage from elsewhere, such as an error message, goes with the first member who pasted it.
-7. **Is a text matched against messages that its writer can't read?** Only for whole clauses, with a
-   long copy of the sender's own words. A preview tells its member what someone else wrote first, so
-   finer matching would let anyone read a message by guessing word after word. Someone who knows 16 of
-   the sender's words in a message can still confirm a guess at the whole of the clause next to them.
-   Those may be a signature, words that the sender also posted, or short questions that they pasted.
-8. **What about backups?** The server erases only its own data folder.
-9. **Should joining, or the rate of writing, be limited?** Neither is, beyond the library's limit on
-   sign-ups. One account can take up about 110 MB of memory. A 20 KB quotation that's crafted to be
-   slow holds up other writers for 0.2 s, and the server stops a slower write at about 1 s.
-10. **Should late verdicts be carried out in batches?** Each one that comes after the grace period is
-    carried out at once, which rewrites the whole store. 1,000 of them on a 15 MB store wrote 15 GB.
+There are none. README.md lists the limits that these rules leave.
 
 ## Rules that must always hold
 1. Once I've asked to leave, nobody reads my words: not in my posts, in quotations, in copies or in
@@ -50,6 +23,15 @@ The spec is a short brief. These are the choices that the owner is most likely t
 - Only members can read the forum, and anyone can join. Nothing can be edited or deleted, except by
   leaving.
 - A title is at most 300 bytes, a body 20,000, and all that one member writes 10 MB.
+- Whoever first put a text on this forum, in public or in private, wrote it "first". So a long
+  passage from elsewhere, such as an error message, goes with the first member who pasted it.
+- A text is credited once, as it's written. One that's already stored keeps its credits when the
+  rules change.
+- A match that has 16 words and 50 letters by one member is a long copy of their words, and of
+  whatever they quoted beside them. The rest of a match of 8 words or more is doubtful. An unmarked
+  match of under 8 words is ignored.
+- A text is matched with a message that its writer can't read only for whole clauses, with a long
+  copy of the sender's own words.
 - Matching ignores case, spacing and punctuation. In a script without spaces, such as Chinese, each
   letter counts as a word. A paraphrase or a translation isn't found, and a name in someone else's
   sentence is their own word.
@@ -63,15 +45,16 @@ The spec is a short brief. These are the choices that the owner is most likely t
 - A line ends at any of Unicode's line breaks. Every word on it counts, whoever wrote it and even if
   it's hidden, but tags and placeholders don't.
 - If those short lines were an altered quotation, the copy is in doubt both for whoever altered it
-  and for the member it quotes. A verdict goes for each of them who is away at the time.
+  and for the member it quotes. A verdict goes for each of them who is away at the time, and keeping
+  it doesn't end the doubt for the other.
 - A new text is matched with hidden words only where it has 16 of them in a row, with 50 letters,
   all first written by one member. Shown words and another member's hidden words don't count toward
   that, and each such stretch needs its own 16. That copy is hidden.
-- Fewer hidden words than that are treated just as a wrong guess would be, and so are the shown
-  words beside them. Unmarked, they're their writer's own: they stay on view, raise no doubt, and
-  outlast the erasure. They stay their writer's if the departure is canceled, too.
-- Inside a marked quotation, four words in a row are recognized, and so is a shorter whole quotation.
-  The rest is doubtful.
+- Fewer hidden words than that are treated just as a wrong guess would be, and make no difference to
+  the shown words beside them. Unmarked, they're their writer's own: they stay on view, raise no
+  doubt, and outlast the erasure. They stay their writer's if the departure is canceled, too.
+- Inside a marked quotation, four words in a row are recognized, and so is a shorter whole
+  quotation. The rest is doubtful.
 - If I quote or paste a member's words with the same changes that someone else's quotation made, the
   changes count as mine, and are doubtful if that member leaves. They count as the other person's if
   I also quote that person, or copy 16 of their words.
@@ -85,16 +68,19 @@ The spec is a short brief. These are the choices that the owner is most likely t
   was begun before the member asked to leave, too.
 - If I repeat a few of someone's words and then leave, those words stay. If I alter a quotation and
   then leave, the altered words go.
+- Other people's words inside a departing member's posts stay, between placeholders.
 - A removed passage is shown as `[removed]`, and a departing author as null. Their post is dropped
-  unless a shown post replies to it or someone else's words are in it. A thread or an inbox item with
-  nothing left is dropped.
-- A departing member's reactions aren't counted, their posts show no reactions, and nothing of theirs
-  counts as unread.
+  unless a shown post replies to it or someone else's words are in it. A thread or an inbox item
+  with nothing left is dropped.
+- A departing member's reactions aren't counted, their posts show no reactions, and nothing of
+  theirs counts as unread.
 - During the grace period a member can log in, read and cancel. They can't post, send or be sent a
   message, add a reaction or give a verdict.
 - A moderator decides each copy of a doubtful passage separately, and can change a verdict until
   it's carried out. A passage that's kept is its writer's from then on. Canceling discards the
   verdicts about that member, and no others.
+- Everything certain is erased when the grace period ends. A doubtful passage stays hidden, and on
+  the disk, until a moderator decides it. A verdict that comes that late is carried out at once.
 - A preview counts the messages between other people that would change, and doesn't show them.
 - A digest has the day's ten newest posts by other people. The first comes a day after subscribing.
 - Erasure frees the member's name. It keeps their posts' times and places under an id that no longer

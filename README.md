@@ -6,7 +6,7 @@ messages and digests, and keeps everyone else's conversations readable.
 As each text is written, the server works out who first wrote each part of it. A member can preview
 their removal. Asking to leave hides their words at once, and sends doubtful passages to a
 moderator. They can cancel during the grace period. After it, their account and words are erased
-from the server's files. NOTES.md has the details, and the open questions.
+from the server's files. NOTES.md has the rules, and their limits are below.
 
 ## Running it
 
@@ -66,64 +66,113 @@ For moderators:
 | `GET /doubts/:id/:position` | | One, with its `context` and the `original` that it claims to quote |
 | `PUT /doubts/:id/:position` | `verdict` | `keep` as its writer's own words, or `remove` |
 
-Everything is kept in memory, at about 50 bytes a word. 50,000 posts took 300 MB.
+## Limits
+
+### Guessing at hidden words
+A new text is matched with hidden words only where it has 16 of one member's in a row, with 50
+letters. That still lets these through:
+- A shorter copy that's written after I ask to leave stays on view and on the disk for good. So does
+  a whole text that's pasted with every sixteenth word changed, or broken up with tags.
+- Someone who knows 15 of my hidden words in a row can confirm a guess at the next, and read on from
+  there. Those may be a signature, or a form's questions that count as mine. Anyone can confirm a
+  guess at 16 whole words.
+- A short copy can be shown as a quotation of me, if it's part of a long copy of a text that's
+  shown.
+- Hidden words count toward the length of their line, so a copy of the shown words beside them can
+  tell whether that line has 8 words, though not what they are.
+- A right guess gets the same reply as a wrong one, but not in the same time. The server reads each
+  text in which 8 of the guessed words in a row are wholly or partly hidden. With one account's
+  whole 10 MB of those, a write took 0.1 to 0.2 s, and up to 0.9 s if each letter was a word.
+
+### Forms, and other words that agree by chance
+An unmarked copy is certain only if its 16 words and 50 letters come from lines that have at least 8
+words in the earlier text. That still lets these through:
+- If the earlier member's words on such lines come to 16, the same words of mine are erased with
+  them unasked, along with the short lines in the same match. They may have run a form's lines
+  together, answered on the same lines as long questions, or been the first to post those questions.
+- Answers that I put inside a marked quotation aren't protected, and nor is a text that was stored
+  before this rule.
+- A real copy of a poem or a list takes a moderator's verdict, and is on the disk until then.
+
+### Other limits
+- A pasted copy with every eighth word changed isn't found at all, and stays on view.
+- Up to three words of mine stay on view if they're cut from someone's quotation of me, and marked
+  only as a quotation of that person.
+- Someone who knows 16 of the sender's words in a private message can confirm a guess at the whole
+  of the clause next to them. Those may be a signature, words that the sender also posted, or short
+  questions that they pasted.
+- The server erases only its own data folder, and not backups.
+- Neither joining nor the rate of writing is limited, beyond the library's limit on sign-ups. A 20
+  KB quotation that's crafted to be slow holds up other writers for 0.2 s, and the server stops a
+  slower write at about 1 s.
+- Everything is kept in memory, at about 50 bytes a word. 50,000 posts took 300 MB, and one account
+  can take up about 110 MB.
+- Each verdict that comes after the grace period rewrites the whole store. 1,000 of them on a 15 MB
+  store wrote 15 GB.
 
 ## What's proved, and what's only tested
 
 ### Proved
 All of this starts from the credits that say whose each passage is. **Giving those credits is only
-tested,** apart from the last item. So a wrong credit can hide or erase the wrong words with every
+tested,** apart from the last two items. So a wrong credit can hide or erase the wrong words with every
 proof intact. The proofs are about calls that return, and take the store's word for what its tables
 do.
 
 - **What's hidden.** A passage that's surely a member's is hidden exactly while that member is
-  leaving or gone. A doubtful one is hidden if they wrote it first or it claims to quote them, unless
-  a moderator keeps it for a writer who is staying. Every other passage is shown.
+  leaving or gone. A doubtful one is hidden if they wrote it first or it claims to quote them,
+  unless a moderator keeps it for a writer who is staying. If it's in doubt for two members, it has
+  to be kept for each one who is away. Every other passage is shown.
 - **The text that a reader gets** has every shown passage and tag, byte for byte and in order, and
   `[removed]` for the rest. All that's left out is spaces and placeholders that run from one
   placeholder through another. No such text depends on what a departing member's hidden words are.
 - **The routes.** Each title and body in the list of threads, a thread, the inbox with its digests,
   and the sent messages is that text. The preview has only texts that its member may read, as they'd
   be if that member alone stayed or left. A moderator gets the doubtful passages of members who are
-  away. If they may read them, they also get the text around one as readers see it, and the text that
-  it misquotes as if its author had stayed. Which items a page lists is only tested.
+  away. If they may read them, they also get the text around one as readers see it, and the text
+  that it misquotes as if its author had stayed. Which items a page lists is only tested.
 - **What's erased.** No route or job removes a passage unless its first writer has gone, or a
   moderator said to remove it for someone who has. A doubtful one whose writer hasn't gone always
   takes that verdict. No stored word is ever altered, and no post ever moves.
 - **That erasure misses no text.** Once a member's sweep is over, all that any stored text has of
-  theirs is undecided doubts, whatever others write, decide, cancel or erase, meanwhile or later. This
-  holds for a store that began empty, and relies on the first check below. That a sweep does end, and
-  that the old rows then leave the files, is only tested.
+  theirs is undecided doubts, whatever others write, decide, cancel or erase, meanwhile or later.
+  This holds for a store that began empty, and relies on the first check below. That a sweep does
+  end, and that the old rows then leave the files, is only tested.
 - **Canceling** succeeds exactly when the grace period is still running. It removes that member's
-  departure and verdicts, and changes nothing else, including the verdicts about anyone else. That its
-  route does just that is only tested. No route or job discards a verdict while its doubt and its
-  departure stand, and only a moderator gives one.
+  departure and verdicts, and changes nothing else, including the verdicts about anyone else. That
+  its route does just that is only tested. No route or job discards a verdict while its doubt and
+  its departure stand, and only a moderator gives one.
 - **Counts.** A post's totals count each reaction by a staying member once, and a departing member's
   post has none. A thread's unread count is the posts after the reader's mark by other members who
   are staying. The inbox's unread count, and the preview's counts, are only tested.
-- **Repairing a thread,** given its posts in order, keeps each one that has content, and the parent of
-  each one that it keeps. A page of a thread has only its own posts, each with its real parent and
-  without a departing author's name. Which posts have content is only tested.
+- **Repairing a thread,** given its posts in order, keeps each one that has content, and the parent
+  of each one that it keeps. A page of a thread has only its own posts, each with its real parent
+  and without a departing author's name. Which posts have content is only tested.
 - **Matching.** Each match that's found has the same words in both texts, going by their hashes: at
   least 8 if it's unmarked, and 4 or the whole quotation if it's marked. A later match never changes
-  who wrote a word first. That every match is found, and what credit it leads to, is only tested.
+  who wrote a word first. A match that reaches into a stretch of hidden words has at least 16 of
+  them. That the right stretches are taken as hidden, the 50 letters, that every match is found, and
+  what credit it leads to, are only tested.
+- **Doubting a copy of short lines** leaves it hidden exactly when it would have been, until there's
+  a verdict. It isn't erased without one unless its own writer has gone. Which copies are doubted is
+  only tested.
 
 ### Checked on every write
 - A new text has no passage of someone whose sweep is over, and its pieces add up to just what was
   sent.
-- A departure is canceled only by its member, and erasure doesn't begin before the grace period ends.
+- A departure is canceled only by its member, and erasure doesn't begin before the grace period
+  ends.
 - An inbox has only what its member may read, a member's reactions are theirs to change, and nobody
   goes over their quota.
 
 ### Only tested
-- **Crediting** is compared word by word with a plain model (src/crediting.tests), on parts of posts,
-  altered and nested quotations, matches on both sides of each threshold, messages and verdicts. The
-  model's words never coincide and are plain ASCII. Repeated words, answers that agree by chance,
-  quotations that are altered in the same way and a writer's own punctuation have drawn tests of their
-  own. Other scripts have only examples.
-- **The whole server** is compared with that model while several members leave, cancel and are erased
-  (src/together.tests). That covers placeholders, counts, inboxes, digests, previews, doubts and what's
-  in the files. Other tests add races, crashes and disk faults.
-- **That no route gives away a message or a departing member's words,** even by a count, a refusal or
-  what's stored for a guess at them (src/guessing.tests). That leaves out a guess beside enough known
-  words to make a long copy, which can be confirmed.
+- **Crediting** is compared word by word with a plain model (src/crediting.tests), on parts of
+  posts, altered and nested quotations, matches on both sides of each threshold, short lines, late
+  copies, messages and verdicts. The model's words never coincide and are plain ASCII. Repeated
+  words, forms, answers that agree by chance, quotations that are altered in the same way and a
+  writer's own punctuation have drawn tests of their own. Other scripts have only examples.
+- **The whole server** is compared with that model while several members leave, cancel and are
+  erased (src/together.tests). That covers placeholders, counts, inboxes, digests, previews, doubts
+  and what's in the files. Other tests add races, crashes and disk faults.
+- **That no route gives away a message or a departing member's words,** even by a count, a refusal
+  or what's stored for a guess at them (src/guessing.tests). That leaves out the guesses that the
+  limits above let through, and the time that a write takes.

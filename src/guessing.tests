@@ -134,7 +134,7 @@ test "no guess is treated differently because it's beside public words in a mess
   var rng = random.new(seed)
   is_marked = rng.below(2) == 0
 
-  // A pasted question of under 8 words would count as Ann's own, as NOTES.md says.
+  // A pasted question of under 8 words would count as Ann's own, as README.md's limits say.
   fewest_words = if is_marked { 1 } else { 8 }
   questions = List.filled_by(1 + rng.below(4), number => {
     List.filled_by(fewest_words + rng.below(20), i => "question{number}word{i}").join(" ") + "?"

@@ -1,6 +1,7 @@
 // A forum that a member can leave cleanly. NOTES.md has the rules that must always hold, and this
 // is where they're kept:
-// - tracing.stet credits each passage to whoever wrote it first, as it's written.
+// - tracing.stet credits each passage to whoever wrote it first, as it's written. sources.stet
+//   chooses the texts to match it with, so that a guess at hidden words finds none.
 // - removal.stet decides from that credit what's hidden and what's erased. Readers get text only
 //   from it.
 // - outline.stet repairs threads, and erasure.stet sweeps the rows and scrubs the files.

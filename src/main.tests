@@ -147,7 +147,7 @@ fn spread_and_leave(ann: TestClient, word: Str, is_long: Bool) -> Reply {
 test "once a member has asked to leave, nobody else can tell what they wrote" {
   set_time_limit(5m)
 
-  // A copy that's pasted now is hidden too, which confirms that it is one (NOTES.md, question 1).
+  // A copy that's pasted now is hidden too, which confirms that it is one (README.md's limits).
   // So long words are tried without those writes. Short ones are tried with them.
   is_long = each(false, true)
   pastes: List<Str> = ["POST /threads", "POST /threads/:id/posts", "POST /messages"]
