@@ -218,18 +218,18 @@ fn settled_credit(state: State, id: Int, position: Int, stored: Credit) -> Credi
     }
     :misquote(writer, _, _) if state.is_gone(writer) => none
     :echo(suspect, writer) | :misquote(writer, suspect, _) => {
-      after_verdict(stored, writer, state.due_verdict(suspect, id, position))
+      after_verdict(stored, writer, due_verdict(state, suspect, id, position))
     }
     :echoed_misquote(first, writer, quoted, source) if state.is_gone(writer) => {
       if state.is_gone(first) { return none }
       after_verdict(
         :misquote(first, quoted, source),
         first,
-        state.due_verdict(quoted, id, position),
+        due_verdict(state, quoted, id, position),
       )
     }
     :echoed_misquote(first, writer, quoted, source) => {
-      match (state.due_verdict(first, id, position), state.due_verdict(quoted, id, position)) {
+      match (due_verdict(state, first, id, position), due_verdict(state, quoted, id, position)) {
         (none, none) => stored
         (some(:keep), none) => credit.misquote_by(writer, quoted, source)
         (none, some(:keep)) => :echo(first, writer)
@@ -238,6 +238,11 @@ fn settled_credit(state: State, id: Int, position: Int, stored: Credit) -> Credi
       }
     }
   }
+}
+
+// A verdict is carried out only once its suspect has gone.
+fn due_verdict(state: State, suspect: Str, id: Int, position: Int) -> Verdict? {
+  if state.is_gone(suspect) { state.verdicts.get((suspect, id, position)) } else { none }
 }
 
 fn after_verdict(doubtful: Credit, writer: Str, verdict: Verdict?) -> Credit? {

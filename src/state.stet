@@ -201,11 +201,6 @@ pub fn State.is_in_doubt(self, suspect: Str, id: Int, position: Int) -> Bool {
     and credit.is_suspect(suspect)
 }
 
-// The verdict that's to be carried out on that passage, now that this suspect has gone.
-pub fn State.due_verdict(self, suspect: Str, id: Int, position: Int) -> Verdict? {
-  if @is_gone(suspect) { @verdicts.get((suspect, id, position)) } else { none }
-}
-
 pub fn State.count_undecided(self, member: Str) -> Int {
   @writings.sum_by(it => it.suspect, member) - @verdicts.count_under(member)
 }
@@ -353,7 +348,8 @@ pub fn may_become(state: State, id: Int, at: Int, was: Piece, now: Piece) -> Boo
 
     // Each of its two doubts is settled as above, and the other remains.
     :echoed_misquote(first, writer, quoted, source) => {
-      (on_first, on_quoted) = (state.due_verdict(first, id, at), state.due_verdict(quoted, id, at))
+      on_first = if state.is_gone(first) { state.verdicts.get((first, id, at)) } else { none }
+      on_quoted = if state.is_gone(quoted) { state.verdicts.get((quoted, id, at)) } else { none }
       if on_quoted == some(:remove) { return now is :removed }
       if state.is_gone(writer) {
         if state.is_gone(first) { return now is :removed }
