@@ -1,14 +1,21 @@
 # Notes
 
 ## Open questions about the spec
-There are none. README.md lists the limits that these rules leave.
+README.md lists the limits that these rules leave.
+- **Can I object to a claim that was upheld in my own text?** For now, no. It's still a doubt, whose
+  verdict a moderator can change, and keeping my objection would break rule 12. So I'm not told of
+  it. I can object to a long copy that I made after that verdict.
+- **Is a pasted copy of an altered quotation "certainly" by whoever altered it?** For now, no, since
+  it may be the quoted member's. So it isn't in my removals, though it's erased with the first of
+  them.
 
 ## Rules that must always hold
 1. Once I've asked to leave, nobody reads my words: not in my posts, in quotations, in copies or in
    inboxes. Only a moderator sees a doubtful passage, and the post of mine that it claims to quote.
    The exception is a short copy that's written once they're hidden, which is its writer's own.
 2. When someone else leaves, my own words stay exactly as I wrote them, and replies stay in order.
-3. What I wrote first is never removed because someone who repeated it leaves.
+3. What I wrote first is never removed because someone who repeated it leaves. If that's disputed,
+   a moderator's verdict settles who wrote it first.
 4. A doubtful passage in my post is erased for someone else's departure only if a moderator says so.
 5. If I cancel during the grace period, everything is back as it was.
 6. After the grace period, no stored file has my removed passages, apart from those short copies.
@@ -18,6 +25,11 @@ There are none. README.md lists the limits that these rules leave.
    unless they hit on 16 at once.
 9. What I write, unmarked, is never erased without a moderator's say merely because it matches short
    lines by someone who leaves.
+10. No claim or objection, by itself, hides a word of any title, post or message, shows one or
+    erases one. Only a moderator's verdict does.
+11. No dispute, or its refusal, tells me a word that I couldn't already read.
+12. Once my claim is upheld and I'm erased, no stored file keeps that copy of my words, even in the
+    claim.
 
 ## Other rules that a user would notice
 - Only members can read the forum, and anyone can join. Nothing can be edited or deleted, except by
@@ -25,8 +37,8 @@ There are none. README.md lists the limits that these rules leave.
 - A title is at most 300 bytes, a body 20,000, and all that one member writes 10 MB.
 - Whoever first put a text on this forum, in public or in private, wrote it "first". So a long
   passage from elsewhere, such as an error message, goes with the first member who pasted it.
-- A text is credited once, as it's written. One that's already stored keeps its credits when the
-  rules change.
+- A text is credited once, as it's written, and only a dispute corrects that. One that's already
+  stored keeps its credits when the rules change.
 - A match that has 16 words and 50 letters by one member is a long copy of their words, and of
   whatever they quoted beside them. The rest of a match of 8 words or more is doubtful. An unmarked
   match of under 8 words is ignored.
@@ -74,13 +86,29 @@ There are none. README.md lists the limits that these rules leave.
   with nothing left is dropped.
 - A departing member's reactions aren't counted, their posts show no reactions, and nothing of
   theirs counts as unread.
-- During the grace period a member can log in, read and cancel. They can't post, send or be sent a
-  message, add a reaction or give a verdict.
+- During the grace period a member can log in, read, claim and cancel. They can't post, send or be
+  sent a message, add a reaction, object or give a verdict.
 - A moderator decides each copy of a doubtful passage separately, and can change a verdict until
-  it's carried out. A passage that's kept is its writer's from then on. Canceling discards the
-  verdicts about that member, and no others.
+  it's carried out. A passage that's kept is its writer's from then on. Canceling discards that
+  member's claims, and the objections and verdicts about them, and no others.
 - Everything certain is erased when the grace period ends. A doubtful passage stays hidden, and on
-  the disk, until a moderator decides it. A verdict that comes that late is carried out at once.
+  the disk, until a moderator decides it, and a claim's words stay on view. A verdict that comes
+  that late is carried out at once.
+- A claim covers each place where its text occurs without cutting a word or a tag, even places that
+  overlap. It leaves out what's already mine, in doubt for me or claimed by me.
+- A claim gets `not_first` for an older text by anyone whom its words are credited to or in doubt
+  for. That text is compared as matching does it, and a placeholder breaks a row of words.
+- A claim's `text` is read from the place where most of it is left, so it has the parts that were
+  already mine until they're erased. A claim that's dropped no longer counts toward my 500.
+- A long copy of an upheld claim's words is hidden as the claimant's. If the verdict is changed to
+  `keep`, that copy goes back too, and needs its own claim even if the verdict is changed again.
+- Words that I've claimed are still hidden and erased with whoever had them, whatever the verdict,
+  since they go back to that member if I cancel. Two members may claim the same words.
+- A quotation that takes its words from a passage that I objected to is a `short_match` doubt, until
+  that departure is canceled. My objection lapses if I'm erased first.
+- While I'm leaving, my removals list my own words too.
+- A preview's `doubtful` has objections, but not claims, whose words aren't hidden until they're
+  decided. Its count of doubtful passages has both.
 - A preview counts the messages between other people that would change, and doesn't show them.
 - A digest has the day's ten newest posts by other people. The first comes a day after subscribing.
 - Erasure frees the member's name. It keeps their posts' times and places under an id that no longer
