@@ -21,6 +21,7 @@ import ./departures
 import ./digests
 import ./erasure
 import ./inbox
+import ./objections
 import ./preview
 import ./reactions
 import ./review
@@ -37,6 +38,7 @@ fn add_routes(edit router: http.Router<Text>) {
   digests.add_routes(edit router)
   preview.add_routes(edit router)
   departures.add_routes(edit router)
+  objections.add_routes(edit router)
   review.add_routes(edit router)
   erasure.add_jobs(edit router)
   router.health("/healthz", () => true)

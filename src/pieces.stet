@@ -19,6 +19,17 @@ pub fn Piece.is_in_doubt(self, suspect: Str) -> Bool {
   self is :passage(_, credit) and credit.is_suspect(suspect)
 }
 
+// For each piece, whether it's between quote tags. A layout has at most one tag.
+pub fn inside_quotes(pieces: [Piece]) -> List<Bool> {
+  var is_inside = List<Bool>(), depth = 0
+  for piece in pieces {
+    if piece is :layout(text) { depth += text.count("[quote=") - text.count("[/quote]") }
+    is_inside.push(depth > 0)
+  }
+
+  is_inside
+}
+
 // The text is each piece's own, whole and in order, and nothing else. A removed passage has no text
 // but its placeholder. The only pieces that are left out are those that `merged_away` allows.
 pub fn render(pieces: [Piece]) -> Text {

@@ -59,6 +59,9 @@ pub const short_passage = "I really do not know what to tell my family."
 pub const sixteen_words =
   "I stopped taking the tablets in March and told nobody because I was ashamed of it."
 
+pub const greeting =
+  "Welcome to the forum, I am sorry that you have had to find us but you are in the right place."
+
 pub fn moderator() -> TestClient { log_in("mod") }
 
 fn doubts_path(mod: TestClient) -> Text {

@@ -42,6 +42,10 @@ pub WritingIndexes is store.Indexes<Int, Writing> {
           or (writing.place is :message(_) and writing.author == member))
     }
 
+    claim every member: Text {
+      @author.has(member) == ((old @author).has(member) or writing.author == member)
+    }
+
     runs = matching.Source(writing.author, writing.pieces).runs()
     if writing.place is :message(to) {
       for hash in runs { @private_run.add(hash) }

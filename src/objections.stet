@@ -1,0 +1,59 @@
+// Lets a member see which of their texts are about to lose words to someone else's departure.
+import json { Json }
+import server/http { Request, SignedIn }
+import server/verbs { Verbs }
+import ./paging { Paging }
+import ./pieces
+import ./removal
+import ./state { database, State }
+
+pub fn add_routes(edit router: http.Router<Text>) { router.read("GET /removals", list_removals) }
+
+// The passage at this position will be erased with `member`, and nobody will be asked.
+data Loss { position: Int, member: Text, grace_ends: Moment }
+
+fn losses(state: State, id: Int, now: Moment) -> List<Loss> {
+  stored = state.writing(id).pieces
+  is_quoted = pieces.inside_quotes(stored)
+  var found = List<Loss>()
+  for position, piece in stored {
+    :passage(_, :sure(member)) = piece else continue
+    departure = state.departures.get(member) else continue
+    if departure.can_cancel(now) and not is_quoted[position] {
+      found.push(Loss { position, member, grace_ends: departure.grace_ends })
+    }
+  }
+
+  found
+}
+
+data RemovalView { id: Int, body: Text, grace_ends: Moment }
+data RemovalList { removals: List<RemovalView>, next: Text? }
+RemovalList is Json { writes_null = true }
+
+fn list_removals(caller: SignedIn<Text>, request: Request, paging: Paging) -> RemovalList {
+  claim if succeeds {
+    any view_removals(member: id) returned view { id == caller.id and identical(view, result) }
+  }
+
+  now = Clock.now()
+  database.read(request, state => view_removals(state, caller.id, now, paging))
+}
+
+fn view_removals(state: State, member: Str, now: Moment, paging: Paging) -> RemovalList {
+  claim every view in result.removals {
+    view.body == removal.shown_text(state, view.id)
+      and state.writings.row(view.id)?.author == member
+  }
+
+  rows = state.writings.all_with_key(it => it.author, member)
+  page = rows.page(paging.from, paging.limit, (id, _) => view_removal(state, id, now))
+  RemovalList { removals: page.items, next: page.next }
+}
+
+fn view_removal(state: State, id: Int, now: Moment) -> RemovalView? {
+  claim if result is some(view) { view.id == id and view.body == removal.shown_text(state, id) }
+
+  grace_ends = try losses(state, id, now).map(loss => loss.grace_ends).min()
+  RemovalView { id, body: removal.shown_text(state, id), grace_ends }
+}
