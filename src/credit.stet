@@ -75,3 +75,15 @@ pub fn Credit.with_doubt(self, writer: Str) -> Credit {
   (quoted, source) = @misquoted() else return :echo(first, writer)
   :echoed_misquote(first, writer, quoted, source)
 }
+
+// A credit that a dispute adds to a passage, for as long as `member` is away. The passage is surely
+// theirs, unless there's a `writer` whose own words it may be.
+pub data Recredit { member: Text, writer: Text? }
+
+pub fn Recredit.credit(self) -> Credit {
+  if @writer is some(writer) { :echo(@member, writer) } else { :sure(@member) }
+}
+
+pub fn Recredit.parties(self) -> List<Text> {
+  if @writer is some(writer) { [@member, writer] } else { [@member] }
+}

@@ -79,6 +79,7 @@ fn withdraw(edit state: State, member: Str, now: Moment) {
     ..old state,
     departures: state.departures,
     verdicts: state.verdicts,
+    disputes: state.disputes,
   })
 
   claim state.departures.differs_only_at(old state.departures, member)
@@ -90,4 +91,7 @@ fn withdraw(edit state: State, member: Str, now: Moment) {
 
   state.departures.remove(member)
   _ = state.verdicts.remove_range(:under(member))
+  for id in state.disputes.all_with_key(it => it.party, member).keys() {
+    state.set_disputes(id, state.disputes_in(id).without(member))
+  }
 }

@@ -7,8 +7,9 @@ import server/jobs
 import server/members
 import server/saved_state { Tx }
 import ./invariants { is_clear_of }
+import ./pieces
 import ./removal
-import ./state { database, is_erased_form, State }
+import ./state { database, is_erased_form, State, Writing }
 
 pub fn add_jobs(edit router: http.Router<Text>) {
   router.background(
@@ -67,16 +68,21 @@ pub fn sweep_writings(edit state: State, member: Str, after: Int) -> Int? {
     }
   }
 
-  ids = next_batch(state, member, after)
   var last: Int? = none, bytes = 0
-  for done, id in ids {
+  for _ in 0..batch_rows {
     invariant has_only_erased(old state, state)
-    invariant every i in done..ids.size { is_untouched(old state, state, ids[i]) }
-    invariant last == if done == 0 { none } else { some(ids[done - 1]) }
-    invariant if state.is_gone(member) {
-      every i in 0..done { is_clear_of(state, member, ids[i]) }
+    invariant if last is some(id) { after < id and state.writings.row(id) is not none }
+    invariant every id: Int {
+      id <= (last else after) or is_untouched(old state, state, id)
     }
 
+    invariant if state.is_gone(member) {
+      every id: Int {
+        id <= after or id > (last else after) or is_clear_of(state, member, id)
+      }
+    }
+
+    id = state.next_naming(member, last else after) else break
     bytes += state.writing(id).size()
     settle(edit state, id)
     last = id
@@ -86,32 +92,16 @@ pub fn sweep_writings(edit state: State, member: Str, after: Int) -> Int? {
   last
 }
 
-// The first few writings after this id that name the member.
-fn next_batch(state: State, member: Str, after: Int) -> List<Int> {
-  claim every id in result { after < id and state.writings.row(id) is not none }
-  claim every j in 0..result.size {
-    every i in 0..j { result[i] < result[j] }
-  }
-
-  claim every id: Int {
-    if after < id and state.writings.row(id) is some(writing) and writing.names(member) {
-      result.has(id) or (result.last() is some(last) and last < id)
-    }
-  }
-
-  rows = state.writings.all_with_key(it => it.credited, member).after(after)
-  prove every id: Int {
-    (rows.plan.rows.get(id) is not none)
-      == (after < id and state.writings.row(id) is some(writing) and writing.names(member))
-  }
-
-  rows.limit(batch_rows).keys()
-}
-
 // Writings have changed only as the rule on them allows, no other sweep's work is undone, and the
 // only verdicts that have gone are those that were carried out.
 spec fn has_only_erased(before: State, after: State) -> Bool {
-  identical(after, State { ..before, writings: after.writings, verdicts: after.verdicts })
+  identical(after, State {
+    ..before,
+    writings: after.writings,
+    verdicts: after.verdicts,
+    disputes: after.disputes,
+  })
+    and after.disputes.has_same_origin(before.disputes)
     and after.writings.has_same_origin(before.writings)
     and after.verdicts.has_same_origin(before.verdicts)
     and after.writings.count_in(:all) == before.writings.count_in(:all)
@@ -135,9 +125,11 @@ spec fn has_only_erased(before: State, after: State) -> Bool {
 }
 
 spec fn is_untouched(before: State, after: State, id: Int) -> Bool {
-  identical(after.writings.row(id), before.writings.row(id)) and every key: (Text, Int, Int) {
-    key.1 != id or after.verdicts.row(key) == before.verdicts.row(key)
-  }
+  identical(after.writings.row(id), before.writings.row(id))
+    and identical(after.disputes.row(id), before.disputes.row(id))
+    and every key: (Text, Int, Int) {
+      key.1 != id or after.verdicts.row(key) == before.verdicts.row(key)
+    }
 }
 
 fn settle(edit state: State, id: Int) {
@@ -145,31 +137,15 @@ fn settle(edit state: State, id: Int) {
   claim every other: Int { other == id or is_untouched(old state, state, other) }
   claim every member: Text { not state.is_gone(member) or is_clear_of(state, member, id) }
 
-  var writing = state.writing(id)
+  (writing, disputed) = (state.writing(id), state.disputes_in(id))
   settled = removal.settled(state, id)
-  if settled == writing.pieces { return }
-
-  for position, piece in writing.pieces {
-    invariant identical(state, State { ..old state, verdicts: state.verdicts })
-    invariant state.verdicts.has_same_origin((old state).verdicts)
-    invariant every key: (Text, Int, Int) {
-      state.verdicts.row(key) == (old state).verdicts.row(key)
-        or (state.verdicts.row(key) is none
-          and key.1 == id
-          and 0 <= key.2 < position
-          and not settled[key.2].is_in_doubt(key.0))
-    }
-
-    :passage(_, credit) = piece else continue
-    for suspect in credit.suspects() {
-      if not settled[position].is_in_doubt(suspect) {
-        state.verdicts.remove((suspect, id, position))
-      }
-    }
+  left = removal.settled_disputes(state, id, settled)
+  if settled != writing.pieces {
+    state.writings.put(id, Writing { ..writing, pieces: settled })
   }
 
-  writing.pieces = settled
-  state.writings.put(id, writing)
+  if left != disputed { state.set_disputes(id, left) }
+  state.discard_spent_verdicts(id, pieces.doubts(writing.pieces) + disputed.doubts())
 }
 
 // Removes a batch of the rows that are only about the member, and returns whether there were any.
@@ -185,6 +161,7 @@ fn sweep_own_rows(edit state: State, member: Str) -> Bool {
     subscriptions: _,
     departures: _,
     verdicts: _,
+    disputes: _,
   } = state
 
   state.subscriptions.remove(member)

@@ -1,25 +1,35 @@
-// Lets a member see which of their texts are about to lose words to someone else's departure.
+// Lets a member see which of their texts are about to lose words to someone else's departure, and
+// object. An objection puts each such passage in doubt, as if it were a short match.
+import error
 import json { Json }
-import server/http { Request, SignedIn }
+import server/http { Created, Reply, Request, Response, SignedIn }
 import server/verbs { Verbs }
+import ./access
+import ./credit { Recredit }
+import ./disputes { Marks }
 import ./paging { Paging }
 import ./pieces
 import ./removal
 import ./state { database, State }
 
-pub fn add_routes(edit router: http.Router<Text>) { router.read("GET /removals", list_removals) }
+pub fn add_routes(edit router: http.Router<Text>) {
+  router.read("GET /removals", list_removals)
+  router.write("POST /objections", create)
+}
 
 // The passage at this position will be erased with `member`, and nobody will be asked.
 data Loss { position: Int, member: Text, grace_ends: Moment }
 
 fn losses(state: State, id: Int, now: Moment) -> List<Loss> {
-  stored = state.writing(id).pieces
+  (stored, disputed) = (state.writing(id).pieces, state.disputes_in(id))
   is_quoted = pieces.inside_quotes(stored)
   var found = List<Loss>()
   for position, piece in stored {
     :passage(_, :sure(member)) = piece else continue
     departure = state.departures.get(member) else continue
-    if departure.can_cancel(now) and not is_quoted[position] {
+    if departure.can_cancel(now)
+        and not is_quoted[position]
+        and not disputed.has_doubt(member, position) {
       found.push(Loss { position, member, grace_ends: departure.grace_ends })
     }
   }
@@ -56,4 +66,33 @@ fn view_removal(state: State, id: Int, now: Moment) -> RemovalView? {
 
   grace_ends = try losses(state, id, now).map(loss => loss.grace_ends).min()
   RemovalView { id, body: removal.shown_text(state, id), grace_ends }
+}
+
+data Objection is Json { id: Int }
+
+fn create(caller: SignedIn<Text>, request: Request, objection: Objection) -> Response {
+  database.write(request, caller, (state, tx) => {
+    add(edit state, tx.user_id, objection.id, tx.now)
+    Created(objection).respond()
+  })
+}
+
+pub fn add(edit state: State, member: Str, id: Int, now: Moment) {
+  access.check_staying(state, member)
+  writing = error.found(state.writings.get(id))
+  if writing.author != member { fail error.not_found() }
+  lost = losses(state, id, now)
+  if lost.is_empty() {
+    fail error.conflict("that text has nothing to object to", code: "nothing_to_dispute")
+  }
+
+  var disputed = state.disputes_in(id)
+  disputed.marks.grow_to(writing.pieces.size, Marks {})
+  for loss in lost {
+    edit marks = disputed.marks[loss.position]
+    marks.recredits.push(Recredit { member: loss.member, writer: member })
+    marks.objected_to.push(loss.member)
+  }
+
+  state.disputes.put(id, disputed)
 }

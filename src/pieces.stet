@@ -19,6 +19,17 @@ pub fn Piece.is_in_doubt(self, suspect: Str) -> Bool {
   self is :passage(_, credit) and credit.is_suspect(suspect)
 }
 
+// The suspect and the position of each doubt that the credits have.
+pub fn doubts(pieces: [Piece]) -> List<(Text, Int)> {
+  var found = List<(Text, Int)>()
+  for position, piece in pieces {
+    :passage(_, credit) = piece else continue
+    for suspect in credit.suspects() { found.push((suspect, position)) }
+  }
+
+  found
+}
+
 // For each piece, whether it's between quote tags. A layout has at most one tag.
 pub fn inside_quotes(pieces: [Piece]) -> List<Bool> {
   var is_inside = List<Bool>(), depth = 0

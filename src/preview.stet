@@ -32,9 +32,11 @@ fn summarize(caller: SignedIn<Text>, request: Request) -> Summary {
       reactions: state.reactions.count_by(it => it.member, caller.id),
     }
 
-    for row in state.writings.all_with_key(it => it.credited, caller.id) {
-      (id, writing) = (row.key(), row.value())
+    var id = 0
+    loop {
+      id = state.next_naming(caller.id, id) else return summary
       if removal.shown(staying, id) == removal.shown(leaving, id) { continue }
+      writing = state.writing(id)
       if writing.author == caller.id {
         summary.own_writings += 1
       } else if access.may_read(caller.id, writing) {
@@ -43,8 +45,6 @@ fn summarize(caller: SignedIn<Text>, request: Request) -> Summary {
         summary.others_private += 1
       }
     }
-
-    summary
   })
 }
 
@@ -80,8 +80,10 @@ fn view_changes(state: State, member: Str, paging: Paging) -> ChangeList {
 
   staying = removal.if_staying(copy state, member)
   leaving = removal.if_leaving(copy state, member)
-  rows = state.writings.all_with_key(it => it.credited, member)
-  page = rows.page(paging.from, paging.limit, (id, _) => change_in(staying, leaving, member, id))
+  page = paging.by_id(
+    after => state.next_naming(member, after),
+    id => change_in(staying, leaving, member, id),
+  )
   ChangeList { changes: page.items, next: page.next }
 }
 
@@ -109,9 +111,9 @@ fn change_in(staying: State, leaving: State, member: Str, id: Int) -> Change? {
 
   var doubtful = List<Text>()
   for position, piece in before {
-    :passage(text, credit) = piece else continue
+    :passage(text, _) = piece else continue
     is_undecided = not leaving.verdicts.has((member, id, position))
-    if credit.is_suspect(member) and is_undecided { doubtful.push(text) }
+    if leaving.is_in_doubt(member, id, position) and is_undecided { doubtful.push(text) }
   }
 
   Change {

@@ -57,3 +57,17 @@ test "a preview doesn't tell whether I guessed what follows a quotation in someo
     }
   })
 }
+
+test "the preview's changes come in pages" {
+  with_server(() => {
+    ann = sign_up("ann")
+    _ = start_thread(ann, "Hi", "one")
+    _ = reply(ann, 1, "two")
+
+    first = ann.get("/departure/preview/changes?limit=2")
+    rest = ann.get("/departure/preview/changes?limit=1&from={first.text_at("next")}")
+    expect first.int_at("changes.size") == 2 and rest.text_at("changes.0.before") == "two"
+    expect rest.json_at("next") == "null"
+    expect ann.get("/departure/preview/changes?limit=2&from=junk").body == first.body
+  })
+}

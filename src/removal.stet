@@ -1,9 +1,10 @@
 // What a departure hides, and what it then erases. Nothing is stored to hide a passage: readers'
 // views are worked out from its credit and from who is away, so leaving and canceling are
 // immediate.
-import ./credit { Credit }
+import ./credit { Credit, Recredit }
+import ./disputes { Disputes, Marks }
 import ./pieces { Piece }
-import ./state { Departure, may_become, State, Verdict }
+import ./state { Departure, may_be_left, may_become, State, Verdict }
 
 // A doubtful passage is hidden until a moderator keeps it. An echo is never hidden just because the
 // member who repeated it is away, since someone else wrote it first.
@@ -23,45 +24,75 @@ fn is_doubted(state: State, suspect: Str, id: Int, position: Int) -> Bool {
   state.is_away(suspect) and state.verdicts.get((suspect, id, position)) != some(:keep)
 }
 
+// Each credit that a dispute adds can hide a passage too. The stored one stops counting only where
+// it's the very one that's disputed, or where the dispute can no longer be discarded.
+fn is_withheld(
+  state: State,
+  id: Int,
+  position: Int,
+  stored: Credit,
+  recredits: [Recredit],
+) -> Bool {
+  is_replaced = recredits.any(each => stored == :sure(each.member) or state.is_gone(each.member))
+  recredits.any(each => is_hidden(state, id, position, each.credit()))
+    or (not is_replaced and is_hidden(state, id, position, stored))
+}
+
 // A writing as its readers see it.
 pub fn shown(state: State, id: Int) -> List<Piece> {
   claim state.writings.row(id) is some(writing)
     and result.size == writing.pieces.size
     and every at in 0..result.size {
-      is_shown_rightly(state, id, at, writing.pieces[at], result[at])
+      is_seen_rightly(state, id, at, state.disputes_in(id).at(at), writing.pieces[at], result[at])
     }
 
-  stored = state.writing(id).pieces
-  List.filled_by(stored.size, position => shown_piece(state, id, position, stored[position]))
+  (stored, disputed) = (state.writing(id).pieces, state.disputes_in(id))
+  List.filled_by(stored.size, at => shown_piece(state, id, at, disputed.at(at), stored[at]))
 }
 
 // What members are promised about a stored piece, and what's `seen` in its place.
-spec fn is_shown_rightly(state: State, id: Int, at: Int, stored: Piece, seen: Piece) -> Bool {
-  match stored {
-    :passage(_, :sure(writer)) => seen == if state.is_away(writer) { Piece.removed } else { stored }
-    :passage(_, :echo(first, writer)) => {
+spec fn is_seen_rightly(
+  state: State,
+  id: Int,
+  at: Int,
+  marks: Marks,
+  stored: Piece,
+  seen: Piece,
+) -> Bool {
+  :passage(_, credit) = stored else return seen == stored
+  is_replaced = any each in marks.recredits {
+    credit == :sure(each.member) or state.is_gone(each.member)
+  }
+
+  is_shown = (is_replaced or may_be_shown(state, id, at, credit))
+    and every each in marks.recredits { may_be_shown(state, id, at, each.credit()) }
+  seen == if is_shown { stored } else { Piece.removed }
+}
+
+spec fn may_be_shown(state: State, id: Int, at: Int, credit: Credit) -> Bool {
+  match credit {
+    :sure(writer) => not state.is_away(writer)
+    :echo(first, writer) => {
       is_kept = state.verdicts.row((first, id, at)) == some(:keep) and not state.is_away(writer)
-      seen == if not state.is_away(first) or is_kept { stored } else { Piece.removed }
+      not state.is_away(first) or is_kept
     }
-    :passage(_, :misquote(writer, quoted, _)) => {
+    :misquote(writer, quoted, _) => {
       is_clear = not state.is_away(quoted) or state.verdicts.row((quoted, id, at)) == some(:keep)
-      seen == if is_clear and not state.is_away(writer) { stored } else { Piece.removed }
+      is_clear and not state.is_away(writer)
     }
-    :passage(_, :echoed_misquote(first, writer, quoted, _)) => {
+    :echoed_misquote(first, writer, quoted, _) => {
       is_kept = state.verdicts.row((first, id, at)) == some(:keep) and not state.is_away(writer)
       is_clear = not state.is_away(quoted) or state.verdicts.row((quoted, id, at)) == some(:keep)
-      seen
-        == if is_clear and (not state.is_away(first) or is_kept) { stored } else { Piece.removed }
+      is_clear and (not state.is_away(first) or is_kept)
     }
-    :layout(_) | :removed => seen == stored
   }
 }
 
-fn shown_piece(state: State, id: Int, position: Int, piece: Piece) -> Piece {
-  claim is_shown_rightly(state, id, position, piece, result)
+fn shown_piece(state: State, id: Int, position: Int, marks: Marks, piece: Piece) -> Piece {
+  claim is_seen_rightly(state, id, position, marks, piece, result)
 
   :passage(_, credit) = piece else return piece
-  if is_hidden(state, id, position, credit) { :removed } else { piece }
+  if is_withheld(state, id, position, credit, marks.recredits) { :removed } else { piece }
 }
 
 // Routes get a writing's text from here, and each one claims that it does.
@@ -96,7 +127,14 @@ pub fn hidden_words_change_no_text(
     }
   }
 
-  if not is_leavers { return true }
+  // A moderator may have kept them after an objection.
+  recredits = state.disputes_in(id).at(position).recredits
+  is_kept = recredits.map(each => state.verdicts.get((each.member, id, position)) == some(:keep))
+  is_recredited = any i in 0..recredits.size {
+    state.departures.has(recredits[i].member) and not is_kept[i]
+  }
+
+  if not (is_leavers and not is_kept.has(true)) and not is_recredited { return true }
   before = shown(state, asked_id)
   text_before = shown_text(state, asked_id)
   writing.pieces[position] = :passage(other_words, credit)
@@ -151,13 +189,60 @@ pub fn settled(state: State, id: Int) -> List<Piece> {
   claim state.writings.row(id) is some(writing)
     and result.size == writing.pieces.size
     and every at in 0..result.size {
-      loses_nothing_wrongly(state, id, at, writing.pieces[at], result[at])
-        and keeps_nothing_wrongly(state, id, at, result[at])
-        and may_become(state, id, at, writing.pieces[at], result[at])
+      is_left_rightly(state, id, at, state.disputes_in(id).at(at), writing.pieces[at], result[at])
     }
 
-  stored = state.writing(id).pieces
-  List.filled_by(stored.size, position => settled_piece(state, id, position, stored[position]))
+  (stored, disputed) = (state.writing(id).pieces, state.disputes_in(id))
+  List.filled_by(stored.size, at => settled_with_marks(state, id, at, disputed.at(at), stored[at]))
+}
+
+spec fn is_left_rightly(
+  state: State,
+  id: Int,
+  at: Int,
+  marks: Marks,
+  stored: Piece,
+  left: Piece,
+) -> Bool {
+  is_fair_by_dispute = stored is :passage(text, _) and any each in marks.recredits {
+    state.is_gone(each.member)
+      and loses_nothing_wrongly(state, id, at, :passage(text, each.credit()), left)
+  }
+
+  (loses_nothing_wrongly(state, id, at, stored, left) or is_fair_by_dispute)
+    and keeps_nothing_wrongly(state, id, at, left)
+    and may_be_left(state, id, at, marks, stored, left)
+}
+
+// Once its member has gone, a dispute's credit is the passage's own.
+fn settled_with_marks(state: State, id: Int, position: Int, marks: Marks, piece: Piece) -> Piece {
+  claim is_left_rightly(state, id, position, marks, piece, result)
+
+  :passage(text, stored) = piece else return piece
+  final = marks.recredits.filter(each => state.is_gone(each.member)).map(each => each.credit())
+  if final.any(credit => settled_credit(state, id, position, credit) is none) { return :removed }
+  settled_piece(state, id, position, :passage(text, final.first() else stored))
+}
+
+// What's left of a writing's disputes when its pieces have become `left`.
+pub fn settled_disputes(state: State, id: Int, left: [Piece]) -> Disputes {
+  disputed = state.disputes_in(id)
+  Disputes {
+    marks: List.filled_by(disputed.marks.size, at => {
+      settled_marks(state, disputed.marks[at], left[at])
+    }),
+  }
+}
+
+fn settled_marks(state: State, marks: Marks, left: Piece) -> Marks {
+  if left is not :passage(_, _) { return Marks {} }
+
+  // As with a short match, a doubt ends if its writer goes first.
+  recredits = marks.recredits.filter(each => not each.parties().any(party => state.is_gone(party)))
+  var kept = Marks { recredits }
+  kept.objected_to =
+    marks.objected_to.filter(suspect => left.is_in_doubt(suspect) or kept.has_doubt(suspect))
+  kept
 }
 
 // A passage keeps its exact text, unless whoever wrote it first has gone. If it's in doubt and its
@@ -201,8 +286,8 @@ fn settled_piece(state: State, id: Int, position: Int, piece: Piece) -> Piece {
 
   // Erasure makes no difference to readers, so the preview and the grace period show what it will
   // do.
-  claim (shown_piece(state, id, position, result) is :removed)
-    == (shown_piece(state, id, position, piece) is :removed)
+  claim (shown_piece(state, id, position, Marks {}, result) is :removed)
+    == (shown_piece(state, id, position, Marks {}, piece) is :removed)
 
   :passage(text, credit) = piece else return piece
   remaining = settled_credit(state, id, position, credit)

@@ -5,8 +5,10 @@ import server/http { Request, Response, Staff }
 import server/verbs { Verbs }
 import ./access
 import ./credit { Credit }
+import ./disputes { Disputes }
 import ./erasure
 import ./paging { Paging }
+import ./pieces
 import ./removal
 import ./state { database, Departure, State, Verdict, Writing }
 
@@ -61,7 +63,7 @@ fn list_departures(_: Staff<Text>, request: Request, paging: Paging) -> Departur
   })
 }
 
-type Reason = short_match | altered_quote
+type Reason = short_match | altered_quote | objection
 data DoubtView { id: Int, position: Int, reason: Reason, text: Text, verdict: Verdict? }
 data DoubtList { doubts: List<DoubtView>, next: Text? }
 DoubtView is Json { writes_null = true }
@@ -82,28 +84,26 @@ fn view_doubts(state: State, member: Str, paging: Paging) -> DoubtList {
   }
 
   if not state.is_away(member) { fail error.not_found() }
-  rows = state.writings.all_with_key(it => it.suspect, member)
-  page = rows.page(
-    paging.from,
-    paging.limit,
-    (id, writing) => some(doubts_in(state, member, id, writing)),
+  page = paging.by_id(
+    after => state.next_doubting(member, after),
+    id => some(doubts_in(state, member, id)),
   )
   DoubtList { doubts: page.items.flat_map(doubts => doubts), next: page.next }
 }
 
-fn doubts_in(state: State, member: Str, id: Int, writing: Writing) -> List<DoubtView> {
-  claim if state.is_away(member) and identical(state.writings.row(id), some(writing)) {
+fn doubts_in(state: State, member: Str, id: Int) -> List<DoubtView> {
+  claim if state.is_away(member) {
     every view in result { is_up_for_review(state, view) }
   }
 
-  var doubts = List<DoubtView>()
-  for position, piece in writing.pieces {
-    if piece is :passage(text, credit) and credit.is_suspect(member) {
-      doubts.push(view_doubt(state, id, position, Doubt { text, credit, suspect: member }))
-    }
+  (writing, disputed) = (state.writing(id), state.disputes_in(id))
+  var views = List<DoubtView>()
+  for position in 0..writing.pieces.size {
+    doubt = doubt_at(writing, disputed, position, member) else continue
+    views.push(view_doubt(state, id, position, doubt))
   }
 
-  doubts
+  views
 }
 
 // The text is one doubtful passage and no more, and the member whose words it may be is away.
@@ -111,37 +111,56 @@ spec fn is_up_for_review(state: State, view: DoubtView) -> Bool {
   state.writings.row(view.id) is some(writing)
     and writing.pieces.get(view.position) is some(:passage(text, credit))
     and text == view.text
-    and match credit {
-      :sure(_) => false
-      :echo(suspect, _) | :misquote(_, suspect, _) => state.is_away(suspect)
-      :echoed_misquote(first, _, quoted, _) => state.is_away(first) or state.is_away(quoted)
-    }
+    and (has_suspect_away(state, credit)
+      or any each in state.disputes_in(view.id).at(view.position).recredits {
+        has_suspect_away(state, each.credit())
+      })
 }
 
-data Doubt { text: Text, credit: Credit, suspect: Text }
+spec fn has_suspect_away(state: State, credit: Credit) -> Bool {
+  match credit {
+    :sure(_) => false
+    :echo(suspect, _) | :misquote(_, suspect, _) => state.is_away(suspect)
+    :echoed_misquote(first, _, quoted, _) => state.is_away(first) or state.is_away(quoted)
+  }
+}
 
-// The writing that the passage was marked as a quotation of, if that's the suspect's.
-fn Doubt.original(self) -> Int? {
-  (quoted, source) = try @credit.misquoted()
-  if quoted == @suspect { source } else { none }
+// `original` is the suspect's writing that the passage is said to come from.
+data Doubt { text: Text, suspect: Text, reason: Reason, original: Int? = none }
+
+fn doubt_at(writing: Writing, disputed: Disputes, position: Int, suspect: Str) -> Doubt? {
+  some(:passage(text, credit)) = writing.pieces.get(position) else return none
+  if credit.misquoted() is some((quoted, source)) and quoted == suspect {
+    return Doubt { text, suspect, reason: :altered_quote, original: source }
+  }
+
+  marks = disputed.at(position)
+  if not credit.is_suspect(suspect) and not marks.has_doubt(suspect) { return none }
+  Doubt {
+    text,
+    suspect,
+    reason: if marks.objected_to.has(suspect) { :objection } else { :short_match },
+  }
 }
 
 // A moderator can reach a passage only while it's in doubt, and a suspect is away.
-fn find_doubt(state: State, id: Int, position: Int) -> Doubt {
+fn suspects_away(state: State, id: Int, position: Int) -> List<Text> {
   claim if succeeds {
-    result.credit.is_suspect(result.suspect) and state.is_away(result.suspect)
+    every suspect in result {
+      state.is_in_doubt(suspect, id, position) and state.is_away(suspect)
+    }
   }
 
-  writing = error.found(state.writings.get(id))
-  some(:passage(text, credit)) = writing.pieces.get(position) else fail error.not_found()
-  suspect = error.found(credit.suspects().filter(member => state.is_away(member)).first())
-  Doubt { text, credit, suspect }
+  doubts =
+    pieces.doubts(error.found(state.writings.get(id)).pieces) + state.disputes_in(id).doubts()
+  suspects = doubts.filter(((suspect, at)) => at == position and state.is_away(suspect))
+  if suspects.is_empty() { fail error.not_found() }
+  suspects.map(((suspect, _)) => suspect)
 }
 
 fn view_doubt(state: State, id: Int, position: Int, doubt: Doubt) -> DoubtView {
-  reason: Reason = if doubt.original() is none { :short_match } else { :altered_quote }
   verdict = state.verdicts.get((doubt.suspect, id, position))
-  DoubtView { id, position, reason, text: doubt.text, verdict }
+  DoubtView { id, position, reason: doubt.reason, text: doubt.text, verdict }
 }
 
 // `context` is the writing that the passage is in, and `original` is the one that it claims to
@@ -171,7 +190,9 @@ fn view_details(state: State, moderator: Str, id: Int, position: Int) -> DoubtDe
       and original == removal.shown_text(removal.if_staying(state, quoted), source)
   }
 
-  doubt = find_doubt(state, id, position)
+  suspect = suspects_away(state, id, position)[0]
+  doubt = doubt_at(state.writing(id), state.disputes_in(id), position, suspect)
+    else panic("it's in doubt")
   var details = DoubtDetails {
     doubt: view_doubt(state, id, position, doubt),
     context: none,
@@ -179,7 +200,7 @@ fn view_details(state: State, moderator: Str, id: Int, position: Int) -> DoubtDe
   }
 
   if access.may_read_id(state, moderator, id) { details.context = removal.shown_text(state, id) }
-  if doubt.original() is some(source) and access.may_read_id(state, moderator, source) {
+  if doubt.original is some(source) and access.may_read_id(state, moderator, source) {
     details.original = removal.shown_text(removal.if_staying(copy state, doubt.suspect), source)
   }
 
@@ -197,8 +218,7 @@ fn decide(
 ) -> Response {
   database.write(request, caller, (state, tx) => {
     access.check_staying(state, tx.user_id)
-    for suspect in find_doubt(state, id, position).credit.suspects() {
-      if not state.is_away(suspect) { continue }
+    for suspect in suspects_away(state, id, position) {
       state.verdicts.put((suspect, id, position), decision.verdict)
       erasure.revisit(edit state, suspect, id, tx.now)
     }

@@ -1,6 +1,6 @@
 // Helpers for the tests that run the real server on a simulated network, disk and clock.
 import json
-import server/scenarios { TestClient, anonymous, as_user, day, move_clock, wait }
+import server/scenarios { TestClient, anonymous, as_user, day, move_clock, Reply, wait }
 import ./main
 
 pub fn with_server(scene: fn()) {
@@ -46,6 +46,15 @@ pub fn bodies(client: TestClient, thread: Int) -> List<Text> {
 
 pub fn start_leaving(client: TestClient) {
   expect client.post("/departure", "\{\"password\":\"{client.name} password\"}").status() == 201
+}
+
+// The response's status, and its error code if that's 409.
+pub fn outcome(response: Reply) -> Text {
+  if response.status() == 409 { "409 {response.text_at("error")}" } else { "{response.status()}" }
+}
+
+pub fn object(client: TestClient, id: Int) -> Text {
+  outcome(client.post("/objections", json.object().put("id", id).finish()))
 }
 
 // It's long enough that an unmarked copy is surely one.

@@ -2,9 +2,12 @@
 import server/saved_state { Tx }
 import server/store
 import ./access
+import ./disputes { Disputes, Marks }
 import ./invariants
 import ./matching
+import ./paging
 import ./pieces { Piece }
+import ./removal
 
 // Where a writing appears. A thread has the id of its title.
 pub type Place = title | post(thread: Int) | message(to: Text)
@@ -96,6 +99,18 @@ spec fn names(piece: Piece, member: Str) -> Bool {
   }
 }
 
+pub data DisputeIndexes {
+  party: store.Index<Text>,    // everyone whom they name
+  suspect: store.Index<Text>,  // Its amount is the number of doubts that they add.
+}
+
+pub DisputeIndexes is store.Indexes<Int, Disputes> {
+  fn add_keys(edit self, _id: Int, disputed: Disputes) {
+    for member in disputed.parties() { @party.add(member) }
+    for (suspect, _) in disputed.doubts() { @suspect.add_amount(suspect, 1) }
+  }
+}
+
 pub data Thread { first_post: Int }
 
 // Only a thread's first post replies to nothing.
@@ -166,6 +181,9 @@ pub type State {
 
   // By suspect, writing and position. Each is about a passage that's still in doubt.
   pub verdicts: store.Table<(Text, Int, Int), Verdict> = store.Table(),
+
+  // By writing. Most have no row.
+  pub disputes: store.Table<Int, Disputes, store.InMemory, DisputeIndexes> = store.Table(),
 }
 
 pub State is store.Tables
@@ -198,15 +216,48 @@ pub fn State.is_gone(self, member: Str) -> Bool {
 
 fn State.is_swept(self, member: Str) -> Bool { @departures.get(member)?.stage == :swept }
 
-// Whether that passage's credit is in doubt, with this member as its suspect.
+pub fn State.disputes_in(self, id: Int) -> Disputes { @disputes.get(id) else Disputes {} }
+
+pub fn State.set_disputes(edit self, id: Int, take disputed: Disputes) {
+  if disputed.is_empty() { @disputes.remove(id) } else { @disputes.put(id, disputed) }
+}
+
+// Whether there's a doubt at that position, with this member as its suspect.
 pub fn State.is_in_doubt(self, suspect: Str, id: Int, position: Int) -> Bool {
-  @writings.get(id) is some(writing)
-    and writing.pieces.get(position) is some(:passage(_, credit))
-    and credit.is_suspect(suspect)
+  is_stored = @writings.read(id, writing => {
+    writing.pieces.get(position) is some(piece) and piece.is_in_doubt(suspect)
+  })
+
+  is_stored == some(true)
+    or @disputes.read(id, disputed => disputed.has_doubt(suspect, position)) == some(true)
+}
+
+// `doubts` has the suspects and positions of a writing's doubts, some of which may have ended.
+pub fn State.discard_spent_verdicts(edit self, id: Int, doubts: [(Text, Int)]) {
+  for (suspect, position) in doubts {
+    if not @is_in_doubt(suspect, id, position) { @verdicts.remove((suspect, id, position)) }
+  }
 }
 
 pub fn State.count_undecided(self, member: Str) -> Int {
-  @writings.sum_by(it => it.suspect, member) - @verdicts.count_under(member)
+  doubts = @writings.sum_by(it => it.suspect, member) + @disputes.sum_by(it => it.suspect, member)
+  doubts - @verdicts.count_under(member)
+}
+
+// The first writing after this id whose credits or disputes name the member.
+pub fn State.next_naming(self, member: Str, after: Int) -> Int? {
+  paging.earlier(
+    @writings.all_with_key(it => it.credited, member).after(after).limit(1).keys().first(),
+    @disputes.all_with_key(it => it.party, member).after(after).limit(1).keys().first(),
+  )
+}
+
+// The first writing after this id that has a doubt about the member.
+pub fn State.next_doubting(self, member: Str, after: Int) -> Int? {
+  paging.earlier(
+    @writings.all_with_key(it => it.suspect, member).after(after).limit(1).keys().first(),
+    @disputes.all_with_key(it => it.suspect, member).after(after).limit(1).keys().first(),
+  )
 }
 
 pub const moderator_role = 1
@@ -228,6 +279,7 @@ pub State is saved_state.Stored {
       subscriptions: _,
       departures,
       verdicts,
+      disputes,
     } = after
 
     is_erasure = writings.all_changes(before.writings, (id, old_row, new_row) => {
@@ -248,6 +300,15 @@ pub State is saved_state.Stored {
     })
 
     tx.guard_rule("a new writing has no words of someone whose sweep is over", is_fresh)
+
+    is_harmless = disputes.all_changes(before.disputes, (id, old_row, new_row) => {
+      adds_doubt = (new_row?.doubts().size else 0) > (old_row?.doubts().size else 0)
+      not adds_doubt
+        or not before.writings.has(id)
+        or removal.shown(after, id) == removal.shown(before, id)
+    })
+
+    tx.guard_rule("a dispute by itself hides no word, and shows none", is_harmless)
 
     is_own = writings.all_new_values(before.writings, row => row.author, id => id == tx.user_id)
     kept_own = tx.keeps_rule("members write only in their own name", is_own)
@@ -323,11 +384,22 @@ pub State is saved_state.Stored {
 // Whether each piece is where it was, and is changed only as the departures and verdicts in `state`
 // allow. This doesn't ask removal.stet, or a mistake there would be in the rule too.
 pub fn is_erased_form(state: State, id: Int, original: Writing, writing: Writing) -> Bool {
+  disputed = state.disputes_in(id)
   Writing { ..writing, pieces: original.pieces } == original
     and writing.pieces.size == original.pieces.size
     and every at in 0..writing.pieces.size {
-      may_become(state, id, at, original.pieces[at], writing.pieces[at])
+      may_be_left(state, id, at, disputed.at(at), original.pieces[at], writing.pieces[at])
     }
+}
+
+// A dispute's credit takes the place of the stored one when its member has gone. Until then, it
+// changes nothing.
+pub fn may_be_left(state: State, id: Int, at: Int, marks: Marks, was: Piece, now: Piece) -> Bool {
+  may_become(state, id, at, was, now)
+    or (was is :passage(text, _) and marks.recredits.any(recredit => {
+      state.is_gone(recredit.member)
+        and may_become(state, id, at, :passage(text, recredit.credit()), now)
+    }))
 }
 
 pub fn may_become(state: State, id: Int, at: Int, was: Piece, now: Piece) -> Bool {

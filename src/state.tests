@@ -1,6 +1,6 @@
 // These tests break each rule in `State.rules` on purpose. The routes never do, so nothing else
 // would notice if a rule were weakened or removed.
-import ./credit { Credit }
+import ./credit { Credit, Recredit }
 
 fn writing_by(author: Str) -> Writing {
   Writing {
@@ -190,6 +190,35 @@ test "a verdict lasts just as long as its doubt and its departure" {
     })
 
     expect is_fair == not takes_others
+  }
+}
+
+fn recredit(edit state: State, id: Int, member: Str, writer: Text?) {
+  state.disputes.put(id, Disputes { marks: [Marks { recredits: [Recredit { member, writer }] }] })
+}
+
+test "a dispute by itself hides no word, and shows none" {
+  expect is_allowed("ann", state => recredit(edit state, 9, "di", writer: "ann"))
+  expect not is_allowed("ann", state => recredit(edit state, 2, "cy", writer: "ann"))
+  expect not is_allowed_after(
+    state => state.verdicts.put(("di", 9, 0), :keep),
+    "ann",
+    state => recredit(edit state, 9, "di", writer: "ann"),
+  )
+}
+
+test "a dispute's credit is stored only once its member has gone" {
+  for member in ["cy", "di"] {
+    is_fair = is_allowed_after(
+      state => {
+        begin_erasure(edit state, "di")
+        recredit(edit state, 2, member, writer: "ann")
+      },
+      "",
+      state => set_pieces(edit state, 2, [:passage("Hello", :echo(member, "ann"))]),
+    )
+
+    expect is_fair == (member == "di")
   }
 }
 

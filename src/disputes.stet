@@ -1,0 +1,55 @@
+// What objections say about a writing. That's kept apart from its pieces, which don't change until
+// someone has gone. So a cancellation only has to discard it, however much text it's about.
+import ./credit { Recredit }
+
+// What's said about one passage.
+pub data Marks {
+  recredits: List<Recredit> = [],  // at most one for each member
+
+  // The suspects whose doubt here began as an objection.
+  objected_to: List<Text> = [],
+}
+
+pub fn Marks.has_doubt(self, suspect: Str) -> Bool {
+  @recredits.any(recredit => recredit.member == suspect and recredit.writer is not none)
+}
+
+// `marks` has an item for each of the writing's pieces.
+pub data Disputes { marks: List<Marks> = [] }
+
+pub fn Disputes.at(self, position: Int) -> Marks { @marks.get(position) else Marks {} }
+
+pub fn Disputes.is_empty(self) -> Bool { @marks.all(marks => marks == Marks {}) }
+
+pub fn Disputes.has_doubt(self, suspect: Str, position: Int) -> Bool {
+  @marks.get(position) is some(marks) and marks.has_doubt(suspect)
+}
+
+// The suspect and the position of each doubt that the writing's own credits don't have.
+pub fn Disputes.doubts(self) -> List<(Text, Int)> {
+  var found = List<(Text, Int)>()
+  for position, marks in @marks {
+    for recredit in marks.recredits {
+      if recredit.writer is not none { found.push((recredit.member, position)) }
+    }
+  }
+
+  found
+}
+
+// Everyone whom these name, in no order and perhaps more than once.
+pub fn Disputes.parties(self) -> List<Text> {
+  @marks.flat_map(marks => {
+    marks.objected_to + marks.recredits.flat_map(recredit => recredit.parties())
+  })
+}
+
+// What's left once this member has canceled.
+pub fn Disputes.without(self, member: Str) -> Disputes {
+  Disputes {
+    marks: @marks.map(marks => Marks {
+      recredits: marks.recredits.filter(recredit => recredit.member != member),
+      objected_to: marks.objected_to.filter(suspect => suspect != member),
+    }),
+  }
+}
