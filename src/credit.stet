@@ -87,3 +87,13 @@ pub fn Recredit.credit(self) -> Credit {
 pub fn Recredit.parties(self) -> List<Text> {
   if @writer is some(writer) { [@member, writer] } else { [@member] }
 }
+
+// All that's said of whose a passage is.
+pub data Credits { stored: Credit, recredits: List<Recredit> = [] }
+
+pub fn Credits.first_writer(self) -> Str { first_writer_of(@stored, @recredits) }
+
+// The latest dispute has the last word.
+pub fn first_writer_of(stored: Credit, recredits: [Recredit]) -> Str {
+  if recredits.is_empty() { stored.first_writer() } else { recredits[recredits.size - 1].member }
+}

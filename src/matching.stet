@@ -1,6 +1,6 @@
 // Finds where the words of a new text come from in an earlier one, which is called its source.
 import unicode
-import ./credit { Credit }
+import ./credit { Credits, Recredit }
 import ./pieces { Piece }
 import ./words { Word }
 
@@ -32,26 +32,49 @@ fn long_run_size(text: [Word]) -> Int? {
 pub type Source {
   pub readonly author: Text,
   pieces: List<Piece>,
-  words: List<Word>,    // Their offsets are within their own pieces.
-  piece_of: List<Int>,  // for each word
+  recredits: List<List<Recredit>>,  // for each piece, or else empty
+  words: List<Word>,                // Their offsets are within their own pieces.
+  piece_of: List<Int>,              // for each word
 }
 
-pub fn Source.new(author: Str, take pieces: List<Piece>) -> Source {
+pub fn Source.new(
+  author: Str,
+  take pieces: List<Piece>,
+  take recredits: List<List<Recredit>> = [],
+) -> Source {
   var all_words = List<Word>(), piece_of = List<Int>()
   for position, piece in pieces {
     if piece is :passage(text, _) { all_words.append(words.split(text)) }
     piece_of.grow_to(all_words.size, position)
   }
 
-  Source { author, pieces, words: all_words, piece_of }
+  Source { author, pieces, recredits, words: all_words, piece_of }
 }
 
 pub fn Source.runs(self) -> List<u64> { words.runs(@words) }
 
-// The credit of the word at this position, and the rest of its passage.
-pub fn Source.word_at(self, position: Int) -> (Credit, Str) {
-  :passage(text, credit) = @pieces[@piece_of[position]] else panic("words are only in passages")
-  (credit, text[@words[position].end..])
+// The credits of the word at this position.
+pub fn Source.credits_at(self, position: Int) -> Credits { @credits_of(@piece_of[position]) }
+
+// What follows the word at this position in its passage.
+pub fn Source.rest_after(self, position: Int) -> Str {
+  :passage(text, _) = @pieces[@piece_of[position]] else panic("words are only in passages")
+  text[@words[position].end..]
+}
+
+// These two take the position of a piece.
+fn Source.credits_of(self, at: Int) -> Credits {
+  :passage(_, stored) = @pieces[at] else panic("only passages have credits")
+  Credits { stored, recredits: @recredits.get(at) else [] }
+}
+
+fn Source.first_writer_of(self, at: Int) -> Str {
+  :passage(_, stored) = @pieces[at] else panic("only passages have credits")
+  if @recredits.is_empty() {
+    stored.first_writer()
+  } else {
+    credit.first_writer_of(stored, @recredits[at])
+  }
 }
 
 // For each word, whether its line is a long one.
@@ -73,12 +96,12 @@ pub fn Source.long_lines(self) -> List<Bool> {
 
 // Finds text that has no words, such as an emoji. The source's author is preferred to those whom
 // they quote.
-pub fn Source.credit_for_symbols(self, symbols: Str) -> Credit? {
-  var found: Credit? = none
-  for piece in @pieces {
-    if piece is :passage(text, credit) and text.contains(symbols) {
-      if credit.first_writer() == @author { return credit }
-      if found is none { found = credit }
+pub fn Source.credits_for_symbols(self, symbols: Str) -> Credits? {
+  var found: Credits? = none
+  for at, piece in @pieces {
+    if piece is :passage(text, _) and text.contains(symbols) {
+      if @first_writer_of(at) == @author { return @credits_of(at) }
+      if found is none { found = @credits_of(at) }
     }
   }
 
@@ -103,10 +126,9 @@ pub fn Source.hidden(self, shown: [Piece]) -> List<Hidden> {
   for position, piece in @pieces {
     start = end
     while @piece_of.get(end) == position { end += 1 }
-    :passage(_, credit) = piece else continue
-    if shown[position] is not :removed { continue }
+    if piece is not :passage(_, _) or shown[position] is not :removed { continue }
 
-    writer = credit.first_writer()
+    writer = @first_writer_of(position)
     if found.last() is some(last) and last.end == start and last.writer == writer {
       found[found.size - 1].end = end
     } else {
@@ -149,9 +171,9 @@ pub fn Match.copied_writers(self, source: Source, counts: fn(Int) -> Bool) -> Se
   var word_counts = Map<Text, Int>(), letter_counts = Map<Text, Int>(), writers = Set<Text>()
   for position in @source_start..@source_start + @size {
     if not counts(position) { continue }
-    (credit, _) = source.word_at(position)
-    word_counts.increment(credit.first_writer())
-    letter_counts.get_or_insert(credit.first_writer(), 0) += source.words[position].letters
+    writer = source.first_writer_of(source.piece_of[position])
+    word_counts.increment(writer)
+    letter_counts.get_or_insert(writer, 0) += source.words[position].letters
   }
 
   for writer, count in word_counts {
@@ -199,7 +221,7 @@ fn Match.has_break_at(self, offset: Int, begins_clause: [Bool], source: Source) 
 fn Source.has_break_at(self, position: Int) -> Bool {
   if position == 0 or position == @words.size { return true }
   if @piece_of[position - 1] != @piece_of[position] { return true }
-  (_, rest) = @word_at(position - 1)
+  rest = @rest_after(position - 1)
   words.ends_clause(rest[..@words[position].start - @words[position - 1].end])
 }
 
@@ -380,9 +402,7 @@ fn Source.longest_match(self, text: [Word], start: Int) -> Match {
   best
 }
 
-fn Source.is_own(self, position: Int) -> Bool {
-  @pieces[@piece_of[position]] is :passage(_, credit) and credit.first_writer() == @author
-}
+fn Source.is_own(self, position: Int) -> Bool { @first_writer_of(@piece_of[position]) == @author }
 
 // How many words both lists begin with.
 fn common_size(a: [Word], b: [Word]) -> Int {

@@ -117,6 +117,23 @@ test "canceling discards an objection and its verdict" {
   })
 }
 
+test "a quotation of words that I've kept is in doubt too, until the departure is canceled" {
+  with_server(() => {
+    (ann, bo) = object_to_losing_a_greeting()
+    judge(["keep"])
+    quoting = "[quote=3]Welcome to the forum[/quote]"
+    _ = reply(bo, 1, quoting)
+    _ = reply(bo, 1, greeting)
+    expect bodies(bo, 1)[3..] == ["[quote=3][removed][/quote]", "[removed]"]
+    expect doubt_reasons() == [(3, "objection"), (5, "short_match")]
+
+    expect ann.delete("/departure").status() == 204
+    expect bodies(bo, 1)[3..] == [quoting, greeting]
+    start_leaving(ann)
+    expect bodies(bo, 1)[3] == "[quote=3][removed][/quote]" and doubt_reasons().is_empty()
+  })
+}
+
 test "the preview follows an objection's verdict" {
   with_server(() => {
     (ann, _) = object_to_losing_a_greeting()

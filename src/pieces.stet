@@ -1,5 +1,5 @@
 // A text as it's stored: cut into pieces, each of which says whose words it has.
-import ./credit { Credit }
+import ./credit { Credit, Credits, Recredit }
 import ./markup
 
 pub type Piece =
@@ -132,9 +132,16 @@ fn Piece.is_placeholder(self) -> Bool {
   self is :removed or (self is :layout(text) and text.trim_start() == markup.placeholder)
 }
 
-// Joins neighbors that have the same credit. No passage begins or ends with a space, so removing
+// A new text's pieces, and the credits that disputes add to some of them, by position.
+pub data Traced { pieces: List<Piece>, recredits: Map<Int, List<Recredit>> }
+
+// Joins neighbors that have the same credits. No passage begins or ends with a space, so removing
 // one never runs the words around it together.
-pub type Builder { pieces: List<Piece> = [], spaces: Text = "" }
+pub type Builder {
+  pieces: List<Piece> = [],
+  recredits: Map<Int, List<Recredit>> = Map(),
+  spaces: Text = "",
+}
 
 pub fn Builder.new() -> Builder { Builder {} }
 
@@ -143,28 +150,33 @@ pub fn Builder.add_tag(edit self, tag: Str) {
   @spaces.clear()
 }
 
-pub fn Builder.add(edit self, text: Str, credit: Credit) {
+pub fn Builder.add(edit self, text: Str, credits: Credits) {
   unindented = text.trim_start()
   words = unindented.trim_end()
   @spaces.add(text[..text.size - unindented.size])
   if words.is_empty() { return }
 
-  @add_words(words, credit)
+  @add_words(words, credits)
   @spaces = unindented[words.size..]
 }
 
-fn Builder.add_words(edit self, words: Str, credit: Credit) {
+fn Builder.add_words(edit self, words: Str, credits: Credits) {
   count = @pieces.size
-  if count > 0 and edit @pieces[count - 1] is :passage(text, last) and last == credit {
+  if count > 0
+      and (@recredits.get(count - 1) else []) == credits.recredits
+      and edit @pieces[count - 1] is :passage(text, last)
+      and last == credits.stored {
     text.add(@spaces)
     text.add(words)
     return
   }
 
   if not @spaces.is_empty() { @pieces.push(:layout(@spaces)) }
-  @pieces.push(:passage(words, credit))
+  if not credits.recredits.is_empty() { @recredits[@pieces.size] = credits.recredits }
+  @pieces.push(:passage(words, credits.stored))
 }
 
-pub fn Builder.finish(take self) -> List<Piece> {
-  if @spaces.is_empty() { @pieces } else { @pieces + [Piece.layout(@spaces)] }
+pub fn Builder.finish(take self) -> Traced {
+  if not @spaces.is_empty() { @pieces.push(:layout(@spaces)) }
+  Traced { pieces: @pieces, recredits: @recredits }
 }

@@ -26,7 +26,7 @@ fn is_doubted(state: State, suspect: Str, id: Int, position: Int) -> Bool {
 
 // Each credit that a dispute adds can hide a passage too. The stored one stops counting only where
 // it's the very one that's disputed, or where the dispute can no longer be discarded.
-fn is_withheld(
+pub fn is_withheld(
   state: State,
   id: Int,
   position: Int,

@@ -4,7 +4,7 @@
 // A writing that has the run only as a short match with hidden words is passed over. If it took the
 // place of a later one, that alone would tell a right guess at those words from a wrong one.
 import ./matching { Hidden, Match, Run, Source }
-import ./removal
+import ./parts { Parts }
 import ./state { State }
 import ./words { Word }
 
@@ -42,9 +42,10 @@ pub fn Sources.new(state: State, author: Str, text: [Word], take runs: List<Run>
 }
 
 fn partly_hidden(state: State, id: Int, text: [Word], first_runs: Map<u64, Run>) -> PartlyHidden? {
-  (writing, shown) = (state.writing(id), removal.shown(state, id))
-  if shown == writing.pieces { return none }
-  source = Source(writing.author, writing.pieces)
+  cut = Parts(state, id)
+  shown = cut.shown(state)
+  if shown == cut.pieces { return none }
+  source = Source(state.author_of(id), cut.pieces, cut.recredits)
   stretches = source.hidden(shown)
   PartlyHidden { stretches, matchable: source.matchable_runs(text, first_runs, stretches) }
 }

@@ -301,6 +301,16 @@ pub State is saved_state.Stored {
 
     tx.guard_rule("a new writing has no words of someone whose sweep is over", is_fresh)
 
+    is_current = disputes.all_changes(before.disputes, (_, _, new_row) => {
+      disputed = new_row else return true
+      disputed.marks.all(marks => marks.recredits.all(each => {
+        not after.is_swept(each.member)
+          and not (each.writer is some(writer) and after.is_swept(writer))
+      }))
+    })
+
+    tx.guard_rule("a dispute credits no words to someone whose sweep is over", is_current)
+
     is_harmless = disputes.all_changes(before.disputes, (id, old_row, new_row) => {
       adds_doubt = (new_row?.doubts().size else 0) > (old_row?.doubts().size else 0)
       not adds_doubt
@@ -375,7 +385,10 @@ pub State is saved_state.Stored {
     proved require kept_lasting
 
     if not tx.skips_proof {
-      proved require if invariants.is_valid(before) and is_fresh { invariants.is_valid(after) }
+      proved require if invariants.is_valid(before) and is_fresh and is_current {
+        invariants.is_valid(after)
+      }
+
       proved require if invariants.is_valid(before) { is_in_order }
     }
   }

@@ -207,6 +207,15 @@ test "a dispute by itself hides no word, and shows none" {
   )
 }
 
+test "a dispute credits no words to someone whose sweep is over" {
+  for (member, writer, is_fair) in [("di", "bo", false), ("cy", "di", false), ("cy", "bo", true)] {
+    expect is_fair == is_allowed_after(state => begin_erasure(edit state, "di"), "bo", state => {
+      state.writings.insert(3, writing_by("bo"))
+      recredit(edit state, 3, member, "{writer}")
+    })
+  }
+}
+
 test "a dispute's credit is stored only once its member has gone" {
   for member in ["cy", "di"] {
     is_fair = is_allowed_after(

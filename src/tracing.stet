@@ -4,11 +4,11 @@
 // Each word that matches one in an earlier writing inherits that word's credit. So credit follows
 // words through any number of quotations, back to whoever wrote them first.
 import ./access
-import ./credit { Credit }
+import ./credit { Credit, Credits, Recredit }
 import ./markup { Quoted, Stretch }
 import ./matching { Match, Source }
-import ./pieces { Builder, Piece }
-import ./removal
+import ./parts { Parts }
+import ./pieces { Builder, Traced }
 import ./sources { Sources }
 import ./state { State }
 import ./words { Word }
@@ -20,21 +20,21 @@ pub data UnknownSource {}
 pub data HiddenSource {}
 
 // A stretch of the text. Its words are those in `start..end`, and their offsets are within it.
-// If it has none, `symbols` is the credit that was found for it as a whole.
+// If it has none, `symbols` has the credits that were found for it as a whole.
 type Section {
   text: Text,
   kind: markup.Kind,
   start: Int,
   end: Int,
-  symbols: Credit? = none,
+  symbols: Credits? = none,
   must_be_found: Bool = false,
 }
 
 fn Section.has_word(self, at: Int) -> Bool { @start <= at < @end }
 
-// A word that was found in a source. It has its credit there, and the number of bytes of
+// A word that was found in a source. It has its credits there, and the number of bytes of
 // punctuation that follow it in both.
-type Finding { credit: Credit, certainty: Certainty, shared_tail: Int }
+type Finding { credits: Credits, certainty: Certainty, shared_tail: Int }
 
 // Whether a word was surely copied.
 type Certainty =
@@ -58,7 +58,7 @@ type Draft {
   was_surely_found: List<Bool> = [],  // in any source, even one that came too late to credit it
 }
 
-pub fn trace(state: State, author: Str, text: Str) -> List<Piece> {
+pub fn trace(state: State, author: Str, text: Str) -> Traced {
   var draft = Draft { author }
   for stretch in markup.parse(text) { draft.add_section(state, stretch) }
 
@@ -70,15 +70,16 @@ pub fn trace(state: State, author: Str, text: Str) -> List<Piece> {
     quoting = quotations.get(id) else []
     if not quoting.is_empty() { draft.find_quotations(state, id, quoting) }
     if not copied.has(id) { continue }
-    writing = state.writing(id)
-    source = Source(writing.author, writing.pieces)
+    cut = Parts(state, id)
+    source = Source(state.author_of(id), cut.pieces, cut.recredits)
+    may_read = access.may_read_id(state, author, id)
     long_lines = source.long_lines()
     for found in copied.matches(id, source, draft.words) {
       // A match that's marked as a quotation of its source is no coincidence, even if it's hidden.
       if quoting.any(position => draft.sections[position].has_word(found.start)) {
         draft.inherit(found, source, _ => :sure)
       } else {
-        draft.add_copy(found, source, long_lines, may_read: access.may_read(author, writing))
+        draft.add_copy(found, source, long_lines, may_read)
       }
     }
   }
@@ -88,7 +89,7 @@ pub fn trace(state: State, author: Str, text: Str) -> List<Piece> {
   }
 
   traced = draft.cut(state)
-  if pieces.render(traced) != text { panic("the pieces don't add up to the text") }
+  if pieces.render(traced.pieces) != text { panic("the pieces don't add up to the text") }
   traced
 }
 
@@ -151,9 +152,10 @@ fn Draft.add_copy(edit self, found: Match, source: Source, long_lines: [Bool], m
 // Anyone could read hidden words by quoting guesses, if a right one were treated any differently
 // from a wrong one. So a quotation is looked for only in what's shown, and both are refused.
 fn Draft.find_quotations(edit self, state: State, id: Int, sections: [Int]) {
-  (writing, shown) = (state.writing(id), removal.shown(state, id))
-  has_hidden_words = shown != writing.pieces
-  source = Source(writing.author, shown)
+  cut = Parts(state, id)
+  shown = cut.shown(state)
+  has_hidden_words = shown != cut.pieces
+  source = Source(state.author_of(id), shown, cut.recredits)
   for position in sections {
     if has_hidden_words { @sections[position].must_be_found = true }
     @find_quotation(position, source)
@@ -172,7 +174,7 @@ fn Draft.was_found(self, section: Section) -> Bool {
 fn Draft.find_quotation(edit self, position: Int, source: Source) {
   edit section = @sections[position]
   if section.start == section.end {
-    section.symbols = section.symbols else source.credit_for_symbols(section.text.trim())
+    section.symbols = section.symbols else source.credits_for_symbols(section.text.trim())
     return
   }
 
@@ -192,35 +194,36 @@ fn Draft.inherit(edit self, found: Match, source: Source, certainty_of: fn(Str) 
   for offset in 0..found.size {
     at = found.start + offset
     if @findings[at] is some(earlier) and earlier.certainty is :sure { continue }
-    (credit, rest) = source.word_at(found.source_start + offset)
-    var certainty = certainty_of(credit.first_writer())
+    credits = source.credits_at(found.source_start + offset)
+    var certainty = certainty_of(credits.first_writer())
     if certainty is :doubtful
-        and credit.misquoted() is some((quoted, _))
+        and credits.stored.misquoted() is some((quoted, _))
         and certainty_of(quoted) is not :doubtful {
       certainty = :among_quoted
     }
 
     if certainty is not :doubtful { @was_surely_found[at] = true }
-    if @findings[at] is some(earlier) {
-      if earlier.credit.first_writer() != credit.first_writer() { continue }
+    if edit @findings[at] is some(earlier) {
+      if earlier.credits.first_writer() != credits.first_writer() { continue }
       if certainty is :among_quoted | :doubtful { continue }
       if earlier.certainty is :short_lines {
         // The oldest long copy gives the credit, whatever its lines are.
-        @findings[at] = Finding { ..earlier, certainty }
+        earlier.certainty = certainty
         continue
       }
     }
 
-    @findings[at] = Finding { credit, certainty, shared_tail: @tails[at].common_prefix(rest).size }
+    rest = source.rest_after(found.source_start + offset)
+    @findings[at] = Finding { credits, certainty, shared_tail: @tails[at].common_prefix(rest).size }
   }
 }
 
 spec fn keeps_first_writer(was: Finding?, now: Finding?) -> Bool {
   earlier = was else return true
-  now is some(later) and later.credit.first_writer() == earlier.credit.first_writer()
+  now is some(later) and later.credits.first_writer() == earlier.credits.first_writer()
 }
 
-fn Draft.cut(self, state: State) -> List<Piece> {
+fn Draft.cut(self, state: State) -> Traced {
   var builder = Builder()
   for section in @sections {
     match section.kind {
@@ -239,13 +242,25 @@ fn Draft.cut(self, state: State) -> List<Piece> {
 // Returns none if the word is to count as not found. Words that are marked as `quoted`'s, or copied
 // among theirs, may still be theirs, even if an earlier quotation was altered in the same way.
 fn Draft.credit_for(self, finding: Finding, quoted: Text?) -> Credit? {
-  match (finding.certainty, finding.credit.misquoted()) {
-    (:sure, _) => finding.credit
-    (:short_lines, _) => finding.credit.with_doubt(@author)
+  match (finding.certainty, finding.credits.stored.misquoted()) {
+    (:sure, _) => finding.credits.stored
+    (:short_lines, _) => finding.credits.stored.with_doubt(@author)
     (_, some((member, _))) if quoted == member => none
     (:among_quoted, some((member, source))) => credit.misquote_by(@author, member, source)
-    else => finding.credit.echoed_by(@author)
+    else => finding.credits.stored.echoed_by(@author)
   }
+}
+
+// A copy takes on its source's disputes, so that it goes the same way when they're discarded. They
+// give it a doubt wherever a stored credit would.
+fn Draft.credits_for(self, finding: Finding, quoted: Text?, unfound: Credit) -> Credits {
+  stored = @credit_for(finding, quoted) else unfound
+  recredits = finding.credits.recredits.filter_map(each => {
+    if stored.is_suspect(each.member) { return none }
+    some(if finding.certainty is :sure { each } else { Recredit { ..each, writer: @author } })
+  })
+
+  Credits { stored, recredits }
 }
 
 // `unfound` is the credit for what no source has. Punctuation that was added goes with the words
@@ -258,17 +273,16 @@ fn Draft.cut_section(
   quoted: Text?,
   unfound: Credit,
 ) {
-  if section.start == section.end {
-    return builder.add(section.text, section.symbols else unfound)
-  }
+  own = Credits { stored: unfound }
+  if section.start == section.end { return builder.add(section.text, section.symbols else own) }
 
   credits = @findings[section.start..section.end].map(finding => {
-    @credit_for(finding else return unfound, quoted) else unfound
+    @credits_for(finding else return own, quoted, unfound)
   })
 
   is_quoted = quoted is not none
   opening = section.text[..@words[section.start].start]
-  builder.add(opening, if is_quoted { credits[0] } else { unfound })
+  builder.add(opening, if is_quoted { credits[0] } else { own })
 
   for position, credit in credits {
     at = section.start + position
@@ -281,7 +295,7 @@ fn Draft.cut_section(
 
     builder.add(section.text[word.start..word.end + shared], credit)
 
-    added_by = if is_quoted or next == some(credit) { next else credit } else { unfound }
+    added_by = if is_quoted or next == some(credit) { next else credit } else { own }
     builder.add(tail[shared..], added_by)
   }
 }

@@ -8,7 +8,7 @@ import ./state { Departure, Place, Writing }
 fn passages(texts: [(Str, Str)]) -> List<Text> {
   var state = State {}
   for position, (author, text) in texts {
-    traced = trace(state, author, text)
+    traced = trace(state, author, text).pieces
     place: Place = if text.starts_with("Dear Di") { :message("di") } else { :post(1) }
     writing = Writing { author, place, at: Moment.epoch(), pieces: traced }
     state.writings.insert(position + 1, writing)
@@ -218,7 +218,7 @@ test "short lines make no difference to a marked quotation, even if it names the
 const quick = tasks.Limits { cpu: :total(200ms) }
 
 fn add_copies(edit state: State, text: Str, author: Str, place: Place, count: Int) {
-  traced = trace(state, author, text)
+  traced = trace(state, author, text).pieces
   for _ in 0..count {
     writing = Writing { author, place, at: Moment.epoch(), pieces: traced }
     state.writings.insert(state.writings.size() + 1, writing)
@@ -230,7 +230,7 @@ test "a letter that has been sent in many messages is still quick for someone el
   letter = run(1, 16)
   add_copies(edit state, letter, "ann", :message("di"), 2000)
   tasks.isolated(limits: quick, () => {
-    for _ in 0..250 { expect trace(state, "bo", letter).size == 1 }
+    for _ in 0..250 { expect trace(state, "bo", letter).pieces.size == 1 }
   })
 }
 
@@ -247,7 +247,7 @@ test "a text is quick to trace, wherever its copies are and whatever else its wr
   add_copies(edit state, letter, "ann", last, 1)
   tasks.isolated(limits: quick, () => {
     for _ in 0..250 {
-      expect trace(state, "bo", letter) == [:passage(letter, :sure("ann"))]
+      expect trace(state, "bo", letter).pieces == [:passage(letter, :sure("ann"))]
     }
   })
 }
@@ -258,6 +258,6 @@ test "a right guess doesn't run out of time, however often it's repeated and was
   state.departures.insert("ann", Departure { grace_ends: Moment.epoch() })
   guesses = List.filled(400, run(1, 8)).join(" ")
   tasks.isolated(limits: quick, () => {
-    expect trace(state, "bo", guesses) == [:passage(guesses, :sure("bo"))]
+    expect trace(state, "bo", guesses).pieces == [:passage(guesses, :sure("bo"))]
   })
 }

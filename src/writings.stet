@@ -2,6 +2,7 @@
 import error
 import server/saved_state { Tx }
 import ./access
+import ./disputes { Disputes, Marks }
 import ./markup
 import ./tracing
 import ./state { Place, State, Writing }
@@ -22,7 +23,7 @@ pub fn add(edit state: State, tx: Tx, place: Place, text: Str) -> Int {
   }
 
   // Words that are marked as someone's can't be stored again once that person has gone.
-  for piece in traced {
+  for piece in traced.pieces {
     if piece is :passage(_, :misquote(writer, quoted, _))
         and writer == tx.user_id
         and state.is_gone(quoted) {
@@ -31,6 +32,20 @@ pub fn add(edit state: State, tx: Tx, place: Place, text: Str) -> Int {
   }
 
   id = state.writings.size() + 1  // No row is ever removed.
-  state.writings.insert(id, Writing { author: tx.user_id, place, at: tx.now, pieces: traced })
+  state.writings.insert(id, Writing {
+    author: tx.user_id,
+    place,
+    at: tx.now,
+    pieces: traced.pieces,
+  })
+
+  if not traced.recredits.is_empty() {
+    marks = List.filled_by(traced.pieces.size, at => Marks {
+      recredits: traced.recredits.get(at) else [],
+    })
+
+    state.disputes.put(id, Disputes { marks })
+  }
+
   id
 }
