@@ -3,6 +3,7 @@ import ./credit { Credit, Credits, Recredit }
 import ./markup
 
 pub type Piece =
+  // It has a placeholder wherever holes.stet has taken words out of it.
   | passage(text: Text, credit: Credit)
   // Tags, and the spaces between passages, which are nobody's words.
   | layout(text: Text)
@@ -10,7 +11,8 @@ pub type Piece =
 
 pub fn Piece.size(self) -> Int {
   match self {
-    :passage(text, _) | :layout(text) => text.size
+    :passage(text, _) => text.size - text.count(markup.placeholder) * markup.placeholder.size
+    :layout(text) => text.size
     :removed => 0
   }
 }
@@ -41,9 +43,63 @@ pub fn inside_quotes(pieces: [Piece]) -> List<Bool> {
   is_inside
 }
 
+fn Piece.has_hole(self) -> Bool {
+  self is :passage(text, _) and text.contains(markup.placeholder)
+}
+
+// Cuts a passage at these offsets and around its placeholders. Each part comes with its offset.
+pub fn Piece.cut(self, offsets: [Int]) -> List<(Int, Piece)> {
+  :passage(text, credit) = self else return [(0, self)]
+  var edges: List<Int> = [0, text.size], from = 0
+  while text[from..].find_bytes(markup.placeholder) is some(skipped) {
+    edges.push(from + skipped)
+    from += skipped + markup.placeholder.size
+    edges.push(from)
+  }
+
+  edges.extend(offsets)
+  edges.sort()
+  edges.dedup()
+
+  var parts = List<(Int, Piece)>()
+  for i in 1..edges.size {
+    part = text[edges[i - 1]..edges[i]]
+    words = part.trim()
+    start = edges[i] - part.trim_start().size
+    end = start + words.size
+    if edges[i - 1] < start {
+      parts.push((edges[i - 1], :layout(text[edges[i - 1]..start])))
+    }
+
+    if start < end {
+      parts.push(
+        (start, if words == markup.placeholder { :removed } else { :passage(words, credit) })
+      )
+    }
+
+    if end < edges[i] { parts.push((end, :layout(text[end..edges[i]]))) }
+  }
+
+  parts
+}
+
+// The same text, with each placeholder that's inside a passage as a piece of its own.
+pub fn opened(pieces: [Piece]) -> List<Piece> {
+  claim if not pieces.any(piece => piece.has_hole()) { result == pieces }
+
+  if not pieces.any(piece => piece.has_hole()) { return copy pieces }
+  pieces.flat_map(piece => piece.cut([]).map(((_, part)) => part))
+}
+
+pub fn render(pieces: [Piece]) -> Text {
+  claim result == joined(opened(pieces))
+
+  if pieces.any(piece => piece.has_hole()) { joined(opened(pieces)) } else { joined(pieces) }
+}
+
 // The text is each piece's own, whole and in order, and nothing else. A removed passage has no text
 // but its placeholder. The only pieces that are left out are those that `merged_away` allows.
-pub fn render(pieces: [Piece]) -> Text {
+fn joined(pieces: [Piece]) -> Text {
   claim result == spelled(pieces, merged_away(pieces), pieces.size)
 
   is_dropped = merged_away(pieces)

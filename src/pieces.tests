@@ -36,3 +36,31 @@ test "placeholders are merged just where a removed passage is among them" (parts
 
   expect render(pieces) == expected.replace("*", "[removed]").replace("+", "[removed]")
 }
+
+type Fragment = word | accent | space | hole
+
+test "the parts of a passage add up to it, and each is at its offset" (
+  fragments: List<(Fragment, Bool)>,
+) {
+  var text = "", offsets = List<Int>()
+  for (fragment, is_cut) in fragments {
+    if is_cut { offsets.push(text.size) }
+    text.add(match fragment {
+      :word => "removed"
+      :accent => "é"
+      :space => " "
+      :hole => "[removed]"
+    })
+  }
+
+  var spelled_so_far = "", starts = List<Int>()
+  for (start, part) in Piece.passage(text, :sure("bo")).cut(offsets) {
+    expect start == spelled_so_far.size and not part.has_hole()
+    if part is :passage(words, _) { expect words == words.trim() }
+    if part is :layout(spaces) { expect spaces.is_blank() }
+    spelled_so_far.add(render([part]))
+    starts.push(start)
+  }
+
+  expect spelled_so_far == text and offsets.all(offset => starts.has(offset))
+}

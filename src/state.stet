@@ -49,7 +49,7 @@ pub WritingIndexes is store.Indexes<Int, Writing> {
       @author.has(member) == ((old @author).has(member) or writing.author == member)
     }
 
-    runs = matching.Source(writing.author, writing.pieces).runs()
+    runs = matching.Source(writing.author, pieces.opened(writing.pieces)).runs()
     if writing.place is :message(to) {
       for hash in runs { @private_run.add(hash) }
       @sender.add(writing.author)
