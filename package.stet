@@ -9,5 +9,5 @@ limits src/main.stet
   // The proofs in `State.rules` cover every change.
   nobody may use saved_state.Tx.skip_proof
   // Other routes get text from removal.shown_text, and can't look past a departure.
-  only src/preview, src/removal, src/tracing may use src/pieces.render
-  only src/preview, src/review may use src/removal.if_staying
+  only src/preview, src/reading, src/removal, src/tracing may use src/pieces.render
+  only src/claims, src/preview, src/review may use src/removal.if_staying

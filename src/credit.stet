@@ -93,6 +93,20 @@ pub data Credits { stored: Credit, recredits: List<Recredit> = [] }
 
 pub fn Credits.first_writer(self) -> Str { first_writer_of(@stored, @recredits) }
 
+// Whether the passage is already this member's, or in doubt for them.
+pub fn Credits.may_be_by(self, member: Str) -> Bool {
+  @stored.first_writer() == member
+    or @stored.is_suspect(member)
+    or @recredits.any(each => each.member == member)
+}
+
+// Everyone whose words it may be.
+pub fn Credits.parties(self) -> List<Text> {
+  var named = @stored.suspects() + @recredits.flat_map(each => each.parties())
+  named.push(@stored.writer())
+  named
+}
+
 // The latest dispute has the last word.
 pub fn first_writer_of(stored: Credit, recredits: [Recredit]) -> Str {
   if recredits.is_empty() { stored.first_writer() } else { recredits[recredits.size - 1].member }

@@ -1,6 +1,19 @@
-// What objections say about a writing. That's kept apart from its pieces, which don't change until
-// someone has gone. So a cancellation only has to discard it, however much text it's about.
+// What claims and objections say about a writing. That's kept apart from its pieces, which don't
+// change until someone has gone. So a cancellation only has to discard it, however much text it's
+// about.
 import ./credit { Recredit }
+import ./holes { Span }
+
+// The position of a piece, and an offset in its text.
+pub type Point = (Int, Int)
+
+pub data Occurrence { from: Point, to: Point }
+
+// `occurrences` has the places that its text can be read from.
+pub data Claim { member: Text, position: Int, source: Int, occurrences: List<Occurrence> }
+
+// What the claim with the position `claimed_at` covers of one passage.
+pub data Cover { member: Text, claimed_at: Int, spans: List<Span> }
 
 // What's said about one passage.
 pub data Marks {
@@ -8,6 +21,8 @@ pub data Marks {
 
   // The suspects whose doubt here began as an objection.
   objected_to: List<Text> = [],
+
+  covers: List<Cover> = [],
 }
 
 pub fn Marks.has_doubt(self, suspect: Str) -> Bool {
@@ -15,11 +30,15 @@ pub fn Marks.has_doubt(self, suspect: Str) -> Bool {
 }
 
 // `marks` has an item for each of the writing's pieces.
-pub data Disputes { marks: List<Marks> = [] }
+pub data Disputes { marks: List<Marks> = [], claims: List<Claim> = [] }
 
-pub fn Disputes.at(self, position: Int) -> Marks { @marks.get(position) else Marks {} }
+const no_marks = Marks {}
 
-pub fn Disputes.is_empty(self) -> Bool { @marks.all(marks => marks == Marks {}) }
+pub fn Disputes.at(self, position: Int) -> read Marks { @marks.get(position) else no_marks }
+
+pub fn Disputes.is_empty(self) -> Bool {
+  @claims.is_empty() and @marks.all(marks => marks == no_marks)
+}
 
 pub fn Disputes.has_doubt(self, suspect: Str, position: Int) -> Bool {
   @marks.get(position) is some(marks) and marks.has_doubt(suspect)
@@ -39,7 +58,7 @@ pub fn Disputes.doubts(self) -> List<(Text, Int)> {
 
 // Everyone whom these name, in no order and perhaps more than once.
 pub fn Disputes.parties(self) -> List<Text> {
-  @marks.flat_map(marks => {
+  @claims.map(each => each.member) + @marks.flat_map(marks => {
     marks.objected_to + marks.recredits.flat_map(recredit => recredit.parties())
   })
 }
@@ -50,6 +69,8 @@ pub fn Disputes.without(self, member: Str) -> Disputes {
     marks: @marks.map(marks => Marks {
       recredits: marks.recredits.filter(recredit => recredit.member != member),
       objected_to: marks.objected_to.filter(suspect => suspect != member),
+      covers: marks.covers.filter(cover => cover.member != member),
     }),
+    claims: @claims.filter(each => each.member != member),
   }
 }

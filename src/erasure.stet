@@ -162,6 +162,7 @@ fn sweep_own_rows(edit state: State, member: Str) -> Bool {
     departures: _,
     verdicts: _,
     disputes: _,
+    claims_made: _,
   } = state
 
   state.subscriptions.remove(member)

@@ -19,7 +19,7 @@ pub fn without(piece: Piece, spans: [Span]) -> Piece {
 pub fn has_text(text: Str) -> Bool { not text.replace(placeholder, "").is_blank() }
 
 // For each byte, whether one of the spans has it.
-fn in_any(spans: [Span], size: Int) -> List<Bool> {
+pub fn in_any(spans: [Span], size: Int) -> List<Bool> {
   var is_in = List.filled(size, false)
   for span in spans { is_in[span.start..span.end].fill(true) }
   is_in

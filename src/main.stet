@@ -17,6 +17,7 @@ import server/http
 import server/members
 import server/saved_state
 import ./accounts
+import ./claims
 import ./departures
 import ./digests
 import ./erasure
@@ -38,6 +39,7 @@ fn add_routes(edit router: http.Router<Text>) {
   digests.add_routes(edit router)
   preview.add_routes(edit router)
   departures.add_routes(edit router)
+  claims.add_routes(edit router)
   objections.add_routes(edit router)
   review.add_routes(edit router)
   erasure.add_jobs(edit router)

@@ -17,6 +17,13 @@ pub fn Piece.size(self) -> Int {
   }
 }
 
+pub fn Piece.spelling(self) -> Str {
+  match self {
+    :passage(text, _) | :layout(text) => text
+    :removed => markup.placeholder
+  }
+}
+
 pub fn Piece.is_in_doubt(self, suspect: Str) -> Bool {
   self is :passage(_, credit) and credit.is_suspect(suspect)
 }
@@ -43,7 +50,7 @@ pub fn inside_quotes(pieces: [Piece]) -> List<Bool> {
   is_inside
 }
 
-fn Piece.has_hole(self) -> Bool {
+pub fn Piece.has_hole(self) -> Bool {
   self is :passage(text, _) and text.contains(markup.placeholder)
 }
 
@@ -107,11 +114,7 @@ fn joined(pieces: [Piece]) -> Text {
   for at, piece in pieces {
     invariant out == spelled(pieces, is_dropped, at)
 
-    if is_dropped[at] { continue }
-    match piece {
-      :passage(text, _) | :layout(text) => out.add(text)
-      :removed => out.add(markup.placeholder)
-    }
+    if not is_dropped[at] { out.add(piece.spelling()) }
   }
 
   out
@@ -178,7 +181,7 @@ fn Piece.is_space(self) -> Bool {
   self is :layout(text) and text.is_blank()
 }
 
-fn Piece.is_placeholder(self) -> Bool {
+pub fn Piece.is_placeholder(self) -> Bool {
   claim match self {
     :passage(_, _) => not result
     :layout(text) => result == (text.trim_start() == "[removed]")

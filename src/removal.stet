@@ -228,6 +228,7 @@ fn settled_with_marks(state: State, id: Int, position: Int, marks: Marks, piece:
 pub fn settled_disputes(state: State, id: Int, left: [Piece]) -> Disputes {
   disputed = state.disputes_in(id)
   Disputes {
+    ..disputed,
     marks: List.filled_by(disputed.marks.size, at => {
       settled_marks(state, disputed.marks[at], left[at])
     }),
@@ -239,7 +240,7 @@ fn settled_marks(state: State, marks: Marks, left: Piece) -> Marks {
 
   // As with a short match, a doubt ends if its writer goes first.
   recredits = marks.recredits.filter(each => not each.parties().any(party => state.is_gone(party)))
-  var kept = Marks { recredits }
+  var kept = Marks { ..marks, recredits }
   kept.objected_to =
     marks.objected_to.filter(suspect => left.is_in_doubt(suspect) or kept.has_doubt(suspect))
   kept

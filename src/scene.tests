@@ -53,6 +53,11 @@ pub fn outcome(response: Reply) -> Text {
   if response.status() == 409 { "409 {response.text_at("error")}" } else { "{response.status()}" }
 }
 
+pub fn claim_words(client: TestClient, id: Int, text: Str, source: Int) -> Text {
+  fields = json.object().put("id", id).put("text", text).put("source", source)
+  outcome(client.post("/departure/claims", fields.finish()))
+}
+
 pub fn object(client: TestClient, id: Int) -> Text {
   outcome(client.post("/objections", json.object().put("id", id).finish()))
 }

@@ -100,14 +100,16 @@ spec fn names(piece: Piece, member: Str) -> Bool {
 }
 
 pub data DisputeIndexes {
-  party: store.Index<Text>,    // everyone whom they name
-  suspect: store.Index<Text>,  // Its amount is the number of doubts that they add.
+  party: store.Index<Text>,     // everyone whom they name
+  suspect: store.Index<Text>,   // Its amount is the number of doubts that they add.
+  claimant: store.Index<Text>,  // Its amount is the number of claims.
 }
 
 pub DisputeIndexes is store.Indexes<Int, Disputes> {
   fn add_keys(edit self, _id: Int, disputed: Disputes) {
     for member in disputed.parties() { @party.add(member) }
     for (suspect, _) in disputed.doubts() { @suspect.add_amount(suspect, 1) }
+    for each in disputed.claims { @claimant.add_amount(each.member, 1) }
   }
 }
 
@@ -184,6 +186,9 @@ pub type State {
 
   // By writing. Most have no row.
   pub disputes: store.Table<Int, Disputes, store.InMemory, DisputeIndexes> = store.Table(),
+
+  // No two claims ever have the same position, so a verdict can't land on a later one.
+  pub claims_made: Int = 0,
 }
 
 pub State is store.Tables
@@ -280,6 +285,7 @@ pub State is saved_state.Stored {
       departures,
       verdicts,
       disputes,
+      claims_made: _,
     } = after
 
     is_erasure = writings.all_changes(before.writings, (id, old_row, new_row) => {

@@ -1,0 +1,135 @@
+// Lets a departing member claim words of theirs that matching missed. A claim only points at those
+// words, so it has no copy of them to erase.
+import error
+import json { Json }
+import server/http { Created, Reply, Request, Response, SignedIn }
+import server/verbs { Verbs }
+import ./access
+import ./disputes { Claim, Cover, Marks }
+import ./paging { Paging }
+import ./reading { Covering, Reading }
+import ./removal
+import ./state { database, State, Verdict }
+
+pub fn add_routes(edit router: http.Router<Text>) {
+  router.write("POST /departure/claims", create)
+  router.read("GET /departure/claims", list)
+}
+
+const most_claims = 500
+
+// A claim's position counts up from here, which is past the last piece of the longest text.
+const first_position = 100_000
+
+pub data NewClaim is Json { id: Int, text: Text, source: Int }
+data Claimed is Json { id: Int }
+
+fn create(caller: SignedIn<Text>, request: Request, new: NewClaim) -> Response {
+  // Searching other members' texts can be slow, so it's done before other writers have to wait.
+  now = Clock.now()
+  was_earlier = database.read(request, state => {
+    covering = find_covering(state, caller.id, new, now) catch _ { return Map() }
+    Map.of(covering.owners.keys(), owner => (owner, wrote_earlier(state, caller.id, owner, new)))
+  })
+
+  database.write(request, caller, (state, tx) => {
+    add(edit state, tx.user_id, new, tx.now, was_earlier)
+    Created(Claimed { id: new.id }).respond()
+  })
+}
+
+// `was_earlier` has the answers of `wrote_earlier` that are already known.
+pub fn add(
+  edit state: State,
+  member: Str,
+  new: NewClaim,
+  now: Moment,
+  was_earlier: Map<Text, Bool> = Map(),
+) {
+  covering = find_covering(state, member, new, now)
+  if covering.owners.any(
+    owner => was_earlier.get(owner) else wrote_earlier(state, member, owner, new)
+  ) {
+    fail not_first()
+  }
+
+  if state.disputes.sum_by(it => it.claimant, member) >= most_claims {
+    fail error.conflict("you have as many claims as you may", code: "too_many")
+  }
+
+  position = first_position + state.claims_made
+  state.claims_made += 1
+
+  var disputed = state.disputes_in(new.id)
+  disputed.claims.push(Claim {
+    member,
+    position,
+    source: new.source,
+    occurrences: covering.occurrences,
+  })
+
+  disputed.marks.grow_to(state.writing(new.id).pieces.size, Marks {})
+  for at, spans in covering.spans {
+    disputed.marks[at].covers.push(Cover { member, claimed_at: position, spans })
+  }
+
+  state.disputes.put(new.id, disputed)
+}
+
+fn find_covering(state: State, member: Str, new: NewClaim, now: Moment) -> Covering {
+  if not (state.departures.get(member) is some(departure) and departure.can_cancel(now)) {
+    fail error.conflict("claims are made during the grace period", code: "not_leaving")
+  }
+
+  is_own_source = state.writings.read(new.source, writing => writing.author == member) == some(true)
+  if not is_own_source or not access.may_read_id(state, member, new.id) { fail error.not_found() }
+
+  covering = Reading(removal.if_staying(copy state, member), member, new.id).cover(new.text)
+    else fail error.bad_request("the text has to be there, without tags, and have a word to claim")
+  if new.source >= new.id { fail not_first() }
+  covering
+}
+
+fn not_first() -> error.Error {
+  error.conflict("that source isn't the first text with those words", code: "not_first")
+}
+
+fn wrote_earlier(state: State, member: Str, owner: Str, new: NewClaim) -> Bool {
+  reading.wrote_earlier(removal.if_staying(copy state, member), member, owner, new.source, new.text)
+}
+
+// What a claim's member and the moderators get as its text.
+pub fn text_of(state: State, id: Int, claimed: Claim) -> Text {
+  Reading(removal.if_staying(copy state, claimed.member), claimed.member, id)
+    .text_at(claimed.occurrences)
+}
+
+data ClaimView { id: Int, text: Text, verdict: Verdict? }
+data ClaimList { claims: List<ClaimView>, next: Text? }
+ClaimView is Json { writes_null = true }
+ClaimList is Json { writes_null = true }
+
+fn list(caller: SignedIn<Text>, request: Request, paging: Paging) -> ClaimList {
+  database.read(request, state => view_claims(state, caller.id, paging))
+}
+
+fn view_claims(state: State, member: Str, paging: Paging) -> ClaimList {
+  var own = Map<Int, (Int, Claim)>()  // by position
+  for row in state.disputes.all_with_key(it => it.claimant, member) {
+    for each in row.value().claims {
+      if each.member == member { own[each.position] = (row.key(), each) }
+    }
+  }
+
+  positions = own.keys().sorted()
+  page = paging.by_id(
+    after => positions.first_where(position => position > after),
+    position => {
+      (id, claimed) = own[position]
+      verdict = state.verdicts.get((member, id, position))
+      some(ClaimView { id, text: text_of(state, id, claimed), verdict })
+    },
+  )
+
+  ClaimList { claims: page.items, next: page.next }
+}
