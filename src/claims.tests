@@ -1,6 +1,10 @@
-import server/scenarios { kill, start, stored_rows, TestClient }
+import json
+import server/scenarios {
+  count_files_containing, day, kill, move_clock, start, stored_rows, TestClient, wait,
+}
 import ./scene {
-  bodies, claim_words, end_grace_period, long_passage, message, reply, short_passage, sign_up,
+  bodies, claim_words, departure_state, doubt_path, doubt_reasons, end_grace_period, judge,
+  long_passage, message, moderator, outcome, reply, short_passage, sign_up, sixteen_words,
   start_leaving, start_thread, with_server,
 }
 
@@ -149,5 +153,168 @@ test "a claim's text has no word that's hidden for someone else, if no other pla
 
     start_leaving(cy)
     expect claims_of(ann) == [(4, "Look: [removed]", "null"), (4, "nurses", "null")]
+  })
+}
+
+const hidden_answer = "> [removed]\nRing your doctor."
+
+test "an upheld claim's words are hidden, and are erased with the rest" {
+  with_server(() => {
+    (ann, bo) = claim_a_quotation()
+    expect moderator().get("/departures").int_at("departures.0.undecided") == 1
+    expect doubt_reasons() == [(3, "claim")]
+    details = moderator().get(doubt_path(0))
+    expect details.text_at("doubt.text") == relapse and details.text_at("original") == relapse
+    expect details.text_at("context") == answer
+    expect ann.get("/departure/preview").int_at("others_writings") == 0
+
+    judge(["remove"])
+    expect bodies(bo, 1)[1] == hidden_answer and claims_of(ann) == [(3, relapse, "remove")]
+    changes = ann.get("/departure/preview/changes")
+    expect changes.text_at("changes.2.before") == answer
+    expect changes.text_at("changes.2.after") == hidden_answer
+    expect ann.get("/departure/preview").int_at("others_writings") == 1
+
+    end_grace_period()
+    expect departure_state() == "erased" and count_files_containing("relapsed") == 0
+    expect bodies(bo, 1)[1] == hidden_answer and stored_rows("disputes").is_empty()
+  })
+}
+
+test "a claim waits for a moderator after the grace period, with its words on view" {
+  is_kept = each(true, false)
+  with_server(() => {
+    (_, bo) = claim_a_quotation()
+    end_grace_period()
+    expect departure_state() == "awaiting_review" and bodies(bo, 1)[1] == answer
+    kill()
+    start([])
+    expect departure_state() == "awaiting_review" and bodies(bo, 1)[1] == answer
+
+    judge([if is_kept { "keep" } else { "remove" }])
+    wait(10s)
+    expect departure_state() == "erased"
+    expect bodies(bo, 1)[1] == if is_kept { answer } else { hidden_answer }
+    expect (count_files_containing("relapsed") > 0) == is_kept
+  })
+}
+
+test "an upheld claim's words can't be quoted, and go back when I cancel" {
+  with_server(() => {
+    (ann, bo) = claim_a_quotation()
+    first_path = doubt_path(0)
+    judge(["remove"])
+    quoting = json.object().put("body", "[quote=3]{relapse}[/quote]").finish()
+    expect outcome(sign_up("cy").post("/threads/1/posts", quoting)) == "409 quotes_hidden"
+    expect ann.delete("/departure").status() == 204 and bodies(bo, 1)[1] == answer
+
+    start_leaving(ann)
+    expect claims_of(ann).is_empty() and doubt_reasons().is_empty() and bodies(bo, 1)[1] == answer
+    expect claim_words(ann, 3, relapse, source: 2) == "201"
+    expect moderator().put(first_path, `{"verdict":"remove"}`).status() == 404
+
+    path = doubt_path(0)
+    start_leaving(bo)
+    expect claims_of(ann) == [(3, "[removed]", "null")]
+    expect moderator().get(path).text_at("doubt.text") == "[removed]"
+  })
+}
+
+test "a claim leaves out what's in doubt for me, and changes no other doubt" {
+  with_server(() => {
+    (ann, bo) = (sign_up("ann"), sign_up("bo"))
+    retyped = sixteen_words.replace("March", "April")
+    _ = start_thread(ann, "Hi", sixteen_words)
+    _ = reply(bo, 1, retyped)
+    start_leaving(ann)
+    expect bodies(bo, 1)[1] == "I stopped taking the tablets in April [removed]"
+    judge(["keep"])
+    path = doubt_path(0)
+    before = moderator().get(path).body
+
+    expect claim_words(ann, 3, retyped, source: 2) == "201"
+    expect doubt_reasons() == [(3, "short_match"), (3, "claim")]
+    expect doubt_path(0) == path and moderator().get(path).body == before
+    expect moderator().put(doubt_path(1), `{"verdict":"remove"}`).status() == 204
+
+    left = "[removed] and told nobody because I was ashamed of it."
+    expect bodies(bo, 1)[1] == left and claims_of(ann) == [(3, retyped, "remove")]
+    end_grace_period()
+    expect departure_state() == "erased" and bodies(bo, 1)[1] == left
+  })
+}
+
+test "a moderator gets only the claimed words of a private message" {
+  with_server(() => {
+    (ann, bo) = (sign_up("ann"), sign_up("bo"))
+    _ = message(ann, "bo", relapse)
+    _ = message(bo, "ann", "You said {relapse} Ring me.")
+    start_leaving(ann)
+    expect claim_words(ann, 2, relapse, source: 1) == "201"
+
+    details = moderator().get(doubt_path(0))
+    expect details.text_at("doubt.text") == relapse and not details.contains("Ring me")
+    expect details.json_at("context") == "null" and details.json_at("original") == "null"
+    judge(["remove"])
+    expect bo.get("/sent").text_at("messages.0.body") == "You said [removed] Ring me."
+  })
+}
+
+test "a claim covers each place that has its text, even places that overlap" {
+  with_server(() => {
+    (ann, bo) = (sign_up("ann"), sign_up("bo"))
+    _ = start_thread(ann, "Hi", "Hello")
+    _ = reply(bo, 1, "no no no, know no; (no no) no not")
+    _ = reply(bo, 1, "她说我复发了。")
+    start_leaving(ann)
+    expect claim_words(ann, 3, "no no", source: 2) == "201"
+    expect claim_words(ann, 4, "我复发了", source: 2) == "201"
+    judge(["remove", "remove"])
+
+    expected: List<Text> = ["[removed], know no; ([removed]) no not", "她说[removed]。"]
+    expect bodies(bo, 1)[1..] == expected
+    end_grace_period()
+    expect bodies(bo, 1)[1..] == expected
+  })
+}
+
+test "erasing a claim's words leaves the other doubts and claims in that passage as they were" {
+  with_server(() => {
+    (ann, bo, cy, mod) = (sign_up("ann"), sign_up("bo"), sign_up("cy"), moderator())
+    _ = start_thread(ann, "Hi", "Hello")
+    _ = reply(cy, 1, short_passage)
+    post = reply(bo, 1, short_passage)
+    start_leaving(ann)
+    for text in ["I really", "do not", "really do not know what"] {
+      expect claim_words(ann, post, text, source: 2) == "201"
+    }
+
+    (first, second, third) = (doubt_path(0), doubt_path(1), doubt_path(2))
+    expect mod.put(first, `{"verdict":"remove"}`).status() == 204
+    move_clock(day)
+    start_leaving(cy)
+    expect mod.put("/doubts/{post}/0", `{"verdict":"keep"}`).status() == 204
+    move_clock(day * 13)
+    wait(10s)
+
+    later = moderator()
+    expect later.get(first).status() == 404
+    expect later.get(second).text_at("doubt.text") == "do not"
+    expect later.get(third).text_at("doubt.text") == "[removed] do not know what"
+    expect later.get("/doubts/{post}/0").text_at("doubt.verdict") == "keep"
+
+    expect later.put(third, `{"verdict":"remove"}`).status() == 204
+    wait(10s)
+    expect bodies(bo, 1).last() == "[removed] do not [removed] to tell my family."
+  })
+}
+
+test "a claim is dropped once its words are erased with whoever had them" {
+  with_server(() => {
+    (_, bo) = claim_a_quotation()
+    start_leaving(bo)
+    end_grace_period()
+    expect moderator().get("/departures").body.count("erased") == 2
+    expect count_files_containing("relapsed") == 0 and stored_rows("disputes").is_empty()
   })
 }

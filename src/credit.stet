@@ -77,8 +77,9 @@ pub fn Credit.with_doubt(self, writer: Str) -> Credit {
 }
 
 // A credit that a dispute adds to a passage, for as long as `member` is away. The passage is surely
-// theirs, unless there's a `writer` whose own words it may be.
-pub data Recredit { member: Text, writer: Text? }
+// theirs, unless there's a `writer` whose own words it may be. `claimed_at` is the position of the
+// upheld claim that it comes from, if it doesn't come from an objection.
+pub data Recredit { member: Text, writer: Text?, claimed_at: Int? = none }
 
 pub fn Recredit.credit(self) -> Credit {
   if @writer is some(writer) { :echo(@member, writer) } else { :sure(@member) }

@@ -1,13 +1,21 @@
 // What claims and objections say about a writing. That's kept apart from its pieces, which don't
 // change until someone has gone. So a cancellation only has to discard it, however much text it's
 // about.
-import ./credit { Recredit }
-import ./holes { Span }
+import ./credit { Credit, Recredit }
+import ./holes { Shift, Span }
 
 // The position of a piece, and an offset in its text.
 pub type Point = (Int, Int)
 
 pub data Occurrence { from: Point, to: Point }
+
+// `shifts` has an item for each piece.
+pub fn Occurrence.shifted(self, shifts: [Shift]) -> Occurrence {
+  Occurrence {
+    from: (@from.0, shifts[@from.0].start(@from.1)),
+    to: (@to.0, shifts[@to.0].end(@to.1)),
+  }
+}
 
 // `occurrences` has the places that its text can be read from.
 pub data Claim { member: Text, position: Int, source: Int, occurrences: List<Occurrence> }
@@ -29,6 +37,27 @@ pub fn Marks.has_doubt(self, suspect: Str) -> Bool {
   @recredits.any(recredit => recredit.member == suspect and recredit.writer is not none)
 }
 
+// The members whose words the passage certainly is, given its stored credit. It has more than one
+// if it's a copy of words that one member had, and another has claimed.
+pub fn Marks.certain_writers(self, stored: Credit) -> List<Text> {
+  var writers = @recredits.filter(each => each.writer is none).map(each => each.member)
+  if stored is :sure(writer) and not @recredits.any(each => each.member == writer) {
+    writers.push(writer)
+  }
+
+  writers
+}
+
+// `suspect` is one of the passage's certain writers.
+pub fn Marks.add_objection(edit self, suspect: Str, objector: Str) {
+  @objected_to.push(suspect)
+  if @recredits.find_where(each => each.member == suspect) is some(at) {
+    @recredits[at].writer = objector
+  } else {
+    @recredits.insert(0, Recredit { member: suspect, writer: objector })
+  }
+}
+
 // `marks` has an item for each of the writing's pieces.
 pub data Disputes { marks: List<Marks> = [], claims: List<Claim> = [] }
 
@@ -41,7 +70,8 @@ pub fn Disputes.is_empty(self) -> Bool {
 }
 
 pub fn Disputes.has_doubt(self, suspect: Str, position: Int) -> Bool {
-  @marks.get(position) is some(marks) and marks.has_doubt(suspect)
+  @at(position).has_doubt(suspect)
+    or @claims.any(each => each.member == suspect and each.position == position)
 }
 
 // The suspect and the position of each doubt that the writing's own credits don't have.
@@ -53,7 +83,7 @@ pub fn Disputes.doubts(self) -> List<(Text, Int)> {
     }
   }
 
-  found
+  found + @claims.map(each => (each.member, each.position))
 }
 
 // Everyone whom these name, in no order and perhaps more than once.

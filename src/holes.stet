@@ -16,7 +16,7 @@ pub fn without(piece: Piece, spans: [Span]) -> Piece {
 }
 
 // Whether it's more than spaces and placeholders.
-pub fn has_text(text: Str) -> Bool { not text.replace(placeholder, "").is_blank() }
+fn has_text(text: Str) -> Bool { not text.replace(placeholder, "").is_blank() }
 
 // For each byte, whether one of the spans has it.
 pub fn in_any(spans: [Span], size: Int) -> List<Bool> {
@@ -66,4 +66,11 @@ pub fn Shift.start(self, at: Int) -> Int {
 
 pub fn Shift.end(self, at: Int) -> Int {
   if @ends.is_empty() { at } else { @ends[at] }
+}
+
+// Where these spans are in the text that's `left`, apart from those that have nothing there.
+pub fn Shift.left_of(self, spans: [Span], left: Str) -> List<Span> {
+  spans
+    .map(span => Span { start: @start(span.start), end: @end(span.end) })
+    .filter(span => has_text(left[span.start..span.end]))
 }

@@ -5,7 +5,6 @@ import json { Json }
 import server/http { Created, Reply, Request, Response, SignedIn }
 import server/verbs { Verbs }
 import ./access
-import ./credit { Recredit }
 import ./disputes { Marks }
 import ./paging { Paging }
 import ./pieces
@@ -25,12 +24,13 @@ fn losses(state: State, id: Int, now: Moment) -> List<Loss> {
   is_quoted = pieces.inside_quotes(stored)
   var found = List<Loss>()
   for position, piece in stored {
-    :passage(_, :sure(member)) = piece else continue
-    departure = state.departures.get(member) else continue
-    if departure.can_cancel(now)
-        and not is_quoted[position]
-        and not disputed.has_doubt(member, position) {
-      found.push(Loss { position, member, grace_ends: departure.grace_ends })
+    :passage(_, credit) = piece else continue
+    if is_quoted[position] { continue }
+    for member in disputed.at(position).certain_writers(credit) {
+      departure = state.departures.get(member) else continue
+      if departure.can_cancel(now) {
+        found.push(Loss { position, member, grace_ends: departure.grace_ends })
+      }
     }
   }
 
@@ -89,9 +89,7 @@ pub fn add(edit state: State, member: Str, id: Int, now: Moment) {
   var disputed = state.disputes_in(id)
   disputed.marks.grow_to(writing.pieces.size, Marks {})
   for loss in lost {
-    edit marks = disputed.marks[loss.position]
-    marks.recredits.push(Recredit { member: loss.member, writer: member })
-    marks.objected_to.push(loss.member)
+    disputed.marks[loss.position].add_objection(loss.member, member)
   }
 
   state.disputes.put(id, disputed)

@@ -1,7 +1,7 @@
 // A writing together with its disputes, in the form that texts are matched with. Its passages are
-// cut into parts that have no placeholder inside them.
+// cut at their placeholders, and around the words of each claim that's upheld.
 import ./credit { Recredit }
-import ./disputes { Point }
+import ./disputes { Cover, Point }
 import ./pieces { Piece }
 import ./removal
 import ./state { State }
@@ -19,13 +19,11 @@ pub fn Parts.new(state: State, id: Int) -> Parts {
   var parts = Parts { id }
   for position, piece in take state.writing(id).pieces {
     marks = disputed.at(position)
-    if not piece.has_hole() {
+    upheld = marks.covers.filter(cover => removal.is_upheld(state, id, cover))
+    if upheld.is_empty() and not piece.has_hole() {
       parts.push((position, 0), piece, marks.recredits)
-      continue
-    }
-
-    for (offset, part) in take piece.cut([]) {
-      parts.push((position, offset), part, marks.recredits)
+    } else {
+      parts.push_cut(position, piece, marks.recredits, upheld)
     }
   }
 
@@ -36,6 +34,25 @@ fn Parts.push(edit self, start: Point, take piece: Piece, take recredits: List<R
   @pieces.push(piece)
   @recredits.push(recredits)
   @starts.push(start)
+}
+
+fn Parts.push_cut(edit self, position: Int, piece: Piece, recredits: [Recredit], upheld: [Cover]) {
+  spans = upheld.flat_map(cover => cover.spans)
+  for (offset, part) in take piece.cut(
+    spans.map(span => span.start) + spans.map(span => span.end)
+  ) {
+    @push((position, offset), part, copy recredits)
+  }
+
+  for cover in upheld {
+    for span in cover.spans {
+      first = @starts.partition_point(start => start < (position, span.start))
+      end = @starts.partition_point(start => start < (position, span.end))
+      for edit added in @recredits[first..end] {
+        added.push(Recredit { member: cover.member, writer: none, claimed_at: cover.claimed_at })
+      }
+    }
+  }
 }
 
 // The parts as readers see them.

@@ -2,7 +2,8 @@
 // views are worked out from its credit and from who is away, so leaving and canceling are
 // immediate.
 import ./credit { Credit, Recredit }
-import ./disputes { Disputes, Marks }
+import ./disputes { Claim, Cover, Disputes, Marks }
+import ./holes { Shift, Span }
 import ./pieces { Piece }
 import ./state { Departure, may_be_left, may_become, State, Verdict }
 
@@ -38,6 +39,16 @@ pub fn is_withheld(
     or (not is_replaced and is_hidden(state, id, position, stored))
 }
 
+// A claim makes no difference to any reader until it's upheld.
+pub fn is_upheld(state: State, id: Int, cover: Cover) -> Bool {
+  state.is_away(cover.member)
+    and state.verdicts.get((cover.member, id, cover.claimed_at)) == some(:remove)
+}
+
+fn upheld_spans(state: State, id: Int, marks: Marks) -> List<Span> {
+  marks.covers.filter(cover => is_upheld(state, id, cover)).flat_map(cover => cover.spans)
+}
+
 // A writing as its readers see it.
 pub fn shown(state: State, id: Int) -> List<Piece> {
   claim state.writings.row(id) is some(writing)
@@ -66,7 +77,8 @@ spec fn is_seen_rightly(
 
   is_shown = (is_replaced or may_be_shown(state, id, at, credit))
     and every each in marks.recredits { may_be_shown(state, id, at, each.credit()) }
-  seen == if is_shown { stored } else { Piece.removed }
+  seen
+    == if is_shown { holes.without(stored, upheld_spans(state, id, marks)) } else { Piece.removed }
 }
 
 spec fn may_be_shown(state: State, id: Int, at: Int, credit: Credit) -> Bool {
@@ -92,7 +104,8 @@ fn shown_piece(state: State, id: Int, position: Int, marks: Marks, piece: Piece)
   claim is_seen_rightly(state, id, position, marks, piece, result)
 
   :passage(_, credit) = piece else return piece
-  if is_withheld(state, id, position, credit, marks.recredits) { :removed } else { piece }
+  if is_withheld(state, id, position, credit, marks.recredits) { return :removed }
+  holes.without(piece, upheld_spans(state, id, marks))
 }
 
 // Routes get a writing's text from here, and each one claims that it does.
@@ -204,12 +217,13 @@ spec fn is_left_rightly(
   stored: Piece,
   left: Piece,
 ) -> Bool {
-  is_fair_by_dispute = stored is :passage(text, _) and any each in marks.recredits {
+  unclaimed = holes.without(stored, state.due_spans(id, marks))
+  is_fair_by_dispute = unclaimed is :passage(text, _) and any each in marks.recredits {
     state.is_gone(each.member)
       and loses_nothing_wrongly(state, id, at, :passage(text, each.credit()), left)
   }
 
-  (loses_nothing_wrongly(state, id, at, stored, left) or is_fair_by_dispute)
+  (loses_nothing_wrongly(state, id, at, unclaimed, left) or is_fair_by_dispute)
     and keeps_nothing_wrongly(state, id, at, left)
     and may_be_left(state, id, at, marks, stored, left)
 }
@@ -218,29 +232,46 @@ spec fn is_left_rightly(
 fn settled_with_marks(state: State, id: Int, position: Int, marks: Marks, piece: Piece) -> Piece {
   claim is_left_rightly(state, id, position, marks, piece, result)
 
-  :passage(text, stored) = piece else return piece
+  unclaimed = holes.without(piece, state.due_spans(id, marks))
+  :passage(text, stored) = unclaimed else return unclaimed
   final = marks.recredits.filter(each => state.is_gone(each.member)).map(each => each.credit())
   if final.any(credit => settled_credit(state, id, position, credit) is none) { return :removed }
   settled_piece(state, id, position, :passage(text, final.first() else stored))
 }
 
-// What's left of a writing's disputes when its pieces have become `left`.
+// What's left of a writing's disputes when its pieces have become `left`. A claim ends when its
+// verdict is carried out, or when all that it covers is erased.
 pub fn settled_disputes(state: State, id: Int, left: [Piece]) -> Disputes {
-  disputed = state.disputes_in(id)
-  Disputes {
-    ..disputed,
-    marks: List.filled_by(disputed.marks.size, at => {
-      settled_marks(state, disputed.marks[at], left[at])
-    }),
-  }
+  (stored, disputed) = (state.writing(id).pieces, state.disputes_in(id))
+  shifts = List.filled_by(
+    disputed.marks.size,
+    at => Shift(stored[at], state.due_spans(id, disputed.marks[at])),
+  )
+  marks = List.filled_by(
+    shifts.size,
+    at => settled_marks(state, id, disputed.marks[at], left[at], shifts[at]),
+  )
+
+  standing = Set.of(marks.flat_map(each => each.covers.map(cover => cover.claimed_at)))
+  claims = disputed.claims.filter(each => standing.has(each.position)).map(each => Claim {
+    ..each,
+    occurrences: each.occurrences.map(occurrence => occurrence.shifted(shifts)),
+  })
+
+  Disputes { marks, claims }
 }
 
-fn settled_marks(state: State, marks: Marks, left: Piece) -> Marks {
-  if left is not :passage(_, _) { return Marks {} }
+fn settled_marks(state: State, id: Int, marks: Marks, left: Piece, shift: Shift) -> Marks {
+  :passage(text, _) = left else return Marks {}
 
   // As with a short match, a doubt ends if its writer goes first.
   recredits = marks.recredits.filter(each => not each.parties().any(party => state.is_gone(party)))
-  var kept = Marks { ..marks, recredits }
+  covers = marks.covers
+    .filter(cover => due_verdict(state, cover.member, id, cover.claimed_at) is none)
+    .map(cover => Cover { ..cover, spans: shift.left_of(cover.spans, text) })
+    .filter(cover => not cover.spans.is_empty())
+
+  var kept = Marks { recredits, covers }
   kept.objected_to =
     marks.objected_to.filter(suspect => left.is_in_doubt(suspect) or kept.has_doubt(suspect))
   kept

@@ -4,8 +4,9 @@ import json { Json }
 import server/http { Request, Response, Staff }
 import server/verbs { Verbs }
 import ./access
+import ./claims
 import ./credit { Credit }
-import ./disputes { Disputes }
+import ./disputes { Claim, Disputes }
 import ./erasure
 import ./paging { Paging }
 import ./pieces
@@ -63,7 +64,9 @@ fn list_departures(_: Staff<Text>, request: Request, paging: Paging) -> Departur
   })
 }
 
-type Reason = short_match | altered_quote | objection
+type Reason = short_match | altered_quote | objection | claimed
+Reason is Json { claimed as "claim" }
+
 data DoubtView { id: Int, position: Int, reason: Reason, text: Text, verdict: Verdict? }
 data DoubtList { doubts: List<DoubtView>, next: Text? }
 DoubtView is Json { writes_null = true }
@@ -101,6 +104,12 @@ fn doubts_in(state: State, member: Str, id: Int) -> List<DoubtView> {
   for position in 0..writing.pieces.size {
     doubt = doubt_at(writing, disputed, position, member) else continue
     views.push(view_doubt(state, id, position, doubt))
+  }
+
+  for each in disputed.claims {
+    if each.member == member {
+      views.push(view_doubt(state, id, each.position, claim_doubt(state, id, each)))
+    }
   }
 
   views
@@ -141,6 +150,20 @@ fn doubt_at(writing: Writing, disputed: Disputes, position: Int, suspect: Str) -
     suspect,
     reason: if marks.objected_to.has(suspect) { :objection } else { :short_match },
   }
+}
+
+fn claim_doubt(state: State, id: Int, claimed: Claim) -> Doubt {
+  text = claims.text_of(state, id, claimed)
+  Doubt { text, suspect: claimed.member, reason: :claimed, original: claimed.source }
+}
+
+fn find_doubt(state: State, id: Int, position: Int) -> Doubt {
+  (suspect, disputed) = (suspects_away(state, id, position)[0], state.disputes_in(id))
+  if disputed.claims.first_where(each => each.position == position) is some(claimed) {
+    return claim_doubt(state, id, claimed)
+  }
+
+  doubt_at(state.writing(id), disputed, position, suspect) else panic("it's in doubt")
 }
 
 // A moderator can reach a passage only while it's in doubt, and a suspect is away.
@@ -190,9 +213,7 @@ fn view_details(state: State, moderator: Str, id: Int, position: Int) -> DoubtDe
       and original == removal.shown_text(removal.if_staying(state, quoted), source)
   }
 
-  suspect = suspects_away(state, id, position)[0]
-  doubt = doubt_at(state.writing(id), state.disputes_in(id), position, suspect)
-    else panic("it's in doubt")
+  doubt = find_doubt(state, id, position)
   var details = DoubtDetails {
     doubt: view_doubt(state, id, position, doubt),
     context: none,

@@ -91,6 +91,13 @@ pub fn doubt_reasons() -> List<(Int, Text)> {
   })
 }
 
+// The path of one of the doubts about the only departure.
+pub fn doubt_path(index: Int) -> Text {
+  mod = moderator()
+  doubts = mod.get(doubts_path(mod))
+  "/doubts/{doubts.int_at("doubts.{index}.id")}/{doubts.int_at("doubts.{index}.position")}"
+}
+
 // Has the moderator decide each doubt about the only departure, in order.
 pub fn judge(verdicts: [Str]) {
   mod = moderator()

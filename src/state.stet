@@ -3,6 +3,7 @@ import server/saved_state { Tx }
 import server/store
 import ./access
 import ./disputes { Disputes, Marks }
+import ./holes { Span }
 import ./invariants
 import ./matching
 import ./paging
@@ -244,6 +245,16 @@ pub fn State.discard_spent_verdicts(edit self, id: Int, doubts: [(Text, Int)]) {
   }
 }
 
+// What's to be erased from a passage for claims that were upheld, whose members have gone.
+pub fn State.due_spans(self, id: Int, marks: Marks) -> List<Span> {
+  marks.covers
+    .filter(
+      cover => @is_gone(cover.member)
+        and @verdicts.get((cover.member, id, cover.claimed_at)) == some(:remove)
+    )
+    .flat_map(cover => cover.spans)
+}
+
 pub fn State.count_undecided(self, member: Str) -> Int {
   doubts = @writings.sum_by(it => it.suspect, member) + @disputes.sum_by(it => it.suspect, member)
   doubts - @verdicts.count_under(member)
@@ -411,11 +422,13 @@ pub fn is_erased_form(state: State, id: Int, original: Writing, writing: Writing
     }
 }
 
-// A dispute's credit takes the place of the stored one when its member has gone. Until then, it
-// changes nothing.
+// A dispute changes nothing until its member has gone. Then an upheld claim's words are taken out,
+// and a credit that it added takes the place of the stored one.
 pub fn may_be_left(state: State, id: Int, at: Int, marks: Marks, was: Piece, now: Piece) -> Bool {
-  may_become(state, id, at, was, now)
-    or (was is :passage(text, _) and marks.recredits.any(recredit => {
+  if now == was { return true }
+  unclaimed = holes.without(was, state.due_spans(id, marks))
+  may_become(state, id, at, unclaimed, now)
+    or (unclaimed is :passage(text, _) and marks.recredits.any(recredit => {
       state.is_gone(recredit.member)
         and may_become(state, id, at, :passage(text, recredit.credit()), now)
     }))

@@ -1,6 +1,7 @@
 // These tests break each rule in `State.rules` on purpose. The routes never do, so nothing else
 // would notice if a rule were weakened or removed.
 import ./credit { Credit, Recredit }
+import ./disputes { Cover }
 
 fn writing_by(author: Str) -> Writing {
   Writing {
@@ -228,6 +229,24 @@ test "a dispute's credit is stored only once its member has gone" {
     )
 
     expect is_fair == (member == "di")
+  }
+}
+
+test "a claim's words are erased only once it's upheld and its member has gone" {
+  (member, verdict) = (each("cy", "di"), each(none, some(Verdict.keep), some(Verdict.remove)))
+  for left in ["[removed]llo", "[removed]lo"] {
+    is_fair = is_allowed_after(
+      state => {
+        begin_erasure(edit state, "di")
+        cover = Cover { member, claimed_at: 7, spans: [Span { start: 0, end: 2 }] }
+        state.disputes.put(2, Disputes { marks: [Marks { covers: [cover] }] })
+        if verdict is some(given) { state.verdicts.put((member, 2, 7), given) }
+      },
+      "",
+      state => set_pieces(edit state, 2, [:passage(left, :sure("ann"))]),
+    )
+
+    expect is_fair == (member == "di" and verdict == some(:remove) and left == "[removed]llo")
   }
 }
 
