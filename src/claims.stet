@@ -98,6 +98,17 @@ fn wrote_earlier(state: State, member: Str, owner: Str, new: NewClaim) -> Bool {
   reading.wrote_earlier(removal.if_staying(copy state, member), member, owner, new.source, new.text)
 }
 
+// Gives back the words that were copied while this member's claim was upheld.
+pub fn release_copies(edit state: State, member: Str, position: Int) {
+  for id in state.disputes.all_with_key(it => it.party, member).keys() {
+    disputed = state.disputes_in(id)
+    left = disputed.without_copies_of(position)
+    if left == disputed { continue }
+    state.set_disputes(id, left)
+    state.discard_spent_verdicts(id, disputed.doubts())
+  }
+}
+
 // What a claim's member and the moderators get as its text.
 pub fn text_of(state: State, id: Int, claimed: Claim) -> Text {
   Reading(removal.if_staying(copy state, claimed.member), claimed.member, id)

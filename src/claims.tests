@@ -3,8 +3,8 @@ import server/scenarios {
   count_files_containing, day, kill, move_clock, start, stored_rows, TestClient, wait,
 }
 import ./scene {
-  bodies, claim_words, departure_state, doubt_path, doubt_reasons, end_grace_period, judge,
-  long_passage, message, moderator, outcome, reply, short_passage, sign_up, sixteen_words,
+  bodies, claim_words, departure_state, doubt_path, doubt_reasons, end_grace_period, judge, log_in,
+  long_passage, message, moderator, object, outcome, reply, short_passage, sign_up, sixteen_words,
   start_leaving, start_thread, with_server,
 }
 
@@ -316,5 +316,80 @@ test "a claim is dropped once its words are erased with whoever had them" {
     end_grace_period()
     expect moderator().get("/departures").body.count("erased") == 2
     expect count_files_containing("relapsed") == 0 and stored_rows("disputes").is_empty()
+  })
+}
+
+// Bo's post 3 has the text, and so does Cy's post 4. Ann's claim to all of post 3 is upheld, and Cy
+// copies it again as post 5.
+fn copy_claimed_words(text: Str) -> (TestClient, TestClient, TestClient) {
+  (ann, bo, cy) = (sign_up("ann"), sign_up("bo"), sign_up("cy"))
+  _ = start_thread(ann, "Hi", "Hello")
+  _ = reply(bo, 1, text)
+  start_leaving(ann)
+  expect claim_words(ann, 3, text, source: 2) == "201"
+  _ = reply(cy, 1, text)
+  judge(["remove"])
+  _ = reply(cy, 1, "Look: {text}")
+  expect bodies(cy, 1)[1..] == ["[removed]", text, "Look: [removed]"]
+  (ann, bo, cy)
+}
+
+test "a long copy of an upheld claim's words is erased with them, and an earlier one isn't" {
+  with_server(() => {
+    (ann, _, cy) = copy_claimed_words(long_passage)
+    expect doubt_reasons() == [(3, "claim")]
+    expect claim_words(ann, 5, long_passage, source: 2) == "400"
+    expect claim_words(ann, 4, "Since the diagnosis", source: 2) == "201"
+    judge(["remove", "remove"])
+
+    end_grace_period()
+    expect departure_state() == "erased" and count_files_containing("diagnosis") == 0
+    rest = long_passage.replace("Since the diagnosis", "[removed]")
+    expect bodies(cy, 1)[1..] == ["[removed]", rest, "Look: [removed]"]
+  })
+}
+
+test "a long copy goes back to whoever had its words, if I cancel or the verdict is changed" {
+  (cancels, is_objected_to) = (each(true, false), each(true, false))
+  with_server(() => {
+    (ann, bo, cy) = copy_claimed_words(long_passage)
+    if is_objected_to {
+      expect object(cy, 5) == "201"
+      judge(["remove", "remove"])
+    }
+
+    if cancels {
+      expect ann.delete("/departure").status() == 204
+      start_leaving(ann)
+    } else {
+      expect moderator().put(doubt_path(0), `{"verdict":"keep"}`).status() == 204
+    }
+
+    expect bodies(cy, 1)[1..] == [long_passage, long_passage, "Look: {long_passage}"]
+    expect moderator().get("/departures").int_at("departures.0.undecided") == 0
+    end_grace_period()
+    expect departure_state() == "erased" and stored_rows("verdicts").is_empty()
+
+    start_leaving(bo)
+    expect bodies(log_in("cy"), 1) == ["[removed]", "[removed]", "Look: [removed]"]
+  })
+}
+
+test "a copy of an upheld claim's words takes a verdict if it's short lines, or is objected to" {
+  is_short = each(true, false)
+  with_server(() => {
+    text = if is_short { long_passage.replace(" ", "\n") } else { long_passage }
+    (_, bo, cy) = copy_claimed_words(text)
+    expect object(bo, 3) == "409 nothing_to_dispute"
+    expect object(cy, 5) == if is_short { "409 nothing_to_dispute" } else { "201" }
+    end_grace_period()
+    expect departure_state() == "awaiting_review"
+    expect doubt_reasons() == [(5, if is_short { "short_match" } else { "objection" })]
+
+    judge(["keep"])
+    wait(10s)
+    expect bodies(cy, 1).last() == "Look: {text}" and departure_state() == "erased"
+    start_leaving(bo)
+    expect bodies(cy, 1).last() == "Look: {text}"
   })
 }

@@ -104,3 +104,18 @@ pub fn Disputes.without(self, member: Str) -> Disputes {
     claims: @claims.filter(each => each.member != member),
   }
 }
+
+// What's left once the claim with this position is no longer upheld, of a writing that copied it.
+pub fn Disputes.without_copies_of(self, position: Int) -> Disputes {
+  Disputes {
+    ..self,
+    marks: @marks.map(marks => {
+      copied = marks.recredits.first_where(each => each.claimed_at == position) else return marks
+      Marks {
+        ..marks,
+        recredits: marks.recredits.filter(each => each.claimed_at != position),
+        objected_to: marks.objected_to.filter(suspect => suspect != copied.member),
+      }
+    }),
+  }
+}

@@ -264,8 +264,7 @@ pub fn settled_disputes(state: State, id: Int, left: [Piece]) -> Disputes {
 fn settled_marks(state: State, id: Int, marks: Marks, left: Piece, shift: Shift) -> Marks {
   :passage(text, _) = left else return Marks {}
 
-  // As with a short match, a doubt ends if its writer goes first.
-  recredits = marks.recredits.filter(each => not each.parties().any(party => state.is_gone(party)))
+  recredits = marks.recredits.filter_map(each => settled_recredit(state, each))
   covers = marks.covers
     .filter(cover => due_verdict(state, cover.member, id, cover.claimed_at) is none)
     .map(cover => Cover { ..cover, spans: shift.left_of(cover.spans, text) })
@@ -275,6 +274,13 @@ fn settled_marks(state: State, id: Int, marks: Marks, left: Piece, shift: Shift)
   kept.objected_to =
     marks.objected_to.filter(suspect => left.is_in_doubt(suspect) or kept.has_doubt(suspect))
   kept
+}
+
+// As with a short match, a doubt ends if its writer goes first.
+fn settled_recredit(state: State, recredit: Recredit) -> Recredit? {
+  if state.is_gone(recredit.member) { return none }
+  if not (recredit.writer is some(writer) and state.is_gone(writer)) { return recredit }
+  if recredit.claimed_at is none { none } else { Recredit { ..recredit, writer: none } }
 }
 
 // A passage keeps its exact text, unless whoever wrote it first has gone. If it's in doubt and its

@@ -239,11 +239,20 @@ fn decide(
 ) -> Response {
   database.write(request, caller, (state, tx) => {
     access.check_staying(state, tx.user_id)
-    for suspect in suspects_away(state, id, position) {
-      state.verdicts.put((suspect, id, position), decision.verdict)
-      erasure.revisit(edit state, suspect, id, tx.now)
-    }
-
+    give_verdict(edit state, id, position, decision.verdict, tx.now)
     http.empty(204)
   })
+}
+
+pub fn give_verdict(edit state: State, id: Int, position: Int, verdict: Verdict, now: Moment) {
+  if state.disputes_in(id).claims.first_where(each => each.position == position) is some(claimed)
+      and state.verdicts.get((claimed.member, id, position)) == some(:remove)
+      and verdict is :keep {
+    claims.release_copies(edit state, claimed.member, position)
+  }
+
+  for suspect in suspects_away(state, id, position) {
+    state.verdicts.put((suspect, id, position), verdict)
+    erasure.revisit(edit state, suspect, id, now)
+  }
 }
