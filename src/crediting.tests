@@ -1,12 +1,17 @@
 // Compares crediting, hiding and erasure with plain_forum.tests, on parts of posts, altered
-// quotations, short matches, messages and verdicts.
+// quotations, short matches, messages, verdicts and disputes.
+import error
 import random
 import server/saved_state
+import ./claims { NewClaim }
+import ./departures
 import ./erasure
+import ./objections
 import ./pieces
 import ./plain_forum { draw, Forum }
 import ./plain_text { Member, spell, Word }
 import ./removal
+import ./review
 import ./state { Departure, Place, State }
 import ./words
 import ./writings
@@ -27,35 +32,71 @@ fn Both.add(edit self, author: Member, to: Member?, draft: List<Word>) {
   expect id == @model.write(author, to, draft)
 }
 
-// The ids, positions and texts of the passages that are in doubt for this member.
+// The ids, positions and texts of the passages and claims that are in doubt for this member.
 fn Both.doubts(self, member: Member) -> List<(Int, Int, Text)> {
-  var doubts = List<(Int, Int, Text)>()
-  for row in @state.writings.all_with_key(it => it.suspect, member.name) {
-    for position, piece in row.value().pieces {
-      if piece is :passage(text, credit) and credit.is_suspect(member.name) {
-        doubts.push((row.key(), position, text))
+  var doubts = List<(Int, Int, Text)>(), id = 0
+  loop {
+    id = @state.next_doubting(member.name, id) else return doubts
+    for position, piece in @state.writing(id).pieces {
+      if @state.is_in_doubt(member.name, id, position) {
+        doubts.push((id, position, piece.rendered()))
       }
     }
-  }
 
-  doubts
+    for each in @state.disputes_in(id).claims.filter(each => each.member == member.name) {
+      doubts.push((id, each.position, claims.text_of(@state, id, each)))
+    }
+  }
 }
+
+// Every grace period here ends just after this.
+const now = Moment.epoch() - 1ms
 
 fn Both.decide(edit self, edit rng: random.Rng, member: Member) {
   doubts = @doubts(member)
   if doubts.is_empty() or not @model.away.has(member) { return }
-  (at, is_kept) = (rng.below(doubts.size), rng.below(2) == 0)
-  (id, position, _) = doubts[at]
-  piece = @state.writing(id).pieces[position]
-  suspects = @model.away.keys().filter(other => piece.is_in_doubt(other.name))
-  for suspect in suspects {
-    @state.verdicts.put((suspect.name, id, position), if is_kept { :keep } else { :remove })
-  }
+  @give_verdict(member, rng.below(doubts.size), is_kept: rng.below(2) == 0)
+}
 
+fn Both.give_verdict(edit self, member: Member, at: Int, is_kept: Bool) {
+  (id, position, _) = @doubts(member)[at]
+  suspects = @model.away.keys().filter(other => @state.is_in_doubt(other.name, id, position))
+  review.give_verdict(edit @state, id, position, if is_kept { :keep } else { :remove }, now)
   @model.decide(@model.doubts(member)[at], is_kept)
   for suspect in suspects {
     if @model.gone.has(suspect) { @sweep(suspect) }
   }
+}
+
+fn outcome(request: fn() fails error.Error) -> Text {
+  request() catch e {
+    return if e.status == 409 { "409 {e.code}" } else { "{e.status}" }
+  }
+
+  "201"
+}
+
+// A claim that's accepted is often upheld at once.
+fn Both.add_claim(edit self, edit rng: random.Rng, member: Member) {
+  made = @model.draw_claim(edit rng, member)
+  new = NewClaim { id: made.id, text: @model.claim_text(made), source: made.source }
+  expected = @model.add_claim(made)
+  expect outcome(() => claims.add(edit @state, member.name, new, now)) == expected
+  if expected != "201" or rng.below(3) == 0 { return }
+
+  at = @model.doubts(member).find_where(doubt => doubt.claimed == @model.claims.size - 1)
+  @give_verdict(member, at else panic("it's a doubt"), is_kept: false)
+}
+
+fn Both.reverse_claim(edit self, member: Member) {
+  doubts = @model.doubts(member)
+  at = doubts.find_where(doubt => doubt.claimed is not none and doubt.is_kept == false) else return
+  @give_verdict(member, at, is_kept: true)
+}
+
+fn Both.object(edit self, member: Member, id: Int) {
+  expect outcome(() => objections.add(edit @state, member.name, id, now))
+    == @model.object(member, id)
 }
 
 fn Both.sweep(edit self, member: Member) {
@@ -73,8 +114,7 @@ fn Both.leave_or_go_on(edit self, edit rng: random.Rng, member: Member) {
     @sweep(member)
   } else {
     @model.cancel(member)
-    @state.departures.remove(member.name)
-    _ = @state.verdicts.remove_range(:under(member.name))
+    departures.withdraw(edit @state, member.name, now)
   }
 }
 
@@ -103,6 +143,29 @@ test "each word is shown, doubted and erased as the plain model says" (seed: u64
     }
 
     if step >= 11 { both.compare() }
+  }
+}
+
+test "with claims and objections, each word is shown, doubted and erased as the model says" (
+  seed: u64,
+) {
+  var rng = random.new(seed), both = Both {}
+  for step in 0..10 { both.write(edit rng, Member.all[step % 4]) }
+  both.leave_or_go_on(edit rng, :ann)
+  for _ in 0..50 {
+    (member, id) = (draw(edit rng, Member.all), 1 + rng.below(both.model.writings.size))
+    match rng.below(13) {
+      0 => both.write(edit rng, member)
+      1 => both.leave_or_go_on(edit rng, member)
+      2 | 3 => both.decide(edit rng, member)
+      4 | 5 => both.add(member, none, both.model.draw_claimed_text(edit rng) else continue)
+      6 => both.object(member, id)
+      7 => both.object(both.model.writings[id - 1].author, id)
+      8 => both.reverse_claim(member)
+      else => for _ in 0..3 { both.add_claim(edit rng, member) }
+    }
+
+    both.compare()
   }
 }
 

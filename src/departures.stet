@@ -57,7 +57,7 @@ fn cancel(caller: SignedIn<Text>, request: Request) -> Response {
   })
 }
 
-fn withdraw(edit state: State, member: Str, now: Moment) {
+pub fn withdraw(edit state: State, member: Str, now: Moment) {
   claim succeeds
     == ((old state).departures.row(member) is some(was)
       and was.stage is :grace

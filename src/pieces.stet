@@ -104,6 +104,9 @@ pub fn render(pieces: [Piece]) -> Text {
   if pieces.any(piece => piece.has_hole()) { joined(opened(pieces)) } else { joined(pieces) }
 }
 
+// One passage on its own, as a doubt shows it.
+pub fn Piece.rendered(self) -> Text { render([self]) }
+
 // The text is each piece's own, whole and in order, and nothing else. A removed passage has no text
 // but its placeholder. The only pieces that are left out are those that `merged_away` allows.
 fn joined(pieces: [Piece]) -> Text {

@@ -1,7 +1,7 @@
 // A plain model of what each route replies, on top of plain_forum.tests. It's written from NOTES.md
 // and README.md.
 import json { Json }
-import ./plain_forum { Forum, is_shown }
+import ./plain_forum { Forum, is_shown, untagged }
 import ./plain_text { Member, spell }
 
 pub type Place = title | post(thread: Int, reply_to: Int?) | message
@@ -170,15 +170,19 @@ pub fn Site.preview(self, reader: Member) -> (Preview, Changes) {
       continue
     }
 
-    doubts = undecided.filter(
-      doubt => doubt.id == at + 1 and is_shown(writing.words[doubt.passage], staying)
-    )
+    doubtful = undecided.filter_map(doubt => {
+      if doubt.id != at + 1 or doubt.claimed is not none { return none }
+      words = writing.words.filter(word => word.owner is not none and word.passage == doubt.passage)
+      if not words.any(word => is_shown(word, staying)) { return none }
+      some(untagged(words, word => is_shown(word, staying)))
+    })
+
     changes.push(Change {
       id: at + 1,
       is_own: writing.author == reader,
       before: spell(writing.words, word => is_shown(word, staying)),
       after: spell(writing.words, word => is_shown(word, leaving)),
-      doubtful: doubts.map(doubt => doubt.text),
+      doubtful,
     })
   }
 
@@ -191,4 +195,32 @@ pub fn Site.preview(self, reader: Member) -> (Preview, Changes) {
   }
 
   (summary, Changes { changes })
+}
+
+pub data Removal { id: Int, body: Text }
+pub data Removals { removals: List<Removal> }
+pub Removals is Json
+
+pub fn Site.removals(self, reader: Member) -> Removals {
+  ids = @ids_where(_ => true).filter(id => {
+    @author(id) == reader
+      and @forum.writings[id - 1].words.any(word => not @forum.takers(word).is_empty())
+  })
+
+  Removals { removals: ids.map(id => Removal { id, body: @forum.shown(id) }) }
+}
+
+pub data Claim { id: Int, text: Text, verdict: Text? }
+pub data Claims { claims: List<Claim> }
+pub Claims is Json
+
+pub fn verdict(is_kept: Bool) -> Text {
+  if is_kept { "keep" } else { "remove" }
+}
+
+pub fn Site.claims(self, reader: Member) -> Claims {
+  Claims {
+    claims: @forum.claims_by(reader)
+      .map(doubt => Claim { id: doubt.id, text: doubt.text, verdict: doubt.is_kept.map(verdict) }),
+  }
 }

@@ -14,6 +14,13 @@ pub type Owner =
 
 pub const placeholder = "[removed]"
 
+// A dispute has made a word this member's, or a doubt between them and `writer`. `claimed` is the
+// number of the claim that did so, if it wasn't an objection.
+pub data Taken { by: Member, writer: Member? = none, claimed: Int? = none }
+
+// A claim that covers a word, and its verdict.
+pub data Claimed { number: Int, by: Member, is_kept: Bool? = none }
+
 pub data Word {
   spelling: Text,          // It ends with a period if it ends a sentence.
   gap: Text = " ",         // the space or the line break before it
@@ -24,7 +31,15 @@ pub data Word {
   passage: Int = 0,  // Neighbors share this number if they have one owner and no tag between.
   is_kept: Map<Member, Bool> = Map(),  // the moderator's verdict for each suspect
   is_erased: Bool = false,
+
+  taken: List<Taken> = [],
+  objected_to: Set<Member> = Set(),
+  claims: List<Claimed> = [],
+  is_gap_erased: Bool = false,
+  follows_erased: Bool = false,  // This is filled in only for a source.
 }
+
+fn Word.first_writer(self) -> Member { @taken.last()?.by else first_writer(@stored_owner()) }
 
 pub fn Word.is_stored(self) -> Bool { @owner is not none and not @is_erased }
 
@@ -70,30 +85,32 @@ pub fn credited(context: Context, author: Member, draft: [Word]) -> List<Word>? 
       continue
     }
 
-    for at, owner in try owners(context, author, section) {
-      passage = if at > 0 and words[words.size - 1].owner == owner {
+    for at, (owner, taken) in try owners(context, author, section) {
+      passage = if at > 0
+          and words[words.size - 1].owner == owner
+          and words[words.size - 1].taken == taken {
         words[words.size - 1].passage
       } else {
         words.size
       }
 
-      words.push(Word { ..section[at], owner, passage })
+      words.push(Word { ..section[at], owner, taken, passage })
     }
   }
 
   words
 }
 
-// `owner` is the word's owner in its source. `is_sure` leaves lines out of account.
+// `word` is the word as its source has it. `is_sure` leaves lines out of account.
 type Found {
-  owner: Owner,
+  word: Word,
   is_sure: Bool,
   has_16_by_quoted: Bool = false,
   lacks_long_lines: Bool = false,
 }
 
 // A section is the words between two tags.
-fn owners(context: Context, author: Member, section: [Word]) -> List<Owner>? {
+fn owners(context: Context, author: Member, section: [Word]) -> List<(Owner, List<Taken>)>? {
   earlier = context.earlier
   outer = section[0].quotes.first()
   var inner = section[0].quotes.last()
@@ -109,8 +126,8 @@ fn owners(context: Context, author: Member, section: [Word]) -> List<Owner>? {
       if quotable.size < source.size { has_hidden_source = true }
       for shared in shared_runs(section, quotable).filter(run => run.size >= min(4, section.size)) {
         for offset in 0..shared.size {
-          owner = quotable[shared.source_start + offset].stored_owner()
-          record(edit found[shared.start + offset], Found { owner, is_sure: true })
+          word = quotable[shared.source_start + offset]
+          record(edit found[shared.start + offset], Found { word, is_sure: true })
           may_be_guess[shared.start + offset] = false
         }
       }
@@ -136,17 +153,17 @@ fn owners(context: Context, author: Member, section: [Word]) -> List<Owner>? {
       counted = if may_read { matched[..] } else { matched[from..to] }
       in_long_lines = counted.filter(word => writing.line_size(word) >= 8)
       for offset in from..to {
-        owner = matched[offset].stored_owner()
+        (owner, first) = (matched[offset].stored_owner(), matched[offset].first_writer())
         is_sure = is_quoted
           or not may_read
           or has_16_by(matched, writing.author)
-          or has_16_by(matched, first_writer(owner))
+          or has_16_by(matched, first)
         has_16_by_quoted = misquoted(owner) is some((member, _)) and has_16_by(matched, member)
         lacks_long_lines = outer is none
           and not has_16_by(in_long_lines, writing.author)
-          and not has_16_by(in_long_lines, first_writer(owner))
+          and not has_16_by(in_long_lines, first)
         record(edit found[shared.start + offset], Found {
-          owner,
+          word: matched[offset],
           is_sure,
           has_16_by_quoted,
           lacks_long_lines,
@@ -167,24 +184,45 @@ fn owners(context: Context, author: Member, section: [Word]) -> List<Owner>? {
 
   quoted = inner.map(id => earlier[id - 1].author)
   found.map(each => {
-    Found { owner, is_sure, has_16_by_quoted, lacks_long_lines } = each else return unfound
-    first = first_writer(owner)
-    if is_sure and (not lacks_long_lines or first == author) { return owner }
-    if misquoted(owner) is some((member, source)) {
-      if is_sure { return :echoed_misquote(first, author, member, source) }
-      if quoted == member { return unfound }
-      if has_16_by_quoted and member == author { return :sure(author) }
-      if has_16_by_quoted { return :misquote(author, member, source) }
-    }
+    copied = each else return (unfound, [])
+    owner = owner_of_copy(copied, author, quoted) else unfound
 
-    if first == author { :sure(author) } else { :echo(first, author) }
+    // A copy is disputed as its source is, and is in doubt unless it's certain.
+    is_certain = copied.is_sure and not copied.lacks_long_lines
+    taken = copied.word.taken
+      .filter(was => not suspects_of(owner).has(was.by))
+      .map(was => if is_certain { was } else { Taken { ..was, writer: author } })
+    (owner, taken)
   })
+}
+
+fn owner_of_copy(found: Found, author: Member, quoted: Member?) -> Owner? {
+  Found { word, is_sure, has_16_by_quoted, lacks_long_lines } = found
+  owner = word.stored_owner()
+  first = first_writer(owner)
+  if is_sure and (not lacks_long_lines or first == author) { return owner }
+  if misquoted(owner) is some((member, source)) {
+    if is_sure { return :echoed_misquote(first, author, member, source) }
+    if quoted == member { return none }
+    if has_16_by_quoted and member == author { return :sure(author) }
+    if has_16_by_quoted { return :misquote(author, member, source) }
+  }
+
+  if first == author { :sure(author) } else { :echo(first, author) }
+}
+
+pub fn suspects_of(owner: Owner) -> List<Member> {
+  match owner {
+    :sure(_) => []
+    :echo(member, _) | :misquote(_, member, _) => [member]
+    :echoed_misquote(first, _, quoted, _) => [first, quoted]
+  }
 }
 
 // The oldest source says who wrote a word first. A later one can only make its copying certain.
 fn record(edit found: Found?, new: Found) {
   if edit found is some(before) {
-    if not new.is_sure or first_writer(before.owner) != first_writer(new.owner) { return }
+    if not new.is_sure or before.word.first_writer() != new.word.first_writer() { return }
     if not new.lacks_long_lines { before.lacks_long_lines = false }
     if before.is_sure { return }
   }
@@ -192,7 +230,7 @@ fn record(edit found: Found?, new: Found) {
   found = new
 }
 
-fn first_writer(owner: Owner) -> Member {
+pub fn first_writer(owner: Owner) -> Member {
   match owner {
     :sure(first) | :echo(first, _) | :misquote(first, _, _) => first
     :echoed_misquote(first, _, _, _) => first
@@ -207,9 +245,8 @@ fn misquoted(owner: Owner) -> (Member, Int)? {
 // How many words are on this one's line. The line breaks inside a passage are erased with it.
 fn Writing.line_size(self, word: Word) -> Int {
   var size = 0, has_word = false
-  for at, other in @words {
-    is_break_erased = other.is_erased and other.passage != at
-    if other.gap == "\n" and not is_break_erased {
+  for other in @words {
+    if other.gap == "\n" and not other.is_gap_erased {
       if has_word { break }
       size = 0
     }
@@ -224,7 +261,7 @@ fn Writing.line_size(self, word: Word) -> Int {
 fn Word.stored_owner(self) -> Owner { @owner else panic("it's stored") }
 
 fn has_16_by(words: [Word], member: Member) -> Bool {
-  words.count(word => first_writer(word.stored_owner()) == member) >= 16
+  words.count(word => word.first_writer() == member) >= 16
 }
 
 type Shared { start: Int, source_start: Int, size: Int }
@@ -254,7 +291,7 @@ fn matches(context: Context, index: Int, section: [Word]) -> List<Shared> {
   for shared in shared_runs(section, source) {
     hidden_writers = source[shared.source_start..][..shared.size].map(word => {
       is_shown = context.shown[index].any(other => other.spelling == word.spelling)
-      if is_shown { none } else { some(first_writer(word.stored_owner())) }
+      if is_shown { none } else { some(word.first_writer()) }
     })
 
     runs.push(Shared { ..shared, size: 0 })
@@ -310,4 +347,6 @@ fn begins_clause(words: [Word], at: Int) -> Bool {
     or words[at].gap == "\n"
     or words[at - 1].spelling.ends_with(".")
     or words[at - 1].passage != words[at].passage
+    or words[at - 1].taken != words[at].taken
+    or words[at].follows_erased
 }

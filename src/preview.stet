@@ -111,9 +111,11 @@ fn change_in(staying: State, leaving: State, member: Str, id: Int) -> Change? {
 
   var doubtful = List<Text>()
   for position, piece in before {
-    :passage(text, _) = piece else continue
+    if piece is not :passage(_, _) { continue }
     is_undecided = not leaving.verdicts.has((member, id, position))
-    if leaving.is_in_doubt(member, id, position) and is_undecided { doubtful.push(text) }
+    if leaving.is_in_doubt(member, id, position) and is_undecided {
+      doubtful.push(piece.rendered())
+    }
   }
 
   Change {

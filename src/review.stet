@@ -138,13 +138,15 @@ spec fn has_suspect_away(state: State, credit: Credit) -> Bool {
 data Doubt { text: Text, suspect: Text, reason: Reason, original: Int? = none }
 
 fn doubt_at(writing: Writing, disputed: Disputes, position: Int, suspect: Str) -> Doubt? {
-  some(:passage(text, credit)) = writing.pieces.get(position) else return none
+  (piece, marks) = (try writing.pieces.get(position), disputed.at(position))
+  :passage(_, credit) = piece else return none
+  if not credit.is_suspect(suspect) and not marks.has_doubt(suspect) { return none }
+
+  text = piece.rendered()
   if credit.misquoted() is some((quoted, source)) and quoted == suspect {
     return Doubt { text, suspect, reason: :altered_quote, original: source }
   }
 
-  marks = disputed.at(position)
-  if not credit.is_suspect(suspect) and not marks.has_doubt(suspect) { return none }
   Doubt {
     text,
     suspect,

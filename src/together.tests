@@ -1,13 +1,15 @@
-// Has several members leave, cancel and be erased at overlapping times, and compares the real
-// server's replies and files with plain_site.tests.
+// Has several members leave, dispute, cancel and be erased at overlapping times, and compares the
+// real server's replies and files with plain_site.tests.
 import json { Json }
 import random
 import server/scenarios { count_files_containing, day, kill, move_clock, start, TestClient, wait }
 import ./main
 import ./plain_forum { draw }
-import ./plain_site { Changes, Delivery, Inbox, Place, Preview, Sent, Site, Thread, Threads }
+import ./plain_site {
+  Changes, Claims, Delivery, Inbox, Place, Preview, Removals, Sent, Site, Thread, Threads, verdict,
+}
 import ./plain_text { Member, spell, Word }
-import ./scene { moderator, sign_up, start_leaving }
+import ./scene { claim_words, moderator, object, sign_up, start_leaving }
 
 with scenarios
 
@@ -102,15 +104,23 @@ fn Run.leave_or_cancel(edit self, member: Member) {
   }
 }
 
-data Doubt { id: Int, position: Int, text: Text, verdict: Text? }
+data Doubt { id: Int, position: Int, reason: Text, text: Text, verdict: Text? }
 data Doubts is Json { doubts: List<Doubt> }
 
 fn Run.doubts(self, member: Member) -> List<Doubt> {
   read<Doubts>(@mod, "/departures/{@member_ids[member]}/doubts").doubts
 }
 
-fn verdict(is_kept: Bool) -> Text {
-  if is_kept { "keep" } else { "remove" }
+// Everyone who can tries some claims and objections.
+fn Run.dispute(edit self) {
+  for member in Member.all.filter(member => not @site.forum.gone.has(member)) {
+    for _ in 0..4 {
+      made = @site.forum.draw_claim(edit @rng, member)
+      expect claim_words(@client(member), made.id, @site.forum.claim_text(made), made.source)
+        == @site.forum.add_claim(made)
+      expect object(@client(member), made.id) == @site.forum.object(member, made.id)
+    }
+  }
 }
 
 // Decides about half of the doubts of each member who is away.
@@ -121,8 +131,14 @@ fn Run.decide(edit self) {
       if @rng.below(2) == 0 { continue }
       is_kept = @rng.below(2) == 0
       decision = json.object().put("verdict", verdict(is_kept)).finish()
-      expect @mod.put("/doubts/{doubt.id}/{doubt.position}", decision).status() == 204
-      @site.forum.decide(planned[at], is_kept)
+      status = @mod.put("/doubts/{doubt.id}/{doubt.position}", decision).status()
+
+      // Keeping a claim that was upheld ends the doubts in its copies.
+      plain_forum.Doubt { id, passage, claimed, .. } = planned[at]
+      is_open = @site.forum.doubts(member)
+        .any(each => (each.id, each.passage, each.claimed) == (id, passage, claimed))
+      expect status == if is_open { 204 } else { 404 }
+      if is_open { @site.forum.decide(planned[at], is_kept) }
     }
 
     wait(10s)  // Carrying these out may settle another member's doubts too.
@@ -137,6 +153,8 @@ fn Run.compare_replies(self, reader: Member) {
   client = @client(reader)
   expect read<Threads>(client, "/threads") == @site.threads(reader)
   expect read<Inbox>(client, "/inbox") == @site.inbox(reader)
+  expect read<Removals>(client, "/removals") == @site.removals(reader)
+  expect read<Claims>(client, "/departure/claims") == @site.claims(reader)
   expect read<Sent>(client, "/sent") == @site.sent(reader)
   expect (
     read<Preview>(client, "/departure/preview"),
@@ -161,8 +179,8 @@ fn Run.compare(self) {
   expect listed.size == @site.forum.away.size
   for member in @site.forum.away {
     doubts = @site.forum.doubts(member)
-    expect @doubts(member).map(doubt => (doubt.id, doubt.text, doubt.verdict))
-      == doubts.map(doubt => (doubt.id, doubt.text, doubt.is_kept.map(verdict)))
+    expect @doubts(member).map(doubt => (doubt.id, doubt.reason, doubt.text, doubt.verdict))
+      == doubts.map(doubt => (doubt.id, doubt.reason, doubt.text, doubt.is_kept.map(verdict)))
 
     undecided = doubts.count(doubt => doubt.is_kept is none)
     is_gone = @site.forum.gone.has(member)
@@ -236,6 +254,7 @@ test "with several members leaving at once, every reply and file is as the model
     if run.rng.below(2) == 0 { run.take_step(0) }
     run.leave_or_cancel(:bo)
     for _ in 0..10 {
+      if run.rng.below(3) == 0 { run.dispute() }
       run.compare()
       run.take_step(run.rng.below(if run.rng.below(2) == 0 { 4 } else { 12 }))
     }
