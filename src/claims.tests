@@ -1,4 +1,5 @@
 import json
+import tasks
 import server/scenarios {
   count_files_containing, day, kill, move_clock, start, stored_rows, TestClient, wait,
 }
@@ -391,5 +392,36 @@ test "a copy of an upheld claim's words takes a verdict if it's short lines, or 
     expect bodies(cy, 1).last() == "Look: {text}" and departure_state() == "erased"
     start_leaving(bo)
     expect bodies(cy, 1).last() == "Look: {text}"
+  })
+}
+
+test "claims, an objection, a verdict and a cancellation that race leave nothing behind" {
+  with_server(() => {
+    (ann, bo, cy) = copy_claimed_words(long_passage)
+    claiming = json.object().put("id", 4).put("text", "every night").put("source", 2).finish()
+    requests = [
+      ann.new_request("POST", "/departure/claims", claiming),
+      ann.new_request("POST", "/departure/claims", claiming),
+      cy.new_request("POST", "/objections", `{"id":5}`),
+      moderator().new_request("PUT", doubt_path(0), `{"verdict":"keep"}`),
+      ann.new_request("DELETE", "/departure", ""),
+    ]
+
+    statuses = simulate(only: [], () => tasks.map_index(5, i => requests[i].send().status()))
+    expect statuses[..2].sorted() is [201, 400 | 409] | [409, 409]
+    expect statuses[2..] is [201 | 409, 204 | 404, 204]
+    expect stored_rows("disputes").is_empty() and stored_rows("verdicts").is_empty()
+    expect bodies(bo, 1)[1..] == [long_passage, long_passage, "Look: {long_passage}"]
+  })
+}
+
+test "whatever fails during erasure, an upheld claim is carried out" {
+  set_time_limit(5m)
+  with_server(() => {
+    (_, bo) = claim_a_quotation()
+    judge(["remove"])
+    simulate(() => end_grace_period())
+    expect scenarios.becomes_true(15m, () => count_files_containing("relapsed") == 0)
+    expect bodies(bo, 1)[1] == hidden_answer
   })
 }

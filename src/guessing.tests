@@ -3,8 +3,12 @@
 // no page, preview, count or later erasure can tell them whether a guess was right.
 import random
 import server/saved_state
+import ./claims { NewClaim }
+import ./objections
 import ./pieces { Piece }
 import ./plain_forum { draw }
+import ./removal
+import ./review
 import ./state { Departure, Place, State }
 import ./writings
 
@@ -148,5 +152,72 @@ test "no guess is treated differently because it's beside public words in a mess
     text = questions.map(question => "{question} {draw_secret(edit rng, 2)}.").join("\n")
     stored = List.filled_by(2, i => write(edit forums[i], "bo", :post(1), text))
     expect stored[0] == stored[1]
+  }
+}
+
+// Every grace period here ends just after this.
+const now = Moment.epoch() - 1ms
+
+// The claim's text as its member then reads it, or the refusal.
+fn try_claim(edit state: State, member: Str, new: NewClaim) -> Text {
+  claims.add(edit state, member, new, now) catch e { return "{e.status} {e.code}" }
+  claims.text_of(state, new.id, state.disputes_in(new.id).claims.last() else panic("it was added"))
+}
+
+// Bo's and Ann's secret is in a message that Cy can't read, in a post of Ann's that Bo quotes, and
+// in a post of Bo's where Ann's claim to it is upheld. Ann has asked to leave, and so has Cy.
+fn forum_with_claimed(secret: Str, known: Str) -> State {
+  var state = State {}
+  for (author, place, text) in [
+    ("ann", Place.post(1), secret),
+    ("bo", :message("ann"), "Did you say {secret} {known}"),
+    ("bo", :post(1), "[quote=1]{secret}[/quote] {known}"),
+    ("cy", :post(1), "Hello"),
+    ("bo", :post(1), "Quite {secret} so {known}"),
+    ("cy", :post(1), "Hello again"),
+    ("bo", :post(1), "[quote=1]{secret}[/quote] {known}"),
+  ] {
+    expect write(edit state, author, place, text) is not none
+  }
+
+  for member in ["ann", "cy"] {
+    state.departures.insert(member, Departure { grace_ends: Moment.epoch() })
+  }
+
+  claims.add(edit state, "ann", NewClaim { id: 5, text: "Quite {secret} so", source: 1 }, now)
+  review.give_verdict(edit state, 5, state.disputes_in(5).claims[0].position, :remove, now)
+  state
+}
+
+test "no claim, objection or text is treated differently for a guess at disputed words" (
+  seed: u64,
+) {
+  var rng = random.new(seed)
+  known = List.filled_by(draw(edit rng, [1, 4, 7]), i => "known{i}")
+  secrets = List.filled_by(2, _ => draw_secret(edit rng, 3))
+  var forums = secrets.map(secret => forum_with_claimed(secret, known.join(" ")))
+  for _ in 0..20 {
+    all_words = ["Quite {draw(edit rng, secrets)} so", draw(edit rng, secrets)].map(
+      text => "{text} {known.join(" ")}"
+    )
+    guessed = draw(edit rng, all_words).words().map(word => "{word}")
+    text = guessed[rng.below(guessed.size)..].first_items(1 + rng.below(12)).join(" ")
+    (id, source) = (1 + rng.below(forums[0].writings.size()), draw(edit rng, [4, 6]))
+    if rng.below(2) == 0 {
+      replies =
+        List.filled_by(2, i => try_claim(edit forums[i], "cy", NewClaim { id, text, source }))
+      expect replies[0] == replies[1]
+    } else {
+      body = if rng.below(2) == 0 { "[quote={id}]{text}[/quote]" } else { text }
+      stored = List.filled_by(2, i => write(edit forums[i], "di", :post(1), body))
+      expect stored[0] == stored[1]
+    }
+
+    objected = List.filled_by(2, i => {
+      objections.add(edit forums[i], forums[i].author_of(id), id, now) catch e { return e.code }
+      removal.shown_text(forums[i], id)
+    })
+
+    expect objected[0] == objected[1]
   }
 }

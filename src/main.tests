@@ -8,8 +8,8 @@ import server/scenarios {
 }
 import server/two_worlds
 import ./scene {
-  bodies, log_in, long_passage, message, moderator, reply, short_passage, sign_up, start_leaving,
-  start_thread, with_server,
+  bodies, claim_words, log_in, long_passage, message, moderator, object, reply, short_passage,
+  sign_up, start_leaving, start_thread, with_server,
 }
 
 with scenarios
@@ -75,20 +75,27 @@ test "at the deadline, a cancellation wins or loses whole, and a copy made then 
 }
 
 // A customer is one member, with a private message. Their echo of someone who is leaving gives the
-// moderator's routes something to work on.
+// moderator's routes something to work on, and each of the two disputes the other's words.
 fn set_up_customer(name: Str) -> Customer {
   (owner, spare, leaver) = (sign_up(name), log_in(name), sign_up("leaver{name.size}{name[0]}"))
-  _ = message(owner, name, "A note for {name}")
+  note = message(owner, name, "A note for {name}")
   (thread, post) = start_thread(leaver, "Hi", "Hello")
   quoting = reply(owner, thread, "[quote={post}]Goodbye[/quote]")
+  copied = List.filled_by(16, i => "word{name.size}x{name[0]}x{i}").join(" ")
+  _ = reply(leaver, thread, copied)
+  copies = List.filled_by(2, _ => reply(owner, thread, copied))
+  thanks = reply(owner, thread, "Thanks again")
   _ = owner.put("/posts/{quoting}/reactions/hug", "")
   _ = owner.put("/threads/{thread}/read", json.object().put("through", post).finish())
   _ = owner.put("/inbox/1/read", "")
   start_leaving(owner)
   _ = owner.get("/departure")
+  expect claim_words(owner, post, "Hello", source: note) == "201"
   _ = owner.delete("/departure")
 
   start_leaving(leaver)
+  expect object(owner, copies[0]) == "201"
+  expect claim_words(leaver, thanks, "Thanks", source: post) == "201"
   mod = moderator()
   _ = mod.put("/doubts/{quoting}/1", `{"verdict":"keep"}`)
   Customer {
@@ -114,17 +121,24 @@ test "no sequence of requests breaks a rule" (seed: request_search.Seed) {
 
 test "nobody else can tell what a message says" {
   two_worlds.run(with_server, worlds => {
-    (ann, _, cy) = (sign_up("ann"), sign_up("bo"), sign_up("cy"))
+    (ann, bo, cy, di) = (sign_up("ann"), sign_up("bo"), sign_up("cy"), sign_up("di"))
     _ = worlds.secretly_either(
       owner: ann,
-      outsiders: [cy, moderator(), anonymous()],
+      outsiders: [cy, di, moderator(), anonymous()],
       () => ann.post(
         "/messages",
         json.object().put("to", "bo").put("body", short_passage).finish(),
       ),
       () => ann.post("/messages", `{"to":"bo","body":"Something else"}`),
     )
-    _ = start_thread(cy, "A guess", short_passage)
+    (thread, _) = start_thread(cy, "A guess", short_passage)
+
+    // Di claims words of Bo's, who might have had them first, and Cy objects to losing Di's.
+    source = reply(di, thread, long_passage)
+    (copied, guessed) = (reply(cy, thread, long_passage), reply(bo, thread, "Something else"))
+    start_leaving(di)
+    expect object(cy, copied) == "201"
+    expect claim_words(di, guessed, "Something else", source) == "201"
   })
 }
 
@@ -148,9 +162,15 @@ test "once a member has asked to leave, nobody else can tell what they wrote" {
   set_time_limit(5m)
 
   // A copy that's pasted now is hidden too, which confirms that it is one (README.md's limits).
-  // So long words are tried without those writes. Short ones are tried with them.
+  // An objection to a long copy shows it to a moderator. So long words are tried without those
+  // writes. Short ones are tried with them.
   is_long = each(false, true)
-  pastes: List<Str> = ["POST /threads", "POST /threads/:id/posts", "POST /messages"]
+  pastes: List<Str> = [
+    "POST /threads",
+    "POST /threads/:id/posts",
+    "POST /messages",
+    "POST /objections",
+  ]
   two_worlds.run(
     with_server,
     worlds => {
@@ -163,7 +183,12 @@ test "once a member has asked to leave, nobody else can tell what they wrote" {
         () => spread_and_leave(ann, "terrified", is_long),
         () => spread_and_leave(ann, "calm", is_long),
       )
+      _ = reply(di, 1, long_passage)
+      copied = reply(bo, 1, "{long_passage} Goodbye")
       start_leaving(di)
+      expect object(bo, copied) == "201"
+      expect claim_words(di, copied, "Goodbye", source: 2) == "201"
+      for text in ["terrified0", "Altered"] { expect claim_words(di, 5, text, source: 2) == "400" }
       expect moderator().get("/doubts/5/4").text_at("doubt.text") == "Altered"
     },
     except: if is_long { pastes } else { [] },
