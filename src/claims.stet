@@ -140,6 +140,7 @@ fn view_claims(state: State, member: Str, paging: Paging) -> ClaimList {
       verdict = state.verdicts.get((member, id, position))
       some(ClaimView { id, text: text_of(state, id, claimed), verdict })
     },
+    view => view.text.size,
   )
 
   ClaimList { claims: page.items, next: page.next }

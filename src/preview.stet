@@ -83,6 +83,7 @@ fn view_changes(state: State, member: Str, paging: Paging) -> ChangeList {
   page = paging.by_id(
     after => state.next_naming(member, after),
     id => change_in(staying, leaving, member, id),
+    change => change.before.size + change.after.size + change.doubtful.sum(text => text.size),
   )
   ChangeList { changes: page.items, next: page.next }
 }

@@ -71,3 +71,15 @@ test "the preview's changes come in pages" {
     expect ann.get("/departure/preview/changes?limit=2&from=junk").body == first.body
   })
 }
+
+test "large changes end a page early" {
+  with_server(() => {
+    ann = sign_up("ann")
+    _ = start_thread(ann, "Hi", "one")
+    for _ in 0..60 { _ = reply(ann, 1, "-".repeat(20_000)) }
+
+    first = ann.get("/departure/preview/changes?limit=200")
+    rest = ann.get("/departure/preview/changes?limit=200&from={first.text_at("next")}")
+    expect first.int_at("changes.size") + rest.int_at("changes.size") == 62
+  })
+}

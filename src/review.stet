@@ -90,6 +90,7 @@ fn view_doubts(state: State, member: Str, paging: Paging) -> DoubtList {
   page = paging.by_id(
     after => state.next_doubting(member, after),
     id => some(doubts_in(state, member, id)),
+    doubts => doubts.sum(doubt => doubt.text.size),
   )
   DoubtList { doubts: page.items.flat_map(doubts => doubts), next: page.next }
 }
