@@ -1,5 +1,6 @@
 // Takes the built server through a departure, with the largest texts that it accepts, a kill in the
-// middle, and a search of its real files afterward. Then it copies the largest hidden texts.
+// middle, and a search of its real files afterward. Then it copies the largest hidden texts,
+// and disputes the largest texts.
 //
 // This starts in an empty folder, with the program's path in PROGRAM and its address in URL.
 import exec
@@ -15,6 +16,12 @@ data Draft is Json { title: Text?, body: Text }
 data Saved is Json { id: Int, post: Int? }
 data Post is Json { body: Text }
 data Thread is Json { posts: List<Post> }
+data NewClaim is Json { id: Int, text: Text, source: Int }
+data Disputed is Json { id: Int }
+data Departure is Json { member: Text, name: Text? }
+data Departures is Json { departures: List<Departure> }
+data Doubt is Json { id: Int, position: Int, reason: Text }
+data Doubts is Json { doubts: List<Doubt> }
 data Leaving is Json { grace_ends: Text }
 
 const longest_text = 20_000
@@ -25,7 +32,11 @@ fn start(grace_period: Setting) -> exec.Child {
   options = exec.Start {
     output: :pipe,
     error: :inherit,
-    settings: [exec.EnvVar { name: "GRACE_PERIOD", value: grace_period }],
+    settings: [
+      exec.EnvVar { name: "GRACE_PERIOD", value: grace_period },
+      exec.EnvVar { name: "MODERATOR_NAME", value: "mod" },
+      exec.EnvVar { name: "MODERATOR_PASSWORD", value: "a long password" },
+    ],
     overrides: exec.any_environment(),
   }
 
@@ -34,11 +45,13 @@ fn start(grace_period: Setting) -> exec.Child {
   server
 }
 
-fn join(name: Str) -> web.Client {
+fn join(name: Str) -> web.Client { sign_in("/join", name) }
+
+fn sign_in(route: Url, name: Str) -> web.Client {
   url = settings.url("URL") else panic("URL isn't set")
   var api = web.Client { site: web.site(url) }
   token =
-    api.post_json<Joined>("/join", json.encode(Login { name, password: "a long password" })).token
+    api.post_json<Joined>(route, json.encode(Login { name, password: "a long password" })).token
   api.auth = web.bearer_from_secret(copy token, url)
   api
 }
@@ -76,6 +89,59 @@ fn copy_hidden_texts(leaver: web.Client, copier: web.Client) {
     if shown != if in_parts.has(body) { body[..] } else { "[removed]" } {
       panic("a late copy is shown wrongly")
     }
+  }
+}
+
+fn post(client: web.Client, body: Str) -> Saved {
+  client.post_json<Saved>("/threads", json.encode(Draft { title: "Saved", body }))
+}
+
+// The claims are the slowest to find, the one with the most places, and as many more as are
+// allowed.
+fn dispute_texts(leaver: web.Client, other: web.Client) {
+  mod = sign_in("/login", "mod")
+  greeting = List.filled_by(16, i => "hello{i}").join(" ")
+  source = post(leaver, greeting).id + 1
+  greetings = "{greeting} and ".repeat(longest_text / (greeting.size + 5)).trim_end()
+  numbers = List.filled_by(3500, i => "n{i}")
+  bodies: List<Text> = [
+    "d ".repeat(longest_text / 2).trim_end(),
+    "e f ".repeat(longest_text / 4).trim_end(),
+    numbers.join(" "),
+    greetings,
+  ]
+  threads = bodies.map(body => post(other, body).id)
+
+  _ = leaver.post_json<Leaving>("/departure", `{"password":"a long password"}`)
+  _ = other.post_json<Disputed>("/objections", json.encode(Disputed { id: threads[3] + 1 }))
+  for at, text in [bodies[0][..longest_text / 2 - 1], "e"].map(text => "{text}") + numbers[..498] {
+    new = NewClaim { id: threads[min(at, 2)] + 1, text, source }
+    _ = leaver.post_json<Disputed>("/departure/claims", json.encode(new))
+  }
+
+  departures = mod.get_json<Departures>("/departures").departures
+  member = departures.first_where(each => each.name == "di")?.member else panic("Di isn't leaving")
+  for doubt in mod.get_json<Doubts>("/departures/{member}/doubts").doubts {
+    verdict = if doubt.reason == "claim" { `{"verdict":"remove"}` } else { `{"verdict":"keep"}` }
+    _ = mod.request("/doubts/{doubt.id}/{doubt.position}", web.Request {
+      method: "PUT",
+      body: :bytes("application/json", verdict),
+    })
+  }
+
+  expected: List<Text> = [
+    "[removed]",
+    bodies[1].replace("e", "[removed]"),
+    "[removed] {numbers[498..].join(" ")}",
+    greetings,
+  ]
+  if threads.map(id => other.get_json<Thread>("/threads/{id}").posts[0].body) != expected {
+    panic("the verdicts aren't shown")
+  }
+
+  _ = leaver.request("/departure", web.Request { method: "DELETE" })
+  if threads.map(id => other.get_json<Thread>("/threads/{id}").posts[0].body) != bodies {
+    panic("canceling didn't give the words back")
   }
 }
 
@@ -121,5 +187,6 @@ fn main() {
 
   server = start("1h")
   copy_hidden_texts(join("cy"), bo)
+  dispute_texts(join("di"), bo)
   if exec.stop(server, :term, 10s) is not :exited(0) { panic("the server didn't stop cleanly") }
 }
