@@ -5,7 +5,8 @@ import json { Json }
 import server/http { Created, Reply, Request, Response, SignedIn }
 import server/verbs { Verbs }
 import ./access
-import ./disputes { Claim, Cover, Marks }
+import ./disputes { Claim }
+import ./invariants { has_only_disputed }
 import ./paging { Paging }
 import ./reading { Covering, Reading }
 import ./removal
@@ -46,6 +47,17 @@ pub fn add(
   now: Moment,
   was_earlier: Map<Text, Bool> = Map(),
 ) {
+  claim has_only_disputed(old state, state) and identical(state.verdicts, (old state).verdicts)
+  claim if succeeds {
+    state.departures.row(member) is some(departure)
+      and departure.stage is :grace
+      and now < departure.grace_ends
+      and state.writings.row(new.id) is some(writing)
+      and access.may_read(member, writing)
+      and state.writings.row(new.source)?.author == member
+      and new.source < new.id
+  }
+
   covering = find_covering(state, member, new, now)
   if covering.owners.any(
     owner => was_earlier.get(owner) else wrote_earlier(state, member, owner, new)
@@ -61,19 +73,9 @@ pub fn add(
   state.claims_made += 1
 
   var disputed = state.disputes_in(new.id)
-  disputed.claims.push(Claim {
-    member,
-    position,
-    source: new.source,
-    occurrences: covering.occurrences,
-  })
-
-  disputed.marks.grow_to(state.writing(new.id).pieces.size, Marks {})
-  for at, spans in covering.spans {
-    disputed.marks[at].covers.push(Cover { member, claimed_at: position, spans })
-  }
-
-  state.disputes.put(new.id, disputed)
+  made = Claim { member, position, source: new.source, occurrences: covering.occurrences }
+  disputed.add_claim(made, covering.spans, state.writing(new.id).pieces.size)
+  state.set_disputes(new.id, disputed)
 }
 
 fn find_covering(state: State, member: Str, new: NewClaim, now: Moment) -> Covering {
@@ -100,7 +102,11 @@ fn wrote_earlier(state: State, member: Str, owner: Str, new: NewClaim) -> Bool {
 
 // Gives back the words that were copied while this member's claim was upheld.
 pub fn release_copies(edit state: State, member: Str, position: Int) {
+  claim has_only_disputed(old state, state)
+
   for id in state.disputes.all_with_key(it => it.party, member).keys() {
+    invariant has_only_disputed(old state, state)
+
     disputed = state.disputes_in(id)
     left = disputed.without_copies_of(position)
     if left == disputed { continue }

@@ -74,6 +74,14 @@ pub fn withdraw(edit state: State, member: Str, now: Moment) {
     key.0 == member or state.verdicts.row(key) == (old state).verdicts.row(key)
   }
 
+  // So do the claims and objections, and none is left about this member.
+  claim state.disputes.has_same_origin((old state).disputes)
+  claim if succeeds {
+    every id: Int {
+      state.disputes_in(id).is_all_but((old state).disputes_in(id), member)
+    }
+  }
+
   claim if fails { identical(state, old state) }
   claim identical(state, State {
     ..old state,
@@ -91,7 +99,27 @@ pub fn withdraw(edit state: State, member: Str, now: Moment) {
 
   state.departures.remove(member)
   _ = state.verdicts.remove_range(:under(member))
-  for id in state.disputes.all_with_key(it => it.party, member).keys() {
+  discard_disputes(edit state, member)
+}
+
+fn discard_disputes(edit state: State, member: Str) {
+  claim identical(state, State { ..old state, disputes: state.disputes })
+  claim state.disputes.has_same_origin((old state).disputes)
+  claim every id: Int {
+    state.disputes_in(id).is_all_but((old state).disputes_in(id), member)
+  }
+
+  ids = state.disputes.all_with_key(it => it.party, member).keys()
+  prove every id: Int { ids.has(id) or not state.disputes_in(id).names(member) }
+  for done, id in ids {
+    invariant identical(state, State { ..old state, disputes: state.disputes })
+    invariant state.disputes.has_same_origin((old state).disputes)
+    invariant every other: Int {
+      state.disputes_in(other).is_all_but((old state).disputes_in(other), member)
+        or (ids[done..].has(other)
+          and identical(state.disputes.row(other), (old state).disputes.row(other)))
+    }
+
     state.set_disputes(id, state.disputes_in(id).without(member))
   }
 }

@@ -50,6 +50,11 @@ pub fn Marks.certain_writers(self, stored: Credit) -> List<Text> {
 
 // `suspect` is one of the passage's certain writers.
 pub fn Marks.add_objection(edit self, suspect: Str, objector: Str) {
+  claim @covers == (old self).covers
+  claim every each in @recredits {
+    (old self).recredits.has(each) or (each.member == suspect and each.writer == objector)
+  }
+
   @objected_to.push(suspect)
   if @recredits.find_where(each => each.member == suspect) is some(at) {
     @recredits[at].writer = objector
@@ -74,8 +79,32 @@ pub fn Disputes.has_doubt(self, suspect: Str, position: Int) -> Bool {
     or @claims.any(each => each.member == suspect and each.position == position)
 }
 
+// `spans` is by the position of a passage, in a writing that has `size` pieces.
+pub fn Disputes.add_claim(edit self, made: Claim, spans: Map<Int, List<Span>>, size: Int) {
+  claim has_only_added(old self, self, made.member)
+
+  @marks.grow_to(size, Marks {})
+  for at, covered in spans {
+    invariant has_only_added(old self, self, made.member)
+
+    @marks[at].covers.push(Cover { member: made.member, claimed_at: made.position, spans: covered })
+  }
+
+  @claims.push(made)
+}
+
+spec fn has_only_added(was: Disputes, now: Disputes, member: Str) -> Bool {
+  every at: Int {
+    now.at(at).recredits == was.at(at).recredits and every cover in now.at(at).covers {
+      cover.member == member or was.at(at).covers.has(cover)
+    }
+  }
+}
+
 // The suspect and the position of each doubt that the writing's own credits don't have.
 pub fn Disputes.doubts(self) -> List<(Text, Int)> {
+  claim every (suspect, position) in result { @has_doubt(suspect, position) }
+
   var found = List<(Text, Int)>()
   for position, marks in @marks {
     for recredit in marks.recredits {
@@ -88,13 +117,31 @@ pub fn Disputes.doubts(self) -> List<(Text, Int)> {
 
 // Everyone whom these name, in no order and perhaps more than once.
 pub fn Disputes.parties(self) -> List<Text> {
-  @claims.map(each => each.member) + @marks.flat_map(marks => {
-    marks.objected_to + marks.recredits.flat_map(recredit => recredit.parties())
-  })
+  claim every member: Text { result.has(member) == @names(member) }
+
+  @claims.map(each => each.member) + @marks.flat_map(marks => marks.parties())
+}
+
+fn Marks.parties(self) -> List<Text> {
+  claim every member: Text { result.has(member) == @names(member) }
+
+  @objected_to + @covers.map(cover => cover.member) + @recredits.flat_map(each => each.parties())
+}
+
+pub spec fn Disputes.names(self, member: Str) -> Bool {
+  any each in @claims { each.member == member } or any marks in @marks { marks.names(member) }
+}
+
+spec fn Marks.names(self, member: Str) -> Bool {
+  any each in @objected_to { each == member }
+    or any cover in @covers { cover.member == member }
+    or any each in @recredits { each.member == member or each.writer == member }
 }
 
 // What's left once this member has canceled.
 pub fn Disputes.without(self, member: Str) -> Disputes {
+  claim result.is_all_but(self, member)
+
   Disputes {
     marks: @marks.map(marks => Marks {
       recredits: marks.recredits.filter(recredit => recredit.member != member),
@@ -105,8 +152,33 @@ pub fn Disputes.without(self, member: Str) -> Disputes {
   }
 }
 
+// These have every dispute in `was` that's about anyone else, and no others.
+pub spec fn Disputes.is_all_but(self, was: Disputes, member: Str) -> Bool {
+  every each: Claim {
+    @claims.has(each) == (was.claims.has(each) and each.member != member)
+  } and every at: Int { @at(at).is_all_but(was.at(at), member) }
+}
+
+spec fn Marks.is_all_but(self, was: Marks, member: Str) -> Bool {
+  every each: Recredit {
+    @recredits.has(each) == (was.recredits.has(each) and each.member != member)
+  }
+    and every each: Cover {
+      @covers.has(each) == (was.covers.has(each) and each.member != member)
+    }
+}
+
 // What's left once the claim with this position is no longer upheld, of a writing that copied it.
 pub fn Disputes.without_copies_of(self, position: Int) -> Disputes {
+  claim every at: Int {
+    result.at(at).covers == @at(at).covers
+      and every each in result.at(at).recredits { @at(at).recredits.has(each) }
+  }
+
+  claim every suspect: Text {
+    every at: Int { not result.has_doubt(suspect, at) or @has_doubt(suspect, at) }
+  }
+
   Disputes {
     ..self,
     marks: @marks.map(marks => {

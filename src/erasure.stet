@@ -6,7 +6,7 @@ import server/http
 import server/jobs
 import server/members
 import server/saved_state { Tx }
-import ./invariants { is_clear_of }
+import ./invariants { is_clear_of, is_valid }
 import ./pieces
 import ./removal
 import ./state { database, is_erased_form, State, Writing }
@@ -32,6 +32,8 @@ fn step(edit state: State, edit tx: Tx, member: Str) {
   claim if succeeds and state.departures.row(member) is some(now) and now.stage is :swept {
     (old state).departures.row(member) is some(was) and now.scrubs_owed == was.scrubs_owed + 1
   }
+
+  claim if succeeds and is_valid(old state) { is_valid(state) }
 
   tx.allow_when_full()
   var departure = state.departures.get(member) else panic("a row that's due is there")
@@ -68,6 +70,7 @@ pub fn sweep_writings(edit state: State, member: Str, after: Int) -> Int? {
     }
   }
 
+  start = copy state
   var last: Int? = none, bytes = 0
   for _ in 0..batch_rows {
     invariant has_only_erased(old state, state)
@@ -84,7 +87,7 @@ pub fn sweep_writings(edit state: State, member: Str, after: Int) -> Int? {
 
     id = state.next_naming(member, last else after) else break
     bytes += state.writing(id).size()
-    settle(edit state, id)
+    settle(edit state, start, id)
     last = id
     if bytes >= batch_bytes { break }
   }
@@ -132,14 +135,17 @@ spec fn is_untouched(before: State, after: State, id: Int) -> Bool {
     }
 }
 
-fn settle(edit state: State, id: Int) {
-  claim has_only_erased(old state, state)
+// `start` is the State as this batch found it, which is what the rule on writings goes by.
+fn settle(edit state: State, start: State, id: Int) {
+  proved require has_only_erased(start, state) and is_untouched(start, state, id)
+  claim has_only_erased(start, state)
   claim every other: Int { other == id or is_untouched(old state, state, other) }
   claim every member: Text { not state.is_gone(member) or is_clear_of(state, member, id) }
+  claim state.writing(id).pieces == removal.settled(start, id)
 
   (writing, disputed) = (state.writing(id), state.disputes_in(id))
-  settled = removal.settled(state, id)
-  left = removal.settled_disputes(state, id, settled)
+  settled = removal.settled(start, id)
+  left = removal.settled_disputes(start, id, settled)
   if settled != writing.pieces {
     state.writings.put(id, Writing { ..writing, pieces: settled })
   }

@@ -9,9 +9,15 @@ pub data Span { start: Int, end: Int }
 
 // The piece without these parts of its text, which may overlap.
 pub fn without(piece: Piece, spans: [Span]) -> Piece {
+  claim if spans.is_empty() or piece is not :passage(_, _) { result == piece }
+  claim if piece is :passage(text, credit) and not spans.is_empty() {
+    left = blanked(text, spans)
+    result == if has_text(left) { Piece.passage(left, credit) } else { Piece.removed }
+  }
+
   if spans.is_empty() { return piece }
   :passage(text, credit) = piece else return piece
-  left = blanked(text, in_any(spans, text.size)).into_text() else panic("no span cuts a character")
+  left = blanked(text, spans)
   if has_text(left) { :passage(left, credit) } else { :removed }
 }
 
@@ -20,14 +26,30 @@ fn has_text(text: Str) -> Bool { not text.replace(placeholder, "").is_blank() }
 
 // For each byte, whether one of the spans has it.
 pub fn in_any(spans: [Span], size: Int) -> List<Bool> {
+  claim result.size == size and every at in 0..size { result[at] == has_byte(spans, at) }
+
   var is_in = List.filled(size, false)
-  for span in spans { is_in[span.start..span.end].fill(true) }
+  for done, span in spans {
+    invariant every at in 0..size { is_in[at] == has_byte(spans[..done], at) }
+
+    is_in[span.start..span.end].fill(true)
+  }
+
   is_in
 }
 
-fn blanked(text: [u8], is_taken: [Bool]) -> List<u8> {
+spec fn has_byte(spans: [Span], at: Int) -> Bool {
+  any span in spans { span.start <= at < span.end }
+}
+
+fn blanked(text: Str, spans: [Span]) -> Text {
+  claim result == left_of_first(text.bytes, spans, text.size)
+
+  is_taken = in_any(spans, text.size)
   var out = List<u8>()
-  for at, byte in text {
+  for at, byte in text.bytes {
+    invariant out == left_of_first(text.bytes, spans, at)
+
     if not is_taken[at] {
       out.push(byte)
     } else if at == 0 or not is_taken[at - 1] {
@@ -35,7 +57,16 @@ fn blanked(text: [u8], is_taken: [Bool]) -> List<u8> {
     }
   }
 
-  out
+  out.into_text() else panic("no span cuts a character")
+}
+
+// What's left of the first `count` bytes. Each one outside the spans stays, in order, and each row
+// of the others gives just a placeholder.
+spec fn left_of_first(text: [u8], spans: [Span], count: Int) -> [u8] {
+  byte = text.get(count - 1) else return []
+  before = left_of_first(text, spans, count - 1)
+  if not has_byte(spans, count - 1) { return before + [byte] }
+  if count > 1 and has_byte(spans, count - 2) { before } else { before + "[removed]".bytes }
 }
 
 // Where each offset in a text ends up, once `without` has taken spans out of it. What begins or

@@ -1,5 +1,6 @@
 // What's true of the stored data after any sequence of changes. A new server starts out like this,
 // and `State.rules` has every route and job prove that it stays so.
+import ./disputes { Marks }
 import ./state { State }
 
 pub spec fn is_valid(state: State) -> Bool {
@@ -28,8 +29,52 @@ spec fn has_missed_nothing(state: State, member: Str) -> Bool {
   }
 }
 
-// All that this writing has of the member is doubts that a moderator has yet to decide.
+// All that this writing has of the member is doubts that a moderator has yet to decide. No
+// writing has an id below 1.
 pub spec fn is_clear_of(state: State, member: Str, id: Int) -> Bool {
+  has_clear_credits(state, member, id) and (id < 1 or has_clear_disputes(state, member, id))
+}
+
+// No dispute credits the member with any words, and none of their claims has a verdict that's still
+// to be carried out.
+pub spec fn has_clear_disputes(state: State, member: Str, id: Int) -> Bool {
+  every at: Int {
+    has_clear_marks(state, member, id, state.disputes_in(id).at(at))
+  }
+}
+
+pub spec fn has_clear_marks(state: State, member: Str, id: Int, marks: Marks) -> Bool {
+  every each in marks.recredits { each.member != member and each.writer != member }
+    and every cover in marks.covers {
+      cover.member != member or state.verdicts.row((member, id, cover.claimed_at)) is none
+    }
+}
+
+// Only disputes have changed, and verdicts have at most been discarded. None of that has put
+// anything behind a sweep.
+pub spec fn has_only_disputed(before: State, after: State) -> Bool {
+  identical(after, State {
+    ..before,
+    disputes: after.disputes,
+    verdicts: after.verdicts,
+    claims_made: after.claims_made,
+  })
+    and after.disputes.has_same_origin(before.disputes)
+    and after.verdicts.has_same_origin(before.verdicts)
+    and every key: (Text, Int, Int) {
+      after.verdicts.row(key) == before.verdicts.row(key)
+        or (after.verdicts.row(key) is none and not after.is_in_doubt(key.0, key.1, key.2))
+    }
+    and every member: Text {
+      every id: Int {
+        if before.is_gone(member) and has_clear_disputes(before, member, id) {
+          has_clear_disputes(after, member, id)
+        }
+      }
+    }
+}
+
+spec fn has_clear_credits(state: State, member: Str, id: Int) -> Bool {
   writing = state.writings.row(id) else return true
   every at in 0..writing.pieces.size {
     match writing.pieces[at] {

@@ -6,6 +6,7 @@ import server/http { Created, Reply, Request, Response, SignedIn }
 import server/verbs { Verbs }
 import ./access
 import ./disputes { Marks }
+import ./invariants { has_only_disputed }
 import ./paging { Paging }
 import ./pieces
 import ./removal
@@ -20,6 +21,8 @@ pub fn add_routes(edit router: http.Router<Text>) {
 data Loss { position: Int, member: Text, grace_ends: Moment }
 
 fn losses(state: State, id: Int, now: Moment) -> List<Loss> {
+  claim every loss in result { not state.is_gone(loss.member) }
+
   (stored, disputed) = (state.writing(id).pieces, state.disputes_in(id))
   is_quoted = pieces.inside_quotes(stored)
   var found = List<Loss>()
@@ -78,6 +81,11 @@ fn create(caller: SignedIn<Text>, request: Request, objection: Objection) -> Res
 }
 
 pub fn add(edit state: State, member: Str, id: Int, now: Moment) {
+  claim has_only_disputed(old state, state) and identical(state.verdicts, (old state).verdicts)
+  claim if succeeds {
+    not state.is_away(member) and state.writings.row(id)?.author == member
+  }
+
   access.check_staying(state, member)
   writing = error.found(state.writings.get(id))
   if writing.author != member { fail error.not_found() }
@@ -89,8 +97,15 @@ pub fn add(edit state: State, member: Str, id: Int, now: Moment) {
   var disputed = state.disputes_in(id)
   disputed.marks.grow_to(writing.pieces.size, Marks {})
   for loss in lost {
+    invariant every at: Int {
+      was = state.disputes_in(id).at(at)
+      disputed.at(at).covers == was.covers and every each in disputed.at(at).recredits {
+        was.recredits.has(each) or (not state.is_gone(each.member) and each.writer == member)
+      }
+    }
+
     disputed.marks[loss.position].add_objection(loss.member, member)
   }
 
-  state.disputes.put(id, disputed)
+  state.set_disputes(id, disputed)
 }

@@ -30,6 +30,10 @@ pub fn Piece.is_in_doubt(self, suspect: Str) -> Bool {
 
 // The suspect and the position of each doubt that the credits have.
 pub fn doubts(pieces: [Piece]) -> List<(Text, Int)> {
+  claim every (suspect, position) in result {
+    pieces.get(position) is some(piece) and piece.is_in_doubt(suspect)
+  }
+
   var found = List<(Text, Int)>()
   for position, piece in pieces {
     :passage(_, credit) = piece else continue

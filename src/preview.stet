@@ -99,7 +99,7 @@ spec fn is_fair(staying: State, leaving: State, member: Str, change: Change) -> 
 }
 
 spec fn has_passage(shown: [Piece], text: Str) -> Bool {
-  any piece in shown { piece is :passage(words, _) and words == text }
+  any piece in shown { piece is :passage(_, _) and piece.rendered() == text }
 }
 
 fn change_in(staying: State, leaving: State, member: Str, id: Int) -> Change? {

@@ -4,6 +4,7 @@
 import ./credit { Credit, Recredit }
 import ./disputes { Claim, Cover, Disputes, Marks }
 import ./holes { Shift, Span }
+import ./invariants { has_clear_marks }
 import ./pieces { Piece }
 import ./state { Departure, may_be_left, may_become, State, Verdict }
 
@@ -46,6 +47,14 @@ pub fn is_upheld(state: State, id: Int, cover: Cover) -> Bool {
 }
 
 fn upheld_spans(state: State, id: Int, marks: Marks) -> List<Span> {
+  claim every span: Span {
+    result.has(span) == any cover in marks.covers {
+      cover.spans.has(span)
+        and state.departures.row(cover.member) is not none
+        and state.verdicts.row((cover.member, id, cover.claimed_at)) == some(:remove)
+    }
+  }
+
   marks.covers.filter(cover => is_upheld(state, id, cover)).flat_map(cover => cover.spans)
 }
 
@@ -242,6 +251,8 @@ fn settled_with_marks(state: State, id: Int, position: Int, marks: Marks, piece:
 // What's left of a writing's disputes when its pieces have become `left`. A claim ends when its
 // verdict is carried out, or when all that it covers is erased.
 pub fn settled_disputes(state: State, id: Int, left: [Piece]) -> Disputes {
+  claim every at: Int { is_settled(state, id, result.at(at)) }
+
   (stored, disputed) = (state.writing(id).pieces, state.disputes_in(id))
   shifts = List.filled_by(
     disputed.marks.size,
@@ -261,7 +272,15 @@ pub fn settled_disputes(state: State, id: Int, left: [Piece]) -> Disputes {
   Disputes { marks, claims }
 }
 
+spec fn is_settled(state: State, id: Int, marks: Marks) -> Bool {
+  every member: Text {
+    not state.is_gone(member) or has_clear_marks(state, member, id, marks)
+  }
+}
+
 fn settled_marks(state: State, id: Int, marks: Marks, left: Piece, shift: Shift) -> Marks {
+  claim is_settled(state, id, result)
+
   :passage(text, _) = left else return Marks {}
 
   recredits = marks.recredits.filter_map(each => settled_recredit(state, each))
@@ -324,12 +343,15 @@ fn settled_piece(state: State, id: Int, position: Int, piece: Piece) -> Piece {
 
   // Erasure makes no difference to readers, so the preview and the grace period show what it will
   // do.
-  claim (shown_piece(state, id, position, Marks {}, result) is :removed)
-    == (shown_piece(state, id, position, Marks {}, piece) is :removed)
+  claim is_unseen(state, id, position, result) == is_unseen(state, id, position, piece)
 
   :passage(text, credit) = piece else return piece
   remaining = settled_credit(state, id, position, credit)
   :passage(text, remaining else return :removed)
+}
+
+spec fn is_unseen(state: State, id: Int, position: Int, piece: Piece) -> Bool {
+  piece is :removed or (piece is :passage(_, credit) and is_hidden(state, id, position, credit))
 }
 
 // Returns none if the words are to be erased. A doubt that nobody has decided stays as it is.

@@ -92,6 +92,10 @@ fn view_doubts(state: State, member: Str, paging: Paging) -> DoubtList {
     id => some(doubts_in(state, member, id)),
     doubts => doubts.sum(doubt => doubt.text.size),
   )
+  prove every doubts in page.items {
+    every view in doubts { is_up_for_review(state, view) }
+  }
+
   DoubtList { doubts: page.items.flat_map(doubts => doubts), next: page.next }
 }
 
@@ -116,15 +120,23 @@ fn doubts_in(state: State, member: Str, id: Int) -> List<DoubtView> {
   views
 }
 
-// The text is one doubtful passage and no more, and the member whose words it may be is away.
+// The text is one doubtful passage or one claim's, and no more. The member whose words it may be is
+// away.
 spec fn is_up_for_review(state: State, view: DoubtView) -> Bool {
-  state.writings.row(view.id) is some(writing)
-    and writing.pieces.get(view.position) is some(:passage(text, credit))
-    and text == view.text
-    and (has_suspect_away(state, credit)
-      or any each in state.disputes_in(view.id).at(view.position).recredits {
-        has_suspect_away(state, each.credit())
-      })
+  disputed = state.disputes_in(view.id)
+  is_passage = state.writings.row(view.id) is some(writing)
+    and writing.pieces.get(view.position) is some(piece)
+    and piece is :passage(_, credit)
+    and view.text == piece.rendered()
+    and (has_suspect_away(state, credit) or any each in disputed.at(view.position).recredits {
+      has_suspect_away(state, each.credit())
+    })
+
+  is_passage or any each in disputed.claims {
+    each.position == view.position
+      and state.is_away(each.member)
+      and view.text == claims.text_of(state, view.id, each)
+  }
 }
 
 spec fn has_suspect_away(state: State, credit: Credit) -> Bool {
@@ -162,7 +174,8 @@ fn claim_doubt(state: State, id: Int, claimed: Claim) -> Doubt {
 
 fn find_doubt(state: State, id: Int, position: Int) -> Doubt {
   (suspect, disputed) = (suspects_away(state, id, position)[0], state.disputes_in(id))
-  if disputed.claims.first_where(each => each.position == position) is some(claimed) {
+  if disputed.claims.first_where(each => each.position == position and each.member == suspect)
+      is some(claimed) {
     return claim_doubt(state, id, claimed)
   }
 
@@ -171,6 +184,7 @@ fn find_doubt(state: State, id: Int, position: Int) -> Doubt {
 
 // A moderator can reach a passage only while it's in doubt, and a suspect is away.
 fn suspects_away(state: State, id: Int, position: Int) -> List<Text> {
+  claim if succeeds { state.writings.row(id) is not none }
   claim if succeeds {
     every suspect in result {
       state.is_in_doubt(suspect, id, position) and state.is_away(suspect)
@@ -208,12 +222,19 @@ fn view_details(state: State, moderator: Str, id: Int, position: Int) -> DoubtDe
     access.may_read(moderator, state.writing(id)) and context == removal.shown_text(state, id)
   }
 
-  // The one text of a departing member's that a moderator sees is the one that's misquoted.
+  // The one text of a departing member's that a moderator sees is the one that's misquoted, or that
+  // they gave as their claim's source.
   claim if succeeds and result.original is some(original) {
-    state.writing(id).pieces.get(position) is some(:passage(_, credit))
+    is_misquoted = state.writing(id).pieces.get(position) is some(:passage(_, credit))
       and credit is :misquote(_, quoted, source) | :echoed_misquote(_, _, quoted, source)
       and access.may_read(moderator, state.writing(source))
       and original == removal.shown_text(removal.if_staying(state, quoted), source)
+
+    is_misquoted or any each in state.disputes_in(id).claims {
+      each.position == position
+        and access.may_read(moderator, state.writing(each.source))
+        and original == removal.shown_text(removal.if_staying(state, each.member), each.source)
+    }
   }
 
   doubt = find_doubt(state, id, position)

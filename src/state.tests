@@ -1,7 +1,6 @@
 // These tests break each rule in `State.rules` on purpose. The routes never do, so nothing else
 // would notice if a rule were weakened or removed.
 import ./credit { Credit, Recredit }
-import ./disputes { Cover }
 
 fn writing_by(author: Str) -> Writing {
   Writing {

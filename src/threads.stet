@@ -97,16 +97,17 @@ fn view_thread(state: State, people: Members, id: Int, paging: Paging) -> Thread
 
   shown = outline.shown_posts(state, id)
   if shown.is_empty() { fail error.not_found() }
-  page = state.posts.all().under(id).page(paging.from, paging.limit, ((_, post_id), post) => {
-    view_post(state, people, shown, post_id, post)
+  page = state.posts.all().under(id).page(paging.from, paging.limit, ((_, post_id), _) => {
+    view_post(state, people, shown, id, post_id)
   })
 
   ThreadView { id, title: removal.shown_text(state, id), posts: page.items, next: page.next }
 }
 
-fn view_post(state: State, people: Members, shown: Set<Int>, id: Int, post: Post) -> PostView? {
+fn view_post(state: State, people: Members, shown: Set<Int>, thread: Int, id: Int) -> PostView? {
   claim if result is some(view) {
     view.id == id
+      and state.posts.row((thread, id)) is some(post)
       and view.reply_to == post.reply_to
       and view.body == removal.shown_text(state, id)
       and (view.author is none or not state.is_away(post.author))
@@ -114,6 +115,7 @@ fn view_post(state: State, people: Members, shown: Set<Int>, id: Int, post: Post
   }
 
   if not shown.has(id) { return none }
+  post = state.posts.get((thread, id)) else panic("it's one of the thread's posts")
   PostView {
     id,
     reply_to: post.reply_to,
