@@ -227,12 +227,19 @@ spec fn is_left_rightly(
   left: Piece,
 ) -> Bool {
   unclaimed = holes.without(stored, state.due_spans(id, marks))
-  is_fair_by_dispute = unclaimed is :passage(text, _) and any each in marks.recredits {
-    state.is_gone(each.member)
-      and loses_nothing_wrongly(state, id, at, :passage(text, each.credit()), left)
+
+  // So what's been objected to isn't erased as certain.
+  is_fair = if unclaimed is :passage(text, _)
+      and any each in marks.recredits { state.is_gone(each.member) } {
+    any each in marks.recredits {
+      state.is_gone(each.member)
+        and loses_nothing_wrongly(state, id, at, :passage(text, each.credit()), left)
+    }
+  } else {
+    loses_nothing_wrongly(state, id, at, unclaimed, left)
   }
 
-  (loses_nothing_wrongly(state, id, at, unclaimed, left) or is_fair_by_dispute)
+  is_fair
     and keeps_nothing_wrongly(state, id, at, left)
     and may_be_left(state, id, at, marks, stored, left)
 }

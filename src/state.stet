@@ -484,11 +484,14 @@ pub fn is_erased_form(state: State, id: Int, original: Writing, writing: Writing
 pub fn may_be_left(state: State, id: Int, at: Int, marks: Marks, was: Piece, now: Piece) -> Bool {
   if now == was { return true }
   unclaimed = holes.without(was, state.due_spans(id, marks))
-  may_become(state, id, at, unclaimed, now)
-    or (unclaimed is :passage(text, _) and marks.recredits.any(recredit => {
-      state.is_gone(recredit.member)
-        and may_become(state, id, at, :passage(text, recredit.credit()), now)
-    }))
+  :passage(text, _) = unclaimed else return now == unclaimed
+  if not marks.recredits.any(each => state.is_gone(each.member)) {
+    return may_become(state, id, at, unclaimed, now)
+  }
+
+  marks.recredits.any(each => {
+    state.is_gone(each.member) and may_become(state, id, at, :passage(text, each.credit()), now)
+  })
 }
 
 pub fn may_become(state: State, id: Int, at: Int, was: Piece, now: Piece) -> Bool {

@@ -231,6 +231,21 @@ test "a dispute's credit is stored only once its member has gone" {
   }
 }
 
+test "a passage that's been objected to is erased only by a verdict" {
+  verdict = each(none, some(Verdict.keep), some(Verdict.remove))
+  is_fair = is_allowed_after(
+    state => {
+      begin_erasure(edit state, "di")
+      recredit(edit state, 9, "di", writer: "ann")
+      if verdict is some(given) { state.verdicts.put(("di", 9, 0), given) }
+    },
+    "",
+    state => set_pieces(edit state, 9, [:removed]),
+  )
+
+  expect is_fair == (verdict == some(:remove))
+}
+
 test "a claim's words are erased only once it's upheld and its member has gone" {
   (member, verdict) = (each("cy", "di"), each(none, some(Verdict.keep), some(Verdict.remove)))
   for left in ["[removed]llo", "[removed]lo"] {
