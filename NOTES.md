@@ -11,14 +11,15 @@ README.md lists the limits that these rules leave.
 
 ## Rules that must always hold
 1. Once I've asked to leave, nobody reads my words: not in my posts, in quotations, in copies or in
-   inboxes. Only a moderator sees a doubtful passage, and the post of mine that it claims to quote.
-   The exception is a short copy that's written once they're hidden, which is its writer's own.
+   inboxes. Only a moderator sees a doubtful passage or my claim's text, and the text of mine that
+   it's said to come from. The exceptions are a short copy that's written once they're hidden, which
+   is its writer's own, and a copy that was missed, until my claim to it is upheld.
 2. When someone else leaves, my own words stay exactly as I wrote them, and replies stay in order.
 3. What I wrote first is never removed because someone who repeated it leaves. If that's disputed,
    a moderator's verdict settles who wrote it first.
 4. A doubtful passage in my post is erased for someone else's departure only if a moderator says so.
 5. If I cancel during the grace period, everything is back as it was.
-6. After the grace period, no stored file has my removed passages, apart from those short copies.
+6. After the grace period, no stored file has my removed passages, apart from those exceptions.
 7. My private messages are read only by me and the person I sent them to, apart from a doubtful
    passage that a moderator has to decide.
 8. Someone who doesn't already know 15 of my hidden words in a row learns none of them by guessing,

@@ -5,8 +5,9 @@ messages and digests, and keeps everyone else's conversations readable.
 
 As each text is written, the server works out who first wrote each part of it. A member can preview
 their removal. Asking to leave hides their words at once, and sends doubtful passages to a
-moderator. They can cancel during the grace period. After it, their account and words are erased
-from the server's files. NOTES.md has the rules, and their limits are below.
+moderator. During the grace period they can cancel, or claim words that were missed, and others can
+object to losing their own. After it, their account and words are erased from the server's files.
+NOTES.md has the rules, and their limits are below.
 
 ## Running it
 
@@ -56,14 +57,31 @@ quotes a title, a post or a message, and may be nested.
 | `GET /departure/preview/changes` | | Each text `before` and `after`, with its `doubtful` passages |
 | `POST /departure` | `password` | Starts the grace period |
 | `GET`, `DELETE /departure` | | Says when the grace period ends, or cancels |
+| `POST /departure/claims` | `id`, `text`, `source` | Says that `id` has this `text` of mine, from my earlier `source` |
+| `GET /departure/claims` | | Oldest first, each with its `id`, `text` and `verdict` |
+| `GET /removals` | | My texts that will lose an unquoted passage unasked, each with its `body` and `grace_ends` |
+| `POST /objections` | `id` | Puts those passages of that text before a moderator |
+
+A claim's `text` is matched exactly with what I'd read if I stayed. Its words stay on view until a
+moderator says `remove`. It's refused for the first of these that applies:
+- 409 `not_leaving` outside my grace period.
+- 404 if I can't read `id`, or didn't write `source`.
+- 400 if `text` has a tag or a placeholder, or covers no word.
+- 409 `not_first` if `source` isn't older than `id`, or if a member whose words it covers has all of
+  its words in a row, where I can read them, in a text that's older than `source`.
+- 409 `too_many` if I have 500 claims.
+
+What I object to stays hidden until a moderator says `keep`, and on the disk until it's decided. An
+objection gets 409 `leaving` if I'm leaving, 404 if the text isn't mine, or 409
+`nothing_to_dispute`.
 
 For moderators:
 
 | Route | Body | |
 |-|-|-|
 | `GET /departures` | | Each is in `grace`, `erasing`, `awaiting_review` or `erased` |
-| `GET /departures/:member/doubts` | | Its doubtful passages, each with an `id` and a `position` |
-| `GET /doubts/:id/:position` | | One, with its `context` and the `original` that it claims to quote |
+| `GET /departures/:member/doubts` | | Each has an `id`, a `position` and a `reason`: `short_match`, `altered_quote`, `claim` or `objection` |
+| `GET /doubts/:id/:position` | | One, with its `context` and the `original` that it's said to come from |
 | `PUT /doubts/:id/:position` | `verdict` | `keep` as its writer's own words, or `remove` |
 
 ## Limits
@@ -94,8 +112,19 @@ words in the earlier text. That still lets these through:
   before this rule.
 - A real copy of a poem or a list takes a moderator's verdict, and is on the disk until then.
 
+### Disputes
+- I can claim only what I can read, so not a copy in other people's messages. Each text needs its
+  own claim, and the moderator has to judge whether my source really has the words.
+- Nobody is told of a removal or a claim. They have to look at `/removals` during the grace period.
+- `not_first` takes an earlier text that has all of the claim's words, so it can be dodged by
+  claiming one more word. The moderator isn't shown that earlier text.
+- A claim searches the older texts of each member whose words it covers. That took 0.1 s for one
+  account's whole 10 MB, and doesn't hold up other writers.
+- Claims don't count toward my 10 MB. A server with 200 claims of 4,000 places each took 100 MB.
+
 ### Other limits
-- A pasted copy with every eighth word changed isn't found at all, and stays on view.
+- A pasted copy with every eighth word changed isn't found at all, and stays on view unless it's
+  claimed.
 - Up to three words of mine stay on view if they're cut from someone's quotation of me, and marked
   only as a quotation of that person.
 - Someone who knows 16 of the sender's words in a private message can confirm a guess at the whole
@@ -113,34 +142,49 @@ words in the earlier text. That still lets these through:
 ## What's proved, and what's only tested
 
 ### Proved
-All of this starts from the credits that say whose each passage is. **Giving those credits is only
-tested,** apart from the last two items. So a wrong credit can hide or erase the wrong words with every
-proof intact. The proofs are about calls that return, and take the store's word for what its tables
-do.
+All of this starts from the credits that say whose each passage is, and from what each claim covers.
+**Giving those credits, and finding what a claim covers, is only tested,** apart from the last two
+items. So a wrong credit can hide or erase the wrong words with every proof intact. The proofs are
+about calls that return, and take the store's word for what its tables do.
 
 - **What's hidden.** A passage that's surely a member's is hidden exactly while that member is
   leaving or gone. A doubtful one is hidden if they wrote it first or it claims to quote them,
   unless a moderator keeps it for a writer who is staying. If it's in doubt for two members, it has
-  to be kept for each one who is away. Every other passage is shown.
+  to be kept for each one who is away. One that's been objected to counts as doubtful. A copy of
+  claimed words is hidden for the claimant too, by the same rules. Every other passage is shown,
+  without just the bytes that are covered by an upheld claim of someone who is away. Telling whether
+  more than spaces is then left is only tested.
 - **The text that a reader gets** has every shown passage and tag, byte for byte and in order, and
   `[removed]` for the rest. All that's left out is spaces and placeholders that run from one
-  placeholder through another. No such text depends on what a departing member's hidden words are.
+  placeholder through another. No such text depends on what a departing member's hidden passages
+  are. For a passage that a claim has taken words from, cutting it at its placeholders is only
+  tested.
 - **The routes.** Each title and body in the list of threads, a thread, the inbox with its digests,
-  and the sent messages is that text. The preview has only texts that its member may read, as they'd
-  be if that member alone stayed or left. A moderator gets the doubtful passages of members who are
-  away. If they may read them, they also get the text around one as readers see it, and the text
-  that it misquotes as if its author had stayed. Which items a page lists is only tested.
-- **What's erased.** No route or job removes a passage unless its first writer has gone, or a
-  moderator said to remove it for someone who has. A doubtful one whose writer hasn't gone always
-  takes that verdict. No stored word is ever altered, and no post ever moves.
+  the sent messages and the removals is that text. The preview has only texts that its member may
+  read, as they'd be if that member alone stayed or left. A moderator gets the doubtful passages and
+  the claims of members who are away. If they may read them, they also get the text around one as
+  readers see it, and the text that it misquotes or gives as its source, as if its author had
+  stayed. Which items a page lists, and what a claim's `text` has, is only tested.
+- **Disputes.** A claim is accepted only in its member's grace period, about a text that they may
+  read, from an older one of theirs. An objection is accepted only from a text's own author, who is
+  staying. Neither changes a stored text or a verdict. The other refusals, and that a fair dispute
+  is accepted, are only tested.
+- **What's erased.** No route or job removes a passage, or part of one, unless its first writer has
+  gone, or a moderator said to remove it for someone who has. A claimant counts as the first writer
+  of a copy that was credited to them. A passage that's in doubt for a member, and whose writer
+  hasn't gone, always takes that verdict to be erased for them. No stored word is ever altered, and
+  no post ever moves.
 - **That erasure misses no text.** Once a member's sweep is over, all that any stored text has of
-  theirs is undecided doubts, whatever others write, decide, cancel or erase, meanwhile or later.
-  This holds for a store that began empty, and relies on the first check below. That a sweep does
-  end, and that the old rows then leave the files, is only tested.
+  theirs is undecided doubts, whatever others write, dispute, decide, cancel or erase, meanwhile or
+  later. No claim of theirs then has a verdict that's still to be carried out, and the sweep leaves
+  a text without the bytes that its upheld claims cover. This holds for a store that began empty,
+  and relies on the first check below. That a sweep does end, and that the old rows then leave the
+  files, is only tested.
 - **Canceling** succeeds exactly when the grace period is still running. It removes that member's
-  departure and verdicts, and changes nothing else, including the verdicts about anyone else. That
-  its route does just that is only tested. No route or job discards a verdict while its doubt and
-  its departure stand, and only a moderator gives one.
+  departure and claims, and the objections and verdicts about them, in copies too. It changes
+  nothing else, including the disputes and verdicts about anyone else. That its route does just that
+  is only tested. No route or job discards a verdict while its doubt and its departure stand, and
+  only a moderator gives one.
 - **Counts.** A post's totals count each reaction by a staying member once, and a departing member's
   post has none. A thread's unread count is the posts after the reader's mark by other members who
   are staying. The inbox's unread count, and the preview's counts, are only tested.
@@ -157,8 +201,9 @@ do.
   only tested.
 
 ### Checked on every write
-- A new text has no passage of someone whose sweep is over, and its pieces add up to just what was
-  sent.
+- No new text or dispute credits a passage to someone whose sweep is over, and a new text's pieces
+  add up to just what was sent.
+- A claim or an objection leaves its text just as readers saw it.
 - A departure is canceled only by its member, and erasure doesn't begin before the grace period
   ends.
 - An inbox has only what its member may read, a member's reactions are theirs to change, and nobody
@@ -167,12 +212,13 @@ do.
 ### Only tested
 - **Crediting** is compared word by word with a plain model (src/crediting.tests), on parts of
   posts, altered and nested quotations, matches on both sides of each threshold, short lines, late
-  copies, messages and verdicts. The model's words never coincide and are plain ASCII. Repeated
-  words, forms, answers that agree by chance, quotations that are altered in the same way and a
-  writer's own punctuation have drawn tests of their own. Other scripts have only examples.
+  copies, messages, verdicts, claims and objections. The model's words never coincide and are plain
+  ASCII. Repeated words, forms, answers that agree by chance, quotations that are altered in the
+  same way and a writer's own punctuation have drawn tests of their own. Other scripts have only
+  examples.
 - **The whole server** is compared with that model while several members leave, cancel and are
-  erased (src/together.tests). That covers placeholders, counts, inboxes, digests, previews, doubts
-  and what's in the files. Other tests add races, crashes and disk faults.
-- **That no route gives away a message or a departing member's words,** even by a count, a refusal
-  or what's stored for a guess at them (src/guessing.tests). That leaves out the guesses that the
-  limits above let through, and the time that a write takes.
+  erased (src/together.tests). That covers placeholders, counts, inboxes, digests, previews, doubts,
+  disputes and what's in the files. Other tests add races, crashes and disk faults.
+- **That no route gives away a message or a departing member's words,** even by a count, a refusal,
+  a claim or what's stored for a guess at them (src/guessing.tests). That leaves out the guesses
+  that the limits above let through, and the time that a write takes.

@@ -2,8 +2,10 @@
 // is where they're kept:
 // - tracing.stet credits each passage to whoever wrote it first, as it's written. sources.stet
 //   chooses the texts to match it with, so that a guess at hidden words finds none.
-// - removal.stet decides from that credit what's hidden and what's erased. Readers get text only
-//   from it.
+// - claims.stet and objections.stet let members dispute that credit. What they say is kept beside
+//   the text, as disputes.stet describes, and reading.stet keeps hidden words out of a claim.
+// - removal.stet decides from credits, disputes and verdicts what's hidden and what's erased.
+//   Readers get text only from it.
 // - outline.stet repairs threads, and erasure.stet sweeps the rows and scrubs the files.
 // - access.stet says who may read a message, and `State.rules` guards every change.
 // - invariants.stet says that a sweep misses nothing, which every change is proved to keep true.
