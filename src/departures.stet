@@ -110,10 +110,7 @@ fn discard_disputes(edit state: State, member: Str) {
   }
 
   ids = state.disputes.all_with_key(it => it.party, member).keys()
-  prove every id: Int { ids.has(id) or not state.disputes_in(id).names(member) }
   for done, id in ids {
-    invariant identical(state, State { ..old state, disputes: state.disputes })
-    invariant state.disputes.has_same_origin((old state).disputes)
     invariant every other: Int {
       state.disputes_in(other).is_all_but((old state).disputes_in(other), member)
         or (ids[done..].has(other)

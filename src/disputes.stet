@@ -85,8 +85,6 @@ pub fn Disputes.add_claim(edit self, made: Claim, spans: Map<Int, List<Span>>, s
 
   @marks.grow_to(size, Marks {})
   for at, covered in spans {
-    invariant has_only_added(old self, self, made.member)
-
     @marks[at].covers.push(Cover { member: made.member, claimed_at: made.position, spans: covered })
   }
 

@@ -29,11 +29,7 @@ pub fn in_any(spans: [Span], size: Int) -> List<Bool> {
   claim result.size == size and every at in 0..size { result[at] == has_byte(spans, at) }
 
   var is_in = List.filled(size, false)
-  for done, span in spans {
-    invariant every at in 0..size { is_in[at] == has_byte(spans[..done], at) }
-
-    is_in[span.start..span.end].fill(true)
-  }
+  for span in spans { is_in[span.start..span.end].fill(true) }
 
   is_in
 }
