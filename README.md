@@ -120,6 +120,8 @@ words in the earlier text. That still lets these through:
   claiming one more word. The moderator isn't shown that earlier text.
 - A claim searches the older texts of each member whose words it covers. That took 0.1 s for one
   account's whole 10 MB, and doesn't hold up other writers.
+- Canceling discards every dispute at once, while other writers wait. With 440,000 objections, which
+  is eight accounts' whole 10 MB, that took 3 s. It's allowed 60 s, and so is a verdict.
 - Claims don't count toward my 10 MB. A server with 200 claims of 4,000 places each took 100 MB.
 
 ### Other limits

@@ -8,10 +8,14 @@ import server/members
 import server/verbs { Verbs }
 import ./state { database, Departure, State }
 
+// Other members choose how many disputes there are to discard, and mustn't be able to make that
+// take too long to be allowed.
+pub const discards_disputes = http.Options { cpu: 60s, memory: 4 << 30 }
+
 pub fn add_routes(edit router: http.Router<Text>) {
   router.with(members.slow, group => group.write("POST /departure", leave))
   router.read("GET /departure", show)
-  router.write("DELETE /departure", cancel)
+  router.with(discards_disputes, group => group.write("DELETE /departure", cancel))
 }
 
 pub data GracePeriod { length: Duration }

@@ -6,6 +6,7 @@ import server/verbs { Verbs }
 import ./access
 import ./claims
 import ./credit { Credit }
+import ./departures { discards_disputes }
 import ./disputes { Claim, Disputes }
 import ./erasure
 import ./paging { Paging }
@@ -17,7 +18,7 @@ pub fn add_routes(edit router: http.Router<Text>) {
   router.read("GET /departures", list_departures)
   router.read("GET /departures/:member/doubts", list_doubts)
   router.read("GET /doubts/:id/:position", show_doubt)
-  router.write("PUT /doubts/:id/:position", decide)
+  router.with(discards_disputes, group => group.write("PUT /doubts/:id/:position", decide))
 }
 
 type Progress = grace | erasing | awaiting_review | erased
