@@ -2,12 +2,10 @@
 
 ## Open questions about the spec
 README.md lists the limits that these rules leave.
-- **Can I object to a claim that was upheld in my own text?** For now, no. It's still a doubt, whose
-  verdict a moderator can change, and keeping my objection would break rule 12. So I'm not told of
-  it. I can object to a long copy that I made after that verdict.
-- **Is a pasted copy of an altered quotation "certainly" by whoever altered it?** For now, no, since
-  it may be the quoted member's. So it isn't in my removals, though it's erased with the first of
-  them.
+- **May the record of verdicts keep words that are erased, hidden or private?** For now, no, since
+  that would break rules 1, 6, 7 and 12. Once a doubt has ended, its entries' `text` has `[removed]`
+  for words that are erased or hidden, and for all of a message that the moderator isn't party to,
+  even if it was kept. The rest of each entry stays.
 
 ## Rules that must always hold
 1. Once I've asked to leave, nobody reads my words: not in my posts, in quotations, in copies or in
@@ -31,6 +29,9 @@ README.md lists the limits that these rules leave.
 11. No dispute, or its refusal, tells me a word that I couldn't already read.
 12. Once my claim is upheld and I'm erased, no stored file keeps that copy of my words, even in the
     claim.
+13. Every accepted verdict is on its departure's record once, in order, under the moderator who gave
+    it. The exception is a verdict from before there were records.
+14. No entry is dropped from a record unless that departure is canceled.
 
 ## Other rules that a user would notice
 - Only members can read the forum, and anyone can join. Nothing can be edited or deleted, except by
@@ -91,7 +92,13 @@ README.md lists the limits that these rules leave.
   sent a message, add a reaction, object or give a verdict.
 - A moderator decides each copy of a doubtful passage separately, and can change a verdict until
   it's carried out. A passage that's kept is its writer's from then on. Canceling discards that
-  member's claims, and the objections and verdicts about them, and no others.
+  member's claims and record, and the objections and verdicts about them, and no others.
+- A verdict that goes for two members is in both of their records, each with the reason that the
+  doubt then had for that member. A request that's repeated with its idempotency key is one verdict.
+- An entry's `text` is read when the record is. It's what a list of doubts has, for as long as one
+  has it. After that a passage is as readers see it, and a claim's text is what's left of it. So
+  words that were kept are hidden and erased there too, if their writer leaves.
+- An entry's `moderator` is null while that moderator is leaving, and once they've gone.
 - Everything certain is erased when the grace period ends. A doubtful passage stays hidden, and on
   the disk, until a moderator decides it, and a claim's words stay on view. A verdict that comes
   that late is carried out at once.
