@@ -115,6 +115,10 @@ words in the earlier text. That still lets these through:
 ### Disputes
 - I can claim only what I can read, so not a copy in other people's messages. Each text needs its
   own claim, and the moderator has to judge whether my source really has the words.
+- I can't object to a claim that was upheld in my own text, and I'm not told of it. A moderator can
+  still change that verdict, and I can object to a long copy that I made after it.
+- I can't object to losing a pasted copy of an altered quotation. It isn't certainly by whoever
+  altered it, so it isn't in my removals, though it's erased with them.
 - Nobody is told of a removal or a claim. They have to look at `/removals` during the grace period.
 - `not_first` takes an earlier text that has all of the claim's words, so it can be dodged by
   claiming one more word. The moderator isn't shown that earlier text.
