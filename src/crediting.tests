@@ -61,7 +61,8 @@ fn Both.decide(edit self, edit rng: random.Rng, member: Member) {
 fn Both.give_verdict(edit self, member: Member, at: Int, is_kept: Bool) {
   (id, position, _) = @doubts(member)[at]
   suspects = @model.away.keys().filter(other => @state.is_in_doubt(other.name, id, position))
-  review.give_verdict(edit @state, id, position, if is_kept { :keep } else { :remove }, now)
+  tx = saved_state.fake_tx("mod", now)
+  review.give_verdict(edit @state, tx, id, position, if is_kept { :keep } else { :remove })
   @model.decide(@model.doubts(member)[at], is_kept)
   for suspect in suspects {
     if @model.gone.has(suspect) { @sweep(suspect) }

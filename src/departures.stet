@@ -91,6 +91,7 @@ pub fn withdraw(edit state: State, member: Str, now: Moment) {
     ..old state,
     departures: state.departures,
     verdicts: state.verdicts,
+    records: state.records,
     disputes: state.disputes,
   })
 
@@ -103,6 +104,7 @@ pub fn withdraw(edit state: State, member: Str, now: Moment) {
 
   state.departures.remove(member)
   _ = state.verdicts.remove_range(:under(member))
+  _ = state.records.remove_range(:under(member))
   discard_disputes(edit state, member)
 }
 

@@ -167,6 +167,7 @@ fn sweep_own_rows(edit state: State, member: Str) -> Bool {
     subscriptions: _,
     departures: _,
     verdicts: _,
+    records: _,
     disputes: _,
     claims_made: _,
   } = state

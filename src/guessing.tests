@@ -185,7 +185,8 @@ fn forum_with_claimed(secret: Str, known: Str) -> State {
   }
 
   claims.add(edit state, "ann", NewClaim { id: 5, text: "Quite {secret} so", source: 1 }, now)
-  review.give_verdict(edit state, 5, state.disputes_in(5).claims[0].position, :remove, now)
+  tx = saved_state.fake_tx("mod", now)
+  review.give_verdict(edit state, tx, 5, state.disputes_in(5).claims[0].position, :remove)
   state
 }
 

@@ -6,6 +6,7 @@
 //   the text, as disputes.stet describes, and reading.stet keeps hidden words out of a claim.
 // - removal.stet decides from credits, disputes and verdicts what's hidden and what's erased.
 //   Readers get text only from it.
+// - review.stet adds each verdict to a record, whose words records.stet reads from the text itself.
 // - outline.stet repairs threads, and erasure.stet sweeps the rows and scrubs the files.
 // - access.stet says who may read a message, and `State.rules` guards every change.
 // - invariants.stet says that a sweep misses nothing, which every change is proved to keep true.
@@ -27,6 +28,7 @@ import ./inbox
 import ./objections
 import ./preview
 import ./reactions
+import ./records
 import ./review
 import ./state { database, moderator_role }
 import ./threads
@@ -44,6 +46,7 @@ fn add_routes(edit router: http.Router<Text>) {
   claims.add_routes(edit router)
   objections.add_routes(edit router)
   review.add_routes(edit router)
+  records.add_routes(edit router)
   erasure.add_jobs(edit router)
   router.health("/healthz", () => true)
 }

@@ -2,6 +2,7 @@
 import error
 import json { Json }
 import server/http { Request, Response, Staff }
+import server/saved_state { Tx }
 import server/verbs { Verbs }
 import ./access
 import ./claims
@@ -12,7 +13,7 @@ import ./erasure
 import ./paging { Paging }
 import ./pieces
 import ./removal
-import ./state { database, Departure, State, Verdict, Writing }
+import ./state { database, Departure, Entry, Reason, State, Verdict, Writing }
 
 pub fn add_routes(edit router: http.Router<Text>) {
   router.read("GET /departures", list_departures)
@@ -64,9 +65,6 @@ fn list_departures(_: Staff<Text>, request: Request, paging: Paging) -> Departur
     DepartureList { departures: page.items, next: page.next }
   })
 }
-
-type Reason = short_match | altered_quote | objection | claimed
-Reason is Json { claimed as "claim" }
 
 data DoubtView { id: Int, position: Int, reason: Reason, text: Text, verdict: Verdict? }
 data DoubtList { doubts: List<DoubtView>, next: Text? }
@@ -149,7 +147,7 @@ spec fn has_suspect_away(state: State, credit: Credit) -> Bool {
 }
 
 // `original` is the suspect's writing that the passage is said to come from.
-data Doubt { text: Text, suspect: Text, reason: Reason, original: Int? = none }
+pub data Doubt { text: Text, suspect: Text, reason: Reason, original: Int? = none }
 
 fn doubt_at(writing: Writing, disputed: Disputes, position: Int, suspect: Str) -> Doubt? {
   (piece, marks) = (try writing.pieces.get(position), disputed.at(position))
@@ -173,8 +171,13 @@ fn claim_doubt(state: State, id: Int, claimed: Claim) -> Doubt {
   Doubt { text, suspect: claimed.member, reason: :claimed, original: claimed.source }
 }
 
-fn find_doubt(state: State, id: Int, position: Int) -> Doubt {
-  (suspect, disputed) = (suspects_away(state, id, position)[0], state.disputes_in(id))
+// Returns none unless it's in the list of doubts about someone who is away.
+pub fn find_doubt(state: State, id: Int, position: Int) -> Doubt? {
+  doubt_about(state, try suspects_away(state, id, position).first(), id, position)
+}
+
+fn doubt_about(state: State, suspect: Str, id: Int, position: Int) -> Doubt {
+  disputed = state.disputes_in(id)
   if disputed.claims.first_where(each => each.position == position and each.member == suspect)
       is some(claimed) {
     return claim_doubt(state, id, claimed)
@@ -185,17 +188,14 @@ fn find_doubt(state: State, id: Int, position: Int) -> Doubt {
 
 // A moderator can reach a passage only while it's in doubt, and a suspect is away.
 fn suspects_away(state: State, id: Int, position: Int) -> List<Text> {
-  claim if succeeds { state.writings.row(id) is not none }
-  claim if succeeds {
-    every suspect in result {
-      state.is_in_doubt(suspect, id, position) and state.is_away(suspect)
-    }
+  claim result.is_empty() or state.writings.row(id) is not none
+  claim every suspect in result {
+    state.is_in_doubt(suspect, id, position) and state.is_away(suspect)
   }
 
-  doubts =
-    pieces.doubts(error.found(state.writings.get(id)).pieces) + state.disputes_in(id).doubts()
+  writing = state.writings.get(id) else return []
+  doubts = pieces.doubts(writing.pieces) + state.disputes_in(id).doubts()
   suspects = doubts.filter(((suspect, at)) => at == position and state.is_away(suspect))
-  if suspects.is_empty() { fail error.not_found() }
   suspects.map(((suspect, _)) => suspect)
 }
 
@@ -238,7 +238,7 @@ fn view_details(state: State, moderator: Str, id: Int, position: Int) -> DoubtDe
     }
   }
 
-  doubt = find_doubt(state, id, position)
+  doubt = error.found(find_doubt(state, id, position))
   var details = DoubtDetails {
     doubt: view_doubt(state, id, position, doubt),
     context: none,
@@ -264,20 +264,25 @@ fn decide(
 ) -> Response {
   database.write(request, caller, (state, tx) => {
     access.check_staying(state, tx.user_id)
-    give_verdict(edit state, id, position, decision.verdict, tx.now)
+    give_verdict(edit state, tx, id, position, decision.verdict)
     http.empty(204)
   })
 }
 
-pub fn give_verdict(edit state: State, id: Int, position: Int, verdict: Verdict, now: Moment) {
+pub fn give_verdict(edit state: State, tx: Tx, id: Int, position: Int, verdict: Verdict) {
   if state.disputes_in(id).claims.first_where(each => each.position == position) is some(claimed)
       and state.verdicts.get((claimed.member, id, position)) == some(:remove)
       and verdict is :keep {
     claims.release_copies(edit state, claimed.member, position)
   }
 
-  for suspect in suspects_away(state, id, position) {
+  suspects = Set.of(suspects_away(state, id, position))
+  if suspects.is_empty() { fail error.not_found() }
+  for suspect in suspects {
+    reason = doubt_about(state, suspect, id, position).reason
+    entry = Entry { id, position, reason, verdict, moderator: tx.user_id, at: tx.now }
+    state.records.insert((suspect, state.records.count_under(suspect) + 1), entry)
     state.verdicts.put((suspect, id, position), verdict)
-    erasure.revisit(edit state, suspect, id, now)
+    erasure.revisit(edit state, suspect, id, tx.now)
   }
 }

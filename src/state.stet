@@ -1,4 +1,5 @@
 // The stored data, and the rules that it follows.
+import json { Json }
 import server/saved_state { Tx }
 import server/store
 import ./access
@@ -177,6 +178,21 @@ pub DepartureIndexes is store.Indexes<Text, Departure> {
 // suspect's.
 pub type Verdict = keep | remove
 
+// Why a passage is put before a moderator.
+pub type Reason = short_match | altered_quote | objection | claimed
+pub Reason is Json { claimed as "claim" }
+
+// A verdict that was given. It only points at the doubt's words, and has the moderator's id and not
+// their name, so it has nothing to erase.
+pub data Entry {
+  id: Int,
+  position: Int,
+  reason: Reason,
+  verdict: Verdict,
+  moderator: Text,
+  at: Moment,
+}
+
 pub type State {
   // Ids count up from 1, so a lower one was written earlier.
   pub writings: store.Table<Int, Writing, store.InMemory, WritingIndexes> = store.Table(),
@@ -197,6 +213,9 @@ pub type State {
 
   // By suspect, writing and position. Each is about a passage that's still in doubt.
   pub verdicts: store.Table<(Text, Int, Int), Verdict> = store.Table(),
+
+  // By suspect and number, which counts up from 1 for each. These outlast the doubts.
+  pub records: store.Table<(Text, Int), Entry> = store.Table(),
 
   // By writing. Most have no row.
   pub disputes: store.Table<Int, Disputes, store.InMemory, DisputeIndexes> = store.Table(),
@@ -352,6 +371,7 @@ pub State is saved_state.Stored {
       subscriptions: _,
       departures,
       verdicts,
+      records: _,
       disputes,
       claims_made: _,
     } = after

@@ -1,0 +1,183 @@
+import time
+import server/scenarios { anonymous, kill, start, stored_rows, TestClient, wait }
+import ./scene {
+  claim_words, departure_state, doubt_reasons, end_grace_period, greeting, judge, log_in, moderator,
+  object, reply, sign_up, start_leaving, start_thread, with_server,
+}
+
+with scenarios
+
+const wish = "Please let us know how you get on tomorrow."
+
+// The start of the routes about a member who is leaving.
+fn departure_path(name: Str) -> Text {
+  listed = moderator().get("/departures")
+  names =
+    List.filled_by(listed.int_at("departures.size"), i => listed.json_at("departures.{i}.name"))
+  at = names.find("\"{name}\"") else panic("they aren't leaving")
+  "/departures/{listed.text_at("departures.{at}.member")}"
+}
+
+data Listed {
+  id: Int,
+  position: Int,
+  reason: Text,
+  text: Text,
+  verdict: Text,
+  moderator: Text?,
+  at: Moment,
+}
+
+data Listing is Json { verdicts: List<Listed>, next: Text? }
+
+fn read(path: Str, reader: TestClient) -> Listing {
+  json.decode_strict<Listing>(reader.get(path).body)
+}
+
+// Each entry on a line, without its position and its time.
+fn entries(departure: Str) -> List<Text> {
+  read("{departure}/verdicts", moderator()).verdicts.map(each => {
+    "{each.moderator else "null"}: {each.verdict} {each.id} {each.reason} {each.text}"
+  })
+}
+
+fn decide(client: TestClient, id: Int, verdict: Str) -> Int {
+  client.put("/doubts/{id}/0", json.object().put("verdict", verdict).finish()).status()
+}
+
+// Bo's post 3 and Cy's post 4 repeat Ann's, and she asks to leave. Returns her departure's path.
+fn leave_two_doubts() -> Text {
+  ann = sign_up("ann")
+  _ = start_thread(ann, "Hi", wish)
+  for name in ["bo", "cy"] { _ = reply(sign_up(name), 1, wish) }
+  start_leaving(ann)
+  departure_path("ann")
+}
+
+fn restart_with_second_moderator() {
+  start(["MODERATOR_NAME=mo2", "MODERATOR_PASSWORD=mo2 password"])
+}
+
+test "a record begins empty, and a verdict adds its doubt, its moderator and its time" {
+  with_server(() => {
+    (ann, mod) = (leave_two_doubts(), moderator())
+    expect mod.get("{ann}/verdicts").body == `{"verdicts":[],"next":null}`
+
+    position = mod.get("{ann}/doubts").int_at("doubts.0.position")
+    wait(1h)
+    before = Clock.now()
+    expect decide(mod, 3, "keep") == 204
+    after = Clock.now()
+    wait(1h)
+    expect entries(ann) == ["mod: keep 3 short_match {wish}"]
+    entry = read("{ann}/verdicts", mod).verdicts[0]
+    expect entry.position == position and before - 1ms <= entry.at <= after
+    expect time.parse(mod.get("/threads/1").text_at("posts.2.at")) is some(posted)
+      and posted <= entry.at
+  })
+}
+
+test "verdicts that repeat or change another are all listed, in order and in pages" {
+  with_server(() => {
+    (ann, mod) = (leave_two_doubts(), moderator())
+    given = [(4, "remove"), (3, "keep"), (4, "keep"), (4, "keep")]
+    for (id, verdict) in given { expect decide(mod, id, verdict) == 204 }
+    expected = given.map(((id, verdict)) => "mod: {verdict} {id} short_match {wish}")
+    expect entries(ann) == expected
+
+    first = read("{ann}/verdicts?limit=3", mod)
+    second = read("{ann}/verdicts?limit=3&from={first.next else ""}", mod)
+    expect first.verdicts.size == 3 and second.next is none
+    expect first.verdicts + second.verdicts == read("{ann}/verdicts", mod).verdicts
+
+    end_grace_period()
+    expect departure_state() == "erased" and entries(ann) == expected
+  })
+}
+
+test "a record has a late verdict by another moderator, and outlasts erasure and restarts" {
+  with_server(() => {
+    ann = leave_two_doubts()
+    expect decide(moderator(), 3, "keep") == 204
+    end_grace_period()
+    expect departure_state() == "awaiting_review"
+
+    restart_with_second_moderator()
+    expect decide(log_in("mo2"), 4, "keep") == 204
+    wait(10s)
+    expect departure_state() == "erased" and doubt_reasons().is_empty()
+    expect entries(ann) == ["mod: keep 3 short_match {wish}", "mo2: keep 4 short_match {wish}"]
+
+    before = moderator().get("{ann}/verdicts").body
+    kill()
+    start([])
+    expect moderator().get("{ann}/verdicts").body == before
+  })
+}
+
+test "a refused verdict adds no entry, and only moderators read a record" {
+  with_server(() => {
+    (ann, mod) = (leave_two_doubts(), moderator())
+    expect decide(mod, 3, "keep") == 204
+    expect decide(mod, 4, "maybe") == 400 and decide(mod, 2, "keep") == 404
+    expect decide(log_in("bo"), 4, "keep") == 403
+    expect entries(ann) == ["mod: keep 3 short_match {wish}"]
+
+    for name in ["bo", "ann"] { expect log_in(name).get("{ann}/verdicts").status() == 403 }
+    expect anonymous().get("{ann}/verdicts").status() == 401
+    expect mod.get("/departures/nobody/verdicts").status() == 404
+
+    start_leaving(mod)
+    expect decide(mod, 4, "keep") == 409 and entries(ann).size == 1
+  })
+}
+
+test "canceling discards the record, and the next one begins empty" {
+  with_server(() => {
+    (ann, mod) = (leave_two_doubts(), moderator())
+    expect decide(mod, 3, "keep") == 204
+    expect log_in("ann").delete("/departure").status() == 204
+    expect mod.get("{ann}/verdicts").status() == 404 and stored_rows("records").is_empty()
+
+    start_leaving(log_in("ann"))
+    expect entries(ann).is_empty()
+    expect decide(mod, 4, "remove") == 204 and entries(ann) == ["mod: remove 4 short_match {wish}"]
+  })
+}
+
+const relapse = "I have relapsed."
+
+// Ann claims her words in Bo's post 3. Returns her departure's path.
+fn leave_a_claim() -> Text {
+  ann = sign_up("ann")
+  _ = start_thread(ann, "Hi", relapse)
+  _ = reply(sign_up("bo"), 1, "> {relapse}\nRing your doctor.")
+  start_leaving(ann)
+  expect claim_words(ann, 3, relapse, source: 2) == "201"
+  departure_path("ann")
+}
+
+test "a claim has an entry once it has a verdict" {
+  with_server(() => {
+    (ann, mod) = (leave_a_claim(), moderator())
+    expect entries(ann).is_empty()
+    judge(["keep"])
+    expect entries(ann) == ["mod: keep 3 claim {relapse}"]
+    expect mod.get("{ann}/verdicts").int_at("verdicts.0.position")
+      == mod.get("{ann}/doubts").int_at("doubts.0.position")
+  })
+}
+
+test "an objection's entry has its reason and its text after the erasure" {
+  with_server(() => {
+    (leaver, bo) = (sign_up("ann"), sign_up("bo"))
+    _ = start_thread(leaver, "Hi", greeting)
+    _ = reply(bo, 1, "{greeting} Ask us anything.")
+    start_leaving(leaver)
+    ann = departure_path("ann")
+    expect object(bo, 3) == "201"
+    judge(["keep"])
+    end_grace_period()
+    expect departure_state() == "erased" and entries(ann) == ["mod: keep 3 objection {greeting}"]
+  })
+}
