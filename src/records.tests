@@ -1,8 +1,10 @@
 import time
-import server/scenarios { anonymous, kill, start, stored_rows, TestClient, wait }
+import server/scenarios {
+  anonymous, count_files_containing, kill, start, stored_rows, TestClient, wait,
+}
 import ./scene {
   claim_words, departure_state, doubt_reasons, end_grace_period, greeting, judge, log_in, moderator,
-  object, reply, sign_up, start_leaving, start_thread, with_server,
+  message, object, reply, sixteen_words, sign_up, start_leaving, start_thread, with_server,
 }
 
 with scenarios
@@ -41,6 +43,10 @@ fn entries(departure: Str) -> List<Text> {
   })
 }
 
+fn texts(departure: Str, reader: TestClient) -> List<Text> {
+  read("{departure}/verdicts", reader).verdicts.map(each => each.text)
+}
+
 fn decide(client: TestClient, id: Int, verdict: Str) -> Int {
   client.put("/doubts/{id}/0", json.object().put("verdict", verdict).finish()).status()
 }
@@ -54,8 +60,8 @@ fn leave_two_doubts() -> Text {
   departure_path("ann")
 }
 
-fn restart_with_second_moderator() {
-  start(["MODERATOR_NAME=mo2", "MODERATOR_PASSWORD=mo2 password"])
+fn restart_with_moderator(name: Str) {
+  start(["MODERATOR_NAME={name}", "MODERATOR_PASSWORD={name} password"])
 }
 
 test "a record begins empty, and a verdict adds its doubt, its moderator and its time" {
@@ -102,7 +108,7 @@ test "a record has a late verdict by another moderator, and outlasts erasure and
     end_grace_period()
     expect departure_state() == "awaiting_review"
 
-    restart_with_second_moderator()
+    restart_with_moderator("mo2")
     expect decide(log_in("mo2"), 4, "keep") == 204
     wait(10s)
     expect departure_state() == "erased" and doubt_reasons().is_empty()
@@ -179,5 +185,98 @@ test "an objection's entry has its reason and its text after the erasure" {
     judge(["keep"])
     end_grace_period()
     expect departure_state() == "erased" and entries(ann) == ["mod: keep 3 objection {greeting}"]
+  })
+}
+
+test "a verdict that goes for two members is in both records, and one's canceling leaves the other" {
+  with_server(() => {
+    (ann, bo, cy, mod) = (sign_up("ann"), sign_up("bo"), sign_up("cy"), moderator())
+    _ = start_thread(ann, "Hi", "Awful day.")
+    lines = sixteen_words.replace(" March ", " March\n").replace(" ashamed ", " ashamed\n")
+    _ = reply(bo, 1, "[quote=2]{lines}[/quote]")
+    _ = reply(cy, 1, lines)
+    start_leaving(bo)
+    expect decide(mod, 4, "remove") == 204
+    start_leaving(ann)
+    expect decide(mod, 4, "keep") == 204
+
+    (quoted, altered) = (departure_path("ann"), departure_path("bo"))
+    expected = ["remove", "keep"].map(verdict => "mod: {verdict} 4 short_match {lines}")
+    expect entries(quoted) == ["mod: keep 4 altered_quote {lines}"] and entries(altered) == expected
+    expect ann.delete("/departure").status() == 204
+    expect entries(altered) == expected
+  })
+}
+
+// ## The harm that must never happen
+
+test "a record doesn't keep words that are erased, even under an earlier verdict to keep them" {
+  is_late = each(false, true)
+  with_server(() => {
+    ann = leave_two_doubts()
+    expect decide(moderator(), 3, "keep") == 204 and decide(moderator(), 3, "remove") == 204
+    if is_late { end_grace_period() }
+    expect decide(moderator(), 4, "remove") == 204
+    end_grace_period()
+
+    expect departure_state() == "erased" and count_files_containing("tomorrow") == 0
+    expect entries(ann)
+      == ["keep 3", "remove 3", "remove 4"].map(given => "mod: {given} short_match [removed]")
+  })
+}
+
+test "words that were kept for me are hidden and erased in the record too, if I leave" {
+  with_server(() => {
+    ann = leave_two_doubts()
+    judge(["keep", "remove"])
+    end_grace_period()
+    (shown, hidden) = ("mod: keep 3 short_match {wish}", "mod: keep 3 short_match [removed]")
+    expect entries(ann)[0] == shown
+
+    bo = log_in("bo")
+    start_leaving(bo)
+    expect entries(ann)[0] == hidden
+    expect bo.delete("/departure").status() == 204 and entries(ann)[0] == shown
+
+    start_leaving(bo)
+    end_grace_period()
+    expect entries(ann)[0] == hidden and count_files_containing("tomorrow") == 0
+  })
+}
+
+test "once a doubt in a message has ended, only a moderator who may read it gets its words" {
+  with_server(() => {
+    (leaver, bo) = (sign_up("ann"), sign_up("bo"))
+    _ = start_thread(leaver, "Hi", wish)
+    for to in ["ann", "mod"] { _ = message(bo, to, wish) }
+    start_leaving(leaver)
+    ann = departure_path("ann")
+    judge(["keep", "keep"])
+    expect texts(ann, moderator()) == [wish, wish]
+
+    end_grace_period()
+    restart_with_moderator("mo2")
+    expect texts(ann, moderator()) == ["[removed]", wish]
+    expect texts(ann, log_in("mo2")) == ["[removed]", "[removed]"]
+  })
+}
+
+test "a moderator who leaves has no name in the record, and nobody who takes it gets their entries" {
+  with_server(() => {
+    ann = leave_two_doubts()
+    restart_with_moderator("moira")
+    moira = log_in("moira")
+    expect decide(moira, 3, "keep") == 204
+    (named, unnamed) = ("moira: keep 3 short_match {wish}", "null: keep 3 short_match {wish}")
+
+    start_leaving(moira)
+    expect entries(ann) == [unnamed]
+    expect moira.delete("/departure").status() == 204 and entries(ann) == [named]
+
+    start_leaving(moira)
+    end_grace_period()
+    expect count_files_containing("moira") == 0
+    _ = sign_up("moira")
+    expect entries(ann) == [unnamed]
   })
 }
