@@ -3,6 +3,7 @@
 // about.
 import ./credit { Credit, Recredit }
 import ./holes { Shift, Span }
+import ./pieces { Piece }
 
 // The position of a piece, and an offset in its text.
 pub type Point = (Int, Int)
@@ -10,15 +11,36 @@ pub type Point = (Int, Int)
 pub data Occurrence { from: Point, to: Point }
 
 // `shifts` has an item for each piece.
-pub fn Occurrence.shifted(self, shifts: [Shift]) -> Occurrence {
+fn Occurrence.shifted(self, shifts: [Shift]) -> Occurrence {
   Occurrence {
     from: (@from.0, shifts[@from.0].start(@from.1)),
     to: (@to.0, shifts[@to.0].end(@to.1)),
   }
 }
 
+fn Occurrence.has_text(self, stored: [Piece]) -> Bool {
+  for at in @from.0..=@to.0 {
+    :passage(text, _) = stored[at] else continue
+    start = if at == @from.0 { @from.1 } else { 0 }
+    end = if at == @to.0 { @to.1 } else { text.size }
+    if holes.has_text(text[start..end]) { return true }
+  }
+
+  false
+}
+
 // `occurrences` has the places that its text can be read from.
 pub data Claim { member: Text, position: Int, source: Int, occurrences: List<Occurrence> }
+
+pub fn Claim.shifted(self, shifts: [Shift]) -> Claim {
+  Claim { ..self, occurrences: @occurrences.map(occurrence => occurrence.shifted(shifts)) }
+}
+
+// The claim without the places that are wholly erased, or none if they all are.
+pub fn Claim.left_in(self, stored: [Piece]) -> Claim? {
+  occurrences = @occurrences.filter(occurrence => occurrence.has_text(stored))
+  if occurrences.is_empty() { none } else { Claim { ..self, occurrences } }
+}
 
 // What the claim with the position `claimed_at` covers of one passage.
 pub data Cover { member: Text, claimed_at: Int, spans: List<Span> }
@@ -63,15 +85,21 @@ pub fn Marks.add_objection(edit self, suspect: Str, objector: Str) {
   }
 }
 
-// `marks` has an item for each of the writing's pieces.
-pub data Disputes { marks: List<Marks> = [], claims: List<Claim> = [] }
+pub data Disputes {
+  marks: List<Marks> = [],  // one for each of the writing's pieces
+  claims: List<Claim> = [],
+
+  // The claims that had a verdict and are no longer doubts. They're kept only so that a record can
+  // read what's left of their text.
+  ended: List<Claim> = [],
+}
 
 const no_marks = Marks {}
 
 pub fn Disputes.at(self, position: Int) -> read Marks { @marks.get(position) else no_marks }
 
 pub fn Disputes.is_empty(self) -> Bool {
-  @claims.is_empty() and @marks.all(marks => marks == no_marks)
+  @claims.is_empty() and @ended.is_empty() and @marks.all(marks => marks == no_marks)
 }
 
 pub fn Disputes.has_doubt(self, suspect: Str, position: Int) -> Bool {
@@ -117,7 +145,9 @@ pub fn Disputes.doubts(self) -> List<(Text, Int)> {
 pub fn Disputes.parties(self) -> List<Text> {
   claim every member: Text { result.has(member) == @names(member) }
 
-  @claims.map(each => each.member) + @marks.flat_map(marks => marks.parties())
+  @claims.map(each => each.member)
+    + @ended.map(each => each.member)
+    + @marks.flat_map(marks => marks.parties())
 }
 
 fn Marks.parties(self) -> List<Text> {
@@ -127,7 +157,9 @@ fn Marks.parties(self) -> List<Text> {
 }
 
 pub spec fn Disputes.names(self, member: Str) -> Bool {
-  any each in @claims { each.member == member } or any marks in @marks { marks.names(member) }
+  any each in @claims { each.member == member }
+    or any each in @ended { each.member == member }
+    or any marks in @marks { marks.names(member) }
 }
 
 spec fn Marks.names(self, member: Str) -> Bool {
@@ -147,6 +179,7 @@ pub fn Disputes.without(self, member: Str) -> Disputes {
       covers: marks.covers.filter(cover => cover.member != member),
     }),
     claims: @claims.filter(each => each.member != member),
+    ended: @ended.filter(each => each.member != member),
   }
 }
 
@@ -154,6 +187,7 @@ pub fn Disputes.without(self, member: Str) -> Disputes {
 pub spec fn Disputes.is_all_but(self, was: Disputes, member: Str) -> Bool {
   every each: Claim {
     @claims.has(each) == (was.claims.has(each) and each.member != member)
+      and @ended.has(each) == (was.ended.has(each) and each.member != member)
   } and every at: Int { @at(at).is_all_but(was.at(at), member) }
 }
 

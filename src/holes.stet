@@ -22,7 +22,7 @@ pub fn without(piece: Piece, spans: [Span]) -> Piece {
 }
 
 // Whether it's more than spaces and placeholders.
-fn has_text(text: Str) -> Bool { not text.replace(placeholder, "").is_blank() }
+pub fn has_text(text: Str) -> Bool { not text.replace(placeholder, "").is_blank() }
 
 // For each byte, whether one of the spans has it.
 pub fn in_any(spans: [Span], size: Int) -> List<Bool> {

@@ -6,6 +6,7 @@ import server/http { Request, Staff }
 import server/members { Members }
 import server/verbs { Verbs }
 import ./access
+import ./claims
 import ./markup
 import ./paging { Paging }
 import ./removal
@@ -62,5 +63,10 @@ fn view_record(
 pub fn text_of(state: State, reader: Str, id: Int, position: Int) -> Text {
   if review.find_doubt(state, id, position) is some(doubt) { return doubt.text }
   if not access.may_read_id(state, reader, id) { return markup.placeholder }
+  if state.disputes_in(id).ended.first_where(each => each.position == position) is some(claimed) {
+    return claims.text_of(state, id, claimed)
+  }
+
+  // This is none for a claim whose text is all erased.
   removal.shown(state, id).get(position)?.rendered() else markup.placeholder
 }

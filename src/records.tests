@@ -1,6 +1,6 @@
 import time
 import server/scenarios {
-  anonymous, count_files_containing, kill, start, stored_rows, TestClient, wait,
+  anonymous, count_files_containing, day, kill, move_clock, start, stored_rows, TestClient, wait,
 }
 import ./scene {
   claim_words, departure_state, doubt_reasons, end_grace_period, greeting, judge, log_in, moderator,
@@ -45,6 +45,13 @@ fn entries(departure: Str) -> List<Text> {
 
 fn texts(departure: Str, reader: TestClient) -> List<Text> {
   read("{departure}/verdicts", reader).verdicts.map(each => each.text)
+}
+
+fn doubt_paths(departure: Str) -> List<Text> {
+  listed = moderator().get("{departure}/doubts")
+  List.filled_by(listed.int_at("doubts.size"), i => {
+    "/doubts/{listed.int_at("doubts.{i}.id")}/{listed.int_at("doubts.{i}.position")}"
+  })
 }
 
 fn decide(client: TestClient, id: Int, verdict: Str) -> Int {
@@ -174,6 +181,84 @@ test "a claim has an entry once it has a verdict" {
   })
 }
 
+test "a claim's text outlasts the erasure if it's kept, until its writer leaves" {
+  (verdict, is_late) = (each("keep", "remove"), each(false, true))
+  with_server(() => {
+    ann = leave_a_claim()
+    if is_late { end_grace_period() }
+    judge([verdict])
+    end_grace_period()
+    kill()
+    start([])
+    left = if verdict == "keep" { relapse } else { "[removed]" }
+    expect departure_state() == "erased" and entries(ann) == ["mod: {verdict} 3 claim {left}"]
+    expect (count_files_containing("relapsed") > 0) == (verdict == "keep")
+
+    start_leaving(log_in("bo"))
+    expect texts(ann, moderator()) == ["[removed]"]
+    end_grace_period()
+    expect entries(ann) == ["mod: {verdict} 3 claim [removed]"]
+    expect count_files_containing("relapsed") == 0 and stored_rows("disputes").is_empty()
+  })
+}
+
+test "a kept claim's text stays in its place when words around it and in it are erased" {
+  with_server(() => {
+    (first, bo, second, third) = (sign_up("ann"), sign_up("bo"), sign_up("cy"), sign_up("di"))
+    _ = start_thread(first, "Hi", "Hello")
+    for client in [second, third] { _ = reply(client, 1, "Hello") }
+    post = reply(bo, 1, "Unbelievably, the café was shut all week, so we went home.")
+    start_leaving(first)
+    ann = departure_path("ann")
+    for text in ["Unbelievably", "café was shut all week"] {
+      expect claim_words(first, post, text, source: 2) == "201"
+    }
+
+    judge(["remove", "keep"])
+    end_grace_period()
+    expect texts(ann, moderator()) == ["[removed]", "café was shut all week"]
+
+    // Di's canceling rewrites that post's disputes.
+    (cy, di) = (log_in("cy"), log_in("di"))
+    for client in [cy, di] { start_leaving(client) }
+    expect claim_words(di, post, "home", source: 4) == "201"
+    expect di.delete("/departure").status() == 204
+    for text in ["the café", "all"] { expect claim_words(cy, post, text, source: 3) == "201" }
+    for path in doubt_paths(departure_path("cy")) {
+      expect moderator().put(path, `{"verdict":"remove"}`).status() == 204
+    }
+
+    expected: List<Text> = ["[removed]", "[removed] was shut [removed] week"]
+    expect texts(ann, moderator()) == expected
+    end_grace_period()
+    expect texts(ann, moderator()) == expected and count_files_containing("café") == 0
+  })
+}
+
+// The one word that Ann's claim covers is erased for Cy's. The rest is in doubt for her anyway.
+test "a claim that's dropped in my grace period keeps its entry, until I cancel" {
+  with_server(() => {
+    (leaver, bo, cy, mod) = (sign_up("ann"), sign_up("bo"), sign_up("cy"), moderator())
+    _ = start_thread(leaver, "Hi", wish)
+    _ = reply(cy, 1, "Hello")
+    post = reply(bo, 1, "Terrified. {wish}")
+    start_leaving(cy)
+    expect claim_words(cy, post, "Terrified.", source: 3) == "201"
+    move_clock(day)
+    start_leaving(leaver)
+    ann = departure_path("ann")
+    expect claim_words(leaver, post, "Terrified. Please", source: 2) == "201"
+    expect mod.put(doubt_paths(ann)[1], `{"verdict":"keep"}`).status() == 204
+    expect mod.put(doubt_paths(departure_path("cy"))[0], `{"verdict":"remove"}`).status() == 204
+
+    move_clock(day * 13)
+    wait(10s)
+    expect doubt_paths(ann).size == 1
+      and entries(ann) == ["mod: keep {post} claim [removed] Please"]
+    expect log_in("ann").delete("/departure").status() == 204 and stored_rows("disputes").is_empty()
+  })
+}
+
 test "an objection's entry has its reason and its text after the erasure" {
   with_server(() => {
     (leaver, bo) = (sign_up("ann"), sign_up("bo"))
@@ -248,16 +333,17 @@ test "once a doubt in a message has ended, only a moderator who may read it gets
   with_server(() => {
     (leaver, bo) = (sign_up("ann"), sign_up("bo"))
     _ = start_thread(leaver, "Hi", wish)
-    for to in ["ann", "mod"] { _ = message(bo, to, wish) }
+    ids = ["ann", "mod"].map(to => message(bo, to, "{wish} Terrified"))
     start_leaving(leaver)
     ann = departure_path("ann")
-    judge(["keep", "keep"])
-    expect texts(ann, moderator()) == [wish, wish]
+    expect claim_words(leaver, ids[0], "Terrified", source: 2) == "201"
+    judge(["keep", "keep", "keep"])
+    expect texts(ann, moderator()) == [wish, "Terrified", wish]
 
     end_grace_period()
     restart_with_moderator("mo2")
-    expect texts(ann, moderator()) == ["[removed]", wish]
-    expect texts(ann, log_in("mo2")) == ["[removed]", "[removed]"]
+    expect texts(ann, moderator()) == ["[removed]", "[removed]", wish]
+    expect texts(ann, log_in("mo2")) == ["[removed]", "[removed]", "[removed]"]
   })
 }
 

@@ -2,7 +2,7 @@
 // views are worked out from its credit and from who is away, so leaving and canceling are
 // immediate.
 import ./credit { Credit, Recredit }
-import ./disputes { Claim, Cover, Disputes, Marks }
+import ./disputes { Cover, Disputes, Marks }
 import ./holes { Shift, Span }
 import ./invariants { has_clear_marks }
 import ./pieces { Piece }
@@ -271,12 +271,16 @@ pub fn settled_disputes(state: State, id: Int, left: [Piece]) -> Disputes {
   )
 
   standing = Set.of(marks.flat_map(each => each.covers.map(cover => cover.claimed_at)))
-  claims = disputed.claims.filter(each => standing.has(each.position)).map(each => Claim {
-    ..each,
-    occurrences: each.occurrences.map(occurrence => occurrence.shifted(shifts)),
+  claims = disputed.claims.filter(each => standing.has(each.position))
+  ending = disputed.claims.filter(each => {
+    not standing.has(each.position) and state.verdicts.has((each.member, id, each.position))
   })
 
-  Disputes { marks, claims }
+  Disputes {
+    marks,
+    claims: claims.map(each => each.shifted(shifts)),
+    ended: (disputed.ended + ending).filter_map(each => each.shifted(shifts).left_in(left)),
+  }
 }
 
 spec fn is_settled(state: State, id: Int, marks: Marks) -> Bool {

@@ -261,6 +261,7 @@ pub fn State.set_disputes(edit self, id: Int, take disputed: Disputes) {
   claim @disputes.has_same_origin((old self).disputes)
     and @disputes.differs_only_at((old self).disputes, id)
   claim @disputes_in(id).claims == (old disputed).claims
+  claim @disputes_in(id).ended == (old disputed).ended
   claim every at: Int { @disputes_in(id).at(at) == (old disputed).at(at) }
 
   if disputed.is_empty() { @disputes.remove(id) } else { @disputes.put(id, disputed) }
