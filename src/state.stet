@@ -372,7 +372,7 @@ pub State is saved_state.Stored {
       subscriptions: _,
       departures,
       verdicts,
-      records: _,
+      records,
       disputes,
       claims_made: _,
     } = after
@@ -478,6 +478,33 @@ pub State is saved_state.Stored {
     kept_lasting =
       tx.keeps_rule("a verdict lasts just as long as its doubt and its departure", is_lasting)
     proved require kept_lasting
+
+    is_recorded = verdicts.all_changes(before.verdicts, ((suspect, id, position), _, verdict) => {
+      given = verdict else return true
+      records.get((suspect, before.records.count_under(suspect) + 1)) is some(entry)
+        and (entry.id, entry.position, entry.verdict) == (id, position, given)
+    })
+
+    kept_recorded = tx.keeps_rule("a verdict is never given or changed unseen", is_recorded)
+    proved require kept_recorded
+
+    is_true = records.all_changes(before.records, ((suspect, number), _, new_entry) => {
+      entry = new_entry else return true
+      number == before.records.count_under(suspect) + 1
+        and verdicts.get((suspect, entry.id, entry.position)) == some(entry.verdict)
+        and (entry.moderator, entry.at) == (tx.user_id, tx.now)
+        and tx.role >= moderator_role
+    })
+
+    kept_true = tx.keeps_rule("an entry comes last, and says who gave what verdict when", is_true)
+    proved require kept_true
+
+    is_permanent = records.all_changes(before.records, ((suspect, _), old_entry, new_entry) => {
+      old_entry is none or (new_entry is none and not after.is_away(suspect))
+    })
+
+    kept_permanent = tx.keeps_rule("an entry stays until its departure is canceled", is_permanent)
+    proved require kept_permanent
 
     if not tx.skips_proof {
       proved require if invariants.is_valid(before) and is_fresh and is_current {

@@ -169,17 +169,28 @@ fn add_doubts(edit state: State) {
   state.verdicts.put(("di", 2, 1), :keep)
 }
 
+fn removal_by(moderator: Str, id: Int, position: Int) -> Entry {
+  Entry { id, position, reason: :short_match, verdict: :remove, moderator, at: Moment.epoch() }
+}
+
+// Says `remove`, as the first entry in that member's record.
+fn give_verdict(edit state: State, by: Str, key: (Str, Int, Int)) {
+  (suspect, id, position) = key
+  state.verdicts.put((suspect, id, position), :remove)
+  state.records.put((suspect, 1), removal_by(by, id, position))
+}
+
 test "only a moderator gives a verdict" {
-  expect not is_allowed("cy", state => state.verdicts.put(("cy", 2, 0), :remove))
+  expect not is_allowed("cy", state => give_verdict(edit state, "cy", ("cy", 2, 0)))
   for user in ["mod", "cy", ""] {
-    expect is_allowed_after(add_doubts, user, state => state.verdicts.put(("cy", 2, 0), :remove))
+    expect is_allowed_after(add_doubts, user, state => give_verdict(edit state, user, ("cy", 2, 0)))
       == (user == "mod")
   }
 }
 
 test "a verdict lasts just as long as its doubt and its departure" {
   for key in [("bo", 2, 2), ("cy", 2, 1), ("cy", 9, 0)] {
-    expect not is_allowed_after(add_doubts, "mod", state => state.verdicts.put(key, :remove))
+    expect not is_allowed_after(add_doubts, "mod", state => give_verdict(edit state, "mod", key))
   }
 
   for takes_others in [false, true] {
@@ -191,6 +202,53 @@ test "a verdict lasts just as long as its doubt and its departure" {
 
     expect is_fair == not takes_others
   }
+}
+
+test "a verdict is never given or changed unseen" {
+  expect not is_allowed_after(add_doubts, "mod", state => state.verdicts.put(("cy", 2, 0), :remove))
+  expect not is_allowed_after(add_doubts, "mod", state => {
+    give_verdict(edit state, "mod", ("cy", 2, 0))
+    state.verdicts.put(("di", 2, 1), :remove)
+  })
+}
+
+// The second entry in Cy's record may repeat this one.
+fn add_record(edit state: State) {
+  add_doubts(edit state)
+  give_verdict(edit state, "mod", ("cy", 2, 0))
+}
+
+test "an entry comes last, and says who gave what verdict when" {
+  fair = removal_by("mod", 2, 0)
+  for (user, number, entry) in [
+    ("mod", 2, fair),
+    ("mod", 0, fair),
+    ("mod", 3, fair),
+    ("mod", 2, Entry { ..fair, position: 1 }),
+    ("mod", 2, Entry { ..fair, verdict: :keep }),
+    ("mod", 2, Entry { ..fair, moderator: "mo2" }),
+    ("mod", 2, Entry { ..fair, at: Moment.epoch() - 1ms }),
+    ("bo", 2, Entry { ..fair, moderator: "bo" }),
+  ] {
+    expect is_allowed_after(add_record, user, state => state.records.put(("cy", number), entry))
+      == (number == 2 and entry == fair)
+  }
+}
+
+test "an entry stays until its departure is canceled" {
+  for user in ["mod", "cy", ""] {
+    expect not is_allowed_after(add_record, user, state => state.records.remove(("cy", 1)))
+  }
+
+  expect not is_allowed_after(add_record, "mod", state => {
+    state.records.put(("cy", 1), Entry { ..removal_by("mod", 2, 0), reason: :objection })
+  })
+
+  expect is_allowed_after(add_record, "cy", state => {
+    state.departures.remove("cy")
+    state.verdicts.remove(("cy", 2, 0))
+    state.records.remove(("cy", 1))
+  })
 }
 
 fn recredit(edit state: State, id: Int, member: Str, writer: Text?) {
