@@ -1,5 +1,5 @@
 // Compares crediting, hiding and erasure with plain_forum.tests, on parts of posts, altered
-// quotations, short matches, messages, verdicts and disputes.
+// quotations, short matches, messages, verdicts, their records and disputes.
 import error
 import random
 import server/saved_state
@@ -10,6 +10,7 @@ import ./objections
 import ./pieces
 import ./plain_forum { draw, Forum }
 import ./plain_text { Member, spell, Word }
+import ./records
 import ./removal
 import ./review
 import ./state { Departure, Place, State }
@@ -130,6 +131,15 @@ fn Both.compare(self) {
     expect @doubts(member).map(((id, _, text)) => (id, text))
       == doubts.map(doubt => (doubt.id, doubt.text))
     expect @state.count_undecided(member.name) == doubts.count(doubt => doubt.is_kept is none)
+
+    // The moderator who reads this may be party to a message.
+    expect @state.records.all().under(member.name).values().map(entry => {
+      (
+        entry.id,
+        some(entry.verdict is :keep),
+        records.text_of(@state, "cy", entry.id, entry.position),
+      )
+    }) == @model.record(member, reader: :cy).map(doubt => (doubt.id, doubt.is_kept, doubt.text))
   }
 }
 

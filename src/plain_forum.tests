@@ -7,7 +7,8 @@ pub data Forum {
   away: Set<Member> = Set(),     // This includes those who have gone.
   gone: Set<Member> = Set(),
   word_count: Int = 0,
-  claims: List<Claim> = [],  // by number, including those that have ended
+  claims: List<Claim> = [],             // by number, including those that have ended
+  decided: List<(Member, Doubt)> = [],  // each verdict, for each member that it went for
 }
 
 // Its text is the words `from..to` of a writing.
@@ -89,6 +90,7 @@ fn suspects(word: Word) -> List<Member> {
 
 pub fn Forum.cancel(edit self, member: Member) {
   @away.retain(other => other != member)
+  @decided.retain(((other, _)) => other != member)
   for edit writing in @writings {
     for edit word in writing.words {
       _ = word.is_kept.swap_remove(member)
@@ -228,7 +230,46 @@ pub fn Forum.claims_by(self, member: Member) -> List<Doubt> {
   doubts
 }
 
+// The same doubt as it is now for this member, or none if they don't have it or aren't away.
+pub fn Forum.standing(self, member: Member, doubt: Doubt) -> Doubt? {
+  if not @away.has(member) { return none }
+  @doubts(member).first_where(
+    each => (each.id, each.passage, each.claimed) == (doubt.id, doubt.passage, doubt.claimed)
+  )
+}
+
+// This member's record, as a moderator reads it. `reader` is none for one who has no messages.
+pub fn Forum.record(self, member: Member, reader: Member?) -> List<Doubt> {
+  @decided
+    .filter(((other, _)) => other == member)
+    .map(((_, doubt)) => Doubt { ..doubt, text: @recorded_text(doubt, reader) })
+}
+
+fn Forum.recorded_text(self, doubt: Doubt, reader: Member?) -> Text {
+  for member in @away {
+    if @standing(member, doubt) is some(listed) { return listed.text }
+  }
+
+  writing = @writings[doubt.id - 1]
+  if writing.to is not none and reader != writing.to and reader != writing.author {
+    return placeholder
+  }
+
+  if doubt.claimed is some(number) {
+    Claim { by, from, to, .. } = @claims[number]
+    return untagged(writing.words[from..to], word => is_shown(word, @staying(by)))
+  }
+
+  words = writing.words.filter(word => word.owner is not none and word.passage == doubt.passage)
+  untagged(words, word => is_shown(word, @away))
+}
+
 pub fn Forum.decide(edit self, doubt: Doubt, is_kept: Bool) {
+  for member in Member.all {
+    listed = @standing(member, doubt) else continue
+    @decided.push((member, Doubt { ..listed, is_kept }))
+  }
+
   if doubt.claimed is some(number) {
     @decide_claim(number, is_kept)
     return @erase()

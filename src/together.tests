@@ -106,6 +106,7 @@ fn Run.leave_or_cancel(edit self, member: Member) {
 
 data Doubt { id: Int, position: Int, reason: Text, text: Text, verdict: Text? }
 data Doubts is Json { doubts: List<Doubt> }
+data Record is Json { verdicts: List<Doubt> }
 
 fn Run.doubts(self, member: Member) -> List<Doubt> {
   read<Doubts>(@mod, "/departures/{@member_ids[member]}/doubts").doubts
@@ -134,9 +135,7 @@ fn Run.decide(edit self) {
       status = @mod.put("/doubts/{doubt.id}/{doubt.position}", decision).status()
 
       // Keeping a claim that was upheld ends the doubts in its copies.
-      plain_forum.Doubt { id, passage, claimed, .. } = planned[at]
-      is_open = @site.forum.doubts(member)
-        .any(each => (each.id, each.passage, each.claimed) == (id, passage, claimed))
+      is_open = @site.forum.standing(member, planned[at]) is not none
       expect status == if is_open { 204 } else { 404 }
       if is_open { @site.forum.decide(planned[at], is_kept) }
     }
@@ -162,6 +161,11 @@ fn Run.compare_replies(self, reader: Member) {
   ) == @site.preview(reader)
 }
 
+fn expect_same(listed: [Doubt], planned: [plain_forum.Doubt]) {
+  expect listed.map(doubt => (doubt.id, doubt.reason, doubt.text, doubt.verdict))
+    == planned.map(doubt => (doubt.id, doubt.reason, doubt.text, doubt.is_kept.map(verdict)))
+}
+
 fn Run.compare(self) {
   for member in Member.all {
     if not @site.forum.gone.has(member) { @compare_replies(member) }
@@ -179,8 +183,9 @@ fn Run.compare(self) {
   expect listed.size == @site.forum.away.size
   for member in @site.forum.away {
     doubts = @site.forum.doubts(member)
-    expect @doubts(member).map(doubt => (doubt.id, doubt.reason, doubt.text, doubt.verdict))
-      == doubts.map(doubt => (doubt.id, doubt.reason, doubt.text, doubt.is_kept.map(verdict)))
+    expect_same(@doubts(member), doubts)
+    record = read<Record>(@mod, "/departures/{@member_ids[member]}/verdicts")
+    expect_same(record.verdicts, @site.forum.record(member, reader: none))
 
     undecided = doubts.count(doubt => doubt.is_kept is none)
     is_gone = @site.forum.gone.has(member)
