@@ -150,6 +150,7 @@ test "a verdict that races with a cancellation is never left behind" {
 
     statuses = simulate(only: [], () => tasks.map_index(3, i => requests[i].send().status()))
     expect statuses is [204, 204 | 404, 201] and stored_rows("verdicts").is_empty()
+    expect stored_rows("records").is_empty()
     expect bodies(cy, thread) == ["Hello", "[quote={first}]Altered[/quote]"]
   })
 }

@@ -1,3 +1,4 @@
+import tasks
 import time
 import server/scenarios {
   anonymous, count_files_containing, day, kill, move_clock, start, stored_rows, TestClient, wait,
@@ -364,5 +365,36 @@ test "a moderator who leaves has no name in the record, and nobody who takes it 
     expect count_files_containing("moira") == 0
     _ = sign_up("moira")
     expect entries(ann) == [unnamed]
+  })
+}
+
+test "verdicts that race are each on the record once, and the last is the one that stands" {
+  with_server(() => {
+    ann = leave_two_doubts()
+    restart_with_moderator("mo2")
+    given = [("mod", "keep"), ("mo2", "remove"), ("mod", "remove"), ("mo2", "keep")]
+    clients = given.map(((name, _)) => log_in(name))
+    statuses = simulate(only: [], () => tasks.map_index(4, i => decide(clients[i], 3, given[i].1)))
+    expect statuses.all(status => status == 204)
+    expect entries(ann).sorted()
+      == given.map(((name, verdict)) => "{name}: {verdict} 3 short_match {wish}").sorted()
+
+    listed = read("{ann}/verdicts", clients[0]).verdicts
+    expect listed.map(each => each.at).is_sorted()
+    expect clients[0].get("/doubts/3/0").text_at("doubt.verdict") == listed[3].verdict
+  })
+}
+
+test "whatever fails, a verdict is saved with its entry, and a retry doesn't add a second" {
+  with_server(() => {
+    ann = leave_two_doubts()
+    client = moderator().with_header("idempotency-key", "k")
+    first = simulate(() => client.put("/doubts/3/0", `{"verdict":"keep"}`))
+    expected: List<Text> = ["mod: keep 3 short_match {wish}"]
+    is_saved = moderator().get("/doubts/3/0").json_at("doubt.verdict") != "null"
+    expect is_saved or first.end is not :status(204)
+    expect entries(ann) == if is_saved { expected } else { [] }
+
+    expect decide(client, 3, "keep") == 204 and entries(ann) == expected
   })
 }
