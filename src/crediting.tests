@@ -199,6 +199,30 @@ test "a copy of an altered quotation's short lines is settled as the plain model
   }
 }
 
+// Nor do they often lose words beside a claim that has ended, so here every claim is to one text.
+test "overlapping claims are recorded as the model says, as their members go in turn" (seed: u64) {
+  var rng = random.new(seed), both = Both {}
+  claimants = [Member.ann, :cy, :di]
+  for member in claimants { both.add(member, none, [Word { spelling: member.name }]) }
+  both.add(:bo, none, List.filled_by(24, i => Word { spelling: "w{i}{"x".repeat(rng.below(12))}" }))
+  for _ in 0..40 {
+    (at, from) = (rng.below(3), rng.below(24))
+    (member, to) = (claimants[at], min(from + 1 + rng.below(5), 24))
+    match rng.below(8) {
+      0 | 1 => both.leave_or_go_on(edit rng, if rng.below(8) == 0 { :bo } else { member })
+      2 | 3 | 4 => both.decide(edit rng, member)
+      else => {
+        made = plain_forum.Claim { by: member, id: 4, from, to, source: at + 1 }
+        new = NewClaim { id: 4, text: both.model.claim_text(made), source: made.source }
+        expect outcome(() => claims.add(edit both.state, member.name, new, now))
+          == both.model.add_claim(made)
+      }
+    }
+
+    both.compare()
+  }
+}
+
 // ## The harm that must never happen
 // These don't use the model's rules. Each word's spelling says who made it up.
 
