@@ -1,6 +1,6 @@
 // Takes the built server through a departure, with the largest texts that it accepts, a kill in the
 // middle, and a search of its real files afterward. Then it copies the largest hidden texts,
-// and disputes the largest texts.
+// disputes the largest texts, and reads the record of those verdicts.
 //
 // This starts in an empty folder, with the program's path in PROGRAM and its address in URL.
 import exec
@@ -20,8 +20,9 @@ data NewClaim is Json { id: Int, text: Text, source: Int }
 data Disputed is Json { id: Int }
 data Departure is Json { member: Text, name: Text? }
 data Departures is Json { departures: List<Departure> }
-data Doubt is Json { id: Int, position: Int, reason: Text }
+data Doubt is Json { id: Int, position: Int, reason: Text, text: Text }
 data Doubts is Json { doubts: List<Doubt> }
+data Record is Json { verdicts: List<Doubt>, next: Text? }
 data Leaving is Json { grace_ends: Text }
 
 const longest_text = 20_000
@@ -96,6 +97,15 @@ fn post(client: web.Client, body: Str) -> Saved {
   client.post_json<Saved>("/threads", json.encode(Draft { title: "Saved", body }))
 }
 
+fn read_record(mod: web.Client, member: Str) -> List<Doubt> {
+  var entries = List<Doubt>(), from = ""
+  loop {
+    page = mod.get_json<Record>("/departures/{member}/verdicts?limit=200&from={from}")
+    entries.extend(page.verdicts)
+    from = page.next else return entries
+  }
+}
+
 // The claims are the slowest to find, the one with the most places, and as many more as are
 // allowed.
 fn dispute_texts(leaver: web.Client, other: web.Client) {
@@ -121,13 +131,16 @@ fn dispute_texts(leaver: web.Client, other: web.Client) {
 
   departures = mod.get_json<Departures>("/departures").departures
   member = departures.first_where(each => each.name == "di")?.member else panic("Di isn't leaving")
-  for doubt in mod.get_json<Doubts>("/departures/{member}/doubts").doubts {
+  doubts = mod.get_json<Doubts>("/departures/{member}/doubts").doubts
+  for doubt in doubts {
     verdict = if doubt.reason == "claim" { `{"verdict":"remove"}` } else { `{"verdict":"keep"}` }
     _ = mod.request("/doubts/{doubt.id}/{doubt.position}", web.Request {
       method: "PUT",
       body: :bytes("application/json", verdict),
     })
   }
+
+  if read_record(mod, member) != doubts { panic("the record doesn't have each verdict") }
 
   expected: List<Text> = [
     "[removed]",
