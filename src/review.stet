@@ -173,11 +173,8 @@ fn claim_doubt(state: State, id: Int, claimed: Claim) -> Doubt {
 
 // Returns none unless it's in the list of doubts about someone who is away.
 pub fn find_doubt(state: State, id: Int, position: Int) -> Doubt? {
-  doubt_about(state, try suspects_away(state, id, position).first(), id, position)
-}
-
-fn doubt_about(state: State, suspect: Str, id: Int, position: Int) -> Doubt {
-  disputed = state.disputes_in(id)
+  suspects = suspects_away(state, id, position)
+  (suspect, disputed) = (try suspects.first(), state.disputes_in(id))
   if disputed.claims.first_where(each => each.position == position and each.member == suspect)
       is some(claimed) {
     return claim_doubt(state, id, claimed)
@@ -279,7 +276,8 @@ pub fn give_verdict(edit state: State, tx: Tx, id: Int, position: Int, verdict: 
   suspects = Set.of(suspects_away(state, id, position))
   if suspects.is_empty() { fail error.not_found() }
   for suspect in suspects {
-    reason = doubt_about(state, suspect, id, position).reason
+    passage = doubt_at(state.writing(id), state.disputes_in(id), position, suspect)
+    reason = passage?.reason else :claimed
     entry = Entry { id, position, reason, verdict, moderator: tx.user_id, at: tx.now }
     state.records.insert((suspect, state.records.count_under(suspect) + 1), entry)
     state.verdicts.put((suspect, id, position), verdict)
