@@ -78,6 +78,13 @@ pub fn withdraw(edit state: State, member: Str, now: Moment) {
     key.0 == member or state.verdicts.row(key) == (old state).verdicts.row(key)
   }
 
+  // So do their records, and this member's is gone.
+  claim if succeeds {
+    every key: (Text, Int) {
+      state.records.row(key) == if key.0 == member { none } else { (old state).records.row(key) }
+    }
+  }
+
   // So do the claims and objections, and none is left about this member.
   claim state.disputes.has_same_origin((old state).disputes)
   claim if succeeds {

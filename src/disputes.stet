@@ -130,10 +130,27 @@ spec fn has_only_added(was: Disputes, now: Disputes, member: Str) -> Bool {
 // The suspect and the position of each doubt that the writing's own credits don't have.
 pub fn Disputes.doubts(self) -> List<(Text, Int)> {
   claim every (suspect, position) in result { @has_doubt(suspect, position) }
+  claim every suspect: Text {
+    every position: Int {
+      not @has_doubt(suspect, position) or result.has((suspect, position))
+    }
+  }
 
   var found = List<(Text, Int)>()
   for position, marks in @marks {
-    for recredit in marks.recredits {
+    invariant every suspect: Text {
+      every at in 0..position {
+        not @marks[at].has_doubt(suspect) or found.has((suspect, at))
+      }
+    }
+
+    spec earlier = found
+    for done, recredit in marks.recredits {
+      invariant every each in earlier { found.has(each) }
+      invariant every each in marks.recredits[..done] {
+        each.writer is none or found.has((each.member, position))
+      }
+
       if recredit.writer is not none { found.push((recredit.member, position)) }
     }
   }

@@ -34,6 +34,12 @@ pub fn doubts(pieces: [Piece]) -> List<(Text, Int)> {
     pieces.get(position) is some(piece) and piece.is_in_doubt(suspect)
   }
 
+  claim every position in 0..pieces.size {
+    every suspect: Text {
+      not pieces[position].is_in_doubt(suspect) or result.has((suspect, position))
+    }
+  }
+
   var found = List<(Text, Int)>()
   for position, piece in pieces {
     :passage(_, credit) = piece else continue

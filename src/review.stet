@@ -82,7 +82,7 @@ fn list_doubts(_: Staff<Text>, request: Request, member: Str, paging: Paging) ->
 
 fn view_doubts(state: State, member: Str, paging: Paging) -> DoubtList {
   claim if succeeds {
-    every view in result.doubts { is_up_for_review(state, view) }
+    every view in result.doubts { view.is_up_for_review(state) }
   }
 
   if not state.is_away(member) { fail error.not_found() }
@@ -92,7 +92,7 @@ fn view_doubts(state: State, member: Str, paging: Paging) -> DoubtList {
     doubts => doubts.sum(doubt => doubt.text.size),
   )
   prove every doubts in page.items {
-    every view in doubts { is_up_for_review(state, view) }
+    every view in doubts { view.is_up_for_review(state) }
   }
 
   DoubtList { doubts: page.items.flat_map(doubts => doubts), next: page.next }
@@ -100,7 +100,7 @@ fn view_doubts(state: State, member: Str, paging: Paging) -> DoubtList {
 
 fn doubts_in(state: State, member: Str, id: Int) -> List<DoubtView> {
   claim if state.is_away(member) {
-    every view in result { is_up_for_review(state, view) }
+    every view in result { view.is_up_for_review(state) }
   }
 
   (writing, disputed) = (state.writing(id), state.disputes_in(id))
@@ -119,22 +119,25 @@ fn doubts_in(state: State, member: Str, id: Int) -> List<DoubtView> {
   views
 }
 
+spec fn DoubtView.is_up_for_review(self, state: State) -> Bool {
+  is_up_for_review(state, @id, @position, @text)
+}
+
 // The text is one doubtful passage or one claim's, and no more. The member whose words it may be is
 // away.
-spec fn is_up_for_review(state: State, view: DoubtView) -> Bool {
-  disputed = state.disputes_in(view.id)
-  is_passage = state.writings.row(view.id) is some(writing)
-    and writing.pieces.get(view.position) is some(piece)
+pub spec fn is_up_for_review(state: State, id: Int, position: Int, text: Str) -> Bool {
+  disputed = state.disputes_in(id)
+  is_passage = state.writings.row(id) is some(writing)
+    and writing.pieces.get(position) is some(piece)
     and piece is :passage(_, credit)
-    and view.text == piece.rendered()
-    and (has_suspect_away(state, credit) or any each in disputed.at(view.position).recredits {
-      has_suspect_away(state, each.credit())
-    })
+    and text == piece.rendered()
+    and (has_suspect_away(state, credit)
+      or any each in disputed.at(position).recredits { has_suspect_away(state, each.credit()) })
 
   is_passage or any each in disputed.claims {
-    each.position == view.position
+    each.position == position
       and state.is_away(each.member)
-      and view.text == claims.text_of(state, view.id, each)
+      and text == claims.text_of(state, id, each)
   }
 }
 
@@ -173,6 +176,8 @@ fn claim_doubt(state: State, id: Int, claimed: Claim) -> Doubt {
 
 // Returns none unless it's in the list of doubts about someone who is away.
 pub fn find_doubt(state: State, id: Int, position: Int) -> Doubt? {
+  claim if result is some(doubt) { is_up_for_review(state, id, position, doubt.text) }
+
   suspects = suspects_away(state, id, position)
   (suspect, disputed) = (try suspects.first(), state.disputes_in(id))
   if disputed.claims.first_where(each => each.position == position and each.member == suspect)
@@ -186,8 +191,10 @@ pub fn find_doubt(state: State, id: Int, position: Int) -> Doubt? {
 // A moderator can reach a passage only while it's in doubt, and a suspect is away.
 fn suspects_away(state: State, id: Int, position: Int) -> List<Text> {
   claim result.is_empty() or state.writings.row(id) is not none
-  claim every suspect in result {
-    state.is_in_doubt(suspect, id, position) and state.is_away(suspect)
+  claim if state.writings.row(id) is not none {
+    every suspect: Text {
+      result.has(suspect) == (state.is_in_doubt(suspect, id, position) and state.is_away(suspect))
+    }
   }
 
   writing = state.writings.get(id) else return []
@@ -215,7 +222,7 @@ fn show_doubt(caller: Staff<Text>, request: Request, id: Int, position: Int) -> 
 }
 
 fn view_details(state: State, moderator: Str, id: Int, position: Int) -> DoubtDetails {
-  claim if succeeds { is_up_for_review(state, result.doubt) }
+  claim if succeeds { result.doubt.is_up_for_review(state) }
   claim if succeeds and result.context is some(context) {
     access.may_read(moderator, state.writing(id)) and context == removal.shown_text(state, id)
   }
@@ -267,20 +274,90 @@ fn decide(
 }
 
 pub fn give_verdict(edit state: State, tx: Tx, id: Int, position: Int, verdict: Verdict) {
+  // Each member who is away and has that doubt gets one entry, even if the verdict is as it was.
+  claim if succeeds {
+    every key: (Text, Int) {
+      if state.is_away(key.0)
+          and state.is_in_doubt(key.0, id, position)
+          and is_next(old state, key) {
+        state.records.row(key) is some(entry) and says(entry, tx, id, position, verdict)
+      } else {
+        state.records.row(key) == (old state).records.row(key)
+      }
+    }
+  }
+
   if state.disputes_in(id).claims.first_where(each => each.position == position) is some(claimed)
       and state.verdicts.get((claimed.member, id, position)) == some(:remove)
       and verdict is :keep {
     claims.release_copies(edit state, claimed.member, position)
   }
 
-  suspects = Set.of(suspects_away(state, id, position))
+  suspects = suspects_away(state, id, position)
   if suspects.is_empty() { fail error.not_found() }
-  for suspect in suspects {
-    passage = doubt_at(state.writing(id), state.disputes_in(id), position, suspect)
-    reason = passage?.reason else :claimed
-    entry = Entry { id, position, reason, verdict, moderator: tx.user_id, at: tx.now }
-    state.records.insert((suspect, state.records.count_under(suspect) + 1), entry)
+  add_entries(edit state, tx, suspects, id, position, verdict)
+  spec start = state
+  for done, suspect in suspects {
+    invariant every key: (Text, Int, Int) {
+      state.verdicts.row(key)
+        == if suspects[..done].has(key.0) and (key.1, key.2) == (id, position) {
+          some(verdict)
+        } else {
+          start.verdicts.row(key)
+        }
+    }
+
+    invariant every member: Text { state.is_away(member) == start.is_away(member) }
+
     state.verdicts.put((suspect, id, position), verdict)
     erasure.revisit(edit state, suspect, id, tx.now)
   }
+}
+
+fn add_entries(
+  edit state: State,
+  tx: Tx,
+  suspects: [Text],
+  id: Int,
+  position: Int,
+  verdict: Verdict,
+) {
+  claim identical(state, State { ..old state, records: state.records })
+  claim state.records.has_same_origin((old state).records)
+  claim every key: (Text, Int) {
+    if suspects.has(key.0) and is_next(old state, key) {
+      (old state).records.row(key) is none
+        and state.records.row(key) is some(entry)
+        and says(entry, tx, id, position, verdict)
+    } else {
+      state.records.row(key) == (old state).records.row(key)
+    }
+  }
+
+  (writing, disputed) = (state.writing(id), state.disputes_in(id))
+  keys = Set.of(suspects.map(suspect => (suspect, state.records.count_under(suspect) + 1)))
+  for key in keys {
+    invariant every other: (Text, Int) {
+      if keys.has(other) and not _rest.has(other) {
+        (old state).records.row(other) is none
+          and state.records.row(other) is some(entry)
+          and says(entry, tx, id, position, verdict)
+      } else {
+        state.records.row(other) == (old state).records.row(other)
+      }
+    }
+
+    reason = doubt_at(writing, disputed, position, key.0)?.reason else :claimed
+    entry = Entry { id, position, reason, verdict, moderator: tx.user_id, at: tx.now }
+    state.records.insert(key, entry)
+  }
+}
+
+spec fn is_next(state: State, key: (Text, Int)) -> Bool {
+  key.1 == state.records.count_in(:under(key.0)) + 1
+}
+
+spec fn says(entry: Entry, tx: Tx, id: Int, position: Int, verdict: Verdict) -> Bool {
+  (entry.id, entry.position, entry.verdict) == (id, position, verdict)
+    and (entry.moderator, entry.at) == (tx.user_id, tx.now)
 }
