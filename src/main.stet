@@ -64,9 +64,13 @@ pub fn main() {
   // The longest text fits even if JSON writes each of its bytes as a six-byte escape.
   http_config = http.Config { max_body: 131_072, logged_params: ["id"], staff_role: moderator_role }
 
+  // A cancellation discards a whole record in one change, however many verdicts were given.
+  store_options = saved_state.Options { max_change_bytes: system.no_limit }
+
   // Check the settings first, since opening the data may upgrade it, and that can't be undone.
   http_config.validate(host)
-  with saved_state.Store = database.open(), settings.Given = settings.give(grace_period) {
+  with saved_state.Store = database.open(store_options),
+      settings.Given = settings.give(grace_period) {
     members.add_admin_from_env("MODERATOR_NAME", "MODERATOR_PASSWORD", database, moderator_role)
     cores.each(config.core_count(port), _ => {
       http.serve(
