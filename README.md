@@ -83,6 +83,11 @@ For moderators:
 | `GET /departures/:member/doubts` | | Each has an `id`, a `position` and a `reason`: `short_match`, `altered_quote`, `claim` or `objection` |
 | `GET /doubts/:id/:position` | | One, with its `context` and the `original` that it's said to come from |
 | `PUT /doubts/:id/:position` | `verdict` | `keep` as its writer's own words, or `remove` |
+| `GET /departures/:member/verdicts` | | Each verdict as it was given, oldest first. It's still there once they're `erased` |
+
+An entry in that record has the doubt's `id`, `position`, `reason` and `text`, the `verdict`, its
+`moderator` and the time, `at`. Once the doubt has ended, its `text` has `[removed]` for words that
+are erased or hidden, or are in other people's messages.
 
 ## Limits
 
@@ -127,6 +132,14 @@ words in the earlier text. That still lets these through:
 - Canceling discards every dispute at once, while other writers wait. With 440,000 objections, which
   is eight accounts' whole 10 MB, that took 3 s. It's allowed 60 s, and so is a verdict.
 - Claims don't count toward my 10 MB. A server with 200 claims of 4,000 places each took 100 MB.
+
+### The record of verdicts
+- It keeps no copy of a doubt's words. So once a `remove` is carried out, it says who decided and
+  where, but not what the words were.
+- Verdicts from before there were records have no entries.
+- A page of 200 entries about the largest claims took 0.4 s.
+- Entries aren't limited, and take about 100 bytes of memory each. Canceling discards them while
+  other writers wait, which took 6 s for 1,760,000, out of the 60 s that it's allowed.
 
 ### Other limits
 - A pasted copy with every eighth word changed isn't found at all, and stays on view unless it's
@@ -187,10 +200,20 @@ about calls that return, and take the store's word for what its tables do.
   and relies on the first check below. That a sweep does end, and that the old rows then leave the
   files, is only tested.
 - **Canceling** succeeds exactly when the grace period is still running. It removes that member's
-  departure and claims, and the objections and verdicts about them, in copies too. It changes
-  nothing else, including the disputes and verdicts about anyone else. That its route does just that
-  is only tested. No route or job discards a verdict while its doubt and its departure stand, and
-  only a moderator gives one.
+  departure, claims and record, and the objections and verdicts about them, in copies too. It
+  changes nothing else, including the disputes, verdicts and records about anyone else. That its
+  route does just that is only tested. No route or job discards a verdict while its doubt and its
+  departure stand, and only a moderator gives one.
+- **The record.** Giving a verdict, even the same one again, adds one entry for each member who is
+  away and has that doubt, and no others. It's numbered next in their record, and has the verdict,
+  the caller and the time. No route or job gives or changes a verdict without an entry, alters an
+  entry, or drops one while its departure stands. An entry's `reason`, and that the route gives the
+  verdict that was sent, are only tested.
+- **Reading a record.** A page has only that member's entries, without the name of a moderator who
+  is away. Each `text` is `[removed]` or a doubt that a moderator may get, as above. Or else it's
+  from a text that this moderator may read, and is the passage as readers see it or the `text` of a
+  claim that has ended. That words are shown when they may be, what an ended claim's `text` has, the
+  moderator's name, and that the pages list every entry in order, are only tested.
 - **Counts.** A post's totals count each reaction by a staying member once, and a departing member's
   post has none. A thread's unread count is the posts after the reader's mark by other members who
   are staying. The inbox's unread count, and the preview's counts, are only tested.
@@ -224,7 +247,7 @@ about calls that return, and take the store's word for what its tables do.
   examples.
 - **The whole server** is compared with that model while several members leave, cancel and are
   erased (src/together.tests). That covers placeholders, counts, inboxes, digests, previews, doubts,
-  disputes and what's in the files. Other tests add races, crashes and disk faults.
+  disputes, records and what's in the files. Other tests add races, crashes and disk faults.
 - **That no route gives away a message or a departing member's words,** even by a count, a refusal,
   a claim or what's stored for a guess at them (src/guessing.tests). That leaves out the guesses
   that the limits above let through, and the time that a write takes.
