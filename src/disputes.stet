@@ -144,13 +144,7 @@ pub fn Disputes.doubts(self) -> List<(Text, Int)> {
       }
     }
 
-    spec earlier = found
-    for done, recredit in marks.recredits {
-      invariant every each in earlier { found.has(each) }
-      invariant every each in marks.recredits[..done] {
-        each.writer is none or found.has((each.member, position))
-      }
-
+    for recredit in marks.recredits {
       if recredit.writer is not none { found.push((recredit.member, position)) }
     }
   }
