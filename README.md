@@ -161,77 +161,85 @@ words in the earlier text. That still lets these through:
 ## What's proved, and what's only tested
 
 ### Proved
-All of this starts from the credits that say whose each passage is, and from what each claim covers.
-**Giving those credits, and finding what a claim covers, is only tested,** apart from the last two
-items. So a wrong credit can hide or erase the wrong words with every proof intact. The proofs are
-about calls that return, and take the store's word for what its tables do.
+A passage's *credit* says whose words it is. A member is *away* from when they ask to leave, unless
+they cancel, and has *gone* once their erasure has begun.
 
-- **What's hidden.** A passage that's surely a member's is hidden exactly while that member is
-  leaving or gone. A doubtful one is hidden if they wrote it first or it claims to quote them,
-  unless a moderator keeps it for a writer who is staying. If it's in doubt for two members, it has
-  to be kept for each one who is away. One that's been objected to counts as doubtful. A copy of
-  claimed words is hidden for the claimant too, by the same rules. Every other passage is shown,
-  without just the bytes that are covered by an upheld claim of someone who is away. Telling whether
-  more than spaces is then left is only tested.
+These gaps apply to the whole list:
+- **Giving the credits, and finding what a claim covers, is only tested,** apart from the last two
+  items. So a wrong credit can hide, show or erase the wrong words with every proof intact, as in
+  bugs 1, 2 and 4 of REVIEWS.md.
+- **A copy of claimed words loses its earlier credit once the claimant has gone.** The proofs then
+  no longer protect whoever had those words before. Their doubt can vanish without a verdict, and
+  the words can come back on view (bug 3).
+- Which items a page lists, and in what order, is only tested. So are the words in a claim's `text`.
+- The proofs are about calls that return, and take the store's word for what its tables do.
+
+With those gaps, this is proved:
+- **What's hidden.** A passage that's surely a member's is hidden exactly while they're away. One
+  that's in doubt for them, or has been objected to, is hidden while they're away unless a moderator
+  keeps it for a writer who is staying. If it's in doubt for two members, it has to be kept for each
+  one who is away. An altered quotation is also hidden while whoever altered it is away. An upheld
+  claim hides just the bytes that it covers, while its member is away. Everything else is shown.
+  Telling whether a claim has left more than spaces is only tested.
 - **The text that a reader gets** has every shown passage and tag, byte for byte and in order, and
-  `[removed]` for the rest. All that's left out is spaces and placeholders that run from one
-  placeholder through another. No such text depends on what a departing member's hidden passages
-  are. For a passage that a claim has taken words from, cutting it at its placeholders is only
-  tested.
+  `[removed]` for the rest. Placeholders with only spaces between them may be merged into one. The
+  text doesn't depend on what the hidden passages say. Cutting a passage at the placeholders that a
+  claim left in it is only tested.
 - **The routes.** Each title and body in the list of threads, a thread, the inbox with its digests,
   the sent messages and the removals is that text. The preview has only texts that its member may
-  read, as they'd be if that member alone stayed or left. A moderator gets the doubtful passages and
-  the claims of members who are away. If they may read them, they also get the text around one as
-  readers see it, and the text that it misquotes or gives as its source, as if its author had
-  stayed. Which items a page lists, and what a claim's `text` has, is only tested.
+  read, as they'd be if that member alone stayed or left. A moderator's doubts have only the
+  doubtful passages and the claims of members who are away. A doubt's `context` and `original` come
+  only from texts that the moderator may read. The first is as readers see it, and the second as if
+  its author had stayed.
 - **Disputes.** A claim is accepted only in its member's grace period, about a text that they may
   read, from an older one of theirs. An objection is accepted only from a text's own author, who is
   staying. Neither changes a stored text or a verdict. The other refusals, and that a fair dispute
   is accepted, are only tested.
-- **What's erased.** No route or job removes a passage, or part of one, unless its first writer has
-  gone, or a moderator said to remove it for someone who has. A claimant counts as the first writer
-  of a copy that was credited to them. A passage that's in doubt for a member, and whose writer
-  hasn't gone, always takes that verdict to be erased for them. No stored word is ever altered, and
-  no post ever moves.
-- **That erasure misses no text.** Once a member's sweep is over, all that any stored text has of
-  theirs is undecided doubts, whatever others write, dispute, decide, cancel or erase, meanwhile or
-  later. No claim of theirs then has a verdict that's still to be carried out, and the sweep leaves
-  a text without the bytes that its upheld claims cover. This holds for a store that began empty,
-  and relies on the first check below. That a sweep does end, and that the old rows then leave the
+- **What's erased.** No route or job removes a passage, or part of one, unless the member who is
+  credited with writing it first has gone, or a moderator said to remove it for someone who has. If
+  it's in doubt for a member and its writer hasn't gone, it always takes that verdict to be erased
+  for them. No stored word is ever altered, and no post ever moves.
+- **That erasure misses no text.** Once a member's erasure has been through the texts, all that's
+  still credited to them is undecided doubts, whatever others do meanwhile or later. Every verdict
+  on their claims has then been carried out. This holds for a store that began empty, and relies on
+  the first of the checks below. That erasure does finish, and that the erased words then leave the
   files, is only tested.
 - **Canceling** succeeds exactly when the grace period is still running. It removes that member's
   departure, claims and record, and the objections and verdicts about them, in copies too. It
   changes nothing else, including the disputes, verdicts and records about anyone else. That its
-  route does just that is only tested. No route or job discards a verdict while its doubt and its
-  departure stand, and only a moderator gives one.
-- **The record.** Giving a verdict, even the same one again, adds one entry for each member who is
-  away and has that doubt, and no others. It's numbered next in their record, and has the verdict,
-  the caller and the time. No route or job gives or changes a verdict without an entry, alters an
-  entry, or drops one while its departure stands. An entry's `reason`, and that the route gives the
-  verdict that was sent, are only tested.
+  route does just that is only tested.
+- **Verdicts.** Only a moderator gives one. No route or job discards one while its doubt and its
+  departure stand.
+- **The record.** Each verdict that's accepted, even the same one again, adds one entry for each
+  member who is away and has that doubt, and no others. It's numbered next in their record, and has
+  the verdict, the caller and the time. No route or job gives or changes a verdict without an entry,
+  alters an entry, or drops one while its departure stands. An entry's `reason`, and that the route
+  accepts and gives the verdict that was sent, are only tested.
 - **Reading a record.** A page has only that member's entries, without the name of a moderator who
-  is away. Each `text` is `[removed]` or a doubt that a moderator may get, as above. Or else it's
-  from a text that this moderator may read, and is the passage as readers see it or the `text` of a
-  claim that has ended. That words are shown when they may be, what an ended claim's `text` has, the
-  moderator's name, and that the pages list every entry in order, are only tested.
+  is away. Once a doubt has ended, its entry has words only from a text that this moderator may
+  read, and a passage is as readers see it. **That a claim's entry leaves out hidden words isn't
+  proved,** and it can show them (bug 5). That words are shown when they may be, and the moderator's
+  name, are only tested.
 - **Counts.** A post's totals count each reaction by a staying member once, and a departing member's
   post has none. A thread's unread count is the posts after the reader's mark by other members who
   are staying. The inbox's unread count, and the preview's counts, are only tested.
 - **Repairing a thread,** given its posts in order, keeps each one that has content, and the parent
   of each one that it keeps. A page of a thread has only its own posts, each with its real parent
-  and without a departing author's name. Which posts have content is only tested.
-- **Matching.** Each match that's found has the same words in both texts, going by their hashes: at
-  least 8 if it's unmarked, and 4 or the whole quotation if it's marked. A later match never changes
-  who wrote a word first. A match that reaches into a stretch of hidden words has at least 16 of
-  them. That the right stretches are taken as hidden, the 50 letters, that every match is found, and
-  what credit it leads to, are only tested.
-- **Doubting a copy of short lines** leaves it hidden exactly when it would have been, until there's
-  a verdict. It isn't erased without one unless its own writer has gone. Which copies are doubted is
+  and without a departing author's name. Which posts have content, and that the rest are dropped, is
   only tested.
+- **Matching.** Each match that's found has the same words in both texts, going by their hashes: at
+  least 8 if it's unmarked, and 4 or the whole quotation if it's marked. If a word is in several
+  matches, the first of them settles who wrote it first. An unmarked match that reaches into a
+  stretch of hidden words has at least 16 of them. Only tested are which stretches are taken as
+  hidden, the 50 letters, that quoting a guess confirms nothing, that every match is found, and
+  whether it counts as certain or doubtful.
+- **Doubting a copy of short lines** leaves it hidden exactly when a certain copy would be, until
+  there's a verdict. It isn't erased without one unless its own writer has gone. Which copies are
+  doubted is only tested, and some that should be aren't (bug 1).
 
 ### Checked on every write
-- No new text or dispute credits a passage to someone whose sweep is over, and a new text's pieces
-  add up to just what was sent.
+- No new text or dispute credits a passage to someone whose erasure has been through the texts.
+- A new text is stored just as it was sent.
 - A claim or an objection leaves its text just as readers saw it.
 - A departure is canceled only by its member, and erasure doesn't begin before the grace period
   ends.
