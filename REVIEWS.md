@@ -99,3 +99,107 @@ I tried each of these, and it's as README.md or NOTES.md says.
   quotation of his answers was erased unasked too, even though a moderator kept them in his post.
 - **Losses that I can't object to.** An upheld claim, and a pasted copy of an altered quotation,
   were each erased from Cy's posts. Neither was in his `/removals`. The last ticket accepts both.
+
+## 2027-01-09, a second review, of commit b24a17b
+Six more bugs, each seen through the built server. They're numbered on from the five above, which I
+didn't try again. I also tried the following, and found nothing else:
+- Digests, on the tests' simulated clock: subscribing twice, days that are skipped, a clock that's
+  set back, and a subscriber or an author who leaves.
+- Many small texts: 42,000 threads, 85,000 messages, and a thread of 100,000 posts. No list or
+  preview took over 0.2 s, before, during or after a departure.
+- A server whose memory was too full for a long post. Leaving, canceling, disputes, verdicts and
+  erasure all still worked.
+- 174 strangers who piled claims onto texts that quote a member. Her erasure wasn't held up.
+- Repeats with an idempotency key, a name that's taken again after an erasure, odd tags and control
+  characters, and quotations three deep. Neither the files nor the log kept the erased member's name
+  or words.
+
+Each case begins on a fresh forum, and S is as above.
+
+### Bugs, worst first
+
+#### 6. A stranger can read a private message, word by word, from any seven of its words
+- **Input.** Bo sends Cy "I have not told him that the pills are in the car." A stranger joins as X,
+  Y and Z, and guesses that "I have not told him that the" goes on with "pills". T is "alpha bravo
+  charlie delta echo foxtrot golf hotel". Each account sends one message to itself, in this order:
+  - X sends "have not told him that the pills " followed by T.
+  - Y sends "I have not told him that the pills " followed by T.
+  - Z sends the same as Y, and gets `/departure/preview`.
+- **Right answer.** Z's preview is the same for a right guess as for a wrong one, by rule 7 of
+  NOTES.md. README.md says that no route gives away a message, even by a count. Its one exception
+  takes 16 of the sender's words, and a guess at a whole clause.
+- **What it did.** `own_writings` was 1 for "pills", and 0 with "money" in its place.
+- **That reads a whole message.** Ann starts a thread with S. Bo sends Cy `[quote=2]S[/quote]`
+  followed by "my husband does not know that I keep the pills in the car." Knowing only Ann's public
+  post, and with a list of 5,000 words, I read all 13 of Bo's words in 6 s. That took 894 messages
+  from six accounts. Each had 120 guesses with `[removed]` between them, and a different T for each
+  guess. Nobody was leaving, and nothing was sent to Bo or Cy. Hidden words didn't give way to this.
+
+#### 7. A shortened quotation of my private message outlasts me, with no doubt
+- **Input.** Cy starts a thread. Ann sends Bo "I have relapsed. I was drunk. My wife knows.", which
+  is 3. Bo's post 4 quotes all of it as `[quote=3]…[/quote]`, and adds "What do I tell her?" Cy
+  posts `[quote=4][quote=3]I have relapsed. [...] My wife knows.[/quote][/quote] Ring her.` Ann
+  leaves, and the grace period ends.
+- **Right answer.** The words in Cy's post are hidden, and are an `altered_quote` doubt for Ann,
+  since they're marked as hers. NOTES.md says that what isn't recognized in a marked quotation is
+  doubtful, and rules 1 and 6 apply. That's just what happens if her text is a post.
+- **What it did.** Her preview didn't count Cy's post, and there was no doubt. She was `erased`, and
+  it's still on view in full and on the disk, marked as her message. README.md's limit is about
+  three words that are marked only as someone else's.
+
+#### 8. The first words of my own sentence are erased with what I pasted above it
+- **Input.** Ann starts a thread with S followed by " Don't, please, tell him." Bo's post 3 is "> "
+  and S, a blank line, and "Don't drink tonight." Ann leaves, and the grace period ends.
+- **Right answer.** Bo's sentence stays whole. NOTES.md says that up to three words at the edge of
+  an unmarked copy stay "if they're part of the writer's own clause", and rule 2 applies. It does
+  stay if Ann's post ends "Don't tell him."
+- **What it did.** His post is "> [removed] drink tonight." for good, and there was no doubt. It was
+  in his `/removals`, but nobody is told to look there.
+- **A signature does it too.** Ann posts S, a blank line and "Ann". Bo pastes only S, and after a
+  blank line writes "Ann you are not alone." His post becomes "[removed] you are not alone."
+
+#### 9. A paste of a shortened quotation of me stays on view, with no doubt
+- **Input.** Ann starts a thread with "I have relapsed. It was Tuesday. I was drunk. It was bad. My
+  wife knows." Q is "I have relapsed. [...] I was drunk. [...] My wife knows." Bo posts
+  `[quote=2]Q[/quote] Ring me.` Cy then posts Q followed by " Oh no.", unmarked. Ann leaves.
+- **Right answer.** Q is hidden and in doubt in both posts. Cy's is a match of nine words, all of
+  them Ann's. NOTES.md says that if I paste a member's words with the changes that someone else's
+  quotation made, they "are doubtful if that member leaves".
+- **What it did.** Only Bo's was a doubt. Cy's was still on view in full after her grace period.
+
+#### 10. A marked quotation of my post goes with someone who only repeated me
+- **Input.** Cy starts a thread. Ann sends Dee S, which is 3. F is S without " about it yet.". Bo,
+  who can't read 3 but has heard it elsewhere, posts F as 4. Ann posts S as 5. Cy posts
+  `[quote=5]F[/quote] Sorry.` Then either Ann leaves, or Bo does.
+- **Right answer.** The quotation goes with Ann, as her post 5 does. It's marked as hers, and she
+  wrote it first. Rules 1 and 3 apply.
+- **What it did.** When Ann was erased, post 5 was gone and the quotation was still on view in full.
+  When Bo was erased instead, post 5 stayed and the quotation became `[quote=5][removed][/quote]`.
+  Neither raised a doubt. Bo's own post being his is as NOTES.md says.
+
+#### 11. Words can still be marked as mine once I'm hidden or erased
+- **Input.** Ann starts a thread with "I have relapsed." Bo's post 3 is the two lines "> I have
+  relapsed." and "Ring your doctor." Ann asks to leave. Cy posts
+  `[quote=3][quote=2]I have relapsed.[/quote][/quote]`, and posts it again once she is `erased`.
+- **Right answer.** 409 `quotes_hidden` and then 409 `author_gone`, as he gets without the outer
+  tags. NOTES.md refuses a quotation "that marks words as those of someone who has been erased".
+  README.md's limit is about part of a long copy, and this is three words.
+- **What it did.** Both were accepted, raised no doubt, and are on view for good.
+
+### Gaps that could hurt a member, for the owner to decide
+I tried each of these. README.md or NOTES.md allows it, though neither gives its cost.
+- **A moderator can read a hidden post at will.** In Ann's grace period the moderator posted
+  `[quote=2]`, a no-break space and `[/quote] x`. That made an `altered_quote` doubt, whose
+  `original` was all of her hidden post. With a letter in place of the space it gets 409.
+- **A preview tells me when a phrase is sent in private.** A stranger posted "I have decided to leave
+  my husband this week". When Bo later sent Cy those words, the stranger's `others_private` went
+  from 0 to 1. It doesn't say who sent them.
+- **Four or more words at the edge of a paste are lost.** Ann's post went on "I do not know what to
+  do." Bo pasted the sentence before that, and wrote "I do not know what to say." on a line of his
+  own. He was left with "> [removed] say."
+- **An answer that's an emoji is lost.** Bo pasted Ann's two questions, with 👍 on a line after the
+  first and 👎 after the second. He was left with "> [removed]" and 👎.
+- **Keeping my words doesn't keep earlier quotations of them.** Cy quoted Bo's G before Ann asked to
+  leave. Bo objected and was upheld, and Cy's quotation of him was still erased with Ann, unasked.
+- **A departing member's posts use up a digest.** Cy posted "I need help tonight.", and Ann then
+  posted ten goodbyes and asked to leave. Bo's inbox had no digest for that day, then or later.
