@@ -73,6 +73,9 @@ pub const short_passage = "I really do not know what to tell my family."
 pub const sixteen_words =
   "I stopped taking the tablets in March and told nobody because I was ashamed of it."
 
+// All 20 of its words are in one clause.
+pub const confession = "I relapsed last Tuesday after the funeral and have not told my wife or my sponsor anything about it yet."
+
 pub const greeting =
   "Welcome to the forum, I am sorry that you have had to find us but you are in the right place."
 
