@@ -155,6 +155,46 @@ test "no guess is treated differently because it's beside public words in a mess
   }
 }
 
+fn numbered(stem: Str, count: Int) -> Text { List.filled_by(count, i => "{stem}{i}").join(" ") }
+
+// Ann's message has words that a stranger knows, and then a secret in a clause whose end he never
+// guesses. What he knows is a post that she quotes, a few words of her own, or a long clause.
+test "no guess at part of a message is treated differently, whoever repeats it" (seed: u64) {
+  var rng = random.new(seed)
+  (public, own) = (numbered("public", 20), numbered("own", draw(edit rng, [0, 7, 12, 20])))
+  opening = if rng.below(2) == 0 { "[quote=1]{public}[/quote] {own}." } else { own }
+
+  // An emoji would end a clause, and a guess at a whole one is the exception that README.md gives.
+  secrets = List.filled_by(2, _ => draw_secret(edit rng, 3).replace("😢", "never"))
+  known = "{public} {own}".words().map(word => "{word}")
+  for _ in 0..8 {
+    var forums = secrets.map(secret => {
+      var state = State {}
+      _ = write(edit state, "di", :post(1), public)
+      expect write(edit state, "ann", :message("di"), "{opening} {secret} unguessed") is not none
+      state
+    })
+
+    // The guess is padded to about the length of a long copy. It's written several times, and
+    // often with one more of the known words.
+    guess = "{draw(edit rng, secrets)} {numbered("padding", 4 + rng.below(6))}"
+    var lead = draw(edit rng, [4, 5, 6, 14, 38])
+    for _ in 0..6 {
+      var text = "{known.last_items(lead).join(" ")} {guess}"
+      lead += rng.below(2)
+      if rng.below(8) == 0 {
+        (outer, inner) = (1 + rng.below(forums[0].writings.size()), 1 + rng.below(3))
+        text = "[quote={outer}][quote={inner}]{text}[/quote][/quote]"
+      }
+
+      author = draw(edit rng, ["x", "y", "z"])
+      place = draw(edit rng, [Place.post(1), :message(author), :message(author), :message("x")])
+      stored = List.filled_by(2, i => write(edit forums[i], author, place, text))
+      expect stored[0] == stored[1]
+    }
+  }
+}
+
 // Every grace period here ends just after this.
 const now = Moment.epoch() - 1ms
 
