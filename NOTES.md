@@ -32,6 +32,8 @@ README.md lists the limits that these rules leave.
 13. Every accepted verdict is on its departure's record once, in order, under the moderator who gave
     it. The exception is a verdict from before there were records.
 14. No entry is dropped from a record unless that departure is canceled.
+15. Someone who can't read a message that I've sent, and doesn't already know 15 of my own words in
+    it, learns none of its words by guessing, unless they hit on 16 at once.
 
 ## Other rules that a user would notice
 - Only members can read the forum, and anyone can join. Nothing can be edited or deleted, except by
@@ -45,7 +47,8 @@ README.md lists the limits that these rules leave.
   whatever they quoted beside them. The rest of a match of 8 words or more is doubtful. An unmarked
   match of under 8 words is ignored.
 - A text is matched with a message that its writer can't read only for whole clauses, with a long
-  copy of the sender's own words.
+  copy of the sender's own words. Anything less is treated just as a wrong guess would be, and makes
+  no difference to which other texts it's matched with.
 - Matching ignores case, spacing and punctuation. In a script without spaces, such as Chinese, each
   letter counts as a word. A paraphrase or a translation isn't found, and a name in someone else's
   sentence is their own word.

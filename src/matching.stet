@@ -229,6 +229,8 @@ fn Source.has_break_at(self, position: Int) -> Bool {
 // between two tags.
 pub data Run { start: Int, size: Int, hash: u64, from: Int, to: Int }
 
+pub fn Run.is_long(self) -> Bool { @size > words.run_size }
+
 // The runs of both sizes in the words `from..to`, in order.
 pub fn runs_in(text: [Word], from: Int, to: Int) -> List<Run> {
   var runs = List<Run>()
@@ -276,20 +278,17 @@ pub fn Source.copies(self, text: [Word], runs: [Run], hidden: [Hidden]) -> List<
   @grow(text, runs, hidden, @run_positions(hidden))
 }
 
-// The hashes of the runs that are in the text's matches. `first_runs` has the first of the text's
-// runs with each hash. The work depends on the source's size, and not on the text's.
-pub fn Source.matchable_runs(
+// The matches that grow from `first_runs`, which has the first of the text's runs with each hash.
+// The work depends on the source's size, and not on the text's.
+pub fn Source.first_copies(
   self,
   text: [Word],
   first_runs: Map<u64, Run>,
   hidden: [Hidden],
-) -> Set<u64> {
+) -> List<Match> {
   first_at = @run_positions(hidden)
   runs = first_at.filter_map((hash, _) => first_runs.get(hash)).sorted_by(run => run.start)
-  Set.of(
-    @grow(text, runs, hidden, first_at)
-      .flat_map(found => words.runs(text[found.start..][..found.size]))
-  )
+  @grow(text, runs, hidden, first_at)
 }
 
 fn Source.grow(

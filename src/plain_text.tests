@@ -133,31 +133,14 @@ fn owners(context: Context, author: Member, section: [Word]) -> List<(Owner, Lis
       }
     }
 
-    may_read = writing.may_be_read_by(author)
-    for shared in matches(context, index, section) {
-      older = List
-        .filled_by(index, other => other)
-        .filter(other => earlier[other].may_be_read_by(author) or not may_read)
-      if not has_new_run(shared, older.flat_map(other => matches(context, other, section))) {
-        continue
-      }
-
-      (from, to) = if is_quoted {
-        (0, shared.size)
-      } else {
-        unmarked_copy(shared, section, source, may_read) else continue
-      }
+    for shared in followed(context, author, index, section) {
+      (from, to) = if is_quoted { (0, shared.size) } else { unmarked_copy(shared, section, source) }
 
       matched = source[shared.source_start..][..shared.size]
-      if not may_read and not has_16_by(matched[from..to], writing.author) { continue }
-      counted = if may_read { matched[..] } else { matched[from..to] }
-      in_long_lines = counted.filter(word => writing.line_size(word) >= 8)
+      in_long_lines = matched.filter(word => writing.line_size(word) >= 8)
       for offset in from..to {
         (owner, first) = (matched[offset].stored_owner(), matched[offset].first_writer())
-        is_sure = is_quoted
-          or not may_read
-          or has_16_by(matched, writing.author)
-          or has_16_by(matched, first)
+        is_sure = is_quoted or has_16_by(matched, writing.author) or has_16_by(matched, first)
         has_16_by_quoted = misquoted(owner) is some((member, _)) and has_16_by(matched, member)
         lacks_long_lines = outer is none
           and not has_16_by(in_long_lines, writing.author)
@@ -313,6 +296,36 @@ fn matches(context: Context, index: Int, section: [Word]) -> List<Shared> {
   runs
 }
 
+// Those that count for this author. With other people's messages, that's only whole clauses that
+// have 16 of the sender's own words.
+fn allowed_matches(context: Context, author: Member, index: Int, section: [Word]) -> List<Shared> {
+  (writing, all) = (context.earlier[index], matches(context, index, section))
+  if writing.may_be_read_by(author) { return all }
+
+  source = writing.stored_words()
+  all.filter_map(shared => {
+    breaks = List
+      .filled_by(shared.size + 1, offset => shared.source_start + offset)
+      .filter(at => begins_clause(source, at))
+    (first, last) = (try breaks.first(), try breaks.last())
+    if not has_16_by(source[first..last], writing.author) { return none }
+    start = shared.start + first - shared.source_start
+    some(Shared { start, source_start: first, size: last - first })
+  })
+}
+
+// Those that have 8 words in a row that no older writing can match, or none that the author may
+// read, if they may read this one.
+fn followed(context: Context, author: Member, index: Int, section: [Word]) -> List<Shared> {
+  may_read = context.earlier[index].may_be_read_by(author)
+  allowed_matches(context, author, index, section).filter(shared => {
+    older = List
+      .filled_by(index, other => other)
+      .filter(other => context.earlier[other].may_be_read_by(author) or not may_read)
+    has_new_run(shared, older.flat_map(other => allowed_matches(context, author, other, section)))
+  })
+}
+
 // Whether some 8 words in a row of this run are in none of the `known` ones.
 fn has_new_run(shared: Shared, known: [Shared]) -> Bool {
   for start in shared.start..shared.start + shared.size - 7 {
@@ -325,17 +338,13 @@ fn has_new_run(shared: Shared, known: [Shared]) -> Bool {
 }
 
 // Which part of a shared run counts as copied.
-fn unmarked_copy(shared: Shared, section: [Word], source: [Word], may_read: Bool) -> (Int, Int)? {
+fn unmarked_copy(shared: Shared, section: [Word], source: [Word]) -> (Int, Int) {
   breaks = List.filled_by(shared.size + 1, offset => offset).filter(offset => {
     begins_clause(source, shared.source_start + offset)
-      or (may_read and begins_clause(section, shared.start + offset))
+      or begins_clause(section, shared.start + offset)
   })
 
   (first, last) = (breaks.first() else shared.size, breaks.last() else 0)
-  if not may_read {
-    return if first < last { (first, last) } else { none }
-  }
-
   from = if first <= 3 { first } else { 0 }
   to = if shared.size - last <= 3 { last } else { shared.size }
   (from, to)

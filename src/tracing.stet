@@ -72,14 +72,13 @@ pub fn trace(state: State, author: Str, text: Str) -> Traced {
     if not copied.has(id) { continue }
     cut = Parts(state, id)
     source = Source(state.author_of(id), cut.pieces, cut.recredits)
-    may_read = access.may_read_id(state, author, id)
     long_lines = source.long_lines()
     for found in copied.matches(id, source, draft.words) {
       // A match that's marked as a quotation of its source is no coincidence, even if it's hidden.
       if quoting.any(position => draft.sections[position].has_word(found.start)) {
         draft.inherit(found, source, _ => :sure)
       } else {
-        draft.add_copy(found, source, long_lines, may_read)
+        draft.add_copy(found, source, long_lines)
       }
     }
   }
@@ -130,17 +129,11 @@ fn Draft.quotations(self) -> Map<Int, List<Int>> {
   by_source
 }
 
-// A preview shows its member which of their words someone else wrote first. So a match with other
-// people's messages counts only if it's whole clauses, with a long copy of the sender's own words.
-// Otherwise anyone could read a message by guessing one word after another.
-fn Draft.add_copy(edit self, found: Match, source: Source, long_lines: [Bool], may_read: Bool) {
-  counted = if may_read { found } else { found.whole_clauses(source) }
-  writers = counted.copied_writers(source, _ => true)
-  if not may_read and not writers.has(source.author) { return }
-
+fn Draft.add_copy(edit self, found: Match, source: Source, long_lines: [Bool]) {
+  writers = found.copied_writers(source, _ => true)
   section = @sections[@sections.partition_point(each => each.end <= found.start)]
-  certain = counted.copied_writers(source, at => section.kind is :quoted(_) or long_lines[at])
-  copied = if may_read { found.without_stray_words(@begins_clause, source) } else { counted }
+  certain = found.copied_writers(source, at => section.kind is :quoted(_) or long_lines[at])
+  copied = found.without_stray_words(@begins_clause, source)
 
   // A copy of the source's own words vouches for whatever it quotes, too.
   @inherit(copied, source, writer => {

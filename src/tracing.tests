@@ -162,6 +162,11 @@ test "a message can't be read by guessing its next word, but a long copy of it i
   expect passages([secret, ("di", run(2, 19)), ("bo", run(3, 12))]) == ["ann?bo: {run(3, 12)}"]
 }
 
+test "a message that has only part of a copy doesn't keep it from being found in a later one" {
+  (longer, whole) = ("Dear Di, {run(1, 21)}", "Dear Di, {run(1, 20)}.")
+  expect passages([("ann", longer), ("bo", whole), ("cy", run(1, 20))]) == ["bo: {run(1, 20)}"]
+}
+
 test "an altered quotation is still in doubt when it's made again" {
   ann = ("ann", "I have had a dreadful week since they told me that I am HIV positive.")
   shortened = "[quote=1]I have had a dreadful week since … HIV positive[/quote]"
@@ -259,5 +264,16 @@ test "a right guess doesn't run out of time, however often it's repeated and was
   guesses = List.filled(400, run(1, 8)).join(" ")
   tasks.isolated(limits: quick, () => {
     expect trace(state, "bo", guesses).pieces == [:passage(guesses, :sure("bo"))]
+  })
+}
+
+test "a phrase that's in many of other people's messages is still quick to write" {
+  var state = State {}
+  add_copies(edit state, "{run(1, 15)} {run(21, 24)}", "ann", :message("di"), 2000)
+  text = each(run(1, 18), "{run(1, 8)} {run(1, 8)}")
+  tasks.isolated(limits: quick, () => {
+    for _ in 0..250 {
+      expect trace(state, "bo", text).pieces == [:passage(text, :sure("bo"))]
+    }
   })
 }
