@@ -3,8 +3,8 @@ import server/scenarios {
   anonymous, checkpoint, count_files_containing, kill, move_clock, start, stored_rows, wait,
 }
 import ./scene {
-  bodies, departure_state, doubt_reasons, end_grace_period, judge, long_passage, message, reply,
-  short_passage, sign_up, sixteen_words, start_leaving, start_thread, with_server,
+  bodies, confession, departure_state, doubt_reasons, end_grace_period, judge, long_passage,
+  message, reply, short_passage, sign_up, sixteen_words, start_leaving, start_thread, with_server,
 }
 
 with scenarios
@@ -166,6 +166,31 @@ test "my answer to a pasted question isn't erased with someone who gave the same
     judge(["keep"])
     wait(10s)
     expect bodies(bo, thread) == [question, "{question} [removed]", "{question} No, never."]
+  })
+}
+
+test "my own sentence keeps its words beside a paste, however the pasted text went on" {
+  // The pasted sentence goes in place of each @.
+  (hers, his, left) = each(
+    (
+      "@ Don't, please, tell him.",
+      "> @\n\nDon't drink tonight.",
+      "> [removed]\n\nDon't drink tonight.",
+    ),
+    ("@\n\nAnn", "@\n\nAnn you are not alone.", "[removed]\n\nAnn you are not alone."),
+    ("Sorry. @", "I am so sorry.\n\n> @", "I am so sorry.\n\n> [removed]"),
+    ("@\n\nAnn", "@\n\nAnn\n\nYou are not alone.", "[removed]\n\nYou are not alone."),
+  )
+
+  with_server(() => {
+    (ann, bo) = (sign_up("ann"), sign_up("bo"))
+    _ = start_thread(ann, "Hi", hers.replace("@", confession))
+    _ = reply(bo, 1, his.replace("@", confession))
+    start_leaving(ann)
+    expect bodies(bo, 1)[1] == left and doubt_reasons().is_empty()
+
+    end_grace_period()
+    expect bodies(bo, 1)[1] == left and departure_state() == "erased"
   })
 }
 
