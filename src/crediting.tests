@@ -436,3 +436,30 @@ test "whatever I write around a copy stays exactly, when its writer leaves" (
   both.sweep(:ann)
   expect removal.shown_text(both.state, id) == "{opening}[removed]{closing}"
 }
+
+// The words, with anything at all between them.
+fn punctuated(edit rng: random.Rng, spellings: [Str]) -> Text {
+  spellings.map(word => "{word}{draw(edit rng, [" ", " ", ", ", ". ", "\n", " 😢 "])}").join("")
+}
+
+test "my sentences beside a paste keep three words that its source goes on with" (seed: u64) {
+  var rng = random.new(seed), both = Both {}
+  (before, after) = (["so", "very", "sorry"], ["do", "not", "drink"])
+  copied = List.filled_by(16, i => "word{i}").join(" ")
+
+  // Ann's text may be a message that Bo can't read, or be hidden by the time that he pastes it.
+  original = "{punctuated(edit rng, before)}\n{copied}.\n{punctuated(edit rng, after)}"
+  place = draw(edit rng, [Place.post(1), :message("bo"), :message("di")])
+  _ = writings.add(edit both.state, saved_state.fake_tx("ann", Moment.epoch()), place, original)
+  if rng.below(2) == 0 {
+    both.state.departures.put("ann", Departure { grace_ends: Moment.epoch() })
+  }
+
+  opening =
+    "I am {before.last_items(rng.below(4)).join(" ")}{draw(edit rng, [": ", ".\n> ", "\n"])}"
+  closing = "{draw(edit rng, [" ", "\n\n"])}{after.first_items(rng.below(4)).join(" ")} tonight."
+  id = both.post(:bo, "{opening}{copied}.{closing}")
+  both.state.departures.put("ann", Departure { grace_ends: Moment.epoch(), stage: :swept })
+  both.sweep(:ann)
+  expect removal.shown_text(both.state, id) == "{opening}[removed]{closing}"
+}
