@@ -75,9 +75,11 @@ README.md lists the limits that these rules leave.
 - If I quote or paste a member's words with the same changes that someone else's quotation made, the
   changes count as mine, and are doubtful if that member leaves. They count as the other person's if
   I also quote that person, or copy 16 of their words.
-- Punctuation that was added inside a copy or a quotation goes with it. Up to three words at the
-  edge of an unmarked copy stay with the writer, if they're part of the writer's own clause. So does
-  a bullet, a bracket or a sign that opens the writer's next word.
+- Punctuation that was added inside a copy or a quotation goes with it. A bullet, a bracket or a sign
+  that opens the writer's next word stays with the writer.
+- Up to three words at either edge of an unmarked copy stay with its writer if, in that writer's
+  text, their clause goes on outside the copy. The earlier text's punctuation makes no difference.
+  They still count toward the length of the copy.
 - A quotation is refused if its tags don't pair up, or if it has text and its writer can't read its
   outermost source. So is one that marks words as those of someone who has been erased.
 - If a text has hidden words, a quotation of it gets 409 `quotes_hidden` if it has words that are

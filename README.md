@@ -142,6 +142,9 @@ words in the earlier text. That still lets these through:
   other writers wait, which took 6 s for 1,760,000, out of the 60 s that it's allowed.
 
 ### Other limits
+- Nobody can always tell whose the words at the edge of a paste are, if the paster's clause goes on
+  outside it. So up to three of mine may stay on view at each edge when I leave. If four or more of
+  the paster's own words agree with how my text went on, they're still erased with me.
 - A pasted copy with every eighth word changed isn't found at all, and stays on view unless it's
   claimed.
 - Up to three words of mine stay on view if they're cut from someone's quotation of me, and marked

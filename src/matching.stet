@@ -186,21 +186,24 @@ pub fn Match.copied_writers(self, source: Source, counts: fn(Int) -> Bool) -> Se
 }
 
 // A writer's own sentence may begin, by chance, with the words that came next in what they pasted,
-// or end with those that came before. So this drops a few words at either end of a match if they
-// belong to a clause that goes on outside it in both texts. `begins_clause` is about the new text.
-pub fn Match.without_stray_words(self, begins_clause: [Bool], source: Source) -> Match {
+// or end with those that came before. So this drops up to three words at either end of a match if
+// their clause goes on outside it. `begins_clause` is about the new text.
+pub fn Match.without_stray_words(self, begins_clause: [Bool]) -> Match {
   claim result.is_part_of(self)
   claim result.start <= @start + 3 and result.start + result.size >= @start + @size - 3
 
+  end = @start + @size
   var lead = 0, trail = 0
-  while lead < shortest_excerpt and not @has_break_at(lead, begins_clause, source) { lead += 1 }
-  while trail < shortest_excerpt and not @has_break_at(@size - trail, begins_clause, source) {
-    trail += 1
-  }
+  while lead < shortest_excerpt and not is_break(begins_clause, @start + lead) { lead += 1 }
+  while trail < shortest_excerpt and not is_break(begins_clause, end - trail) { trail += 1 }
 
   if lead == shortest_excerpt { lead = 0 }
   if trail == shortest_excerpt { trail = 0 }
   Match { start: @start + lead, source_start: @source_start + lead, size: @size - lead - trail }
+}
+
+fn is_break(begins_clause: [Bool], at: Int) -> Bool {
+  at == begins_clause.size or begins_clause[at]
 }
 
 // The part of the match that's whole clauses of the source, which may be nothing.
@@ -211,11 +214,6 @@ pub fn Match.whole_clauses(self, source: Source) -> Match {
   while lead < end and not source.has_break_at(@source_start + lead) { lead += 1 }
   while lead < end and not source.has_break_at(@source_start + end) { end -= 1 }
   Match { start: @start + lead, source_start: @source_start + lead, size: end - lead }
-}
-
-fn Match.has_break_at(self, offset: Int, begins_clause: [Bool], source: Source) -> Bool {
-  at = @start + offset
-  at == begins_clause.size or begins_clause[at] or source.has_break_at(@source_start + offset)
 }
 
 fn Source.has_break_at(self, position: Int) -> Bool {

@@ -134,7 +134,7 @@ fn owners(context: Context, author: Member, section: [Word]) -> List<(Owner, Lis
     }
 
     for shared in followed(context, author, index, section) {
-      (from, to) = if is_quoted { (0, shared.size) } else { unmarked_copy(shared, section, source) }
+      (from, to) = if is_quoted { (0, shared.size) } else { unmarked_copy(shared, section) }
 
       matched = source[shared.source_start..][..shared.size]
       in_long_lines = matched.filter(word => writing.line_size(word) >= 8)
@@ -338,11 +338,10 @@ fn has_new_run(shared: Shared, known: [Shared]) -> Bool {
 }
 
 // Which part of a shared run counts as copied.
-fn unmarked_copy(shared: Shared, section: [Word], source: [Word]) -> (Int, Int) {
-  breaks = List.filled_by(shared.size + 1, offset => offset).filter(offset => {
-    begins_clause(source, shared.source_start + offset)
-      or begins_clause(section, shared.start + offset)
-  })
+fn unmarked_copy(shared: Shared, section: [Word]) -> (Int, Int) {
+  breaks = List
+    .filled_by(shared.size + 1, offset => offset)
+    .filter(offset => { begins_clause(section, shared.start + offset) })
 
   (first, last) = (breaks.first() else shared.size, breaks.last() else 0)
   from = if first <= 3 { first } else { 0 }

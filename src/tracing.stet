@@ -133,7 +133,7 @@ fn Draft.add_copy(edit self, found: Match, source: Source, long_lines: [Bool]) {
   writers = found.copied_writers(source, _ => true)
   section = @sections[@sections.partition_point(each => each.end <= found.start)]
   certain = found.copied_writers(source, at => section.kind is :quoted(_) or long_lines[at])
-  copied = found.without_stray_words(@begins_clause, source)
+  copied = found.without_stray_words(@begins_clause)
 
   // A copy of the source's own words vouches for whatever it quotes, too.
   @inherit(copied, source, writer => {

@@ -132,8 +132,19 @@ test "a reply keeps its first word, though its source went on with the same one"
     == ["ann: {run(1, 20)}", "bo: I cannot"]
   expect passages([ann, ("bo", "This is me. {run(1, 20)}. I cannot agree.")])
     == ["bo: This is me.", "ann: {run(1, 20)}.", "bo: I cannot agree."]
+  expect passages([ann, ("bo", "She said: {text.trim_suffix(".")}, and left")])
+    == ["bo: She said:", "ann: {text.trim_suffix(".")}", "bo: , and left"]
   expect passages([ann, ("bo", "She said {text.trim_suffix(".")} and left")])
-    == ["bo: She said", "ann: {text.trim_suffix(".")}", "bo: and left"]
+    == ["bo: She said Look at me.", "ann: {run(1, 20)}.", "bo: I cannot sleep and left"]
+}
+
+test "three words at the edge of a copy stay with a clause of mine, and four don't" {
+  original = "{run(1, 20)}. {run(21, 24)}."
+  ann = ("ann", original[..])
+  expect passages([ann, ("bo", "{run(1, 20)}. {run(21, 23)} mine")])
+    == ["ann: {run(1, 20)}.", "bo: {run(21, 23)} mine"]
+  expect passages([ann, ("bo", "{run(1, 20)}. {run(21, 24)} mine")])
+    == ["ann: {run(1, 20)}. {run(21, 24)}", "bo: mine"]
 }
 
 test "a reply keeps the marks that open it, though its source went on with the same ones" {
