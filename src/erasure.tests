@@ -234,6 +234,42 @@ test "nor are they erased with someone who gave the same ones inside a quotation
   })
 }
 
+test "nor are they erased if I post them again, or send them" {
+  with_server(() => {
+    (ann, bo, cy) = (sign_up("ann"), sign_up("bo"), sign_up("cy"))
+    _ = start_thread(cy, "About you", form)
+    _ = reply(ann, 1, filled_in("six months"))
+    hello = "I have been reading here for a long while and thought it was time that I said hello to everyone."
+    text = "{filled_in("two years")}\n{hello}"
+    for _ in 0..2 { _ = reply(bo, 1, text) }
+    _ = message(bo, "cy", text)
+    start_leaving(ann)
+    expect doubt_reasons() == [(4, "short_match"), (5, "short_match"), (6, "short_match")]
+
+    judge(["keep", "keep", "keep"])
+    end_grace_period()
+    expect departure_state() == "erased" and bodies(bo, 1)[2..] == [text, text]
+    expect bo.get("/sent").text_at("messages.0.body") == text
+  })
+}
+
+test "nor are they erased if someone else has put the same ones on one line" {
+  with_server(() => {
+    (ann, bo, cy) = (sign_up("ann"), sign_up("bo"), sign_up("cy"))
+    _ = start_thread(cy, "About you", form)
+    _ = reply(ann, 1, filled_in("six months"))
+    texts = [filled_in("two years").replace("\n", " "), filled_in("two years")]
+    _ = reply(cy, 1, texts[0])
+    _ = reply(bo, 1, texts[1])
+    start_leaving(ann)
+    expect doubt_reasons() == [(4, "short_match"), (5, "short_match")]
+
+    judge(["keep", "keep"])
+    end_grace_period()
+    expect departure_state() == "erased" and bodies(bo, 1)[2..] == texts
+  })
+}
+
 test "a copy that has enough from long lines is certain, along with its short lines" {
   with_server(() => {
     (ann, bo) = (sign_up("ann"), sign_up("bo"))
