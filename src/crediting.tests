@@ -230,6 +230,11 @@ fn Both.post(edit self, author: Member, text: Str) -> Int {
   writings.add(edit @state, saved_state.fake_tx(author.name, Moment.epoch()), :post(1), text)
 }
 
+fn Both.erase(edit self, member: Member) {
+  @state.departures.put(member.name, Departure { grace_ends: Moment.epoch(), stage: :swept })
+  @sweep(member)
+}
+
 // Ann's text has only three different words, so a part of it matches in many places.
 fn draw_original(edit rng: random.Rng) -> List<Word> {
   List.filled_by(16 + rng.below(40), _ => {
@@ -345,10 +350,7 @@ test "a few words of mine are never erased unasked, whoever wrote the same ones"
     if author is :bo { mine.push((id, text)) }
   }
 
-  for member in [Member.ann, :cy] {
-    both.state.departures.put(member.name, Departure { grace_ends: Moment.epoch(), stage: :swept })
-    both.sweep(member)
-  }
+  for member in [Member.ann, :cy] { both.erase(member) }
 
   for (id, text) in mine { expect pieces.render(both.state.writing(id).pieces) == text }
 }
@@ -378,13 +380,47 @@ test "what I write unmarked is never erased unasked for matching short lines" (s
     if author is :bo { mine.push((id, text)) }
   }
 
-  for member in [Member.ann, :cy, :di] {
-    both.state.departures.put(member.name, Departure { grace_ends: Moment.epoch(), stage: :swept })
-    both.sweep(member)
-  }
+  for member in [Member.ann, :cy, :di] { both.erase(member) }
 
   for (id, text) in mine { expect pieces.render(both.state.writing(id).pieces) == text }
 }
+
+// Ann's lines have four words each, and may be in a message to Cy. He repeats them with any layout,
+// and may cut some out or add a long line. So may Bo, who pastes them.
+test "nor is it erased unasked when others have repeated those lines, in any way" (seed: u64) {
+  var rng = random.new(seed), both = Both {}
+  lines = List.filled_by(8, line => List.filled_by(4, i => "line{line}word{i}").join(" "))
+  place = draw(edit rng, [Place.post(1), :message("cy")])
+  tx = saved_state.fake_tx("ann", Moment.epoch())
+  _ = writings.add(edit both.state, tx, place, lines.join("\n"))
+
+  var mine = List<(Int, Text)>()
+  for _ in 0..4 {
+    part =
+      draw(edit rng, [lines, lines[1..5].map(line => line), lines.chunks(2).map(pair => pair[0])])
+    var repeat = part.join(draw(edit rng, [" ", "\n"]))
+    if part.size < lines.size or rng.below(2) == 0 { repeat = "[quote=1]{repeat}[/quote]" }
+    _ = both.post(:cy, "{repeat} {draw(edit rng, ["", "again", long_line(:cy)])}")
+
+    // He may stop in the middle of a line, or go on with a long one.
+    var text = part.join(draw(edit rng, [" ", "\n"]))
+    if rng.below(2) == 0 {
+      text = text.trim_suffix(" line4word3") + " again"
+    } else if part.size == lines.size {
+      text.add("\n{long_line(draw(edit rng, [Member.bo, :cy]))}")
+    }
+
+    for _ in 0..=rng.below(2) { mine.push((both.post(:bo, text), text)) }
+  }
+
+  for member in draw(edit rng, [[Member.ann, :cy], [:cy, :ann]]) { both.erase(member) }
+  for (id, text) in mine {
+    kept = pieces.render(both.state.writing(id).pieces)
+    expect kept.count("word") == text.count("word")
+  }
+}
+
+fn long_line(member: Member) -> Text { List.filled_by(16, i => "{member}says{i}").join(" ") }
 
 // One forum has a line break wherever the other has a space after a semicolon, so their clauses are
 // the same.
@@ -432,8 +468,7 @@ test "whatever I write around a copy stays exactly, when its writer leaves" (
   var both = Both {}
   _ = both.post(:ann, "Well. {copied} {marks[source_mark]}7 more")
   id = both.post(:bo, opening + copied + closing)
-  both.state.departures.put("ann", Departure { grace_ends: Moment.epoch(), stage: :swept })
-  both.sweep(:ann)
+  both.erase(:ann)
   expect removal.shown_text(both.state, id) == "{opening}[removed]{closing}"
 }
 
@@ -459,7 +494,6 @@ test "my sentences beside a paste keep three words that its source goes on with"
     "I am {before.last_items(rng.below(4)).join(" ")}{draw(edit rng, [": ", ".\n> ", "\n"])}"
   closing = "{draw(edit rng, [" ", "\n\n"])}{after.first_items(rng.below(4)).join(" ")} tonight."
   id = both.post(:bo, "{opening}{copied}.{closing}")
-  both.state.departures.put("ann", Departure { grace_ends: Moment.epoch(), stage: :swept })
-  both.sweep(:ann)
+  both.erase(:ann)
   expect removal.shown_text(both.state, id) == "{opening}[removed]{closing}"
 }
