@@ -23,7 +23,7 @@ README.md lists the limits that these rules leave.
 8. Someone who doesn't already know 15 of my hidden words in a row learns none of them by guessing,
    unless they hit on 16 at once.
 9. What I write, unmarked, is never erased without a moderator's say merely because it matches short
-   lines by someone who leaves.
+   lines by someone who leaves, whoever else has repeated them.
 10. No claim or objection, by itself, hides a word of any title, post or message, shows one or
     erases one. Only a moderator's verdict does.
 11. No dispute, or its refusal, tells me a word that I couldn't already read.
@@ -59,6 +59,9 @@ README.md lists the limits that these rules leave.
   at least 8 words in the earlier text. Its short lines then go with it. Otherwise it's doubtful, as
   a `short_match`, and is hidden whenever a certain copy would be. Lines make no difference inside a
   marked quotation.
+- Words that the earlier text only repeats need a long line in their writer's own text too, found by
+  a match of 8 words or more. And a copy that's in doubt for its short lines stays in doubt,
+  whatever it shares with anyone else's text.
 - A line ends at any of Unicode's line breaks. Every word on it counts, whoever wrote it and even if
   it's hidden, but tags and placeholders don't.
 - If those short lines were an altered quotation, the copy is in doubt both for whoever altered it

@@ -109,13 +109,16 @@ letters. That still lets these through:
 
 ### Forms, and other words that agree by chance
 An unmarked copy is certain only if its 16 words and 50 letters come from lines that have at least 8
-words in the earlier text. That still lets these through:
+words, both in the earlier text and where they were first written. That still lets these through:
 - If the earlier member's words on such lines come to 16, the same words of mine are erased with
   them unasked, along with the short lines in the same match. They may have run a form's lines
   together, answered on the same lines as long questions, or been the first to post those questions.
 - Answers that I put inside a marked quotation aren't protected, and nor is a text that was stored
   before this rule.
-- A real copy of a poem or a list takes a moderator's verdict, and is on the disk until then.
+- If I paste 16 of someone's own words from long lines, a short quotation among them is certain too,
+  whatever its lines were.
+- A real copy of a poem or a list takes a moderator's verdict, and is on the disk until then. So
+  does a paste of a quotation that was cut into parts of under 8 words.
 
 ### Disputes
 - I can claim only what I can read, so not a copy in other people's messages. Each text needs its

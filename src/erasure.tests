@@ -248,7 +248,7 @@ test "nor are they erased if I post them again, or send them" {
 
     judge(["keep", "keep", "keep"])
     end_grace_period()
-    expect departure_state() == "erased" and bodies(bo, 1)[2..] == [text, text]
+    expect departure_state() == "erased" and bodies(bo, 1) == [form, text, text]
     expect bo.get("/sent").text_at("messages.0.body") == text
   })
 }
@@ -266,7 +266,7 @@ test "nor are they erased if someone else has put the same ones on one line" {
 
     judge(["keep", "keep"])
     end_grace_period()
-    expect departure_state() == "erased" and bodies(bo, 1)[2..] == texts
+    expect departure_state() == "erased" and bodies(bo, 1)[1..] == texts
   })
 }
 

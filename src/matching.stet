@@ -244,6 +244,8 @@ pub fn runs_in(text: [Word], from: Int, to: Int) -> List<Run> {
   runs
 }
 
+pub fn Match.runs(self, text: [Word]) -> List<Run> { runs_in(text, @start, @start + @size) }
+
 // Where a match may be grown from: the first place of each run of shown words, and of each long run
 // of one member's hidden words.
 fn Source.run_positions(self, hidden: [Hidden]) -> Map<u64, Int> {

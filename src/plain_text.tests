@@ -107,6 +107,7 @@ type Found {
   is_sure: Bool,
   has_16_by_quoted: Bool = false,
   lacks_long_lines: Bool = false,
+  is_repeated: Bool = false,  // Its source's author didn't write it first.
 }
 
 // A section is the words between two tags.
@@ -137,7 +138,7 @@ fn owners(context: Context, author: Member, section: [Word]) -> List<(Owner, Lis
       (from, to) = if is_quoted { (0, shared.size) } else { unmarked_copy(shared, section) }
 
       matched = source[shared.source_start..][..shared.size]
-      in_long_lines = matched.filter(word => writing.line_size(word) >= 8)
+      in_long_lines = from_long_lines(context, writing, matched)
       for offset in from..to {
         (owner, first) = (matched[offset].stored_owner(), matched[offset].first_writer())
         is_sure = is_quoted or has_16_by(matched, writing.author) or has_16_by(matched, first)
@@ -150,6 +151,7 @@ fn owners(context: Context, author: Member, section: [Word]) -> List<(Owner, Lis
           is_sure,
           has_16_by_quoted,
           lacks_long_lines,
+          is_repeated: first != writing.author,
         })
 
         if is_sure or has_16_by_quoted { may_be_guess[shared.start + offset] = false }
@@ -180,7 +182,7 @@ fn owners(context: Context, author: Member, section: [Word]) -> List<(Owner, Lis
 }
 
 fn owner_of_copy(found: Found, author: Member, quoted: Member?) -> Owner? {
-  Found { word, is_sure, has_16_by_quoted, lacks_long_lines } = found
+  Found { word, is_sure, has_16_by_quoted, lacks_long_lines, .. } = found
   owner = word.stored_owner()
   first = first_writer(owner)
   if is_sure and (not lacks_long_lines or first == author) { return owner }
@@ -206,7 +208,7 @@ pub fn suspects_of(owner: Owner) -> List<Member> {
 fn record(edit found: Found?, new: Found) {
   if edit found is some(before) {
     if not new.is_sure or before.word.first_writer() != new.word.first_writer() { return }
-    if not new.lacks_long_lines { before.lacks_long_lines = false }
+    if not new.lacks_long_lines and not new.is_repeated { before.lacks_long_lines = false }
     if before.is_sure { return }
   }
 
@@ -223,6 +225,26 @@ pub fn first_writer(owner: Owner) -> Member {
 fn misquoted(owner: Owner) -> (Member, Int)? {
   :misquote(_, quoted, source) | :echoed_misquote(_, _, quoted, source) = owner else return none
   (quoted, source)
+}
+
+// Those of a writing's words that are on a long line there, and in a text of their writer's if its
+// author only repeated them.
+fn from_long_lines(context: Context, writing: Writing, words: [Word]) -> List<Word> {
+  var originals = Set<Text>()
+  for index, origin in context.earlier {
+    for shared in followed(context, writing.author, index, words) {
+      for word in words[shared.start..][..shared.size] {
+        if origin.author == first_writer(word.stored_owner()) and origin.line_size(word) >= 8 {
+          originals.add(word.spelling)
+        }
+      }
+    }
+  }
+
+  words.filter(word => {
+    is_own = [word.first_writer(), first_writer(word.stored_owner())].has(writing.author)
+    writing.line_size(word) >= 8 and (is_own or originals.has(word.spelling))
+  })
 }
 
 // How many words are on this one's line. The line breaks inside a passage are erased with it.

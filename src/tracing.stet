@@ -70,15 +70,14 @@ pub fn trace(state: State, author: Str, text: Str) -> Traced {
     quoting = quotations.get(id) else []
     if not quoting.is_empty() { draft.find_quotations(state, id, quoting) }
     if not copied.has(id) { continue }
-    cut = Parts(state, id)
-    source = Source(state.author_of(id), cut.pieces, cut.recredits)
+    source = read_source(state, id)
     long_lines = source.long_lines()
     for found in copied.matches(id, source, draft.words) {
       // A match that's marked as a quotation of its source is no coincidence, even if it's hidden.
       if quoting.any(position => draft.sections[position].has_word(found.start)) {
         draft.inherit(found, source, _ => :sure)
       } else {
-        draft.add_copy(found, source, long_lines)
+        draft.add_copy(state, found, source, long_lines)
       }
     }
   }
@@ -90,6 +89,11 @@ pub fn trace(state: State, author: Str, text: Str) -> Traced {
   traced = draft.cut(state)
   if pieces.render(traced.pieces) != text { panic("the pieces don't add up to the text") }
   traced
+}
+
+fn read_source(state: State, id: Int) -> Source {
+  cut = Parts(state, id)
+  Source(state.author_of(id), cut.pieces, cut.recredits)
 }
 
 fn Draft.add_section(edit self, state: State, stretch: Stretch) {
@@ -129,17 +133,70 @@ fn Draft.quotations(self) -> Map<Int, List<Int>> {
   by_source
 }
 
-fn Draft.add_copy(edit self, found: Match, source: Source, long_lines: [Bool]) {
+fn Draft.add_copy(edit self, state: State, found: Match, source: Source, long_lines: [Bool]) {
   writers = found.copied_writers(source, _ => true)
   section = @sections[@sections.partition_point(each => each.end <= found.start)]
-  certain = found.copied_writers(source, at => section.kind is :quoted(_) or long_lines[at])
-  copied = found.without_stray_words(@begins_clause)
+  certain = if section.kind is :quoted(_) {
+    copy writers
+  } else {
+    @certain_writers(state, found, source, long_lines)
+  }
 
   // A copy of the source's own words vouches for whatever it quotes, too.
-  @inherit(copied, source, writer => {
+  @inherit(found.without_stray_words(@begins_clause), source, writer => {
     if certain.has(writer) or certain.has(source.author) { return :sure }
     if writers.has(writer) or writers.has(source.author) { :short_lines } else { :doubtful }
   })
+}
+
+// Those whose words an unmarked match has a long copy of, from long lines. If the source only
+// repeats a word, its line has to be long in its writer's own text too, since anyone can run short
+// lines together.
+fn Draft.certain_writers(
+  self,
+  state: State,
+  found: Match,
+  source: Source,
+  long_lines: [Bool],
+) -> Set<Text> {
+  writers = found.copied_writers(source, at => long_lines[at])
+  shift = found.start - found.source_start
+
+  // Looking for those texts is slow, and usually a match with them has settled their words already.
+  var unsettled = Set<Text>()
+  for at in found.start..found.start + found.size {
+    if @findings[at]?.certainty is some(:sure | :short_lines) { continue }
+    unsettled.add(source.credits_at(at - shift).first_writer())
+  }
+
+  if not unsettled.any(writer => writer != source.author and writers.has(writer)) { return writers }
+  originals = @on_long_lines(state, found, source.author)
+  found.copied_writers(source, at => {
+    credits = source.credits_at(at)
+    first = credits.stored.first_writer()
+    long_lines[at]
+      and (first == source.author
+        or credits.first_writer() == source.author
+        or originals.has((at + shift, first)))
+  })
+}
+
+// The positions in the match of the words that someone has on a long line, each with who that is.
+// This looks in the texts that the `copier` could have taken them from.
+fn Draft.on_long_lines(self, state: State, found: Match, copier: Str) -> Set<(Int, Text)> {
+  var on_long_lines = Set<(Int, Text)>()
+  origins = Sources(state, copier, @words, found.runs(@words))
+  for id in origins.ids().filter(id => state.author_of(id) != copier) {
+    origin = read_source(state, id)
+    is_long = origin.long_lines()
+    for Match { start, source_start, size } in origins.matches(id, origin, @words) {
+      for offset in 0..size {
+        if is_long[source_start + offset] { on_long_lines.add((start + offset, origin.author)) }
+      }
+    }
+  }
+
+  on_long_lines
 }
 
 // Anyone could read hidden words by quoting guesses, if a right one were treated any differently
@@ -200,8 +257,8 @@ fn Draft.inherit(edit self, found: Match, source: Source, certainty_of: fn(Str) 
       if earlier.credits.first_writer() != credits.first_writer() { continue }
       if certainty is :among_quoted | :doubtful { continue }
       if earlier.certainty is :short_lines {
-        // The oldest long copy gives the credit, whatever its lines are.
-        earlier.certainty = certainty
+        // The oldest long copy gives the credit, and nobody else's repeat of it ends the doubt.
+        if source.author == credits.first_writer() { earlier.certainty = certainty }
         continue
       }
     }

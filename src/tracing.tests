@@ -222,6 +222,22 @@ test "a copy of short lines is doubtful, and keeps the doubts that they had" {
   expect passages([("ann", "Hi"), altered, ("bo", lines)]) == ["bo/ann: {lines}"]
 }
 
+test "words that a text only repeats count by their lines in their writer's own text" {
+  for (gap, credit) in [(" ", "ann"), ("\n", "ann?bo")] {
+    // Bo can't read her message, and has too few whole clauses of it to be matched with it.
+    secret = "Dear Di, {run(1, 7)}{gap}{run(8, 14)}{gap}{run(15, 21)}"
+    published = "[quote=1]{run(2, 20)}[/quote]"
+    expect passages([("ann", secret), ("di", published), ("bo", run(2, 20))])
+      == ["{credit}: {run(2, 20)}"]
+
+    // Neither half of the shortened quotation is a long copy by itself.
+    post = "{run(1, 7)}{gap}{run(8, 14)}{gap}{run(15, 21)}"
+    shortened = "{run(1, 9)} [...] {run(12, 21)}"
+    expect passages([("ann", post), ("cy", "[quote=1]{shortened}[/quote]"), ("bo", shortened)])
+      == ["{credit}: {shortened}"]
+  }
+}
+
 test "short lines make no difference to a marked quotation, even if it names the wrong source" {
   lines = "{run(1, 6)}\n{run(7, 12)}\n{run(13, 18)}"
   expect passages([("ann", lines), ("bo", "Hi"), ("cy", "[quote=2]{lines}[/quote]")])
