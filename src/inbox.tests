@@ -1,7 +1,7 @@
-import server/scenarios { count_files_containing, stored_rows }
+import server/scenarios { count_files_containing, stored_rows, TestClient, wait }
 import ./scene {
-  bodies, end_grace_period, long_passage, message, moderator, reply, sign_up, start_leaving,
-  start_thread, with_server,
+  bodies, departure_state, doubt_reasons, end_grace_period, judge, long_passage, message, moderator,
+  reply, sign_up, start_leaving, start_thread, with_server,
 }
 
 with scenarios
@@ -55,6 +55,52 @@ test "a post that quotes a message can be quoted by someone who can't read the m
     start_leaving(ann)
     expect bodies(cy, thread)[1] == "[quote={post}][quote=1][removed][/quote] she said[/quote]"
     expect moderator().get("/departures").int_at("departures.0.undecided") == 0
+  })
+}
+
+// Ann's message to Bo is 3, and he quotes all of it in post 4. Returns Ann and Cy.
+fn publish_a_message() -> (TestClient, TestClient) {
+  (ann, bo, cy) = (sign_up("ann"), sign_up("bo"), sign_up("cy"))
+  text = "I have relapsed. I was drunk. My wife knows."
+  _ = start_thread(cy, "Hi", "Hello.")
+  _ = message(ann, "bo", text)
+  _ = reply(bo, 1, "[quote=3]{text}[/quote] What do I tell her?")
+  (ann, cy)
+}
+
+test "a shortened quotation of my message is in doubt, though its writer can't read the message" {
+  with_server(() => {
+    (ann, cy) = publish_a_message()
+    shortened = "I have relapsed. [...] My wife knows."
+    _ = reply(cy, 1, "[quote=4][quote=3]{shortened}[/quote][/quote] Ring her.")
+    preview = ann.get("/departure/preview")
+    expect preview.int_at("others_writings") == 2 and preview.int_at("doubtful_passages") == 1
+
+    start_leaving(ann)
+    expect bodies(cy, 1).last() == "[quote=4][quote=3][removed][/quote][/quote] Ring her."
+    expect doubt_reasons() == [(5, "altered_quote")]
+    expect moderator().get("/doubts/5/2").json_at("original") == "null"
+
+    end_grace_period()
+    expect departure_state() == "awaiting_review"
+    judge(["remove"])
+    wait(10s)
+    expect departure_state() == "erased" and count_files_containing("My wife knows") == 0
+  })
+}
+
+test "naming a message that the outer text doesn't quote says nothing about who sent it" {
+  with_server(() => {
+    (ann, cy) = publish_a_message()
+    _ = sign_up("dee")
+    _ = message(ann, "dee", "See you on Monday.")
+    text = "[quote=4][quote=5]Anything at all.[/quote][/quote] Ring her."
+    _ = reply(cy, 1, text)
+    start_leaving(ann)
+    expect bodies(cy, 1).last() == text and doubt_reasons().is_empty()
+
+    end_grace_period()
+    expect bodies(cy, 1).last() == text and departure_state() == "erased"
   })
 }
 
