@@ -324,6 +324,30 @@ test "nothing that's quoted as mine is shown once I leave, however often it's al
   }
 }
 
+test "nor is anything that's quoted as my message, however far it's passed on" (seed: u64) {
+  var rng = random.new(seed), both = Both {}
+  original = List.filled_by(30, i => "word{i}")
+  tx = saved_state.fake_tx("ann", Moment.epoch())
+  _ = writings.add(edit both.state, tx, :message("bo"), original.join(" "))
+
+  // Each post quotes an earlier one, with all of its tags or only the message's.
+  var posts: List<List<Int>> = [[1]]
+  _ = both.post(:bo, "[quote=1]{draw_alteration(edit rng, original)}[/quote]")
+  for _ in 0..8 {
+    at = rng.below(posts.size)
+    quotes = [at + 2] + if rng.below(2) == 0 { posts[at] } else { [1] }
+    text = spell([Word { spelling: draw_alteration(edit rng, original), quotes }], _ => true)
+    _ = both.post(draw(edit rng, [Member.bo, :cy, :di]), text)
+    posts.push(quotes)
+  }
+
+  both.state.departures.put("ann", Departure { grace_ends: Moment.epoch() })
+  for at, quotes in posts {
+    expect removal.shown_text(both.state, at + 2)
+      == spell([Word { spelling: "[removed]", quotes }], _ => true)
+  }
+}
+
 // The questions in writing 1, each with a short answer, which other members often give too. The
 // questions are pasted, or quoted one by one, or answered inside one quotation.
 fn draw_answers(edit rng: random.Rng, questions: [Text]) -> Text {

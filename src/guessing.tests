@@ -195,6 +195,31 @@ test "no guess at part of a message is treated differently, whoever repeats it" 
   }
 }
 
+// Message 1 is Ann's in one forum and Bo's in the other, and only in the first is it quoted by
+// message 2. Strangers name those in any tags, and then quote what they wrote.
+test "naming other people's messages tells nothing about them, even at second hand" (seed: u64) {
+  var rng = random.new(seed)
+  var forums = [("ann", "[quote=1]Hello[/quote]"), ("bo", "Hello")].map(((sender, answer)) => {
+    var state = State {}
+    _ = write(edit state, sender, :message("di"), "Hello")
+    _ = write(edit state, "di", :message("ed"), answer)
+    _ = write(edit state, "ann", :post(1), "Hello")
+    state
+  })
+
+  for _ in 0..24 {
+    var text = draw<Text>(edit rng, ["", "[removed]", "Hello", "Goodbye"])
+    text = "[quote={1 + rng.below(2)}]{text}[/quote]"
+    for _ in 0..rng.below(3) {
+      text = "[quote={2 + rng.below(forums[0].writings.size() - 1)}]{text}[/quote]"
+    }
+
+    author = draw(edit rng, ["x", "y"])
+    stored = List.filled_by(2, i => write(edit forums[i], author, :post(1), text))
+    expect stored[0] == stored[1]
+  }
+}
+
 // Every grace period here ends just after this.
 const now = Moment.epoch() - 1ms
 
