@@ -85,6 +85,10 @@ README.md lists the limits that these rules leave.
   They still count toward the length of the copy.
 - A quotation is refused if its tags don't pair up, or if it has text and its writer can't read its
   outermost source. So is one that marks words as those of someone who has been erased.
+- If I quote a text's quotation of a message that I can't read, the words are looked for only in
+  that text, and the rest are an altered quotation of the message's sender. A text quotes a message
+  only if its writer could read it, or was quoting a text that does. A tag that names any other
+  message is ignored, so its words are a quotation of the outermost text.
 - If a text has hidden words, a quotation of it gets 409 `quotes_hidden` if it has words that are
   neither shown there nor part of a long copy, since they may be guesses. That goes for a reply that
   was begun before the member asked to leave, too.

@@ -89,6 +89,17 @@ test "a shortened quotation of my message is in doubt, though its writer can't r
   })
 }
 
+test "once I've gone, words can't be put into a quotation of my message either" {
+  with_server(() => {
+    (ann, cy) = publish_a_message()
+    start_leaving(ann)
+    body = `{"body":"[quote=4][quote=3]I have relapsed.[/quote][/quote]"}`
+    expect cy.post("/threads/1/posts", body).text_at("error") == "quotes_hidden"
+    end_grace_period()
+    expect cy.post("/threads/1/posts", body).text_at("error") == "author_gone"
+  })
+}
+
 test "naming a message that the outer text doesn't quote says nothing about who sent it" {
   with_server(() => {
     (ann, cy) = publish_a_message()

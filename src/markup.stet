@@ -59,6 +59,25 @@ pub fn parse(text: Str) -> List<Stretch> {
   stretches
 }
 
+// Each quotation that these tags open, even one with nothing in it. Whatever isn't a tag is
+// skipped.
+pub fn quotations(tags: [Str]) -> List<Quoted> {
+  var found = List<Quoted>(), open = List<Int>()
+  for text in tags {
+    (tag, _) = tag_at(text.trim_start().bytes) else continue
+    match tag {
+      :open(id) => {
+        open.push(id)
+        found.push(Quoted { inner: id, outer: open[0] })
+      }
+      :close => _ = open.pop()
+      :placeholder => {}
+    }
+  }
+
+  found
+}
+
 fn kind_inside(open: [Int]) -> Kind {
   inner = open.last() else return :plain
   :quoted(Quoted { inner, outer: open[0] })

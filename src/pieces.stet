@@ -60,6 +60,10 @@ pub fn inside_quotes(pieces: [Piece]) -> List<Bool> {
   is_inside
 }
 
+pub fn quotations(pieces: [Piece]) -> List<markup.Quoted> {
+  markup.quotations(pieces.filter(piece => piece is :layout(_)).map(piece => piece.spelling()))
+}
+
 pub fn Piece.has_hole(self) -> Bool {
   self is :passage(text, _) and text.contains(markup.placeholder)
 }

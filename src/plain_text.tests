@@ -115,13 +115,17 @@ fn owners(context: Context, author: Member, section: [Word]) -> List<(Owner, Lis
   earlier = context.earlier
   outer = section[0].quotes.first()
   var inner = section[0].quotes.last()
-  if inner is some(id) and not earlier[id - 1].may_be_read_by(author) { inner = outer }
+  if (inner, outer) is (some(id), some(around))
+      and not earlier[id - 1].may_be_read_by(author)
+      and not quotes(earlier, around, id) {
+    inner = outer
+  }
 
   var found = List<Found?>.filled(section.size, none), has_hidden_source = false
   var may_be_guess = List.filled(section.size, true)
   for index, writing in earlier {
     source = writing.stored_words()
-    is_quoted = inner == index + 1 or outer == index + 1
+    is_quoted = (inner == index + 1 or outer == index + 1) and writing.may_be_read_by(author)
     if is_quoted {
       quotable = context.shown[index]
       if quotable.size < source.size { has_hidden_source = true }
@@ -178,6 +182,16 @@ fn owners(context: Context, author: Member, section: [Word]) -> List<(Owner, Lis
       .filter(was => not suspects_of(owner).has(was.by))
       .map(was => if is_certain { was } else { Taken { ..was, writer: author } })
     (owner, taken)
+  })
+}
+
+// Whether a writing quotes a message that its author could read, or a text that quotes it in turn.
+fn quotes(earlier: [Writing], id: Int, message: Int) -> Bool {
+  Writing { author, words, .. } = earlier[id - 1]
+  outermost = Set.of(words.filter(word => word.quotes.has(message)).map(word => word.quotes[0]))
+  outermost.any(outer => {
+    earlier[message - 1].may_be_read_by(author)
+      or (earlier[outer - 1].may_be_read_by(author) and quotes(earlier, outer, message))
   })
 }
 

@@ -49,6 +49,7 @@ type Certainty =
 type Draft {
   author: Text,
   sections: List<Section> = [],
+  named: Map<Quoted, Quoted> = Map(),  // what `named_sources` made of each pair of tags
 
   // These have an item for each word. A tail is the text between a word and the next word or tag.
   words: List<Word> = [],
@@ -65,7 +66,7 @@ pub fn trace(state: State, author: Str, text: Str) -> Traced {
   // The oldest source comes first, and later ones can't take its words away.
   runs =
     draft.sections.flat_map(section => matching.runs_in(draft.words, section.start, section.end))
-  (quotations, copied) = (draft.quotations(), Sources(state, author, draft.words, runs))
+  (quotations, copied) = (draft.quotations(state), Sources(state, author, draft.words, runs))
   for id in Set.of(quotations.keys() + copied.ids()).keys().sorted() {
     quoting = quotations.get(id) else []
     if not quoting.is_empty() { draft.find_quotations(state, id, quoting) }
@@ -108,26 +109,53 @@ fn Draft.add_section(edit self, state: State, stretch: Stretch) {
   }
 
   var kind = stretch.kind
-  if kind is :quoted(quoted) { kind = :quoted(readable_sources(state, @author, quoted)) }
+  if kind is :quoted(quoted) {
+    if not @named.has(quoted) { @named[quoted] = named_sources(state, @author, quoted) }
+    kind = :quoted(@named[quoted])
+  }
+
   @sections.push(Section { text: stretch.text, kind, start, end: @words.size })
 }
 
-// A member may quote a post that quotes someone else's message. They can't read that message, so
-// its words are looked for in the post.
-fn readable_sources(state: State, author: Str, quoted: Quoted) -> Quoted {
+// A member may quote a post that quotes someone else's message. The words are then marked as that
+// message's sender's. Naming any other message must tell them nothing, so its tag is ignored.
+fn named_sources(state: State, author: Str, quoted: Quoted) -> Quoted {
   if not access.may_read_id(state, author, quoted.outer) { fail UnknownSource {} }
-  if access.may_read_id(state, author, quoted.inner) { return quoted }
+  if access.may_read_id(state, author, quoted.inner) or is_passed_on(state, quoted) {
+    return quoted
+  }
+
   Quoted { inner: quoted.outer, outer: quoted.outer }
 }
 
-// The sections that quote each source. A nested quotation is also looked for in the outer source,
-// whose author may have altered it.
-fn Draft.quotations(self) -> Map<Int, List<Int>> {
+// Whether the outer text quotes the inner one. Anyone can put an id in a tag, so that counts only
+// if the tag's writer could read the inner text, or took it from a text that passes it on in turn.
+fn is_passed_on(state: State, quoted: Quoted) -> Bool {
+  var pending: List<Int> = [quoted.outer], seen = Set<Int>()
+  while pending.pop() is some(id) {
+    writing = state.writing(id)
+    for Quoted { inner, outer } in pieces.quotations(writing.pieces) {
+      if inner != quoted.inner { continue }
+      if access.may_read_id(state, writing.author, inner) { return true }
+      if access.may_read_id(state, writing.author, outer) and seen.add(outer) {
+        pending.push(outer)
+      }
+    }
+  }
+
+  false
+}
+
+// The sections to look for in each source. A nested quotation is also looked for in the outer
+// source, whose author may have altered it, and only there if the inner one can't be read.
+fn Draft.quotations(self, state: State) -> Map<Int, List<Int>> {
   var by_source = Map<Int, List<Int>>()
   for position, section in @sections {
-    :quoted(quoted) = section.kind else continue
-    by_source.get_or_insert(quoted.inner, []).push(position)
-    if quoted.outer != quoted.inner { by_source.get_or_insert(quoted.outer, []).push(position) }
+    :quoted(Quoted { inner, outer }) = section.kind else continue
+    by_source.get_or_insert(outer, []).push(position)
+    if inner != outer and access.may_read_id(state, @author, inner) {
+      by_source.get_or_insert(inner, []).push(position)
+    }
   }
 
   by_source
