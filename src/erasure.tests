@@ -194,6 +194,31 @@ test "my own sentence keeps its words beside a paste, however the pasted text we
   })
 }
 
+test "a quotation of my post goes with me, and not with someone who only repeated me" {
+  leaver = each("ann", "bo")
+  with_server(() => {
+    (ann, bo, cy, _) = (sign_up("ann"), sign_up("bo"), sign_up("cy"), sign_up("dee"))
+    most = confession.trim_suffix(" about it yet.")
+    quoting = "[quote=5]{most}[/quote] Sorry."
+    _ = start_thread(cy, "Hi", "Hello.")
+    _ = message(ann, "dee", confession)
+    for (client, text) in [(bo, most), (ann, confession), (cy, quoting)] {
+      _ = reply(client, 1, text)
+    }
+
+    start_leaving(if leaver == "ann" { ann } else { bo })
+    expected: List<Text> = if leaver == "ann" {
+      ["Hello.", most, "[quote=5][removed][/quote] Sorry."]
+    } else {
+      ["Hello.", confession, quoting]
+    }
+
+    expect bodies(cy, 1) == expected and doubt_reasons().is_empty()
+    end_grace_period()
+    expect bodies(cy, 1) == expected and departure_state() == "erased"
+  })
+}
+
 const form =
   "Country:\nCurrent medication:\nAny side effects:\nSeen a specialist:\nHow long since diagnosis:"
 
