@@ -226,9 +226,11 @@ test "overlapping claims are recorded as the model says, as their members go in 
 // ## The harm that must never happen
 // These don't use the model's rules. Each word's spelling says who made it up.
 
-fn Both.post(edit self, author: Member, text: Str) -> Int {
-  writings.add(edit @state, saved_state.fake_tx(author.name, Moment.epoch()), :post(1), text)
+fn Both.save(edit self, author: Member, place: Place, text: Str) -> Int {
+  writings.add(edit @state, saved_state.fake_tx(author.name, Moment.epoch()), place, text)
 }
+
+fn Both.post(edit self, author: Member, text: Str) -> Int { @save(author, :post(1), text) }
 
 fn Both.erase(edit self, member: Member) {
   @state.departures.put(member.name, Departure { grace_ends: Moment.epoch(), stage: :swept })
@@ -327,8 +329,7 @@ test "nothing that's quoted as mine is shown once I leave, however often it's al
 test "nor is anything that's quoted as my message, however far it's passed on" (seed: u64) {
   var rng = random.new(seed), both = Both {}
   original = List.filled_by(30, i => "word{i}")
-  tx = saved_state.fake_tx("ann", Moment.epoch())
-  _ = writings.add(edit both.state, tx, :message("bo"), original.join(" "))
+  _ = both.save(:ann, :message("bo"), original.join(" "))
 
   // Each post quotes an earlier one, with all of its tags or only the message's.
   var posts: List<List<Int>> = [[1]]
@@ -345,6 +346,43 @@ test "nor is anything that's quoted as my message, however far it's passed on" (
   for at, quotes in posts {
     expect removal.shown_text(both.state, at + 2)
       == spell([Word { spelling: "[removed]", quotes }], _ => true)
+  }
+}
+
+// Ann's message is one clause, so the parts of it that Bo repeats are never found. Then she or its
+// recipient posts it, and others quote that post or each other, even once it's hidden.
+test "a quotation of my words goes with me alone, whoever had repeated them" (seed: u64) {
+  var rng = random.new(seed), both = Both {}
+  original = List.filled_by(30, i => Word { spelling: "word{i}" })
+  _ = both.save(:ann, :message("di"), spell(original, _ => true))
+  for _ in 0..=rng.below(3) {
+    place = draw(edit rng, [Place.post(1), :message("bo"), :message("cy")])
+    repeated = original[1 + rng.below(8)..].first_items(8 + rng.below(22))
+    _ = both.save(:bo, place, spell(repeated, _ => true))
+  }
+
+  first = both.post(draw(edit rng, [Member.ann, :di]), spell(original, _ => true))
+  var posts: List<(Int, List<Word>)> = [(first, original)]
+  leaver = draw(edit rng, [Member.ann, :bo])
+  for step in 0..6 {
+    if step == 4 {
+      both.state.departures.put(leaver.name, Departure { grace_ends: Moment.epoch() })
+    }
+
+    (id, source) = draw(edit rng, posts)
+    size = if step < 4 { 8 + rng.below(23) } else { 16 + rng.below(15) }
+    if size > source.size { continue }
+    keeps_tags = rng.below(2) == 0
+    part = source[rng.below(source.size - size + 1)..][..size].map(word => {
+      Word { ..word, quotes: if keeps_tags { [id] + word.quotes } else { [id] } }
+    })
+
+    posts.push((both.post(:cy, spell(part, _ => true)), part))
+  }
+
+  both.erase(leaver)
+  for (id, post) in posts {
+    expect pieces.render(both.state.writing(id).pieces) == spell(post, _ => leaver is :bo)
   }
 }
 
@@ -395,12 +433,7 @@ test "what I write unmarked is never erased unasked for matching short lines" (s
     var text = draw(edit rng, versions)
     if author is :bo { text = text.replace("[quote=1]", "").replace("[/quote]", "") }
     place: Place = if rng.below(4) == 0 { :message("di") } else { :post(1) }
-    id = writings.add(
-      edit both.state,
-      saved_state.fake_tx(author.name, Moment.epoch()),
-      place,
-      text,
-    )
+    id = both.save(author, place, text)
     if author is :bo { mine.push((id, text)) }
   }
 
@@ -415,8 +448,7 @@ test "nor is it erased unasked when others have repeated those lines, in any way
   var rng = random.new(seed), both = Both {}
   lines = List.filled_by(8, line => List.filled_by(4, i => "line{line}word{i}").join(" "))
   place = draw(edit rng, [Place.post(1), :message("cy")])
-  tx = saved_state.fake_tx("ann", Moment.epoch())
-  _ = writings.add(edit both.state, tx, place, lines.join("\n"))
+  _ = both.save(:ann, place, lines.join("\n"))
 
   var mine = List<(Int, Text)>()
   for _ in 0..4 {
@@ -509,7 +541,7 @@ test "my sentences beside a paste keep three words that its source goes on with"
   // Ann's text may be a message that Bo can't read, or be hidden by the time that he pastes it.
   original = "{punctuated(edit rng, before)}\n{copied}.\n{punctuated(edit rng, after)}"
   place = draw(edit rng, [Place.post(1), :message("bo"), :message("di")])
-  _ = writings.add(edit both.state, saved_state.fake_tx("ann", Moment.epoch()), place, original)
+  _ = both.save(:ann, place, original)
   if rng.below(2) == 0 {
     both.state.departures.put("ann", Departure { grace_ends: Moment.epoch() })
   }
