@@ -75,6 +75,10 @@ README.md lists the limits that these rules leave.
   doubt, and outlast the erasure. They stay their writer's if the departure is canceled, too.
 - Inside a marked quotation, four words in a row are recognized, and so is a shorter whole
   quotation. The rest is doubtful.
+- Where a quotation has 8 words in a row of the text that it names, they go with whoever wrote them
+  first in that text, even if an older one has them as someone else's. The exception is a long copy
+  of a message that's older than anything with those words that the named text could be matched
+  with. So if I can read Ann's message, my quotation of someone who repeated it is still hers.
 - If I quote or paste a member's words with the same changes that someone else's quotation made, the
   changes count as mine, and are doubtful if that member leaves. They count as the other person's if
   I also quote that person, or copy 16 of their words.

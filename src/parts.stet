@@ -2,6 +2,7 @@
 // cut at their placeholders, and around the words of each claim that's upheld.
 import ./credit { Recredit }
 import ./disputes { Cover, Point }
+import ./matching { Source }
 import ./pieces { Piece }
 import ./removal
 import ./state { State }
@@ -53,6 +54,10 @@ fn Parts.push_cut(edit self, position: Int, piece: Piece, recredits: [Recredit],
       }
     }
   }
+}
+
+pub fn Parts.source(self, state: State) -> Source {
+  Source(state.author_of(@id), @pieces, @recredits)
 }
 
 // The parts as readers see them.

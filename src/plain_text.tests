@@ -108,6 +108,7 @@ type Found {
   has_16_by_quoted: Bool = false,
   lacks_long_lines: Bool = false,
   is_repeated: Bool = false,  // Its source's author didn't write it first.
+  copied_from: Int? = none,   // the index of its source, unless the quotation names that
 }
 
 // A section is the words between two tags.
@@ -127,6 +128,7 @@ fn owners(context: Context, author: Member, section: [Word]) -> List<(Owner, Lis
     source = writing.stored_words()
     is_quoted = (inner == index + 1 or outer == index + 1) and writing.may_be_read_by(author)
     if is_quoted {
+      forget_repeats(edit found, context, index, section)
       quotable = context.shown[index]
       if quotable.size < source.size { has_hidden_source = true }
       for shared in shared_runs(section, quotable).filter(run => run.size >= min(4, section.size)) {
@@ -138,7 +140,13 @@ fn owners(context: Context, author: Member, section: [Word]) -> List<(Owner, Lis
       }
     }
 
-    for shared in followed(context, author, index, section) {
+    copies = if is_quoted {
+      long_enough(context, index, section)
+    } else {
+      followed(context, author, index, section)
+    }
+
+    for shared in copies {
       (from, to) = if is_quoted { (0, shared.size) } else { unmarked_copy(shared, section) }
 
       matched = source[shared.source_start..][..shared.size]
@@ -156,6 +164,7 @@ fn owners(context: Context, author: Member, section: [Word]) -> List<(Owner, Lis
           has_16_by_quoted,
           lacks_long_lines,
           is_repeated: first != writing.author,
+          copied_from: if is_quoted { none } else { index },
         })
 
         if is_sure or has_16_by_quoted { may_be_guess[shared.start + offset] = false }
@@ -183,6 +192,36 @@ fn owners(context: Context, author: Member, section: [Word]) -> List<(Owner, Lis
       .map(was => if is_certain { was } else { Taken { ..was, writer: author } })
     (owner, taken)
   })
+}
+
+fn long_enough(context: Context, index: Int, section: [Word]) -> List<Shared> {
+  matches(context, index, section).filter(shared => shared.size >= 8)
+}
+
+// Where a quotation has 8 words in a row of the text that it names, that text says who wrote them
+// first. Only a long copy of a message that's older than any that its author could match outranks
+// it.
+fn forget_repeats(edit found: List<Found?>, context: Context, named: Int, section: [Word]) {
+  writing = context.earlier[named]
+  for Shared { start, source_start, size } in long_enough(context, named, section) {
+    words = writing.stored_words()[source_start..][..size]
+    for offset, word in words {
+      before = found[start + offset] else continue
+      older = before.copied_from else continue
+      if first_writer(before.word.stored_owner()) == first_writer(word.stored_owner()) { continue }
+
+      was_in_view = List.filled_by(older + 1, index => index).any(index => {
+        followed(context, writing.author, index, words)
+          .any(shared => shared.start <= offset < shared.start + shared.size)
+      })
+
+      if was_in_view
+          or not before.is_sure
+          or context.earlier[older].may_be_read_by(writing.author) {
+        found[start + offset] = none
+      }
+    }
+  }
 }
 
 // Whether a writing quotes a message that its author could read, or a text that quotes it in turn.

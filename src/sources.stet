@@ -75,7 +75,7 @@ fn Sources.find_secrets(self, state: State, text: [Word], id: Int) -> Secrets? {
   (shown, is_private) = (cut.shown(state), not access.may_read_id(state, @author, id))
   if shown == cut.pieces and not is_private { return none }
 
-  source = Source(state.author_of(id), cut.pieces, cut.recredits)
+  source = cut.source(state)
   var secrets = Secrets { hidden: source.hidden(shown), is_private }
   for found in secrets.allowed(source, source.first_copies(text, @first_runs, secrets.hidden)) {
     secrets.matchable.extend(words.runs(text[found.start..][..found.size]))
@@ -96,6 +96,14 @@ fn Secrets.allowed(self, source: Source, take matches: List<Match>) -> List<Matc
 
 pub fn Sources.ids(self) -> List<Int> { @followed.keys() }
 pub fn Sources.has(self, id: Int) -> Bool { @followed.has(id) }
+
+// Whether the text's word at this position is followed in that writing, or in an older one.
+pub fn Sources.has_word_by(self, at: Int, id: Int) -> Bool {
+  @followed.any((other, runs) => {
+    next = runs.partition_point(run => run.start + run.size <= at)
+    other <= id and runs.get(next) is some(run) and run.start <= at
+  })
+}
 
 // The matches that are followed in one of the sources.
 pub fn Sources.matches(self, id: Int, source: Source, text: [Word]) -> List<Match> {

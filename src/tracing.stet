@@ -6,7 +6,7 @@
 import ./access
 import ./credit { Credit, Credits, Recredit }
 import ./markup { Quoted, Stretch }
-import ./matching { Match, Source }
+import ./matching { Match, Run, Source }
 import ./parts { Parts }
 import ./pieces { Builder, Traced }
 import ./sources { Sources }
@@ -33,8 +33,8 @@ type Section {
 fn Section.has_word(self, at: Int) -> Bool { @start <= at < @end }
 
 // A word that was found in a source. It has its credits there, and the number of bytes of
-// punctuation that follow it in both.
-type Finding { credits: Credits, certainty: Certainty, shared_tail: Int }
+// punctuation that follow it in both. `copied_from` is the source's id, unless it's quoted from it.
+type Finding { credits: Credits, certainty: Certainty, copied_from: Int?, shared_tail: Int }
 
 // Whether a word was surely copied.
 type Certainty =
@@ -63,23 +63,18 @@ pub fn trace(state: State, author: Str, text: Str) -> Traced {
   var draft = Draft { author }
   for stretch in markup.parse(text) { draft.add_section(state, stretch) }
 
-  // The oldest source comes first, and later ones can't take its words away.
-  runs =
-    draft.sections.flat_map(section => matching.runs_in(draft.words, section.start, section.end))
+  // The oldest source comes first, and only one that's quoted can take its words away.
+  runs = draft.sections.flat_map(section => draft.runs_in(section))
   (quotations, copied) = (draft.quotations(state), Sources(state, author, draft.words, runs))
   for id in Set.of(quotations.keys() + copied.ids()).keys().sorted() {
-    quoting = quotations.get(id) else []
-    if not quoting.is_empty() { draft.find_quotations(state, id, quoting) }
+    (cut, quoting) = (Parts(state, id), quotations.get(id) else [])
+    source = cut.source(state)
+    if not quoting.is_empty() { draft.find_quotations(state, cut, source, quoting) }
     if not copied.has(id) { continue }
-    source = read_source(state, id)
     long_lines = source.long_lines()
     for found in copied.matches(id, source, draft.words) {
-      // A match that's marked as a quotation of its source is no coincidence, even if it's hidden.
-      if quoting.any(position => draft.sections[position].has_word(found.start)) {
-        draft.inherit(found, source, _ => :sure)
-      } else {
-        draft.add_copy(state, found, source, long_lines)
-      }
+      if quoting.any(position => draft.sections[position].has_word(found.start)) { continue }
+      draft.add_copy(state, id, found, source, long_lines)
     }
   }
 
@@ -92,9 +87,8 @@ pub fn trace(state: State, author: Str, text: Str) -> Traced {
   traced
 }
 
-fn read_source(state: State, id: Int) -> Source {
-  cut = Parts(state, id)
-  Source(state.author_of(id), cut.pieces, cut.recredits)
+fn Draft.runs_in(self, section: Section) -> List<Run> {
+  matching.runs_in(@words, section.start, section.end)
 }
 
 fn Draft.add_section(edit self, state: State, stretch: Stretch) {
@@ -161,7 +155,14 @@ fn Draft.quotations(self, state: State) -> Map<Int, List<Int>> {
   by_source
 }
 
-fn Draft.add_copy(edit self, state: State, found: Match, source: Source, long_lines: [Bool]) {
+fn Draft.add_copy(
+  edit self,
+  state: State,
+  id: Int,
+  found: Match,
+  source: Source,
+  long_lines: [Bool],
+) {
   writers = found.copied_writers(source, _ => true)
   section = @sections[@sections.partition_point(each => each.end <= found.start)]
   certain = if section.kind is :quoted(_) {
@@ -171,7 +172,7 @@ fn Draft.add_copy(edit self, state: State, found: Match, source: Source, long_li
   }
 
   // A copy of the source's own words vouches for whatever it quotes, too.
-  @inherit(found.without_stray_words(@begins_clause), source, writer => {
+  @inherit(found.without_stray_words(@begins_clause), source, id, writer => {
     if certain.has(writer) or certain.has(source.author) { return :sure }
     if writers.has(writer) or writers.has(source.author) { :short_lines } else { :doubtful }
   })
@@ -215,7 +216,7 @@ fn Draft.on_long_lines(self, state: State, found: Match, copier: Str) -> Set<(In
   var on_long_lines = Set<(Int, Text)>()
   origins = Sources(state, copier, @words, found.runs(@words))
   for id in origins.ids().filter(id => state.author_of(id) != copier) {
-    origin = read_source(state, id)
+    origin = Parts(state, id).source(state)
     is_long = origin.long_lines()
     for Match { start, source_start, size } in origins.matches(id, origin, @words) {
       for offset in 0..size {
@@ -229,14 +230,49 @@ fn Draft.on_long_lines(self, state: State, found: Match, copier: Str) -> Set<(In
 
 // Anyone could read hidden words by quoting guesses, if a right one were treated any differently
 // from a wrong one. So a quotation is looked for only in what's shown, and both are refused.
-fn Draft.find_quotations(edit self, state: State, id: Int, sections: [Int]) {
-  cut = Parts(state, id)
+// A long copy of hidden words is no guess, and is found as it would be anywhere else.
+fn Draft.find_quotations(edit self, state: State, cut: Parts, whole: Source, sections: [Int]) {
   shown = cut.shown(state)
+  runs = sections.flat_map(position => @runs_in(@sections[position]))
+  copies = if runs.is_empty() {
+    List<Match>()
+  } else {
+    whole.copies(@words, runs, whole.hidden(shown))
+  }
+
+  for found in copies { @forget_repeats(state, found, whole) }
+
   has_hidden_words = shown != cut.pieces
-  source = Source(state.author_of(id), shown, cut.recredits)
+  source = if has_hidden_words { Source(whole.author, shown, cut.recredits) } else { whole }
   for position in sections {
     if has_hidden_words { @sections[position].must_be_found = true }
     @find_quotation(position, source)
+  }
+
+  for found in copies { @inherit(found, whole, none, _ => :sure) }
+}
+
+// An older text may only repeat a message that this draft's author can't read. The quoted text was
+// credited with that in view, so its first writer replaces the older text's. The exception is a
+// long copy of a message that's older than anything the quoted text could be matched with.
+fn Draft.forget_repeats(edit self, state: State, found: Match, quoted: Source) {
+  var origins: Sources? = none
+  for offset in 0..found.size {
+    at = found.start + offset
+    earlier = @findings[at] else continue
+    older = earlier.copied_from else continue
+    first = quoted.credits_at(found.source_start + offset).stored.first_writer()
+    if earlier.credits.stored.first_writer() == first { continue }
+
+    if earlier.certainty is :sure and not access.may_read_id(state, quoted.author, older) {
+      if origins is none {
+        origins = Sources(state, quoted.author, @words, found.runs(@words))
+      }
+
+      if not (origins is some(known) and known.has_word_by(at, older)) { continue }
+    }
+
+    @findings[at] = none
   }
 }
 
@@ -257,13 +293,19 @@ fn Draft.find_quotation(edit self, position: Int, source: Source) {
   }
 
   for excerpt in source.excerpts(@words, section.start, section.end) {
-    @inherit(excerpt, source, _ => :sure)
+    @inherit(excerpt, source, none, _ => :sure)
   }
 }
 
 // A word keeps the first writer that it was given. A later source can only remove the doubt that
 // it was copied. `certainty_of` says how surely the match is a copy of a member's words.
-fn Draft.inherit(edit self, found: Match, source: Source, certainty_of: fn(Str) -> Certainty) {
+fn Draft.inherit(
+  edit self,
+  found: Match,
+  source: Source,
+  copied_from: Int?,
+  certainty_of: fn(Str) -> Certainty,
+) {
   claim @findings.size == (old @findings).size and every at in 0..@findings.size {
     keeps_first_writer((old @findings)[at], @findings[at])
       and (found.start <= at < found.start + found.size or @findings[at] == (old @findings)[at])
@@ -292,7 +334,12 @@ fn Draft.inherit(edit self, found: Match, source: Source, certainty_of: fn(Str) 
     }
 
     rest = source.rest_after(found.source_start + offset)
-    @findings[at] = Finding { credits, certainty, shared_tail: @tails[at].common_prefix(rest).size }
+    @findings[at] = Finding {
+      credits,
+      certainty,
+      copied_from,
+      shared_tail: @tails[at].common_prefix(rest).size,
+    }
   }
 }
 

@@ -125,6 +125,22 @@ test "a quotation that names the wrong source is credited to whoever wrote it" {
   expect passages([("ann", text), ("bo", "Hello"), ("cy", wrong)]) == ["ann: {text}"]
 }
 
+test "a quotation of someone who repeated my message is still mine, if its writer can tell" {
+  (secret, repeated) = ("Dear Di, {run(1, 21)}", run(1, 20))
+  for (writer, size, credit) in [("di", 16, "ann"), ("di", 15, "bo"), ("cy", 16, "bo")] {
+    expect passages([
+      ("ann", secret),
+      ("bo", repeated),
+      (writer, "[quote=2]{run(1, size)}[/quote]"),
+    ]) == ["{credit}: {run(1, size)}"]
+  }
+}
+
+test "a few words that a wrongly named source has too stay with their first writer" {
+  (text, wrong) = (run(1, 20), "[quote=2]{run(1, 20)}[/quote]")
+  expect passages([("ann", text), ("bo", run(3, 9)), ("cy", wrong)]) == ["ann: {text}"]
+}
+
 test "a reply keeps its first word, though its source went on with the same one" {
   text = "Look at me. {run(1, 20)}. I cannot sleep."
   ann = ("ann", text[..])
