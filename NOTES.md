@@ -48,7 +48,8 @@ README.md lists the limits that these rules leave.
   match of under 8 words is ignored.
 - A text is matched with a message that its writer can't read only for whole clauses, with a long
   copy of the sender's own words. Anything less is treated just as a wrong guess would be, and makes
-  no difference to which other texts it's matched with.
+  no difference to which other texts it's matched with. Disputes don't change which words count as
+  the sender's own.
 - Matching ignores case, spacing and punctuation. In a script without spaces, such as Chinese, each
   letter counts as a word. A paraphrase or a translation isn't found, and a name in someone else's
   sentence is their own word.

@@ -16,14 +16,18 @@ const long_copy_letters = 50
 // A line with fewer words than this may be part of a form, which two members can fill in alike.
 const long_line_words = 8
 
+pub fn is_long_copy(word_count: Int, letter_count: Int) -> Bool {
+  word_count >= long_copy_words and letter_count >= long_copy_letters
+}
+
 // The fewest of the first words that are enough for a long copy, which are called a long run.
-fn long_run_size(text: [Word]) -> Int? {
+pub fn long_run_size(text: [Word]) -> Int? {
   claim if result is some(size) { 16 <= size <= text.size }
 
   var letters = 0
   for at, word in text {
     letters += word.letters
-    if at + 1 >= long_copy_words and letters >= long_copy_letters { return at + 1 }
+    if is_long_copy(at + 1, letters) { return at + 1 }
   }
 
   none
@@ -33,7 +37,7 @@ pub type Source {
   pub readonly author: Text,
   pieces: List<Piece>,
   recredits: List<List<Recredit>>,  // for each piece, or else empty
-  words: List<Word>,                // Their offsets are within their own pieces.
+  pub readonly words: List<Word>,   // Their offsets are within their own pieces.
   piece_of: List<Int>,              // for each word
 }
 
@@ -177,9 +181,7 @@ pub fn Match.copied_writers(self, source: Source, counts: fn(Int) -> Bool) -> Se
   }
 
   for writer, count in word_counts {
-    if count >= long_copy_words and letter_counts[writer] >= long_copy_letters {
-      writers.add(writer)
-    }
+    if is_long_copy(count, letter_counts[writer]) { writers.add(writer) }
   }
 
   writers
@@ -216,7 +218,7 @@ pub fn Match.whole_clauses(self, source: Source) -> Match {
   Match { start: @start + lead, source_start: @source_start + lead, size: end - lead }
 }
 
-fn Source.has_break_at(self, position: Int) -> Bool {
+pub fn Source.has_break_at(self, position: Int) -> Bool {
   if position == 0 or position == @words.size { return true }
   if @piece_of[position - 1] != @piece_of[position] { return true }
   rest = @rest_after(position - 1)
@@ -278,17 +280,20 @@ pub fn Source.copies(self, text: [Word], runs: [Run], hidden: [Hidden]) -> List<
   @grow(text, runs, hidden, @run_positions(hidden))
 }
 
-// The matches that grow from `first_runs`, which has the first of the text's runs with each hash.
-// The work depends on the source's size, and not on the text's.
-pub fn Source.first_copies(
+// The hashes of the runs that are in the text's matches. `first_runs` has the first of the text's
+// runs with each hash. The work depends on the source's size, and not on the text's.
+pub fn Source.matchable_runs(
   self,
   text: [Word],
   first_runs: Map<u64, Run>,
   hidden: [Hidden],
-) -> List<Match> {
+) -> Set<u64> {
   first_at = @run_positions(hidden)
   runs = first_at.filter_map((hash, _) => first_runs.get(hash)).sorted_by(run => run.start)
-  @grow(text, runs, hidden, first_at)
+  Set.of(
+    @grow(text, runs, hidden, first_at)
+      .flat_map(found => words.runs(text[found.start..][..found.size]))
+  )
 }
 
 fn Source.grow(

@@ -371,33 +371,46 @@ fn matches(context: Context, index: Int, section: [Word]) -> List<Shared> {
   runs
 }
 
-// Those that count for this author. With other people's messages, that's only whole clauses that
-// have 16 of the sender's own words.
-fn allowed_matches(context: Context, author: Member, index: Int, section: [Word]) -> List<Shared> {
-  (writing, all) = (context.earlier[index], matches(context, index, section))
-  if writing.may_be_read_by(author) { return all }
-
+// What counts of a run for this author. With other people's messages, that's only whole clauses
+// that have 16 of the sender's own words. The edges of claims may end those clauses.
+fn allowed(shared: Shared, writing: Writing, author: Member, ends_at_claims: Bool) -> Shared? {
+  if writing.may_be_read_by(author) { return shared }
   source = writing.stored_words()
-  all.filter_map(shared => {
-    breaks = List
-      .filled_by(shared.size + 1, offset => shared.source_start + offset)
-      .filter(at => begins_clause(source, at))
-    (first, last) = (try breaks.first(), try breaks.last())
-    if not has_16_by(source[first..last], writing.author) { return none }
-    start = shared.start + first - shared.source_start
-    some(Shared { start, source_start: first, size: last - first })
-  })
+  breaks = List
+    .filled_by(shared.size + 1, offset => shared.source_start + offset)
+    .filter(
+      at => begins_clause(source, at)
+        or (ends_at_claims and source[at - 1].taken != source[at].taken)
+    )
+  (first, last) = (try breaks.first(), try breaks.last())
+  own = source[first..last].count(word => first_writer(word.stored_owner()) == writing.author)
+  if own < 16 { return none }
+  Shared {
+    start: shared.start + first - shared.source_start,
+    source_start: first,
+    size: last - first,
+  }
 }
 
-// Those that have 8 words in a row that no older writing can match, or none that the author may
+// The runs that have 8 words in a row that no older writing can match, or none that the author may
 // read, if they may read this one.
 fn followed(context: Context, author: Member, index: Int, section: [Word]) -> List<Shared> {
-  may_read = context.earlier[index].may_be_read_by(author)
-  allowed_matches(context, author, index, section).filter(shared => {
-    older = List
-      .filled_by(index, other => other)
-      .filter(other => context.earlier[other].may_be_read_by(author) or not may_read)
-    has_new_run(shared, older.flat_map(other => allowed_matches(context, author, other, section)))
+  writing = context.earlier[index]
+  matches(context, index, section).filter_map(shared => {
+    var known = List<Shared>()
+    for other, older in context.earlier[..index] {
+      if writing.may_be_read_by(author) and not older.may_be_read_by(author) { continue }
+      known.append(
+        matches(context, other, section)
+          .filter_map(run => allowed(run, older, author, ends_at_claims: false))
+      )
+    }
+
+    if not has_new_run(try allowed(shared, writing, author, ends_at_claims: false), known) {
+      return none
+    }
+
+    allowed(shared, writing, author, ends_at_claims: true)
   })
 }
 
@@ -430,6 +443,5 @@ fn begins_clause(words: [Word], at: Int) -> Bool {
     or words[at].gap == "\n"
     or words[at - 1].spelling.ends_with(".")
     or words[at - 1].passage != words[at].passage
-    or words[at - 1].taken != words[at].taken
     or words[at].follows_erased
 }

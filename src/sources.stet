@@ -5,10 +5,11 @@
 // the run but can't match it is passed over. If it took the place of a later one, that alone would
 // tell a right guess at its words from a wrong one.
 import ./access
+import ./clauses
 import ./matching { Hidden, Match, Run, Source }
 import ./parts { Parts }
 import ./state { State }
-import ./words { Word }
+import ./words { Hashes, Word }
 
 pub type Sources {
   author: Text,
@@ -17,39 +18,41 @@ pub type Sources {
 
   // These are by the ids of writings. The second has each one that was looked at.
   followed: Map<Int, List<Run>> = Map(),
-  secrets: Map<Int, Secrets?> = Map(),
+  hidden: Map<Int, PartlyHidden?> = Map(),
 }
 
-// What the author can't read of a writing, and the hashes of the text's runs that it can match in
-// spite of that.
-type Secrets { hidden: List<Hidden>, is_private: Bool, matchable: Set<u64> = Set() }
+// A writing's hidden words, and the hashes of the text's runs that it can match in spite of them.
+type PartlyHidden { stretches: List<Hidden>, matchable: Set<u64> }
 
 // Each run is looked up once, and each writing is read once, however often the text repeats a run.
 // Otherwise a guess could be repeated until a right one took too long, and was refused.
 pub fn Sources.new(state: State, author: Str, text: [Word], take runs: List<Run>) -> Sources {
   var first_runs = Map<u64, Run>()
   for run in reverse runs { first_runs[run.hash] = run }
+  short_runs = runs.filter(run => not run.is_long())
   var sources = Sources { author, runs, first_runs }
 
-  // These are by the hashes of short runs. An id of `unwritten` means that no writing has the run.
+  // These two are by the hashes of short runs, and have `unwritten` if no writing can match one.
   unwritten = state.writings.size() + 1
   var readable = Map<u64, Int>()
-  for run in runs.filter(run => not run.is_long()) {
-    _ = readable.get_or_insert_by(run.hash, () => {
-      oldest_readable(state, author, run.hash, id => sources.can_match(state, text, id, [run.hash]))
-        else unwritten
-    })
+  for Run { hash, .. } in short_runs {
+    if readable.has(hash) { continue }
+    found = oldest_readable(state, author, hash, id => sources.can_match(state, text, id, [hash]))
+    readable[hash] = found else unwritten
   }
 
   var oldest = copy readable
-  for run in first_runs.values().filter(run => run.is_long()) {
-    hashes = words.runs(text[run.start..][..run.size])
-    end = hashes.map(hash => oldest[hash]).max() else panic("a long run has short ones")
-    id = sources.oldest_private(state, text, hashes, end) else continue
-    for hash in hashes { oldest[hash] = min(oldest[hash], id) }
+  for key, start in clauses_in(state, text, sources.runs) {
+    hashes = words.runs(text[start..][..key.1])
+    end = hashes.map(hash => oldest[hash]).max() else panic("whole clauses have runs")
+    for row in state.writings.all_with_key(it => it.private_clauses, key).before(end) {
+      if not sources.can_match(state, text, row.key(), hashes) { continue }
+      for hash in hashes { oldest[hash] = min(oldest[hash], row.key()) }
+      break
+    }
   }
 
-  for run in runs.filter(run => not run.is_long()) {
+  for run in short_runs {
     (first, own) = (oldest[run.hash], readable[run.hash])
     if first < own { sources.followed.get_or_insert(first, []).push(run) }
     if own < unwritten { sources.followed.get_or_insert(own, []).push(run) }
@@ -58,40 +61,20 @@ pub fn Sources.new(state: State, author: Str, text: [Word], take runs: List<Run>
   sources
 }
 
-// Whether a writing that has these runs can match them.
+// Whether a writing that has these runs can match them, in spite of any hidden words.
 fn Sources.can_match(edit self, state: State, text: [Word], id: Int, hashes: [u64]) -> Bool {
-  if not @secrets.has(id) { @secrets[id] = @find_secrets(state, text, id) }
-  @may_match(id, hashes)
+  if not @hidden.has(id) { @hidden[id] = partly_hidden(state, id, text, @first_runs) }
+  part = @hidden[id] else return true
+  hashes.all(hash => part.matchable.has(hash))
 }
 
-// The same, but it's true of a writing that hasn't been read.
-fn Sources.may_match(self, id: Int, hashes: [u64]) -> Bool {
-  some(some(secrets)) = @secrets.get(id) else return true
-  hashes.all(hash => secrets.matchable.has(hash))
-}
-
-fn Sources.find_secrets(self, state: State, text: [Word], id: Int) -> Secrets? {
+fn partly_hidden(state: State, id: Int, text: [Word], first_runs: Map<u64, Run>) -> PartlyHidden? {
   cut = Parts(state, id)
-  (shown, is_private) = (cut.shown(state), not access.may_read_id(state, @author, id))
-  if shown == cut.pieces and not is_private { return none }
-
+  shown = cut.shown(state)
+  if shown == cut.pieces { return none }
   source = cut.source(state)
-  var secrets = Secrets { hidden: source.hidden(shown), is_private }
-  for found in secrets.allowed(source, source.first_copies(text, @first_runs, secrets.hidden)) {
-    secrets.matchable.extend(words.runs(text[found.start..][..found.size]))
-  }
-
-  secrets
-}
-
-// A preview shows its member which of their words someone else wrote first. So a match with other
-// people's messages counts only for whole clauses, with a long copy of the sender's own words.
-// Otherwise anyone could read a message by guessing one word after another.
-fn Secrets.allowed(self, source: Source, take matches: List<Match>) -> List<Match> {
-  if not @is_private { return matches }
-  matches
-    .map(found => found.whole_clauses(source))
-    .filter(found => found.copied_writers(source, _ => true).has(source.author))
+  stretches = source.hidden(shown)
+  PartlyHidden { stretches, matchable: source.matchable_runs(text, first_runs, stretches) }
 }
 
 pub fn Sources.ids(self) -> List<Int> { @followed.keys() }
@@ -106,14 +89,19 @@ pub fn Sources.has_word_by(self, at: Int, id: Int) -> Bool {
 }
 
 // The matches that are followed in one of the sources.
-pub fn Sources.matches(self, id: Int, source: Source, text: [Word]) -> List<Match> {
-  secrets = @secrets[id] else return source.copies(text, @followed[id], [])
+pub fn Sources.matches(self, state: State, id: Int, source: Source, text: [Word]) -> List<Match> {
+  matches = @whole_matches(id, source, text)
+  if access.may_read_id(state, @author, id) { matches } else { clauses.allowed(source, matches) }
+}
+
+fn Sources.whole_matches(self, id: Int, source: Source, text: [Word]) -> List<Match> {
+  part = @hidden[id] else return source.copies(text, @followed[id], [])
 
   // A match with hidden words is grown from a long run, so it takes all the runs to find them.
-  all = source.copies(text, @runs, secrets.hidden)
+  all = source.copies(text, @runs, part.stretches)
   var matches = @followed[id].filter_map(run => match_with(all, run))
   matches.dedup()
-  secrets.allowed(source, matches)
+  matches
 }
 
 fn match_with(matches: [Match], run: Run) -> Match? {
@@ -147,21 +135,30 @@ fn oldest_readable(state: State, member: Str, hash: u64, counts: fn(Int) -> Bool
   }
 }
 
-// The oldest of other people's messages before `end` that can match a long run, whose short runs
-// are `hashes`. A message is read only if it has the first, middle and last of those, so this skips
-// any number that merely share a phrase with the text.
-fn Sources.oldest_private(edit self, state: State, text: [Word], hashes: [u64], end: Int) -> Int? {
-  var from = 1
-  loop {
-    id = try next_message_with(state, hashes[0], from, end, other => @may_match(other, hashes))
-    from = try next_message_with(state, hashes[hashes.size - 1], id, end, _ => true)
-    from = try next_message_with(state, hashes[hashes.size / 2], from, end, _ => true)
-    if from > id { continue }
-    if not access.may_read_id(state, @author, id) and @can_match(state, text, id, hashes) {
-      return id
+// The stretches of the text that some message has as whole clauses, each with where it begins.
+fn clauses_in(state: State, text: [Word], runs: [Run]) -> Map<clauses.Key, Int> {
+  hashes = Hashes(text)
+  var sizes_by_hash = Map<u64, List<Int>>(), tried = Set<clauses.Key>()
+  var found = Map<clauses.Key, Int>()
+  for Run { start, hash, to, .. } in runs.filter(run => run.is_long()) {
+    sizes = sizes_by_hash.get_or_insert_by(hash, () => clause_sizes(state, hash))
+    for size in reverse sizes[..sizes.partition_point(size => start + size <= to)] {
+      key = (hash, size, hashes.between(start, start + size))
+      if not tried.add(key) { break }  // The text repeats this stretch, and so the shorter ones.
+      if state.writings.count_by(it => it.private_clauses, key) > 0 { found[key] = start }
     }
+  }
 
-    from += 1
+  found
+}
+
+// The sizes of the indexed stretches that begin with this long run, in order.
+fn clause_sizes(state: State, opening: u64) -> List<Int> {
+  var sizes = List<Int>()
+  loop {
+    rows = state.writings.all_by(it => it.private_clauses).under(opening)
+    later = rows.after((opening, sizes.last() else 0)).limit(1).map(row => row.walk_key().1)
+    sizes.push(later.first() else return sizes)
   }
 }
 

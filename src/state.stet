@@ -3,6 +3,7 @@ import json { Json }
 import server/saved_state { Tx }
 import server/store
 import ./access
+import ./clauses
 import ./disputes { Cover, Disputes, Marks }
 import ./holes { Span }
 import ./invariants
@@ -27,6 +28,7 @@ const row_overhead = 100
 pub data WritingIndexes {
   public_run: store.Index<u64>,
   private_run: store.Index<u64>,
+  private_clauses: store.Index<clauses.Key>,
   author: store.Index<Text>,    // Its amount counts toward the quota.
   sender: store.Index<Text>,    // only for messages
   party: store.Index<Text>,     // a message's sender and its recipient
@@ -51,9 +53,11 @@ pub WritingIndexes is store.Indexes<Int, Writing> {
       @author.has(member) == ((old @author).has(member) or writing.author == member)
     }
 
-    runs = matching.Source(writing.author, pieces.opened(writing.pieces)).runs()
+    source = matching.Source(writing.author, pieces.opened(writing.pieces))
+    runs = source.runs()
     if writing.place is :message(to) {
       for hash in runs { @private_run.add(hash) }
+      for key in clauses.keys(source) { @private_clauses.add(key) }
       @sender.add(writing.author)
       @party.add(writing.author)
       @party.add(to)

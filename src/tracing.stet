@@ -72,7 +72,7 @@ pub fn trace(state: State, author: Str, text: Str) -> Traced {
     if not quoting.is_empty() { draft.find_quotations(state, cut, source, quoting) }
     if not copied.has(id) { continue }
     long_lines = source.long_lines()
-    for found in copied.matches(id, source, draft.words) {
+    for found in copied.matches(state, id, source, draft.words) {
       if quoting.any(position => draft.sections[position].has_word(found.start)) { continue }
       draft.add_copy(state, id, found, source, long_lines)
     }
@@ -218,7 +218,7 @@ fn Draft.on_long_lines(self, state: State, found: Match, copier: Str) -> Set<(In
   for id in origins.ids().filter(id => state.author_of(id) != copier) {
     origin = Parts(state, id).source(state)
     is_long = origin.long_lines()
-    for Match { start, source_start, size } in origins.matches(id, origin, @words) {
+    for Match { start, source_start, size } in origins.matches(state, id, origin, @words) {
       for offset in 0..size {
         if is_long[source_start + offset] { on_long_lines.add((start + offset, origin.author)) }
       }

@@ -194,6 +194,13 @@ test "a message that has only part of a copy doesn't keep it from being found in
   expect passages([("ann", longer), ("bo", whole), ("cy", run(1, 20))]) == ["bo: {run(1, 20)}"]
 }
 
+test "a copy of a message is found after parts of it, and with a clause that an older one lacks" {
+  (older, later) = ("Dear Di, {run(1, 16)}.", "Dear Di, {run(1, 16)}. Love, Ann")
+  parts = "{run(1, 15)} and {run(2, 16)} and so:"
+  expect passages([("ann", older), ("ann", later), ("bo", "{parts} {run(1, 16)}. Love, Ann")])
+    == ["bo: {parts}", "ann: {run(1, 16)}. Love, Ann"]
+}
+
 test "an altered quotation is still in doubt when it's made again" {
   ann = ("ann", "I have had a dreadful week since they told me that I am HIV positive.")
   shortened = "[quote=1]I have had a dreadful week since … HIV positive[/quote]"
@@ -318,5 +325,14 @@ test "a phrase that's in many of other people's messages is still quick to write
     for _ in 0..250 {
       expect trace(state, "bo", text).pieces == [:passage(text, :sure("bo"))]
     }
+  })
+}
+
+test "a near copy of a letter that's in many of other people's messages is still quick to write" {
+  var state = State {}
+  add_copies(edit state, "{run(1, 16)}. {run(17, 24)}", "ann", :message("di"), 2000)
+  (text, piece_count) = each((run(2, 24), 1), (run(1, 23), 3))
+  tasks.isolated(limits: quick, () => {
+    for _ in 0..250 { expect trace(state, "bo", text).pieces.size == piece_count }
   })
 }

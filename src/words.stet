@@ -84,8 +84,27 @@ pub fn runs(words: [Word]) -> List<u64> {
   List.filled_by(max(words.size - run_size + 1, 0), start => hash_of(words[start..][..run_size]))
 }
 
+const hash_base: u64 = 0x9e37_79b9_7f4a_7c15
+
 pub fn hash_of(words: [Word]) -> u64 {
   var hash: u64 = 0
-  for word in words { hash = hash *% 0x9e37_79b9_7f4a_7c15 +% word.key }
+  for word in words { hash = hash *% hash_base +% word.key }
   hash
+}
+
+// Gives `hash_of` for any stretch of a text, in a time that doesn't depend on its length.
+pub type Hashes { prefixes: List<u64> = [0], powers: List<u64> = [1] }
+
+pub fn Hashes.new(words: [Word]) -> Hashes {
+  var hashes = Hashes {}
+  for at, word in words {
+    hashes.prefixes.push(hashes.prefixes[at] *% hash_base +% word.key)
+    hashes.powers.push(hashes.powers[at] *% hash_base)
+  }
+
+  hashes
+}
+
+pub fn Hashes.between(self, from: Int, to: Int) -> u64 {
+  @prefixes[to] -% @prefixes[from] *% @powers[to - from]
 }

@@ -16,3 +16,11 @@ test "a text that's cut at the edge of a word has the same words" (text: Text) {
     for at in [word.start, word.end] { expect keys(text[..at]) + keys(text[at..]) == keys(text) }
   }
 }
+
+test "a stretch has the same hash however it's worked out" (text: Text) {
+  found = split(text).first_items(12)
+  hashes = Hashes(found)
+  for to in 0..=found.size {
+    for from in 0..=to { expect hashes.between(from, to) == hash_of(found[from..to]) }
+  }
+}
