@@ -417,6 +417,26 @@ test "a few words of mine are never erased unasked, whoever wrote the same ones"
   for (id, text) in mine { expect pieces.render(both.state.writing(id).pieces) == text }
 }
 
+test "nor are my unmarked answers, if whoever asked has quoted someone else's" (seed: u64) {
+  var rng = random.new(seed), both = Both {}
+  questions = List.filled_by(1 + rng.below(3), number => {
+    List.filled_by(8 + rng.below(16), i => "question{number}word{i}").join(" ") + "?"
+  })
+
+  _ = both.post(:di, questions.join("\n"))
+  var mine = List<(Int, Text)>()
+  for _ in 0..4 {
+    hers = draw_answers(edit rng, questions)
+    id = both.save(:ann, draw(edit rng, [Place.post(1), :message("di")]), hers)
+    _ = both.post(:di, "[quote={id}]{hers}[/quote]")
+    text = draw_answers(edit rng, questions).replace("[quote=1]", "").replace("[/quote]", "")
+    mine.push((both.post(:bo, text), text))
+  }
+
+  both.erase(:ann)
+  for (id, text) in mine { expect pieces.render(both.state.writing(id).pieces) == text }
+}
+
 test "what I write unmarked is never erased unasked for matching short lines" (seed: u64) {
   var rng = random.new(seed), both = Both {}
 

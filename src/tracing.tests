@@ -261,6 +261,14 @@ test "words that a text only repeats count by their lines in their writer's own 
   }
 }
 
+test "my answer isn't certainly someone else's because whoever asked has quoted theirs" {
+  (question, answer) = ("{run(1, 16)}?", "No, never.")
+  (secret, quoting) = ("Dear Di, {question}\n{answer}", "[quote=2]{question}\n{answer}[/quote]")
+  text = "{question}\n{answer}"
+  expect passages([("di", question), ("ann", secret), ("di", quoting), ("bo", text)])
+    == ["di: {question}", "ann?bo: {answer}"]
+}
+
 test "short lines make no difference to a marked quotation, even if it names the wrong source" {
   lines = "{run(1, 6)}\n{run(7, 12)}\n{run(13, 18)}"
   expect passages([("ann", lines), ("bo", "Hi"), ("cy", "[quote=2]{lines}[/quote]")])
