@@ -63,6 +63,8 @@ README.md lists the limits that these rules leave.
 - Words that the earlier text only repeats need a long line in their writer's own text too, found by
   a match of 8 words or more. And a copy that's in doubt for its short lines stays in doubt,
   whatever it shares with anyone else's text.
+- An unmarked copy of a member's words makes what they quoted beside them certain only if 16 of
+  those words aren't found in an older text too, as a form's questions would be.
 - A line ends at any of Unicode's line breaks. Every word on it counts, whoever wrote it and even if
   it's hidden, but tags and placeholders don't.
 - If those short lines were an altered quotation, the copy is in doubt both for whoever altered it

@@ -151,13 +151,16 @@ fn owners(context: Context, author: Member, section: [Word]) -> List<(Owner, Lis
 
       matched = source[shared.source_start..][..shared.size]
       in_long_lines = from_long_lines(context, writing, matched)
+      new = List
+        .filled_by(shared.size, offset => offset)
+        .filter(offset => found[shared.start + offset] is none)
+      vouches = has_16_by(in_long_lines, writing.author)
+        and has_16_by(new.map(offset => matched[offset]), writing.author)
       for offset in from..to {
         (owner, first) = (matched[offset].stored_owner(), matched[offset].first_writer())
         is_sure = is_quoted or has_16_by(matched, writing.author) or has_16_by(matched, first)
         has_16_by_quoted = misquoted(owner) is some((member, _)) and has_16_by(matched, member)
-        lacks_long_lines = outer is none
-          and not has_16_by(in_long_lines, writing.author)
-          and not has_16_by(in_long_lines, first)
+        lacks_long_lines = outer is none and not vouches and not has_16_by(in_long_lines, first)
         record(edit found[shared.start + offset], Found {
           word: matched[offset],
           is_sure,

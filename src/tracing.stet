@@ -165,15 +165,21 @@ fn Draft.add_copy(
 ) {
   writers = found.copied_writers(source, _ => true)
   section = @sections[@sections.partition_point(each => each.end <= found.start)]
-  certain = if section.kind is :quoted(_) {
+  is_quoted = section.kind is :quoted(_)
+  certain = if is_quoted {
     copy writers
   } else {
     @certain_writers(state, found, source, long_lines)
   }
 
-  // A copy of the source's own words vouches for whatever it quotes, too.
+  // A copy of the source's own words vouches for whatever it quotes, too. Words that an older text
+  // has don't, since they may be a form's questions, pasted from there.
+  shift = found.start - found.source_start
+  vouches = certain.has(source.author)
+    and (is_quoted
+      or found.copied_writers(source, at => @findings[at + shift] is none).has(source.author))
   @inherit(found.without_stray_words(@begins_clause), source, id, writer => {
-    if certain.has(writer) or certain.has(source.author) { return :sure }
+    if certain.has(writer) or vouches { return :sure }
     if writers.has(writer) or writers.has(source.author) { :short_lines } else { :doubtful }
   })
 }
@@ -252,9 +258,9 @@ fn Draft.find_quotations(edit self, state: State, cut: Parts, whole: Source, sec
   for found in copies { @inherit(found, whole, none, _ => :sure) }
 }
 
-// An older text may only repeat a message that this draft's author can't read. The quoted text was
-// credited with that in view, so its first writer replaces the older text's. The exception is a
-// long copy of a message that's older than anything the quoted text could be matched with.
+// An older text may itself be a repeat of a message that this draft's author can't read. The quoted
+// text was credited with both in view, so its first writer replaces the older text's. The exception
+// is a long copy of a message that's older than anything the quoted text could be matched with.
 fn Draft.forget_repeats(edit self, state: State, found: Match, quoted: Source) {
   var origins: Sources? = none
   for offset in 0..found.size {
