@@ -1,6 +1,6 @@
 // Takes the built server through a departure, with the largest texts that it accepts, a kill in the
-// middle, and a search of its real files afterward. Then it copies the largest hidden texts,
-// disputes the largest texts, and reads the record of those verdicts.
+// middle, and a search of its real files afterward. Then it copies the largest hidden texts and
+// messages, disputes the largest texts, and reads the record of those verdicts.
 //
 // This starts in an empty folder, with the program's path in PROGRAM and its address in URL.
 import exec
@@ -23,6 +23,8 @@ data Departures is Json { departures: List<Departure> }
 data Doubt is Json { id: Int, position: Int, reason: Text, text: Text }
 data Doubts is Json { doubts: List<Doubt> }
 data Record is Json { verdicts: List<Doubt>, next: Text? }
+data Message is Json { to: Text, body: Text }
+data Preview is Json { own_writings: Int }
 data Leaving is Json { grace_ends: Text }
 
 const longest_text = 20_000
@@ -91,6 +93,28 @@ fn copy_hidden_texts(leaver: web.Client, copier: web.Client) {
       panic("a late copy is shown wrongly")
     }
   }
+}
+
+// The first has the most clauses, and the second is all one. A stranger's copy of that is his own
+// if it lacks a word. Whole copies are the sender's, and so add nothing to his preview.
+fn copy_messages(sender: web.Client, stranger: web.Client) {
+  most_clauses = "g,".repeat(longest_text / 2)
+  one_clause = List.filled_by(1818, i => "secret{i.zero_pad(4)}").join(" ")
+  for body in [most_clauses, one_clause] {
+    for _ in 0..20 { send(sender, "ed", body) }
+  }
+
+  copies = [(most_clauses[..], 0), (one_clause.trim_suffix(" secret1817"), 1), (one_clause[..], 1)]
+  for (body, own_writings) in copies {
+    send(stranger, "flo", body)
+    if stranger.get_json<Preview>("/departure/preview").own_writings != own_writings {
+      panic("a copy of a message is credited wrongly")
+    }
+  }
+}
+
+fn send(client: web.Client, to: Str, body: Str) {
+  _ = client.post_json<Saved>("/messages", json.encode(Message { to, body }))
 }
 
 fn post(client: web.Client, body: Str) -> Saved {
@@ -200,6 +224,7 @@ fn main() {
 
   server = start("1h")
   copy_hidden_texts(join("cy"), bo)
+  copy_messages(join("ed"), join("flo"))
   dispute_texts(join("di"), bo)
   if exec.stop(server, :term, 10s) is not :exited(0) { panic("the server didn't stop cleanly") }
 }
