@@ -2,10 +2,13 @@
 
 ## Open questions about the spec
 README.md lists the limits that these rules leave.
-- **May the record of verdicts keep words that are erased, hidden or private?** For now, no, since
-  that would break rules 1, 6, 7 and 12. Once a doubt has ended, its entries' `text` has `[removed]`
-  for words that are erased or hidden, and for all of a message that the moderator isn't party to,
-  even if it was kept. The rest of each entry stays.
+- **Does rule 15 cover what's sent after the guess?** For now, no. If a stranger writes 8 words and
+  someone later repeats them in a message, they're still credited to him, and his preview counts
+  that message. It doesn't say whose it is. Closing this would mean dropping `others_private`.
+- **Whose 16 words open a message that quotes mine?** For now, its own sender's, as for any message.
+  So someone who knows those can confirm a guess at a whole clause of mine beside them.
+- **Does rule 9 cover a short quotation inside a paste?** For now, no. If I paste 16 of someone's
+  new words along with a few that they quoted, all of it is a copy, whatever the quoted lines were.
 
 ## Rules that must always hold
 1. Once I've asked to leave, nobody reads my words: not in my posts, in quotations, in copies or in
@@ -85,8 +88,8 @@ README.md lists the limits that these rules leave.
 - If I quote or paste a member's words with the same changes that someone else's quotation made, the
   changes count as mine, and are doubtful if that member leaves. They count as the other person's if
   I also quote that person, or copy 16 of their words.
-- Punctuation that was added inside a copy or a quotation goes with it. A bullet, a bracket or a sign
-  that opens the writer's next word stays with the writer.
+- Punctuation that was added inside a copy or a quotation goes with it. A bullet, a bracket or a
+  sign that opens the writer's next word stays with the writer.
 - Up to three words at either edge of an unmarked copy stay with its writer if, in that writer's
   text, their clause goes on outside the copy. The earlier text's punctuation makes no difference.
   They still count toward the length of the copy.
@@ -117,6 +120,9 @@ README.md lists the limits that these rules leave.
 - An entry's `text` is read when the record is. It's what a list of doubts has, for as long as one
   has it. After that a passage is as readers see it, and a claim's text is what's left of it. So
   words that were kept are hidden and erased there too, if their writer leaves.
+- The record keeps no words that are erased, hidden or private. Once a doubt has ended, its entries'
+  `text` has `[removed]` for words that are erased or hidden, and for all of a message that the
+  moderator isn't party to, even if it was kept. The rest of each entry stays.
 - An entry's `moderator` is null while that moderator is leaving, and once they've gone.
 - Everything certain is erased when the grace period ends. A doubtful passage stays hidden, and on
   the disk, until a moderator decides it, and a claim's words stay on view. A verdict that comes

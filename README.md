@@ -107,6 +107,17 @@ letters. That still lets these through:
   text in which 8 of the guessed words in a row are wholly or partly hidden. With one account's
   whole 10 MB of those, a write took 0.1 to 0.2 s, and up to 0.9 s if each letter was a word.
 
+### Guessing at messages
+A text is matched with other people's messages only for whole clauses, with 16 of the sender's own
+words and 50 letters. That still lets these through:
+- Someone who knows 16 of the sender's words in a message can confirm a guess at the whole of the
+  clause next to them, even if it quotes someone else. Those may be a signature, words that the
+  sender also posted, or short questions that they pasted.
+- If someone repeats 8 of a stranger's words in a message after he wrote them, his preview counts
+  it. And if someone who can read a message repeats his guess at it, that can show it was right.
+- Once a post quotes a message, anyone can mark words as that message's, and see that they're hidden
+  when its sender leaves.
+
 ### Forms, and other words that agree by chance
 An unmarked copy is certain only if its 16 words and 50 letters come from lines that have at least 8
 words, both in the earlier text and where they were first written. That still lets these through:
@@ -116,7 +127,7 @@ words, both in the earlier text and where they were first written. That still le
 - Answers that I put inside a marked quotation aren't protected, and nor is a text that was stored
   before this rule.
 - If I paste 16 of someone's own words from long lines, a short quotation among them is certain too,
-  whatever its lines were.
+  whatever its lines were. Words that an older text has too, such as a form's, don't count for that.
 - A real copy of a poem or a list takes a moderator's verdict, and is on the disk until then. So
   does a paste of a quotation that was cut into parts of under 8 words.
 
@@ -152,15 +163,16 @@ words, both in the earlier text and where they were first written. That still le
   claimed.
 - Up to three words of mine stay on view if they're cut from someone's quotation of me, and marked
   only as a quotation of that person.
-- Someone who knows 16 of the sender's words in a private message can confirm a guess at the whole
-  of the clause next to them. Those may be a signature, words that the sender also posted, or short
-  questions that they pasted.
+- A quotation of my post can still go with someone who repeated me before I posted it, if it has
+  under 8 of my words in a row.
+- The store's limit of 64 MiB on one change is off for every write. Canceling can need more, and the
+  store has only one setting for all changes. A request's body is still limited to 128 KiB.
 - The server erases only its own data folder, and not backups.
 - Neither joining nor the rate of writing is limited, beyond the library's limit on sign-ups. A 20
   KB quotation that's crafted to be slow holds up other writers for 0.2 s, and the server stops a
   slower write at about 1 s.
 - Everything is kept in memory, at about 50 bytes a word. 50,000 posts took 300 MB, and one account
-  can take up about 110 MB.
+  can take up about 110 MB, or 370 MB with messages in which each letter is a clause.
 - Each verdict that comes after the grace period rewrites the whole store. 1,000 of them on a 15 MB
   store wrote 15 GB.
 
@@ -173,7 +185,7 @@ they cancel, and has *gone* once their erasure has begun.
 These gaps apply to the whole list:
 - **Giving the credits, and finding what a claim covers, is only tested,** apart from the last two
   items. So a wrong credit can hide, show or erase the wrong words with every proof intact, as in
-  bugs 1, 2 and 4 of REVIEWS.md.
+  bugs 2, 4 and 9 of REVIEWS.md.
 - **A copy of claimed words loses its earlier credit once the claimant has gone.** The proofs then
   no longer protect whoever had those words before. Their doubt can vanish without a verdict, and
   the words can come back on view (bug 3).
@@ -234,14 +246,16 @@ With those gaps, this is proved:
   and without a departing author's name. Which posts have content, and that the rest are dropped, is
   only tested.
 - **Matching.** Each match that's found has the same words in both texts, going by their hashes: at
-  least 8 if it's unmarked, and 4 or the whole quotation if it's marked. If a word is in several
-  matches, the first of them settles who wrote it first. An unmarked match that reaches into a
-  stretch of hidden words has at least 16 of them. Only tested are which stretches are taken as
-  hidden, the 50 letters, that quoting a guess confirms nothing, that every match is found, and
-  whether it counts as certain or doubtful.
+  least 8 if it's unmarked, and 4 or the whole quotation if it's marked. Adding a match never
+  changes who wrote a word first, but a quoted text can clear that beforehand, and when it does is
+  only tested. An unmarked match that reaches into a stretch of hidden words has at least 16 of
+  them, before its writer's own clauses take at most three from each edge. Only tested are which
+  stretches are taken as hidden, the 50 letters, what's matched of other people's messages, that
+  quoting a guess confirms nothing, that every match is found, and whether it counts as certain or
+  doubtful.
 - **Doubting a copy of short lines** leaves it hidden exactly when a certain copy would be, until
   there's a verdict. It isn't erased without one unless its own writer has gone. Which copies are
-  doubted is only tested, and some that should be aren't (bug 1).
+  doubted is only tested.
 
 ### Checked on every write
 - No new text or dispute credits a passage to someone whose erasure has been through the texts.
@@ -257,8 +271,8 @@ With those gaps, this is proved:
   posts, altered and nested quotations, matches on both sides of each threshold, short lines, late
   copies, messages, verdicts, claims and objections. The model's words never coincide and are plain
   ASCII. Repeated words, forms, answers that agree by chance, quotations that are altered in the
-  same way and a writer's own punctuation have drawn tests of their own. Other scripts have only
-  examples.
+  same way, a writer's own punctuation and sentences, other people's repeats and quotations of
+  messages have drawn tests of their own. Other scripts have only examples.
 - **The whole server** is compared with that model while several members leave, cancel and are
   erased (src/together.tests). That covers placeholders, counts, inboxes, digests, previews, doubts,
   disputes, records and what's in the files. Other tests add races, crashes and disk faults.

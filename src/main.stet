@@ -1,7 +1,8 @@
 // A forum that a member can leave cleanly. NOTES.md has the rules that must always hold, and this
 // is where they're kept:
 // - tracing.stet credits each passage to whoever wrote it first, as it's written. sources.stet
-//   chooses the texts to match it with, so that a guess at hidden words finds none.
+//   chooses the texts to match it with, so that a guess at hidden words finds none, and
+//   clauses.stet says what it may match of other people's messages.
 // - claims.stet and objections.stet let members dispute that credit. What they say is kept beside
 //   the text, as disputes.stet describes, and reading.stet keeps hidden words out of a claim.
 // - removal.stet decides from credits, disputes and verdicts what's hidden and what's erased.
@@ -64,7 +65,8 @@ pub fn main() {
   // The longest text fits even if JSON writes each of its bytes as a six-byte escape.
   http_config = http.Config { max_body: 131_072, logged_params: ["id"], staff_role: moderator_role }
 
-  // A cancellation discards a whole record in one change, however many verdicts were given.
+  // A cancellation discards a whole record in one change, however many verdicts were given. The
+  // store can't lift its limit for just that change.
   store_options = saved_state.Options { max_change_bytes: system.no_limit }
 
   // Check the settings first, since opening the data may upgrade it, and that can't be undone.
