@@ -7,6 +7,7 @@ import ./access
 import ./credit { Credit, Credits, Recredit }
 import ./markup { Quoted, Stretch }
 import ./matching { Match, Run, Source }
+import ./naming { Naming }
 import ./parts { Parts }
 import ./pieces { Builder, Traced }
 import ./sources { Sources }
@@ -48,8 +49,8 @@ type Certainty =
 
 type Draft {
   author: Text,
+  naming: Naming,
   sections: List<Section> = [],
-  named: Map<Quoted, Quoted> = Map(),  // what `named_sources` made of each pair of tags
 
   // These have an item for each word. A tail is the text between a word and the next word or tag.
   words: List<Word> = [],
@@ -60,7 +61,7 @@ type Draft {
 }
 
 pub fn trace(state: State, author: Str, text: Str) -> Traced {
-  var draft = Draft { author }
+  var draft = Draft { author, naming: Naming(author) }
   for stretch in markup.parse(text) { draft.add_section(state, stretch) }
 
   // The oldest source comes first, and only one that's quoted can take its words away.
@@ -104,40 +105,10 @@ fn Draft.add_section(edit self, state: State, stretch: Stretch) {
 
   var kind = stretch.kind
   if kind is :quoted(quoted) {
-    if not @named.has(quoted) { @named[quoted] = named_sources(state, @author, quoted) }
-    kind = :quoted(@named[quoted])
+    kind = :quoted(@naming.sources(state, quoted) else fail UnknownSource {})
   }
 
   @sections.push(Section { text: stretch.text, kind, start, end: @words.size })
-}
-
-// A member may quote a post that quotes someone else's message. The words are then marked as that
-// message's sender's. Naming any other message must tell them nothing, so its tag is ignored.
-fn named_sources(state: State, author: Str, quoted: Quoted) -> Quoted {
-  if not access.may_read_id(state, author, quoted.outer) { fail UnknownSource {} }
-  if access.may_read_id(state, author, quoted.inner) or is_passed_on(state, quoted) {
-    return quoted
-  }
-
-  Quoted { inner: quoted.outer, outer: quoted.outer }
-}
-
-// Whether the outer text quotes the inner one. Anyone can put an id in a tag, so that counts only
-// if the tag's writer could read the inner text, or took it from a text that passes it on in turn.
-fn is_passed_on(state: State, quoted: Quoted) -> Bool {
-  var pending: List<Int> = [quoted.outer], seen = Set<Int>()
-  while pending.pop() is some(id) {
-    writing = state.writing(id)
-    for Quoted { inner, outer } in pieces.quotations(writing.pieces) {
-      if inner != quoted.inner { continue }
-      if access.may_read_id(state, writing.author, inner) { return true }
-      if access.may_read_id(state, writing.author, outer) and seen.add(outer) {
-        pending.push(outer)
-      }
-    }
-  }
-
-  false
 }
 
 // The sections to look for in each source. A nested quotation is also looked for in the outer
