@@ -1,13 +1,30 @@
 # Leaving a Forum Cleanly
 
-An HTTP forum that removes a departing member's words from posts, nested quotations, pasted copies,
-messages and digests, and keeps everyone else's conversations readable.
+This is an HTTP server for a support forum that a member can leave without leaving their words
+behind. It removes those words from posts, nested quotations, pasted copies, private messages and
+digests, and keeps everyone else's conversations readable. Anyone can join, and only members can
+read it.
 
-As each text is written, the server works out who first wrote each part of it. A member can preview
-their removal. Asking to leave hides their words at once, and sends doubtful passages to a
-moderator. During the grace period they can cancel, or claim words that were missed, and others can
-object to losing their own. After it, their account and words are erased from the server's files.
-NOTES.md has the rules, and their limits are below.
+## How it works
+
+As each title, post or message is written, the server works out who first wrote each passage of it.
+That's called the passage's *credit*. A marked quotation says where its words are from, and a paste
+is found by matching it with earlier texts:
+- A match that has 16 of one member's words, with at least 50 letters, is a *long copy*. Those words
+  are certainly that member's, unless they come from short lines, as a form's answers do.
+- A shorter match of 8 words or more may be a coincidence, so it's a *doubt*: a passage whose writer
+  a moderator has to decide if that member leaves. So is a long copy of short lines, or a quotation
+  that was altered.
+- An unmarked match of under 8 words is ignored.
+
+A member can preview their removal, and then ask to leave. Their words and the doubts about them are
+*hidden* at once, so that readers get `[removed]` in their place, and a grace period begins. During
+it, they can cancel, or *claim* words of theirs that were missed. Others can *object* to losing
+words that they say are their own. Each claim or objection becomes a doubt too, and a moderator's
+*verdict* on a doubt is `keep` or `remove`.
+
+When the grace period ends, the member's account and all that's certainly theirs are *erased* from
+the server's files. A doubt stays on the disk until it has a verdict. NOTES.md has the exact rules.
 
 ## Running it
 
