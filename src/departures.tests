@@ -72,6 +72,21 @@ test "leaving takes the password, happens once, and stops the member from writin
   })
 }
 
+test "a grace period that has begun isn't changed by a restart with another setting" {
+  with_server(() => {
+    start(["GRACE_PERIOD=1h"])
+    ann = sign_up("ann")
+    start_leaving(ann)
+    grace_ends = ann.get("/departure").text_at("grace_ends")
+
+    start(["GRACE_PERIOD=1s"])
+    wait(2s)
+    expect departure_state() == "grace"
+      and ann.get("/departure").text_at("grace_ends") == grace_ends
+    expect ann.delete("/departure").status() == 204
+  })
+}
+
 test "a departing member's post stays as a placeholder only where a reply needs it" {
   with_server(() => {
     (ann, bo) = (sign_up("ann"), sign_up("bo"))

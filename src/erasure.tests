@@ -3,8 +3,9 @@ import server/scenarios {
   anonymous, checkpoint, count_files_containing, kill, move_clock, start, stored_rows, wait,
 }
 import ./scene {
-  bodies, confession, departure_state, doubt_reasons, end_grace_period, judge, long_passage,
-  message, reply, short_passage, sign_up, sixteen_words, start_leaving, start_thread, with_server,
+  bodies, confession, departure_state, doubt_path, doubt_reasons, end_grace_period, judge,
+  long_passage, moderator, message, reply, short_passage, sign_up, sixteen_words, start_leaving,
+  start_thread, with_server,
 }
 
 with scenarios
@@ -191,6 +192,18 @@ test "my own sentence keeps its words beside a paste, however the pasted text we
 
     end_grace_period()
     expect bodies(bo, 1)[1] == left and departure_state() == "erased"
+  })
+}
+
+test "a short match keeps its length when my own clauses take both of its edges" {
+  with_server(() => {
+    (ann, bo) = (sign_up("ann"), sign_up("bo"))
+    _ = start_thread(ann, "Hi", "I am tired. Please do ring me. I feel low.")
+    _ = reply(bo, 1, "Well I am tired. Please do ring me. I feel low too.")
+    start_leaving(ann)
+    expect bodies(bo, 1)[1] == "Well I am tired. [removed] I feel low too."
+    expect doubt_reasons() == [(3, "short_match")]
+    expect moderator().get(doubt_path(0)).text_at("doubt.text") == "Please do ring me."
   })
 }
 

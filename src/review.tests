@@ -98,3 +98,22 @@ test "a copy of an altered quotation's short lines is in doubt for each member w
     expect departure_state() == "erased" and count_files_containing("tablets") == 0
   })
 }
+
+test "a page of doubts has all of those in each text that it lists" {
+  with_server(() => {
+    (ann, bo, cy, mod) = (sign_up("ann"), sign_up("bo"), sign_up("cy"), moderator())
+    _ = start_thread(ann, "Hi", "Hello.")
+    _ = reply(bo, 1, "[quote=2]One[/quote] and [quote=2]Two[/quote]")
+    _ = reply(cy, 1, "[quote=2]Three[/quote]")
+    start_leaving(ann)
+
+    path = "/departures/{mod.get("/departures").text_at("departures.0.member")}/doubts"
+    first = mod.get("{path}?limit=1")
+    expect first.int_at("doubts.size") == 2
+    expect first.text_at("doubts.0.text") == "One" and first.text_at("doubts.1.text") == "Two"
+    rest = mod.get("{path}?limit=1&from={first.text_at("next")}")
+    expect rest.int_at("doubts.size") == 1 and rest.text_at("doubts.0.text") == "Three"
+    expect rest.json_at("next") == "null"
+    for limit in [0, 201] { expect mod.get("{path}?limit={limit}").status() == 400 }
+  })
+}

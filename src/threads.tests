@@ -1,5 +1,5 @@
 import server/scenarios { anonymous, kill, start }
-import ./scene { bodies, reply, sign_up, start_thread, with_server }
+import ./scene { bodies, reply, sign_up, start_leaving, start_thread, with_server }
 
 with scenarios
 
@@ -56,5 +56,32 @@ test "a quotation is shown as it was written, and needs a source and an end" {
     for body in [`{"body":"[quote=99]one[/quote]"}`, `{"body":"[quote=2]one"}`] {
       expect ann.post("/threads/{thread}/posts", body).text_at("error") == "bad_quote"
     }
+  })
+}
+
+test "the sizes of a title and a body are in bytes" {
+  with_server(() => {
+    ann = sign_up("ann")
+    for (extra, status) in [("", 201), ("x", 400)] {
+      long_title = json.object().put("title", "é".repeat(150) + extra).put("body", "Hello")
+      long_body = json.object().put("title", "Hi").put("body", "é".repeat(10_000) + extra)
+      expect ann.post("/threads", long_title.finish()).status() == status
+      expect ann.post("/threads", long_body.finish()).status() == status
+    }
+  })
+}
+
+test "a refused thread takes no id, and a first post may quote its own title" {
+  with_server(() => {
+    (ann, bo) = (sign_up("ann"), sign_up("bo"))
+    refusal = ann.post("/threads", `{"title":"Hi","body":"[quote=9]x[/quote]"}`)
+    expect refusal.status() == 400 and refusal.text_at("error") == "bad_quote"
+    expect start_thread(ann, "Sleep", "[quote=1]Sleep[/quote] badly") == (1, 2)
+    _ = reply(bo, 1, "[quote=1]Sleep[/quote] Me too.")
+
+    start_leaving(ann)
+    expect bo.get("/threads/1").text_at("title") == "[removed]"
+    expect bodies(bo, 1)
+      == ["[quote=1][removed][/quote] [removed]", "[quote=1][removed][/quote] Me too."]
   })
 }

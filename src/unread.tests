@@ -29,3 +29,13 @@ test "unread counts follow a departure and its cancellation" {
     expect (unread(bo), unread(cy)) == (0, 1) and stored_rows("read_marks").size == 1
   })
 }
+
+test "a mark can be moved back" {
+  with_server(() => {
+    (ann, bo) = (sign_up("ann"), sign_up("bo"))
+    _ = start_thread(ann, "Hi", "one")
+    expect (reply(ann, 1, "two"), reply(ann, 1, "three")) == (3, 4)
+    expect read_through(bo, 1, 4) == 204 and unread(bo) == 0
+    expect read_through(bo, 1, 2) == 204 and unread(bo) == 2
+  })
+}
