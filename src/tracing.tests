@@ -1,4 +1,5 @@
 import tasks
+import ./draft { UnknownSource }
 import ./state { Departure, Place, Writing }
 
 // Has each member write their text in turn, so the first has id 1. Returns the last one's passages,

@@ -3,7 +3,9 @@ import error
 import server/saved_state { Tx }
 import ./access
 import ./disputes { Disputes, Marks }
+import ./draft
 import ./markup
+import ./quotations
 import ./tracing
 import ./state { Place, State, Writing }
 
@@ -15,9 +17,9 @@ pub fn add(edit state: State, tx: Tx, place: Place, text: Str) -> Int {
   traced = tracing.trace(state, tx.user_id, text) catch e {
     fail match e {
       markup.Unbalanced(_) => error.bad_request("the quote tags don't pair up", code: "bad_quote")
-      tracing.UnknownSource(_) =>
+      draft.UnknownSource(_) =>
         error.bad_request("a quote's source wasn't found", code: "bad_quote")
-      tracing.HiddenSource(_) =>
+      quotations.HiddenSource(_) =>
         error.conflict("only what's still shown of that can be quoted", code: "quotes_hidden")
     }
   }
