@@ -1,6 +1,7 @@
 // What has been found of a draft's words so far, and which source has the say when several have the
 // same word.
 import ./access
+import ./certainty { Certainty, revision }
 import ./credit { Credits }
 import ./draft { Draft }
 import ./matching { Match, Source }
@@ -13,16 +14,6 @@ pub type Origin = quoted | copied(id: Int)
 // A word that was found in a source. It has its credits there, and the number of bytes of
 // punctuation that follow it in both.
 pub data Finding { credits: Credits, certainty: Certainty, origin: Origin, shared_tail: Int }
-
-// Whether a word was surely copied.
-pub type Certainty =
-  | sure
-  // It's in a long copy, but too little of that is from long lines.
-  | short_lines
-  // The source has it in an altered quotation, and there's a long copy of the quoted member's
-  // words.
-  | among_quoted
-  | doubtful
 
 pub type Findings {
   // These have an item for each of the draft's words.
@@ -39,14 +30,14 @@ pub fn Findings.new(draft: Draft) -> Findings {
 }
 
 // A word keeps the first writer that it was given. A later source can only remove the doubt that
-// it was copied. `certainty_of` says how surely the match is a copy of a member's words.
+// it was copied. `certainty_of` says how surely a word with those credits was.
 pub fn Findings.inherit(
   edit self,
   draft: Draft,
   found: Match,
   source: Source,
   origin: Origin,
-  certainty_of: fn(Str) -> Certainty,
+  certainty_of: fn(Credits) -> Certainty,
 ) {
   claim @words.size == (old @words).size and every at in 0..@words.size {
     keeps_first_writer((old @words)[at], @words[at])
@@ -57,21 +48,18 @@ pub fn Findings.inherit(
     at = found.start + offset
     if @words[at] is some(earlier) and earlier.certainty is :sure { continue }
     credits = source.credits_at(found.source_start + offset)
-    var certainty = certainty_of(credits.first_writer())
-    if certainty is :doubtful
-        and credits.stored.misquoted() is some((quoted, _))
-        and certainty_of(quoted) is not :doubtful {
-      certainty = :among_quoted
-    }
-
+    certainty = certainty_of(credits)
     if certainty is not :doubtful { @was_surely_found[at] = true }
     if edit @words[at] is some(earlier) {
-      if earlier.credits.first_writer() != credits.first_writer() { continue }
-      if certainty is :among_quoted | :doubtful { continue }
-      if earlier.certainty is :short_lines {
-        // The oldest long copy gives the credit, and nobody else's repeat of it ends the doubt.
-        if source.author == credits.first_writer() { earlier.certainty = certainty }
-        continue
+      writer = credits.first_writer()
+      if earlier.credits.first_writer() != writer { continue }
+      match revision(earlier.certainty, certainty, is_original: source.author == writer) {
+        :keep => continue
+        :make_sure => {
+          earlier.certainty = :sure
+          continue
+        }
+        :replace => {}
       }
     }
 

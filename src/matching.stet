@@ -1,5 +1,4 @@
 // Finds where the words of a new text come from in an earlier one, which is called its source.
-import unicode
 import ./credit { Credits, Recredit }
 import ./pieces { Piece }
 import ./words { Word }
@@ -12,9 +11,6 @@ const shortest_excerpt = 4
 // being one.
 const long_copy_words = 16
 const long_copy_letters = 50
-
-// A line with fewer words than this may be part of a form, which two members can fill in alike.
-const long_line_words = 8
 
 pub fn is_long_copy(word_count: Int, letter_count: Int) -> Bool {
   word_count >= long_copy_words and letter_count >= long_copy_letters
@@ -35,10 +31,10 @@ pub fn long_run_size(text: [Word]) -> Int? {
 
 pub type Source {
   pub readonly author: Text,
-  pieces: List<Piece>,
-  recredits: List<List<Recredit>>,  // for each piece, or else empty
-  pub readonly words: List<Word>,   // Their offsets are within their own pieces.
-  piece_of: List<Int>,              // for each word
+  pub readonly pieces: List<Piece>,
+  recredits: List<List<Recredit>>,   // for each piece, or else empty
+  pub readonly words: List<Word>,    // Their offsets are within their own pieces.
+  pub readonly piece_of: List<Int>,  // for each word
 }
 
 pub fn Source.new(
@@ -60,6 +56,9 @@ pub fn Source.runs(self) -> List<u64> { words.runs(@words) }
 // The credits of the word at this position.
 pub fn Source.credits_at(self, position: Int) -> Credits { @credits_of(@piece_of[position]) }
 
+// Who first wrote the word at this position.
+pub fn Source.first_writer_at(self, position: Int) -> Str { @first_writer_of(@piece_of[position]) }
+
 // What follows the word at this position in its passage.
 pub fn Source.rest_after(self, position: Int) -> Str {
   :passage(text, _) = @pieces[@piece_of[position]] else panic("words are only in passages")
@@ -79,23 +78,6 @@ fn Source.first_writer_of(self, at: Int) -> Str {
   } else {
     credit.first_writer_of(stored, @recredits[at])
   }
-}
-
-// For each word, whether its line is a long one.
-pub fn Source.long_lines(self) -> List<Bool> {
-  var is_long = List<Bool>(), passed = 0
-  for position, piece in @pieces {
-    :passage(text, _) | :layout(text) = piece else continue
-    for (at, c) in unicode.char_indices(text) {
-      if @piece_of.get(passed) == position and @words[passed].start == at { passed += 1 }
-      if words.is_line_break(c) {
-        is_long.grow_to(passed, passed - is_long.size >= long_line_words)
-      }
-    }
-  }
-
-  is_long.grow_to(passed, passed - is_long.size >= long_line_words)
-  is_long
 }
 
 // Finds text that has no words, such as an emoji. The source's author is preferred to those whom
@@ -166,25 +148,6 @@ spec fn Match.is_part_of(self, whole: Match) -> Bool {
 spec fn Match.confirms_no_guess(self, stretch: Hidden) -> Bool {
   shared = min(stretch.end, @source_start + @size) - max(stretch.start, @source_start)
   shared <= 0 or shared >= 16
-}
-
-// The members who first wrote enough of the match to be sure that it's a copy of their words. Each
-// is counted apart, since two answers to the same pasted question may agree by chance. `counts`
-// says whether the source's word at a position counts.
-pub fn Match.copied_writers(self, source: Source, counts: fn(Int) -> Bool) -> Set<Text> {
-  var word_counts = Map<Text, Int>(), letter_counts = Map<Text, Int>(), writers = Set<Text>()
-  for position in @source_start..@source_start + @size {
-    if not counts(position) { continue }
-    writer = source.first_writer_of(source.piece_of[position])
-    word_counts.increment(writer)
-    letter_counts.get_or_insert(writer, 0) += source.words[position].letters
-  }
-
-  for writer, count in word_counts {
-    if is_long_copy(count, letter_counts[writer]) { writers.add(writer) }
-  }
-
-  writers
 }
 
 // A writer's own sentence may begin, by chance, with the words that came next in what they pasted,
@@ -406,7 +369,7 @@ fn Source.longest_match(self, text: [Word], start: Int) -> Match {
   best
 }
 
-fn Source.is_own(self, position: Int) -> Bool { @first_writer_of(@piece_of[position]) == @author }
+fn Source.is_own(self, position: Int) -> Bool { @first_writer_at(position) == @author }
 
 // How many words both lists begin with.
 fn common_size(a: [Word], b: [Word]) -> Int {
