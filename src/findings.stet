@@ -1,5 +1,6 @@
 // What has been found of a draft's words so far, and which source has the say when several have the
-// same word.
+// same word. Sources are searched in order of age, and the oldest says who wrote a word first
+// (`inherit`), unless the text that its quotation names says otherwise (`defer_to_quoted`).
 import ./access
 import ./certainty { Certainty, revision }
 import ./credit { Credits }
@@ -78,34 +79,52 @@ spec fn keeps_first_writer(was: Finding?, now: Finding?) -> Bool {
   now is some(later) and later.credits.first_writer() == earlier.credits.first_writer()
 }
 
-// An older text may itself be a repeat of a message that this draft's author can't read. The quoted
-// text was credited with both in view, so its first writer replaces the older text's. The exception
-// is a long copy of a message that's older than anything the quoted text could be matched with.
-pub fn Findings.forget_repeats(
+// Clears the words of this match that an older text gave to someone else than the quoted one does,
+// so that they can inherit from it. The older text may itself be a repeat of a message that the
+// draft's author can't read, and the quoted text was credited with both in view.
+//
+// That isn't so if the words are a long copy of a message that's older than anything the quoted
+// text could be matched with, and then they stay as they are.
+pub fn Findings.defer_to_quoted(
   edit self,
   state: State,
   draft: Draft,
   found: Match,
   quoted: Source,
 ) {
-  var origins: Sources? = none
+  var in_messages = List<Rival>()
+  for rival in @rivals(found, quoted) {
+    if rival.is_sure and not access.may_read_id(state, quoted.author, rival.id) {
+      in_messages.push(rival)
+    } else {
+      @words[rival.at] = none
+    }
+  }
+
+  if in_messages.is_empty() { return }
+  in_view = Sources(state, quoted.author, draft.words, found.runs(draft.words))
+  for rival in in_messages {
+    if in_view.has_word_by(rival.at, rival.id) { @words[rival.at] = none }
+  }
+}
+
+// The draft's word at this position was copied from the writing `id`, where it has another first
+// writer than in the text that's quoted.
+type Rival { at: Int, id: Int, is_sure: Bool }
+
+fn Findings.rivals(self, found: Match, quoted: Source) -> List<Rival> {
+  var rivals = List<Rival>()
   for offset in 0..found.size {
     at = found.start + offset
     earlier = @words[at] else continue
-    :copied(older) = earlier.origin else continue
-    first = quoted.credits_at(found.source_start + offset).stored.first_writer()
-    if earlier.credits.stored.first_writer() == first { continue }
-
-    if earlier.certainty is :sure and not access.may_read_id(state, quoted.author, older) {
-      if origins is none {
-        origins = Sources(state, quoted.author, draft.words, found.runs(draft.words))
-      }
-
-      if not (origins is some(known) and known.has_word_by(at, older)) { continue }
+    :copied(id) = earlier.origin else continue
+    credits = quoted.credits_at(found.source_start + offset)
+    if earlier.credits.stored.first_writer() != credits.stored.first_writer() {
+      rivals.push(Rival { at, id, is_sure: earlier.certainty is :sure })
     }
-
-    @words[at] = none
   }
+
+  rivals
 }
 
 // Looks for a section that has no words, such as an emoji. The oldest source to have it has the

@@ -59,7 +59,7 @@ pub fn Quotations.find_in(
     whole.copies(draft.words, runs, whole.hidden(shown))
   }
 
-  for found in copies { findings.forget_repeats(state, draft, found, whole) }
+  for found in copies { findings.defer_to_quoted(state, draft, found, whole) }
 
   has_hidden_words = shown != parts.pieces
   if has_hidden_words { @must_be_found.extend(sections) }
