@@ -1,6 +1,6 @@
 // A new text, split into the sections and words that are looked for in earlier ones.
 import ./markup
-import ./matching { Run }
+import ./matching { Match, Run }
 import ./naming { Naming }
 import ./state { State }
 import ./words { Word }
@@ -61,3 +61,25 @@ pub fn Draft.runs_in(self, section: Section) -> List<Run> {
 pub fn Draft.is_quoted(self, at: Int) -> Bool {
   @sections[@sections.partition_point(section => section.end <= at)].kind is :quoted(_)
 }
+
+const most_stray_words = 3
+
+// A writer's own sentence may begin, by chance, with the words that came next in what they pasted,
+// or end with those that came before. So this drops up to three words at either end of a match if
+// their clause goes on outside it.
+pub fn Draft.without_stray_words(self, found: Match) -> Match {
+  claim result.is_part_of(found)
+  claim result.start <= found.start + 3
+    and result.start + result.size >= found.start + found.size - 3
+
+  Match { start, source_start, size } = found
+  var lead = 0, trail = 0
+  while lead <= most_stray_words and not @has_break_at(start + lead) { lead += 1 }
+  while trail <= most_stray_words and not @has_break_at(start + size - trail) { trail += 1 }
+
+  if lead > most_stray_words { lead = 0 }
+  if trail > most_stray_words { trail = 0 }
+  Match { start: start + lead, source_start: source_start + lead, size: size - lead - trail }
+}
+
+fn Draft.has_break_at(self, at: Int) -> Bool { at == @begins_clause.size or @begins_clause[at] }

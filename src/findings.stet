@@ -5,6 +5,7 @@ import ./access
 import ./certainty { Certainty, revision }
 import ./credit { Credits }
 import ./draft { Draft }
+import ./excerpts
 import ./matching { Match, Source }
 import ./sources { Sources }
 import ./state { State }
@@ -132,7 +133,7 @@ fn Findings.rivals(self, found: Match, quoted: Source) -> List<Rival> {
 pub fn Findings.inherit_symbols(edit self, draft: Draft, section_at: Int, source: Source) {
   if @symbols.has(section_at) { return }
   symbols = draft.sections[section_at].text.trim()
-  @symbols[section_at] = source.credits_for_symbols(symbols) else return
+  @symbols[section_at] = excerpts.credits_for_symbols(source, symbols) else return
 }
 
 // A short match with some other text doesn't count, or a guess could be posted and then quoted.

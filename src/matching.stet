@@ -1,10 +1,9 @@
-// Finds where the words of a new text come from in an earlier one, which is called its source.
+// Finds where the words of a new text come from in an earlier one, which is called its source. A
+// match is grown from a run of words that both have, as far as guesses.stet lets it go.
 import ./credit { Credits, Recredit }
+import ./guesses { are_in_order, confirms_no_guess, Hidden }
 import ./pieces { Piece }
 import ./words { Word }
-
-// Part of a quotation is recognized if it has this many of the source's words in a row.
-const shortest_excerpt = 4
 
 // An unmarked match with this many of one member's words and letters is surely a copy. The letters
 // keep a row of numbers, or a stock phrase in a script where each letter counts as a word, from
@@ -66,12 +65,12 @@ pub fn Source.rest_after(self, position: Int) -> Str {
 }
 
 // These two take the position of a piece.
-fn Source.credits_of(self, at: Int) -> Credits {
+pub fn Source.credits_of(self, at: Int) -> Credits {
   :passage(_, stored) = @pieces[at] else panic("only passages have credits")
   Credits { stored, recredits: @recredits.get(at) else [] }
 }
 
-fn Source.first_writer_of(self, at: Int) -> Str {
+pub fn Source.first_writer_of(self, at: Int) -> Str {
   :passage(_, stored) = @pieces[at] else panic("only passages have credits")
   if @recredits.is_empty() {
     stored.first_writer()
@@ -80,56 +79,11 @@ fn Source.first_writer_of(self, at: Int) -> Str {
   }
 }
 
-// Finds text that has no words, such as an emoji. The source's author is preferred to those whom
-// they quote.
-pub fn Source.credits_for_symbols(self, symbols: Str) -> Credits? {
-  var found: Credits? = none
-  for at, piece in @pieces {
-    if piece is :passage(text, _) and text.contains(symbols) {
-      if @first_writer_of(at) == @author { return @credits_of(at) }
-      if found is none { found = @credits_of(at) }
-    }
-  }
-
-  found
-}
-
-// The source's words in `start..end` are hidden, and `writer` wrote all of them first.
-pub type Hidden { start: Int, end: Int, writer: Text }
-
-spec fn are_in_order(hidden: [Hidden]) -> Bool {
-  every j in 0..hidden.size {
-    hidden[j].start <= hidden[j].end and every i in 0..j { hidden[i].end <= hidden[j].start }
-  }
-}
-
-// `shown` is the source's pieces as readers see them. A hidden emoji has no words, but it parts the
-// shown words around it as any hidden passage does.
-pub fn Source.hidden(self, shown: [Piece]) -> List<Hidden> {
-  claim are_in_order(result)
-
-  var found = List<Hidden>(), end = 0
-  for position, piece in @pieces {
-    start = end
-    while @piece_of.get(end) == position { end += 1 }
-    if piece is not :passage(_, _) or shown[position] is not :removed { continue }
-
-    writer = @first_writer_of(position)
-    if found.last() is some(last) and last.end == start and last.writer == writer {
-      found[found.size - 1].end = end
-    } else {
-      found.push(Hidden { start, end, writer })
-    }
-  }
-
-  found
-}
-
 // `size` words, which begin at `start` in the new text and at `source_start` in the source.
 pub data Match { start: Int, source_start: Int, size: Int }
 
 // Both texts have these words, in this order.
-spec fn Match.is_real(self, text: [Word], source: [Word]) -> Bool {
+pub spec fn Match.is_real(self, text: [Word], source: [Word]) -> Bool {
   0 <= @start <= text.size - @size
     and 0 <= @source_start <= source.size - @size
     and every at in @start..@start + @size {
@@ -138,37 +92,10 @@ spec fn Match.is_real(self, text: [Word], source: [Word]) -> Bool {
 }
 
 // Trimming a match only takes words from its ends.
-spec fn Match.is_part_of(self, whole: Match) -> Bool {
+pub spec fn Match.is_part_of(self, whole: Match) -> Bool {
   whole.start <= @start
     and @start + @size <= whole.start + whole.size
     and @source_start - @start == whole.source_start - whole.start
-}
-
-// It has at least 16 of these hidden words, or none.
-spec fn Match.confirms_no_guess(self, stretch: Hidden) -> Bool {
-  shared = min(stretch.end, @source_start + @size) - max(stretch.start, @source_start)
-  shared <= 0 or shared >= 16
-}
-
-// A writer's own sentence may begin, by chance, with the words that came next in what they pasted,
-// or end with those that came before. So this drops up to three words at either end of a match if
-// their clause goes on outside it. `begins_clause` is about the new text.
-pub fn Match.without_stray_words(self, begins_clause: [Bool]) -> Match {
-  claim result.is_part_of(self)
-  claim result.start <= @start + 3 and result.start + result.size >= @start + @size - 3
-
-  end = @start + @size
-  var lead = 0, trail = 0
-  while lead < shortest_excerpt and not is_break(begins_clause, @start + lead) { lead += 1 }
-  while trail < shortest_excerpt and not is_break(begins_clause, end - trail) { trail += 1 }
-
-  if lead == shortest_excerpt { lead = 0 }
-  if trail == shortest_excerpt { trail = 0 }
-  Match { start: @start + lead, source_start: @source_start + lead, size: @size - lead - trail }
-}
-
-fn is_break(begins_clause: [Bool], at: Int) -> Bool {
-  at == begins_clause.size or begins_clause[at]
 }
 
 // The part of the match that's whole clauses of the source, which may be nothing.
@@ -211,24 +138,6 @@ pub fn runs_in(text: [Word], from: Int, to: Int) -> List<Run> {
 
 pub fn Match.runs(self, text: [Word]) -> List<Run> { runs_in(text, @start, @start + @size) }
 
-// Where a match may be grown from: the first place of each run of shown words, and of each long run
-// of one member's hidden words.
-fn Source.run_positions(self, hidden: [Hidden]) -> Map<u64, Int> {
-  var first_at = Map<u64, Int>(), shown_end = @words.size
-  for Hidden { start, end, .. } in reverse hidden {
-    for offset, hash in reverse words.runs(@words[end..shown_end]) { first_at[hash] = end + offset }
-    for at in reverse start..end {
-      size = long_run_size(@words[at..end]) else continue
-      first_at[words.hash_of(@words[at..][..size])] = at
-    }
-
-    shown_end = start
-  }
-
-  for position, hash in reverse words.runs(@words[..shown_end]) { first_at[hash] = position }
-  first_at
-}
-
 // Grows each of these runs, which are in order, into the whole match that it's part of. A match
 // stops at a tag, since a reply may happen to begin with the word that followed its quotation.
 // Each match ends after the one before it.
@@ -236,11 +145,11 @@ pub fn Source.copies(self, text: [Word], runs: [Run], hidden: [Hidden]) -> List<
   claim every each in result { each.is_real(text, @words) and each.size >= 8 }
   claim if are_in_order(hidden) {
     every each in result {
-      every stretch in hidden { each.confirms_no_guess(stretch) }
+      every stretch in hidden { confirms_no_guess(each, stretch) }
     }
   }
 
-  @grow(text, runs, hidden, @run_positions(hidden))
+  @grow(text, runs, hidden, guesses.run_positions(self, hidden))
 }
 
 // The hashes of the runs that are in the text's matches. `first_runs` has the first of the text's
@@ -251,7 +160,7 @@ pub fn Source.matchable_runs(
   first_runs: Map<u64, Run>,
   hidden: [Hidden],
 ) -> Set<u64> {
-  first_at = @run_positions(hidden)
+  first_at = guesses.run_positions(self, hidden)
   runs = first_at.filter_map((hash, _) => first_runs.get(hash)).sorted_by(run => run.start)
   Set.of(
     @grow(text, runs, hidden, first_at)
@@ -269,7 +178,7 @@ fn Source.grow(
   claim every each in result { each.is_real(text, @words) and each.size >= 8 }
   claim if are_in_order(hidden) {
     every each in result {
-      every stretch in hidden { each.confirms_no_guess(stretch) }
+      every stretch in hidden { confirms_no_guess(each, stretch) }
     }
   }
 
@@ -285,7 +194,7 @@ fn Source.grow(
       size: before + after,
     }
 
-    known = whole.without_guesses(self, hidden, source_start)
+    known = guesses.without_guesses(whole, self, hidden, source_start)
 
     // Two different runs may have the same hash.
     if known.size >= words.run_size and known.covers(start, size) { found.push(known) }
@@ -298,81 +207,8 @@ pub fn Match.covers(self, start: Int, size: Int) -> Bool {
   @start <= start and start + size <= @start + @size
 }
 
-// Too few hidden words for a long copy may be a guess, so the match ends at them just as it would
-// at a wrong one. This keeps the part that has the source's word at `around`.
-fn Match.without_guesses(self, source: Source, hidden: [Hidden], around: Int) -> Match {
-  claim result.is_part_of(self)
-  claim if are_in_order(hidden) {
-    every stretch in hidden { result.confirms_no_guess(stretch) }
-  }
-
-  (first, last) = (@source_start, @source_start + @size)
-  var from = first, to = last
-  for done, stretch in hidden {
-    // So far each stretch is cut away or is long and untouched, and no cut reaches a later one.
-    invariant if are_in_order(hidden) {
-      every i in 0..done {
-        min(hidden[i].end, to) <= max(hidden[i].start, from)
-          or min(hidden[i].end, to) - max(hidden[i].start, from) >= 16
-      }
-        and every i in done..hidden.size {
-          from <= max(hidden[i].start, first) and (to == last or to <= max(hidden[i].start, first))
-        }
-    }
-
-    (start, end) = (max(stretch.start, first), min(stretch.end, last))
-    if start > end or long_run_size(source.words[start..end]) is not none { continue }
-    if end <= around { from = max(from, end) } else { to = min(to, start) }
-  }
-
-  Match { start: @start + from - first, source_start: from, size: to - from }
-}
-
-// Finds the parts of a quotation, which is the words of `text` in `start..end`. One that's shorter
-// than an excerpt has to be there whole.
-pub fn Source.excerpts(self, text: [Word], start: Int, end: Int) -> List<Match> {
-  claim every each in result {
-    each.is_real(text, @words)
-      and start <= each.start <= end - each.size
-      and (each.size >= 4 or each.size == end - start)
-  }
-
-  var found = List<Match>(), at = start
-  while at < end {
-    best = @longest_match(text[..end], at)
-    if best.size >= min(shortest_excerpt, end - start) {
-      found.push(best)
-      at += best.size
-    } else {
-      at += 1
-    }
-  }
-
-  found
-}
-
-// If the source has the words twice, a quotation of it means its author's own.
-fn Source.longest_match(self, text: [Word], start: Int) -> Match {
-  claim result.start == start and result.size >= 0 and result.is_real(text, @words)
-
-  var best = Match { start, source_start: 0, size: 0 }, is_own = false
-  key = text[start].key
-  for source_start, word in @words {
-    if word.key != key { continue }
-    size = common_size(text[start..], @words[source_start..])
-    if size > best.size or (size == best.size and not is_own and @is_own(source_start)) {
-      best = Match { start, source_start, size }
-      is_own = @is_own(source_start)
-    }
-  }
-
-  best
-}
-
-fn Source.is_own(self, position: Int) -> Bool { @first_writer_at(position) == @author }
-
 // How many words both lists begin with.
-fn common_size(a: [Word], b: [Word]) -> Int {
+pub fn common_size(a: [Word], b: [Word]) -> Int {
   claim 0 <= result <= min(a.size, b.size) and every at in 0..result { a[at].key == b[at].key }
   claim result == min(a.size, b.size) or a[result].key != b[result].key
 

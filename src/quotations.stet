@@ -1,7 +1,9 @@
 // Looks for a draft's marked quotations in the writings that they name.
 import ./access
 import ./draft { Draft }
+import ./excerpts
 import ./findings { Findings }
+import ./guesses
 import ./markup { Quoted }
 import ./matching { Match, Source }
 import ./parts { Parts }
@@ -56,7 +58,7 @@ pub fn Quotations.find_in(
   copies = if runs.is_empty() {
     List<Match>()
   } else {
-    whole.copies(draft.words, runs, whole.hidden(shown))
+    whole.copies(draft.words, runs, guesses.hidden_in(whole, shown))
   }
 
   for found in copies { findings.defer_to_quoted(state, draft, found, whole) }
@@ -71,7 +73,7 @@ pub fn Quotations.find_in(
 fn find_section(draft: Draft, edit findings: Findings, position: Int, source: Source) {
   section = draft.sections[position]
   if not section.has_words() { return findings.inherit_symbols(draft, position, source) }
-  for excerpt in source.excerpts(draft.words, section.start, section.end) {
+  for excerpt in excerpts.find(source, draft.words, section.start, section.end) {
     findings.inherit(draft, excerpt, source, :quoted, _ => :sure)
   }
 }

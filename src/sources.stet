@@ -6,7 +6,8 @@
 // tell a right guess at its words from a wrong one.
 import ./access
 import ./clauses
-import ./matching { Hidden, Match, Run, Source }
+import ./guesses { Hidden }
+import ./matching { Match, Run, Source }
 import ./parts { Parts }
 import ./state { State }
 import ./words { Hashes, Word }
@@ -73,7 +74,7 @@ fn partly_hidden(state: State, id: Int, text: [Word], first_runs: Map<u64, Run>)
   shown = cut.shown(state)
   if shown == cut.pieces { return none }
   source = cut.source(state)
-  stretches = source.hidden(shown)
+  stretches = guesses.hidden_in(source, shown)
   PartlyHidden { stretches, matchable: source.matchable_runs(text, first_runs, stretches) }
 }
 

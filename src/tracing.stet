@@ -29,7 +29,7 @@ pub fn trace(state: State, author: Str, text: Str) -> Traced {
     for found in copied.matches(state, id, source, draft.words) {
       if quoted.has_word(draft, id, found.start) { continue }
       evidence = certainty.weigh(state, draft, findings, source, long_lines, found)
-      taken = found.without_stray_words(draft.begins_clause)
+      taken = draft.without_stray_words(found)
       findings.inherit(draft, taken, source, :copied(id), credits => evidence.certainty(credits))
     }
   }
