@@ -98,23 +98,6 @@ pub spec fn Match.is_part_of(self, whole: Match) -> Bool {
     and @source_start - @start == whole.source_start - whole.start
 }
 
-// The part of the match that's whole clauses of the source, which may be nothing.
-pub fn Match.whole_clauses(self, source: Source) -> Match {
-  claim result.is_part_of(self)
-
-  var lead = 0, end = @size
-  while lead < end and not source.has_break_at(@source_start + lead) { lead += 1 }
-  while lead < end and not source.has_break_at(@source_start + end) { end -= 1 }
-  Match { start: @start + lead, source_start: @source_start + lead, size: end - lead }
-}
-
-pub fn Source.has_break_at(self, position: Int) -> Bool {
-  if position == 0 or position == @words.size { return true }
-  if @piece_of[position - 1] != @piece_of[position] { return true }
-  rest = @rest_after(position - 1)
-  words.ends_clause(rest[..@words[position].start - @words[position - 1].end])
-}
-
 // A run of the new text, or a long one. It begins at `start`, in the words `from..to` that lie
 // between two tags.
 pub data Run { start: Int, size: Int, hash: u64, from: Int, to: Int }

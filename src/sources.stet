@@ -10,7 +10,7 @@ import ./guesses { Hidden }
 import ./matching { Match, Run, Source }
 import ./parts { Parts }
 import ./state { State }
-import ./words { Hashes, Word }
+import ./words { Word }
 
 pub type Sources {
   author: Text,
@@ -43,8 +43,8 @@ pub fn Sources.new(state: State, author: Str, text: [Word], take runs: List<Run>
   }
 
   var oldest = copy readable
-  for key, start in clauses_in(state, text, sources.runs) {
-    hashes = words.runs(text[start..][..key.1])
+  for key, start in clauses.indexed_in(state, text, sources.runs) {
+    hashes = words.runs(text[start..][..key.size])
     end = hashes.map(hash => oldest[hash]).max() else panic("whole clauses have runs")
     for row in state.writings.all_with_key(it => it.private_clauses, key).before(end) {
       if not sources.can_match(state, text, row.key(), hashes) { continue }
@@ -133,33 +133,6 @@ fn oldest_readable(state: State, member: Str, hash: u64, counts: fn(Int) -> Bool
     from = state.writings.all_with_key(it => it.party, member).from(id).limit(1).keys().first()
       else return public
     if from == id { return id }
-  }
-}
-
-// The stretches of the text that some message has as whole clauses, each with where it begins.
-fn clauses_in(state: State, text: [Word], runs: [Run]) -> Map<clauses.Key, Int> {
-  hashes = Hashes(text)
-  var sizes_by_hash = Map<u64, List<Int>>(), tried = Set<clauses.Key>()
-  var found = Map<clauses.Key, Int>()
-  for Run { start, hash, to, .. } in runs.filter(run => run.is_long()) {
-    sizes = sizes_by_hash.get_or_insert_by(hash, () => clause_sizes(state, hash))
-    for size in reverse sizes[..sizes.partition_point(size => start + size <= to)] {
-      key = (hash, size, hashes.between(start, start + size))
-      if not tried.add(key) { break }  // The text repeats this stretch, and so the shorter ones.
-      if state.writings.count_by(it => it.private_clauses, key) > 0 { found[key] = start }
-    }
-  }
-
-  found
-}
-
-// The sizes of the indexed stretches that begin with this long run, in order.
-fn clause_sizes(state: State, opening: u64) -> List<Int> {
-  var sizes = List<Int>()
-  loop {
-    rows = state.writings.all_by(it => it.private_clauses).under(opening)
-    later = rows.after((opening, sizes.last() else 0)).limit(1).map(row => row.walk_key().1)
-    sizes.push(later.first() else return sizes)
   }
 }
 
