@@ -17,8 +17,10 @@ pub type Sources {
   runs: List<Run>,            // all of the text's, of both sizes
   first_runs: Map<u64, Run>,  // the first of those with each hash
 
-  // These are by the ids of writings. The second has each one that was looked at.
+  // By the id of a writing, the runs that are followed in it.
   followed: Map<Int, List<Run>> = Map(),
+
+  // By the id of each writing that was looked at. It's none if nothing there is hidden.
   hidden: Map<Int, PartlyHidden?> = Map(),
 }
 
@@ -33,33 +35,51 @@ pub fn Sources.new(state: State, author: Str, text: [Word], take runs: List<Run>
   short_runs = runs.filter(run => not run.is_long())
   var sources = Sources { author, runs, first_runs }
 
-  // These two are by the hashes of short runs, and have `unwritten` if no writing can match one.
-  unwritten = state.writings.size() + 1
-  var readable = Map<u64, Int>()
-  for Run { hash, .. } in short_runs {
-    if readable.has(hash) { continue }
-    found = oldest_readable(state, author, hash, id => sources.can_match(state, text, id, [hash]))
-    readable[hash] = found else unwritten
-  }
-
-  var oldest = copy readable
-  for key, start in clauses.indexed_in(state, text, sources.runs) {
-    hashes = words.runs(text[start..][..key.size])
-    end = hashes.map(hash => oldest[hash]).max() else panic("whole clauses have runs")
-    for row in state.writings.all_with_key(it => it.private_clauses, key).before(end) {
-      if not sources.can_match(state, text, row.key(), hashes) { continue }
-      for hash in hashes { oldest[hash] = min(oldest[hash], row.key()) }
-      break
-    }
-  }
-
+  in_readable = sources.search_readable(state, text, short_runs)
+  in_others_messages = sources.search_others_messages(state, text, in_readable)
   for run in short_runs {
-    (first, own) = (oldest[run.hash], readable[run.hash])
-    if first < own { sources.followed.get_or_insert(first, []).push(run) }
-    if own < unwritten { sources.followed.get_or_insert(own, []).push(run) }
+    if in_others_messages.get(run.hash) is some(id) { sources.follow(run, id) }
+    if in_readable[run.hash] is some(id) { sources.follow(run, id) }
   }
 
   sources
+}
+
+fn Sources.follow(edit self, run: Run, id: Int) { @followed.get_or_insert(id, []).push(run) }
+
+// For each run's hash, the oldest writing that can match it of those that the author may read.
+fn Sources.search_readable(edit self, state: State, text: [Word], runs: [Run]) -> Map<u64, Int?> {
+  author = copy @author
+  var found = Map<u64, Int?>()
+  for Run { hash, .. } in runs {
+    if found.has(hash) { continue }
+    found[hash] = oldest_readable(state, author, hash, id => @can_match(state, text, id, [hash]))
+  }
+
+  found
+}
+
+// For each run's hash, the oldest message that can match it as part of whole clauses. It has only
+// those that are older than the writing in `in_readable`, which are other people's.
+fn Sources.search_others_messages(
+  edit self,
+  state: State,
+  text: [Word],
+  in_readable: Map<u64, Int?>,
+) -> Map<u64, Int> {
+  var found = Map<u64, Int>()
+  for key, start in clauses.indexed_in(state, text, @runs) {
+    hashes = words.runs(text[start..][..key.size])
+    so_far = hashes.map(hash => found.get(hash) else in_readable[hash])
+    id = oldest_with_clauses(state, key, so_far, each => @can_match(state, text, each, hashes))
+      else continue
+    for at, hash in hashes {
+      if so_far[at] is some(known) and known <= id { continue }
+      found[hash] = id
+    }
+  }
+
+  found
 }
 
 // Whether a writing that has these runs can match them, in spite of any hidden words.
@@ -111,6 +131,8 @@ fn match_with(matches: [Match], run: Run) -> Match? {
   if found.covers(run.start, run.size) { found } else { none }
 }
 
+// ## Walking the indexes
+
 // The oldest post or title that has this run and `counts`, or an older message of the member's.
 fn oldest_readable(state: State, member: Str, hash: u64, counts: fn(Int) -> Bool) -> Int? {
   var public: Int? = none
@@ -145,6 +167,26 @@ fn next_message_with(
   counts: fn(Int) -> Bool,
 ) -> Int? {
   for row in state.writings.all_with_key(it => it.private_run, hash).from(from).before(end) {
+    if counts(row.key()) { return row.key() }
+  }
+
+  none
+}
+
+// The oldest message that has these clauses and `counts`. `so_far` has the writing that each of
+// their runs has been found in, and a message that's newer than all of those is of no use.
+fn oldest_with_clauses(
+  state: State,
+  key: clauses.Key,
+  so_far: [Int?],
+  counts: fn(Int) -> Bool,
+) -> Int? {
+  var rows = state.writings.all_with_key(it => it.private_clauses, key)
+  if not so_far.has(none) {
+    rows = rows.before(so_far.filter_map(id => id).max() else panic("whole clauses have runs"))
+  }
+
+  for row in take rows {
     if counts(row.key()) { return row.key() }
   }
 
