@@ -6,10 +6,11 @@ import server/http
 import server/jobs
 import server/members
 import server/saved_state { Tx }
+import ./erasure_check { is_erased_form }
 import ./invariants { is_clear_of, is_valid }
 import ./pieces
 import ./removal
-import ./state { database, is_erased_form, State, Writing }
+import ./state { database, State, Writing }
 
 pub fn add_jobs(edit router: http.Router<Text>) {
   router.background(

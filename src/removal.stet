@@ -3,10 +3,11 @@
 // immediate.
 import ./credit { Credit, Recredit }
 import ./disputes { Cover, Disputes, Marks }
+import ./erasure_check { may_be_left, may_become }
 import ./holes { Shift, Span }
 import ./invariants { has_clear_marks }
 import ./pieces { Piece }
-import ./state { Departure, may_be_left, may_become, State, Verdict }
+import ./state { Departure, State, Verdict }
 
 // A doubtful passage is hidden until a moderator keeps it. An echo is never hidden just because the
 // member who repeated it is away, since someone else wrote it first.
