@@ -6,6 +6,7 @@ import server/http { Created, Reply, Request, Response, SignedIn }
 import server/verbs { Verbs }
 import ./access
 import ./disputes { Claim }
+import ./doubts
 import ./invariants { has_only_disputed }
 import ./paging { Paging }
 import ./reading { Covering, Reading }
@@ -100,8 +101,17 @@ fn wrote_earlier(state: State, member: Str, owner: Str, new: NewClaim) -> Bool {
   reading.wrote_earlier(removal.if_staying(copy state, member), member, owner, new.source, new.text)
 }
 
-// Gives back the words that were copied while this member's claim was upheld.
-pub fn release_copies(edit state: State, member: Str, position: Int) {
+// If this position is an upheld claim's, gives back the words that were copied while it was.
+pub fn release_if_upheld(edit state: State, id: Int, position: Int) {
+  claim has_only_disputed(old state, state)
+
+  member = state.disputes_in(id).claim_at(position)?.member else return
+  if state.verdicts.get((member, id, position)) == some(:remove) {
+    release_copies(edit state, member, position)
+  }
+}
+
+fn release_copies(edit state: State, member: Str, position: Int) {
   claim has_only_disputed(old state, state)
 
   for id in state.disputes.all_with_key(it => it.party, member).keys() {
@@ -110,8 +120,9 @@ pub fn release_copies(edit state: State, member: Str, position: Int) {
     disputed = state.disputes_in(id)
     left = disputed.without_copies_of(position)
     if left == disputed { continue }
+    earlier = doubts.in_writing(state, id)
     state.set_disputes(id, left)
-    state.discard_spent_verdicts(id, disputed.doubts())
+    doubts.discard_spent_verdicts(edit state, id, earlier)
   }
 }
 

@@ -5,6 +5,7 @@ import random
 import server/saved_state
 import ./claims { NewClaim }
 import ./departures
+import ./doubts
 import ./erasure
 import ./objections
 import ./pieces
@@ -35,17 +36,11 @@ fn Both.add(edit self, author: Member, to: Member?, draft: List<Word>) {
 
 // The ids, positions and texts of the passages and claims that are in doubt for this member.
 fn Both.doubts(self, member: Member) -> List<(Int, Int, Text)> {
-  var doubts = List<(Int, Int, Text)>(), id = 0
+  var found = List<(Int, Int, Text)>(), id = 0
   loop {
-    id = @state.next_doubting(member.name, id) else return doubts
-    for position, piece in @state.writing(id).pieces {
-      if @state.is_in_doubt(member.name, id, position) {
-        doubts.push((id, position, piece.rendered()))
-      }
-    }
-
-    for each in @state.disputes_in(id).claims.filter(each => each.member == member.name) {
-      doubts.push((id, each.position, claims.text_of(@state, id, each)))
+    id = doubts.next_writing(@state, member.name, id) else return found
+    for doubt in doubts.about(@state, member.name, id) {
+      found.push((id, doubt.position, doubt.text(@state)))
     }
   }
 }
@@ -61,7 +56,8 @@ fn Both.decide(edit self, edit rng: random.Rng, member: Member) {
 
 fn Both.give_verdict(edit self, member: Member, at: Int, is_kept: Bool) {
   (id, position, _) = @doubts(member)[at]
-  suspects = @model.away.keys().filter(other => @state.is_in_doubt(other.name, id, position))
+  suspects =
+    @model.away.keys().filter(other => doubts.is_in_doubt(@state, other.name, id, position))
   tx = saved_state.fake_tx("mod", now)
   review.give_verdict(edit @state, tx, id, position, if is_kept { :keep } else { :remove })
   @model.decide(@model.doubts(member)[at], is_kept)
@@ -127,10 +123,11 @@ fn Both.compare(self) {
   }
 
   for member in Member.all {
-    doubts = @model.doubts(member)
+    planned = @model.doubts(member)
     expect @doubts(member).map(((id, _, text)) => (id, text))
-      == doubts.map(doubt => (doubt.id, doubt.text))
-    expect @state.count_undecided(member.name) == doubts.count(doubt => doubt.is_kept is none)
+      == planned.map(doubt => (doubt.id, doubt.text))
+    expect doubts.count_undecided(@state, member.name)
+      == planned.count(doubt => doubt.is_kept is none)
 
     // The moderator who reads this may be party to a message.
     expect @state.records.all().under(member.name).values().map(entry => {

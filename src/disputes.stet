@@ -107,6 +107,16 @@ pub fn Disputes.has_doubt(self, suspect: Str, position: Int) -> Bool {
     or @claims.any(each => each.member == suspect and each.position == position)
 }
 
+pub fn Disputes.claim_at(self, position: Int) -> read Claim? { with_position(@claims, position) }
+
+pub fn Disputes.ended_claim_at(self, position: Int) -> read Claim? {
+  with_position(@ended, position)
+}
+
+fn with_position(claims: [Claim], position: Int) -> read Claim? {
+  claims.first_where(each => each.position == position)
+}
+
 // `spans` is by the position of a passage, in a writing that has `size` pieces.
 pub fn Disputes.add_claim(edit self, made: Claim, spans: Map<Int, List<Span>>, size: Int) {
   claim has_only_added(old self, self, made.member)
@@ -136,6 +146,18 @@ pub fn Disputes.doubts(self) -> List<(Text, Int)> {
     }
   }
 
+  @passage_doubts() + @claims.map(each => (each.member, each.position))
+}
+
+// Those of them that aren't claims.
+pub fn Disputes.passage_doubts(self) -> List<(Text, Int)> {
+  claim every (suspect, position) in result { @at(position).has_doubt(suspect) }
+  claim every suspect: Text {
+    every position: Int {
+      not @at(position).has_doubt(suspect) or result.has((suspect, position))
+    }
+  }
+
   var found = List<(Text, Int)>()
   for position, marks in @marks {
     invariant every suspect: Text {
@@ -149,7 +171,7 @@ pub fn Disputes.doubts(self) -> List<(Text, Int)> {
     }
   }
 
-  found + @claims.map(each => (each.member, each.position))
+  found
 }
 
 // Everyone whom these name, in no order and perhaps more than once.

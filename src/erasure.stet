@@ -6,9 +6,9 @@ import server/http
 import server/jobs
 import server/members
 import server/saved_state { Tx }
+import ./doubts
 import ./erasure_check { is_erased_form }
 import ./invariants { is_clear_of, is_valid }
-import ./pieces
 import ./removal
 import ./state { database, State, Writing }
 
@@ -124,7 +124,7 @@ spec fn has_only_erased(before: State, after: State) -> Bool {
     }
     and every key: (Text, Int, Int) {
       after.verdicts.row(key) == before.verdicts.row(key)
-        or (after.verdicts.row(key) is none and not after.is_in_doubt(key.0, key.1, key.2))
+        or (after.verdicts.row(key) is none and not doubts.is_in_doubt(after, key.0, key.1, key.2))
     }
 }
 
@@ -145,6 +145,7 @@ fn settle(edit state: State, start: State, id: Int) {
   claim state.writing(id).pieces == removal.settled(start, id)
 
   (writing, disputed) = (state.writing(id), state.disputes_in(id))
+  earlier = doubts.in_writing(state, id)
   settled = removal.settled(start, id)
   left = removal.settled_disputes(start, id, settled)
   if settled != writing.pieces {
@@ -152,7 +153,7 @@ fn settle(edit state: State, start: State, id: Int) {
   }
 
   if left != disputed { state.set_disputes(id, left) }
-  state.discard_spent_verdicts(id, pieces.doubts(writing.pieces) + disputed.doubts())
+  doubts.discard_spent_verdicts(edit state, id, earlier)
 }
 
 // Removes a batch of the rows that are only about the member, and returns whether there were any.

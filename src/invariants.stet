@@ -1,6 +1,7 @@
 // What's true of the stored data after any sequence of changes. A new server starts out like this,
 // and `State.rules` has every route and job prove that it stays so.
 import ./disputes { Marks }
+import ./doubts
 import ./state { State }
 
 pub spec fn is_valid(state: State) -> Bool {
@@ -63,7 +64,7 @@ pub spec fn has_only_disputed(before: State, after: State) -> Bool {
     and after.verdicts.has_same_origin(before.verdicts)
     and every key: (Text, Int, Int) {
       after.verdicts.row(key) == before.verdicts.row(key)
-        or (after.verdicts.row(key) is none and not after.is_in_doubt(key.0, key.1, key.2))
+        or (after.verdicts.row(key) is none and not doubts.is_in_doubt(after, key.0, key.1, key.2))
     }
     and every member: Text {
       every id: Int {

@@ -4,6 +4,7 @@ import json { Json }
 import server/http { Request, SignedIn }
 import server/verbs { Verbs }
 import ./access
+import ./doubts
 import ./paging { Paging }
 import ./pieces { Piece }
 import ./removal
@@ -28,7 +29,7 @@ fn summarize(caller: SignedIn<Text>, request: Request) -> Summary {
     staying = removal.if_staying(copy state, caller.id)
     leaving = removal.if_leaving(copy state, caller.id)
     var summary = Summary {
-      doubtful_passages: state.count_undecided(caller.id),
+      doubtful_passages: doubts.count_undecided(state, caller.id),
       reactions: state.reactions.count_by(it => it.member, caller.id),
     }
 
@@ -114,7 +115,7 @@ fn change_in(staying: State, leaving: State, member: Str, id: Int) -> Change? {
   for position, piece in before {
     if piece is not :passage(_, _) { continue }
     is_undecided = not leaving.verdicts.has((member, id, position))
-    if leaving.is_in_doubt(member, id, position) and is_undecided {
+    if doubts.is_in_doubt(leaving, member, id, position) and is_undecided {
       doubtful.push(piece.rendered())
     }
   }

@@ -40,38 +40,6 @@ pub fn State.set_disputes(edit self, id: Int, take disputed: Disputes) {
   if disputed.is_empty() { @disputes.remove(id) } else { @disputes.put(id, disputed) }
 }
 
-// Whether there's a doubt at that position, with this member as its suspect.
-pub fn State.is_in_doubt(self, suspect: Str, id: Int, position: Int) -> Bool {
-  is_stored = @writings.read(id, writing => {
-    writing.pieces.get(position) is some(piece) and piece.is_in_doubt(suspect)
-  })
-
-  is_stored == some(true)
-    or @disputes.read(id, disputed => disputed.has_doubt(suspect, position)) == some(true)
-}
-
-// `doubts` has the suspects and positions of a writing's doubts, some of which may have ended.
-pub fn State.discard_spent_verdicts(edit self, id: Int, doubts: [(Text, Int)]) {
-  claim has_only_discarded(old self, self, id)
-
-  for (suspect, position) in doubts {
-    invariant has_only_discarded(old self, self, id)
-
-    if not @is_in_doubt(suspect, id, position) { @verdicts.remove((suspect, id, position)) }
-  }
-}
-
-pub spec fn has_only_discarded(before: State, after: State, id: Int) -> Bool {
-  identical(after, State { ..before, verdicts: after.verdicts })
-    and after.verdicts.has_same_origin(before.verdicts)
-    and every key: (Text, Int, Int) {
-      after.verdicts.row(key) == before.verdicts.row(key)
-        or (after.verdicts.row(key) is none
-          and key.1 == id
-          and not before.is_in_doubt(key.0, id, key.2))
-    }
-}
-
 // What's to be erased from a passage for claims that were upheld, whose members have gone.
 pub fn State.due_spans(self, id: Int, marks: Marks) -> List<Span> {
   claim every span: Span {
@@ -87,11 +55,6 @@ pub fn State.due_spans(self, id: Int, marks: Marks) -> List<Span> {
 
 fn State.is_due(self, id: Int, cover: Cover) -> Bool {
   @is_gone(cover.member) and @verdicts.get((cover.member, id, cover.claimed_at)) == some(:remove)
-}
-
-pub fn State.count_undecided(self, member: Str) -> Int {
-  doubts = @writings.sum_by(it => it.suspect, member) + @disputes.sum_by(it => it.suspect, member)
-  doubts - @verdicts.count_under(member)
 }
 
 // The first writing after this id whose credits or disputes name the member.
@@ -116,12 +79,4 @@ pub fn State.next_naming(self, member: Str, after: Int) -> Int? {
   }
 
   paging.earlier(credited.limit(1).keys().first(), named.limit(1).keys().first())
-}
-
-// The first writing after this id that has a doubt about the member.
-pub fn State.next_doubting(self, member: Str, after: Int) -> Int? {
-  paging.earlier(
-    @writings.all_with_key(it => it.suspect, member).after(after).limit(1).keys().first(),
-    @disputes.all_with_key(it => it.suspect, member).after(after).limit(1).keys().first(),
-  )
 }

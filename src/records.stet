@@ -7,10 +7,10 @@ import server/members { Members }
 import server/verbs { Verbs }
 import ./access
 import ./claims
+import ./doubts
 import ./markup
 import ./paging { Paging }
 import ./removal
-import ./review
 import ./state { database, Reason, State, Verdict }
 
 pub fn add_routes(edit router: http.Router<Text>) {
@@ -99,9 +99,9 @@ spec fn is_on_record(state: State, member: Str, view: EntryView) -> Bool {
 pub fn text_of(state: State, reader: Str, id: Int, position: Int) -> Text {
   claim may_be_read(state, reader, id, position, result)
 
-  if review.find_doubt(state, id, position) is some(doubt) { return doubt.text }
+  if doubts.up_for_review(state, id, position).first() is some(doubt) { return doubt.text(state) }
   if not access.may_read_id(state, reader, id) { return markup.placeholder }
-  if state.disputes_in(id).ended.first_where(each => each.position == position) is some(claimed) {
+  if state.disputes_in(id).ended_claim_at(position) is some(claimed) {
     return claims.text_of(state, id, claimed)
   }
 
@@ -112,7 +112,7 @@ pub fn text_of(state: State, reader: Str, id: Int, position: Int) -> Text {
 // The text is a doubt that's up for review, or no words at all. Or else it's from a writing that
 // the moderator may read, and is one passage as readers see it or what's left of one claim's text.
 spec fn may_be_read(state: State, reader: Str, id: Int, position: Int, text: Str) -> Bool {
-  if text == "[removed]" or review.is_up_for_review(state, id, position, text) { return true }
+  if text == "[removed]" or doubts.is_up_for_review(state, id, position, text) { return true }
   is_passage = removal.shown(state, id).get(position) is some(seen) and text == seen.rendered()
   is_claim = any each in state.disputes_in(id).ended {
     each.position == position and text == claims.text_of(state, id, each)

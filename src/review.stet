@@ -6,14 +6,12 @@ import server/saved_state { Tx }
 import server/verbs { Verbs }
 import ./access
 import ./claims
-import ./credit { Credit }
 import ./departures { discards_disputes }
-import ./disputes { Claim, Disputes }
+import ./doubts { Doubt }
 import ./erasure
 import ./paging { Paging }
-import ./pieces
 import ./removal
-import ./state { database, Departure, Entry, Reason, State, Verdict, Writing }
+import ./state { database, Departure, Entry, Reason, State, Verdict }
 
 pub fn add_routes(edit router: http.Router<Text>) {
   router.read("GET /departures", list_departures)
@@ -52,7 +50,7 @@ fn list_departures(_: Staff<Text>, request: Request, paging: Paging) -> Departur
   people = database.members()
   database.read(request, state => {
     page = state.departures.all().page(paging.from, paging.limit, (member, departure) => {
-      undecided = state.count_undecided(member)
+      undecided = doubts.count_undecided(state, member)
       some(DepartureSummary {
         member,
         name: people.get(member)?.name,
@@ -87,15 +85,15 @@ fn view_doubts(state: State, member: Str, paging: Paging) -> DoubtList {
 
   if not state.is_away(member) { fail error.not_found() }
   page = paging.by_id(
-    after => state.next_doubting(member, after),
+    after => doubts.next_writing(state, member, after),
     id => some(doubts_in(state, member, id)),
-    doubts => doubts.sum(doubt => doubt.text.size),
+    views => views.sum(view => view.text.size),
   )
-  prove every doubts in page.items {
-    every view in doubts { view.is_up_for_review(state) }
+  prove every views in page.items {
+    every view in views { view.is_up_for_review(state) }
   }
 
-  DoubtList { doubts: page.items.flat_map(doubts => doubts), next: page.next }
+  DoubtList { doubts: page.items.flat_map(views => views), next: page.next }
 }
 
 fn doubts_in(state: State, member: Str, id: Int) -> List<DoubtView> {
@@ -103,109 +101,22 @@ fn doubts_in(state: State, member: Str, id: Int) -> List<DoubtView> {
     every view in result { view.is_up_for_review(state) }
   }
 
-  (writing, disputed) = (state.writing(id), state.disputes_in(id))
-  var views = List<DoubtView>()
-  for position in 0..writing.pieces.size {
-    doubt = doubt_at(writing, disputed, position, member) else continue
-    views.push(view_doubt(state, id, position, doubt))
-  }
+  doubts.about(state, member, id).map(doubt => view_doubt(state, doubt))
+}
 
-  for each in disputed.claims {
-    if each.member == member {
-      views.push(view_doubt(state, id, each.position, claim_doubt(state, id, each)))
-    }
+fn view_doubt(state: State, doubt: Doubt) -> DoubtView {
+  Doubt { id, position, .. } = doubt
+  DoubtView {
+    id,
+    position,
+    reason: doubt.reason(),
+    text: doubt.text(state),
+    verdict: doubt.verdict(state),
   }
-
-  views
 }
 
 spec fn DoubtView.is_up_for_review(self, state: State) -> Bool {
-  is_up_for_review(state, @id, @position, @text)
-}
-
-// The text is one doubtful passage or one claim's, and no more. The member whose words it may be is
-// away.
-pub spec fn is_up_for_review(state: State, id: Int, position: Int, text: Str) -> Bool {
-  disputed = state.disputes_in(id)
-  is_passage = state.writings.row(id) is some(writing)
-    and writing.pieces.get(position) is some(piece)
-    and piece is :passage(_, credit)
-    and text == piece.rendered()
-    and (has_suspect_away(state, credit)
-      or any each in disputed.at(position).recredits { has_suspect_away(state, each.credit()) })
-
-  is_passage or any each in disputed.claims {
-    each.position == position
-      and state.is_away(each.member)
-      and text == claims.text_of(state, id, each)
-  }
-}
-
-spec fn has_suspect_away(state: State, credit: Credit) -> Bool {
-  match credit {
-    :sure(_) => false
-    :echo(suspect, _) | :misquote(_, suspect, _) => state.is_away(suspect)
-    :echoed_misquote(first, _, quoted, _) => state.is_away(first) or state.is_away(quoted)
-  }
-}
-
-// `original` is the suspect's writing that the passage is said to come from.
-pub data Doubt { text: Text, suspect: Text, reason: Reason, original: Int? = none }
-
-fn doubt_at(writing: Writing, disputed: Disputes, position: Int, suspect: Str) -> Doubt? {
-  (piece, marks) = (try writing.pieces.get(position), disputed.at(position))
-  :passage(_, credit) = piece else return none
-  if not credit.is_suspect(suspect) and not marks.has_doubt(suspect) { return none }
-
-  text = piece.rendered()
-  if credit.misquoted() is some((quoted, source)) and quoted == suspect {
-    return Doubt { text, suspect, reason: :altered_quote, original: source }
-  }
-
-  Doubt {
-    text,
-    suspect,
-    reason: if marks.objected_to.has(suspect) { :objection } else { :short_match },
-  }
-}
-
-fn claim_doubt(state: State, id: Int, claimed: Claim) -> Doubt {
-  text = claims.text_of(state, id, claimed)
-  Doubt { text, suspect: claimed.member, reason: :claimed, original: claimed.source }
-}
-
-// Returns none unless it's in the list of doubts about someone who is away.
-pub fn find_doubt(state: State, id: Int, position: Int) -> Doubt? {
-  claim if result is some(doubt) { is_up_for_review(state, id, position, doubt.text) }
-
-  suspects = suspects_away(state, id, position)
-  (suspect, disputed) = (try suspects.first(), state.disputes_in(id))
-  if disputed.claims.first_where(each => each.position == position and each.member == suspect)
-      is some(claimed) {
-    return claim_doubt(state, id, claimed)
-  }
-
-  doubt_at(state.writing(id), disputed, position, suspect) else panic("it's in doubt")
-}
-
-// A moderator can reach a passage only while it's in doubt, and a suspect is away.
-fn suspects_away(state: State, id: Int, position: Int) -> List<Text> {
-  claim result.is_empty() or state.writings.row(id) is not none
-  claim if state.writings.row(id) is not none {
-    every suspect: Text {
-      result.has(suspect) == (state.is_in_doubt(suspect, id, position) and state.is_away(suspect))
-    }
-  }
-
-  writing = state.writings.get(id) else return []
-  doubts = pieces.doubts(writing.pieces) + state.disputes_in(id).doubts()
-  suspects = doubts.filter(((suspect, at)) => at == position and state.is_away(suspect))
-  suspects.map(((suspect, _)) => suspect)
-}
-
-fn view_doubt(state: State, id: Int, position: Int, doubt: Doubt) -> DoubtView {
-  verdict = state.verdicts.get((doubt.suspect, id, position))
-  DoubtView { id, position, reason: doubt.reason, text: doubt.text, verdict }
+  doubts.is_up_for_review(state, @id, @position, @text)
 }
 
 // `context` is the writing that the passage is in, and `original` is the one that it claims to
@@ -242,15 +153,11 @@ fn view_details(state: State, moderator: Str, id: Int, position: Int) -> DoubtDe
     }
   }
 
-  doubt = error.found(find_doubt(state, id, position))
-  var details = DoubtDetails {
-    doubt: view_doubt(state, id, position, doubt),
-    context: none,
-    original: none,
-  }
+  doubt = error.found(doubts.up_for_review(state, id, position).first())
+  var details = DoubtDetails { doubt: view_doubt(state, doubt), context: none, original: none }
 
   if access.may_read_id(state, moderator, id) { details.context = removal.shown_text(state, id) }
-  if doubt.original is some(source) and access.may_read_id(state, moderator, source) {
+  if doubt.original() is some(source) and access.may_read_id(state, moderator, source) {
     details.original = removal.shown_text(removal.if_staying(copy state, doubt.suspect), source)
   }
 
@@ -278,7 +185,7 @@ pub fn give_verdict(edit state: State, tx: Tx, id: Int, position: Int, verdict: 
   claim if succeeds {
     every key: (Text, Int) {
       if state.is_away(key.0)
-          and state.is_in_doubt(key.0, id, position)
+          and doubts.is_in_doubt(state, key.0, id, position)
           and is_next(old state, key) {
         state.records.row(key) is some(entry) and says(entry, tx, id, position, verdict)
       } else {
@@ -287,15 +194,12 @@ pub fn give_verdict(edit state: State, tx: Tx, id: Int, position: Int, verdict: 
     }
   }
 
-  if state.disputes_in(id).claims.first_where(each => each.position == position) is some(claimed)
-      and state.verdicts.get((claimed.member, id, position)) == some(:remove)
-      and verdict is :keep {
-    claims.release_copies(edit state, claimed.member, position)
-  }
+  if verdict is :keep { claims.release_if_upheld(edit state, id, position) }
 
-  suspects = suspects_away(state, id, position)
-  if suspects.is_empty() { fail error.not_found() }
-  add_entries(edit state, tx, suspects, id, position, verdict)
+  decided = doubts.up_for_review(state, id, position)
+  if decided.is_empty() { fail error.not_found() }
+  add_entries(edit state, tx, decided, id, position, verdict)
+  suspects = decided.map(doubt => doubt.suspect)
   spec start = state
   for done, suspect in suspects {
     invariant every key: (Text, Int, Int) {
@@ -317,7 +221,7 @@ pub fn give_verdict(edit state: State, tx: Tx, id: Int, position: Int, verdict: 
 fn add_entries(
   edit state: State,
   tx: Tx,
-  suspects: [Text],
+  decided: [Doubt],
   id: Int,
   position: Int,
   verdict: Verdict,
@@ -325,7 +229,7 @@ fn add_entries(
   claim identical(state, State { ..old state, records: state.records })
   claim state.records.has_same_origin((old state).records)
   claim every key: (Text, Int) {
-    if suspects.has(key.0) and is_next(old state, key) {
+    if decided.any(doubt => doubt.suspect == key.0) and is_next(old state, key) {
       (old state).records.row(key) is none
         and state.records.row(key) is some(entry)
         and says(entry, tx, id, position, verdict)
@@ -334,8 +238,7 @@ fn add_entries(
     }
   }
 
-  (writing, disputed) = (state.writing(id), state.disputes_in(id))
-  keys = Set.of(suspects.map(suspect => (suspect, state.records.count_under(suspect) + 1)))
+  keys = Set.of(decided.map(doubt => (doubt.suspect, state.records.count_under(doubt.suspect) + 1)))
   for key in keys {
     invariant every other: (Text, Int) {
       if keys.has(other) and not _rest.has(other) {
@@ -347,7 +250,8 @@ fn add_entries(
       }
     }
 
-    reason = doubt_at(writing, disputed, position, key.0)?.reason else :claimed
+    doubt = decided.first_where(each => each.suspect == key.0) else panic("each key is a doubt's")
+    reason = doubt.reason()
     entry = Entry { id, position, reason, verdict, moderator: tx.user_id, at: tx.now }
     state.records.insert(key, entry)
   }

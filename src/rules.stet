@@ -207,7 +207,8 @@ fn verdicts_are_by_moderator(before: State, after: State, tx: Tx) -> Bool {
 
 fn verdicts_last(before: State, after: State) -> Bool {
   after.verdicts.all_changes(before.verdicts, ((suspect, id, position), _, verdict) => {
-    (verdict is not none) == (after.is_away(suspect) and after.is_in_doubt(suspect, id, position))
+    (verdict is not none)
+      == (after.is_away(suspect) and doubts.is_in_doubt(after, suspect, id, position))
   })
 }
 

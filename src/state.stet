@@ -8,6 +8,7 @@ import server/store
 import ./access
 import ./clauses
 import ./disputes { Cover, Disputes, Marks }
+import ./doubts
 import ./erasure_check { is_erased_form }
 import ./holes { Span }
 import ./invariants
