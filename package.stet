@@ -8,6 +8,6 @@ limits src/main.stet
   may edit ($DATA or data) including $MORE_DATA
   // The proofs in `State.rules` cover every change.
   nobody may use saved_state.Tx.skip_proof
-  // Other routes get text from removal.shown_text, and can't look past a departure.
-  only src/preview, src/reading, src/removal, src/tracing may use src/pieces.render
-  only src/claims, src/preview, src/review may use src/removal.if_staying
+  // Other routes get text from hiding.shown_text, and can't look past a departure.
+  only src/hiding, src/preview, src/reading, src/tracing may use src/pieces.render
+  only src/claims, src/preview, src/review may use src/hiding.if_staying

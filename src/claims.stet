@@ -7,10 +7,10 @@ import server/verbs { Verbs }
 import ./access
 import ./disputes { Claim }
 import ./doubts
+import ./hiding
 import ./invariants { has_only_disputed }
 import ./paging { Paging }
 import ./reading { Covering, Reading }
-import ./removal
 import ./state { database, State, Verdict }
 
 pub fn add_routes(edit router: http.Router<Text>) {
@@ -87,7 +87,7 @@ fn find_covering(state: State, member: Str, new: NewClaim, now: Moment) -> Cover
   is_own_source = state.writings.read(new.source, writing => writing.author == member) == some(true)
   if not is_own_source or not access.may_read_id(state, member, new.id) { fail error.not_found() }
 
-  covering = Reading(removal.if_staying(copy state, member), member, new.id).cover(new.text)
+  covering = Reading(hiding.if_staying(copy state, member), member, new.id).cover(new.text)
     else fail error.bad_request("the text has to be there, without tags, and have a word to claim")
   if new.source >= new.id { fail not_first() }
   covering
@@ -98,7 +98,7 @@ fn not_first() -> error.Error {
 }
 
 fn wrote_earlier(state: State, member: Str, owner: Str, new: NewClaim) -> Bool {
-  reading.wrote_earlier(removal.if_staying(copy state, member), member, owner, new.source, new.text)
+  reading.wrote_earlier(hiding.if_staying(copy state, member), member, owner, new.source, new.text)
 }
 
 // If this position is an upheld claim's, gives back the words that were copied while it was.
@@ -128,7 +128,7 @@ fn release_copies(edit state: State, member: Str, position: Int) {
 
 // What a claim's member and the moderators get as its text.
 pub fn text_of(state: State, id: Int, claimed: Claim) -> Text {
-  Reading(removal.if_staying(copy state, claimed.member), claimed.member, id)
+  Reading(hiding.if_staying(copy state, claimed.member), claimed.member, id)
     .text_at(claimed.occurrences)
 }
 

@@ -7,12 +7,12 @@ import ./claims { NewClaim }
 import ./departures
 import ./doubts
 import ./erasure
+import ./hiding
 import ./objections
 import ./pieces
 import ./plain_forum { draw, Forum }
 import ./plain_text { Member, spell, Word }
 import ./records
-import ./removal
 import ./review
 import ./state { Departure, Place, State }
 import ./words
@@ -118,7 +118,7 @@ fn Both.leave_or_go_on(edit self, edit rng: random.Rng, member: Member) {
 
 fn Both.compare(self) {
   for id in 1..=@model.writings.size {
-    expect removal.shown_text(@state, id) == @model.shown(id)
+    expect hiding.shown_text(@state, id) == @model.shown(id)
     expect pieces.render(@state.writing(id).pieces) == @model.stored(id)
   }
 
@@ -277,7 +277,7 @@ test "however parts of a text are passed on, each word goes with its writer alon
     both.state.departures.put(member.name, Departure { grace_ends: Moment.epoch(), stage: :swept })
     if rng.below(2) == 0 { both.sweep(member) }
     for at, post in posts {
-      expect removal.shown_text(both.state, at + 1)
+      expect hiding.shown_text(both.state, at + 1)
         == spell(post, word => not leavers.any(leaver => word.spelling.starts_with(leaver.name)))
     }
   }
@@ -298,7 +298,7 @@ test "a late copy is hidden if it has 16 words and 50 letters, whatever else has
     part = original[rng.below(8)..].first_items(14 + rng.below(10))
     is_long = part.size >= 16 and part.sum(word => word.size) >= 50
     id = both.post(draw(edit rng, [Member.bo, :cy]), part.join(" "))
-    expect removal.shown_text(both.state, id) == if is_long { "[removed]" } else { part.join(" ") }
+    expect hiding.shown_text(both.state, id) == if is_long { "[removed]" } else { part.join(" ") }
   }
 }
 
@@ -319,7 +319,7 @@ test "nothing that's quoted as mine is shown once I leave, however often it's al
 
   both.state.departures.put("ann", Departure { grace_ends: Moment.epoch() })
   for id in ids {
-    expect removal.shown_text(both.state, id) == "[quote=1][removed][/quote]"
+    expect hiding.shown_text(both.state, id) == "[quote=1][removed][/quote]"
   }
 }
 
@@ -341,7 +341,7 @@ test "nor is anything that's quoted as my message, however far it's passed on" (
 
   both.state.departures.put("ann", Departure { grace_ends: Moment.epoch() })
   for at, quotes in posts {
-    expect removal.shown_text(both.state, at + 2)
+    expect hiding.shown_text(both.state, at + 2)
       == spell([Word { spelling: "[removed]", quotes }], _ => true)
   }
 }
@@ -509,13 +509,13 @@ test "short lines bring nothing on view, whoever leaves" (seed: u64) {
   }
 
   for member in Member.all {
-    away = forums.map(both => removal.if_leaving(copy both.state, member.name))
+    away = forums.map(both => hiding.if_leaving(copy both.state, member.name))
     for id in 1..=16 { expect shown_words(away[0], id) == shown_words(away[1], id) }
   }
 }
 
 fn shown_words(state: State, id: Int) -> List<u64> {
-  removal.shown(state, id).flat_map(piece => {
+  hiding.shown(state, id).flat_map(piece => {
     :passage(text, _) = piece else return []
     words.split(text).map(word => word.key)
   })
@@ -542,7 +542,7 @@ test "whatever I write around a copy stays exactly, when its writer leaves" (
   _ = both.post(:ann, "Well. {copied} {marks[source_mark]}7 more")
   id = both.post(:bo, opening + copied + closing)
   both.erase(:ann)
-  expect removal.shown_text(both.state, id) == "{opening}[removed]{closing}"
+  expect hiding.shown_text(both.state, id) == "{opening}[removed]{closing}"
 }
 
 // The words, with anything at all between them.
@@ -568,5 +568,5 @@ test "my sentences beside a paste keep three words that its source goes on with"
   closing = "{draw(edit rng, [" ", "\n\n"])}{after.first_items(rng.below(4)).join(" ")} tonight."
   id = both.post(:bo, "{opening}{copied}.{closing}")
   both.erase(:ann)
-  expect removal.shown_text(both.state, id) == "{opening}[removed]{closing}"
+  expect hiding.shown_text(both.state, id) == "{opening}[removed]{closing}"
 }

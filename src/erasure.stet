@@ -9,7 +9,7 @@ import server/saved_state { Tx }
 import ./doubts
 import ./erasure_check { is_erased_form }
 import ./invariants { is_clear_of, is_valid }
-import ./removal
+import ./settling
 import ./state { database, State, Writing }
 
 pub fn add_jobs(edit router: http.Router<Text>) {
@@ -142,12 +142,12 @@ fn settle(edit state: State, start: State, id: Int) {
   claim has_only_erased(start, state)
   claim every other: Int { other == id or is_untouched(old state, state, other) }
   claim every member: Text { not state.is_gone(member) or is_clear_of(state, member, id) }
-  claim state.writing(id).pieces == removal.settled(start, id)
+  claim state.writing(id).pieces == settling.settled(start, id)
 
   (writing, disputed) = (state.writing(id), state.disputes_in(id))
   earlier = doubts.in_writing(state, id)
-  settled = removal.settled(start, id)
-  left = removal.settled_disputes(start, id, settled)
+  settled = settling.settled(start, id)
+  left = settling.settled_disputes(start, id, settled)
   if settled != writing.pieces {
     state.writings.put(id, Writing { ..writing, pieces: settled })
   }

@@ -4,10 +4,10 @@
 import random
 import server/saved_state
 import ./claims { NewClaim }
+import ./hiding
 import ./objections
 import ./pieces { Piece }
 import ./plain_forum { draw }
-import ./removal
 import ./review
 import ./state { Departure, Place, State }
 import ./writings
@@ -281,7 +281,7 @@ test "no claim, objection or text is treated differently for a guess at disputed
 
     objected = List.filled_by(2, i => {
       objections.add(edit forums[i], forums[i].author_of(id), id, now) catch e { return e.code }
-      removal.shown_text(forums[i], id)
+      hiding.shown_text(forums[i], id)
     })
 
     expect objected[0] == objected[1]

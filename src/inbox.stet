@@ -6,8 +6,8 @@ import server/http { Created, Reply, Request, Response, SignedIn }
 import server/members { Members }
 import server/verbs { Verbs }
 import ./access
+import ./hiding
 import ./paging { Paging }
-import ./removal
 import ./state { database, Delivery, DeliveryKind, State, Writing }
 import ./writings { Body }
 
@@ -53,7 +53,7 @@ fn list_sent(caller: SignedIn<Text>, request: Request, paging: Paging) -> SentLi
 
 fn view_sent(state: State, people: Members, sender: Str, paging: Paging) -> SentList {
   claim every message in result.messages {
-    message.body == removal.shown_text(state, message.id)
+    message.body == hiding.shown_text(state, message.id)
       and state.writings.row(message.id) is some(writing)
       and writing.author == sender
   }
@@ -69,11 +69,11 @@ fn view_sent(state: State, people: Members, sender: Str, paging: Paging) -> Sent
 }
 
 fn view_message(state: State, people: Members, id: Int, writing: Writing) -> SentView? {
-  claim if result is some(view) { view.id == id and view.body == removal.shown_text(state, id) }
+  claim if result is some(view) { view.id == id and view.body == hiding.shown_text(state, id) }
 
   :message(recipient) = writing.place else panic("only messages have a sender")
   to = access.shown_name(state, people, recipient)
-  SentView { id, to, at: writing.at, body: removal.shown_text(state, id) }
+  SentView { id, to, at: writing.at, body: hiding.shown_text(state, id) }
 }
 
 data EntryView { id: Int, thread: Int?, author: Text?, body: Text }
@@ -102,7 +102,7 @@ fn list(caller: SignedIn<Text>, request: Request, paging: Paging) -> InboxView {
 fn view_inbox(state: State, people: Members, member: Str, paging: Paging) -> InboxView {
   // This covers messages and digests alike.
   claim every item in result.items {
-    every entry in item.entries { entry.body == removal.shown_text(state, entry.id) }
+    every entry in item.entries { entry.body == hiding.shown_text(state, entry.id) }
   }
 
   rows = state.inboxes.all().under(member).reversed()
@@ -119,7 +119,7 @@ fn view_inbox(state: State, people: Members, member: Str, paging: Paging) -> Inb
 fn view_delivery(state: State, people: Members, id: Int, delivery: Delivery) -> DeliveryView? {
   claim if result is some(item) {
     every entry in item.entries {
-      delivery.writings.has(entry.id) and entry.body == removal.shown_text(state, entry.id)
+      delivery.writings.has(entry.id) and entry.body == hiding.shown_text(state, entry.id)
     }
   }
 
@@ -132,17 +132,17 @@ fn view_delivery(state: State, people: Members, id: Int, delivery: Delivery) -> 
 fn view_entry(state: State, people: Members, id: Int) -> EntryView? {
   claim if result is some(entry) {
     entry.id == id
-      and entry.body == removal.shown_text(state, id)
+      and entry.body == hiding.shown_text(state, id)
       and (entry.author is none or not state.is_away(state.author_of(id)))
   }
 
   Writing { author, place, .. } = state.writing(id)
-  if state.is_away(author) and not removal.has_words_left(state, id) { return none }
+  if state.is_away(author) and not hiding.has_words_left(state, id) { return none }
   EntryView {
     id,
     thread: if place is :post(thread) { thread } else { none },
     author: access.shown_name(state, people, author),
-    body: removal.shown_text(state, id),
+    body: hiding.shown_text(state, id),
   }
 }
 

@@ -1,8 +1,8 @@
 // Compares tracing, hiding and erasure with a model that's simply told who wrote each sentence.
 import server/saved_state
 import ./erasure
+import ./hiding
 import ./pieces
-import ./removal
 import ./state { Departure, State }
 import ./writings
 
@@ -93,7 +93,7 @@ test "readers see, and the rows keep, exactly what the model says" (steps: List<
   for step in steps {
     model.take_step(edit state, step)
     for at, post in model.posts {
-      expect removal.shown_text(state, at + 1) == text_without(post, model.away)
+      expect hiding.shown_text(state, at + 1) == text_without(post, model.away)
       expect pieces.render(state.writing(at + 1).pieces) == text_without(post, model.gone)
     }
   }

@@ -6,10 +6,10 @@ import server/http { Created, Reply, Request, Response, SignedIn }
 import server/verbs { Verbs }
 import ./access
 import ./disputes { Marks }
+import ./hiding
 import ./invariants { has_only_disputed }
 import ./paging { Paging }
 import ./pieces
-import ./removal
 import ./state { database, State }
 
 pub fn add_routes(edit router: http.Router<Text>) {
@@ -55,8 +55,7 @@ fn list_removals(caller: SignedIn<Text>, request: Request, paging: Paging) -> Re
 
 fn view_removals(state: State, member: Str, now: Moment, paging: Paging) -> RemovalList {
   claim every view in result.removals {
-    view.body == removal.shown_text(state, view.id)
-      and state.writings.row(view.id)?.author == member
+    view.body == hiding.shown_text(state, view.id) and state.writings.row(view.id)?.author == member
   }
 
   rows = state.writings.all_with_key(it => it.author, member)
@@ -65,10 +64,10 @@ fn view_removals(state: State, member: Str, now: Moment, paging: Paging) -> Remo
 }
 
 fn view_removal(state: State, id: Int, now: Moment) -> RemovalView? {
-  claim if result is some(view) { view.id == id and view.body == removal.shown_text(state, id) }
+  claim if result is some(view) { view.id == id and view.body == hiding.shown_text(state, id) }
 
   grace_ends = try losses(state, id, now).map(loss => loss.grace_ends).min()
-  RemovalView { id, body: removal.shown_text(state, id), grace_ends }
+  RemovalView { id, body: hiding.shown_text(state, id), grace_ends }
 }
 
 data Objection is Json { id: Int }

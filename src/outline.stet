@@ -1,6 +1,6 @@
 // Repairs a thread: decides which of a departing member's posts are dropped, and which stay as
 // placeholders so that the replies to them still have something to hang from.
-import ./removal
+import ./hiding
 import ./state { State }
 
 // A post has content unless its author is away and nobody else's words are in it.
@@ -11,8 +11,8 @@ pub fn shown_posts(state: State, thread: Int) -> Set<Int> {
   entries = state.posts.all().under(thread).map(row => {
     (id, post) = (row.key().1, row.value())
     has_content = not state.is_away(post.author)
-      or removal.has_words_left(state, id)
-      or (post.reply_to is none and removal.has_words_left(state, thread))
+      or hiding.has_words_left(state, id)
+      or (post.reply_to is none and hiding.has_words_left(state, thread))
     Entry { id, reply_to: post.reply_to, has_content }
   })
 

@@ -2,9 +2,9 @@
 // cut at their placeholders, and around the words of each claim that's upheld.
 import ./credit { Recredit }
 import ./disputes { Cover, Point }
+import ./hiding
 import ./matching { Source }
 import ./pieces { Piece }
-import ./removal
 import ./state { State }
 
 // Each list has an item for each part. `starts` says where it is in the stored pieces.
@@ -20,7 +20,7 @@ pub fn Parts.new(state: State, id: Int) -> Parts {
   var parts = Parts { id }
   for position, piece in take state.writing(id).pieces {
     marks = disputed.at(position)
-    upheld = marks.covers.filter(cover => removal.is_upheld(state, id, cover))
+    upheld = marks.covers.filter(cover => hiding.is_upheld(state, id, cover))
     if upheld.is_empty() and not piece.has_hole() {
       parts.push((position, 0), piece, marks.recredits)
     } else {
@@ -64,7 +64,7 @@ pub fn Parts.source(self, state: State) -> Source {
 pub fn Parts.shown(self, state: State) -> List<Piece> {
   List.filled_by(@pieces.size, at => {
     :passage(_, credit) = @pieces[at] else return @pieces[at]
-    is_hidden = removal.is_withheld(state, @id, @starts[at].0, credit, @recredits[at])
+    is_hidden = hiding.is_withheld(state, @id, @starts[at].0, credit, @recredits[at])
     if is_hidden { :removed } else { @pieces[at] }
   })
 }

@@ -5,9 +5,9 @@ import server/http { Request, SignedIn }
 import server/verbs { Verbs }
 import ./access
 import ./doubts
+import ./hiding
 import ./paging { Paging }
 import ./pieces { Piece }
-import ./removal
 import ./state { database, State }
 
 pub fn add_routes(edit router: http.Router<Text>) {
@@ -26,8 +26,8 @@ data Summary is Json {
 
 fn summarize(caller: SignedIn<Text>, request: Request) -> Summary {
   database.read(request, state => {
-    staying = removal.if_staying(copy state, caller.id)
-    leaving = removal.if_leaving(copy state, caller.id)
+    staying = hiding.if_staying(copy state, caller.id)
+    leaving = hiding.if_leaving(copy state, caller.id)
     var summary = Summary {
       doubtful_passages: doubts.count_undecided(state, caller.id),
       reactions: state.reactions.count_by(it => it.member, caller.id),
@@ -36,7 +36,7 @@ fn summarize(caller: SignedIn<Text>, request: Request) -> Summary {
     var id = 0
     loop {
       id = state.next_naming(caller.id, id) else return summary
-      if removal.shown(staying, id) == removal.shown(leaving, id) { continue }
+      if hiding.shown(staying, id) == hiding.shown(leaving, id) { continue }
       writing = state.writing(id)
       if writing.author == caller.id {
         summary.own_writings += 1
@@ -76,11 +76,11 @@ fn list_changes(caller: SignedIn<Text>, request: Request, paging: Paging) -> Cha
 
 fn view_changes(state: State, member: Str, paging: Paging) -> ChangeList {
   claim every change in result.changes {
-    is_fair(removal.if_staying(state, member), removal.if_leaving(state, member), member, change)
+    is_fair(hiding.if_staying(state, member), hiding.if_leaving(state, member), member, change)
   }
 
-  staying = removal.if_staying(copy state, member)
-  leaving = removal.if_leaving(copy state, member)
+  staying = hiding.if_staying(copy state, member)
+  leaving = hiding.if_leaving(copy state, member)
   page = paging.by_id(
     after => state.next_naming(member, after),
     id => change_in(staying, leaving, member, id),
@@ -92,10 +92,10 @@ fn view_changes(state: State, member: Str, paging: Paging) -> ChangeList {
 // A change has only words that the member could read if they stayed, and `after` is just what
 // readers get once they leave.
 spec fn is_fair(staying: State, leaving: State, member: Str, change: Change) -> Bool {
-  readable = removal.shown(staying, change.id)
+  readable = hiding.shown(staying, change.id)
   access.may_read(member, staying.writing(change.id))
-    and change.before == removal.shown_text(staying, change.id)
-    and change.after == removal.shown_text(leaving, change.id)
+    and change.before == hiding.shown_text(staying, change.id)
+    and change.after == hiding.shown_text(leaving, change.id)
     and every text in change.doubtful { has_passage(readable, text) }
 }
 
@@ -108,7 +108,7 @@ fn change_in(staying: State, leaving: State, member: Str, id: Int) -> Change? {
 
   writing = staying.writing(id)
   if not access.may_read(member, writing) { return none }
-  (before, after) = (removal.shown(staying, id), removal.shown(leaving, id))
+  (before, after) = (hiding.shown(staying, id), hiding.shown(leaving, id))
   if before == after { return none }
 
   var doubtful = List<Text>()

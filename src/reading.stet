@@ -3,11 +3,11 @@
 import ./access
 import ./credit { Credits }
 import ./disputes { Occurrence, Point }
+import ./hiding
 import ./holes { Span }
 import ./markup
 import ./parts { Parts }
 import ./pieces { Piece }
-import ./removal
 import ./state { State }
 import ./words
 
@@ -172,7 +172,7 @@ pub fn wrote_earlier(staying: State, reader: Str, owner: Str, before: Int, text:
   wanted = keys_of([:passage(text, :sure(owner))])
   for row in staying.writings.all_with_key(it => it.author, owner).before(before) {
     if access.may_read(reader, row.value())
-        and keys_of(pieces.opened(removal.shown(staying, row.key()))).contains(wanted) {
+        and keys_of(pieces.opened(hiding.shown(staying, row.key()))).contains(wanted) {
       return true
     }
   }

@@ -8,9 +8,9 @@ import server/verbs { Verbs }
 import ./access
 import ./claims
 import ./doubts
+import ./hiding
 import ./markup
 import ./paging { Paging }
-import ./removal
 import ./state { database, Reason, State, Verdict }
 
 pub fn add_routes(edit router: http.Router<Text>) {
@@ -106,14 +106,14 @@ pub fn text_of(state: State, reader: Str, id: Int, position: Int) -> Text {
   }
 
   // This is none for a claim whose text is all erased.
-  removal.shown(state, id).get(position)?.rendered() else markup.placeholder
+  hiding.shown(state, id).get(position)?.rendered() else markup.placeholder
 }
 
 // The text is a doubt that's up for review, or no words at all. Or else it's from a writing that
 // the moderator may read, and is one passage as readers see it or what's left of one claim's text.
 spec fn may_be_read(state: State, reader: Str, id: Int, position: Int, text: Str) -> Bool {
   if text == "[removed]" or doubts.is_up_for_review(state, id, position, text) { return true }
-  is_passage = removal.shown(state, id).get(position) is some(seen) and text == seen.rendered()
+  is_passage = hiding.shown(state, id).get(position) is some(seen) and text == seen.rendered()
   is_claim = any each in state.disputes_in(id).ended {
     each.position == position and text == claims.text_of(state, id, each)
   }

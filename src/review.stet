@@ -9,8 +9,8 @@ import ./claims
 import ./departures { discards_disputes }
 import ./doubts { Doubt }
 import ./erasure
+import ./hiding
 import ./paging { Paging }
-import ./removal
 import ./state { database, Departure, Entry, Reason, State, Verdict }
 
 pub fn add_routes(edit router: http.Router<Text>) {
@@ -135,7 +135,7 @@ fn show_doubt(caller: Staff<Text>, request: Request, id: Int, position: Int) -> 
 fn view_details(state: State, moderator: Str, id: Int, position: Int) -> DoubtDetails {
   claim if succeeds { result.doubt.is_up_for_review(state) }
   claim if succeeds and result.context is some(context) {
-    access.may_read(moderator, state.writing(id)) and context == removal.shown_text(state, id)
+    access.may_read(moderator, state.writing(id)) and context == hiding.shown_text(state, id)
   }
 
   // The one text of a departing member's that a moderator sees is the one that's misquoted, or that
@@ -144,21 +144,21 @@ fn view_details(state: State, moderator: Str, id: Int, position: Int) -> DoubtDe
     is_misquoted = state.writing(id).pieces.get(position) is some(:passage(_, credit))
       and credit is :misquote(_, quoted, source) | :echoed_misquote(_, _, quoted, source)
       and access.may_read(moderator, state.writing(source))
-      and original == removal.shown_text(removal.if_staying(state, quoted), source)
+      and original == hiding.shown_text(hiding.if_staying(state, quoted), source)
 
     is_misquoted or any each in state.disputes_in(id).claims {
       each.position == position
         and access.may_read(moderator, state.writing(each.source))
-        and original == removal.shown_text(removal.if_staying(state, each.member), each.source)
+        and original == hiding.shown_text(hiding.if_staying(state, each.member), each.source)
     }
   }
 
   doubt = error.found(doubts.up_for_review(state, id, position).first())
   var details = DoubtDetails { doubt: view_doubt(state, doubt), context: none, original: none }
 
-  if access.may_read_id(state, moderator, id) { details.context = removal.shown_text(state, id) }
+  if access.may_read_id(state, moderator, id) { details.context = hiding.shown_text(state, id) }
   if doubt.original() is some(source) and access.may_read_id(state, moderator, source) {
-    details.original = removal.shown_text(removal.if_staying(copy state, doubt.suspect), source)
+    details.original = hiding.shown_text(hiding.if_staying(copy state, doubt.suspect), source)
   }
 
   details

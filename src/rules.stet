@@ -145,7 +145,7 @@ fn disputes_are_unseen(before: State, after: State) -> Bool {
     adds_doubt = (new_row?.doubts().size else 0) > (old_row?.doubts().size else 0)
     not adds_doubt
       or not before.writings.has(id)
-      or removal.shown(after, id) == removal.shown(before, id)
+      or hiding.shown(after, id) == hiding.shown(before, id)
   })
 }
 

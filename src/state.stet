@@ -10,12 +10,12 @@ import ./clauses
 import ./disputes { Cover, Disputes, Marks }
 import ./doubts
 import ./erasure_check { is_erased_form }
+import ./hiding
 import ./holes { Span }
 import ./invariants
 import ./matching
 import ./paging
 import ./pieces { Piece }
-import ./removal
 
 // Where a writing appears. A thread has the id of its title.
 pub type Place = title | post(thread: Int) | message(to: Text)

@@ -6,10 +6,10 @@ import server/members { Members }
 import server/saved_state { Tx }
 import server/verbs { Verbs }
 import ./access
+import ./hiding
 import ./outline
 import ./paging { Paging }
 import ./reactions
-import ./removal
 import ./state { database, Post, State, Thread }
 import ./unread
 import ./writings { Body }
@@ -37,7 +37,7 @@ fn list(caller: SignedIn<Text>, request: Request, paging: Paging) -> ThreadList 
 
 fn view_threads(state: State, people: Members, reader: Str, paging: Paging) -> ThreadList {
   claim every thread in result.threads {
-    thread.title == removal.shown_text(state, thread.id)
+    thread.title == hiding.shown_text(state, thread.id)
       and (thread.author is none or not state.is_away(state.author_of(thread.id)))
       and thread.unread == unread.posts(state, reader, thread.id).size
   }
@@ -47,7 +47,7 @@ fn view_threads(state: State, people: Members, reader: Str, paging: Paging) -> T
     if shown.is_empty() { return none }
     some(ThreadSummary {
       id,
-      title: removal.shown_text(state, id),
+      title: hiding.shown_text(state, id),
       author: access.shown_name(state, people, state.author_of(id)),
       posts: shown.size,
       unread: unread.posts(state, reader, id).size,
@@ -80,9 +80,9 @@ fn show(_: SignedIn<Text>, request: Request, id: Int, paging: Paging) -> ThreadV
 }
 
 fn view_thread(state: State, people: Members, id: Int, paging: Paging) -> ThreadView {
-  claim if succeeds { result.title == removal.shown_text(state, id) }
+  claim if succeeds { result.title == hiding.shown_text(state, id) }
   claim if succeeds {
-    every post in result.posts { post.body == removal.shown_text(state, post.id) }
+    every post in result.posts { post.body == hiding.shown_text(state, post.id) }
   }
 
   // Each post is one of this thread's, with its own parent and totals.
@@ -101,7 +101,7 @@ fn view_thread(state: State, people: Members, id: Int, paging: Paging) -> Thread
     view_post(state, people, shown, id, post_id)
   })
 
-  ThreadView { id, title: removal.shown_text(state, id), posts: page.items, next: page.next }
+  ThreadView { id, title: hiding.shown_text(state, id), posts: page.items, next: page.next }
 }
 
 fn view_post(state: State, people: Members, shown: Set<Int>, thread: Int, id: Int) -> PostView? {
@@ -109,7 +109,7 @@ fn view_post(state: State, people: Members, shown: Set<Int>, thread: Int, id: In
     view.id == id
       and state.posts.row((thread, id)) is some(post)
       and view.reply_to == post.reply_to
-      and view.body == removal.shown_text(state, id)
+      and view.body == hiding.shown_text(state, id)
       and (view.author is none or not state.is_away(post.author))
       and identical(view.reactions, reactions.totals(state, id, post.author))
   }
@@ -121,7 +121,7 @@ fn view_post(state: State, people: Members, shown: Set<Int>, thread: Int, id: In
     reply_to: post.reply_to,
     author: access.shown_name(state, people, post.author),
     at: state.writing(id).at,
-    body: removal.shown_text(state, id),
+    body: hiding.shown_text(state, id),
     reactions: reactions.totals(state, id, post.author),
   }
 }
