@@ -1,16 +1,33 @@
 // A forum that a member can leave cleanly. NOTES.md has the rules that must always hold, and this
-// is where they're kept:
-// - tracing.stet credits each passage to whoever wrote it first, as it's written. sources.stet
-//   chooses the texts to match it with, so that a guess at hidden words finds none, and
-//   clauses.stet says what it may match of other people's messages.
-// - claims.stet and objections.stet let members dispute that credit. What they say is kept beside
-//   the text, as disputes.stet describes, and reading.stet keeps hidden words out of a claim.
-// - removal.stet decides from credits, disputes and verdicts what's hidden and what's erased.
-//   Readers get text only from it.
-// - review.stet adds each verdict to a record, whose words records.stet reads from the text itself.
-// - outline.stet repairs threads, and erasure.stet sweeps the rows and scrubs the files.
-// - access.stet says who may read a message, and `State.rules` guards every change.
+// is where they're kept.
+//
+// Writing a text (writings.stet) credits each passage to whoever wrote it first:
+// - tracing.stet takes the steps in order. draft.stet splits the text into sections (markup.stet)
+//   and words (words.stet), and naming.stet says which writings its tags are taken to name.
+// - sources.stet chooses the earlier texts to match it with, as parts.stet presents them, and
+//   matching.stet finds the words that they share. guesses.stet limits what may be matched of
+//   hidden words, and clauses.stet of other people's messages.
+// - quotations.stet and excerpts.stet look for marked quotations in the texts that they name.
+// - certainty.stet says whether a match is surely a copy, and findings.stet which source has the
+//   say. cutting.stet then makes the pieces that are stored (pieces.stet, credit.stet).
+//
+// Leaving (preview.stet, departures.stet) hides those passages, and later erases them:
+// - hiding.stet decides from credits, disputes and verdicts what's hidden. Readers get text only
+//   from it, and outline.stet repairs their threads.
+// - claims.stet and objections.stet let members dispute a credit. What they say is kept beside the
+//   text, as disputes.stet describes. reading.stet keeps hidden words out of a claim, and
+//   holes.stet takes an upheld one's words out of a passage.
+// - doubts.stet lists what a moderator has to decide. review.stet adds each verdict to a record,
+//   whose words records.stet reads from the text itself.
+// - settling.stet decides what's erased, and erasure.stet sweeps the rows and scrubs the files.
+//
+// The data is in state.stet, whose parts include indexes.stet and queries.stet. These guard it:
+// - rules.stet checks every change, and asks erasure_check.stet about each one to a writing.
 // - invariants.stet says that a sweep misses nothing, which every change is proved to keep true.
+// - access.stet says who may read a message.
+//
+// The rest is the ordinary forum: accounts.stet, threads.stet, reactions.stet, unread.stet,
+// inbox.stet and digests.stet, whose lists share paging.stet.
 
 import cores
 import settings
