@@ -2,21 +2,19 @@
 // quotations, short matches, messages, verdicts, their records and disputes.
 import error
 import random
-import server/saved_state
+import ./bare {
+  ask_to_leave, begin_erasure, erase, give_verdict, members, now, post, stored_text, sweep, write,
+}
 import ./claims { NewClaim }
 import ./departures
 import ./doubts
-import ./erasure
 import ./hiding
 import ./objections
-import ./pieces
 import ./plain_forum { draw, Forum }
 import ./plain_text { Member, spell, Word }
 import ./records
-import ./review
-import ./state { Departure, Place, State }
+import ./state { Place, State }
 import ./words
-import ./writings
 
 type Both { state: State = State {}, model: Forum = Forum {} }
 
@@ -29,8 +27,7 @@ fn Both.write(edit self, edit rng: random.Rng, author: Member) {
 fn Both.add(edit self, author: Member, to: Member?, draft: List<Word>) {
   place: Place = if to is some(recipient) { :message(recipient.name) } else { :post(1) }
   text = spell(draft, _ => true)
-  tx = saved_state.fake_tx(author.name, Moment.epoch())
-  id: Int? = writings.add(edit @state, tx, place, text) catch _ { none }
+  id: Int? = write(edit @state, author.name, place, text) catch _ { none }
   expect id == @model.write(author, to, draft)
 }
 
@@ -45,9 +42,6 @@ fn Both.doubts(self, member: Member) -> List<(Int, Int, Text)> {
   }
 }
 
-// Every grace period here ends just after this.
-const now = Moment.epoch() - 1ms
-
 fn Both.decide(edit self, edit rng: random.Rng, member: Member) {
   doubts = @doubts(member)
   if doubts.is_empty() or not @model.away.has(member) { return }
@@ -58,11 +52,10 @@ fn Both.give_verdict(edit self, member: Member, at: Int, is_kept: Bool) {
   (id, position, _) = @doubts(member)[at]
   suspects =
     @model.away.keys().filter(other => doubts.is_in_doubt(@state, other.name, id, position))
-  tx = saved_state.fake_tx("mod", now)
-  review.give_verdict(edit @state, tx, id, position, if is_kept { :keep } else { :remove })
+  give_verdict(edit @state, id, position, if is_kept { :keep } else { :remove })
   @model.decide(@model.doubts(member)[at], is_kept)
   for suspect in suspects {
-    if @model.gone.has(suspect) { @sweep(suspect) }
+    if @model.gone.has(suspect) { sweep(edit @state, suspect.name) }
   }
 }
 
@@ -97,19 +90,13 @@ fn Both.object(edit self, member: Member, id: Int) {
     == @model.object(member, id)
 }
 
-fn Both.sweep(edit self, member: Member) {
-  var after = 0
-  while erasure.sweep_writings(edit @state, member.name, after) is some(last) { after = last }
-}
-
 fn Both.leave_or_go_on(edit self, edit rng: random.Rng, member: Member) {
   if @model.away.add(member) {
-    @state.departures.insert(member.name, Departure { grace_ends: Moment.epoch() })
+    ask_to_leave(edit @state, member.name)
   } else if @model.gone.has(member) or rng.below(3) == 0 {
     _ = @model.gone.add(member)
     @model.erase()
-    @state.departures.put(member.name, Departure { grace_ends: Moment.epoch(), stage: :swept })
-    @sweep(member)
+    erase(edit @state, member.name)
   } else {
     @model.cancel(member)
     departures.withdraw(edit @state, member.name, now)
@@ -119,7 +106,7 @@ fn Both.leave_or_go_on(edit self, edit rng: random.Rng, member: Member) {
 fn Both.compare(self) {
   for id in 1..=@model.writings.size {
     expect hiding.shown_text(@state, id) == @model.shown(id)
-    expect pieces.render(@state.writing(id).pieces) == @model.stored(id)
+    expect stored_text(@state, id) == @model.stored(id)
   }
 
   for member in Member.all {
@@ -223,16 +210,8 @@ test "overlapping claims are recorded as the model says, as their members go in 
 // ## The harm that must never happen
 // These don't use the model's rules. Each word's spelling says who made it up.
 
-fn Both.save(edit self, author: Member, place: Place, text: Str) -> Int {
-  writings.add(edit @state, saved_state.fake_tx(author.name, Moment.epoch()), place, text)
-}
-
-fn Both.post(edit self, author: Member, text: Str) -> Int { @save(author, :post(1), text) }
-
-fn Both.erase(edit self, member: Member) {
-  @state.departures.put(member.name, Departure { grace_ends: Moment.epoch(), stage: :swept })
-  @sweep(member)
-}
+// ## The harm that must never happen
+// These don't use the model's rules. Each word's spelling says who made it up.
 
 // Ann's text has only three different words, so a part of it matches in many places.
 fn draw_original(edit rng: random.Rng) -> List<Word> {
@@ -242,7 +221,7 @@ fn draw_original(edit rng: random.Rng) -> List<Word> {
 }
 
 // A new line, part of an earlier post, and another new line. The part is marked or long.
-fn draw_repost(edit rng: random.Rng, posts: [List<Word>], author: Member) -> List<Word> {
+fn draw_repost(edit rng: random.Rng, posts: [List<Word>], author: Str) -> List<Word> {
   id = 1 + rng.below(posts.size)
   source = posts[id - 1]
   is_marked = source.size < 16 or rng.below(2) == 0
@@ -262,23 +241,23 @@ fn draw_repost(edit rng: random.Rng, posts: [List<Word>], author: Member) -> Lis
 }
 
 test "however parts of a text are passed on, each word goes with its writer alone" (seed: u64) {
-  var rng = random.new(seed), both = Both {}, posts: List<List<Word>> = [draw_original(edit rng)]
-  _ = both.post(:ann, spell(posts[0], _ => true))
+  var rng = random.new(seed), state = State {}, posts: List<List<Word>> = [draw_original(edit rng)]
+  _ = post(edit state, "ann", spell(posts[0], _ => true))
   for _ in 0..8 {
-    author = draw(edit rng, Member.all)
+    author = draw(edit rng, members)
     posts.push(draw_repost(edit rng, posts, author))
-    _ = both.post(author, spell(posts[posts.size - 1], _ => true))
+    _ = post(edit state, author, spell(posts[posts.size - 1], _ => true))
   }
 
-  var leavers = List<Member>()
+  var leavers = List<Text>()
   for _ in 0..3 {
-    member = draw(edit rng, Member.all)
+    member = draw(edit rng, members)
     leavers.push(member)
-    both.state.departures.put(member.name, Departure { grace_ends: Moment.epoch(), stage: :swept })
-    if rng.below(2) == 0 { both.sweep(member) }
-    for at, post in posts {
-      expect hiding.shown_text(both.state, at + 1)
-        == spell(post, word => not leavers.any(leaver => word.spelling.starts_with(leaver.name)))
+    begin_erasure(edit state, member)
+    if rng.below(2) == 0 { sweep(edit state, member) }
+    for at, written in posts {
+      expect hiding.shown_text(state, at + 1)
+        == spell(written, word => not leavers.any(leaver => word.spelling.starts_with(leaver)))
     }
   }
 }
@@ -286,19 +265,19 @@ test "however parts of a text are passed on, each word goes with its writer alon
 test "a late copy is hidden if it has 16 words and 50 letters, whatever else has parts of it" (
   seed: u64,
 ) {
-  var rng = random.new(seed), both = Both {}
+  var rng = random.new(seed), state = State {}
   original = List.filled_by(24, _ => draw(edit rng, ["a", "an", "annex"]))
   for _ in 0..rng.below(8) {
-    _ = both.post(:ann, original[rng.below(16)..].first_items(15).join(" "))
+    _ = post(edit state, "ann", original[rng.below(16)..].first_items(15).join(" "))
   }
 
-  _ = both.post(:ann, original.join(" "))
-  both.state.departures.put("ann", Departure { grace_ends: Moment.epoch() })
+  _ = post(edit state, "ann", original.join(" "))
+  ask_to_leave(edit state, "ann")
   for _ in 0..8 {
     part = original[rng.below(8)..].first_items(14 + rng.below(10))
     is_long = part.size >= 16 and part.sum(word => word.size) >= 50
-    id = both.post(draw(edit rng, [Member.bo, :cy]), part.join(" "))
-    expect hiding.shown_text(both.state, id) == if is_long { "[removed]" } else { part.join(" ") }
+    id = post(edit state, draw(edit rng, ["bo", "cy"]), part.join(" "))
+    expect hiding.shown_text(state, id) == if is_long { "[removed]" } else { part.join(" ") }
   }
 }
 
@@ -309,39 +288,39 @@ fn draw_alteration(edit rng: random.Rng, text: [Text]) -> Text {
 }
 
 test "nothing that's quoted as mine is shown once I leave, however often it's altered" (seed: u64) {
-  var rng = random.new(seed), both = Both {}
+  var rng = random.new(seed), state = State {}
   original = List.filled_by(30, i => "word{i}")
   versions = List.filled_by(3, _ => draw_alteration(edit rng, original))
-  _ = both.post(:ann, original.join(" "))
+  _ = post(edit state, "ann", original.join(" "))
   ids = List.filled_by(8, _ => {
-    both.post(draw(edit rng, Member.all), "[quote=1]{draw(edit rng, versions)}[/quote]")
+    post(edit state, draw(edit rng, members), "[quote=1]{draw(edit rng, versions)}[/quote]")
   })
 
-  both.state.departures.put("ann", Departure { grace_ends: Moment.epoch() })
+  ask_to_leave(edit state, "ann")
   for id in ids {
-    expect hiding.shown_text(both.state, id) == "[quote=1][removed][/quote]"
+    expect hiding.shown_text(state, id) == "[quote=1][removed][/quote]"
   }
 }
 
 test "nor is anything that's quoted as my message, however far it's passed on" (seed: u64) {
-  var rng = random.new(seed), both = Both {}
+  var rng = random.new(seed), state = State {}
   original = List.filled_by(30, i => "word{i}")
-  _ = both.save(:ann, :message("bo"), original.join(" "))
+  _ = write(edit state, "ann", :message("bo"), original.join(" "))
 
   // Each post quotes an earlier one, with all of its tags or only the message's.
   var posts: List<List<Int>> = [[1]]
-  _ = both.post(:bo, "[quote=1]{draw_alteration(edit rng, original)}[/quote]")
+  _ = post(edit state, "bo", "[quote=1]{draw_alteration(edit rng, original)}[/quote]")
   for _ in 0..8 {
     at = rng.below(posts.size)
     quotes = [at + 2] + if rng.below(2) == 0 { posts[at] } else { [1] }
     text = spell([Word { spelling: draw_alteration(edit rng, original), quotes }], _ => true)
-    _ = both.post(draw(edit rng, [Member.bo, :cy, :di]), text)
+    _ = post(edit state, draw(edit rng, ["bo", "cy", "di"]), text)
     posts.push(quotes)
   }
 
-  both.state.departures.put("ann", Departure { grace_ends: Moment.epoch() })
+  ask_to_leave(edit state, "ann")
   for at, quotes in posts {
-    expect hiding.shown_text(both.state, at + 2)
+    expect hiding.shown_text(state, at + 2)
       == spell([Word { spelling: "[removed]", quotes }], _ => true)
   }
 }
@@ -349,22 +328,20 @@ test "nor is anything that's quoted as my message, however far it's passed on" (
 // Ann's message is one clause, so the parts of it that Bo repeats are never found. Then she or its
 // recipient posts it, and others quote that post or each other, even once it's hidden.
 test "a quotation of my words goes with me alone, whoever had repeated them" (seed: u64) {
-  var rng = random.new(seed), both = Both {}
+  var rng = random.new(seed), state = State {}
   original = List.filled_by(30, i => Word { spelling: "word{i}" })
-  _ = both.save(:ann, :message("di"), spell(original, _ => true))
+  _ = write(edit state, "ann", :message("di"), spell(original, _ => true))
   for _ in 0..=rng.below(3) {
     place = draw(edit rng, [Place.post(1), :message("bo"), :message("cy")])
     repeated = original[1 + rng.below(8)..].first_items(8 + rng.below(22))
-    _ = both.save(:bo, place, spell(repeated, _ => true))
+    _ = write(edit state, "bo", place, spell(repeated, _ => true))
   }
 
-  first = both.post(draw(edit rng, [Member.ann, :di]), spell(original, _ => true))
+  first = post(edit state, draw(edit rng, ["ann", "di"]), spell(original, _ => true))
   var posts: List<(Int, List<Word>)> = [(first, original)]
-  leaver = draw(edit rng, [Member.ann, :bo])
+  leaver = draw(edit rng, ["ann", "bo"])
   for step in 0..6 {
-    if step == 4 {
-      both.state.departures.put(leaver.name, Departure { grace_ends: Moment.epoch() })
-    }
+    if step == 4 { ask_to_leave(edit state, leaver) }
 
     (id, source) = draw(edit rng, posts)
     size = if step < 4 { 8 + rng.below(23) } else { 16 + rng.below(15) }
@@ -374,12 +351,12 @@ test "a quotation of my words goes with me alone, whoever had repeated them" (se
       Word { ..word, quotes: if keeps_tags { [id] + word.quotes } else { [id] } }
     })
 
-    posts.push((both.post(:cy, spell(part, _ => true)), part))
+    posts.push((post(edit state, "cy", spell(part, _ => true)), part))
   }
 
-  both.erase(leaver)
-  for (id, post) in posts {
-    expect pieces.render(both.state.writing(id).pieces) == spell(post, _ => leaver is :bo)
+  erase(edit state, leaver)
+  for (id, written) in posts {
+    expect stored_text(state, id) == spell(written, _ => leaver == "bo")
   }
 }
 
@@ -396,76 +373,76 @@ fn draw_answers(edit rng: random.Rng, questions: [Text]) -> Text {
 }
 
 test "a few words of mine are never erased unasked, whoever wrote the same ones" (seed: u64) {
-  var rng = random.new(seed), both = Both {}
+  var rng = random.new(seed), state = State {}
   questions = List.filled_by(1 + rng.below(3), number => {
     List.filled_by(8 + rng.below(16), i => "question{number}word{i}").join(" ") + "?"
   })
 
-  _ = both.post(:di, questions.join("\n"))
+  _ = post(edit state, "di", questions.join("\n"))
   var mine = List<(Int, Text)>()
   for _ in 0..8 {
-    (author, text) = (draw(edit rng, [Member.ann, :bo, :cy]), draw_answers(edit rng, questions))
-    id = both.post(author, text)
-    if author is :bo { mine.push((id, text)) }
+    (author, text) = (draw(edit rng, ["ann", "bo", "cy"]), draw_answers(edit rng, questions))
+    id = post(edit state, author, text)
+    if author == "bo" { mine.push((id, text)) }
   }
 
-  for member in [Member.ann, :cy] { both.erase(member) }
+  for member in ["ann", "cy"] { erase(edit state, member) }
 
-  for (id, text) in mine { expect pieces.render(both.state.writing(id).pieces) == text }
+  for (id, text) in mine { expect stored_text(state, id) == text }
 }
 
 test "nor are my unmarked answers, if whoever asked has quoted someone else's" (seed: u64) {
-  var rng = random.new(seed), both = Both {}
+  var rng = random.new(seed), state = State {}
   questions = List.filled_by(1 + rng.below(3), number => {
     List.filled_by(8 + rng.below(16), i => "question{number}word{i}").join(" ") + "?"
   })
 
-  _ = both.post(:di, questions.join("\n"))
+  _ = post(edit state, "di", questions.join("\n"))
   var mine = List<(Int, Text)>()
   for _ in 0..4 {
     hers = draw_answers(edit rng, questions)
-    id = both.save(:ann, draw(edit rng, [Place.post(1), :message("di")]), hers)
-    _ = both.post(:di, "[quote={id}]{hers}[/quote]")
+    id = write(edit state, "ann", draw(edit rng, [Place.post(1), :message("di")]), hers)
+    _ = post(edit state, "di", "[quote={id}]{hers}[/quote]")
     text = draw_answers(edit rng, questions).replace("[quote=1]", "").replace("[/quote]", "")
-    mine.push((both.post(:bo, text), text))
+    mine.push((post(edit state, "bo", text), text))
   }
 
-  both.erase(:ann)
-  for (id, text) in mine { expect pieces.render(both.state.writing(id).pieces) == text }
+  erase(edit state, "ann")
+  for (id, text) in mine { expect stored_text(state, id) == text }
 }
 
 test "what I write unmarked is never erased unasked for matching short lines" (seed: u64) {
-  var rng = random.new(seed), both = Both {}
+  var rng = random.new(seed), state = State {}
 
   // With the longest answer, a line has 7 words.
   questions = List.filled_by(4 + rng.below(12), number => {
     List.filled_by(1 + rng.below(3), i => "question{number}word{i}").join(" ") + "?"
   })
 
-  _ = both.post(draw(edit rng, [Member.ann, :di]), questions.join("\n"))
+  _ = post(edit state, draw(edit rng, ["ann", "di"]), questions.join("\n"))
   versions = List.filled_by(3, _ => draw_answers(edit rng, questions))
   var mine = List<(Int, Text)>()
   for _ in 0..8 {
-    author = draw(edit rng, [Member.ann, :bo, :cy])
+    author = draw(edit rng, ["ann", "bo", "cy"])
     var text = draw(edit rng, versions)
-    if author is :bo { text = text.replace("[quote=1]", "").replace("[/quote]", "") }
+    if author == "bo" { text = text.replace("[quote=1]", "").replace("[/quote]", "") }
     place: Place = if rng.below(4) == 0 { :message("di") } else { :post(1) }
-    id = both.save(author, place, text)
-    if author is :bo { mine.push((id, text)) }
+    id = write(edit state, author, place, text)
+    if author == "bo" { mine.push((id, text)) }
   }
 
-  for member in [Member.ann, :cy, :di] { both.erase(member) }
+  for member in ["ann", "cy", "di"] { erase(edit state, member) }
 
-  for (id, text) in mine { expect pieces.render(both.state.writing(id).pieces) == text }
+  for (id, text) in mine { expect stored_text(state, id) == text }
 }
 
 // Ann's lines have four words each, and may be in a message to Cy. He repeats them with any layout,
 // and may cut some out or add a long line. So may Bo, who pastes them.
 test "nor is it erased unasked when others have repeated those lines, in any way" (seed: u64) {
-  var rng = random.new(seed), both = Both {}
+  var rng = random.new(seed), state = State {}
   lines = List.filled_by(8, line => List.filled_by(4, i => "line{line}word{i}").join(" "))
   place = draw(edit rng, [Place.post(1), :message("cy")])
-  _ = both.save(:ann, place, lines.join("\n"))
+  _ = write(edit state, "ann", place, lines.join("\n"))
 
   var mine = List<(Int, Text)>()
   for _ in 0..4 {
@@ -473,43 +450,43 @@ test "nor is it erased unasked when others have repeated those lines, in any way
       draw(edit rng, [lines, lines[1..5].map(line => line), lines.chunks(2).map(pair => pair[0])])
     var repeat = part.join(draw(edit rng, [" ", "\n"]))
     if part.size < lines.size or rng.below(2) == 0 { repeat = "[quote=1]{repeat}[/quote]" }
-    _ = both.post(:cy, "{repeat} {draw(edit rng, ["", "again", long_line(:cy)])}")
+    _ = post(edit state, "cy", "{repeat} {draw(edit rng, ["", "again", long_line("cy")])}")
 
     // He may stop in the middle of a line, or go on with a long one.
     var text = part.join(draw(edit rng, [" ", "\n"]))
     if rng.below(2) == 0 {
       text = text.trim_suffix(" line4word3") + " again"
     } else if part.size == lines.size {
-      text.add("\n{long_line(draw(edit rng, [Member.bo, :cy]))}")
+      text.add("\n{long_line(draw(edit rng, ["bo", "cy"]))}")
     }
 
-    for _ in 0..=rng.below(2) { mine.push((both.post(:bo, text), text)) }
+    for _ in 0..=rng.below(2) { mine.push((post(edit state, "bo", text), text)) }
   }
 
-  for member in draw(edit rng, [[Member.ann, :cy], [:cy, :ann]]) { both.erase(member) }
+  for member in draw(edit rng, [["ann", "cy"], ["cy", "ann"]]) { erase(edit state, member) }
   for (id, text) in mine {
-    kept = pieces.render(both.state.writing(id).pieces)
+    kept = stored_text(state, id)
     expect kept.count("word") == text.count("word")
   }
 }
 
-fn long_line(member: Member) -> Text { List.filled_by(16, i => "{member}says{i}").join(" ") }
+fn long_line(member: Str) -> Text { List.filled_by(16, i => "{member}says{i}").join(" ") }
 
 // One forum has a line break wherever the other has a space after a semicolon, so their clauses are
 // the same.
 test "short lines bring nothing on view, whoever leaves" (seed: u64) {
-  var rng = random.new(seed), model = Forum {}, forums = [Both {}, Both {}]
+  var rng = random.new(seed), model = Forum {}, forums = [State {}, State {}]
   for _ in 0..16 {
     author = draw(edit rng, Member.all)
     draft = model.draw_text(edit rng, author)
     _ = model.write(author, none, draft)
     for i, gap in [";\n", "; "] {
-      _ = forums[i].post(author, spell(draft, _ => true).replace("\n", gap))
+      _ = post(edit forums[i], author.name, spell(draft, _ => true).replace("\n", gap))
     }
   }
 
   for member in Member.all {
-    away = forums.map(both => hiding.if_leaving(copy both.state, member.name))
+    away = forums.map(state => hiding.if_leaving(copy state, member.name))
     for id in 1..=16 { expect shown_words(away[0], id) == shown_words(away[1], id) }
   }
 }
@@ -538,11 +515,11 @@ test "whatever I write around a copy stays exactly, when its writer leaves" (
   opening = "{before.replace("[", "(")} Look: {if is_marked { "[quote=1]" } else { "" }}"
   closing = "{if is_marked { "[/quote]" } else { "" }} {marks[own_mark]}5 {after.replace("[", "(")}"
 
-  var both = Both {}
-  _ = both.post(:ann, "Well. {copied} {marks[source_mark]}7 more")
-  id = both.post(:bo, opening + copied + closing)
-  both.erase(:ann)
-  expect hiding.shown_text(both.state, id) == "{opening}[removed]{closing}"
+  var state = State {}
+  _ = post(edit state, "ann", "Well. {copied} {marks[source_mark]}7 more")
+  id = post(edit state, "bo", opening + copied + closing)
+  erase(edit state, "ann")
+  expect hiding.shown_text(state, id) == "{opening}[removed]{closing}"
 }
 
 // The words, with anything at all between them.
@@ -551,22 +528,20 @@ fn punctuated(edit rng: random.Rng, spellings: [Str]) -> Text {
 }
 
 test "my sentences beside a paste keep three words that its source goes on with" (seed: u64) {
-  var rng = random.new(seed), both = Both {}
+  var rng = random.new(seed), state = State {}
   (before, after) = (["so", "very", "sorry"], ["do", "not", "drink"])
   copied = List.filled_by(16, i => "word{i}").join(" ")
 
   // Ann's text may be a message that Bo can't read, or be hidden by the time that he pastes it.
   original = "{punctuated(edit rng, before)}\n{copied}.\n{punctuated(edit rng, after)}"
   place = draw(edit rng, [Place.post(1), :message("bo"), :message("di")])
-  _ = both.save(:ann, place, original)
-  if rng.below(2) == 0 {
-    both.state.departures.put("ann", Departure { grace_ends: Moment.epoch() })
-  }
+  _ = write(edit state, "ann", place, original)
+  if rng.below(2) == 0 { ask_to_leave(edit state, "ann") }
 
   opening =
     "I am {before.last_items(rng.below(4)).join(" ")}{draw(edit rng, [": ", ".\n> ", "\n"])}"
   closing = "{draw(edit rng, [" ", "\n\n"])}{after.first_items(rng.below(4)).join(" ")} tonight."
-  id = both.post(:bo, "{opening}{copied}.{closing}")
-  both.erase(:ann)
-  expect hiding.shown_text(both.state, id) == "{opening}[removed]{closing}"
+  id = post(edit state, "bo", "{opening}{copied}.{closing}")
+  erase(edit state, "ann")
+  expect hiding.shown_text(state, id) == "{opening}[removed]{closing}"
 }

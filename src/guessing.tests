@@ -2,22 +2,12 @@
 // forums that differ only in those words. If the same things are refused and stored in both, then
 // no page, preview, count or later erasure can tell them whether a guess was right.
 import random
-import server/saved_state
+import ./bare { ask_to_leave, give_verdict, now, post, try_write, write }
 import ./claims { NewClaim }
 import ./hiding
 import ./objections
-import ./pieces { Piece }
 import ./plain_forum { draw }
-import ./review
-import ./state { Departure, Place, State }
-import ./writings
-
-// Returns the pieces that were stored, or none if the text was refused.
-fn write(edit state: State, author: Str, place: Place, text: Str) -> List<Piece>? {
-  tx = saved_state.fake_tx(author, Moment.epoch())
-  id = writings.add(edit state, tx, place, text) catch _ { return none }
-  state.writing(id).pieces
-}
+import ./state { Place, State }
 
 // There are so few of these that a guess is often right.
 fn draw_secret(edit rng: random.Rng, most_words: Int) -> Text {
@@ -29,14 +19,12 @@ fn draw_secret(edit rng: random.Rng, most_words: Int) -> Text {
 // Ann has asked to leave, and so has Di, who quoted her. Bo quoted her too.
 fn forum_with_hidden(secret: Str) -> State {
   var state = State {}
-  _ = write(edit state, "ann", :post(1), secret)
+  _ = post(edit state, "ann", secret)
   for member in ["bo", "di"] {
-    _ = write(edit state, member, :post(1), "[quote=1]{secret}[/quote] Sorry.")
+    _ = post(edit state, member, "[quote=1]{secret}[/quote] Sorry.")
   }
 
-  for member in ["ann", "di"] {
-    state.departures.insert(member, Departure { grace_ends: Moment.epoch() })
-  }
+  for member in ["ann", "di"] { ask_to_leave(edit state, member) }
 
   state
 }
@@ -52,7 +40,7 @@ test "no guess is treated differently because it's a departing member's hidden w
 
     text.add(" and then some words of my own")
     author = draw(edit rng, ["bo", "cy"])
-    stored = List.filled_by(2, i => write(edit forums[i], author, :post(1), text))
+    stored = List.filled_by(2, i => try_write(edit forums[i], author, :post(1), text))
     expect stored[0] == stored[1]
   }
 }
@@ -77,16 +65,13 @@ fn forum_with_exchanges(exchanges: [Exchange], which: Int, place: Place) -> Stat
   var state = State {}, parts = List<Text>()
   for exchange in exchanges {
     for (writer, text) in [("ann", exchange.secrets[which])] + exchange.known {
-      _ = write(edit state, writer, place, text)
-      id = state.writings.size()
+      id = write(edit state, writer, place, text)
       parts.push(if writer == "bo" { text } else { "[quote={id}]{text}[/quote]" })
     }
   }
 
-  expect write(edit state, "bo", :post(1), parts.join(" ")) is not none
-  for member in ["ann", "di"] {
-    state.departures.insert(member, Departure { grace_ends: Moment.epoch() })
-  }
+  _ = post(edit state, "bo", parts.join(" "))
+  for member in ["ann", "di"] { ask_to_leave(edit state, member) }
 
   state
 }
@@ -117,7 +102,7 @@ test "no guess at under 16 hidden words is treated differently, whatever it's be
     }
 
     (author, place) = (draw(edit rng, ["bo", "cy", "ed"]), draw(edit rng, places))
-    stored = List.filled_by(2, i => write(edit forums[i], author, place, text))
+    stored = List.filled_by(2, i => try_write(edit forums[i], author, place, text))
     expect stored[0] == stored[1]
   }
 }
@@ -125,12 +110,12 @@ test "no guess at under 16 hidden words is treated differently, whatever it's be
 // Ann answers Di's public questions in a message to her. She quotes them or pastes them.
 fn forum_with_message(questions: [Text], answers: [Text], is_marked: Bool) -> State {
   var state = State {}
-  _ = write(edit state, "di", :post(1), questions.join("\n"))
+  _ = post(edit state, "di", questions.join("\n"))
   lines = List.filled_by(questions.size, i => {
     "{if is_marked { "[quote=1]{questions[i]}[/quote]" } else { questions[i] }} {answers[i]}."
   })
 
-  expect write(edit state, "ann", :message("di"), lines.join("\n")) is not none
+  _ = write(edit state, "ann", :message("di"), lines.join("\n"))
   state
 }
 
@@ -150,7 +135,7 @@ test "no guess is treated differently because it's beside public words in a mess
 
   for _ in 0..12 {
     text = questions.map(question => "{question} {draw_secret(edit rng, 2)}.").join("\n")
-    stored = List.filled_by(2, i => write(edit forums[i], "bo", :post(1), text))
+    stored = List.filled_by(2, i => try_write(edit forums[i], "bo", :post(1), text))
     expect stored[0] == stored[1]
   }
 }
@@ -170,8 +155,8 @@ test "no guess at part of a message is treated differently, whoever repeats it" 
   for _ in 0..8 {
     var forums = secrets.map(secret => {
       var state = State {}
-      _ = write(edit state, "di", :post(1), public)
-      expect write(edit state, "ann", :message("di"), "{opening} {secret} unguessed") is not none
+      _ = post(edit state, "di", public)
+      _ = write(edit state, "ann", :message("di"), "{opening} {secret} unguessed")
       state
     })
 
@@ -189,7 +174,7 @@ test "no guess at part of a message is treated differently, whoever repeats it" 
 
       author = draw(edit rng, ["x", "y", "z"])
       place = draw(edit rng, [Place.post(1), :message(author), :message(author), :message("x")])
-      stored = List.filled_by(2, i => write(edit forums[i], author, place, text))
+      stored = List.filled_by(2, i => try_write(edit forums[i], author, place, text))
       expect stored[0] == stored[1]
     }
   }
@@ -203,7 +188,7 @@ test "naming other people's messages tells nothing about them, even at second ha
     var state = State {}
     _ = write(edit state, sender, :message("di"), "Hello")
     _ = write(edit state, "di", :message("ed"), answer)
-    _ = write(edit state, "ann", :post(1), "Hello")
+    _ = post(edit state, "ann", "Hello")
     state
   })
 
@@ -215,13 +200,10 @@ test "naming other people's messages tells nothing about them, even at second ha
     }
 
     author = draw(edit rng, ["x", "y"])
-    stored = List.filled_by(2, i => write(edit forums[i], author, :post(1), text))
+    stored = List.filled_by(2, i => try_write(edit forums[i], author, :post(1), text))
     expect stored[0] == stored[1]
   }
 }
-
-// Every grace period here ends just after this.
-const now = Moment.epoch() - 1ms
 
 // The claim's text as its member then reads it, or the refusal.
 fn try_claim(edit state: State, member: Str, new: NewClaim) -> Text {
@@ -242,16 +224,13 @@ fn forum_with_claimed(secret: Str, known: Str) -> State {
     ("cy", :post(1), "Hello again"),
     ("bo", :post(1), "[quote=1]{secret}[/quote] {known}"),
   ] {
-    expect write(edit state, author, place, text) is not none
+    _ = write(edit state, author, place, text)
   }
 
-  for member in ["ann", "cy"] {
-    state.departures.insert(member, Departure { grace_ends: Moment.epoch() })
-  }
+  for member in ["ann", "cy"] { ask_to_leave(edit state, member) }
 
   claims.add(edit state, "ann", NewClaim { id: 5, text: "Quite {secret} so", source: 1 }, now)
-  tx = saved_state.fake_tx("mod", now)
-  review.give_verdict(edit state, tx, 5, state.disputes_in(5).claims[0].position, :remove)
+  give_verdict(edit state, 5, state.disputes_in(5).claims[0].position, :remove)
   state
 }
 
@@ -275,7 +254,7 @@ test "no claim, objection or text is treated differently for a guess at disputed
       expect replies[0] == replies[1]
     } else {
       body = if rng.below(2) == 0 { "[quote={id}]{text}[/quote]" } else { text }
-      stored = List.filled_by(2, i => write(edit forums[i], "di", :post(1), body))
+      stored = List.filled_by(2, i => try_write(edit forums[i], "di", :post(1), body))
       expect stored[0] == stored[1]
     }
 

@@ -1,10 +1,7 @@
 // Compares tracing, hiding and erasure with a model that's simply told who wrote each sentence.
-import server/saved_state
-import ./erasure
+import ./bare
 import ./hiding
-import ./pieces
-import ./state { Departure, State }
-import ./writings
+import ./state { State }
 
 type Member = ann | bo | cy | di
 
@@ -52,8 +49,7 @@ fn Model.quotable(self, post: [Part]) -> List<Part> {
 
 fn Model.post(edit self, edit state: State, by: Member, post: List<Part>) {
   if @away.has(by) { return }
-  tx = saved_state.fake_tx(by.name, Moment.epoch())
-  _ = writings.add(edit state, tx, :post(1), text_without(post, @gone))
+  _ = bare.post(edit state, by.name, text_without(post, @gone))
   @posts.push(post)
 }
 
@@ -70,9 +66,7 @@ fn Model.take_step(edit self, edit state: State, step: Step) {
       pasted = @posts[Int(choice) % @posts.size].filter(part => part is :sentence(_, _, true))
       @post(edit state, by, [@new_sentence(by, false)] + pasted)
     }
-    :leave(member) => if @away.add(member) {
-      state.departures.insert(member.name, Departure { grace_ends: Moment.epoch() })
-    }
+    :leave(member) => if @away.add(member) { bare.ask_to_leave(edit state, member.name) }
     :cancel(member) => if not @gone.has(member) {
       @away.retain(other => other != member)
       state.departures.remove(member.name)
@@ -80,9 +74,7 @@ fn Model.take_step(edit self, edit state: State, step: Step) {
     :erase(member) => {
       _ = @away.add(member)
       _ = @gone.add(member)
-      state.departures.put(member.name, Departure { grace_ends: Moment.epoch(), stage: :swept })
-      var after = 0
-      while erasure.sweep_writings(edit state, member.name, after) is some(last) { after = last }
+      bare.erase(edit state, member.name)
     }
   }
 }
@@ -94,7 +86,7 @@ test "readers see, and the rows keep, exactly what the model says" (steps: List<
     model.take_step(edit state, step)
     for at, post in model.posts {
       expect hiding.shown_text(state, at + 1) == text_without(post, model.away)
-      expect pieces.render(state.writing(at + 1).pieces) == text_without(post, model.gone)
+      expect bare.stored_text(state, at + 1) == text_without(post, model.gone)
     }
   }
 }

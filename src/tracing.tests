@@ -1,6 +1,7 @@
 import tasks
+import ./bare { ask_to_leave, write, write_many }
 import ./draft { UnknownSource }
-import ./state { Departure, Place, Writing }
+import ./state { Place }
 
 // Has each member write their text in turn, so the first has id 1. Returns the last one's passages,
 // each after its credit: "ann" if that's sure, "ann?bo" if Bo echoes Ann, and "bo/ann" if Bo
@@ -8,11 +9,9 @@ import ./state { Departure, Place, Writing }
 // message to her.
 fn passages(texts: [(Str, Str)]) -> List<Text> {
   var state = State {}
-  for position, (author, text) in texts {
-    traced = trace(state, author, text).pieces
+  for (author, text) in texts {
     place: Place = if text.starts_with("Dear Di") { :message("di") } else { :post(1) }
-    writing = Writing { author, place, at: Moment.epoch(), pieces: traced }
-    state.writings.insert(position + 1, writing)
+    _ = write(edit state, author, place, text)
   }
 
   state.writing(texts.size).pieces.filter_map(piece => match piece {
@@ -59,7 +58,7 @@ test "a quotation means its author's own words, if they also quote the same ones
   expect passages([("ann", "me too"), bo, ("cy", "[quote=2]Me too![/quote]")]) == ["bo: Me too!"]
 }
 
-expect passages([("ann", "[quote=1]Hello[/quote]")]) fails UnknownSource {}
+expect trace(State {}, "ann", "[quote=1]Hello[/quote]") fails UnknownSource {}
 
 // `trace` panics if its pieces don't add up to the text.
 test "any text can be quoted" (first: Text, before: Text, after: Text) {
@@ -281,18 +280,10 @@ test "short lines make no difference to a marked quotation, even if it names the
 // them.
 const quick = tasks.Limits { cpu: :total(200ms) }
 
-fn add_copies(edit state: State, text: Str, author: Str, place: Place, count: Int) {
-  traced = trace(state, author, text).pieces
-  for _ in 0..count {
-    writing = Writing { author, place, at: Moment.epoch(), pieces: traced }
-    state.writings.insert(state.writings.size() + 1, writing)
-  }
-}
-
 test "a letter that has been sent in many messages is still quick for someone else to send" {
   var state = State {}
   letter = run(1, 16)
-  add_copies(edit state, letter, "ann", :message("di"), 2000)
+  write_many(edit state, "ann", :message("di"), letter, 2000)
   tasks.isolated(limits: quick, () => {
     for _ in 0..250 { expect trace(state, "bo", letter).pieces.size == 1 }
   })
@@ -304,11 +295,11 @@ test "a text is quick to trace, wherever its copies are and whatever else its wr
   var state = State {}
   letter = run(1, 16)
   for _ in 0..2 {
-    add_copies(edit state, "Something else", "cy", other, 500)
-    add_copies(edit state, letter, "ann", common, 500)
+    write_many(edit state, "cy", other, "Something else", 500)
+    write_many(edit state, "ann", common, letter, 500)
   }
 
-  add_copies(edit state, letter, "ann", last, 1)
+  write_many(edit state, "ann", last, letter, 1)
   tasks.isolated(limits: quick, () => {
     for _ in 0..250 {
       expect trace(state, "bo", letter).pieces == [:passage(letter, :sure("ann"))]
@@ -318,8 +309,8 @@ test "a text is quick to trace, wherever its copies are and whatever else its wr
 
 test "a right guess doesn't run out of time, however often it's repeated and was hidden" {
   var state = State {}
-  add_copies(edit state, run(1, 8), "ann", each(Place.post(1), Place.message("bo")), 2000)
-  state.departures.insert("ann", Departure { grace_ends: Moment.epoch() })
+  write_many(edit state, "ann", each(Place.post(1), Place.message("bo")), run(1, 8), 2000)
+  ask_to_leave(edit state, "ann")
   guesses = List.filled(400, run(1, 8)).join(" ")
   tasks.isolated(limits: quick, () => {
     expect trace(state, "bo", guesses).pieces == [:passage(guesses, :sure("bo"))]
@@ -328,7 +319,7 @@ test "a right guess doesn't run out of time, however often it's repeated and was
 
 test "a phrase that's in many of other people's messages is still quick to write" {
   var state = State {}
-  add_copies(edit state, "{run(1, 15)} {run(21, 24)}", "ann", :message("di"), 2000)
+  write_many(edit state, "ann", :message("di"), "{run(1, 15)} {run(21, 24)}", 2000)
   text = each(run(1, 18), "{run(1, 8)} {run(1, 8)}")
   tasks.isolated(limits: quick, () => {
     for _ in 0..250 {
@@ -339,7 +330,7 @@ test "a phrase that's in many of other people's messages is still quick to write
 
 test "a near copy of a letter that's in many of other people's messages is still quick to write" {
   var state = State {}
-  add_copies(edit state, "{run(1, 16)}. {run(17, 24)}", "ann", :message("di"), 2000)
+  write_many(edit state, "ann", :message("di"), "{run(1, 16)}. {run(17, 24)}", 2000)
   (text, piece_count) = each((run(2, 24), 1), (run(1, 23), 3))
   tasks.isolated(limits: quick, () => {
     for _ in 0..250 { expect trace(state, "bo", text).pieces.size == piece_count }
