@@ -3,6 +3,7 @@ import tasks
 import server/scenarios {
   count_files_containing, day, kill, move_clock, start, stored_rows, TestClient, wait,
 }
+import ./samples { numbered }
 import ./scene {
   bodies, claim_words, departure_state, doubt_path, doubt_reasons, end_grace_period, judge, log_in,
   long_passage, message, moderator, object, outcome, reply, short_passage, sign_up, sixteen_words,
@@ -124,9 +125,7 @@ test "I can have 500 claims, which are listed oldest first" {
   with_server(() => {
     (ann, bo) = (sign_up("ann"), sign_up("bo"))
     _ = start_thread(ann, "Hi", "Hello")
-    for name in ["even", "odd"] {
-      _ = reply(bo, 1, List.filled_by(251, i => "{name}{i}").join(" "))
-    }
+    for name in ["even", "odd"] { _ = reply(bo, 1, numbered(0, 250, name)) }
 
     start_leaving(ann)
     made = List.filled_by(500, i => (4 - i % 2, "{if i % 2 == 0 { "odd" } else { "even" }}{i / 2}"))

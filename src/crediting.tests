@@ -13,6 +13,7 @@ import ./objections
 import ./plain_forum { draw, Forum }
 import ./plain_text { Member, spell, Word }
 import ./records
+import ./samples { numbered, numbered_words }
 import ./state { Place, State }
 import ./words
 
@@ -167,7 +168,7 @@ test "with claims and objections, each word is shown, doubted and erased as the 
 // Drawn texts seldom have a passage that's in doubt for two members, so this begins with some.
 test "a copy of an altered quotation's short lines is settled as the plain model says" (seed: u64) {
   var rng = random.new(seed), both = Both {}
-  lines = List.filled_by(16, i => Word { spelling: "line{i}", gap: "\n" })
+  lines = numbered_words(1, 16, "line").map(spelling => Word { spelling, gap: "\n" })
   both.add(:ann, none, [Word { spelling: "Hello" }])
   both.add(:bo, none, lines.map(word => Word { ..word, quotes: [1] }))
   for member in Member.all { both.add(member, none, lines) }
@@ -289,7 +290,7 @@ fn draw_alteration(edit rng: random.Rng, text: [Text]) -> Text {
 
 test "nothing that's quoted as mine is shown once I leave, however often it's altered" (seed: u64) {
   var rng = random.new(seed), state = State {}
-  original = List.filled_by(30, i => "word{i}")
+  original = numbered_words(1, 30)
   versions = List.filled_by(3, _ => draw_alteration(edit rng, original))
   _ = post(edit state, "ann", original.join(" "))
   ids = List.filled_by(8, _ => {
@@ -304,7 +305,7 @@ test "nothing that's quoted as mine is shown once I leave, however often it's al
 
 test "nor is anything that's quoted as my message, however far it's passed on" (seed: u64) {
   var rng = random.new(seed), state = State {}
-  original = List.filled_by(30, i => "word{i}")
+  original = numbered_words(1, 30)
   _ = write(edit state, "ann", :message("bo"), original.join(" "))
 
   // Each post quotes an earlier one, with all of its tags or only the message's.
@@ -329,7 +330,7 @@ test "nor is anything that's quoted as my message, however far it's passed on" (
 // recipient posts it, and others quote that post or each other, even once it's hidden.
 test "a quotation of my words goes with me alone, whoever had repeated them" (seed: u64) {
   var rng = random.new(seed), state = State {}
-  original = List.filled_by(30, i => Word { spelling: "word{i}" })
+  original = numbered_words(1, 30).map(spelling => Word { spelling })
   _ = write(edit state, "ann", :message("di"), spell(original, _ => true))
   for _ in 0..=rng.below(3) {
     place = draw(edit rng, [Place.post(1), :message("bo"), :message("cy")])
@@ -375,7 +376,7 @@ fn draw_answers(edit rng: random.Rng, questions: [Text]) -> Text {
 test "a few words of mine are never erased unasked, whoever wrote the same ones" (seed: u64) {
   var rng = random.new(seed), state = State {}
   questions = List.filled_by(1 + rng.below(3), number => {
-    List.filled_by(8 + rng.below(16), i => "question{number}word{i}").join(" ") + "?"
+    numbered(1, 8 + rng.below(16), "question{number}word") + "?"
   })
 
   _ = post(edit state, "di", questions.join("\n"))
@@ -394,7 +395,7 @@ test "a few words of mine are never erased unasked, whoever wrote the same ones"
 test "nor are my unmarked answers, if whoever asked has quoted someone else's" (seed: u64) {
   var rng = random.new(seed), state = State {}
   questions = List.filled_by(1 + rng.below(3), number => {
-    List.filled_by(8 + rng.below(16), i => "question{number}word{i}").join(" ") + "?"
+    numbered(1, 8 + rng.below(16), "question{number}word") + "?"
   })
 
   _ = post(edit state, "di", questions.join("\n"))
@@ -416,7 +417,7 @@ test "what I write unmarked is never erased unasked for matching short lines" (s
 
   // With the longest answer, a line has 7 words.
   questions = List.filled_by(4 + rng.below(12), number => {
-    List.filled_by(1 + rng.below(3), i => "question{number}word{i}").join(" ") + "?"
+    numbered(1, 1 + rng.below(3), "question{number}word") + "?"
   })
 
   _ = post(edit state, draw(edit rng, ["ann", "di"]), questions.join("\n"))
@@ -440,7 +441,7 @@ test "what I write unmarked is never erased unasked for matching short lines" (s
 // and may cut some out or add a long line. So may Bo, who pastes them.
 test "nor is it erased unasked when others have repeated those lines, in any way" (seed: u64) {
   var rng = random.new(seed), state = State {}
-  lines = List.filled_by(8, line => List.filled_by(4, i => "line{line}word{i}").join(" "))
+  lines = List.filled_by(8, line => numbered(1, 4, "line{line}word"))
   place = draw(edit rng, [Place.post(1), :message("cy")])
   _ = write(edit state, "ann", place, lines.join("\n"))
 
@@ -450,14 +451,15 @@ test "nor is it erased unasked when others have repeated those lines, in any way
       draw(edit rng, [lines, lines[1..5].map(line => line), lines.chunks(2).map(pair => pair[0])])
     var repeat = part.join(draw(edit rng, [" ", "\n"]))
     if part.size < lines.size or rng.below(2) == 0 { repeat = "[quote=1]{repeat}[/quote]" }
-    _ = post(edit state, "cy", "{repeat} {draw(edit rng, ["", "again", long_line("cy")])}")
+    added = draw(edit rng, ["", "again", numbered(1, 16, "cysays")])
+    _ = post(edit state, "cy", "{repeat} {added}")
 
     // He may stop in the middle of a line, or go on with a long one.
     var text = part.join(draw(edit rng, [" ", "\n"]))
     if rng.below(2) == 0 {
-      text = text.trim_suffix(" line4word3") + " again"
+      text = text.trim_suffix(" line4word4") + " again"
     } else if part.size == lines.size {
-      text.add("\n{long_line(draw(edit rng, ["bo", "cy"]))}")
+      text.add("\n{numbered(1, 16, draw(edit rng, ["bosays", "cysays"]))}")
     }
 
     for _ in 0..=rng.below(2) { mine.push((post(edit state, "bo", text), text)) }
@@ -469,8 +471,6 @@ test "nor is it erased unasked when others have repeated those lines, in any way
     expect kept.count("word") == text.count("word")
   }
 }
-
-fn long_line(member: Str) -> Text { List.filled_by(16, i => "{member}says{i}").join(" ") }
 
 // One forum has a line break wherever the other has a space after a semicolon, so their clauses are
 // the same.
@@ -511,7 +511,7 @@ test "whatever I write around a copy stays exactly, when its writer leaves" (
   is_long: Bool,
   is_marked: Bool,
 ) {
-  copied = List.filled_by(if is_long { 16 } else { 8 }, i => "word{i}").join(" ") + "."
+  copied = numbered(1, if is_long { 16 } else { 8 }) + "."
   opening = "{before.replace("[", "(")} Look: {if is_marked { "[quote=1]" } else { "" }}"
   closing = "{if is_marked { "[/quote]" } else { "" }} {marks[own_mark]}5 {after.replace("[", "(")}"
 
@@ -530,7 +530,7 @@ fn punctuated(edit rng: random.Rng, spellings: [Str]) -> Text {
 test "my sentences beside a paste keep three words that its source goes on with" (seed: u64) {
   var rng = random.new(seed), state = State {}
   (before, after) = (["so", "very", "sorry"], ["do", "not", "drink"])
-  copied = List.filled_by(16, i => "word{i}").join(" ")
+  copied = numbered(1, 16)
 
   // Ann's text may be a message that Bo can't read, or be hidden by the time that he pastes it.
   original = "{punctuated(edit rng, before)}\n{copied}.\n{punctuated(edit rng, after)}"

@@ -1,6 +1,7 @@
 import json
 import tasks
 import server/scenarios { day, kill, start, stored_rows, TestClient, wait }
+import ./samples { numbered }
 import ./scene {
   bodies, departure_state, doubt_reasons, end_grace_period, long_passage, message, moderator, reply,
   sign_up, sixteen_words, start_leaving, start_thread, with_server,
@@ -210,7 +211,7 @@ test "hidden words can't be read by quoting a guess and then pasting that quotat
     start_leaving(ann)
 
     for guess in ["cancer", "lupus"] {
-      filler = List.filled_by(7, i => "{guess}{i}").join(" ")
+      filler = numbered(1, 7, guess)
       quoting = json.object().put("body", "[quote={first}]{guess}[/quote] {filler}").finish()
       _ = bo.post("/threads/{thread}/posts", quoting)
       _ = reply(bo, thread, "{guess} {filler}")

@@ -7,6 +7,7 @@ import ./claims { NewClaim }
 import ./hiding
 import ./objections
 import ./plain_forum { draw }
+import ./samples { numbered }
 import ./state { Place, State }
 
 // There are so few of these that a guess is often right.
@@ -53,7 +54,7 @@ fn draw_exchange(edit rng: random.Rng, number: Int) -> Exchange {
   writers = draw<List<Text>>(edit rng, [["bo"], ["di"], ["di", "bo"], ["bo", "ann", "di"]])
   known = List.filled_by(writers.size, at => {
     size = draw(edit rng, [1, 4, 7, 8, 15, 16, 20])
-    (writers[at], List.filled_by(size, i => "known{number}x{at}x{i}").join(" "))
+    (writers[at], numbered(1, size, "known{number}x{at}x"))
   })
 
   most_words = draw(edit rng, [1, 3, 15])
@@ -126,7 +127,7 @@ test "no guess is treated differently because it's beside public words in a mess
   // A pasted question of under 8 words would count as Ann's own, as README.md's limits say.
   fewest_words = if is_marked { 1 } else { 8 }
   questions = List.filled_by(1 + rng.below(4), number => {
-    List.filled_by(fewest_words + rng.below(20), i => "question{number}word{i}").join(" ") + "?"
+    numbered(1, fewest_words + rng.below(20), "question{number}word") + "?"
   })
 
   var forums = List.filled_by(2, _ => {
@@ -140,13 +141,11 @@ test "no guess is treated differently because it's beside public words in a mess
   }
 }
 
-fn numbered(stem: Str, count: Int) -> Text { List.filled_by(count, i => "{stem}{i}").join(" ") }
-
 // Ann's message has words that a stranger knows, and then a secret in a clause whose end he never
 // guesses. What he knows is a post that she quotes, a few words of her own, or a long clause.
 test "no guess at part of a message is treated differently, whoever repeats it" (seed: u64) {
   var rng = random.new(seed)
-  (public, own) = (numbered("public", 20), numbered("own", draw(edit rng, [0, 7, 12, 20])))
+  (public, own) = (numbered(1, 20, "public"), numbered(1, draw(edit rng, [0, 7, 12, 20]), "own"))
   opening = if rng.below(2) == 0 { "[quote=1]{public}[/quote] {own}." } else { own }
 
   // An emoji would end a clause, and a guess at a whole one is the exception that README.md gives.
@@ -162,7 +161,7 @@ test "no guess at part of a message is treated differently, whoever repeats it" 
 
     // The guess is padded to about the length of a long copy. It's written several times, and
     // often with one more of the known words.
-    guess = "{draw(edit rng, secrets)} {numbered("padding", 4 + rng.below(6))}"
+    guess = "{draw(edit rng, secrets)} {numbered(1, 4 + rng.below(6), "padding")}"
     var lead = draw(edit rng, [4, 5, 6, 14, 38])
     for _ in 0..6 {
       var text = "{known.last_items(lead).join(" ")} {guess}"
@@ -238,13 +237,12 @@ test "no claim, objection or text is treated differently for a guess at disputed
   seed: u64,
 ) {
   var rng = random.new(seed)
-  known = List.filled_by(draw(edit rng, [1, 4, 7]), i => "known{i}")
+  known = numbered(1, draw(edit rng, [1, 4, 7]), "known")
   secrets = List.filled_by(2, _ => draw_secret(edit rng, 3))
-  var forums = secrets.map(secret => forum_with_claimed(secret, known.join(" ")))
+  var forums = secrets.map(secret => forum_with_claimed(secret, known))
   for _ in 0..20 {
-    all_words = ["Quite {draw(edit rng, secrets)} so", draw(edit rng, secrets)].map(
-      text => "{text} {known.join(" ")}"
-    )
+    all_words =
+      ["Quite {draw(edit rng, secrets)} so", draw(edit rng, secrets)].map(text => "{text} {known}")
     guessed = draw(edit rng, all_words).words().map(word => "{word}")
     text = guessed[rng.below(guessed.size)..].first_items(1 + rng.below(12)).join(" ")
     (id, source) = (1 + rng.below(forums[0].writings.size()), draw(edit rng, [4, 6]))

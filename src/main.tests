@@ -7,6 +7,7 @@ import server/scenarios {
   anonymous, count_files_containing, day, move_clock, Reply, TestClient, wait,
 }
 import server/two_worlds
+import ./samples { numbered }
 import ./scene {
   bodies, claim_words, log_in, long_passage, message, moderator, object, reply, short_passage,
   sign_up, start_leaving, start_thread, with_server,
@@ -81,7 +82,7 @@ fn set_up_customer(name: Str) -> Customer {
   note = message(owner, name, "A note for {name}")
   (thread, post) = start_thread(leaver, "Hi", "Hello")
   quoting = reply(owner, thread, "[quote={post}]Goodbye[/quote]")
-  copied = List.filled_by(16, i => "word{name.size}x{name[0]}x{i}").join(" ")
+  copied = numbered(1, 16, "word{name.size}x{name[0]}x")
   _ = reply(leaver, thread, copied)
   copies = List.filled_by(2, _ => reply(owner, thread, copied))
   thanks = reply(owner, thread, "Thanks again")
@@ -146,7 +147,7 @@ test "nobody else can tell what a message says" {
 // beside a doubt, and then she leaves. If they're long, they're pasted too.
 fn spread_and_leave(ann: TestClient, word: Str, is_long: Bool) -> Reply {
   bo = log_in("bo")
-  words = List.filled_by(if is_long { 16 } else { 1 }, i => "{word}{i}").join(" ")
+  words = numbered(1, if is_long { 16 } else { 1 }, word)
   pasted = if is_long { words } else { "Sorry." }
   (thread, first) = start_thread(ann, word, words)
   quoting = reply(bo, thread, "[quote={first}]{words}[/quote] [quote=2]Altered[/quote] {pasted}")
@@ -188,7 +189,7 @@ test "once a member has asked to leave, nobody else can tell what they wrote" {
       start_leaving(di)
       expect object(bo, copied) == "201"
       expect claim_words(di, copied, "Goodbye", source: 2) == "201"
-      for text in ["terrified0", "Altered"] { expect claim_words(di, 5, text, source: 2) == "400" }
+      for text in ["terrified1", "Altered"] { expect claim_words(di, 5, text, source: 2) == "400" }
       expect moderator().get("/doubts/5/4").text_at("doubt.text") == "Altered"
     },
     except: if is_long { pastes } else { [] },

@@ -1,6 +1,7 @@
 // Compares tracing, hiding and erasure with a model that's simply told who wrote each sentence.
 import ./bare
 import ./hiding
+import ./samples { numbered }
 import ./state { State }
 
 type Member = ann | bo | cy | di
@@ -20,8 +21,8 @@ type Model { posts: List<List<Part>> = [], away: Set<Member> = Set(), gone: Set<
 
 // No two sentences have a word in common.
 fn Model.new_sentence(self, by: Member, is_long: Bool) -> Part {
-  words = List.filled_by(if is_long { 16 } else { 2 }, i => "{by}{@posts.size}word{i}")
-  :sentence("{words.join(" ")}.", by, is_long)
+  words = numbered(1, if is_long { 16 } else { 2 }, "{by}{@posts.size}word")
+  :sentence("{words}.", by, is_long)
 }
 
 // The post without these members' sentences.

@@ -1,6 +1,7 @@
 import tasks
 import ./bare { ask_to_leave, write, write_many }
 import ./draft { UnknownSource }
+import ./samples { numbered }
 import ./state { Place }
 
 // Has each member write their text in turn, so the first has id 1. Returns the last one's passages,
@@ -66,15 +67,11 @@ test "any text can be quoted" (first: Text, before: Text, after: Text) {
   _ = passages([("ann", first), ("bo", second)]) catch _ { return }
 }
 
-// The words "word1 word2 …", from one number through another.
-fn run(from: Int, through: Int) -> Text {
-  List.filled_by(through - from + 1, i => "word{from + i}").join(" ")
-}
-
 test "an unmarked match is ignored under 8 words, and doubtful under 16" {
-  text = run(1, 30)
+  text = numbered(1, 30)
   for (size, credit) in [(7, "bo"), (8, "ann?bo"), (15, "ann?bo"), (16, "ann")] {
-    expect passages([("ann", text), ("bo", run(3, size + 2))]) == ["{credit}: {run(3, size + 2)}"]
+    expect passages([("ann", text), ("bo", numbered(3, size + 2))])
+      == ["{credit}: {numbered(3, size + 2)}"]
   }
 }
 
@@ -88,83 +85,88 @@ test "a match with few letters is doubtful, however many words it has" {
 }
 
 test "a copy is found through changes of case and layout, and keeps only its own punctuation" {
-  text = "{run(1, 20)}... 😢 More."
-  pasted = "{run(1, 9).upper_ascii()}\n> {run(10, 20)}... 😢"
+  text = "{numbered(1, 20)}... 😢 More."
+  pasted = "{numbered(1, 9).upper_ascii()}\n> {numbered(10, 20)}... 😢"
   expect passages([("ann", text), ("bo", "She said: \"{pasted}\", you know")])
     == ["bo: She said: \"", "ann: {pasted}", "bo: \", you know"]
 }
 
 test "words belong to whoever wrote them first, through a copy of a copy" {
-  (first, second) = (run(11, 30), run(1, 40))
+  (first, second) = (numbered(11, 30), numbered(1, 40))
   expect passages([("bo", first), ("ann", second), ("cy", second)])
-    == ["ann: {run(1, 10)}", "bo: {first}", "ann: {run(31, 40)}"]
-  expect passages([("bo", first), ("ann", second), ("bo", run(12, 21))]) == ["bo: {run(12, 21)}"]
+    == ["ann: {numbered(1, 10)}", "bo: {first}", "ann: {numbered(31, 40)}"]
+  expect passages([("bo", first), ("ann", second), ("bo", numbered(12, 21))])
+    == ["bo: {numbered(12, 21)}"]
 }
 
 test "an older source wins words that a later one had too few of to notice" {
-  (older, later, both) = (run(1, 20), run(16, 40), run(1, 40))
+  (older, later, both) = (numbered(1, 20), numbered(16, 40), numbered(1, 40))
   expect passages([("bo", older), ("ann", later), ("cy", both)])
-    == ["bo: {older}", "ann: {run(21, 40)}"]
+    == ["bo: {older}", "ann: {numbered(21, 40)}"]
 }
 
 test "a pasted post keeps the credit of its short quotations and its doubts" {
-  (ann, bo) = (run(1, 9), "[quote=1]{run(1, 2)}[/quote] {run(21, 40)} {run(1, 9)}")
-  expect passages([("ann", ann), ("bo", bo), ("cy", "{run(1, 2)} {run(21, 40)} {ann}")])
-    == ["ann: {run(1, 2)}", "bo: {run(21, 40)}", "ann?bo: {ann}"]
+  (ann, bo) =
+    (numbered(1, 9), "[quote=1]{numbered(1, 2)}[/quote] {numbered(21, 40)} {numbered(1, 9)}")
+  expect passages([("ann", ann), ("bo", bo), ("cy", "{numbered(1, 2)} {numbered(21, 40)} {ann}")])
+    == ["ann: {numbered(1, 2)}", "bo: {numbered(21, 40)}", "ann?bo: {ann}"]
 }
 
 test "each member's words count apart toward a long copy" {
   for (last, credit) in [(35, "bo?cy"), (36, "bo")] {
-    expect passages([("ann", run(1, 20)), ("bo", run(1, last)), ("cy", run(1, last))])
-      == ["ann: {run(1, 20)}", "{credit}: {run(21, last)}"]
+    expect passages([
+      ("ann", numbered(1, 20)),
+      ("bo", numbered(1, last)),
+      ("cy", numbered(1, last)),
+    ]) == ["ann: {numbered(1, 20)}", "{credit}: {numbered(21, last)}"]
   }
 }
 
 test "a quotation that names the wrong source is credited to whoever wrote it" {
-  (text, wrong) = (run(1, 20), "[quote=2]{run(1, 20)}[/quote]")
+  (text, wrong) = (numbered(1, 20), "[quote=2]{numbered(1, 20)}[/quote]")
   expect passages([("ann", text), ("bo", "Hello"), ("cy", wrong)]) == ["ann: {text}"]
 }
 
 test "a quotation of someone who repeated my message is still mine, if its writer can tell" {
-  (secret, repeated) = ("Dear Di, {run(1, 21)}", run(1, 20))
+  (secret, repeated) = ("Dear Di, {numbered(1, 21)}", numbered(1, 20))
   for (writer, size, credit) in [("di", 16, "ann"), ("di", 15, "bo"), ("cy", 16, "bo")] {
     expect passages([
       ("ann", secret),
       ("bo", repeated),
-      (writer, "[quote=2]{run(1, size)}[/quote]"),
-    ]) == ["{credit}: {run(1, size)}"]
+      (writer, "[quote=2]{numbered(1, size)}[/quote]"),
+    ]) == ["{credit}: {numbered(1, size)}"]
   }
 }
 
 test "a few words that a wrongly named source has too stay with their first writer" {
-  (text, wrong) = (run(1, 20), "[quote=2]{run(1, 20)}[/quote]")
-  expect passages([("ann", text), ("bo", run(3, 9)), ("cy", wrong)]) == ["ann: {text}"]
+  (text, wrong) = (numbered(1, 20), "[quote=2]{numbered(1, 20)}[/quote]")
+  expect passages([("ann", text), ("bo", numbered(3, 9)), ("cy", wrong)]) == ["ann: {text}"]
 }
 
 test "a reply keeps its first word, though its source went on with the same one" {
-  text = "Look at me. {run(1, 20)}. I cannot sleep."
+  text = "Look at me. {numbered(1, 20)}. I cannot sleep."
   ann = ("ann", text[..])
-  expect passages([ann, ("bo", "[quote=1]{run(1, 20)}[/quote] I cannot")])
-    == ["ann: {run(1, 20)}", "bo: I cannot"]
-  expect passages([ann, ("bo", "This is me. {run(1, 20)}. I cannot agree.")])
-    == ["bo: This is me.", "ann: {run(1, 20)}.", "bo: I cannot agree."]
+  expect passages([ann, ("bo", "[quote=1]{numbered(1, 20)}[/quote] I cannot")])
+    == ["ann: {numbered(1, 20)}", "bo: I cannot"]
+  expect passages([ann, ("bo", "This is me. {numbered(1, 20)}. I cannot agree.")])
+    == ["bo: This is me.", "ann: {numbered(1, 20)}.", "bo: I cannot agree."]
   expect passages([ann, ("bo", "She said: {text.trim_suffix(".")}, and left")])
     == ["bo: She said:", "ann: {text.trim_suffix(".")}", "bo: , and left"]
   expect passages([ann, ("bo", "She said {text.trim_suffix(".")} and left")])
-    == ["bo: She said Look at me.", "ann: {run(1, 20)}.", "bo: I cannot sleep and left"]
+    == ["bo: She said Look at me.", "ann: {numbered(1, 20)}.", "bo: I cannot sleep and left"]
 }
 
 test "three words at the edge of a copy stay with a clause of mine, and four don't" {
-  original = "{run(1, 20)}. {run(21, 24)}."
+  original = "{numbered(1, 20)}. {numbered(21, 24)}."
   ann = ("ann", original[..])
-  expect passages([ann, ("bo", "{run(1, 20)}. {run(21, 23)} mine")])
-    == ["ann: {run(1, 20)}.", "bo: {run(21, 23)} mine"]
-  expect passages([ann, ("bo", "{run(1, 20)}. {run(21, 24)} mine")])
-    == ["ann: {run(1, 20)}. {run(21, 24)}", "bo: mine"]
+  expect passages([ann, ("bo", "{numbered(1, 20)}. {numbered(21, 23)} mine")])
+    == ["ann: {numbered(1, 20)}.", "bo: {numbered(21, 23)} mine"]
+  expect passages([ann, ("bo", "{numbered(1, 20)}. {numbered(21, 24)} mine")])
+    == ["ann: {numbered(1, 20)}. {numbered(21, 24)}", "bo: mine"]
 }
 
 test "a reply keeps the marks that open it, though its source went on with the same ones" {
-  copied = "{run(1, 20)}."
+  copied = "{numbered(1, 20)}."
   for opening in [" -", " (", "\n- ", "「"] {
     expect passages([("ann", "{copied}{opening}7 more"), ("bo", "{copied}{opening}5 degrees")])
       == ["ann: {copied}", "bo: {opening.trim_start()}5 degrees"]
@@ -176,29 +178,31 @@ test "a reply keeps the marks that open it, though its source went on with the s
 }
 
 test "a message can't be read by guessing its next word, but a long copy of it is found" {
-  text = "Dear Di, {run(1, 20)}. My doctor is Patel. Bye."
+  text = "Dear Di, {numbered(1, 20)}. My doctor is Patel. Bye."
   secret = ("ann", text[..])
-  expect passages([secret, ("bo", run(1, 15))]) == ["bo: {run(1, 15)}"]
-  expect passages([secret, ("di", run(1, 15))]) == ["ann?di: {run(1, 15)}"]
+  expect passages([secret, ("bo", numbered(1, 15))]) == ["bo: {numbered(1, 15)}"]
+  expect passages([secret, ("di", numbered(1, 15))]) == ["ann?di: {numbered(1, 15)}"]
   for guess in ["My doctor is", "My dentist is"] {
-    expect passages([secret, ("bo", "{run(1, 20)}. {guess}.")])
-      == ["ann: {run(1, 20)}.", "bo: {guess}."]
+    expect passages([secret, ("bo", "{numbered(1, 20)}. {guess}.")])
+      == ["ann: {numbered(1, 20)}.", "bo: {guess}."]
   }
 
   // Once Di has made some of it public, it's matched like any other post.
-  expect passages([secret, ("di", run(2, 19)), ("bo", run(3, 12))]) == ["ann?bo: {run(3, 12)}"]
+  expect passages([secret, ("di", numbered(2, 19)), ("bo", numbered(3, 12))])
+    == ["ann?bo: {numbered(3, 12)}"]
 }
 
 test "a message that has only part of a copy doesn't keep it from being found in a later one" {
-  (longer, whole) = ("Dear Di, {run(1, 21)}", "Dear Di, {run(1, 20)}.")
-  expect passages([("ann", longer), ("bo", whole), ("cy", run(1, 20))]) == ["bo: {run(1, 20)}"]
+  (longer, whole) = ("Dear Di, {numbered(1, 21)}", "Dear Di, {numbered(1, 20)}.")
+  expect passages([("ann", longer), ("bo", whole), ("cy", numbered(1, 20))])
+    == ["bo: {numbered(1, 20)}"]
 }
 
 test "a copy of a message is found after parts of it, and with a clause that an older one lacks" {
-  (older, later) = ("Dear Di, {run(1, 16)}.", "Dear Di, {run(1, 16)}. Love, Ann")
-  parts = "{run(1, 15)} and {run(2, 16)} and so:"
-  expect passages([("ann", older), ("ann", later), ("bo", "{parts} {run(1, 16)}. Love, Ann")])
-    == ["bo: {parts}", "ann: {run(1, 16)}. Love, Ann"]
+  (older, later) = ("Dear Di, {numbered(1, 16)}.", "Dear Di, {numbered(1, 16)}. Love, Ann")
+  parts = "{numbered(1, 15)} and {numbered(2, 16)} and so:"
+  expect passages([("ann", older), ("ann", later), ("bo", "{parts} {numbered(1, 16)}. Love, Ann")])
+    == ["bo: {parts}", "ann: {numbered(1, 16)}. Love, Ann"]
 }
 
 test "an altered quotation is still in doubt when it's made again" {
@@ -211,33 +215,37 @@ test "an altered quotation is still in doubt when it's made again" {
 }
 
 test "an altered quotation is still in doubt when a long copy of it is pasted" {
-  shortened = "{run(1, 16)} … {run(29, 30)}"
-  expect passages([("ann", run(1, 30)), ("bo", "[quote=1]{shortened}[/quote]"), ("cy", shortened)])
-    == ["ann: {run(1, 16)}", "cy: …", "cy/ann: {run(29, 30)}"]
+  shortened = "{numbered(1, 16)} … {numbered(29, 30)}"
+  expect passages([
+    ("ann", numbered(1, 30)),
+    ("bo", "[quote=1]{shortened}[/quote]"),
+    ("cy", shortened),
+  ]) == ["ann: {numbered(1, 16)}", "cy: …", "cy/ann: {numbered(29, 30)}"]
 }
 
 test "a line ends at any line break, and its tags aren't words" {
   for gap in ["\n", "\r\n", "\r", "\u{2028}", " [removed]\n", "\n😢\n"] {
-    pasted = run(1, 16)
+    pasted = numbered(1, 16)
     for (size, credit) in [(7, "ann?bo"), (8, "ann")] {
-      expect passages([("ann", "{run(1, size)}{gap}{run(size + 1, 16)}"), ("bo", pasted)])
+      expect passages([("ann", "{numbered(1, size)}{gap}{numbered(size + 1, 16)}"), ("bo", pasted)])
         == ["{credit}: {pasted}"]
     }
   }
 }
 
 test "a line is measured whole, and in the earlier text" {
-  (lines, pasted) = ("{run(1, 8)}\n{run(9, 20)}\n{run(21, 28)}", run(7, 22).replace(" ", "\n"))
+  (lines, pasted) =
+    ("{numbered(1, 8)}\n{numbered(9, 20)}\n{numbered(21, 28)}", numbered(7, 22).replace(" ", "\n"))
   expect passages([("ann", lines), ("bo", pasted)]) == ["ann: {pasted}"]
 }
 
 test "the letters of a certain copy have to be from long lines too" {
-  text = "a b c d e f g h\ni j k l m n o p\n{run(1, 7)}"
+  text = "a b c d e f g h\ni j k l m n o p\n{numbered(1, 7)}"
   expect passages([("ann", text), ("bo", text)]) == ["ann?bo: {text}"]
 }
 
 test "a copy of short lines is doubtful, and keeps the doubts that they had" {
-  lines = "{run(1, 6)}\n{run(7, 12)}\n{run(13, 18)}"
+  lines = "{numbered(1, 6)}\n{numbered(7, 12)}\n{numbered(13, 18)}"
   expect passages([("ann", "Dear Di,\n{lines}"), ("bo", lines)]) == ["ann?bo: {lines}"]
   quoting = "[quote=1]{lines}[/quote]"
   altered = ("bo", quoting[..])
@@ -248,21 +256,21 @@ test "a copy of short lines is doubtful, and keeps the doubts that they had" {
 test "words that a text only repeats count by their lines in their writer's own text" {
   for (gap, credit) in [(" ", "ann"), ("\n", "ann?bo")] {
     // Bo can't read her message, and has too few whole clauses of it to be matched with it.
-    secret = "Dear Di, {run(1, 7)}{gap}{run(8, 14)}{gap}{run(15, 21)}"
-    published = "[quote=1]{run(2, 20)}[/quote]"
-    expect passages([("ann", secret), ("di", published), ("bo", run(2, 20))])
-      == ["{credit}: {run(2, 20)}"]
+    secret = "Dear Di, {numbered(1, 7)}{gap}{numbered(8, 14)}{gap}{numbered(15, 21)}"
+    published = "[quote=1]{numbered(2, 20)}[/quote]"
+    expect passages([("ann", secret), ("di", published), ("bo", numbered(2, 20))])
+      == ["{credit}: {numbered(2, 20)}"]
 
     // Neither half of the shortened quotation is a long copy by itself.
-    post = "{run(1, 7)}{gap}{run(8, 14)}{gap}{run(15, 21)}"
-    shortened = "{run(1, 9)} [...] {run(12, 21)}"
+    post = "{numbered(1, 7)}{gap}{numbered(8, 14)}{gap}{numbered(15, 21)}"
+    shortened = "{numbered(1, 9)} [...] {numbered(12, 21)}"
     expect passages([("ann", post), ("cy", "[quote=1]{shortened}[/quote]"), ("bo", shortened)])
       == ["{credit}: {shortened}"]
   }
 }
 
 test "my answer isn't certainly someone else's because whoever asked has quoted theirs" {
-  (question, answer) = ("{run(1, 16)}?", "No, never.")
+  (question, answer) = ("{numbered(1, 16)}?", "No, never.")
   (secret, quoting) = ("Dear Di, {question}\n{answer}", "[quote=2]{question}\n{answer}[/quote]")
   text = "{question}\n{answer}"
   expect passages([("di", question), ("ann", secret), ("di", quoting), ("bo", text)])
@@ -270,7 +278,7 @@ test "my answer isn't certainly someone else's because whoever asked has quoted 
 }
 
 test "short lines make no difference to a marked quotation, even if it names the wrong source" {
-  lines = "{run(1, 6)}\n{run(7, 12)}\n{run(13, 18)}"
+  lines = "{numbered(1, 6)}\n{numbered(7, 12)}\n{numbered(13, 18)}"
   expect passages([("ann", lines), ("bo", "Hi"), ("cy", "[quote=2]{lines}[/quote]")])
     == ["ann: {lines}"]
 }
@@ -282,7 +290,7 @@ const quick = tasks.Limits { cpu: :total(200ms) }
 
 test "a letter that has been sent in many messages is still quick for someone else to send" {
   var state = State {}
-  letter = run(1, 16)
+  letter = numbered(1, 16)
   write_many(edit state, "ann", :message("di"), letter, 2000)
   tasks.isolated(limits: quick, () => {
     for _ in 0..250 { expect trace(state, "bo", letter).pieces.size == 1 }
@@ -293,7 +301,7 @@ test "a text is quick to trace, wherever its copies are and whatever else its wr
   places: List<Place> = [:post(1), :message("bo"), :message("di")]
   (common, last, other) = (each(places), each(places), each(places))
   var state = State {}
-  letter = run(1, 16)
+  letter = numbered(1, 16)
   for _ in 0..2 {
     write_many(edit state, "cy", other, "Something else", 500)
     write_many(edit state, "ann", common, letter, 500)
@@ -309,9 +317,9 @@ test "a text is quick to trace, wherever its copies are and whatever else its wr
 
 test "a right guess doesn't run out of time, however often it's repeated and was hidden" {
   var state = State {}
-  write_many(edit state, "ann", each(Place.post(1), Place.message("bo")), run(1, 8), 2000)
+  write_many(edit state, "ann", each(Place.post(1), Place.message("bo")), numbered(1, 8), 2000)
   ask_to_leave(edit state, "ann")
-  guesses = List.filled(400, run(1, 8)).join(" ")
+  guesses = List.filled(400, numbered(1, 8)).join(" ")
   tasks.isolated(limits: quick, () => {
     expect trace(state, "bo", guesses).pieces == [:passage(guesses, :sure("bo"))]
   })
@@ -319,8 +327,8 @@ test "a right guess doesn't run out of time, however often it's repeated and was
 
 test "a phrase that's in many of other people's messages is still quick to write" {
   var state = State {}
-  write_many(edit state, "ann", :message("di"), "{run(1, 15)} {run(21, 24)}", 2000)
-  text = each(run(1, 18), "{run(1, 8)} {run(1, 8)}")
+  write_many(edit state, "ann", :message("di"), "{numbered(1, 15)} {numbered(21, 24)}", 2000)
+  text = each(numbered(1, 18), "{numbered(1, 8)} {numbered(1, 8)}")
   tasks.isolated(limits: quick, () => {
     for _ in 0..250 {
       expect trace(state, "bo", text).pieces == [:passage(text, :sure("bo"))]
@@ -330,8 +338,8 @@ test "a phrase that's in many of other people's messages is still quick to write
 
 test "a near copy of a letter that's in many of other people's messages is still quick to write" {
   var state = State {}
-  write_many(edit state, "ann", :message("di"), "{run(1, 16)}. {run(17, 24)}", 2000)
-  (text, piece_count) = each((run(2, 24), 1), (run(1, 23), 3))
+  write_many(edit state, "ann", :message("di"), "{numbered(1, 16)}. {numbered(17, 24)}", 2000)
+  (text, piece_count) = each((numbered(2, 24), 1), (numbered(1, 23), 3))
   tasks.isolated(limits: quick, () => {
     for _ in 0..250 { expect trace(state, "bo", text).pieces.size == piece_count }
   })
