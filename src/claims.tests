@@ -6,8 +6,8 @@ import server/scenarios {
 import ./samples { numbered }
 import ./scene {
   bodies, claim_words, departure_state, doubt_path, doubt_reasons, end_grace_period, judge, log_in,
-  long_passage, message, moderator, object, outcome, reply, short_passage, sign_up, sixteen_words,
-  start_leaving, start_thread, with_server,
+  long_passage, message, moderator, object, outcome, reply, send_verdict, short_passage, sign_up,
+  sixteen_words, start_leaving, start_thread, with_server,
 }
 
 with scenarios
@@ -211,7 +211,7 @@ test "an upheld claim's words can't be quoted, and go back when I cancel" {
     start_leaving(ann)
     expect claims_of(ann).is_empty() and doubt_reasons().is_empty() and bodies(bo, 1)[1] == answer
     expect claim_words(ann, 3, relapse, source: 2) == "201"
-    expect moderator().put(first_path, `{"verdict":"remove"}`).status() == 404
+    expect send_verdict(moderator(), first_path, "remove") == 404
 
     path = doubt_path(0)
     start_leaving(bo)
@@ -235,7 +235,7 @@ test "a claim leaves out what's in doubt for me, and changes no other doubt" {
     expect claim_words(ann, 3, retyped, source: 2) == "201"
     expect doubt_reasons() == [(3, "short_match"), (3, "claim")]
     expect doubt_path(0) == path and moderator().get(path).body == before
-    expect moderator().put(doubt_path(1), `{"verdict":"remove"}`).status() == 204
+    expect send_verdict(moderator(), doubt_path(1), "remove") == 204
 
     left = "[removed] and told nobody because I was ashamed of it."
     expect bodies(bo, 1)[1] == left and claims_of(ann) == [(3, retyped, "remove")]
@@ -290,10 +290,10 @@ test "erasing a claim's words leaves the other doubts and claims in that passage
     }
 
     (first, second, third) = (doubt_path(0), doubt_path(1), doubt_path(2))
-    expect mod.put(first, `{"verdict":"remove"}`).status() == 204
+    expect send_verdict(mod, first, "remove") == 204
     move_clock(day)
     start_leaving(cy)
-    expect mod.put("/doubts/{post}/0", `{"verdict":"keep"}`).status() == 204
+    expect send_verdict(mod, "/doubts/{post}/0", "keep") == 204
     move_clock(day * 13)
     wait(10s)
 
@@ -303,7 +303,7 @@ test "erasing a claim's words leaves the other doubts and claims in that passage
     expect later.get(third).text_at("doubt.text") == "[removed] do not know what"
     expect later.get("/doubts/{post}/0").text_at("doubt.verdict") == "keep"
 
-    expect later.put(third, `{"verdict":"remove"}`).status() == 204
+    expect send_verdict(later, third, "remove") == 204
     wait(10s)
     expect bodies(bo, 1).last() == "[removed] do not [removed] to tell my family."
   })
@@ -362,7 +362,7 @@ test "a long copy goes back to whoever had its words, if I cancel or the verdict
       expect ann.delete("/departure").status() == 204
       start_leaving(ann)
     } else {
-      expect moderator().put(doubt_path(0), `{"verdict":"keep"}`).status() == 204
+      expect send_verdict(moderator(), doubt_path(0), "keep") == 204
     }
 
     expect bodies(cy, 1)[1..] == [long_passage, long_passage, "Look: {long_passage}"]

@@ -4,7 +4,7 @@ import server/scenarios { day, kill, start, stored_rows, TestClient, wait }
 import ./samples { numbered }
 import ./scene {
   bodies, departure_state, doubt_reasons, end_grace_period, long_passage, message, moderator, reply,
-  sign_up, sixteen_words, start_leaving, start_thread, with_server,
+  send_verdict, sign_up, sixteen_words, start_leaving, start_thread, with_server,
 }
 
 with scenarios
@@ -139,11 +139,11 @@ test "canceling restores every reply, and leaves another departure and its verdi
     }
 
     start_leaving(bo)
-    expect moderator().put("/doubts/{third}/1", `{"verdict":"keep"}`).status() == 204
+    expect send_verdict(moderator(), "/doubts/{third}/1", "keep") == 204
     before = all_replies([ann, bo, cy])
 
     start_leaving(ann)
-    expect moderator().put("/doubts/{third}/4", `{"verdict":"remove"}`).status() == 204
+    expect send_verdict(moderator(), "/doubts/{third}/4", "remove") == 204
     expect bodies(cy, thread)[1]
       == "[quote={second}]Changed[/quote] [quote={first}][removed][/quote]"
     expect ann.delete("/departure").status() == 204

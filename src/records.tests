@@ -4,22 +4,14 @@ import server/scenarios {
   anonymous, count_files_containing, day, kill, move_clock, start, stored_rows, TestClient, wait,
 }
 import ./scene {
-  claim_words, departure_state, doubt_reasons, end_grace_period, greeting, judge, log_in, moderator,
-  message, object, reply, sixteen_words, sign_up, start_leaving, start_thread, with_server,
+  claim_words, departure_path, departure_state, doubt_reasons, doubts_about, end_grace_period,
+  greeting, judge, log_in, message, moderator, object, reply, send_verdict, sign_up, sixteen_words,
+  start_leaving, start_thread, with_server,
 }
 
 with scenarios
 
 const wish = "Please let us know how you get on tomorrow."
-
-// The start of the routes about a member who is leaving.
-fn departure_path(name: Str) -> Text {
-  listed = moderator().get("/departures")
-  names =
-    List.filled_by(listed.int_at("departures.size"), i => listed.json_at("departures.{i}.name"))
-  at = names.find("\"{name}\"") else panic("they aren't leaving")
-  "/departures/{listed.text_at("departures.{at}.member")}"
-}
 
 data Listed {
   id: Int,
@@ -48,17 +40,6 @@ fn texts(departure: Str, reader: TestClient) -> List<Text> {
   read("{departure}/verdicts", reader).verdicts.map(each => each.text)
 }
 
-fn doubt_paths(departure: Str) -> List<Text> {
-  listed = moderator().get("{departure}/doubts")
-  List.filled_by(listed.int_at("doubts.size"), i => {
-    "/doubts/{listed.int_at("doubts.{i}.id")}/{listed.int_at("doubts.{i}.position")}"
-  })
-}
-
-fn decide(client: TestClient, id: Int, verdict: Str) -> Int {
-  client.put("/doubts/{id}/0", json.object().put("verdict", verdict).finish()).status()
-}
-
 // Bo's post 3 and Cy's post 4 repeat Ann's, and she asks to leave. Returns her departure's path.
 fn leave_two_doubts() -> Text {
   ann = sign_up("ann")
@@ -80,7 +61,7 @@ test "a record begins empty, and a verdict adds its doubt, its moderator and its
     position = mod.get("{ann}/doubts").int_at("doubts.0.position")
     wait(1h)
     before = Clock.now()
-    expect decide(mod, 3, "keep") == 204
+    expect send_verdict(mod, "/doubts/3/0", "keep") == 204
     after = Clock.now()
     wait(1h)
     expect entries(ann) == ["mod: keep 3 short_match {wish}"]
@@ -95,7 +76,7 @@ test "verdicts that repeat or change another are all listed, in order and in pag
   with_server(() => {
     (ann, mod) = (leave_two_doubts(), moderator())
     given = [(4, "remove"), (3, "keep"), (4, "keep"), (4, "keep")]
-    for (id, verdict) in given { expect decide(mod, id, verdict) == 204 }
+    for (id, verdict) in given { expect send_verdict(mod, "/doubts/{id}/0", verdict) == 204 }
     expected = given.map(((id, verdict)) => "mod: {verdict} {id} short_match {wish}")
     expect entries(ann) == expected
 
@@ -112,12 +93,12 @@ test "verdicts that repeat or change another are all listed, in order and in pag
 test "a record has a late verdict by another moderator, and outlasts erasure and restarts" {
   with_server(() => {
     ann = leave_two_doubts()
-    expect decide(moderator(), 3, "keep") == 204
+    expect send_verdict(moderator(), "/doubts/3/0", "keep") == 204
     end_grace_period()
     expect departure_state() == "awaiting_review"
 
     restart_with_moderator("mo2")
-    expect decide(log_in("mo2"), 4, "keep") == 204
+    expect send_verdict(log_in("mo2"), "/doubts/4/0", "keep") == 204
     wait(10s)
     expect departure_state() == "erased" and doubt_reasons().is_empty()
     expect entries(ann) == ["mod: keep 3 short_match {wish}", "mo2: keep 4 short_match {wish}"]
@@ -132,9 +113,10 @@ test "a record has a late verdict by another moderator, and outlasts erasure and
 test "a refused verdict adds no entry, and only moderators read a record" {
   with_server(() => {
     (ann, mod) = (leave_two_doubts(), moderator())
-    expect decide(mod, 3, "keep") == 204
-    expect decide(mod, 4, "maybe") == 400 and decide(mod, 2, "keep") == 404
-    expect decide(log_in("bo"), 4, "keep") == 403
+    expect send_verdict(mod, "/doubts/3/0", "keep") == 204
+    expect send_verdict(mod, "/doubts/4/0", "maybe") == 400
+      and send_verdict(mod, "/doubts/2/0", "keep") == 404
+    expect send_verdict(log_in("bo"), "/doubts/4/0", "keep") == 403
     expect entries(ann) == ["mod: keep 3 short_match {wish}"]
 
     for name in ["bo", "ann"] { expect log_in(name).get("{ann}/verdicts").status() == 403 }
@@ -142,20 +124,21 @@ test "a refused verdict adds no entry, and only moderators read a record" {
     expect mod.get("/departures/nobody/verdicts").status() == 404
 
     start_leaving(mod)
-    expect decide(mod, 4, "keep") == 409 and entries(ann).size == 1
+    expect send_verdict(mod, "/doubts/4/0", "keep") == 409 and entries(ann).size == 1
   })
 }
 
 test "canceling discards the record, and the next one begins empty" {
   with_server(() => {
     (ann, mod) = (leave_two_doubts(), moderator())
-    expect decide(mod, 3, "keep") == 204
+    expect send_verdict(mod, "/doubts/3/0", "keep") == 204
     expect log_in("ann").delete("/departure").status() == 204
     expect mod.get("{ann}/verdicts").status() == 404 and stored_rows("records").is_empty()
 
     start_leaving(log_in("ann"))
     expect entries(ann).is_empty()
-    expect decide(mod, 4, "remove") == 204 and entries(ann) == ["mod: remove 4 short_match {wish}"]
+    expect send_verdict(mod, "/doubts/4/0", "remove") == 204
+      and entries(ann) == ["mod: remove 4 short_match {wish}"]
   })
 }
 
@@ -225,8 +208,8 @@ test "a kept claim's text stays in its place when words around it and in it are 
     expect claim_words(di, post, "home", source: 4) == "201"
     expect di.delete("/departure").status() == 204
     for text in ["the café", "all"] { expect claim_words(cy, post, text, source: 3) == "201" }
-    for path in doubt_paths(departure_path("cy")) {
-      expect moderator().put(path, `{"verdict":"remove"}`).status() == 204
+    for doubt in doubts_about(moderator(), departure_path("cy")) {
+      expect send_verdict(moderator(), doubt.path(), "remove") == 204
     }
 
     expected: List<Text> = ["[removed]", "[removed] was shut [removed] week"]
@@ -249,12 +232,12 @@ test "a claim that's dropped in my grace period keeps its entry, until I cancel"
     start_leaving(leaver)
     ann = departure_path("ann")
     expect claim_words(leaver, post, "Terrified. Please", source: 2) == "201"
-    expect mod.put(doubt_paths(ann)[1], `{"verdict":"keep"}`).status() == 204
-    expect mod.put(doubt_paths(departure_path("cy"))[0], `{"verdict":"remove"}`).status() == 204
+    expect send_verdict(mod, doubts_about(mod, ann)[1].path(), "keep") == 204
+    expect send_verdict(mod, doubts_about(mod, departure_path("cy"))[0].path(), "remove") == 204
 
     move_clock(day * 13)
     wait(10s)
-    expect doubt_paths(ann).size == 1
+    expect doubts_about(moderator(), ann).size == 1
       and entries(ann) == ["mod: keep {post} claim [removed] Please"]
     expect log_in("ann").delete("/departure").status() == 204 and stored_rows("disputes").is_empty()
   })
@@ -282,9 +265,9 @@ test "a verdict that goes for two members is in both records, and one's cancelin
     _ = reply(bo, 1, "[quote=2]{lines}[/quote]")
     _ = reply(cy, 1, lines)
     start_leaving(bo)
-    expect decide(mod, 4, "remove") == 204
+    expect send_verdict(mod, "/doubts/4/0", "remove") == 204
     start_leaving(ann)
-    expect decide(mod, 4, "keep") == 204
+    expect send_verdict(mod, "/doubts/4/0", "keep") == 204
 
     (quoted, altered) = (departure_path("ann"), departure_path("bo"))
     expected = ["remove", "keep"].map(verdict => "mod: {verdict} 4 short_match {lines}")
@@ -300,9 +283,10 @@ test "a record doesn't keep words that are erased, even under an earlier verdict
   is_late = each(false, true)
   with_server(() => {
     ann = leave_two_doubts()
-    expect decide(moderator(), 3, "keep") == 204 and decide(moderator(), 3, "remove") == 204
+    expect send_verdict(moderator(), "/doubts/3/0", "keep") == 204
+      and send_verdict(moderator(), "/doubts/3/0", "remove") == 204
     if is_late { end_grace_period() }
-    expect decide(moderator(), 4, "remove") == 204
+    expect send_verdict(moderator(), "/doubts/4/0", "remove") == 204
     end_grace_period()
 
     expect departure_state() == "erased" and count_files_containing("tomorrow") == 0
@@ -353,7 +337,7 @@ test "a moderator who leaves has no name in the record, and nobody who takes it 
     ann = leave_two_doubts()
     restart_with_moderator("moira")
     moira = log_in("moira")
-    expect decide(moira, 3, "keep") == 204
+    expect send_verdict(moira, "/doubts/3/0", "keep") == 204
     (named, unnamed) = ("moira: keep 3 short_match {wish}", "null: keep 3 short_match {wish}")
 
     start_leaving(moira)
@@ -374,7 +358,10 @@ test "verdicts that race are each on the record once, and the last is the one th
     restart_with_moderator("mo2")
     given = [("mod", "keep"), ("mo2", "remove"), ("mod", "remove"), ("mo2", "keep")]
     clients = given.map(((name, _)) => log_in(name))
-    statuses = simulate(only: [], () => tasks.map_index(4, i => decide(clients[i], 3, given[i].1)))
+    statuses = simulate(
+      only: [],
+      () => tasks.map_index(4, i => send_verdict(clients[i], "/doubts/3/0", given[i].1)),
+    )
     expect statuses.all(status => status == 204)
     expect entries(ann).sorted()
       == given.map(((name, verdict)) => "{name}: {verdict} 3 short_match {wish}").sorted()
@@ -395,6 +382,6 @@ test "whatever fails, a verdict is saved with its entry, and a retry doesn't add
     expect is_saved or first.end is not :status(204)
     expect entries(ann) == if is_saved { expected } else { [] }
 
-    expect decide(client, 3, "keep") == 204 and entries(ann) == expected
+    expect send_verdict(client, "/doubts/3/0", "keep") == 204 and entries(ann) == expected
   })
 }

@@ -1,7 +1,7 @@
 import server/scenarios { count_files_containing }
 import ./scene {
-  bodies, departure_state, doubt_reasons, end_grace_period, judge, moderator, reply, short_passage,
-  sign_up, sixteen_words, start_leaving, start_thread, with_server,
+  bodies, departure_path, departure_state, doubt_reasons, end_grace_period, judge, moderator, reply,
+  send_verdict, short_passage, sign_up, sixteen_words, start_leaving, start_thread, with_server,
 }
 
 with scenarios
@@ -58,15 +58,14 @@ test "only a moderator who is staying decides, and only about a doubtful passage
     post = reply(bo, thread, "{short_passage} Truly.")
     start_leaving(ann)
 
-    remove = `{"verdict":"remove"}`
     expect bo.get("/departures").status() == 403 and bo.get("/doubts/{post}/0").status() == 403
-    expect ann.put("/doubts/{post}/0", remove).status() == 403
+    expect send_verdict(ann, "/doubts/{post}/0", "remove") == 403
     for other in ["{first}/0", "{post}/1", "{post}/2", "{post}/3", "{post}/-1", "99/0"] {
-      expect mod.put("/doubts/{other}", remove).status() == 404
+      expect send_verdict(mod, "/doubts/{other}", "remove") == 404
     }
 
     start_leaving(mod)
-    expect mod.put("/doubts/{post}/0", remove).status() == 409
+    expect send_verdict(mod, "/doubts/{post}/0", "remove") == 409
   })
 }
 
@@ -92,7 +91,7 @@ test "a copy of an altered quotation's short lines is in doubt for each member w
     expect details.text_at("original") == "Awful day."
 
     // One verdict goes for everyone who is away, and outlasts the other's canceling.
-    expect mod.put(doubt, `{"verdict":"remove"}`).status() == 204
+    expect send_verdict(mod, doubt, "remove") == 204
     expect ann.delete("/departure").status() == 204
     end_grace_period()
     expect departure_state() == "erased" and count_files_containing("tablets") == 0
@@ -107,7 +106,7 @@ test "a page of doubts has all of those in each text that it lists" {
     _ = reply(cy, 1, "[quote=2]Three[/quote]")
     start_leaving(ann)
 
-    path = "/departures/{mod.get("/departures").text_at("departures.0.member")}/doubts"
+    path = "{departure_path()}/doubts"
     first = mod.get("{path}?limit=1")
     expect first.int_at("doubts.size") == 2
     expect first.text_at("doubts.0.text") == "One" and first.text_at("doubts.1.text") == "Two"

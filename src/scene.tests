@@ -1,5 +1,5 @@
 // Helpers for the tests that run the real server on a simulated network, disk and clock.
-import json
+import json { Json }
 import server/scenarios { TestClient, anonymous, as_user, day, move_clock, Reply, wait }
 import ./main
 
@@ -79,43 +79,70 @@ pub const confession = "I relapsed last Tuesday after the funeral and have not t
 pub const greeting =
   "Welcome to the forum, I am sorry that you have had to find us but you are in the right place."
 
-pub fn moderator() -> TestClient { log_in("mod") }
-
-fn doubts_path(mod: TestClient) -> Text {
-  "/departures/{mod.get("/departures").text_at("departures.0.member")}/doubts"
-}
-
-// For each doubt about the only departure, the id of its writing and its reason.
-pub fn doubt_reasons() -> List<(Int, Text)> {
-  mod = moderator()
-  doubts = mod.get(doubts_path(mod))
-  List.filled_by(doubts.int_at("doubts.size"), i => {
-    (doubts.int_at("doubts.{i}.id"), doubts.text_at("doubts.{i}.reason"))
-  })
-}
-
-// The path of one of the doubts about the only departure.
-pub fn doubt_path(index: Int) -> Text {
-  mod = moderator()
-  doubts = mod.get(doubts_path(mod))
-  "/doubts/{doubts.int_at("doubts.{index}.id")}/{doubts.int_at("doubts.{index}.position")}"
-}
-
-// Has the moderator decide each doubt about the only departure, in order.
-pub fn judge(verdicts: [Str]) {
-  mod = moderator()
-  doubts = mod.get(doubts_path(mod))
-  expect doubts.int_at("doubts.size") == verdicts.size
-  for i, verdict in verdicts {
-    path = "/doubts/{doubts.int_at("doubts.{i}.id")}/{doubts.int_at("doubts.{i}.position")}"
-    expect mod.put(path, json.object().put("verdict", verdict).finish()).status() == 204
-  }
-}
-
 // Goes to the end of the grace period, and gives the server time to erase.
 pub fn end_grace_period() {
   move_clock(day * 14)
   wait(10s)
 }
 
-pub fn departure_state() -> Text { moderator().get("/departures").text_at("departures.0.state") }
+// The first page of a list, at its longest.
+pub fn read_list<T: Json + Owned>(client: TestClient, path: Str) -> T {
+  json.decode<T>(client.get("{path}?limit=200").body)
+}
+
+// ## What a moderator does
+
+pub fn moderator() -> TestClient { log_in("mod") }
+
+pub data Departure { member: Text, name: Text?, state: Text, undecided: Int }
+data Departures is Json { departures: List<Departure> }
+
+pub fn list_departures(mod: TestClient) -> List<Departure> {
+  read_list<Departures>(mod, "/departures").departures
+}
+
+// The departure of the member who has this name, or without one, the only departure.
+pub fn find_departure(mod: TestClient, name: Str? = none) -> Departure {
+  list_departures(mod).first_where(each => name is none or each.name == name)
+    else panic("they aren't leaving")
+}
+
+// The start of the routes about that departure.
+pub fn departure_path(name: Str? = none) -> Text { find_departure(moderator(), name).path() }
+
+pub fn Departure.path(self) -> Text { "/departures/{@member}" }
+
+pub fn departure_state() -> Text { find_departure(moderator()).state }
+
+pub data Doubt { id: Int, position: Int, reason: Text, text: Text, verdict: Text? }
+data Doubts is Json { doubts: List<Doubt> }
+
+pub fn Doubt.path(self) -> Text { "/doubts/{@id}/{@position}" }
+
+// `departure` is its path.
+pub fn doubts_about(mod: TestClient, departure: Str) -> List<Doubt> {
+  read_list<Doubts>(mod, "{departure}/doubts").doubts
+}
+
+// Returns the status. `doubt` is its path.
+pub fn send_verdict(client: TestClient, doubt: Str, verdict: Str) -> Int {
+  client.put(doubt, json.object().put("verdict", verdict).finish()).status()
+}
+
+// The rest of these are about the only departure.
+fn only_doubts(mod: TestClient) -> List<Doubt> { doubts_about(mod, find_departure(mod).path()) }
+
+// For each doubt, the id of its writing and its reason.
+pub fn doubt_reasons() -> List<(Int, Text)> {
+  only_doubts(moderator()).map(doubt => (doubt.id, doubt.reason))
+}
+
+pub fn doubt_path(index: Int) -> Text { only_doubts(moderator())[index].path() }
+
+// Has the moderator decide each doubt, in order.
+pub fn judge(verdicts: [Str]) {
+  mod = moderator()
+  doubts = only_doubts(mod)
+  expect doubts.size == verdicts.size
+  for i, verdict in verdicts { expect send_verdict(mod, doubts[i].path(), verdict) == 204 }
+}

@@ -9,7 +9,10 @@ import ./plain_site {
   Changes, Claims, Delivery, Inbox, Place, Preview, Removals, Sent, Site, Thread, Threads, verdict,
 }
 import ./plain_text { Member, spell, Word }
-import ./scene { claim_words, moderator, object, sign_up, start_leaving }
+import ./scene {
+  claim_words, Departure, Doubt, doubts_about, find_departure, list_departures, moderator, object,
+  read_list, send_verdict, sign_up, start_leaving,
+}
 
 with scenarios
 
@@ -88,15 +91,11 @@ fn Run.mark_read(edit self, member: Member) {
   if first is some(at) { @site.deliveries[at].is_read = true }
 }
 
-data Departure { member: Text, name: Text?, state: Text, undecided: Int }
-data Departures is Json { departures: List<Departure> }
-
 fn Run.leave_or_cancel(edit self, member: Member) {
   if @site.forum.away.add(member) {
     start_leaving(@client(member))
     @site.days_left[member] = grace_days
-    listed = read<Departures>(@mod, "/departures").departures
-    @member_ids[member] = listed.first_where(each => each.name == member.name)?.member else ""
+    @member_ids[member] = find_departure(@mod, member.name).member
   } else {
     expect @client(member).delete("/departure").status() == 204
     @site.forum.cancel(member)
@@ -104,12 +103,10 @@ fn Run.leave_or_cancel(edit self, member: Member) {
   }
 }
 
-data Doubt { id: Int, position: Int, reason: Text, text: Text, verdict: Text? }
-data Doubts is Json { doubts: List<Doubt> }
 data Record is Json { verdicts: List<Doubt> }
 
 fn Run.doubts(self, member: Member) -> List<Doubt> {
-  read<Doubts>(@mod, "/departures/{@member_ids[member]}/doubts").doubts
+  doubts_about(@mod, "/departures/{@member_ids[member]}")
 }
 
 // Everyone who can tries some claims and objections.
@@ -131,8 +128,7 @@ fn Run.decide(edit self) {
     for at, doubt in @doubts(member) {
       if @rng.below(2) == 0 { continue }
       is_kept = @rng.below(2) == 0
-      decision = json.object().put("verdict", verdict(is_kept)).finish()
-      status = @mod.put("/doubts/{doubt.id}/{doubt.position}", decision).status()
+      status = send_verdict(@mod, doubt.path(), verdict(is_kept))
 
       // Keeping a claim that was upheld ends the doubts in its copies.
       is_open = @site.forum.standing(member, planned[at]) is not none
@@ -144,20 +140,16 @@ fn Run.decide(edit self) {
   }
 }
 
-fn read<T: Json + Owned>(client: TestClient, path: Str) -> T {
-  json.decode<T>(client.get("{path}?limit=200").body)
-}
-
 fn Run.compare_replies(self, reader: Member) {
   client = @client(reader)
-  expect read<Threads>(client, "/threads") == @site.threads(reader)
-  expect read<Inbox>(client, "/inbox") == @site.inbox(reader)
-  expect read<Removals>(client, "/removals") == @site.removals(reader)
-  expect read<Claims>(client, "/departure/claims") == @site.claims(reader)
-  expect read<Sent>(client, "/sent") == @site.sent(reader)
+  expect read_list<Threads>(client, "/threads") == @site.threads(reader)
+  expect read_list<Inbox>(client, "/inbox") == @site.inbox(reader)
+  expect read_list<Removals>(client, "/removals") == @site.removals(reader)
+  expect read_list<Claims>(client, "/departure/claims") == @site.claims(reader)
+  expect read_list<Sent>(client, "/sent") == @site.sent(reader)
   expect (
-    read<Preview>(client, "/departure/preview"),
-    read<Changes>(client, "/departure/preview/changes"),
+    read_list<Preview>(client, "/departure/preview"),
+    read_list<Changes>(client, "/departure/preview/changes"),
   ) == @site.preview(reader)
 }
 
@@ -173,18 +165,18 @@ fn Run.compare(self) {
 
   for id in @site.ids_where(place => place is :title) {
     if @site.thread(id) is some(thread) {
-      expect read<Thread>(@mod, "/threads/{id}") == thread
+      expect read_list<Thread>(@mod, "/threads/{id}") == thread
     } else {
       expect @mod.get("/threads/{id}").status() == 404
     }
   }
 
-  listed = read<Departures>(@mod, "/departures").departures
+  listed = list_departures(@mod)
   expect listed.size == @site.forum.away.size
   for member in @site.forum.away {
     doubts = @site.forum.doubts(member)
     expect_same(@doubts(member), doubts)
-    record = read<Record>(@mod, "/departures/{@member_ids[member]}/verdicts")
+    record = read_list<Record>(@mod, "/departures/{@member_ids[member]}/verdicts")
     expect_same(record.verdicts, @site.forum.record(member, reader: none))
 
     undecided = doubts.count(doubt => doubt.is_kept is none)
