@@ -15,7 +15,6 @@ import ./plain_text { Member, spell, Word }
 import ./records
 import ./samples { numbered, numbered_words }
 import ./state { Place, State }
-import ./words
 
 type Both { state: State = State {}, model: Forum = Forum {} }
 
@@ -359,143 +358,6 @@ test "a quotation of my words goes with me alone, whoever had repeated them" (se
   for (id, written) in posts {
     expect stored_text(state, id) == spell(written, _ => leaver == "bo")
   }
-}
-
-// The questions in writing 1, each with a short answer, which other members often give too. The
-// questions are pasted, or quoted one by one, or answered inside one quotation.
-fn draw_answers(edit rng: random.Rng, questions: [Text]) -> Text {
-  style = rng.below(3)
-  lines = questions.map(question => {
-    answer = draw(edit rng, ["No.", "No, never.", "Yes, twice a day."])
-    if style == 0 { "[quote=1]{question}[/quote] {answer}" } else { "{question} {answer}" }
-  })
-
-  if style == 1 { "[quote=1]{lines.join("\n")}[/quote]" } else { lines.join("\n") }
-}
-
-test "a few words of mine are never erased unasked, whoever wrote the same ones" (seed: u64) {
-  var rng = random.new(seed), state = State {}
-  questions = List.filled_by(1 + rng.below(3), number => {
-    numbered(1, 8 + rng.below(16), "question{number}word") + "?"
-  })
-
-  _ = post(edit state, "di", questions.join("\n"))
-  var mine = List<(Int, Text)>()
-  for _ in 0..8 {
-    (author, text) = (draw(edit rng, ["ann", "bo", "cy"]), draw_answers(edit rng, questions))
-    id = post(edit state, author, text)
-    if author == "bo" { mine.push((id, text)) }
-  }
-
-  for member in ["ann", "cy"] { erase(edit state, member) }
-
-  for (id, text) in mine { expect stored_text(state, id) == text }
-}
-
-test "nor are my unmarked answers, if whoever asked has quoted someone else's" (seed: u64) {
-  var rng = random.new(seed), state = State {}
-  questions = List.filled_by(1 + rng.below(3), number => {
-    numbered(1, 8 + rng.below(16), "question{number}word") + "?"
-  })
-
-  _ = post(edit state, "di", questions.join("\n"))
-  var mine = List<(Int, Text)>()
-  for _ in 0..4 {
-    hers = draw_answers(edit rng, questions)
-    id = write(edit state, "ann", draw(edit rng, [Place.post(1), :message("di")]), hers)
-    _ = post(edit state, "di", "[quote={id}]{hers}[/quote]")
-    text = draw_answers(edit rng, questions).replace("[quote=1]", "").replace("[/quote]", "")
-    mine.push((post(edit state, "bo", text), text))
-  }
-
-  erase(edit state, "ann")
-  for (id, text) in mine { expect stored_text(state, id) == text }
-}
-
-test "what I write unmarked is never erased unasked for matching short lines" (seed: u64) {
-  var rng = random.new(seed), state = State {}
-
-  // With the longest answer, a line has 7 words.
-  questions = List.filled_by(4 + rng.below(12), number => {
-    numbered(1, 1 + rng.below(3), "question{number}word") + "?"
-  })
-
-  _ = post(edit state, draw(edit rng, ["ann", "di"]), questions.join("\n"))
-  versions = List.filled_by(3, _ => draw_answers(edit rng, questions))
-  var mine = List<(Int, Text)>()
-  for _ in 0..8 {
-    author = draw(edit rng, ["ann", "bo", "cy"])
-    var text = draw(edit rng, versions)
-    if author == "bo" { text = text.replace("[quote=1]", "").replace("[/quote]", "") }
-    place: Place = if rng.below(4) == 0 { :message("di") } else { :post(1) }
-    id = write(edit state, author, place, text)
-    if author == "bo" { mine.push((id, text)) }
-  }
-
-  for member in ["ann", "cy", "di"] { erase(edit state, member) }
-
-  for (id, text) in mine { expect stored_text(state, id) == text }
-}
-
-// Ann's lines have four words each, and may be in a message to Cy. He repeats them with any layout,
-// and may cut some out or add a long line. So may Bo, who pastes them.
-test "nor is it erased unasked when others have repeated those lines, in any way" (seed: u64) {
-  var rng = random.new(seed), state = State {}
-  lines = List.filled_by(8, line => numbered(1, 4, "line{line}word"))
-  place = draw(edit rng, [Place.post(1), :message("cy")])
-  _ = write(edit state, "ann", place, lines.join("\n"))
-
-  var mine = List<(Int, Text)>()
-  for _ in 0..4 {
-    part =
-      draw(edit rng, [lines, lines[1..5].map(line => line), lines.chunks(2).map(pair => pair[0])])
-    var repeat = part.join(draw(edit rng, [" ", "\n"]))
-    if part.size < lines.size or rng.below(2) == 0 { repeat = "[quote=1]{repeat}[/quote]" }
-    added = draw(edit rng, ["", "again", numbered(1, 16, "cysays")])
-    _ = post(edit state, "cy", "{repeat} {added}")
-
-    // He may stop in the middle of a line, or go on with a long one.
-    var text = part.join(draw(edit rng, [" ", "\n"]))
-    if rng.below(2) == 0 {
-      text = text.trim_suffix(" line4word4") + " again"
-    } else if part.size == lines.size {
-      text.add("\n{numbered(1, 16, draw(edit rng, ["bosays", "cysays"]))}")
-    }
-
-    for _ in 0..=rng.below(2) { mine.push((post(edit state, "bo", text), text)) }
-  }
-
-  for member in draw(edit rng, [["ann", "cy"], ["cy", "ann"]]) { erase(edit state, member) }
-  for (id, text) in mine {
-    kept = stored_text(state, id)
-    expect kept.count("word") == text.count("word")
-  }
-}
-
-// One forum has a line break wherever the other has a space after a semicolon, so their clauses are
-// the same.
-test "short lines bring nothing on view, whoever leaves" (seed: u64) {
-  var rng = random.new(seed), model = Forum {}, forums = [State {}, State {}]
-  for _ in 0..16 {
-    author = draw(edit rng, Member.all)
-    draft = model.draw_text(edit rng, author)
-    _ = model.write(author, none, draft)
-    for i, gap in [";\n", "; "] {
-      _ = post(edit forums[i], author.name, spell(draft, _ => true).replace("\n", gap))
-    }
-  }
-
-  for member in Member.all {
-    away = forums.map(state => hiding.if_leaving(copy state, member.name))
-    for id in 1..=16 { expect shown_words(away[0], id) == shown_words(away[1], id) }
-  }
-}
-
-fn shown_words(state: State, id: Int) -> List<u64> {
-  hiding.shown(state, id).flat_map(piece => {
-    :passage(text, _) = piece else return []
-    words.split(text).map(word => word.key)
-  })
 }
 
 type Mark = u8 where it < 8

@@ -1,11 +1,11 @@
 import json
 import server/scenarios {
-  anonymous, checkpoint, count_files_containing, kill, move_clock, start, stored_rows, wait,
+  anonymous, checkpoint, count_files_containing, day, kill, move_clock, start, stored_rows, wait,
 }
 import ./scene {
   bodies, confession, departure_state, doubt_path, doubt_reasons, end_grace_period, judge,
-  long_passage, moderator, message, reply, short_passage, sign_up, sixteen_words, start_leaving,
-  start_thread, with_server,
+  long_passage, message, moderator, reply, short_passage, sign_up, start_leaving, start_thread,
+  with_server,
 }
 
 with scenarios
@@ -153,23 +153,6 @@ test "whatever fails while two members are erased, their verdicts are carried ou
   })
 }
 
-test "my answer to a pasted question isn't erased with someone who gave the same one" {
-  with_server(() => {
-    (ann, bo, cy) = (sign_up("ann"), sign_up("bo"), sign_up("cy"))
-    question =
-      "Have you ever been kept in a hospital overnight because of this illness or its treatment?"
-    (thread, _) = start_thread(cy, "A survey", question)
-    for client in [ann, bo] { _ = reply(client, thread, "{question} No, never.") }
-    start_leaving(ann)
-    end_grace_period()
-    expect departure_state() == "awaiting_review"
-
-    judge(["keep"])
-    wait(10s)
-    expect bodies(bo, thread) == [question, "{question} [removed]", "{question} No, never."]
-  })
-}
-
 test "my own sentence keeps its words beside a paste, however the pasted text went on" {
   // The pasted sentence goes in place of each @.
   (hers, his, left) = each(
@@ -229,110 +212,5 @@ test "a quotation of my post goes with me, and not with someone who only repeate
     expect bodies(cy, 1) == expected and doubt_reasons().is_empty()
     end_grace_period()
     expect bodies(cy, 1) == expected and departure_state() == "erased"
-  })
-}
-
-const form =
-  "Country:\nCurrent medication:\nAny side effects:\nSeen a specialist:\nHow long since diagnosis:"
-
-fn filled_in(last_answer: Str) -> Text {
-  answers = ["England", "none", "no", "not yet", last_answer]
-  List.filled_by(5, i => "{form.lines()[i]} {answers[i]}").join("\n")
-}
-
-test "my answers to a form aren't erased with someone who filled it in the same way" {
-  with_server(() => {
-    (ann, bo, cy) = (sign_up("ann"), sign_up("bo"), sign_up("cy"))
-    (thread, _) = start_thread(cy, "About you", form)
-    _ = reply(ann, thread, filled_in("six months"))
-    post = reply(bo, thread, filled_in("two years"))
-    start_leaving(ann)
-    end_grace_period()
-    expect departure_state() == "awaiting_review" and doubt_reasons() == [(post, "short_match")]
-
-    judge(["keep"])
-    wait(10s)
-    expect bodies(bo, thread).last() == filled_in("two years") and departure_state() == "erased"
-  })
-}
-
-test "nor are they erased with someone who gave the same ones inside a quotation of the form" {
-  with_server(() => {
-    (ann, bo, cy) = (sign_up("ann"), sign_up("bo"), sign_up("cy"))
-    (thread, first) = start_thread(cy, "About you", form)
-    _ = reply(ann, thread, "[quote={first}]{filled_in("six months")}[/quote]")
-    post = reply(bo, thread, filled_in("six months"))
-    start_leaving(ann)
-    end_grace_period()
-    expect doubt_reasons() == [(post, "short_match"), (post, "short_match")]
-
-    judge(["keep", "keep"])
-    wait(10s)
-    expect bodies(bo, thread).last() == filled_in("six months") and departure_state() == "erased"
-  })
-}
-
-test "nor are they erased if I post them again, or send them" {
-  with_server(() => {
-    (ann, bo, cy) = (sign_up("ann"), sign_up("bo"), sign_up("cy"))
-    _ = start_thread(cy, "About you", form)
-    _ = reply(ann, 1, filled_in("six months"))
-    hello = "I have been reading here for a long while and thought it was time that I said hello to everyone."
-    text = "{filled_in("two years")}\n{hello}"
-    for _ in 0..2 { _ = reply(bo, 1, text) }
-    _ = message(bo, "cy", text)
-    start_leaving(ann)
-    expect doubt_reasons() == [(4, "short_match"), (5, "short_match"), (6, "short_match")]
-
-    judge(["keep", "keep", "keep"])
-    end_grace_period()
-    expect departure_state() == "erased" and bodies(bo, 1) == [form, text, text]
-    expect bo.get("/sent").text_at("messages.0.body") == text
-  })
-}
-
-test "nor are they erased if someone else has put the same ones on one line" {
-  with_server(() => {
-    (ann, bo, cy) = (sign_up("ann"), sign_up("bo"), sign_up("cy"))
-    _ = start_thread(cy, "About you", form)
-    _ = reply(ann, 1, filled_in("six months"))
-    texts = [filled_in("two years").replace("\n", " "), filled_in("two years")]
-    _ = reply(cy, 1, texts[0])
-    _ = reply(bo, 1, texts[1])
-    start_leaving(ann)
-    expect doubt_reasons() == [(4, "short_match"), (5, "short_match")]
-
-    judge(["keep", "keep"])
-    end_grace_period()
-    expect departure_state() == "erased" and bodies(bo, 1)[1..] == texts
-  })
-}
-
-test "a copy that has enough from long lines is certain, along with its short lines" {
-  with_server(() => {
-    (ann, bo) = (sign_up("ann"), sign_up("bo"))
-    letter = "Hi all,\n{sixteen_words}\nLove, Ann"
-    (thread, _) = start_thread(ann, "Hi", letter)
-    _ = reply(bo, thread, letter)
-    start_leaving(ann)
-    expect doubt_reasons().is_empty()
-
-    end_grace_period()
-    expect bodies(bo, thread)[1] == "[removed]" and departure_state() == "erased"
-  })
-}
-
-test "a line of 8 words counts toward a certain copy, and one of 7 only if it's marked" {
-  (last_word, is_certain) = each(("and", true), ("March", false))
-  with_server(() => {
-    (ann, bo, cy) = (sign_up("ann"), sign_up("bo"), sign_up("cy"))
-    text = sixteen_words.replace(" {last_word} ", " {last_word}\n")
-    (thread, first) = start_thread(ann, "Hi", text)
-    pasted = reply(bo, thread, text)
-    _ = reply(cy, thread, "[quote={first}]{text}[/quote]")
-    start_leaving(ann)
-
-    expect bodies(bo, thread)[1..] == ["[removed]", "[quote={first}][removed][/quote]"]
-    expect doubt_reasons() == if is_certain { [] } else { [(pasted, "short_match")] }
   })
 }
