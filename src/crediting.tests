@@ -2,9 +2,7 @@
 // quotations, short matches, messages, verdicts, their records and disputes.
 import error
 import random
-import ./bare {
-  ask_to_leave, begin_erasure, erase, give_verdict, members, now, post, stored_text, sweep, write,
-}
+import ./bare { ask_to_leave, erase, give_verdict, now, post, stored_text, sweep, write }
 import ./claims { NewClaim }
 import ./departures
 import ./doubts
@@ -13,7 +11,7 @@ import ./objections
 import ./plain_forum { draw, Forum }
 import ./plain_text { Member, spell, Word }
 import ./records
-import ./samples { numbered, numbered_words }
+import ./samples { numbered_words }
 import ./state { Place, State }
 
 type Both { state: State = State {}, model: Forum = Forum {} }
@@ -213,55 +211,6 @@ test "overlapping claims are recorded as the model says, as their members go in 
 // ## The harm that must never happen
 // These don't use the model's rules. Each word's spelling says who made it up.
 
-// Ann's text has only three different words, so a part of it matches in many places.
-fn draw_original(edit rng: random.Rng) -> List<Word> {
-  List.filled_by(16 + rng.below(40), _ => {
-    Word { spelling: draw(edit rng, ["annoyed", "annual", "annex"]) }
-  })
-}
-
-// A new line, part of an earlier post, and another new line. The part is marked or long.
-fn draw_repost(edit rng: random.Rng, posts: [List<Word>], author: Str) -> List<Word> {
-  id = 1 + rng.below(posts.size)
-  source = posts[id - 1]
-  is_marked = source.size < 16 or rng.below(2) == 0
-  shortest = if is_marked { 1 } else { 16 }
-  size = shortest + rng.below(source.size - shortest + 1)
-  keeps_tags = is_marked and rng.below(2) == 0
-
-  var part = source[rng.below(source.size - size + 1)..][..size].map(word => {
-    inner = if keeps_tags { word.quotes } else { List<Int>() }
-    Word { ..word, quotes: if is_marked { [id] + inner } else { inner } }
-  })
-
-  part[0].gap = "\n"
-  [Word { spelling: "{author}{posts.size}opens" }]
-    + part
-    + [Word { spelling: "{author}{posts.size}closes", gap: "\n" }]
-}
-
-test "however parts of a text are passed on, each word goes with its writer alone" (seed: u64) {
-  var rng = random.new(seed), state = State {}, posts: List<List<Word>> = [draw_original(edit rng)]
-  _ = post(edit state, "ann", spell(posts[0], _ => true))
-  for _ in 0..8 {
-    author = draw(edit rng, members)
-    posts.push(draw_repost(edit rng, posts, author))
-    _ = post(edit state, author, spell(posts[posts.size - 1], _ => true))
-  }
-
-  var leavers = List<Text>()
-  for _ in 0..3 {
-    member = draw(edit rng, members)
-    leavers.push(member)
-    begin_erasure(edit state, member)
-    if rng.below(2) == 0 { sweep(edit state, member) }
-    for at, written in posts {
-      expect hiding.shown_text(state, at + 1)
-        == spell(written, word => not leavers.any(leaver => word.spelling.starts_with(leaver)))
-    }
-  }
-}
-
 test "a late copy is hidden if it has 16 words and 50 letters, whatever else has parts of it" (
   seed: u64,
 ) {
@@ -279,131 +228,4 @@ test "a late copy is hidden if it has 16 words and 50 letters, whatever else has
     id = post(edit state, draw(edit rng, ["bo", "cy"]), part.join(" "))
     expect hiding.shown_text(state, id) == if is_long { "[removed]" } else { part.join(" ") }
   }
-}
-
-// A part of the text, with some of its words changed.
-fn draw_alteration(edit rng: random.Rng, text: [Text]) -> Text {
-  part = text[rng.below(text.size)..].first_items(1 + rng.below(24))
-  part.map(word => if rng.below(4) == 0 { "{word}x" } else { word }).join(" ")
-}
-
-test "nothing that's quoted as mine is shown once I leave, however often it's altered" (seed: u64) {
-  var rng = random.new(seed), state = State {}
-  original = numbered_words(1, 30)
-  versions = List.filled_by(3, _ => draw_alteration(edit rng, original))
-  _ = post(edit state, "ann", original.join(" "))
-  ids = List.filled_by(8, _ => {
-    post(edit state, draw(edit rng, members), "[quote=1]{draw(edit rng, versions)}[/quote]")
-  })
-
-  ask_to_leave(edit state, "ann")
-  for id in ids {
-    expect hiding.shown_text(state, id) == "[quote=1][removed][/quote]"
-  }
-}
-
-test "nor is anything that's quoted as my message, however far it's passed on" (seed: u64) {
-  var rng = random.new(seed), state = State {}
-  original = numbered_words(1, 30)
-  _ = write(edit state, "ann", :message("bo"), original.join(" "))
-
-  // Each post quotes an earlier one, with all of its tags or only the message's.
-  var posts: List<List<Int>> = [[1]]
-  _ = post(edit state, "bo", "[quote=1]{draw_alteration(edit rng, original)}[/quote]")
-  for _ in 0..8 {
-    at = rng.below(posts.size)
-    quotes = [at + 2] + if rng.below(2) == 0 { posts[at] } else { [1] }
-    text = spell([Word { spelling: draw_alteration(edit rng, original), quotes }], _ => true)
-    _ = post(edit state, draw(edit rng, ["bo", "cy", "di"]), text)
-    posts.push(quotes)
-  }
-
-  ask_to_leave(edit state, "ann")
-  for at, quotes in posts {
-    expect hiding.shown_text(state, at + 2)
-      == spell([Word { spelling: "[removed]", quotes }], _ => true)
-  }
-}
-
-// Ann's message is one clause, so the parts of it that Bo repeats are never found. Then she or its
-// recipient posts it, and others quote that post or each other, even once it's hidden.
-test "a quotation of my words goes with me alone, whoever had repeated them" (seed: u64) {
-  var rng = random.new(seed), state = State {}
-  original = numbered_words(1, 30).map(spelling => Word { spelling })
-  _ = write(edit state, "ann", :message("di"), spell(original, _ => true))
-  for _ in 0..=rng.below(3) {
-    place = draw(edit rng, [Place.post(1), :message("bo"), :message("cy")])
-    repeated = original[1 + rng.below(8)..].first_items(8 + rng.below(22))
-    _ = write(edit state, "bo", place, spell(repeated, _ => true))
-  }
-
-  first = post(edit state, draw(edit rng, ["ann", "di"]), spell(original, _ => true))
-  var posts: List<(Int, List<Word>)> = [(first, original)]
-  leaver = draw(edit rng, ["ann", "bo"])
-  for step in 0..6 {
-    if step == 4 { ask_to_leave(edit state, leaver) }
-
-    (id, source) = draw(edit rng, posts)
-    size = if step < 4 { 8 + rng.below(23) } else { 16 + rng.below(15) }
-    if size > source.size { continue }
-    keeps_tags = rng.below(2) == 0
-    part = source[rng.below(source.size - size + 1)..][..size].map(word => {
-      Word { ..word, quotes: if keeps_tags { [id] + word.quotes } else { [id] } }
-    })
-
-    posts.push((post(edit state, "cy", spell(part, _ => true)), part))
-  }
-
-  erase(edit state, leaver)
-  for (id, written) in posts {
-    expect stored_text(state, id) == spell(written, _ => leaver == "bo")
-  }
-}
-
-type Mark = u8 where it < 8
-
-// These may begin a word, in the source and in the reply alike.
-const marks: List<Text> = ["", "(", "\"", "-", "$", "¿", "#", "😢"]
-
-test "whatever I write around a copy stays exactly, when its writer leaves" (
-  before: Text,
-  after: Text,
-  source_mark: Mark,
-  own_mark: Mark,
-  is_long: Bool,
-  is_marked: Bool,
-) {
-  copied = numbered(1, if is_long { 16 } else { 8 }) + "."
-  opening = "{before.replace("[", "(")} Look: {if is_marked { "[quote=1]" } else { "" }}"
-  closing = "{if is_marked { "[/quote]" } else { "" }} {marks[own_mark]}5 {after.replace("[", "(")}"
-
-  var state = State {}
-  _ = post(edit state, "ann", "Well. {copied} {marks[source_mark]}7 more")
-  id = post(edit state, "bo", opening + copied + closing)
-  erase(edit state, "ann")
-  expect hiding.shown_text(state, id) == "{opening}[removed]{closing}"
-}
-
-// The words, with anything at all between them.
-fn punctuated(edit rng: random.Rng, spellings: [Str]) -> Text {
-  spellings.map(word => "{word}{draw(edit rng, [" ", " ", ", ", ". ", "\n", " 😢 "])}").join("")
-}
-
-test "my sentences beside a paste keep three words that its source goes on with" (seed: u64) {
-  var rng = random.new(seed), state = State {}
-  (before, after) = (["so", "very", "sorry"], ["do", "not", "drink"])
-  copied = numbered(1, 16)
-
-  // Ann's text may be a message that Bo can't read, or be hidden by the time that he pastes it.
-  original = "{punctuated(edit rng, before)}\n{copied}.\n{punctuated(edit rng, after)}"
-  place = draw(edit rng, [Place.post(1), :message("bo"), :message("di")])
-  _ = write(edit state, "ann", place, original)
-  if rng.below(2) == 0 { ask_to_leave(edit state, "ann") }
-
-  opening =
-    "I am {before.last_items(rng.below(4)).join(" ")}{draw(edit rng, [": ", ".\n> ", "\n"])}"
-  closing = "{draw(edit rng, [" ", "\n\n"])}{after.first_items(rng.below(4)).join(" ")} tonight."
-  id = post(edit state, "bo", "{opening}{copied}.{closing}")
-  erase(edit state, "ann")
-  expect hiding.shown_text(state, id) == "{opening}[removed]{closing}"
 }

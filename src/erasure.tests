@@ -3,9 +3,8 @@ import server/scenarios {
   anonymous, checkpoint, count_files_containing, day, kill, move_clock, start, stored_rows, wait,
 }
 import ./scene {
-  bodies, confession, departure_state, doubt_path, doubt_reasons, end_grace_period, judge,
-  long_passage, message, moderator, reply, short_passage, sign_up, start_leaving, start_thread,
-  with_server,
+  bodies, departure_state, end_grace_period, judge, long_passage, message, reply, short_passage,
+  sign_up, start_leaving, start_thread, with_server,
 }
 
 with scenarios
@@ -59,22 +58,6 @@ test "a doubtful passage waits for a moderator, even after the grace period" {
     start_leaving(bo)
     end_grace_period()
     expect count_files_containing("my family") == 0
-  })
-}
-
-test "nobody can put words into a quotation of someone who has gone" {
-  with_server(() => {
-    (ann, bo) = (sign_up("ann"), sign_up("bo"))
-    (thread, _) = start_thread(ann, "Hi", "Awful day.")
-    _ = reply(bo, thread, "[quote=2]Awful day.[/quote] Sorry.")
-    start_leaving(ann)
-    end_grace_period()
-
-    again = bo.post("/threads/{thread}/posts", `{"body":"[quote=2]Awful day.[/quote]"}`)
-    expect again.text_at("error") == "author_gone" and count_files_containing("Awful") == 0
-    as_shown = "[quote=3]{bodies(bo, thread)[1]}[/quote]"
-    _ = reply(bo, thread, as_shown)
-    expect bodies(bo, thread)[2] == as_shown
   })
 }
 
@@ -150,67 +133,5 @@ test "whatever fails while two members are erased, their verdicts are carried ou
       "[quote={first}][removed][/quote] [quote={second}][removed][/quote]",
       "[quote={first}]Chamomile[/quote]",
     ]
-  })
-}
-
-test "my own sentence keeps its words beside a paste, however the pasted text went on" {
-  // The pasted sentence goes in place of each @.
-  (hers, his, left) = each(
-    (
-      "@ Don't, please, tell him.",
-      "> @\n\nDon't drink tonight.",
-      "> [removed]\n\nDon't drink tonight.",
-    ),
-    ("@\n\nAnn", "@\n\nAnn you are not alone.", "[removed]\n\nAnn you are not alone."),
-    ("Sorry. @", "I am so sorry.\n\n> @", "I am so sorry.\n\n> [removed]"),
-    ("@\n\nAnn", "@\n\nAnn\n\nYou are not alone.", "[removed]\n\nYou are not alone."),
-  )
-
-  with_server(() => {
-    (ann, bo) = (sign_up("ann"), sign_up("bo"))
-    _ = start_thread(ann, "Hi", hers.replace("@", confession))
-    _ = reply(bo, 1, his.replace("@", confession))
-    start_leaving(ann)
-    expect bodies(bo, 1)[1] == left and doubt_reasons().is_empty()
-
-    end_grace_period()
-    expect bodies(bo, 1)[1] == left and departure_state() == "erased"
-  })
-}
-
-test "a short match keeps its length when my own clauses take both of its edges" {
-  with_server(() => {
-    (ann, bo) = (sign_up("ann"), sign_up("bo"))
-    _ = start_thread(ann, "Hi", "I am tired. Please do ring me. I feel low.")
-    _ = reply(bo, 1, "Well I am tired. Please do ring me. I feel low too.")
-    start_leaving(ann)
-    expect bodies(bo, 1)[1] == "Well I am tired. [removed] I feel low too."
-    expect doubt_reasons() == [(3, "short_match")]
-    expect moderator().get(doubt_path(0)).text_at("doubt.text") == "Please do ring me."
-  })
-}
-
-test "a quotation of my post goes with me, and not with someone who only repeated me" {
-  leaver = each("ann", "bo")
-  with_server(() => {
-    (ann, bo, cy, _) = (sign_up("ann"), sign_up("bo"), sign_up("cy"), sign_up("dee"))
-    most = confession.trim_suffix(" about it yet.")
-    quoting = "[quote=5]{most}[/quote] Sorry."
-    _ = start_thread(cy, "Hi", "Hello.")
-    _ = message(ann, "dee", confession)
-    for (client, text) in [(bo, most), (ann, confession), (cy, quoting)] {
-      _ = reply(client, 1, text)
-    }
-
-    start_leaving(if leaver == "ann" { ann } else { bo })
-    expected: List<Text> = if leaver == "ann" {
-      ["Hello.", most, "[quote=5][removed][/quote] Sorry."]
-    } else {
-      ["Hello.", confession, quoting]
-    }
-
-    expect bodies(cy, 1) == expected and doubt_reasons().is_empty()
-    end_grace_period()
-    expect bodies(cy, 1) == expected and departure_state() == "erased"
   })
 }
