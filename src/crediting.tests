@@ -2,7 +2,7 @@
 // quotations, short matches, messages, verdicts, their records and disputes.
 import error
 import random
-import ./bare { ask_to_leave, erase, give_verdict, now, post, stored_text, sweep, write }
+import ./bare { ask_to_leave, erase, give_verdict, now, stored_text, sweep, write }
 import ./claims { NewClaim }
 import ./departures
 import ./doubts
@@ -202,30 +202,5 @@ test "overlapping claims are recorded as the model says, as their members go in 
     }
 
     both.compare()
-  }
-}
-
-// ## The harm that must never happen
-// These don't use the model's rules. Each word's spelling says who made it up.
-
-// ## The harm that must never happen
-// These don't use the model's rules. Each word's spelling says who made it up.
-
-test "a late copy is hidden if it has 16 words and 50 letters, whatever else has parts of it" (
-  seed: u64,
-) {
-  var rng = random.new(seed), state = State {}
-  original = List.filled_by(24, _ => draw(edit rng, ["a", "an", "annex"]))
-  for _ in 0..rng.below(8) {
-    _ = post(edit state, "ann", original[rng.below(16)..].first_items(15).join(" "))
-  }
-
-  _ = post(edit state, "ann", original.join(" "))
-  ask_to_leave(edit state, "ann")
-  for _ in 0..8 {
-    part = original[rng.below(8)..].first_items(14 + rng.below(10))
-    is_long = part.size >= 16 and part.sum(word => word.size) >= 50
-    id = post(edit state, draw(edit rng, ["bo", "cy"]), part.join(" "))
-    expect hiding.shown_text(state, id) == if is_long { "[removed]" } else { part.join(" ") }
   }
 }

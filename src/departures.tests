@@ -1,10 +1,8 @@
-import json
 import tasks
 import server/scenarios { day, kill, start, stored_rows, TestClient, wait }
-import ./samples { numbered }
 import ./scene {
-  bodies, departure_state, doubt_reasons, end_grace_period, long_passage, message, moderator, reply,
-  send_verdict, sign_up, sixteen_words, start_leaving, start_thread, with_server,
+  bodies, departure_state, long_passage, message, moderator, reply, send_verdict, sign_up,
+  start_leaving, start_thread, with_server,
 }
 
 with scenarios
@@ -168,133 +166,5 @@ test "a verdict that races with a cancellation is never left behind" {
     expect statuses is [204, 204 | 404, 201] and stored_rows("verdicts").is_empty()
     expect stored_rows("records").is_empty()
     expect bodies(cy, thread) == ["Hello", "[quote={first}]Altered[/quote]"]
-  })
-}
-
-test "hidden words can't be read by quoting guesses at them" {
-  with_server(() => {
-    (ann, bo, cy) = (sign_up("ann"), sign_up("bo"), sign_up("cy"))
-    (thread, first) = start_thread(ann, "Hi", "Terrified 😢")
-    second = reply(bo, thread, "[quote={first}]Terrified 😢[/quote] Try tea.")
-    (own, helper) = (reply(bo, thread, "Mine"), reply(cy, thread, "I'll be back"))
-    long = reply(ann, thread, long_passage)
-    for client in [ann, cy] { start_leaving(client) }
-
-    // Two of these guesses are right, and nothing tells them from the others.
-    for guess in ["Terrified", "Calm", "😢", "🙂"] {
-      for body in [
-        "[quote={first}]{guess}[/quote]",
-        "[quote={second}]{guess}[/quote]",
-        "[quote={first}][quote={own}]{guess}[/quote][/quote]",
-        "[quote={first}][quote={helper}]{guess}[/quote][/quote]",
-        "[quote={second}][quote={first}]{guess}[/quote] Try tea.[/quote]",
-      ] {
-        refusal = bo.post("/threads/{thread}/posts", json.object().put("body", body).finish())
-        expect refusal.status() == 409 and refusal.text_at("error") == "quotes_hidden"
-      }
-    }
-
-    // A post can still be quoted as it's shown, or with enough of its words to be a copy.
-    as_shown = "[quote={second}]{bodies(bo, thread)[1]}[/quote]"
-    _ = reply(bo, thread, as_shown)
-    expect bodies(bo, thread).last() == as_shown
-    _ = reply(bo, thread, "[quote={long}]{long_passage}[/quote] Sorry.")
-    expect bodies(bo, thread).last() == "[quote={long}][removed][/quote] Sorry."
-  })
-}
-
-test "hidden words can't be read by quoting a guess and then pasting that quotation" {
-  with_server(() => {
-    (ann, bo) = (sign_up("ann"), sign_up("bo"))
-    (_, first) = start_thread(ann, "Hi", "I have lupus.")
-    (thread, _) = start_thread(bo, "Hi", "Hello")
-    start_leaving(ann)
-
-    for guess in ["cancer", "lupus"] {
-      filler = numbered(1, 7, guess)
-      quoting = json.object().put("body", "[quote={first}]{guess}[/quote] {filler}").finish()
-      _ = bo.post("/threads/{thread}/posts", quoting)
-      _ = reply(bo, thread, "{guess} {filler}")
-      expect bodies(bo, thread).last() == "{guess} {filler}"
-    }
-  })
-}
-
-const advice = "Please ring your doctor about this today."
-
-// Ann's post 2 is hidden, and so is the quotation of it in Bo's post 3. Returns Cy.
-fn hide_a_quotation() -> TestClient {
-  (ann, bo) = (sign_up("ann"), sign_up("bo"))
-  _ = start_thread(ann, "Hi", "I have relapsed.")
-  _ = reply(bo, 1, "[quote=2]I have relapsed.[/quote] {advice}")
-  start_leaving(ann)
-  sign_up("cy")
-}
-
-fn expect_refused(client: TestClient, body: Str) {
-  refusal = client.post("/threads/1/posts", json.object().put("body", body).finish())
-  expect refusal.status() == 409 and refusal.text_at("error") == "quotes_hidden"
-}
-
-test "a hidden quotation can't be read by posting guesses beside the reply to it" {
-  with_server(() => {
-    cy = hide_a_quotation()
-    guesses: List<Text> = ["relapsed. {advice}", "recovered. {advice}"]
-    for guess in guesses { _ = reply(cy, 1, guess) }
-    expect bodies(cy, 1)[2..] == guesses and doubt_reasons().is_empty()
-
-    changes = cy.get("/departure/preview/changes")
-    expect changes.int_at("changes.size") == 2
-    for i in 0..2 { expect changes.text_at("changes.{i}.after") == "[removed]" }
-  })
-}
-
-test "a hidden quotation can't be read by quoting guesses along with the reply to it" {
-  with_server(() => {
-    cy = hide_a_quotation()
-    for guess in ["relapsed", "recovered"] {
-      expect_refused(cy, "[quote=3]{guess}. {advice}[/quote]")
-    }
-  })
-}
-
-const fifteen_words = sixteen_words.trim_suffix(" it.")
-
-test "a late copy is hidden if it has 16 hidden words, and with 15 it's its writer's own" {
-  with_server(() => {
-    (ann, bo, cy) = (sign_up("ann"), sign_up("bo"), sign_up("cy"))
-    _ = start_thread(ann, "Hi", sixteen_words)
-    start_leaving(ann)
-    (thread, _) = start_thread(bo, "News", "{sixteen_words} Is she well?")
-    _ = reply(cy, thread, fifteen_words)
-    expected: List<Text> = ["[removed] Is she well?", fifteen_words]
-    expect bodies(cy, thread) == expected and doubt_reasons().is_empty()
-
-    end_grace_period()
-    expect bodies(cy, thread) == expected and departure_state() == "erased"
-  })
-}
-
-test "15 words are doubtful if they were copied while shown, and can't be quoted once hidden" {
-  with_server(() => {
-    (ann, bo, cy) = (sign_up("ann"), sign_up("bo"), sign_up("cy"))
-    _ = start_thread(ann, "Hi", sixteen_words)
-    early = reply(bo, 1, fifteen_words)
-    start_leaving(ann)
-    expect bodies(cy, 1)[1] == "[removed]" and doubt_reasons() == [(early, "short_match")]
-
-    expect_refused(cy, "[quote=2]{fifteen_words}[/quote]")
-    _ = reply(cy, 1, "[quote=2]{sixteen_words}[/quote]")
-    expect bodies(cy, 1).last() == "[quote=2][removed][/quote]"
-  })
-}
-
-test "a guess that's first posted as my own still can't be quoted as hidden words" {
-  with_server(() => {
-    cy = hide_a_quotation()
-    for guess in ["relapsed", "recovered"] {
-      _ = reply(cy, 1, "{guess}. {advice}")
-      expect_refused(cy, "[quote=3]{guess}. {advice}[/quote]")
-    }
   })
 }

@@ -1,14 +1,233 @@
-// Someone guesses at words that they may not read. Each test runs the same guesses against two
-// forums that differ only in those words. If the same things are refused and stored in both, then
-// no page, preview, count or later erasure can tell them whether a guess was right.
+// Someone guesses at words that they may not read: a departing member's hidden words, or those in
+// other people's messages.
+import json
 import random
+import server/scenarios { TestClient }
 import ./bare { ask_to_leave, give_verdict, now, post, try_write, write }
 import ./claims { NewClaim }
 import ./hiding
 import ./objections
 import ./plain_forum { draw }
 import ./samples { numbered }
+import ./scene {
+  bodies, confession, departure_state, doubt_reasons, end_grace_period, long_passage, message,
+  reply, sign_up, sixteen_words, start_leaving, start_thread, with_server,
+}
 import ./state { Place, State }
+
+// ## Guesses at hidden words
+
+test "hidden words can't be read by quoting guesses at them" with scenarios {
+  with_server(() => {
+    (ann, bo, cy) = (sign_up("ann"), sign_up("bo"), sign_up("cy"))
+    (thread, first) = start_thread(ann, "Hi", "Terrified 😢")
+    second = reply(bo, thread, "[quote={first}]Terrified 😢[/quote] Try tea.")
+    (own, helper) = (reply(bo, thread, "Mine"), reply(cy, thread, "I'll be back"))
+    long = reply(ann, thread, long_passage)
+    for client in [ann, cy] { start_leaving(client) }
+
+    // Two of these guesses are right, and nothing tells them from the others.
+    for guess in ["Terrified", "Calm", "😢", "🙂"] {
+      for body in [
+        "[quote={first}]{guess}[/quote]",
+        "[quote={second}]{guess}[/quote]",
+        "[quote={first}][quote={own}]{guess}[/quote][/quote]",
+        "[quote={first}][quote={helper}]{guess}[/quote][/quote]",
+        "[quote={second}][quote={first}]{guess}[/quote] Try tea.[/quote]",
+      ] {
+        refusal = bo.post("/threads/{thread}/posts", json.object().put("body", body).finish())
+        expect refusal.status() == 409 and refusal.text_at("error") == "quotes_hidden"
+      }
+    }
+
+    // A post can still be quoted as it's shown, or with enough of its words to be a copy.
+    as_shown = "[quote={second}]{bodies(bo, thread)[1]}[/quote]"
+    _ = reply(bo, thread, as_shown)
+    expect bodies(bo, thread).last() == as_shown
+    _ = reply(bo, thread, "[quote={long}]{long_passage}[/quote] Sorry.")
+    expect bodies(bo, thread).last() == "[quote={long}][removed][/quote] Sorry."
+  })
+}
+
+test "hidden words can't be read by quoting a guess and then pasting that quotation"
+    with scenarios {
+  with_server(() => {
+    (ann, bo) = (sign_up("ann"), sign_up("bo"))
+    (_, first) = start_thread(ann, "Hi", "I have lupus.")
+    (thread, _) = start_thread(bo, "Hi", "Hello")
+    start_leaving(ann)
+
+    for guess in ["cancer", "lupus"] {
+      filler = numbered(1, 7, guess)
+      quoting = json.object().put("body", "[quote={first}]{guess}[/quote] {filler}").finish()
+      _ = bo.post("/threads/{thread}/posts", quoting)
+      _ = reply(bo, thread, "{guess} {filler}")
+      expect bodies(bo, thread).last() == "{guess} {filler}"
+    }
+  })
+}
+
+const advice = "Please ring your doctor about this today."
+
+// Ann's post 2 is hidden, and so is the quotation of it in Bo's post 3. Returns Cy.
+fn hide_a_quotation() -> TestClient {
+  (ann, bo) = (sign_up("ann"), sign_up("bo"))
+  _ = start_thread(ann, "Hi", "I have relapsed.")
+  _ = reply(bo, 1, "[quote=2]I have relapsed.[/quote] {advice}")
+  start_leaving(ann)
+  sign_up("cy")
+}
+
+fn expect_refused(client: TestClient, body: Str) {
+  refusal = client.post("/threads/1/posts", json.object().put("body", body).finish())
+  expect refusal.status() == 409 and refusal.text_at("error") == "quotes_hidden"
+}
+
+test "a hidden quotation can't be read by posting guesses beside the reply to it" with scenarios {
+  with_server(() => {
+    cy = hide_a_quotation()
+    guesses: List<Text> = ["relapsed. {advice}", "recovered. {advice}"]
+    for guess in guesses { _ = reply(cy, 1, guess) }
+    expect bodies(cy, 1)[2..] == guesses and doubt_reasons().is_empty()
+
+    changes = cy.get("/departure/preview/changes")
+    expect changes.int_at("changes.size") == 2
+    for i in 0..2 { expect changes.text_at("changes.{i}.after") == "[removed]" }
+  })
+}
+
+test "a hidden quotation can't be read by quoting guesses along with the reply to it"
+    with scenarios {
+  with_server(() => {
+    cy = hide_a_quotation()
+    for guess in ["relapsed", "recovered"] {
+      expect_refused(cy, "[quote=3]{guess}. {advice}[/quote]")
+    }
+  })
+}
+
+test "a guess that's first posted as my own still can't be quoted as hidden words" with scenarios {
+  with_server(() => {
+    cy = hide_a_quotation()
+    for guess in ["relapsed", "recovered"] {
+      _ = reply(cy, 1, "{guess}. {advice}")
+      expect_refused(cy, "[quote=3]{guess}. {advice}[/quote]")
+    }
+  })
+}
+
+// ## Copies that are too long to be guesses
+
+const fifteen_words = sixteen_words.trim_suffix(" it.")
+
+test "a late copy is hidden if it has 16 hidden words, and with 15 it's its writer's own"
+    with scenarios {
+  with_server(() => {
+    (ann, bo, cy) = (sign_up("ann"), sign_up("bo"), sign_up("cy"))
+    _ = start_thread(ann, "Hi", sixteen_words)
+    start_leaving(ann)
+    (thread, _) = start_thread(bo, "News", "{sixteen_words} Is she well?")
+    _ = reply(cy, thread, fifteen_words)
+    expected: List<Text> = ["[removed] Is she well?", fifteen_words]
+    expect bodies(cy, thread) == expected and doubt_reasons().is_empty()
+
+    end_grace_period()
+    expect bodies(cy, thread) == expected and departure_state() == "erased"
+  })
+}
+
+test "15 words are doubtful if they were copied while shown, and can't be quoted once hidden"
+    with scenarios {
+  with_server(() => {
+    (ann, bo, cy) = (sign_up("ann"), sign_up("bo"), sign_up("cy"))
+    _ = start_thread(ann, "Hi", sixteen_words)
+    early = reply(bo, 1, fifteen_words)
+    start_leaving(ann)
+    expect bodies(cy, 1)[1] == "[removed]" and doubt_reasons() == [(early, "short_match")]
+
+    expect_refused(cy, "[quote=2]{fifteen_words}[/quote]")
+    _ = reply(cy, 1, "[quote=2]{sixteen_words}[/quote]")
+    expect bodies(cy, 1).last() == "[quote=2][removed][/quote]"
+  })
+}
+
+test "a late copy is hidden if it has 16 words and 50 letters, whatever else has parts of it" (
+  seed: u64,
+) {
+  var rng = random.new(seed), state = State {}
+  original = List.filled_by(24, _ => draw(edit rng, ["a", "an", "annex"]))
+  for _ in 0..rng.below(8) {
+    _ = post(edit state, "ann", original[rng.below(16)..].first_items(15).join(" "))
+  }
+
+  _ = post(edit state, "ann", original.join(" "))
+  ask_to_leave(edit state, "ann")
+  for _ in 0..8 {
+    part = original[rng.below(8)..].first_items(14 + rng.below(10))
+    is_long = part.size >= 16 and part.sum(word => word.size) >= 50
+    id = post(edit state, draw(edit rng, ["bo", "cy"]), part.join(" "))
+    expect hiding.shown_text(state, id) == if is_long { "[removed]" } else { part.join(" ") }
+  }
+}
+
+// ## Guesses at messages
+
+test "a preview doesn't tell whether I guessed what follows a quotation in someone's message"
+    with scenarios {
+  with_server(() => {
+    (ann, bo, cy) = (sign_up("ann"), sign_up("bo"), sign_up("cy"))
+    (thread, first) = start_thread(cy, "Hi", long_passage)
+    _ = message(ann, "cy", "[quote={first}]{long_passage}[/quote] Yes, lithium.")
+    for guess in ["No, never.", "Yes, aspirin.", "Yes, lithium."] {
+      _ = reply(bo, thread, "{long_passage} {guess}")
+    }
+
+    changes = bo.get("/departure/preview/changes")
+    expect changes.int_at("changes.size") == 3
+    for i in 0..3 {
+      expect changes.text_at("changes.{i}.after") == "{long_passage} [removed]"
+    }
+  })
+}
+
+// A stranger sends himself the words that he knows and a guess at the next, from three accounts.
+// The first leaves out one word, so that only the second has all that the third sends.
+fn expect_empty_preview_after(known: Str, guess: Str) {
+  text = "{known} {guess} alpha bravo charlie delta echo foxtrot golf hotel"
+  (x, y, z) = (sign_up("x"), sign_up("y"), sign_up("z"))
+  _ = message(x, "x", text.cut(' ').1 else panic("it has spaces"))
+  _ = message(y, "y", text)
+  _ = message(z, "z", text)
+  expect z.get("/departure/preview").body
+    == `{"own_writings":0,"others_writings":0,"others_private":0,"doubtful_passages":0,"reactions":0}`
+}
+
+test "a preview doesn't tell whether I guessed the eighth word of someone's message"
+    with scenarios {
+  guess = each("pills", "money")
+  with_server(() => {
+    (bo, _) = (sign_up("bo"), sign_up("cy"))
+    _ = message(bo, "cy", "I have not told him that the pills are in the car.")
+    expect_empty_preview_after("I have not told him that the", guess)
+  })
+}
+
+test "a preview doesn't tell whether I guessed the word after a post that a message quotes"
+    with scenarios {
+  guess = each("my", "her")
+  with_server(() => {
+    (ann, bo, _) = (sign_up("ann"), sign_up("bo"), sign_up("cy"))
+    _ = start_thread(ann, "Hi", confession)
+    secret = "my husband does not know that I keep the pills in the car."
+    _ = message(bo, "cy", "[quote=2]{confession}[/quote] {secret}")
+    expect_empty_preview_after("or my sponsor anything about it yet", guess)
+  })
+}
+
+// ## Drawn guesses
+// Each of these runs the same guesses against two forums that differ only in the guessed words. If
+// the same things are refused and stored in both, then no page, preview, count or later erasure can
+// tell whether a guess was right.
 
 // There are so few of these that a guess is often right.
 fn draw_secret(edit rng: random.Rng, most_words: Int) -> Text {

@@ -1,7 +1,7 @@
-import server/scenarios
+import server/scenarios { day }
 import ./scene {
-  bodies, confession, long_passage, message, reply, short_passage, sign_up, start_leaving,
-  start_thread, with_server,
+  bodies, long_passage, message, reply, short_passage, sign_up, start_leaving, start_thread,
+  with_server,
 }
 
 with scenarios
@@ -38,55 +38,6 @@ test "a preview doesn't show the hidden words of someone else who is leaving" {
     start_leaving(bo)
     changes = ann.get("/departure/preview/changes")
     expect changes.int_at("changes.size") == 3 and not changes.contains("Secret")
-  })
-}
-
-test "a preview doesn't tell whether I guessed what follows a quotation in someone's message" {
-  with_server(() => {
-    (ann, bo, cy) = (sign_up("ann"), sign_up("bo"), sign_up("cy"))
-    (thread, first) = start_thread(cy, "Hi", long_passage)
-    _ = message(ann, "cy", "[quote={first}]{long_passage}[/quote] Yes, lithium.")
-    for guess in ["No, never.", "Yes, aspirin.", "Yes, lithium."] {
-      _ = reply(bo, thread, "{long_passage} {guess}")
-    }
-
-    changes = bo.get("/departure/preview/changes")
-    expect changes.int_at("changes.size") == 3
-    for i in 0..3 {
-      expect changes.text_at("changes.{i}.after") == "{long_passage} [removed]"
-    }
-  })
-}
-
-// A stranger sends himself the words that he knows and a guess at the next, from three accounts.
-// The first leaves out one word, so that only the second has all that the third sends.
-fn expect_empty_preview_after(known: Str, guess: Str) {
-  text = "{known} {guess} alpha bravo charlie delta echo foxtrot golf hotel"
-  (x, y, z) = (sign_up("x"), sign_up("y"), sign_up("z"))
-  _ = message(x, "x", text.cut(' ').1 else panic("it has spaces"))
-  _ = message(y, "y", text)
-  _ = message(z, "z", text)
-  expect z.get("/departure/preview").body
-    == `{"own_writings":0,"others_writings":0,"others_private":0,"doubtful_passages":0,"reactions":0}`
-}
-
-test "a preview doesn't tell whether I guessed the eighth word of someone's message" {
-  guess = each("pills", "money")
-  with_server(() => {
-    (bo, _) = (sign_up("bo"), sign_up("cy"))
-    _ = message(bo, "cy", "I have not told him that the pills are in the car.")
-    expect_empty_preview_after("I have not told him that the", guess)
-  })
-}
-
-test "nor whether I guessed the word after the public post that a message quotes" {
-  guess = each("my", "her")
-  with_server(() => {
-    (ann, bo, _) = (sign_up("ann"), sign_up("bo"), sign_up("cy"))
-    _ = start_thread(ann, "Hi", confession)
-    secret = "my husband does not know that I keep the pills in the car."
-    _ = message(bo, "cy", "[quote=2]{confession}[/quote] {secret}")
-    expect_empty_preview_after("or my sponsor anything about it yet", guess)
   })
 }
 
