@@ -1,4 +1,5 @@
-// Compares tracing, hiding and erasure with a model that's simply told who wrote each sentence.
+// Passes whole sentences around, and checks that each is hidden and erased with whoever wrote it. A
+// Script just remembers who that was, so unlike the plain model it has no rules about matching.
 import ./bare
 import ./hiding
 import ./samples { numbered }
@@ -17,10 +18,10 @@ type Step =
 
 type Part = tag(Text) | sentence(text: Text, by: Member, is_long: Bool)
 
-type Model { posts: List<List<Part>> = [], away: Set<Member> = Set(), gone: Set<Member> = Set() }
+type Script { posts: List<List<Part>> = [], away: Set<Member> = Set(), gone: Set<Member> = Set() }
 
 // No two sentences have a word in common.
-fn Model.new_sentence(self, by: Member, is_long: Bool) -> Part {
+fn Script.new_sentence(self, by: Member, is_long: Bool) -> Part {
   words = numbered(1, if is_long { 16 } else { 2 }, "{by}{@posts.size}word")
   :sentence("{words}.", by, is_long)
 }
@@ -42,19 +43,19 @@ fn text_without(post: [Part], members: Set<Member>) -> Text {
 }
 
 // A quotation of a short sentence that's hidden is refused, so it's quoted as it's shown.
-fn Model.quotable(self, post: [Part]) -> List<Part> {
+fn Script.quotable(self, post: [Part]) -> List<Part> {
   post.map(part => {
     if part is :sentence(_, by, false) and @away.has(by) { Part.tag("[removed]") } else { part }
   })
 }
 
-fn Model.post(edit self, edit state: State, by: Member, post: List<Part>) {
+fn Script.post(edit self, edit state: State, by: Member, post: List<Part>) {
   if @away.has(by) { return }
   _ = bare.post(edit state, by.name, text_without(post, @gone))
   @posts.push(post)
 }
 
-fn Model.take_step(edit self, edit state: State, step: Step) {
+fn Script.take_step(edit self, edit state: State, step: Step) {
   match step {
     :write(by, is_long) => @post(edit state, by, [@new_sentence(by, is_long)])
     :quote(by, choice, is_long) => {
@@ -80,14 +81,14 @@ fn Model.take_step(edit self, edit state: State, step: Step) {
   }
 }
 
-test "readers see, and the rows keep, exactly what the model says" (steps: List<Step>) {
-  var state = State {}, model = Model {}
-  model.take_step(edit state, :write(:ann, true))
+test "readers see, and the rows keep, exactly the sentences of those who stay" (steps: List<Step>) {
+  var state = State {}, script = Script {}
+  script.take_step(edit state, :write(:ann, true))
   for step in steps {
-    model.take_step(edit state, step)
-    for at, post in model.posts {
-      expect hiding.shown_text(state, at + 1) == text_without(post, model.away)
-      expect bare.stored_text(state, at + 1) == text_without(post, model.gone)
+    script.take_step(edit state, step)
+    for at, post in script.posts {
+      expect hiding.shown_text(state, at + 1) == text_without(post, script.away)
+      expect bare.stored_text(state, at + 1) == text_without(post, script.gone)
     }
   }
 }
