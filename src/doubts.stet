@@ -41,11 +41,19 @@ pub fn Doubt.text(self, state: State) -> Text {
     is_up_for_review(state, @id, @position, result)
   }
 
-  if @kind is :claimed(claimed) { return claims.text_of(state, @id, claimed) }
-  some(piece) = state.writings.read(@id, writing => copy writing.pieces[@position])
+  state.writings.read(@id, writing => @text_in(state, writing.pieces))
     else panic("writings are never removed")
-  if piece is not :passage(_, _) { panic("only a passage is in doubt") }
-  piece.rendered()
+}
+
+// The same, for a list that has many doubts from one writing. `stored` is that writing's pieces.
+pub fn Doubt.text_in(self, state: State, stored: [Piece]) -> Text {
+  claim if @is_stored(state) and state.is_away(@suspect) and state.writing(@id).pieces == stored {
+    is_up_for_review(state, @id, @position, result)
+  }
+
+  if @kind is :claimed(claimed) { return claims.text_of(state, @id, claimed) }
+  if stored[@position] is not :passage(_, _) { panic("only a passage is in doubt") }
+  stored[@position].rendered()
 }
 
 // The text is one doubtful passage or one claim's, and no more. The member whose words it may be is
@@ -100,18 +108,23 @@ pub fn in_writing(state: State, id: Int) -> List<Doubt> {
     }
   }
 
-  disputed = state.disputes_in(id)
-  state.writings.read(id, writing => joined(id, writing.pieces, disputed)) else []
+  // Both rows may be large, so they're read where they are.
+  state.writings.read(id, writing => {
+    state.disputes.read(id, disputed => joined(id, writing.pieces, disputed))
+      else joined(id, writing.pieces, Disputes {})
+  }) else []
 }
 
 fn joined(id: Int, stored: [Piece], disputed: Disputes) -> List<Doubt> {
-  passages = (pieces.doubts(stored) + disputed.passage_doubts()).map(((suspect, position)) => {
+  var found = (pieces.doubts(stored) + disputed.passage_doubts()).map(((suspect, position)) => {
     Doubt { suspect, id, position, kind: passage_kind(stored, disputed, suspect, position) }
   })
 
-  passages + disputed.claims.map(each => {
+  found.append(disputed.claims.map(each => {
     Doubt { suspect: each.member, id, position: each.position, kind: :claimed(each) }
-  })
+  }))
+
+  found
 }
 
 fn passage_kind(stored: [Piece], disputed: Disputes, suspect: Str, position: Int) -> Kind {
@@ -142,11 +155,14 @@ pub spec fn Doubt.is_stored(self, state: State) -> Bool {
 
 // A writing's doubts about this member, in order of position.
 pub fn about(state: State, member: Str, id: Int) -> List<Doubt> {
-  claim every doubt in result { doubt.suspect == member and doubt.is_stored(state) }
+  claim every doubt in result {
+    doubt.suspect == member and doubt.id == id and doubt.is_stored(state)
+  }
 
-  var found = in_writing(state, id).filter(doubt => doubt.suspect == member)
+  var found = in_writing(state, id)
+  found.retain(doubt => doubt.suspect == member)
   found.sort_by(doubt => doubt.position)
-  found.dedup()
+  found.dedup_by(doubt => doubt.position)
   found
 }
 

@@ -101,18 +101,15 @@ fn doubts_in(state: State, member: Str, id: Int) -> List<DoubtView> {
     every view in result { view.is_up_for_review(state) }
   }
 
-  doubts.about(state, member, id).map(doubt => view_doubt(state, doubt))
+  found = doubts.about(state, member, id)
+  state.writings.read(id, writing => {
+    found.map(doubt => view_doubt(state, doubt, doubt.text_in(state, writing.pieces)))
+  }) else panic("writings are never removed")
 }
 
-fn view_doubt(state: State, doubt: Doubt) -> DoubtView {
+fn view_doubt(state: State, doubt: Doubt, take text: Text) -> DoubtView {
   Doubt { id, position, .. } = doubt
-  DoubtView {
-    id,
-    position,
-    reason: doubt.reason(),
-    text: doubt.text(state),
-    verdict: doubt.verdict(state),
-  }
+  DoubtView { id, position, reason: doubt.reason(), text, verdict: doubt.verdict(state) }
 }
 
 spec fn DoubtView.is_up_for_review(self, state: State) -> Bool {
@@ -154,7 +151,17 @@ fn view_details(state: State, moderator: Str, id: Int, position: Int) -> DoubtDe
   }
 
   doubt = error.found(doubts.up_for_review(state, id, position).first())
-  var details = DoubtDetails { doubt: view_doubt(state, doubt), context: none, original: none }
+  prove if doubt.kind is :claimed(claimed) {
+    any each in state.disputes_in(id).claims {
+      each.position == position and each.source == claimed.source and each.member == doubt.suspect
+    }
+  }
+
+  var details = DoubtDetails {
+    doubt: view_doubt(state, doubt, doubt.text(state)),
+    context: none,
+    original: none,
+  }
 
   if access.may_read_id(state, moderator, id) { details.context = hiding.shown_text(state, id) }
   if doubt.original() is some(source) and access.may_read_id(state, moderator, source) {
