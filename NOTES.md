@@ -1,6 +1,8 @@
 # Notes
 
 ## Rules that must always hold
+README.md explains the terms, and lists the known faults that still break some of these.
+
 1. Once I've asked to leave, nobody reads my words: not in my posts, in quotations, in copies or in
    inboxes. Only a moderator sees a doubtful passage or my claim's text, and the text of mine that
    it's said to come from. The exceptions are a short copy that's written once they're hidden, which
